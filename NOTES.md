@@ -1,0 +1,15 @@
+# Notes
+
+## Open questions
+- **A locked recipe that is over the ink limit** can't both stay unchanged and obey the limit. The call fails and says which fabric it was, so that neither rule is broken silently.
+- **Which color difference?** The spec names none. This uses CIE94 with its graphic arts weights, which splits into lightness, chroma and hue, so that hue can be favored. A shop whose tolerances are in CIEDE2000 will see somewhat different numbers.
+- **Which mixing model?** The spec gives only solid inks and their overprints, so tints are interpolated between those 16 colors in Lab. That has about the dot gain of offset on coated paper built in. A press that gains much more would need measured tints, which the package doesn't take.
+- **What is "a plain solver"?** It's taken to be the same search, written simply, for one color at a time. It isn't a search of all 104 million recipes, which can get a fraction of a unit closer.
+
+## Rules that must always hold
+1. No recipe puts more ink on the paper than the press allows, and every amount is a whole percentage from 0 to 100.
+2. A locked brand recipe comes back exactly as it went in.
+3. The error that I'm told is the error of the rounded recipe that I'll print.
+4. A color that prints further off than I allowed is always flagged, even if it's locked.
+5. A fabric gets the recipe that the plain solver would give it, whatever else is in the batch.
+6. I'm told of every two fabrics that would print alike, and of no others.
