@@ -1,0 +1,32 @@
+// Colors, and how different two of them look.
+
+// A CIELAB color: lightness, green to red, and blue to yellow. All of a job's colors have to be
+// measured under the same light, which in printing is usually D50.
+pub data Lab { l: F64, a: F64, b: F64 }
+
+// Whether an instrument could have reported this color. The range leaves room for fluorescent
+// cloth, which can be lighter than white. A NaN is outside it.
+pub fn Lab.is_measurable(self) -> Bool {
+  0.0 <= @l <= 200.0 and @a.abs() <= 500.0 and @b.abs() <= 500.0
+}
+
+// The distance from gray.
+pub fn Lab.chroma(self) -> F64 { (@a * @a + @b * @b).sqrt() }
+
+// The eye forgives more in a vivid color. These say by how much, for chroma and for hue.
+pub fn chroma_scale(chroma: F64) -> F64 { 1.0 + 0.045 * chroma }
+pub fn hue_scale(chroma: F64) -> F64 { 1.0 + 0.015 * chroma }
+
+// How far a sample looks from its standard, by CIE94. About 1 is just visible.
+pub fn difference(standard: Lab, sample: Lab) -> F64 { cie94(standard, sample, standard.chroma()) }
+
+fn cie94(x: Lab, y: Lab, scaling_chroma: F64) -> F64 {
+  (l, a, b) = (x.l - y.l, x.a - y.a, x.b - y.b)
+  chroma = x.chroma() - y.chroma()
+
+  // Rounding can take this just below zero when the hues are equal.
+  hue_squared = max(a * a + b * b - chroma * chroma, 0.0)
+  scaled_chroma = chroma / chroma_scale(scaling_chroma)
+  scale = hue_scale(scaling_chroma)
+  (l * l + scaled_chroma * scaled_chroma + hue_squared / (scale * scale)).sqrt()
+}

@@ -1,0 +1,29 @@
+fn lab(l: F64, a: F64, b: F64) -> Lab { Lab { l, a, b } }
+
+test "differences agree with CIE94's values for well-known pairs" {
+  (standard, sample, expected) = each(
+    (lab(50.0, 2.6772, -79.7751), lab(50.0, 0.0, -82.7485), 1.3950),
+    (lab(50.0, 0.0, 0.0), lab(50.0, -1.0, 2.0), 2.2361),
+    (lab(50.0, -1.0, 2.0), lab(50.0, 0.0, 0.0), 2.0316),
+    (lab(50.0, 2.5, 0.0), lab(73.0, 25.0, -18.0), 34.6892),
+    (lab(60.2574, -34.0099, 36.2677), lab(60.4626, -34.1751, 39.4387), 1.3910),
+  )
+  expect difference(standard, sample).is_near(expected, 0.0001)
+}
+
+test "a duller color of the same hue differs only in chroma" (a: i8, b: i8) {
+  vivid = lab(50.0, F64(a), F64(b))
+  dull = lab(50.0, 0.7 * F64(a), 0.7 * F64(b))
+  chroma = F64(a).hypot(F64(b))
+  expect difference(vivid, vivid) == 0.0
+  expect difference(vivid, dull).is_near(0.3 * chroma / (1.0 + 0.045 * chroma), 1e-9)
+}
+
+test "neon cloth can be measured, and nonsense can't" {
+  expect lab(108.0, -35.0, 118.0).is_measurable()
+  expect lab(0.0, 0.0, 0.0).is_measurable()
+  expect not lab(-0.1, 0.0, 0.0).is_measurable()
+
+  bad = each(F64.nan(), F64.infinity(), -F64.infinity(), 501.0)
+  expect not each(lab(bad, 0.0, 0.0), lab(50.0, bad, 0.0), lab(50.0, 0.0, bad)).is_measurable()
+}
