@@ -1,0 +1,88 @@
+// A press, and the mixing model that says what color a recipe prints on it.
+
+import ./color { Lab }
+
+pub type Percent = Int where 0 <= it <= 100
+
+// The most ink that one spot may carry. 400 allows all four solids.
+pub type InkLimit = Int where 0 <= it <= 400
+
+pub data Recipe { cyan: Percent, magenta: Percent, yellow: Percent, black: Percent }
+
+pub fn Recipe.total(self) -> Int {
+  claim result == @cyan + @magenta + @yellow + @black
+
+  @cyan + @magenta + @yellow + @black
+}
+
+Recipe is Shown {
+  fn text(self) -> Text { "C{@cyan} M{@magenta} Y{@yellow} K{@black}" }
+}
+
+// The measured colors of the bare paper, of each solid ink, and of each overprint of solids.
+pub data Swatches {
+  paper: Lab,
+  c: Lab,
+  m: Lab,
+  y: Lab,
+  k: Lab,
+  cm: Lab,
+  cy: Lab,
+  my: Lab,
+  ck: Lab,
+  mk: Lab,
+  yk: Lab,
+  cmy: Lab,
+  cmk: Lab,
+  cyk: Lab,
+  myk: Lab,
+  cmyk: Lab,
+}
+
+// The index of a swatch has a bit for each ink: 1 for cyan, 2 magenta, 4 yellow and 8 black.
+pub type Press { pub readonly swatches: [Lab; 16], pub readonly ink_limit: InkLimit }
+
+const swatch_names: List<Text> =
+  "paper c m cm y cy my cmy k ck mk cmk yk cyk myk cmyk".words().map(name => "{name}")
+
+// A swatch isn't a color that an instrument could report. The name is its field in Swatches.
+pub data BadSwatch { name: Text }
+
+BadSwatch is Shown {
+  fn text(self) -> Text { "the swatch {@name} isn't a measurable Lab color" }
+}
+
+pub fn Press.new(measured: Swatches, ink_limit: InkLimit) -> Press fails BadSwatch {
+  claim if succeeds { result.ink_limit == ink_limit }
+
+  Swatches { paper, c, m, y, k, cm, cy, my, ck, mk, yk, cmy, cmk, cyk, myk, cmyk } = measured
+  swatches = [paper, c, m, cm, y, cy, my, cmy, k, ck, mk, cmk, yk, cyk, myk, cmyk]
+  if swatches.find_where(swatch => not swatch.is_measurable()) is some(at) {
+    fail BadSwatch { name: swatch_names[at] }
+  }
+
+  Press { swatches, ink_limit }
+}
+
+// The color that a recipe prints, by Neugebauer's model: halftone dots overlap at random, and each
+// swatch counts by the share of the paper that has just its inks. Mixing in Lab, which is a cube
+// root of reflectance, amounts to the Yule-Nielsen correction with n = 3.
+pub fn Press.predict(self, recipe: Recipe) -> Lab {
+  cyan = areas(recipe.cyan)
+  magenta = areas(recipe.magenta)
+  yellow = areas(recipe.yellow)
+  black = areas(recipe.black)
+
+  var l = 0.0, a = 0.0, b = 0.0
+  for inks, swatch in @swatches {
+    share = cyan[inks % 2] * magenta[inks / 2 % 2] * yellow[inks / 4 % 2] * black[inks / 8]
+    l += share * swatch.l
+    a += share * swatch.a
+    b += share * swatch.b
+  }
+
+  Lab { l, a, b }
+}
+
+// The shares of the paper that are without an ink, and with it.
+fn areas(amount: Percent) -> [F64; 2] { [F64(100 - amount) / 100.0, F64(amount) / 100.0] }

@@ -1,0 +1,91 @@
+// Presses and colors for the tests and the benchmark. The swatches are typical of their papers, and
+// aren't the measurements of any one press.
+
+import random
+
+import ./color { Lab }
+import ./press { InkLimit, Press, Recipe, Swatches }
+
+pub type Paper = coated | lightweight | newsprint
+
+pub fn lab(l: F64, a: F64, b: F64) -> Lab { Lab { l, a, b } }
+
+pub fn recipe(cyan: Int, magenta: Int, yellow: Int, black: Int) -> Recipe {
+  Recipe { cyan, magenta, yellow, black }
+}
+
+pub fn press_for(paper: Paper, ink_limit: InkLimit) -> Press {
+  Press.new(swatches_for(paper), ink_limit) catch _ { panic("a sample swatch is mistyped") }
+}
+
+// A color of any lightness and hue. Most are muted, as cloth is, and about half can't be printed.
+pub fn random_color(edit rng: random.Rng) -> Lab {
+  lightness = 100.0 * rng.float()
+  chroma = 110.0 * rng.float().powi(2)
+  hue = (360.0 * rng.float()).to_radians()
+  lab(lightness, chroma * hue.cos(), chroma * hue.sin())
+}
+
+pub fn random_colors(seed: Int, count: Size) -> List<Lab> {
+  var rng = random.new(seed)
+  List.filled_by(count, _ => random_color(edit rng))
+}
+
+pub fn swatches_for(paper: Paper) -> Swatches {
+  match paper {
+    :coated => Swatches {
+      paper: lab(95.0, 0.0, -2.0),
+      c: lab(55.0, -37.0, -50.0),
+      m: lab(48.0, 74.0, -3.0),
+      y: lab(89.0, -5.0, 93.0),
+      k: lab(16.0, 0.0, 0.0),
+      cm: lab(24.0, 22.0, -46.0),
+      cy: lab(50.0, -65.0, 27.0),
+      my: lab(47.0, 68.0, 48.0),
+      ck: lab(11.3, -8.6, -10.2),
+      mk: lab(11.7, 13.9, 1.3),
+      yk: lab(15.7, -3.1, 11.7),
+      cmy: lab(23.0, 0.0, 0.0),
+      cmk: lab(7.9, 5.8, -5.9),
+      cyk: lab(11.9, -12.5, 4.2),
+      myk: lab(12.6, 9.7, 7.1),
+      cmyk: lab(8.7, -0.1, 2.1),
+    }
+    :lightweight => Swatches {
+      paper: lab(89.0, 0.0, 3.0),
+      c: lab(56.0, -37.0, -42.0),
+      m: lab(47.0, 71.0, -4.0),
+      y: lab(84.0, -1.0, 88.0),
+      k: lab(20.0, 1.0, 2.0),
+      cm: lab(27.0, 17.0, -44.0),
+      cy: lab(49.0, -59.0, 27.0),
+      my: lab(46.0, 65.0, 46.0),
+      ck: lab(14.0, -7.0, -7.0),
+      mk: lab(14.0, 12.0, 2.0),
+      yk: lab(19.0, -2.0, 12.0),
+      cmy: lab(27.0, -2.0, -1.0),
+      cmk: lab(11.0, 3.0, -5.0),
+      cyk: lab(15.0, -10.0, 5.0),
+      myk: lab(15.0, 9.0, 7.0),
+      cmyk: lab(11.0, 0.0, 1.0),
+    }
+    :newsprint => Swatches {
+      paper: lab(82.0, 0.0, 3.0),
+      c: lab(57.0, -23.0, -27.0),
+      m: lab(54.0, 44.0, -2.0),
+      y: lab(78.0, -3.0, 58.0),
+      k: lab(36.0, 1.0, 4.0),
+      cm: lab(41.0, 7.0, -22.0),
+      cy: lab(53.0, -34.0, 17.0),
+      my: lab(52.0, 41.0, 25.0),
+      ck: lab(33.0, -5.0, -3.0),
+      mk: lab(33.0, 8.0, 2.0),
+      yk: lab(35.0, 0.0, 10.0),
+      cmy: lab(40.0, 0.0, 1.0),
+      cmk: lab(31.0, 2.0, -2.0),
+      cyk: lab(33.0, -7.0, 5.0),
+      myk: lab(33.0, 7.0, 6.0),
+      cmyk: lab(30.0, 0.0, 2.0),
+    }
+  }
+}
