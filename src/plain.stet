@@ -1,0 +1,226 @@
+// The plain solver, which finds a recipe for one color at a time.
+//
+// It's a primal-dual interior-point search with Gauss-Newton steps. The amounts start well inside
+// nine walls: no ink under 0, no ink over 100, and the ink limit. Each step moves them toward the
+// fabric's color while the walls push back, less hard each time. At the end, each amount is rounded
+// down or up, in whichever combination prints best.
+
+import arrays
+import ./color { Lab }
+import ./press { Press, Recipe }
+import ./tuning
+
+// A polynomial in the four amounts. As with a swatch, a term's index has a bit for each of its
+// inks.
+type Polynomial = [F32; 16]
+
+// How far a recipe prints from the fabric: in lightness, along the fabric's hue, and across it.
+type Miss = [Polynomial; 3]
+
+// For each wall, the room that's left and how hard it pushes. Walls 0 to 3 are the inks' floors, so
+// their rooms are the amounts. Walls 4 to 7 are the ceilings, and wall 8 is the ink limit.
+type Walls { room: [F32; 9], force: [F32; 9] }
+
+// An error of hue counts `hue_weight` times as much as it does in CIE94.
+pub fn best_recipes(press: Press, targets: [Lab], hue_weight: F32) -> List<Recipe> {
+  model = [
+    polynomial(arrays.map(press.swatches, swatch => swatch.l)),
+    polynomial(arrays.map(press.swatches, swatch => swatch.a)),
+    polynomial(arrays.map(press.swatches, swatch => swatch.b)),
+  ]
+
+  targets.map(target => best_recipe(miss_from(model, target, hue_weight), press.ink_limit))
+}
+
+fn best_recipe(miss: Miss, limit: Int) -> Recipe {
+  (first, first_cost) = rounded(miss, descend(miss, tuning.black_start, limit), limit)
+  if first_cost <= tuning.good_enough { return first }
+
+  (second, second_cost) = rounded(miss, descend(miss, tuning.color_start, limit), limit)
+  if second_cost < first_cost { second } else { first }
+}
+
+// The polynomial that has these values at the 16 swatches.
+fn polynomial(values: [F64; 16]) -> Polynomial {
+  var terms = values
+  for ink in [1, 2, 4, 8] {
+    for term in 0..16 {
+      if (term & ink) != 0 { terms[term] = (terms[term] - terms[term - ink]) / 100.0 }
+    }
+  }
+
+  arrays.map(terms, term => F32(term))
+}
+
+fn miss_from(model: [Polynomial; 3], target: Lab, hue_weight: F32) -> Miss {
+  (l, a, b) = (F32(target.l), F32(target.a), F32(target.b))
+  chroma = (a * a + b * b).sqrt()
+
+  // A gray has no hue, so any direction will do.
+  (cos, sin) = if chroma < 0.001 { (F32(1), F32(0)) } else { (a / chroma, b / chroma) }
+  favor = 1.0 + (hue_weight - 1.0) * min(chroma / tuning.colorful, 1.0)
+  along = 1.0 / (1.0 + 0.045 * chroma)
+  across = favor / (1.0 + 0.015 * chroma)
+
+  var offset = model
+  offset[0][0] -= l
+  offset[1][0] -= a
+  offset[2][0] -= b
+
+  var miss = offset
+  for term in 0..16 {
+    miss[1][term] = offset[1][term].mul_add(along * cos, offset[2][term] * (along * sin))
+    miss[2][term] = offset[2][term].mul_add(across * cos, -offset[1][term] * (across * sin))
+  }
+
+  miss
+}
+
+fn value_at(polynomial: Polynomial, amounts: [F32; 4]) -> F32 {
+  var terms = polynomial
+  for ink in reverse 0..4 {
+    bit = 1 << ink
+    for term in 0..bit {
+      terms[term] = terms[term + bit].mul_add(amounts[ink], terms[term])
+    }
+  }
+
+  terms[0]
+}
+
+fn derivative(polynomial: Polynomial, ink: Int) -> Polynomial {
+  bit = 1 << ink
+  var terms = [F32(0); 16]
+  for term in 0..16 {
+    if (term & bit) != 0 { terms[term - bit] = polynomial[term] }
+  }
+
+  terms
+}
+
+fn dot(x: [F32; 3], y: [F32; 3]) -> F32 { x[2].mul_add(y[2], x[1].mul_add(y[1], x[0] * y[0])) }
+
+fn sum(x: [F32; 4]) -> F32 { (x[0] + x[1]) + (x[2] + x[3]) }
+
+fn Walls.amounts(self) -> [F32; 4] { [@room[0], @room[1], @room[2], @room[3]] }
+
+// The amounts that print closest, before rounding.
+fn descend(miss: Miss, start: [F32; 4], limit: Int) -> [F32; 4] {
+  allowed = F32(limit) + tuning.limit_margin
+  scale = min(tuning.start_share * allowed / sum(start), 1.0)
+
+  var room = [F32(0); 9], barrier = tuning.first_barrier
+  for ink in 0..4 {
+    room[ink] = scale * start[ink]
+    room[ink + 4] = 100.0 - room[ink]
+  }
+
+  room[8] = allowed - scale * sum(start)
+
+  var walls = Walls { room, force: arrays.map(room, left => barrier / left) }
+  for _ in 0..tuning.steps {
+    step(miss, edit walls, barrier)
+    barrier *= tuning.barrier_decay
+  }
+
+  walls.amounts()
+}
+
+fn step(miss: Miss, edit walls: Walls, barrier: F32) {
+  amounts = walls.amounts()
+  error = arrays.map(miss, part => value_at(part, amounts))
+  slopes = arrays.map([0, 1, 2, 3], ink => {
+    arrays.map(miss, part => value_at(derivative(part, ink), amounts))
+  })
+
+  nearness = arrays.map(walls.room, left => 1.0 / left)
+  var stiffness = [F32(0); 9]
+  for wall in 0..9 { stiffness[wall] = walls.force[wall] * nearness[wall] }
+
+  damping = dot(error, error).sqrt().mul_add(tuning.damping_per_miss, tuning.least_damping)
+  var curvature = [[F32(0); 4]; 4], pull = [F32(0); 4]
+  for ink in 0..4 {
+    for other in 0..4 { curvature[ink][other] = dot(slopes[ink], slopes[other]) }
+    curvature[ink][ink] += damping + (stiffness[ink] + stiffness[ink + 4])
+    push = barrier * (nearness[ink] - nearness[ink + 4] - nearness[8])
+    pull[ink] = push - (dot(error, slopes[ink]) + tuning.ink_cost)
+  }
+
+  // The ink limit's stiffness belongs in every cell of the matrix, where it would swamp the rest in
+  // an F32. So it's applied afterward, by the Sherman-Morrison formula.
+  free = solution(curvature, pull)
+  give = solution(curvature, [1.0; 4])
+  added = sum(free) / stiffness[8].mul_add(sum(give), 1.0)
+
+  var change = [F32(0); 9]
+  for ink in 0..4 {
+    change[ink] = (-give[ink]).mul_add(stiffness[8] * added, free[ink])
+    change[ink + 4] = -change[ink]
+  }
+
+  change[8] = -added
+
+  var overreach = tuning.boldness
+  for wall in 0..9 {
+    share = -change[wall] * nearness[wall]
+    if share > overreach { overreach = share }
+  }
+
+  for wall in 0..9 {
+    force = (-stiffness[wall]).mul_add(change[wall], barrier * nearness[wall])
+    least = tuning.force_kept * walls.force[wall]
+    walls.force[wall] = if force > least { force } else { least }
+    walls.room[wall] = change[wall].mul_add(tuning.boldness / overreach, walls.room[wall])
+  }
+}
+
+// Solves four equations with a symmetric matrix, by Gaussian elimination on its upper half.
+fn solution(matrix: [[F32; 4]; 4], right_side: [F32; 4]) -> [F32; 4] {
+  var m = matrix, x = right_side
+  for pivot in 0..4 {
+    for row in pivot + 1..4 {
+      factor = -m[pivot][row] * (1.0 / m[pivot][pivot])
+      for column in row..4 {
+        m[row][column] = factor.mul_add(m[pivot][column], m[row][column])
+      }
+
+      x[row] = factor.mul_add(x[pivot], x[row])
+    }
+  }
+
+  for row in reverse 0..4 {
+    for column in reverse row + 1..4 { x[row] = (-m[row][column]).mul_add(x[column], x[row]) }
+    x[row] *= 1.0 / m[row][row]
+  }
+
+  x
+}
+
+// The best of the 16 ways to round that the limit allows, and its squared miss.
+fn rounded(miss: Miss, amounts: [F32; 4], limit: Int) -> (Recipe, F32) {
+  [c, m, y, k] = arrays.map(amounts, amount => amount.to_int_clamped(0, 99))
+
+  // Bare paper is within every limit, so it stands until something beats it.
+  var best = Recipe { cyan: 0, magenta: 0, yellow: 0, black: 0 }
+  var best_cost = cost_of(miss, best)
+  for black in k..=k + 1 {
+    for yellow in y..=y + 1 {
+      for magenta in m..=m + 1 {
+        for cyan in c..=c + 1 {
+          if cyan + magenta + yellow + black > limit { continue }
+          recipe = Recipe { cyan, magenta, yellow, black }
+          cost = cost_of(miss, recipe)
+          if cost < best_cost { (best, best_cost) = (recipe, cost) }
+        }
+      }
+    }
+  }
+
+  (best, best_cost)
+}
+
+fn cost_of(miss: Miss, recipe: Recipe) -> F32 {
+  amounts = [F32(recipe.cyan), F32(recipe.magenta), F32(recipe.yellow), F32(recipe.black)]
+  error = arrays.map(miss, part => value_at(part, amounts))
+  dot(error, error)
+}

@@ -1,0 +1,56 @@
+import ./color { difference }
+import ./press { InkLimit }
+import ./samples { Paper, lab, press_for, random_colors, recipe }
+
+fn recipe_for(press: Press, target: Lab, hue_weight: F32 = tuning.hue_weight) -> Recipe {
+  best_recipes(press, [target], hue_weight)[0]
+}
+
+fn hue_angle_between(x: Lab, y: Lab) -> F64 {
+  (x.a * y.b - x.b * y.a).atan2(x.a * y.a + x.b * y.b).abs().to_degrees()
+}
+
+test "the paper, a solid or a two-color overprint gets just its own inks" {
+  press = press_for(each(Paper.all), 300)
+  inks = each(
+    recipe(0, 0, 0, 0),
+    recipe(100, 0, 0, 0),
+    recipe(0, 100, 0, 0),
+    recipe(0, 0, 100, 0),
+    recipe(0, 0, 0, 100),
+    recipe(0, 100, 100, 0),
+    recipe(100, 0, 100, 0),
+  )
+  expect recipe_for(press, press.predict(inks)) == inks
+}
+
+test "a gray that three inks can print gets black, which takes less" {
+  press = press_for(:coated, 300)
+  found = recipe_for(press, press.predict(recipe(50, 40, 40, 0)))
+  expect found.black > 40 and found.total() < 65
+}
+
+test "a color that can be printed is matched, even with no ink to spare" (paper: Paper, r: Recipe) {
+  press = press_for(paper, each(r.total(), 400))
+  target = press.predict(r)
+  expect difference(target, press.predict(recipe_for(press, target))) < 1.0
+}
+
+test "no recipe is over the limit" (paper: Paper, limit: InkLimit, seed: Int) {
+  found = best_recipes(press_for(paper, limit), random_colors(seed, 8), tuning.hue_weight)
+  expect found.all(r => r.cyan + r.magenta + r.yellow + r.black <= limit)
+}
+
+test "a deep violet under a tight limit isn't left on the side of black" {
+  found = recipe_for(press_for(:coated, 150), lab(28.0, 56.0, -45.0))
+  expect found.black == 0 and found.total() == 150
+}
+
+test "favoring hue gets closer to the hue of a color that can't be printed" {
+  press = press_for(:coated, 300)
+  target = each(lab(70.0, 50.0, 85.0), lab(30.0, 60.0, -85.0), lab(85.0, -70.0, 70.0))
+  favored = press.predict(recipe_for(press, target))
+  even = press.predict(recipe_for(press, target, 1.0))
+  expect hue_angle_between(target, favored) < hue_angle_between(target, even)
+  expect hue_angle_between(target, favored) < 3.0
+}

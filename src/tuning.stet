@@ -1,0 +1,46 @@
+// The numbers that steer the search. They were chosen by comparing its recipes with the best of all
+// recipes, on the sample presses.
+
+// How many times an error of hue counts, against one of lightness or chroma. At 5, a color that
+// can't be printed typically stays within a degree of its hue. At 2, a neon green was 9 degrees
+// off.
+pub const hue_weight: F32 = 5.0
+
+// A fabric with less chroma than this is nearly gray, and its hue is favored that much less.
+pub const colorful: F32 = 10.0
+
+// A dark color can be reached with black or with the other three inks. Under a tight limit, the way
+// from one to the other leads through worse colors, so the search has a start for each.
+pub const black_start: [F32; 4] = [20.0, 20.0, 20.0, 70.0]
+pub const color_start: [F32; 4] = [70.0, 70.0, 70.0, 5.0]
+
+// A start is scaled down until it uses no more than this share of the ink limit.
+pub const start_share: F32 = 0.8
+
+// The second start is skipped if the first one's squared miss is this small, as it can be from
+// rounding alone.
+pub const good_enough: F32 = 0.5
+
+// The search stays strictly inside its walls, so it needs some room even under a limit of 0.
+// Rounding goes by the true limit.
+pub const limit_margin: F32 = 0.05
+
+pub const steps = 10
+
+// How hard the walls push at first, and the share of that which is left after each step.
+pub const first_barrier: F32 = 3.0
+pub const barrier_decay: F32 = 0.3
+
+// A step covers at most this share of the way to a wall.
+pub const boldness: F32 = 0.95
+
+// A wall's force keeps at least this share from one step to the next.
+pub const force_kept: F32 = 0.1
+
+// Steps are shortened in proportion to the miss, since the model's slopes mislead over a long way.
+pub const damping_per_miss: F32 = 0.0005
+pub const least_damping: F32 = 0.00001
+
+// Four inks can print most colors in many ways. This cost for each percent is too small to move the
+// color visibly, and settles on the way that takes the least ink.
+pub const ink_cost: F32 = 0.001
