@@ -1,0 +1,75 @@
+import ./press { Swatches }
+import ./samples { Paper, lab, press_for, random_colors }
+
+fn agree(press: Press, targets: [Lab], hue_weight: F32 = tuning.hue_weight) -> Bool {
+  best_recipes(press, targets, hue_weight) == plain.best_recipes(press, targets, hue_weight)
+}
+
+test "full and short batches get the plain solver's recipes" {
+  count = each(0, 1, 15, 16, 17, 33)
+  expect agree(press_for(:coated, 300), random_colors(count, count))
+}
+
+test "any paper and limit get the plain solver's recipes" (
+  paper: Paper,
+  limit: InkLimit,
+  seed: Int,
+) {
+  expect agree(press_for(paper, limit), random_colors(seed, 20), each(tuning.hue_weight, 1.0))
+}
+
+test "grays and the most extreme colors get the plain solver's recipes" {
+  var targets = List<Lab>()
+  for l in [0.0, 50.0, 200.0] {
+    for a in [-500.0, 0.0, 1e-30, 500.0] {
+      for b in [-500.0, 0.0, 0.001, 500.0] { targets.push(lab(l, a, b)) }
+    }
+  }
+
+  expect agree(press_for(:coated, each(0, 1, 300, 400)), targets)
+}
+
+test "a color's recipe doesn't depend on its lane or its neighbors" (seed: Int) {
+  press = press_for(:lightweight, 260)
+  targets = random_colors(seed, 19)
+  together = best_recipes(press, targets, tuning.hue_weight)
+  expect best_recipes(press, targets.reversed(), tuning.hue_weight) == together.reversed()
+  expect best_recipes(press, targets[18..], tuning.hue_weight)[0] == together[18]
+}
+
+fn press_of(s: [Lab], limit: InkLimit) -> Press {
+  swatches = Swatches {
+    paper: s[0],
+    c: s[1],
+    m: s[2],
+    y: s[3],
+    k: s[4],
+    cm: s[5],
+    cy: s[6],
+    my: s[7],
+    ck: s[8],
+    mk: s[9],
+    yk: s[10],
+    cmy: s[11],
+    cmk: s[12],
+    cyk: s[13],
+    myk: s[14],
+    cmyk: s[15],
+  }
+
+  Press.new(swatches, limit)
+}
+
+test "inks that mix like no real ones still keep to the limit" (limit: InkLimit, seed: Int) {
+  press = press_of(random_colors(seed, 16), limit)
+  targets = random_colors(seed ^ 1, 16)
+  expect agree(press, targets)
+  for r in best_recipes(press, targets, tuning.hue_weight) {
+    expect r.cyan + r.magenta + r.yellow + r.black <= limit
+  }
+}
+
+test "inks that change nothing aren't used" {
+  press = press_of(List.filled(16, lab(90.0, 0.0, 0.0)), 300)
+  expect best_recipes(press, random_colors(1, 16), tuning.hue_weight).all(r => r.total() == 0)
+}
