@@ -13,9 +13,12 @@ pub fn Lab.is_measurable(self) -> Bool {
 // The distance from gray.
 pub fn Lab.chroma(self) -> F64 { (@a * @a + @b * @b).sqrt() }
 
+// The largest difference that's acceptable. A NaN isn't one.
+pub type Tolerance = F64 where it >= 0.0
+
 // The eye forgives more in a vivid color. These say by how much, for chroma and for hue.
 pub fn chroma_scale(chroma: F64) -> F64 { 1.0 + 0.045 * chroma }
-pub fn hue_scale(chroma: F64) -> F64 { 1.0 + 0.015 * chroma }
+fn hue_scale(chroma: F64) -> F64 { 1.0 + 0.015 * chroma }
 
 // How far a sample looks from its standard, by CIE94. About 1 is just visible.
 pub fn difference(standard: Lab, sample: Lab) -> F64 { cie94(standard, sample, standard.chroma()) }

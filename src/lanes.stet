@@ -25,6 +25,8 @@ type Found { recipe: Recipe, cost: F32 }
 
 // An error of hue counts `hue_weight` times as much as it does in CIE94.
 pub fn best_recipes(press: Press, targets: [Lab], hue_weight: F32) -> List<Recipe> {
+  claim result.size == targets.size
+  claim every recipe in result { recipe.total() <= press.ink_limit }
   tested claim same as plain.best_recipes
 
   model = model_of(press)
@@ -74,10 +76,14 @@ simd fn search(
   hue_weight: F32,
   start: [F32; 4],
 ) -> List<Found> {
+  claim result.size == targets.size
+  claim every best in result { best.recipe.total() <= limit }
+
   var found = List<Found>(), miss = [[[F32(0); width]; 16]; 3]
   found.reserve(targets.size)
   first_walls = walls_around(start, limit)
-  for batch in targets.chunks(width) {
+  while found.size < targets.size {
+    batch = targets[found.size..].first_items(width)
     aim(edit miss, model, batch, hue_weight)
 
     var walls = copy first_walls, barrier = tuning.first_barrier
@@ -322,6 +328,8 @@ inline fn solve_both(edit m: [[Row; 4]; 4], edit x: [Row; 4], edit y: [Row; 4]) 
 
 // Each lane's best of the 16 ways to round that the limit allows, and its squared miss.
 inline fn rounded(miss: Miss, walls: Walls, limit: InkLimit) -> ([[i32; width]; 4], Row) {
+  claim every lane in 0..width { fits(result.0, lane, limit) }
+
   var low = [[i32(0); width]; 4], choices = [[[F32(0); width]; 2]; 4]
   for ink in 0..4 {
     for lane in 0..width {
@@ -351,13 +359,17 @@ inline fn rounded(miss: Miss, walls: Walls, limit: InkLimit) -> ([[i32; width]; 
   paper = [miss[0][0], miss[1][0], miss[2][0]]
   var best = [[i32(0); width]; 4], best_cost = dot(paper, paper)
   for way in 0..16 {
+    invariant every lane in 0..width { fits(best, lane, limit) }
+
     cost = dot(errors[way], errors[way])
     for lane in 0..width {
-      c = low[0][lane] +% i32(way % 2)
-      m = low[1][lane] +% i32(way / 2 % 2)
-      y = low[2][lane] +% i32(way / 4 % 2)
-      k = low[3][lane] +% i32(way / 8)
-      is_better = (c +% m +% y +% k <= i32(limit)) & (cost[lane] < best_cost[lane])
+      invariant every any_lane in 0..width { fits(best, any_lane, limit) }
+
+      c = low[0][lane] + i32(way % 2)
+      m = low[1][lane] + i32(way / 2 % 2)
+      y = low[2][lane] + i32(way / 4 % 2)
+      k = low[3][lane] + i32(way / 8)
+      is_better = (c + m + y + k <= i32(limit)) & (cost[lane] < best_cost[lane])
       best[0][lane] = if is_better { c } else { best[0][lane] }
       best[1][lane] = if is_better { m } else { best[1][lane] }
       best[2][lane] = if is_better { y } else { best[2][lane] }
@@ -367,4 +379,9 @@ inline fn rounded(miss: Miss, walls: Walls, limit: InkLimit) -> ([[i32; width]; 
   }
 
   (best, best_cost)
+}
+
+spec fn fits(amounts: [[i32; width]; 4], lane: Int, limit: Int) -> Bool {
+  0 <= lane < width
+    and amounts[0][lane] + amounts[1][lane] + amounts[2][lane] + amounts[3][lane] <= limit
 }

@@ -9,11 +9,7 @@ pub type InkLimit = Int where 0 <= it <= 400
 
 pub data Recipe { cyan: Percent, magenta: Percent, yellow: Percent, black: Percent }
 
-pub fn Recipe.total(self) -> Int {
-  claim result == @cyan + @magenta + @yellow + @black
-
-  @cyan + @magenta + @yellow + @black
-}
+pub fn Recipe.total(self) -> Int { @cyan + @magenta + @yellow + @black }
 
 Recipe is Shown {
   fn text(self) -> Text { "C{@cyan} M{@magenta} Y{@yellow} K{@black}" }

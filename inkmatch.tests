@@ -1,0 +1,67 @@
+import ./src/samples { Paper, lab, press_for, random_colors, recipe }
+
+const neon_green = lab(92.0, -75.0, 85.0)
+const camel = lab(64.0, 10.0, 28.0)
+
+fn unlocked(colors: [Lab]) -> List<Fabric> { colors.map(shade => Fabric { color: shade }) }
+
+test "no fabrics get no matches" { expect match_fabrics(press_for(:coated, 300), []).is_empty() }
+
+test "a color that the press can't reach is flagged, and one that it can isn't" {
+  matches = match_fabrics(press_for(:coated, 300), unlocked([camel, neon_green]))
+  expect matches[0].error < 0.5 and not matches[0].is_flagged
+  expect matches[1].error > 10.0 and matches[1].is_flagged
+}
+
+test "the error is that of the rounded recipe" {
+  // Some black between 40% and 41% would be a perfect match, and a whole amount can't be.
+  press = press_for(:coated, 41)
+  gray = lab(95.0 - 79.0 * 0.404, 0.0, -2.0 * (1.0 - 0.404))
+  found = match_fabrics(press, unlocked([gray]), allowed: 0.1)[0]
+  expect found.recipe == recipe(0, 0, 0, 40)
+  expect found.error.is_near(79.0 * 0.004, 0.001) and found.is_flagged
+}
+
+test "an error of exactly the allowed difference passes, and any more is flagged" {
+  press = press_for(:coated, 300)
+  fabric = Fabric { color: lab(93.0, 0.0, -2.0), locked: recipe(0, 0, 0, 0) }
+  expect not match_fabrics(press, [fabric], allowed: 2.0)[0].is_flagged
+  expect match_fabrics(press, [fabric], allowed: 1.999999)[0].is_flagged
+}
+
+test "a locked recipe is kept and flagged, though a better one exists" {
+  brand = recipe(0, 100, 100, 0)
+  found = match_fabrics(press_for(:coated, 200), [Fabric { color: camel, locked: brand }])[0]
+  expect found.recipe == brand and found.printed == lab(47.0, 68.0, 48.0) and found.is_flagged
+}
+
+type Locks = List<Recipe?> where it.size <= 40
+
+test "locked fabrics don't disturb the ones around them" (paper: Paper, locks: Locks, seed: Int) {
+  press = press_for(paper, 400)
+  colors = random_colors(seed, locks.size)
+  fabrics = List.filled_by(locks.size, at => Fabric { color: colors[at], locked: locks[at] })
+  free = match_fabrics(press, unlocked(colors))
+  for at, found in match_fabrics(press, fabrics) {
+    expect found.recipe == (locks[at] else free[at].recipe)
+  }
+}
+
+test "a locked recipe over the limit is refused, and neither printed nor changed" {
+  fabrics = [Fabric { color: camel }, Fabric { color: camel, locked: recipe(80, 70, 70, 81) }]
+  expect match_fabrics(press_for(:coated, 300), fabrics) fails :locked_over_limit(1)
+  expect match_fabrics(press_for(:coated, 301), fabrics) succeeds
+}
+
+test "a fabric that isn't a color is refused" {
+  fabrics = unlocked([camel, camel, lab(50.0, F64.nan(), 0.0)])
+  expect match_fabrics(press_for(:coated, 300), fabrics) fails :unmeasurable(2)
+}
+
+test "a limit of 0 leaves the paper bare" (seed: Int) {
+  for found in match_fabrics(press_for(:coated, 0), unlocked(random_colors(seed, 5))) {
+    expect found.recipe == recipe(0, 0, 0, 0)
+  }
+}
+
+expect Tolerance.of(F64.nan()) is none and Tolerance.of(-1.0) is none
