@@ -3,9 +3,9 @@
 pub module
 
 import ./src/color
-import ./src/lanes
+
 import ./src/press as presses
-import ./src/tuning
+import ./src/solver
 
 pub type Lab = color.Lab
 pub type Tolerance = color.Tolerance
@@ -80,7 +80,7 @@ pub fn match_fabrics(press: Press, fabrics: [Fabric], allowed: Tolerance = 2.0) 
   }
 
   targets = fabrics.filter(fabric => fabric.locked is none).map(fabric => fabric.color)
-  solved = lanes.best_recipes(press, targets, tuning.hue_weight)
+  solved = solver.recipes_for(press, targets, allowed)
 
   var matches = List<Match>(), used = 0
   for at, fabric in fabrics {

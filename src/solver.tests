@@ -1,0 +1,54 @@
+import ./plain
+import ./press { InkLimit }
+import ./samples { Paper, lab, press_for, random_colors, recipe }
+
+fn error_of(press: Press, target: Lab, inks: Recipe) -> F64 {
+  difference(target, press.predict(inks))
+}
+
+// The whole choice for one color, by the plain solver and with no shortcut.
+fn plain_recipe(press: Press, target: Lab, allowed: F64) -> Recipe {
+  favored = plain.best_recipes(press, [target], tuning.hue_weight)[0]
+  if error_of(press, target, favored) <= allowed { return favored }
+  closest = plain.best_recipes(press, [target], 1.0)[0]
+  if error_of(press, target, closest) <= allowed { closest } else { favored }
+}
+
+test "recipes are the plain solver's" (paper: Paper, limit: InkLimit, seed: Int) {
+  press = press_for(paper, limit)
+  allowed = each(0.3, 2.0, 6.0)
+  targets = random_colors(seed, 18)
+  expect recipes_for(press, targets, allowed) == targets.map(x => plain_recipe(press, x, allowed))
+}
+
+test "hue gives way when that brings a color within the allowed difference, and only then" {
+  press = press_for(:coated, 300)
+  lemon = lab(89.0, -9.0, 93.0)
+  favored = lanes.best_recipes(press, [lemon], tuning.hue_weight)[0]
+  expect error_of(press, lemon, favored) > 2.0
+  expect error_of(press, lemon, recipes_for(press, [lemon], 2.0)[0]) <= 2.0
+  expect recipes_for(press, [lemon], 0.5)[0] == favored
+}
+
+// A limit of 12 leaves only 1,820 recipes, so all of them can be tried.
+test "a color is brought within the allowed difference if any recipe is well within it" (
+  seed: Int,
+) {
+  press = press_for(:coated, 12)
+  shade = random_colors(seed, 1)[0]
+  target = lab(86.0 + shade.l / 10.0, shade.a / 12.0, shade.b / 12.0)
+
+  var least = F64.infinity()
+  for c in 0..=12 {
+    for m in 0..=12 - c {
+      for y in 0..=12 - c - m {
+        for k in 0..=12 - c - m - y {
+          least = min(least, error_of(press, target, recipe(c, m, y, k)))
+        }
+      }
+    }
+  }
+
+  allowed = least + 0.5
+  expect error_of(press, target, recipes_for(press, [target], allowed)[0]) <= allowed
+}
