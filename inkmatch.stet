@@ -2,6 +2,7 @@
 
 pub module
 
+import ./src/alike
 import ./src/color
 
 import ./src/press as presses
@@ -15,6 +16,7 @@ pub type Recipe = presses.Recipe
 pub type Swatches = presses.Swatches
 pub type Press = presses.Press
 pub type BadSwatch = presses.BadSwatch
+pub type Pair = alike.Pair
 
 // How far a sample looks from its standard, by CIE94. About 1 is just visible.
 pub fn difference(standard: Lab, sample: Lab) -> F64 { color.difference(standard, sample) }
@@ -23,7 +25,12 @@ pub fn difference(standard: Lab, sample: Lab) -> F64 { color.difference(standard
 pub data Fabric { color: Lab, locked: Recipe? = none }
 
 // `printed` is the color that the recipe prints, and `error` is its difference from the fabric.
-pub data Match { recipe: Recipe, printed: Lab, error: F64, is_flagged: Bool }
+pub type Match {
+  pub readonly recipe: Recipe,
+  pub readonly printed: Lab,
+  pub readonly error: F64,
+  pub readonly is_flagged: Bool,
+}
 
 // Each case holds the fabric's position in the list.
 pub type BadFabric = unmeasurable(Int) | locked_over_limit(Int)
@@ -94,6 +101,17 @@ pub fn match_fabrics(press: Press, fabrics: [Fabric], allowed: Tolerance = 2.0) 
   }
 
   matches
+}
+
+// Finds every two fabrics whose printed colors are no more than `within` apart, in order of their
+// positions. A group of n fabrics that all print alike makes n * (n - 1) / 2 pairs.
+pub fn alike_pairs(matches: [Match], within: Tolerance = 1.0) -> List<Pair> {
+  // No pair is a false alarm.
+  claim every pair in result {
+    alike.is_alike(pair, matches.map(found => found.printed), within)
+  }
+
+  alike.pairs(matches.map(found => found.printed), within)
 }
 
 spec fn ink_in(recipe: Recipe) -> Int {

@@ -64,4 +64,18 @@ test "a limit of 0 leaves the paper bare" (seed: Int) {
   }
 }
 
+test "two vivid yellows that look different collapse into one printed color" {
+  cloth = [lab(89.0, -5.4, 100.0), camel, lab(89.0, -7.3, 135.0), lab(89.0, -5.4, 100.0)]
+  expect difference(cloth[0], cloth[2]) > 5.0
+  pairs = alike_pairs(match_fabrics(press_for(:coated, 300), unlocked(cloth)))
+  expect pairs.map(pair => (pair.first, pair.second)) == [(0, 2), (0, 3), (2, 3)]
+}
+
+test "a locked fabric is paired by what it prints, and not by its cloth" {
+  red = lab(47.0, 68.0, 48.0)
+  brand = Fabric { color: camel, locked: recipe(0, 100, 100, 0) }
+  matches = match_fabrics(press_for(:coated, 300), [brand] + unlocked([camel, red]))
+  expect alike_pairs(matches) == [Pair { first: 0, second: 2, difference: 0.0 }]
+}
+
 expect Tolerance.of(F64.nan()) is none and Tolerance.of(-1.0) is none

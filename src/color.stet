@@ -23,6 +23,9 @@ fn hue_scale(chroma: F64) -> F64 { 1.0 + 0.015 * chroma }
 // How far a sample looks from its standard, by CIE94. About 1 is just visible.
 pub fn difference(standard: Lab, sample: Lab) -> F64 { cie94(standard, sample, standard.chroma()) }
 
+// CIE94 for two colors of which neither is the standard, so that their order doesn't matter.
+pub fn mutual_difference(x: Lab, y: Lab) -> F64 { cie94(x, y, (x.chroma() * y.chroma()).sqrt()) }
+
 fn cie94(x: Lab, y: Lab, scaling_chroma: F64) -> F64 {
   (l, a, b) = (x.l - y.l, x.a - y.a, x.b - y.b)
   chroma = x.chroma() - y.chroma()

@@ -19,6 +19,17 @@ test "a duller color of the same hue differs only in chroma" (a: i8, b: i8) {
   expect difference(vivid, dull).is_near(0.3 * chroma / (1.0 + 0.045 * chroma), 1e-9)
 }
 
+test "a mutual difference is the same both ways, and between the two one-way ones" (n: [i8; 4]) {
+  x = lab(40.0, F64(n[0]), F64(n[1]))
+  y = lab(43.0, F64(n[2]), F64(n[3]))
+  (there, back) = (difference(x, y), difference(y, x))
+  expect mutual_difference(x, y) == mutual_difference(y, x)
+  expect min(there, back) - 1e-9 <= mutual_difference(x, y) <= max(there, back) + 1e-9
+}
+
+// The chromas are 10 and 40, whose geometric mean is 20.
+expect mutual_difference(lab(50.0, 10.0, 0.0), lab(50.0, 40.0, 0.0)).is_near(30.0 / 1.9, 1e-9)
+
 test "neon cloth can be measured, and nonsense can't" {
   expect lab(108.0, -35.0, 118.0).is_measurable()
   expect lab(0.0, 0.0, 0.0).is_measurable()
