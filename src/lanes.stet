@@ -12,11 +12,14 @@ const width = 16
 // One number for each color. Every `for lane in 0..width` becomes vector instructions.
 type Row = [F32; width]
 
+const zeros: Row = [0.0; width]
+
 // The press's L, a and b, as polynomials in the four amounts.
 type Model = [[F32; 16]; 3]
 
-// Each lane's miss in lightness, along its hue and across it, as polynomials in the four amounts.
-type Miss = [[Row; 16]; 3]
+// Each lane's miss in lightness, along its hue and across it, as polynomials in the four amounts,
+// and what turns the second of those into the error of having gone past gray.
+type Miss { parts: [[Row; 16]; 3], past_gray_scale: Row, past_gray_offset: Row }
 
 type Walls { room: [Row; 9], force: [Row; 9] }
 
@@ -79,7 +82,8 @@ simd fn search(
   claim result.size == targets.size
   claim every best in result { best.recipe.total() <= limit }
 
-  var found = List<Found>(), miss = [[[F32(0); width]; 16]; 3]
+  var found = List<Found>()
+  var miss = Miss { parts: [[zeros; 16]; 3], past_gray_scale: zeros, past_gray_offset: zeros }
   found.reserve(targets.size)
   first_walls = walls_around(start, limit)
   while found.size < targets.size {
@@ -113,7 +117,7 @@ inline fn walls_around(start: [F32; 4], limit: InkLimit) -> Walls {
   total = (start[0] + start[1]) + (start[2] + start[3])
   scale = min(tuning.start_share * allowed / total, 1.0)
 
-  var room = [[allowed - scale * total; width]; 9], force = [[F32(0); width]; 9]
+  var room = [[allowed - scale * total; width]; 9], force = [zeros; 9]
   for ink in 0..4 {
     room[ink] = [scale * start[ink]; width]
     room[ink + 4] = [100.0 - scale * start[ink]; width]
@@ -131,12 +135,12 @@ inline fn walls_around(start: [F32; 4], limit: InkLimit) -> Walls {
 inline fn aim(edit miss: Miss, model: Model, batch: [Lab], hue_weight: F32) {
   require batch.size <= width
 
-  var l = [F32(0); width], a = [F32(0); width], b = [F32(0); width]
+  var l = zeros, a = zeros, b = zeros
   for lane, target in batch {
     (l[lane], a[lane], b[lane]) = (F32(target.l), F32(target.a), F32(target.b))
   }
 
-  var turn = [[F32(0); width]; 4]
+  var turn = [zeros; 4]
   for lane in 0..width {
     chroma = (a[lane] * a[lane] + b[lane] * b[lane]).sqrt()
     cos = if chroma < 0.001 { F32(1) } else { a[lane] / chroma }
@@ -147,28 +151,38 @@ inline fn aim(edit miss: Miss, model: Model, batch: [Lab], hue_weight: F32) {
     across = favor / (1.0 + 0.015 * chroma)
     (turn[0][lane], turn[1][lane]) = (along * cos, along * sin)
     (turn[2][lane], turn[3][lane]) = (across * cos, across * sin)
+    extra = (across * across - along * along).sqrt()
+    (miss.past_gray_scale[lane], miss.past_gray_offset[lane]) = (extra / along, extra * chroma)
   }
 
   for term in 0..16 {
     for lane in 0..width {
       off_a = if term == 0 { model[1][0] - a[lane] } else { model[1][term] }
       off_b = if term == 0 { model[2][0] - b[lane] } else { model[2][term] }
-      miss[0][term][lane] = if term == 0 { model[0][0] - l[lane] } else { model[0][term] }
-      miss[1][term][lane] = off_a.mul_add(turn[0][lane], off_b * turn[1][lane])
-      miss[2][term][lane] = off_b.mul_add(turn[2][lane], -off_a * turn[3][lane])
+      miss.parts[0][term][lane] = if term == 0 { model[0][0] - l[lane] } else { model[0][term] }
+      miss.parts[1][term][lane] = off_a.mul_add(turn[0][lane], off_b * turn[1][lane])
+      miss.parts[2][term][lane] = off_b.mul_add(turn[2][lane], -off_a * turn[3][lane])
     }
   }
 }
 
 inline fn step(miss: Miss, edit walls: Walls, barrier: F32) {
-  var error = [[F32(0); width]; 3], slopes = [[[F32(0); width]; 3]; 4]
+  var error = [zeros; 4], slopes = [[zeros; 4]; 4]
   for part in 0..3 {
-    (value, slope) = value_and_slopes(miss[part], walls)
+    (value, slope) = value_and_slopes(miss.parts[part], walls)
     error[part] = value
     for ink in 0..4 { slopes[ink][part] = slope[ink] }
   }
 
-  var nearness = [[F32(0); width]; 9], stiffness = [[F32(0); width]; 9]
+  error[3] = past_gray(miss, error[1])
+  for ink in 0..4 {
+    for lane in 0..width {
+      slope = slopes[ink][1][lane] * miss.past_gray_scale[lane]
+      slopes[ink][3][lane] = if error[3][lane] < 0.0 { slope } else { 0.0 }
+    }
+  }
+
+  var nearness = [zeros; 9], stiffness = [zeros; 9]
   for wall in 0..9 {
     for lane in 0..width {
       nearness[wall][lane] = 1.0 / walls.room[wall][lane]
@@ -181,7 +195,7 @@ inline fn step(miss: Miss, edit walls: Walls, barrier: F32) {
     damping[lane] = damping[lane].sqrt().mul_add(tuning.damping_per_miss, tuning.least_damping)
   }
 
-  var curvature = [[[F32(0); width]; 4]; 4], free = [[F32(0); width]; 4]
+  var curvature = [[zeros; 4]; 4], free = [zeros; 4]
   for ink in 0..4 {
     for other in 0..4 {
       if other >= ink { curvature[ink][other] = dot(slopes[ink], slopes[other]) }
@@ -198,7 +212,7 @@ inline fn step(miss: Miss, edit walls: Walls, barrier: F32) {
   var give = [[F32(1); width]; 4]
   solve_both(edit curvature, edit free, edit give)
 
-  var change = [[F32(0); width]; 9]
+  var change = [zeros; 9]
   for lane in 0..width {
     all_free = (free[0][lane] + free[1][lane]) + (free[2][lane] + free[3][lane])
     all_give = (give[0][lane] + give[1][lane]) + (give[2][lane] + give[3][lane])
@@ -224,7 +238,7 @@ inline fn advance(
   stiffness: [Row; 9],
   barrier: F32,
 ) {
-  var overreach = [tuning.boldness; width], stride = [F32(0); width]
+  var overreach = [tuning.boldness; width], stride = zeros
   for wall in 0..9 {
     for lane in 0..width {
       share = -change[wall][lane] * nearness[wall][lane]
@@ -259,20 +273,20 @@ inline fn value_and_slopes(terms: [Row; 16], walls: Walls) -> (Row, [Row; 4]) {
 
 // Fixes the amount of a polynomial's last ink, which leaves half as many terms.
 inline fn fix<n, half>(terms: [Row; n], amount: Row) -> [Row; half] {
-  var rest = [[F32(0); width]; half]
+  var rest = [zeros; half]
   for term in 0..half { rest[term] = line([terms[term], terms[term + half]], amount) }
   rest
 }
 
 // The terms that have a polynomial's last ink.
 inline fn upper<n, half>(terms: [Row; n]) -> [Row; half] {
-  var rest = [[F32(0); width]; half]
+  var rest = [zeros; half]
   for term in 0..half { rest[term] = terms[term + half] }
   rest
 }
 
 inline fn line(terms: [Row; 2], amount: Row) -> Row {
-  var value = [F32(0); width]
+  var value = zeros
   for lane in 0..width {
     value[lane] = terms[1][lane].mul_add(amount[lane], terms[0][lane])
   }
@@ -280,11 +294,25 @@ inline fn line(terms: [Row; 2], amount: Row) -> Row {
   value
 }
 
-inline fn dot(x: [Row; 3], y: [Row; 3]) -> Row {
-  var total = [F32(0); width]
+inline fn past_gray(miss: Miss, along: Row) -> Row {
+  var error = line([miss.past_gray_offset, miss.past_gray_scale], along)
+  for lane in 0..width {
+    error[lane] = if error[lane] < 0.0 { error[lane] } else { 0.0 }
+  }
+
+  error
+}
+
+inline fn squared_miss(miss: Miss, parts: [Row; 3]) -> Row {
+  error = [parts[0], parts[1], parts[2], past_gray(miss, parts[1])]
+  dot(error, error)
+}
+
+inline fn dot(x: [Row; 4], y: [Row; 4]) -> Row {
+  var total = zeros
   for lane in 0..width {
     two = x[1][lane].mul_add(y[1][lane], x[0][lane] * y[0][lane])
-    total[lane] = x[2][lane].mul_add(y[2][lane], two)
+    total[lane] = x[3][lane].mul_add(y[3][lane], x[2][lane].mul_add(y[2][lane], two))
   }
 
   total
@@ -292,12 +320,12 @@ inline fn dot(x: [Row; 3], y: [Row; 3]) -> Row {
 
 // Replaces two right sides with their solutions, by one elimination of the matrix's upper half.
 inline fn solve_both(edit m: [[Row; 4]; 4], edit x: [Row; 4], edit y: [Row; 4]) {
-  var inverse = [[F32(0); width]; 4]
+  var inverse = [zeros; 4]
   for pivot in 0..4 {
     for lane in 0..width { inverse[pivot][lane] = 1.0 / m[pivot][pivot][lane] }
     for row in 0..4 {
       if row <= pivot { continue }
-      var factor = [F32(0); width]
+      var factor = zeros
       for lane in 0..width { factor[lane] = -m[pivot][row][lane] * inverse[pivot][lane] }
       for column in 0..4 {
         if column >= row {
@@ -330,7 +358,7 @@ inline fn solve_both(edit m: [[Row; 4]; 4], edit x: [Row; 4], edit y: [Row; 4]) 
 inline fn rounded(miss: Miss, walls: Walls, limit: InkLimit) -> ([[i32; width]; 4], Row) {
   claim every lane in 0..width { fits(result.0, lane, limit) }
 
-  var low = [[i32(0); width]; 4], choices = [[[F32(0); width]; 2]; 4]
+  var low = [[i32(0); width]; 4], choices = [[zeros; 2]; 4]
   for ink in 0..4 {
     for lane in 0..width {
       low[ink][lane] = i32(walls.room[ink][lane].to_int_clamped(0, 99))
@@ -339,10 +367,10 @@ inline fn rounded(miss: Miss, walls: Walls, limit: InkLimit) -> ([[i32; width]; 
     }
   }
 
-  var errors = [[[F32(0); width]; 3]; 16]
+  var errors = [[zeros; 3]; 16]
   for part in 0..3 {
     for k in 0..2 {
-      cmy = fix<16, 8>(miss[part], choices[3][k])
+      cmy = fix<16, 8>(miss.parts[part], choices[3][k])
       for y in 0..2 {
         cm = fix<8, 4>(cmy, choices[2][y])
         for m in 0..2 {
@@ -356,12 +384,12 @@ inline fn rounded(miss: Miss, walls: Walls, limit: InkLimit) -> ([[i32; width]; 
   }
 
   // Bare paper is within every limit, so it stands until something beats it.
-  paper = [miss[0][0], miss[1][0], miss[2][0]]
-  var best = [[i32(0); width]; 4], best_cost = dot(paper, paper)
+  paper = [miss.parts[0][0], miss.parts[1][0], miss.parts[2][0]]
+  var best = [[i32(0); width]; 4], best_cost = squared_miss(miss, paper)
   for way in 0..16 {
     invariant every lane in 0..width { fits(best, lane, limit) }
 
-    cost = dot(errors[way], errors[way])
+    cost = squared_miss(miss, errors[way])
     for lane in 0..width {
       invariant every any_lane in 0..width { fits(best, any_lane, limit) }
 

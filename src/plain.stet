@@ -14,8 +14,10 @@ import ./tuning
 // inks.
 type Polynomial = [F32; 16]
 
-// How far a recipe prints from the fabric: in lightness, along the fabric's hue, and across it.
-type Miss = [Polynomial; 3]
+// How far a recipe prints from the fabric: in lightness, along the fabric's hue, and across it. A
+// color that goes along the hue to gray and out the other side has the opposite hue, which is a
+// fourth error. That one is `along * past_gray_scale + past_gray_offset`, where that's negative.
+type Miss { parts: [Polynomial; 3], past_gray_scale: F32, past_gray_offset: F32 }
 
 // For each wall, the room that's left and how hard it pushes. Walls 0 to 3 are the inks' floors, so
 // their rooms are the amounts. Walls 4 to 7 are the ceilings, and wall 8 is the ink limit.
@@ -67,13 +69,27 @@ fn miss_from(model: [Polynomial; 3], target: Lab, hue_weight: F32) -> Miss {
   offset[1][0] -= a
   offset[2][0] -= b
 
-  var miss = offset
+  var parts = offset
   for term in 0..16 {
-    miss[1][term] = offset[1][term].mul_add(along * cos, offset[2][term] * (along * sin))
-    miss[2][term] = offset[2][term].mul_add(across * cos, -offset[1][term] * (across * sin))
+    parts[1][term] = offset[1][term].mul_add(along * cos, offset[2][term] * (along * sin))
+    parts[2][term] = offset[2][term].mul_add(across * cos, -offset[1][term] * (across * sin))
   }
 
-  miss
+  // Past gray, this brings the weight along the hue up to the weight across it.
+  extra = (across * across - along * along).sqrt()
+  Miss { parts, past_gray_scale: extra / along, past_gray_offset: extra * chroma }
+}
+
+fn Miss.errors(self, amounts: [F32; 4]) -> [F32; 4] {
+  [lightness, along, across] = arrays.map(@parts, part => value_at(part, amounts))
+  past_gray = along.mul_add(@past_gray_scale, @past_gray_offset)
+  [lightness, along, across, if past_gray < 0.0 { past_gray } else { 0.0 }]
+}
+
+// How each error changes with one ink.
+fn Miss.slopes(self, amounts: [F32; 4], ink: Int, is_past_gray: Bool) -> [F32; 4] {
+  [lightness, along, across] = arrays.map(@parts, part => value_at(derivative(part, ink), amounts))
+  [lightness, along, across, if is_past_gray { along * @past_gray_scale } else { 0.0 }]
 }
 
 fn value_at(polynomial: Polynomial, amounts: [F32; 4]) -> F32 {
@@ -98,7 +114,11 @@ fn derivative(polynomial: Polynomial, ink: Int) -> Polynomial {
   terms
 }
 
-fn dot(x: [F32; 3], y: [F32; 3]) -> F32 { x[2].mul_add(y[2], x[1].mul_add(y[1], x[0] * y[0])) }
+fn dot(x: [F32; 4], y: [F32; 4]) -> F32 {
+  var total = x[0] * y[0]
+  for i in 1..4 { total = x[i].mul_add(y[i], total) }
+  total
+}
 
 fn sum(x: [F32; 4]) -> F32 { (x[0] + x[1]) + (x[2] + x[3]) }
 
@@ -128,10 +148,8 @@ fn descend(miss: Miss, start: [F32; 4], limit: Int) -> [F32; 4] {
 
 fn step(miss: Miss, edit walls: Walls, barrier: F32) {
   amounts = walls.amounts()
-  error = arrays.map(miss, part => value_at(part, amounts))
-  slopes = arrays.map([0, 1, 2, 3], ink => {
-    arrays.map(miss, part => value_at(derivative(part, ink), amounts))
-  })
+  error = miss.errors(amounts)
+  slopes = arrays.map([0, 1, 2, 3], ink => miss.slopes(amounts, ink, error[3] < 0.0))
 
   nearness = arrays.map(walls.room, left => 1.0 / left)
   var stiffness = [F32(0); 9]
@@ -221,6 +239,6 @@ fn rounded(miss: Miss, amounts: [F32; 4], limit: Int) -> (Recipe, F32) {
 
 fn cost_of(miss: Miss, recipe: Recipe) -> F32 {
   amounts = [F32(recipe.cyan), F32(recipe.magenta), F32(recipe.yellow), F32(recipe.black)]
-  error = arrays.map(miss, part => value_at(part, amounts))
+  error = miss.errors(amounts)
   dot(error, error)
 }

@@ -54,3 +54,18 @@ test "favoring hue gets closer to the hue of a color that can't be printed" {
   expect hue_angle_between(target, favored) < hue_angle_between(target, even)
   expect hue_angle_between(target, favored) < 3.0
 }
+
+test "a color too dark to print doesn't get the opposite hue" {
+  (paper, target) =
+    each((Paper.lightweight, lab(1.12, -57.56, 65.68)), (Paper.newsprint, lab(8.12, 1.04, 94.56)))
+  press = press_for(paper, 240)
+  printed = press.predict(recipe_for(press, target))
+  expect printed.chroma() < 1.0 or hue_angle_between(target, printed) < 15.0
+}
+
+// Ink can only cancel the paper's yellow by darkening it, so some of the yellow stays.
+test "a violet that's lighter than the paper gets ink against the paper's yellow" {
+  press = press_for(:newsprint, 240)
+  paper = press.predict(recipe(0, 0, 0, 0))
+  expect press.predict(recipe_for(press, lab(91.29, 16.33, -63.93))).b < paper.b - 1.0
+}
