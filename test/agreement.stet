@@ -1,0 +1,21 @@
+// Checks that the lanes give the plain solver's recipes in a built program. The other tests run
+// vector code a lane at a time.
+
+import ../src/lanes
+import ../src/plain
+import ../src/samples { Paper, press_for, random_colors }
+import ../src/tuning
+
+fn main() {
+  for paper in Paper.all {
+    for limit in [0, 100, 150, 240, 300, 400] {
+      press = press_for(paper, limit)
+      colors = random_colors(limit, 3000)
+      for weight in [tuning.hue_weight, 1.0] {
+        if lanes.best_recipes(press, colors, weight) != plain.best_recipes(press, colors, weight) {
+          panic("the lanes disagree with the plain solver")
+        }
+      }
+    }
+  }
+}

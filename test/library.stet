@@ -1,0 +1,38 @@
+// Runs a whole mill's library of 100,000 colors through the package, and checks each answer against
+// the rules.
+
+import inkmatch { Fabric }
+
+import ../src/samples { press_for, random_colors, recipe }
+
+fn main() {
+  press = press_for(:coated, 280)
+  brand = recipe(10, 100, 90, 20)
+  colors = random_colors(2027, 100_000)
+  fabrics = List.filled_by(colors.size, at => {
+    Fabric { color: colors[at], locked: if at % 1000 == 0 { brand } else { none } }
+  })
+
+  matches = inkmatch.match_fabrics(press, fabrics)
+  if matches.size != fabrics.size { panic("a fabric has no match") }
+  for at, found in matches {
+    inks = found.recipe
+    if inks.cyan + inks.magenta + inks.yellow + inks.black > 280 {
+      panic("a recipe is over the limit")
+    }
+
+    if at % 1000 == 0 and inks != brand { panic("a locked recipe was changed") }
+    error = inkmatch.difference(colors[at], press.predict(inks))
+    if found.error != error or found.is_flagged != (error > 2.0) { panic("a miss is misreported") }
+  }
+
+  // What the press has printed once, it can print again.
+  reprints = inkmatch.match_fabrics(press, matches.map(found => Fabric { color: found.printed }))
+  worst = reprints.map(found => found.error).max() else panic("there are no reprints")
+  if worst >= 1.0 { panic("a printable color was missed by 1 or more") }
+
+  pairs = inkmatch.alike_pairs(matches)
+  locked_pairs = pairs.count(pair => pair.first % 1000 == 0 and pair.second % 1000 == 0)
+  if locked_pairs != 100 * 99 / 2 { panic("fabrics with one locked recipe aren't all paired") }
+  Console.print("{pairs.size} pairs, and the worst reprint is off by {worst.to_fixed(2)}")
+}
