@@ -13,3 +13,11 @@
 4. A color that prints further off than I allowed is always flagged, even if it's locked.
 5. A fabric gets the recipe that the plain solver would give it, whatever else is in the batch.
 6. I'm told of every two fabrics that would print alike, and of no others.
+
+## Other rules
+- A color is measurable if its L is from 0 to 200, and its a and b are within 500 of zero. That leaves room for fluorescent cloth.
+- A flag is about the recipe that's returned. Rounding alone can miss by about 0.7, so a smaller allowed difference can flag a color that some other recipe would reach.
+- A nearly gray fabric, with a chroma under 10, has its hue favored less, and a pure gray not at all.
+- A color that's lighter than the paper can keep some of the paper's tint, even of the opposite hue, since canceling it would darken the print.
+- Pairs go by printed color alone, so they include fabrics that are locked, flagged or alike as cloth. They're in order of their indexes.
+- Neither color of a pair is the standard, so its difference is CIE94 scaled by the geometric mean of the two chromas.
