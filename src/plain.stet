@@ -5,7 +5,6 @@
 // fabric's color while the walls push back, less hard each time. At the end, each amount is rounded
 // down or up, in whichever combination prints best.
 
-import arrays
 import ./color { Lab }
 import ./press { Press, Recipe }
 import ./tuning
@@ -26,9 +25,9 @@ type Walls { room: [F32; 9], force: [F32; 9] }
 // An error of hue counts `hue_weight` times as much as it does in CIE94.
 pub fn best_recipes(press: Press, targets: [Lab], hue_weight: F32) -> List<Recipe> {
   model = [
-    polynomial(arrays.map(press.swatches, swatch => swatch.l)),
-    polynomial(arrays.map(press.swatches, swatch => swatch.a)),
-    polynomial(arrays.map(press.swatches, swatch => swatch.b)),
+    polynomial(press.swatches.map(swatch => swatch.l)),
+    polynomial(press.swatches.map(swatch => swatch.a)),
+    polynomial(press.swatches.map(swatch => swatch.b)),
   ]
 
   targets.map(target => best_recipe(miss_from(model, target, hue_weight), press.ink_limit))
@@ -43,15 +42,16 @@ fn best_recipe(miss: Miss, limit: Int) -> Recipe {
 }
 
 // The polynomial that has these values at the 16 swatches.
-fn polynomial(values: [F64; 16]) -> Polynomial {
-  var terms = values
+fn polynomial(values: [F64]) -> Polynomial {
+  var terms = [0.0; 16]
+  terms.copy_from(values)
   for ink in [1, 2, 4, 8] {
     for term in 0..16 {
       if (term & ink) != 0 { terms[term] = (terms[term] - terms[term - ink]) / 100.0 }
     }
   }
 
-  arrays.map(terms, term => F32(term))
+  mapped(terms, term => F32(term))
 }
 
 fn miss_from(model: [Polynomial; 3], target: Lab, hue_weight: F32) -> Miss {
@@ -81,14 +81,14 @@ fn miss_from(model: [Polynomial; 3], target: Lab, hue_weight: F32) -> Miss {
 }
 
 fn Miss.errors(self, amounts: [F32; 4]) -> [F32; 4] {
-  [lightness, along, across] = arrays.map(@parts, part => value_at(part, amounts))
+  [lightness, along, across] = mapped(@parts, part => value_at(part, amounts))
   past_gray = along.mul_add(@past_gray_scale, @past_gray_offset)
   [lightness, along, across, if past_gray < 0.0 { past_gray } else { 0.0 }]
 }
 
 // How each error changes with one ink.
 fn Miss.slopes(self, amounts: [F32; 4], ink: Int, is_past_gray: Bool) -> [F32; 4] {
-  [lightness, along, across] = arrays.map(@parts, part => value_at(derivative(part, ink), amounts))
+  [lightness, along, across] = mapped(@parts, part => value_at(derivative(part, ink), amounts))
   [lightness, along, across, if is_past_gray { along * @past_gray_scale } else { 0.0 }]
 }
 
@@ -137,7 +137,7 @@ fn descend(miss: Miss, start: [F32; 4], limit: Int) -> [F32; 4] {
 
   room[8] = allowed - scale * sum(start)
 
-  var walls = Walls { room, force: arrays.map(room, left => barrier / left) }
+  var walls = Walls { room, force: mapped(room, left => barrier / left) }
   for _ in 0..tuning.steps {
     step(miss, edit walls, barrier)
     barrier *= tuning.barrier_decay
@@ -149,9 +149,10 @@ fn descend(miss: Miss, start: [F32; 4], limit: Int) -> [F32; 4] {
 fn step(miss: Miss, edit walls: Walls, barrier: F32) {
   amounts = walls.amounts()
   error = miss.errors(amounts)
-  slopes = arrays.map([0, 1, 2, 3], ink => miss.slopes(amounts, ink, error[3] < 0.0))
+  var slopes = [[F32(0); 4]; 4]
+  for ink in 0..4 { slopes[ink] = miss.slopes(amounts, ink, error[3] < 0.0) }
 
-  nearness = arrays.map(walls.room, left => 1.0 / left)
+  nearness = mapped(walls.room, left => 1.0 / left)
   var stiffness = [F32(0); 9]
   for wall in 0..9 { stiffness[wall] = walls.force[wall] * nearness[wall] }
 
@@ -216,7 +217,7 @@ fn solution(matrix: [[F32; 4]; 4], right_side: [F32; 4]) -> [F32; 4] {
 
 // The best of the 16 ways to round that the limit allows, and its squared miss.
 fn rounded(miss: Miss, amounts: [F32; 4], limit: Int) -> (Recipe, F32) {
-  [c, m, y, k] = arrays.map(amounts, amount => amount.to_int_clamped(0, 99))
+  (c, m, y, k) = (down(amounts[0]), down(amounts[1]), down(amounts[2]), down(amounts[3]))
 
   // Bare paper is within every limit, so it stands until something beats it.
   var best = Recipe { cyan: 0, magenta: 0, yellow: 0, black: 0 }
@@ -237,8 +238,17 @@ fn rounded(miss: Miss, amounts: [F32; 4], limit: Int) -> (Recipe, F32) {
   (best, best_cost)
 }
 
+// The lower of the two whole amounts to try.
+fn down(amount: F32) -> Int { amount.to_int_clamped(0, 99) }
+
 fn cost_of(miss: Miss, recipe: Recipe) -> F32 {
   amounts = [F32(recipe.cyan), F32(recipe.magenta), F32(recipe.yellow), F32(recipe.black)]
   error = miss.errors(amounts)
   dot(error, error)
+}
+
+fn mapped<T, n>(items: [T; n], f: fn(T) -> F32) -> [F32; n] {
+  var results = [F32(0); n]
+  for i in 0..n { results[i] = f(items[i]) }
+  results
 }
