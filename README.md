@@ -49,14 +49,14 @@ A percentage, an ink limit or a tolerance that's out of range panics. Check one 
 ## How it works
 A recipe's color is interpolated between the 16 swatches (src/press.stet). The search adjusts the four amounts ten times, and then takes the best way to round them. An error of hue counts five times as much as usual, unless giving up some hue would save the color from being flagged. Where several mixes print the same color, it leans to the one with the least ink, which has the most black.
 
-src/plain.stet explains the search, for one color at a time. src/lanes.stet runs it for 16 colors at once, and is what the package uses. These times are from bench/main.stet, for 10,000 fabrics on one core of a recent Xeon:
+src/plain.stet explains the search, for one color at a time. src/lanes.stet runs it for 16 colors at once, and is what the package uses. These times are from bench/main.stet, for 10,000 fabrics on one core of a recent Xeon. They vary by about a third from run to run.
 
 | | AVX-512 | AVX2 |
 |-|-:|-:|
-| The plain search | 74 ms | 76 ms |
-| The search in lanes | 1.3 ms | 1.6 ms |
-| All of `match_fabrics` | 2.5 ms | 3.0 ms |
-| `alike_pairs` | 4.0 ms | 4.1 ms |
+| The plain search | 93 ms | 94 ms |
+| The search in lanes | 1.7 ms | 2.5 ms |
+| All of `match_fabrics` | 3.5 ms | 4.7 ms |
+| `alike_pairs` | 6.2 ms | 6.4 ms |
 
 The number of pairs, and the time to list them, grows with the square of the number of fabrics. 100,000 random ones make 3 million pairs, in about half a second.
 

@@ -4,7 +4,6 @@ pub module
 
 import ./src/alike
 import ./src/color
-
 import ./src/press as presses
 import ./src/solver
 
