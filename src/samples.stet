@@ -31,6 +31,27 @@ pub fn random_colors(seed: Int, count: Size) -> List<Lab> {
   List.filled_by(count, _ => random_color(edit rng))
 }
 
+// A color from a season's library. A fifth of them crowd around black, navy and off-white. The rest
+// are of every hue and mostly muted, and about a quarter of all can't be printed in a magazine.
+pub fn season_color(edit rng: random.Rng) -> Lab {
+  if rng.below(5) == 0 {
+    center = [lab(15.0, 0.5, -1.0), lab(21.0, 4.0, -18.0), lab(90.0, 0.5, 5.0)][rng.below(3)]
+    return lab(
+      center.l + 6.0 * scatter(edit rng),
+      center.a + 3.0 * scatter(edit rng),
+      center.b + 4.0 * scatter(edit rng),
+    )
+  }
+
+  lightness = 18.0 + 72.0 * rng.float()
+  chroma = 2.0 + 62.0 * rng.float().powi(2)
+  hue = (360.0 * rng.float()).to_radians()
+  lab(lightness, chroma * hue.cos(), chroma * hue.sin())
+}
+
+// A number from -1 to 1, most often near 0.
+fn scatter(edit rng: random.Rng) -> F64 { rng.float() - rng.float() }
+
 pub fn swatches_for(paper: Paper) -> Swatches {
   match paper {
     :coated => Swatches {
