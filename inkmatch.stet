@@ -106,11 +106,11 @@ pub fn match_fabrics(press: Press, fabrics: [Fabric], allowed: Tolerance = 2.0) 
 // positions. A group of n fabrics that all print alike makes n * (n - 1) / 2 pairs.
 pub fn alike_pairs(matches: [Match], within: Tolerance = 1.0) -> List<Pair> {
   // No pair is a false alarm.
-  claim every pair in result {
+  tested claim every pair in result {
     alike.is_alike(pair, matches.map(found => found.printed), within)
   }
 
-  alike.pairs(matches.map(found => found.printed), within)
+  alike.pairs(matches, found => found.printed, within)
 }
 
 spec fn ink_in(recipe: Recipe) -> Int {

@@ -1,6 +1,11 @@
-// Finds the colors that are close to each other, without comparing every two.
+// Lists the colors that are close to each other, without comparing every two.
 
-import ./color { Lab, Tolerance, chroma_scale, mutual_difference }
+import parallel
+
+import ./color { Lab, Shade, Tolerance, mutual_difference, shade_of }
+import ./partners { Partners }
+import ./parts { Block, Reach }
+import ./rows { row_at, width, zeros }
 
 // Two positions in a list, and how far apart their colors are.
 pub data Pair { first: Int, second: Int, difference: F64 } where 0 <= first < second
@@ -11,69 +16,183 @@ pub spec fn is_alike(pair: Pair, shades: [Lab], within: F64) -> Bool {
     and identical(pair.difference, mutual_difference(shades[pair.first], shades[pair.second]))
 }
 
-pub fn pairs(shades: [Lab], within: Tolerance) -> List<Pair> {
-  claim every pair in result { is_alike(pair, shades, within) }
-
-  // Colors join the grid from dull to vivid, and each looks among those that are already there. So
-  // a pair is met once, by the color whose chroma limits how far apart in a and b the two can be.
-  var order = List.filled_by(shades.size, at => (at, shades[at].chroma()))
-  order.sort_by(((_, chroma)) => chroma)
-
-  var grid = Grid.new(within), near = List<Int>(), found = List<Pair>()
-  for (at, _) in order {
-    grid.find_near(shades[at], edit near)
-    for other in near {
-      (first, second) = (min(at, other), max(at, other))
-      difference = mutual_difference(shades[first], shades[second])
+// Compares every two colors.
+pub fn plain_pairs(colors: [Lab], within: Tolerance) -> List<Pair> {
+  var found = List<Pair>()
+  for first in 0..colors.size {
+    for second in first + 1..colors.size {
+      difference = mutual_difference(colors[first], colors[second])
       if difference <= within { found.push(Pair { first, second, difference }) }
     }
-
-    grid.add(at, shades[at])
   }
 
-  found.sort_by(pair => (pair.first, pair.second))
   found
 }
 
-// Colors, filed by the box of Lab that each is in. `reach` is how far to look in lightness.
-type Grid { reach: F64, height: F64, width: F64, cells: Map<(Int, Int, Int), List<Member>> }
+// The same as `plain_pairs` of the items' colors.
+pub fn pairs<T: Plain>(items: [T], color_of: pure fn(T) -> Lab, within: Tolerance) -> List<Pair> {
+  tested claim identical(result, plain_pairs(items.map(item => color_of(item)), within))
 
-type Member { at: Int, shade: Lab }
+  if items.size <= few {
+    return plain_pairs(items.map(item => color_of(item)), within)
+  }
 
-fn Grid.new(within: Tolerance) -> Grid {
-  // The cells' size only affects speed. They're wider than they're tall, as a tolerance is.
-  height = 2.0 * within.clamp(0.05, 1000.0)
+  var shades = List.filled(items.size, Shade { l: 0.0, a: 0.0, b: 0.0, chroma: 0.0 })
+  var blocks = List.filled(items.size.ceil_div(width), Block { l: zeros, a: zeros, b: zeros })
+  var sizes = List.filled(items.size.ceil_div(colors_at_once), 0.0)
+  parallel.each_index(sizes.size, k => {
+    edit own_shades = shades.chunk_up_to(k, colors_at_once)
+    for i, item in items.chunk_up_to(k, colors_at_once) { own_shades[i] = shade_of(color_of(item)) }
+    sizes[k] = to_blocks(own_shades, edit blocks.chunk_up_to(k, colors_at_once / width))
+  })
 
-  // The margin keeps rounding from losing a pair that's right at the limit.
-  Grid { reach: within * 1.001 + 1e-6, height, width: 2.0 * height, cells: Map() }
+  size = sizes.max() else panic("there's a color")
+  if size > parts.largest_size or items.size > parts.guest {
+    return plain_pairs(items.map(item => color_of(item)), within)
+  }
+
+  reach = Reach.new(within, size)
+  bounds = slab_bounds(shades, within)
+  slabs = parallel.filled_by(bounds.size - 1, k => {
+    partners.of_slab(bounds[k], bounds[k + 1], blocks, shades, reach)
+  })
+
+  total = slabs.sum(slab => slab.total)
+  (blanks, runs) = parallel.both_complete(
+    () => List.filled(total, Pair { first: 0, second: 1, difference: 0.0 }),
+    () => in_order(slabs, shades.size),
+  )
+
+  var found = blanks
+  found.parallel_chunks(pairs_at_once, (place, edit chunk) => {
+    write(edit chunk, place, runs, slabs, shades)
+  })
+
+  found
 }
 
-fn Grid.add(edit self, at: Int, shade: Lab) {
-  cell = (index_of(shade.l, @height), index_of(shade.a, @width), index_of(shade.b, @width))
-  @cells.get_or_insert(cell, []).push(Member { at, shade })
-}
+// Up to this many colors, it's quickest to compare every two.
+const few = 12
 
-// Fills `near` with positions that include all the members within the tolerance of this color,
-// provided that none is more vivid than it.
-fn Grid.find_near(self, shade: Lab, edit near: List<Int>) {
-  Lab { l, a, b } = shade
-  radius = @reach * chroma_scale(shade.chroma())
-  near.clear()
-  for layer in index_of(l - @reach, @height)..=index_of(l + @reach, @height) {
-    for column in index_of(a - radius, @width)..=index_of(a + radius, @width) {
-      for row in index_of(b - radius, @width)..=index_of(b + radius, @width) {
-        members = @cells.get((layer, column, row)) else continue
-        for member in members {
-          (off_l, off_a, off_b) = (member.shade.l - l, member.shade.a - a, member.shade.b - b)
-          is_near = (off_l.abs() <= @reach) & (off_a * off_a + off_b * off_b <= radius * radius)
-          if is_near { near.push(member.at) }
-        }
+// How much a core takes on at a time.
+const colors_at_once = 1024
+const pairs_at_once = 2048
+
+// Copies the colors into blocks, and returns their largest lightness or chroma, or infinity if one
+// isn't a number.
+simd fn to_blocks(shades: [Shade], edit blocks: [Block]) -> F64 {
+  var largest = 0.0
+  for number, edit block in blocks {
+    block = Block { l: [parts.nowhere; width], a: zeros, b: zeros }
+    for lane, shade in shades.chunk_up_to(number, width) {
+      (block.l[lane], block.a[lane], block.b[lane]) = (F32(shade.l), F32(shade.a), F32(shade.b))
+      if not (shade.l.abs() <= largest and shade.chroma <= largest) {
+        size = max(largest, max(shade.l.abs(), shade.chroma))
+        largest = if (shade.l + shade.chroma).is_nan() { F64.infinity() } else { size }
       }
     }
   }
+
+  largest
 }
 
-// The outermost cells also hold all that's beyond them, so that a huge reach visits few cells.
-fn index_of(coordinate: F64, cell_size: F64) -> Int {
-  (coordinate.clamp(-500.0, 500.0) / cell_size).floor().to_int_clamped()
+// The lightnesses that divide the colors into slabs of about the same size, for the cores to share.
+fn slab_bounds(shades: [Shade], within: Tolerance) -> List<F32> {
+  count = (shades.size / 1000).clamp(1, 16)
+  edge = F32(2.0 * parts.largest_size)
+  var sample = List.filled_by(8 * count, i => F32(shades[i * shades.size / (8 * count)].l))
+  sample.sort()
+
+  // A slab that's thinner than the tolerance would be mostly guests.
+  var bounds: List<F32> = [-edge], last = sample[0]
+  for k in 1..count {
+    if F64(sample[8 * k] - last) <= within { continue }
+    last = sample[8 * k]
+    bounds.push(last)
+  }
+
+  bounds.push(edge)
+  bounds
+}
+
+// A run of partners, with the slab that lists them and the place of its first pair in the result.
+type Placed { first: u32, slab: u32, start: Size, place: Size }
+
+// All the slabs' runs in order, and then one more whose place is the end of the result.
+fn in_order(slabs: [Partners], colors: Size) -> List<Placed> {
+  // Until the runs are packed together, `place` holds their lengths.
+  var runs = List.filled(colors + 1, Placed { first: 0, slab: 0, start: 0, place: 0 })
+  for number, slab in slabs {
+    var end = slab.total
+    for run in reverse slab.runs {
+      runs[run.first] = Placed {
+        first: run.first,
+        slab: u32(number),
+        start: run.start,
+        place: end - run.start,
+      }
+
+      end = run.start
+    }
+  }
+
+  var kept = 0, place = 0
+  for at in 0..colors {
+    run = copy runs[at]
+    runs[kept] = Placed { ..run, place }
+    kept += Int(run.place > 0)
+    place += run.place
+  }
+
+  runs[kept].place = place
+  runs.truncate(kept + 1)
+  runs
+}
+
+// Fills in the pairs from `place` on.
+simd fn write(edit out: [Pair], place: Size, runs: [Placed], slabs: [Partners], shades: [Shade]) {
+  require out.size <= pairs_at_once
+
+  // Whole rows are copied, and the next run overwrites what's past a run's end.
+  var firsts = [u32(0); pairs_at_once + width], seconds = [u32(0); pairs_at_once + width]
+  var number = runs.partition_point(run => run.place <= place) - 1, done = 0
+  while done < out.size {
+    run = runs[number]
+    end = min(runs[number + 1].place - place, out.size)
+    source = slabs[run.slab].seconds[run.start + place + done - run.place..]
+    for at in done..end by width {
+      firsts[at..at + width].copy_from([run.first; width])
+      seconds[at..at + width].copy_from(row_at<u32, width>(source, at - done))
+    }
+
+    (number, done) = (number + 1, end)
+  }
+
+  for at in 0..out.size - 7 by 8 {
+    var x = [[0.0; 8]; 4], y = [[0.0; 8]; 4], differences = [0.0; 8]
+    for lane in 0..8 {
+      (p, q) = (shades[firsts[at + lane]], shades[seconds[at + lane]])
+      (x[0][lane], x[1][lane], x[2][lane], x[3][lane]) = (p.l, p.a, p.b, p.chroma)
+      (y[0][lane], y[1][lane], y[2][lane], y[3][lane]) = (q.l, q.a, q.b, q.chroma)
+    }
+
+    for lane in 0..8 {
+      p = Shade { l: x[0][lane], a: x[1][lane], b: x[2][lane], chroma: x[3][lane] }
+      q = Shade { l: y[0][lane], a: y[1][lane], b: y[2][lane], chroma: y[3][lane] }
+      differences[lane] = p.difference(q)
+    }
+
+    for lane in 0..8 {
+      out[at + lane] = Pair {
+        first: firsts[at + lane],
+        second: seconds[at + lane],
+        difference: differences[lane],
+      }
+    }
+  }
+
+  for at in out.size - out.size % 8..out.size {
+    (first, second) = (firsts[at], seconds[at])
+    out[at] = Pair { first, second, difference: shades[first].difference(shades[second]) }
+  }
 }

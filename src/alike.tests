@@ -1,17 +1,16 @@
 import random
 
-import ./samples { lab, random_color, random_colors }
+import ./samples { lab, random_color, random_colors, season_color }
 
-fn plain_pairs(shades: [Lab], within: F64) -> List<Pair> {
-  var found = List<Pair>()
-  for first in 0..shades.size {
-    for second in first + 1..shades.size {
-      difference = mutual_difference(shades[first], shades[second])
-      if difference <= within { found.push(Pair { first, second, difference }) }
-    }
-  }
+fn pairs_of(colors: [Lab], within: F64) -> List<Pair> { pairs(colors, shade => shade, within) }
 
-  found
+fn agree(colors: [Lab], within: F64) -> Bool {
+  pairs_of(colors, within) == plain_pairs(colors, within)
+}
+
+// Enough colors for the fast search, of which the new ones are far from all others.
+fn padded(colors: [Lab]) -> List<Lab> {
+  colors.list() + List.filled_by(few, i => lab(300.0 + 50.0 * F64(i), 0.0, 0.0))
 }
 
 // Colors around one center, spread so that many pairs fall on each side of a tolerance of 1.
@@ -30,26 +29,55 @@ fn crowd(seed: Int) -> List<Lab> {
 
 test "a crowd's pairs are those that comparing every two finds" (seed: Int) {
   within = each(0.4, 1.0, 2.0)
-  expect pairs(crowd(seed), within) == plain_pairs(crowd(seed), within)
+  expect agree(crowd(seed), within)
 }
 
 test "so are those of scattered colors, however wide the tolerance" (seed: Int) {
   within = each(0.0, 10.0, 40.0, 1e9, F64.infinity())
   shades = random_colors(seed, 25)
-  expect pairs(shades, within) == plain_pairs(shades, within)
+  expect agree(shades, within)
 }
 
-test "a pair that's exactly at the limit is found" (seed: Int) {
+test "a pair that's exactly at the limit is found, and one just past it isn't" (seed: Int) {
   var rng = random.new(seed)
   x = random_color(edit rng)
   y = each(lab(x.l + 3.0 * rng.float(), x.a, x.b), lab(x.l, 1.05 * x.a, 1.05 * x.b))
-  expect pairs([x, y], mutual_difference(x, y)).size == 1
+  limit = mutual_difference(x, y)
+  expect pairs_of([x, y], limit).size == 1
+  expect pairs_of(padded([x, y]), limit) == [Pair { first: 0, second: 1, difference: limit }]
+  expect limit == 0.0 or pairs_of(padded([x, y]), limit.nextafter(0.0)).is_empty()
 }
 
 test "equal colors are paired once each, even at the edge of what can be measured" {
   shade = each(lab(0.0, 0.0, 0.0), lab(200.0, 500.0, -500.0))
-  found = pairs([shade, shade, shade], each(0.0, 1.0))
+  found = pairs_of(each([shade, shade, shade].list(), padded([shade; 3])), each(0.0, 1.0))
   expect found.map(pair => (pair.first, pair.second)) == [(0, 1), (0, 2), (1, 2)]
 }
 
-expect pairs([], 1.0).is_empty() and pairs([lab(50.0, 0.0, 0.0)], 1.0).is_empty()
+test "a list that's long enough to be cut into parts has the same pairs" (seed: Int) {
+  var rng = random.new(seed)
+  (step, within) = each((0.5, 1.0), (1.0, 1.0), (1.0, 0.0), (1e-7, 0.0), (1e-7, 1e-7), (9.0, 39.0))
+
+  // On a lattice, many colors are equal, on a cut, or exactly the tolerance apart.
+  center = each(lab(50.0, 0.0, 0.0), random_color(edit rng))
+  colors = List.filled_by(150, _ => {
+    [l, a, b] = [rng.below(12), rng.below(12), rng.below(3)]
+    lab(center.l + step * F64(l), center.a + step * F64(a), center.b + step * F64(b))
+  })
+
+  expect agree(colors, within)
+}
+
+test "so does one that's shared among the cores" {
+  set_time_limit(120s)
+  var rng = random.new(1)
+  expect agree(List.filled_by(2100, _ => season_color(edit rng)), 2.0)
+}
+
+test "so do colors that no press could print" {
+  odd = each(F64.nan(), F64.infinity(), 1e30, -999.0)
+  stray = each(lab(odd, 0.0, 0.0), lab(50.0, 0.0, odd))
+  expect agree(crowd(1) + [stray, stray] + crowd(2), each(1.0, F64.infinity()))
+}
+
+expect pairs_of([], 1.0).is_empty() and pairs_of([lab(50.0, 0.0, 0.0)], 1.0).is_empty()

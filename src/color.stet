@@ -21,14 +21,26 @@ pub fn chroma_scale(chroma: F64) -> F64 { 1.0 + 0.045 * chroma }
 fn hue_scale(chroma: F64) -> F64 { 1.0 + 0.015 * chroma }
 
 // How far a sample looks from its standard, by CIE94. About 1 is just visible.
-pub fn difference(standard: Lab, sample: Lab) -> F64 { cie94(standard, sample, standard.chroma()) }
+pub inline fn difference(standard: Lab, sample: Lab) -> F64 {
+  shade = shade_of(standard)
+  cie94(shade, shade_of(sample), shade.chroma)
+}
 
 // CIE94 for two colors of which neither is the standard, so that their order doesn't matter.
-pub fn mutual_difference(x: Lab, y: Lab) -> F64 { cie94(x, y, (x.chroma() * y.chroma()).sqrt()) }
+pub fn mutual_difference(x: Lab, y: Lab) -> F64 { shade_of(x).difference(shade_of(y)) }
 
-fn cie94(x: Lab, y: Lab, scaling_chroma: F64) -> F64 {
-  (l, a, b) = (x.l - y.l, x.a - y.a, x.b - y.b)
-  chroma = x.chroma() - y.chroma()
+// A color with its chroma worked out, for comparing it many times.
+pub data Shade { l: F64, a: F64, b: F64, chroma: F64 }
+
+pub inline fn shade_of(x: Lab) -> Shade { Shade { l: x.l, a: x.a, b: x.b, chroma: x.chroma() } }
+
+// The mutual difference.
+pub inline fn Shade.difference(self, other: Shade) -> F64 {
+  cie94(self, other, (@chroma * other.chroma).sqrt())
+}
+
+inline fn cie94(x: Shade, y: Shade, scaling_chroma: F64) -> F64 {
+  (l, a, b, chroma) = (x.l - y.l, x.a - y.a, x.b - y.b, x.chroma - y.chroma)
 
   // Rounding can take this just below zero when the hues are equal.
   hue_squared = max(a * a + b * b - chroma * chroma, 0.0)
