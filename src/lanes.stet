@@ -1,53 +1,117 @@
 // The fast solver, which takes the steps that plain.stet explains for 16 colors at once, one in
 // each SIMD lane. It does the same float operations in the same order, so it finds the same
 // recipes.
+//
+// Most of a step is one long chain of operations that wait for each other. So a step is split into
+// short stages, and each stage runs for several batches in a row, which the processor overlaps.
 
 import ./color { Lab }
 import ./plain
 import ./press { InkLimit, Press, Recipe }
+import ./rows { Row, row_at, width, zeros }
 import ./tuning
 
-const width = 16
-
-// One number for each color. Every `for lane in 0..width` becomes vector instructions.
-type Row = [F32; width]
-
-const zeros: Row = [0.0; width]
+// This many batches fit in the nearest cache together.
+const most_batches = 4
 
 // The press's L, a and b, as polynomials in the four amounts.
 type Model = [[F32; 16]; 3]
 
 // Each lane's miss in lightness, along its hue and across it, as polynomials in the four amounts,
-// and what turns the second of those into the error of having gone past gray.
-type Miss { parts: [[Row; 16]; 3], past_gray_scale: Row, past_gray_offset: Row }
+// and what turns the second of those into the error of having gone past gray. The lanes only differ
+// in lightness by the constant term, so the other terms are read from the model.
+type Miss { lightness: Row, sideways: [[Row; 16]; 2], past_gray_scale: Row, past_gray_offset: Row }
 
 type Walls { room: [Row; 9], force: [Row; 9] }
 
-// A recipe, and its squared miss.
-type Found { recipe: Recipe, cost: F32 }
+// The search for 16 colors. The fields after `walls` pass from one stage of a step to the next.
+type Batch {
+  miss: Miss,
+  walls: Walls,
+  nearness: [Row; 9],
+  curvature: [[Row; 4]; 4],
+  change: [Row; 4],
+  give: [Row; 4],
+  added: Row,
+}
+
+inline fn Batch.blank() -> Batch {
+  Batch {
+    miss: Miss {
+      lightness: zeros,
+      sideways: [[zeros; 16]; 2],
+      past_gray_scale: zeros,
+      past_gray_offset: zeros,
+    },
+    walls: Walls { room: [zeros; 9], force: [zeros; 9] },
+    nearness: [zeros; 9],
+    curvature: [[zeros; 4]; 4],
+    change: [zeros; 4],
+    give: [zeros; 4],
+    added: zeros,
+  }
+}
 
 // An error of hue counts `hue_weight` times as much as it does in CIE94.
-pub fn best_recipes(press: Press, targets: [Lab], hue_weight: F32) -> List<Recipe> {
-  claim result.size == targets.size
-  claim every recipe in result { recipe.total() <= press.ink_limit }
+pub simd fn best_recipes(press: Press, targets: [Lab], hue_weight: F32) -> List<Recipe> {
+  tested claim result.size == targets.size
+  tested claim every recipe in result { recipe.total() <= press.ink_limit }
   tested claim same as plain.best_recipes
 
+  if targets.is_empty() { return [] }
   model = model_of(press)
-  var found = search(model, press.ink_limit, targets, hue_weight, tuning.black_start)
+  var recipes = List.filled(targets.size, Recipe { cyan: 0, magenta: 0, yellow: 0, black: 0 })
+  var costs = List.filled(targets.size, F32(0)), pending = List.filled_by(targets.size, at => at)
+  var batches = [Batch.blank(); most_batches], colors = [[F32(0); most_batches * width]; 3]
+  for attempt, start in [tuning.black_start, tuning.color_start] {
+    walls = walls_around(start, press.ink_limit)
+    for group in pending.chunks(most_batches * width) {
+      // Lanes past the end of a short batch aim at an earlier color, and their answers are dropped.
+      for i, at in group {
+        target = targets[at]
+        (colors[0][i], colors[1][i], colors[2][i]) = (F32(target.l), F32(target.a), F32(target.b))
+      }
 
-  // The colors that need the second start are packed together, so that no lane idles.
-  var poor = List<Int>()
-  for at, first in found {
-    if not (first.cost <= tuning.good_enough) { poor.push(at) }
+      edit busy = batches[..group.size.ceil_div(width)]
+      for k, edit batch in busy {
+        at = k * width
+        (l, a, b): (Row, Row, Row) =
+          (row_at(colors[0], at), row_at(colors[1], at), row_at(colors[2], at))
+        aim(edit batch.miss, model, l, a, b, hue_weight)
+        for wall in 0..9 {
+          (batch.walls.room[wall], batch.walls.force[wall]) = (walls.room[wall], walls.force[wall])
+        }
+      }
+
+      descend(edit busy, model)
+      for k, batch in busy {
+        (amounts, cost) = rounded(batch.miss, model, batch.walls, press.ink_limit)
+        for lane, at in group.chunk_up_to(k, width) {
+          if attempt > 0 and not (cost[lane] < costs[at]) { continue }
+          costs[at] = cost[lane]
+          recipes[at] = Recipe {
+            cyan: amounts[0][lane],
+            magenta: amounts[1][lane],
+            yellow: amounts[2][lane],
+            black: amounts[3][lane],
+          }
+        }
+      }
+    }
+
+    // The colors that need the second start are packed together, so that no lane idles.
+    if attempt == 0 {
+      var poor = 0
+      for at, cost in costs {
+        pending[poor] = at
+        poor += Int(not (cost <= tuning.good_enough))
+      }
+
+      pending.truncate(poor)
+    }
   }
 
-  again =
-    search(model, press.ink_limit, poor.map(at => targets[at]), hue_weight, tuning.color_start)
-  for i, at in poor {
-    if again[i].cost < found[at].cost { found[at] = again[i] }
-  }
-
-  found.map(best => best.recipe)
+  recipes
 }
 
 fn model_of(press: Press) -> Model {
@@ -71,45 +135,22 @@ fn model_of(press: Press) -> Model {
   model
 }
 
-// Searches for every target from one start.
-simd fn search(
-  model: Model,
-  limit: InkLimit,
-  targets: [Lab],
-  hue_weight: F32,
-  start: [F32; 4],
-) -> List<Found> {
-  claim result.size == targets.size
-  claim every best in result { best.recipe.total() <= limit }
+inline fn descend(edit batches: [Batch], model: Model) {
+  var barrier = tuning.first_barrier
+  for step in 1..=tuning.steps {
+    for edit batch in batches { batch.set_equations(model, barrier) }
+    for edit batch in batches { batch.eliminate() }
+    for edit batch in batches { batch.substitute() }
 
-  var found = List<Found>()
-  var miss = Miss { parts: [[zeros; 16]; 3], past_gray_scale: zeros, past_gray_offset: zeros }
-  found.reserve(targets.size)
-  first_walls = walls_around(start, limit)
-  while found.size < targets.size {
-    batch = targets[found.size..].first_items(width)
-    aim(edit miss, model, batch, hue_weight)
-
-    var walls = copy first_walls, barrier = tuning.first_barrier
-    for _ in 0..tuning.steps {
-      step(miss, edit walls, barrier)
-      barrier *= tuning.barrier_decay
+    // Only the amounts are needed from the last step.
+    if step < tuning.steps {
+      for edit batch in batches { batch.advance(barrier, is_last: false) }
+    } else {
+      for edit batch in batches { batch.advance(barrier, is_last: true) }
     }
 
-    (amounts, costs) = rounded(miss, walls, limit)
-    for lane in 0..batch.size {
-      recipe = Recipe {
-        cyan: amounts[0][lane],
-        magenta: amounts[1][lane],
-        yellow: amounts[2][lane],
-        black: amounts[3][lane],
-      }
-
-      found.push(Found { recipe, cost: costs[lane] })
-    }
+    barrier *= tuning.barrier_decay
   }
-
-  found
 }
 
 inline fn walls_around(start: [F32; 4], limit: InkLimit) -> Walls {
@@ -131,15 +172,7 @@ inline fn walls_around(start: [F32; 4], limit: InkLimit) -> Walls {
 }
 
 // Moves and turns the model so that each lane's target is at zero, with its hue along an axis.
-// Lanes past the end of a short batch aim at black, and their answers are dropped.
-inline fn aim(edit miss: Miss, model: Model, batch: [Lab], hue_weight: F32) {
-  require batch.size <= width
-
-  var l = zeros, a = zeros, b = zeros
-  for lane, target in batch {
-    (l[lane], a[lane], b[lane]) = (F32(target.l), F32(target.a), F32(target.b))
-  }
-
+inline fn aim(edit miss: Miss, model: Model, l: Row, a: Row, b: Row, hue_weight: F32) {
   var turn = [zeros; 4]
   for lane in 0..width {
     chroma = (a[lane] * a[lane] + b[lane] * b[lane]).sqrt()
@@ -155,106 +188,195 @@ inline fn aim(edit miss: Miss, model: Model, batch: [Lab], hue_weight: F32) {
     (miss.past_gray_scale[lane], miss.past_gray_offset[lane]) = (extra / along, extra * chroma)
   }
 
+  for lane in 0..width { miss.lightness[lane] = model[0][0] - l[lane] }
   for term in 0..16 {
     for lane in 0..width {
       off_a = if term == 0 { model[1][0] - a[lane] } else { model[1][term] }
       off_b = if term == 0 { model[2][0] - b[lane] } else { model[2][term] }
-      miss.parts[0][term][lane] = if term == 0 { model[0][0] - l[lane] } else { model[0][term] }
-      miss.parts[1][term][lane] = off_a.mul_add(turn[0][lane], off_b * turn[1][lane])
-      miss.parts[2][term][lane] = off_b.mul_add(turn[2][lane], -off_a * turn[3][lane])
+      miss.sideways[0][term][lane] = off_a.mul_add(turn[0][lane], off_b * turn[1][lane])
+      miss.sideways[1][term][lane] = off_b.mul_add(turn[2][lane], -(off_a * turn[3][lane]))
     }
   }
 }
 
-inline fn step(miss: Miss, edit walls: Walls, barrier: F32) {
+// The polynomial for the miss in lightness (0), along the hue (1) or across it (2).
+inline fn Miss.terms(self, model: Model, part: Int) -> [Row; 16] {
+  var terms = [zeros; 16]
+  for term in 0..16 {
+    terms[term] = if part > 0 {
+      @sideways[part - 1][term]
+    } else if term == 0 {
+      @lightness
+    } else {
+      [model[0][term]; width]
+    }
+  }
+
+  terms
+}
+
+// Sets the upper half of the matrix, and puts the pull on each ink in `change`.
+inline fn Batch.set_equations(edit self, model: Model, barrier: F32) {
+  // A division is slow but runs beside other work, so the walls' are spread out.
   var error = [zeros; 4], slopes = [[zeros; 4]; 4]
+  for wall in 0..5 { @measure(wall) }
   for part in 0..3 {
-    (value, slope) = value_and_slopes(miss.parts[part], walls)
+    (value, slope) = value_and_slopes(@miss.terms(model, part), @walls)
     error[part] = value
     for ink in 0..4 { slopes[ink][part] = slope[ink] }
   }
 
-  error[3] = past_gray(miss, error[1])
-  for ink in 0..4 {
-    for lane in 0..width {
-      slope = slopes[ink][1][lane] * miss.past_gray_scale[lane]
-      slopes[ink][3][lane] = if error[3][lane] < 0.0 { slope } else { 0.0 }
-    }
-  }
-
-  var nearness = [zeros; 9], stiffness = [zeros; 9]
-  for wall in 0..9 {
-    for lane in 0..width {
-      nearness[wall][lane] = 1.0 / walls.room[wall][lane]
-      stiffness[wall][lane] = walls.force[wall][lane] * nearness[wall][lane]
-    }
-  }
-
+  error[3] = past_gray(@miss, error[1])
   var damping = dot(error, error)
   for lane in 0..width {
     damping[lane] = damping[lane].sqrt().mul_add(tuning.damping_per_miss, tuning.least_damping)
   }
 
-  var curvature = [[zeros; 4]; 4], free = [zeros; 4]
+  for wall in 5..9 { @measure(wall) }
   for ink in 0..4 {
-    for other in 0..4 {
-      if other >= ink { curvature[ink][other] = dot(slopes[ink], slopes[other]) }
-    }
-
-    gradient = dot(error, slopes[ink])
     for lane in 0..width {
-      curvature[ink][ink][lane] += damping[lane] + (stiffness[ink][lane] + stiffness[ink + 4][lane])
-      push = barrier * (nearness[ink][lane] - nearness[ink + 4][lane] - nearness[8][lane])
-      free[ink][lane] = push - (gradient[lane] + tuning.ink_cost)
+      slope = slopes[ink][1][lane] * @miss.past_gray_scale[lane]
+      slopes[ink][3][lane] = if error[3][lane] < 0.0 { slope } else { 0.0 }
     }
   }
 
-  var give = [[F32(1); width]; 4]
-  solve_both(edit curvature, edit free, edit give)
+  for ink in 0..4 {
+    for other in 0..4 {
+      if other > ink { @curvature[ink][other] = dot(slopes[ink], slopes[other]) }
+    }
+  }
 
-  var change = [zeros; 9]
+  for ink in 0..4 {
+    (own, gradient) = (dot(slopes[ink], slopes[ink]), dot(error, slopes[ink]))
+    for lane in 0..width {
+      stiffness = @stiffness(ink, lane) + @stiffness(ink + 4, lane)
+      @curvature[ink][ink][lane] = own[lane] + (damping[lane] + stiffness)
+      push = barrier * (@nearness[ink][lane] - @nearness[ink + 4][lane] - @nearness[8][lane])
+      @change[ink][lane] = push - (gradient[lane] + tuning.ink_cost)
+    }
+  }
+}
+
+inline fn Batch.measure(edit self, wall: Int) {
+  for lane in 0..width { @nearness[wall][lane] = 1.0 / @walls.room[wall][lane] }
+}
+
+// Working this out twice is quicker than storing it.
+inline fn Batch.stiffness(self, wall: Int, lane: Int) -> F32 {
+  @walls.force[wall][lane] * @nearness[wall][lane]
+}
+
+// One elimination serves two right sides: the pull in `change`, and a 1 for each ink in `give`. It
+// leaves each pivot's inverse in the pivot's place.
+inline fn Batch.eliminate(edit self) {
+  var m = [[zeros; 4]; 4], x = loaded(@change), y = [[F32(1); width]; 4]
+  for row in 0..4 { m[row] = loaded(@curvature[row]) }
+  for pivot in 0..4 {
+    for lane in 0..width { m[pivot][pivot][lane] = 1.0 / m[pivot][pivot][lane] }
+    for row in 0..4 {
+      if row <= pivot { continue }
+      var factor = zeros
+      for lane in 0..width { factor[lane] = m[pivot][row][lane] * m[pivot][pivot][lane] }
+      for column in 0..4 {
+        if column >= row {
+          m[row][column] = less(m[row][column], factor, m[pivot][column])
+        }
+      }
+
+      x[row] = less(x[row], factor, x[pivot])
+      y[row] = less(y[row], factor, y[pivot])
+    }
+
+    for column in 0..4 {
+      if column >= pivot { @curvature[pivot][column] = m[pivot][column] }
+    }
+
+    (@change[pivot], @give[pivot]) = (x[pivot], y[pivot])
+  }
+}
+
+// Finishes both solutions, and combines them into the change in each ink and in their total.
+inline fn Batch.substitute(edit self) {
+  var free = loaded(@change), give = loaded(@give)
+  for column in reverse 0..4 {
+    for lane in 0..width {
+      free[column][lane] *= @curvature[column][column][lane]
+      give[column][lane] *= @curvature[column][column][lane]
+    }
+
+    for row in 0..4 {
+      if row >= column { continue }
+      free[row] = less(free[row], @curvature[row][column], free[column])
+      give[row] = less(give[row], @curvature[row][column], give[column])
+    }
+  }
+
+  var push_back = zeros
   for lane in 0..width {
     all_free = (free[0][lane] + free[1][lane]) + (free[2][lane] + free[3][lane])
     all_give = (give[0][lane] + give[1][lane]) + (give[2][lane] + give[3][lane])
-    change[8][lane] = -(all_free / stiffness[8][lane].mul_add(all_give, 1.0))
+    @added[lane] = all_free / @stiffness(8, lane).mul_add(all_give, 1.0)
+    push_back[lane] = @stiffness(8, lane) * @added[lane]
   }
 
   for ink in 0..4 {
     for lane in 0..width {
-      push_back = stiffness[8][lane] * change[8][lane]
-      change[ink][lane] = give[ink][lane].mul_add(push_back, free[ink][lane])
-      change[ink + 4][lane] = -change[ink][lane]
+      @change[ink][lane] = (-give[ink][lane]).mul_add(push_back[lane], free[ink][lane])
     }
   }
-
-  advance(edit walls, change, nearness, stiffness, barrier)
 }
 
 // Takes as much of the change as stays inside the walls, and updates their forces.
-inline fn advance(
-  edit walls: Walls,
-  change: [Row; 9],
-  nearness: [Row; 9],
-  stiffness: [Row; 9],
-  barrier: F32,
-) {
-  var overreach = [tuning.boldness; width], stride = zeros
-  for wall in 0..9 {
-    for lane in 0..width {
-      share = -change[wall][lane] * nearness[wall][lane]
-      overreach[lane] = if share > overreach[lane] { share } else { overreach[lane] }
+inline fn Batch.advance(edit self, barrier: F32, is_last: Bool) {
+  change = loaded(@change)
+
+  // The floors' shares are kept apart and negative, which saves negating each.
+  var stride = zeros
+  for lane in 0..width {
+    var down = -tuning.boldness, up = larger(@added[lane] * @nearness[8][lane], tuning.boldness)
+    for ink in 0..4 {
+      share = change[ink][lane] * @nearness[ink][lane]
+      down = if share < down { share } else { down }
+      up = larger(change[ink][lane] * @nearness[ink + 4][lane], up)
     }
+
+    stride[lane] = tuning.boldness / larger(-down, up)
   }
 
-  for lane in 0..width { stride[lane] = tuning.boldness / overreach[lane] }
   for wall in 0..9 {
+    if is_last and wall >= 4 { continue }
     for lane in 0..width {
-      force = (-stiffness[wall][lane]).mul_add(change[wall][lane], barrier * nearness[wall][lane])
-      least = tuning.force_kept * walls.force[wall][lane]
-      walls.force[wall][lane] = if force > least { force } else { least }
-      walls.room[wall][lane] = change[wall][lane].mul_add(stride[lane], walls.room[wall][lane])
+      wider = if wall < 4 {
+        change[wall][lane]
+      } else if wall < 8 {
+        -change[wall - 4][lane]
+      } else {
+        -@added[lane]
+      }
+
+      if not is_last {
+        force = (-wider).mul_add(@stiffness(wall, lane), barrier * @nearness[wall][lane])
+        @walls.force[wall][lane] = larger(force, tuning.force_kept * @walls.force[wall][lane])
+      }
+
+      @walls.room[wall][lane] = wider.mul_add(stride[lane], @walls.room[wall][lane])
     }
   }
+}
+
+// A copy that stays in registers, which a `copy` of the whole array doesn't always.
+inline fn loaded(four: [Row; 4]) -> [Row; 4] { [four[0], four[1], four[2], four[3]] }
+
+// The second number wins if the first is a NaN.
+inline fn larger(x: F32, y: F32) -> F32 {
+  if x > y { x } else { y }
+}
+
+// `total` less `x` times `y`, rounded once.
+inline fn less(total: Row, x: Row, y: Row) -> Row {
+  var rest = zeros
+  for lane in 0..width { rest[lane] = (-x[lane]).mul_add(y[lane], total[lane]) }
+  rest
 }
 
 // Horner's rule, an ink at a time. The terms that an ink multiplies are also the slope for that
@@ -318,98 +440,61 @@ inline fn dot(x: [Row; 4], y: [Row; 4]) -> Row {
   total
 }
 
-// Replaces two right sides with their solutions, by one elimination of the matrix's upper half.
-inline fn solve_both(edit m: [[Row; 4]; 4], edit x: [Row; 4], edit y: [Row; 4]) {
-  var inverse = [zeros; 4]
-  for pivot in 0..4 {
-    for lane in 0..width { inverse[pivot][lane] = 1.0 / m[pivot][pivot][lane] }
-    for row in 0..4 {
-      if row <= pivot { continue }
-      var factor = zeros
-      for lane in 0..width { factor[lane] = -m[pivot][row][lane] * inverse[pivot][lane] }
-      for column in 0..4 {
-        if column >= row {
-          m[row][column] = line([m[row][column], m[pivot][column]], factor)
-        }
-      }
-
-      x[row] = line([x[row], x[pivot]], factor)
-      y[row] = line([y[row], y[pivot]], factor)
-    }
-  }
-
-  for column in reverse 0..4 {
-    for lane in 0..width {
-      x[column][lane] *= inverse[column][lane]
-      y[column][lane] *= inverse[column][lane]
-    }
-
-    for row in 0..4 {
-      if row >= column { continue }
-      for lane in 0..width {
-        x[row][lane] = (-m[row][column][lane]).mul_add(x[column][lane], x[row][lane])
-        y[row][lane] = (-m[row][column][lane]).mul_add(y[column][lane], y[row][lane])
-      }
-    }
-  }
-}
-
 // Each lane's best of the 16 ways to round that the limit allows, and its squared miss.
-inline fn rounded(miss: Miss, walls: Walls, limit: InkLimit) -> ([[i32; width]; 4], Row) {
-  claim every lane in 0..width { fits(result.0, lane, limit) }
-
-  var low = [[i32(0); width]; 4], choices = [[zeros; 2]; 4]
+inline fn rounded(
+  miss: Miss,
+  model: Model,
+  walls: Walls,
+  limit: InkLimit,
+) -> ([[i32; width]; 4], Row) {
+  var low = [[i32(0); width]; 4], choices = [[zeros; 2]; 4], spare = [i32(limit); width]
   for ink in 0..4 {
     for lane in 0..width {
       low[ink][lane] = i32(walls.room[ink][lane].to_int_clamped(0, 99))
+      spare[lane] -= low[ink][lane]
       choices[ink][0][lane] = F32(low[ink][lane])
       choices[ink][1][lane] = choices[ink][0][lane] + 1.0
     }
   }
 
-  var errors = [[zeros; 3]; 16]
-  for part in 0..3 {
-    for k in 0..2 {
-      cmy = fix<16, 8>(miss.parts[part], choices[3][k])
-      for y in 0..2 {
-        cm = fix<8, 4>(cmy, choices[2][y])
-        for m in 0..2 {
-          c = fix<4, 2>(cm, choices[1][m])
-          for up in 0..2 {
-            errors[8 * k + 4 * y + 2 * m + up][part] = line(c, choices[0][up])
+  // A way has a bit for each ink that's rounded up. Bare paper, which is -1, is within every limit,
+  // so it stands until something beats it.
+  paper = [miss.lightness, miss.sideways[0][0], miss.sideways[1][0]]
+  var best = [i32(-1); width], best_cost = squared_miss(miss, paper)
+  for k in 0..2 {
+    var cm = [[[zeros; 4]; 3]; 2]
+    for part in 0..3 {
+      cmy = fix<16, 8>(miss.terms(model, part), choices[3][k])
+      for y in 0..2 { cm[y][part] = fix<8, 4>(cmy, choices[2][y]) }
+    }
+
+    for y in 0..2 {
+      for m in 0..2 {
+        var c = [[zeros; 2]; 3]
+        for part in 0..3 { c[part] = fix<4, 2>(cm[y][part], choices[1][m]) }
+        for up in 0..2 {
+          cyan = choices[0][up]
+          cost = squared_miss(miss, [line(c[0], cyan), line(c[1], cyan), line(c[2], cyan)])
+          for lane in 0..width {
+            is_better = (i32(k + y + m + up) <= spare[lane]) & (cost[lane] < best_cost[lane])
+            best[lane] = if is_better { i32(8 * k + 4 * y + 2 * m + up) } else { best[lane] }
+            best_cost[lane] = if is_better { cost[lane] } else { best_cost[lane] }
           }
         }
       }
     }
   }
 
-  // Bare paper is within every limit, so it stands until something beats it.
-  paper = [miss.parts[0][0], miss.parts[1][0], miss.parts[2][0]]
-  var best = [[i32(0); width]; 4], best_cost = squared_miss(miss, paper)
-  for way in 0..16 {
-    invariant every lane in 0..width { fits(best, lane, limit) }
-
-    cost = squared_miss(miss, errors[way])
+  var amounts = [[i32(0); width]; 4]
+  for ink in 0..4 {
     for lane in 0..width {
-      invariant every any_lane in 0..width { fits(best, any_lane, limit) }
-
-      c = low[0][lane] + i32(way % 2)
-      m = low[1][lane] + i32(way / 2 % 2)
-      y = low[2][lane] + i32(way / 4 % 2)
-      k = low[3][lane] + i32(way / 8)
-      is_better = (c + m + y + k <= i32(limit)) & (cost[lane] < best_cost[lane])
-      best[0][lane] = if is_better { c } else { best[0][lane] }
-      best[1][lane] = if is_better { m } else { best[1][lane] }
-      best[2][lane] = if is_better { y } else { best[2][lane] }
-      best[3][lane] = if is_better { k } else { best[3][lane] }
-      best_cost[lane] = if is_better { cost[lane] } else { best_cost[lane] }
+      amounts[ink][lane] = if best[lane] < 0 {
+        0
+      } else {
+        low[ink][lane] + ((best[lane] >> ink) & 1)
+      }
     }
   }
 
-  (best, best_cost)
-}
-
-spec fn fits(amounts: [[i32; width]; 4], lane: Int, limit: Int) -> Bool {
-  0 <= lane < width
-    and amounts[0][lane] + amounts[1][lane] + amounts[2][lane] + amounts[3][lane] <= limit
+  (amounts, best_cost)
 }

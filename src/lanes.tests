@@ -6,7 +6,7 @@ fn agree(press: Press, targets: [Lab], hue_weight: F32 = tuning.hue_weight) -> B
 }
 
 test "full and short batches get the plain solver's recipes" {
-  count = each(0, 1, 15, 16, 17, 33)
+  count = each(0, 1, 15, 16, 17, 33, 64, 65, 150)
   expect agree(press_for(:coated, 300), random_colors(count, count))
 }
 
