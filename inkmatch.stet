@@ -21,15 +21,11 @@ pub type Pair = alike.Pair
 pub fn difference(standard: Lab, sample: Lab) -> F64 { color.difference(standard, sample) }
 
 // A fabric's measured color, and its brand's recipe if it has to be printed with that.
-pub data Fabric { color: Lab, locked: Recipe? = none }
+pub type Fabric = solver.Fabric
 
-// `printed` is the color that the recipe prints, and `error` is its difference from the fabric.
-pub type Match {
-  pub readonly recipe: Recipe,
-  pub readonly printed: Lab,
-  pub readonly error: F64,
-  pub readonly is_flagged: Bool,
-}
+// A fabric's `recipe`, the color that's `printed` by it, and the `error`, which is that color's
+// difference from the fabric. It `is_flagged` if that's over the allowed difference.
+pub type Match = solver.Match
 
 // Each case holds the fabric's position in the list.
 pub type BadFabric = unmeasurable(Int) | locked_over_limit(Int)
@@ -46,27 +42,27 @@ BadFabric is Shown {
 // Finds a recipe for each fabric, in order, and flags those that print more than `allowed` from it.
 pub fn match_fabrics(press: Press, fabrics: [Fabric], allowed: Tolerance = 2.0) -> List<Match>
     fails BadFabric {
-  claim never panics
+  tested claim never panics
   claim terminates
 
   // Only a bad fabric stops the job, and otherwise each fabric gets an answer.
-  claim fails == any fabric in fabrics { is_bad(fabric, press.ink_limit) }
-  claim if succeeds { result.size == fabrics.size }
+  tested claim fails == any fabric in fabrics { is_bad(fabric, press.ink_limit) }
+  tested claim if succeeds { result.size == fabrics.size }
 
   // The press never gets more ink than it allows.
-  claim if succeeds {
+  tested claim if succeeds {
     every found in result { ink_in(found.recipe) <= press.ink_limit }
   }
 
   // A locked recipe is never changed.
-  claim if succeeds {
+  tested claim if succeeds {
     every at, fabric in fabrics {
       if fabric.locked is some(brand) { result[at].recipe == brand }
     }
   }
 
   // The color and the error are those of the rounded recipe.
-  claim if succeeds {
+  tested claim if succeeds {
     every at, found in result {
       identical(found.printed, press.predict(found.recipe))
         and identical(found.error, difference(fabrics[at].color, found.printed))
@@ -74,32 +70,32 @@ pub fn match_fabrics(press: Press, fabrics: [Fabric], allowed: Tolerance = 2.0) 
   }
 
   // A color goes unflagged only if it's within the allowed difference, and always if it is.
-  claim if succeeds {
+  tested claim if succeeds {
     every found in result { found.is_flagged == not (found.error <= allowed) }
   }
 
-  for at, fabric in fabrics {
-    if not fabric.color.is_measurable() { fail :unmeasurable(at) }
-    if fabric.locked is some(brand) and brand.total() > press.ink_limit {
-      fail :locked_over_limit(at)
+  var matches = List.filled(fabrics.size, solver.blank)
+  matches.parallel_chunks(chunk_size(fabrics.size), (start, edit chunk) => {
+    own = fabrics[start..start + chunk.size]
+    for at, fabric in own {
+      if not fabric.color.is_measurable() { fail BadFabric.unmeasurable(start + at) }
+      if fabric.locked is some(brand) and brand.total() > press.ink_limit {
+        fail BadFabric.locked_over_limit(start + at)
+      }
     }
-  }
 
-  targets = fabrics.filter(fabric => fabric.locked is none).map(fabric => fabric.color)
-  solved = solver.recipes_for(press, targets, allowed)
-
-  var matches = List<Match>(), used = 0
-  for at, fabric in fabrics {
-    invariant used == fabrics[..at].count(earlier => earlier.locked is none)
-
-    recipe = fabric.locked else solved[used]
-    if fabric.locked is none { used += 1 }
-    printed = press.predict(recipe)
-    error = difference(fabric.color, printed)
-    matches.push(Match { recipe, printed, error, is_flagged: not (error <= allowed) })
-  }
+    solver.solve(press, own, allowed, edit chunk)
+  })
 
   matches
+}
+
+// How many fabrics a core takes on at a time. Small chunks share the work more evenly, and large
+// ones leave fewer lanes idle.
+fn chunk_size(fabrics: Size) -> Int {
+  claim result > 0
+
+  (fabrics / 64).clamp(5, 40) * 16
 }
 
 // Finds every two fabrics whose printed colors are no more than `within` apart, in order of their

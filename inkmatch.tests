@@ -1,3 +1,4 @@
+import ./src/plain
 import ./src/samples { Paper, lab, press_for, random_colors, recipe }
 
 const neon_green = lab(92.0, -75.0, 85.0)
@@ -56,6 +57,28 @@ test "a locked recipe over the limit is refused, and neither printed nor changed
 test "a fabric that isn't a color is refused" {
   fabrics = unlocked([camel, camel, lab(50.0, F64.nan(), 0.0)])
   expect match_fabrics(press_for(:coated, 300), fabrics) fails :unmeasurable(2)
+}
+
+test "a list of several chunks gets the plain solver's recipes, in order" {
+  press = press_for(:lightweight, 240)
+  colors = random_colors(3, 2 * chunk_size(170) + 10)
+  brand = recipe(10, 20, 30, 40)
+  fabrics = List.filled_by(colors.size, at => {
+    Fabric { color: colors[at], locked: if at % 7 == 0 { brand } else { none } }
+  })
+
+  for at, found in match_fabrics(press, fabrics) {
+    expect found.recipe == (fabrics[at].locked else plain.recipe_for(press, colors[at], 2.0))
+  }
+}
+
+test "of bad fabrics in different chunks, the first is the one that's reported" {
+  var fabrics = List.filled(250, Fabric { color: camel })
+  fabrics[100].locked = recipe(100, 100, 100, 100)
+  fabrics[101].color.l = -1.0
+  fabrics[249].color.l = -1.0
+  expect match_fabrics(press_for(:coated, 300), fabrics) fails :locked_over_limit(100)
+  expect match_fabrics(press_for(:coated, 400), fabrics) fails :unmeasurable(101)
 }
 
 test "a limit of 0 leaves the paper bare" (seed: Int) {

@@ -5,7 +5,7 @@
 // fabric's color while the walls push back, less hard each time. At the end, each amount is rounded
 // down or up, in whichever combination prints best.
 
-import ./color { Lab }
+import ./color { Lab, Tolerance, difference }
 import ./press { Press, Recipe }
 import ./tuning
 
@@ -21,6 +21,15 @@ type Miss { parts: [Polynomial; 3], past_gray_scale: F32, past_gray_offset: F32 
 // For each wall, the room that's left and how hard it pushes. Walls 0 to 3 are the inks' floors, so
 // their rooms are the amounts. Walls 4 to 7 are the ceilings, and wall 8 is the ink limit.
 type Walls { room: [F32; 9], force: [F32; 9] }
+
+// The whole choice for one color, with no shortcut: the recipe that favors hue, unless that would
+// be flagged and the closest one wouldn't.
+pub fn recipe_for(press: Press, target: Lab, allowed: Tolerance) -> Recipe {
+  favored = best_recipes(press, [target], tuning.hue_weight)[0]
+  if difference(target, press.predict(favored)) <= allowed { return favored }
+  closest = best_recipes(press, [target], 1.0)[0]
+  if difference(target, press.predict(closest)) <= allowed { closest } else { favored }
+}
 
 // An error of hue counts `hue_weight` times as much as it does in CIE94.
 pub fn best_recipes(press: Press, targets: [Lab], hue_weight: F32) -> List<Recipe> {

@@ -1,8 +1,7 @@
-import ./color { difference }
 import ./press { InkLimit }
 import ./samples { Paper, lab, press_for, random_colors, recipe }
 
-fn recipe_for(press: Press, target: Lab, hue_weight: F32 = tuning.hue_weight) -> Recipe {
+fn best_for(press: Press, target: Lab, hue_weight: F32 = tuning.hue_weight) -> Recipe {
   best_recipes(press, [target], hue_weight)[0]
 }
 
@@ -21,19 +20,19 @@ test "the paper, a solid or a two-color overprint gets just its own inks" {
     recipe(0, 100, 100, 0),
     recipe(100, 0, 100, 0),
   )
-  expect recipe_for(press, press.predict(inks)) == inks
+  expect best_for(press, press.predict(inks)) == inks
 }
 
 test "a gray that three inks can print gets black, which takes less" {
   press = press_for(:coated, 300)
-  found = recipe_for(press, press.predict(recipe(50, 40, 40, 0)))
+  found = best_for(press, press.predict(recipe(50, 40, 40, 0)))
   expect found.black > 40 and found.total() < 65
 }
 
 test "a color that can be printed is matched, even with no ink to spare" (paper: Paper, r: Recipe) {
   press = press_for(paper, each(r.total(), 400))
   target = press.predict(r)
-  expect difference(target, press.predict(recipe_for(press, target))) < 1.0
+  expect difference(target, press.predict(best_for(press, target))) < 1.0
 }
 
 test "no recipe is over the limit" (paper: Paper, limit: InkLimit, seed: Int) {
@@ -42,15 +41,15 @@ test "no recipe is over the limit" (paper: Paper, limit: InkLimit, seed: Int) {
 }
 
 test "a deep violet under a tight limit isn't left on the side of black" {
-  found = recipe_for(press_for(:coated, 150), lab(28.0, 56.0, -45.0))
+  found = best_for(press_for(:coated, 150), lab(28.0, 56.0, -45.0))
   expect found.black == 0 and found.total() == 150
 }
 
 test "favoring hue gets closer to the hue of a color that can't be printed" {
   press = press_for(:coated, 300)
   target = each(lab(70.0, 50.0, 85.0), lab(30.0, 60.0, -85.0), lab(85.0, -70.0, 70.0))
-  favored = press.predict(recipe_for(press, target))
-  even = press.predict(recipe_for(press, target, 1.0))
+  favored = press.predict(best_for(press, target))
+  even = press.predict(best_for(press, target, 1.0))
   expect hue_angle_between(target, favored) < hue_angle_between(target, even)
   expect hue_angle_between(target, favored) < 3.0
 }
@@ -59,7 +58,7 @@ test "a color too dark to print doesn't get the opposite hue" {
   (paper, target) =
     each((Paper.lightweight, lab(1.12, -57.56, 65.68)), (Paper.newsprint, lab(8.12, 1.04, 94.56)))
   press = press_for(paper, 240)
-  printed = press.predict(recipe_for(press, target))
+  printed = press.predict(best_for(press, target))
   expect printed.chroma() < 1.0 or hue_angle_between(target, printed) < 15.0
 }
 
@@ -67,5 +66,5 @@ test "a color too dark to print doesn't get the opposite hue" {
 test "a violet that's lighter than the paper gets ink against the paper's yellow" {
   press = press_for(:newsprint, 240)
   paper = press.predict(recipe(0, 0, 0, 0))
-  expect press.predict(recipe_for(press, lab(91.29, 16.33, -63.93))).b < paper.b - 1.0
+  expect press.predict(best_for(press, lab(91.29, 16.33, -63.93))).b < paper.b - 1.0
 }

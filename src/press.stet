@@ -64,21 +64,29 @@ pub fn Press.new(measured: Swatches, ink_limit: InkLimit) -> Press fails BadSwat
 // swatch counts by the share of the paper that has just its inks. Mixing in Lab, which is a cube
 // root of reflectance, amounts to the Yule-Nielsen correction with n = 3.
 pub fn Press.predict(self, recipe: Recipe) -> Lab {
-  cyan = areas(recipe.cyan)
-  magenta = areas(recipe.magenta)
-  yellow = areas(recipe.yellow)
-  black = areas(recipe.black)
+  mix(@swatches, F64(recipe.cyan), F64(recipe.magenta), F64(recipe.yellow), F64(recipe.black))
+}
+
+// The same for whole percentages that are already floats, in a form that vector code can use.
+pub inline fn mix(swatches: [Lab; 16], c: F64, m: F64, y: F64, k: F64) -> Lab {
+  (cyan, magenta, yellow, black) = (areas(c), areas(m), areas(y), areas(k))
 
   var l = 0.0, a = 0.0, b = 0.0
-  for inks, swatch in @swatches {
+  for inks in 0..16 {
     share = cyan[inks % 2] * magenta[inks / 2 % 2] * yellow[inks / 4 % 2] * black[inks / 8]
-    l += share * swatch.l
-    a += share * swatch.a
-    b += share * swatch.b
+    l += share * swatches[inks].l
+    a += share * swatches[inks].a
+    b += share * swatches[inks].b
   }
 
   Lab { l, a, b }
 }
 
 // The shares of the paper that are without an ink, and with it.
-fn areas(amount: Percent) -> [F64; 2] { [F64(100 - amount) / 100.0, F64(amount) / 100.0] }
+inline fn areas(amount: F64) -> [F64; 2] { [hundredths(100.0 - amount), hundredths(amount)] }
+
+// Exactly `percent / 100.0` for a whole percentage, without a slow division. The second term makes
+// up for 0.01 being a little more than a hundredth.
+inline fn hundredths(percent: F64) -> F64 {
+  percent.mul_add(0.01, percent * -2.0816681711721684e-19)
+}

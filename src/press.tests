@@ -55,3 +55,8 @@ test "a swatch that isn't a color is refused by name" {
 }
 
 expect "{recipe(5, 100, 80, 0)}" == "C5 M100 Y80 K0"
+
+test "hundredths are exactly those of a division" {
+  percent = F64(each(0..=100))
+  expect hundredths(percent).bits() == (percent / 100.0).bits()
+}

@@ -1,30 +1,102 @@
-// Chooses each color's recipe: the one that favors hue, unless that alone would get it flagged.
+// Chooses each fabric's recipe: the one that favors hue, unless that alone would get it flagged.
 
 import ./color { Lab, Tolerance, difference }
 import ./lanes
-import ./press { Press, Recipe }
+import ./press { Press, Recipe, mix }
 import ./tuning
 
-pub fn recipes_for(press: Press, targets: [Lab], allowed: Tolerance) -> List<Recipe> {
-  claim result.size == targets.size
-  claim every recipe in result { recipe.total() <= press.ink_limit }
+pub data Fabric { color: Lab, locked: Recipe? = none }
 
-  var recipes = lanes.best_recipes(press, targets, tuning.hue_weight)
+pub type Match {
+  pub readonly recipe: Recipe,
+  pub readonly printed: Lab,
+  pub readonly error: F64,
+  pub readonly is_flagged: Bool,
+}
+
+// Stands in a list for a match that hasn't been found yet.
+pub const blank = Match {
+  recipe: Recipe { cyan: 0, magenta: 0, yellow: 0, black: 0 },
+  printed: Lab { l: 0.0, a: 0.0, b: 0.0 },
+  error: 0.0,
+  is_flagged: false,
+}
+
+// Fills in each fabric's match.
+pub fn solve(press: Press, fabrics: [Fabric], allowed: Tolerance, edit matches: [Match]) {
+  require matches.size == fabrics.size
+
+  var targets = List<Lab>()
+  targets.reserve(fabrics.size)
+  for fabric in fabrics {
+    if fabric.locked is none { targets.push(fabric.color) }
+  }
+
+  favored = lanes.best_recipes(press, targets, tuning.hue_weight)
+  var used = 0
+  for at, fabric in fabrics {
+    matches[at].recipe = fabric.locked else favored[used]
+    if fabric.locked is none { used += 1 }
+  }
+
+  measure(press, fabrics, allowed, edit matches)
 
   // Holding on to the hue can leave a color outside the allowed difference when a slightly
   // different hue would be inside. It multiplies the error by `hue_weight` at most, so a color
   // that's further out than that, with 1 to spare for rounding, isn't worth another search.
   hopeless = F64(tuning.hue_weight) * allowed + 1.0
-  var near_misses = List<Int>()
-  for at, target in targets {
-    error = difference(target, press.predict(recipes[at]))
-    if allowed < error <= hopeless { near_misses.push(at) }
+  var near_misses = List.filled(fabrics.size, 0), count = 0
+  for at, found in matches {
+    near_misses[count] = at
+    count += Int((allowed < found.error) & (found.error <= hopeless) & (fabrics[at].locked is none))
   }
 
-  closest = lanes.best_recipes(press, near_misses.map(at => targets[at]), 1.0)
+  near_misses.truncate(count)
+  closest = lanes.best_recipes(press, near_misses.map(at => fabrics[at].color), 1.0)
+  var retries = closest.map(recipe => Match { ..blank, recipe })
+  measure(press, near_misses.map(at => fabrics[at]), allowed, edit retries)
   for i, at in near_misses {
-    if difference(targets[at], press.predict(closest[i])) <= allowed { recipes[at] = closest[i] }
+    if not retries[i].is_flagged { matches[at] = retries[i] }
+  }
+}
+
+// Fills in the rest of each match from its recipe, for eight at a time.
+simd fn measure(press: Press, fabrics: [Fabric], allowed: Tolerance, edit matches: [Match]) {
+  require matches.size == fabrics.size
+
+  for from in 0..fabrics.size - 7 by 8 {
+    var inks = [[0; 8]; 4], cloth = [[0.0; 8]; 3], printed = [[0.0; 8]; 3], errors = [0.0; 8]
+    for lane in 0..8 {
+      (r, color) = (matches[from + lane].recipe, fabrics[from + lane].color)
+      (inks[0][lane], inks[1][lane], inks[2][lane], inks[3][lane]) =
+        (r.cyan, r.magenta, r.yellow, r.black)
+      (cloth[0][lane], cloth[1][lane], cloth[2][lane]) = (color.l, color.a, color.b)
+    }
+
+    for lane in 0..8 {
+      color = mix(
+        press.swatches,
+        F64(inks[0][lane]),
+        F64(inks[1][lane]),
+        F64(inks[2][lane]),
+        F64(inks[3][lane]),
+      )
+      (printed[0][lane], printed[1][lane], printed[2][lane]) = (color.l, color.a, color.b)
+      errors[lane] =
+        difference(Lab { l: cloth[0][lane], a: cloth[1][lane], b: cloth[2][lane] }, color)
+    }
+
+    for lane in 0..8 {
+      edit found = matches[from + lane]
+      found.printed = Lab { l: printed[0][lane], a: printed[1][lane], b: printed[2][lane] }
+      (found.error, found.is_flagged) = (errors[lane], not (errors[lane] <= allowed))
+    }
   }
 
-  recipes
+  for at in fabrics.size - fabrics.size % 8..fabrics.size {
+    edit found = matches[at]
+    found.printed = press.predict(found.recipe)
+    found.error = difference(fabrics[at].color, found.printed)
+    found.is_flagged = not (found.error <= allowed)
+  }
 }

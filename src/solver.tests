@@ -6,19 +6,18 @@ fn error_of(press: Press, target: Lab, inks: Recipe) -> F64 {
   difference(target, press.predict(inks))
 }
 
-// The whole choice for one color, by the plain solver and with no shortcut.
-fn plain_recipe(press: Press, target: Lab, allowed: F64) -> Recipe {
-  favored = plain.best_recipes(press, [target], tuning.hue_weight)[0]
-  if error_of(press, target, favored) <= allowed { return favored }
-  closest = plain.best_recipes(press, [target], 1.0)[0]
-  if error_of(press, target, closest) <= allowed { closest } else { favored }
+fn recipes_for(press: Press, targets: [Lab], allowed: F64) -> List<Recipe> {
+  var matches = List.filled(targets.size, blank)
+  solve(press, targets.map(color => Fabric { color }), allowed, edit matches)
+  matches.map(found => found.recipe)
 }
 
 test "recipes are the plain solver's" (paper: Paper, limit: InkLimit, seed: Int) {
   press = press_for(paper, limit)
   allowed = each(0.3, 2.0, 6.0)
   targets = random_colors(seed, 18)
-  expect recipes_for(press, targets, allowed) == targets.map(x => plain_recipe(press, x, allowed))
+  expect recipes_for(press, targets, allowed)
+    == targets.map(x => plain.recipe_for(press, x, allowed))
 }
 
 test "hue gives way when that brings a color within the allowed difference, and only then" {

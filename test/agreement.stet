@@ -1,6 +1,10 @@
 // Checks that the lanes give the plain solver's recipes in a built program. The other tests run
 // vector code a lane at a time.
 
+import parallel
+
+import inkmatch { Fabric }
+
 import ../src/lanes
 import ../src/plain
 import ../src/samples { Paper, press_for, random_colors }
@@ -14,6 +18,15 @@ fn main() {
       for weight in [tuning.hue_weight, 1.0] {
         if lanes.best_recipes(press, colors, weight) != plain.best_recipes(press, colors, weight) {
           panic("the lanes disagree with the plain solver")
+        }
+      }
+
+      fabrics = colors.map(color => Fabric { color })
+      for allowed in [0.3, 2.0, 6.0] {
+        expected = parallel.map(colors, color => plain.recipe_for(press, color, allowed))
+        matches = inkmatch.match_fabrics(press, fabrics, allowed)
+        if matches.map(found => found.recipe) != expected {
+          panic("match_fabrics disagrees with the plain solver")
         }
       }
     }

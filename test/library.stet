@@ -26,6 +26,15 @@ fn main() {
     if found.error != error or found.is_flagged != (error > 2.0) { panic("a miss is misreported") }
   }
 
+  // The cores meet these bad fabrics in any order, and the first has to be the one that's reported.
+  var spoiled = copy fabrics
+  for at in 24_999..spoiled.size by 5000 { spoiled[at].color.l = -1.0 }
+  refused = (inkmatch.match_fabrics(press, spoiled).size) catch e {
+    if e is :unmeasurable(at) { at } else { -1 }
+  }
+
+  if refused != 24_999 { panic("the wrong fabric was refused") }
+
   // What the press has printed once, it can print again.
   reprints = inkmatch.match_fabrics(press, matches.map(found => Fabric { color: found.printed }))
   worst = reprints.map(found => found.error).max() else panic("there are no reprints")
