@@ -1,5 +1,4 @@
-import ./press { Swatches }
-import ./samples { Paper, lab, press_for, random_colors }
+import ./samples { Paper, lab, odd_press, press_for, press_of, random_colors }
 
 fn agree(press: Press, targets: [Lab], hue_weight: F32 = tuning.hue_weight) -> Bool {
   best_recipes(press, targets, hue_weight) == plain.best_recipes(press, targets, hue_weight)
@@ -37,31 +36,8 @@ test "a color's recipe doesn't depend on its lane or its neighbors" (seed: Int) 
   expect best_recipes(press, targets[18..], tuning.hue_weight)[0] == together[18]
 }
 
-fn press_of(s: [Lab], limit: InkLimit) -> Press {
-  swatches = Swatches {
-    paper: s[0],
-    c: s[1],
-    m: s[2],
-    y: s[3],
-    k: s[4],
-    cm: s[5],
-    cy: s[6],
-    my: s[7],
-    ck: s[8],
-    mk: s[9],
-    yk: s[10],
-    cmy: s[11],
-    cmk: s[12],
-    cyk: s[13],
-    myk: s[14],
-    cmyk: s[15],
-  }
-
-  Press.new(swatches, limit)
-}
-
 test "inks that mix like no real ones still keep to the limit" (limit: InkLimit, seed: Int) {
-  press = press_of(random_colors(seed, 16), limit)
+  press = odd_press(seed, limit)
   targets = random_colors(seed ^ 1, 16)
   expect agree(press, targets)
   for r in best_recipes(press, targets, tuning.hue_weight) {

@@ -18,6 +18,34 @@ pub fn press_for(paper: Paper, ink_limit: InkLimit) -> Press {
   Press.new(swatches_for(paper), ink_limit) catch _ { panic("a sample swatch is mistyped") }
 }
 
+// A press whose inks mix like no real ones.
+pub fn odd_press(seed: Int, ink_limit: InkLimit) -> Press {
+  press_of(random_colors(seed, 16), ink_limit)
+}
+
+pub fn press_of(s: [Lab], limit: InkLimit) -> Press {
+  swatches = Swatches {
+    paper: s[0],
+    c: s[1],
+    m: s[2],
+    y: s[3],
+    k: s[4],
+    cm: s[5],
+    cy: s[6],
+    my: s[7],
+    ck: s[8],
+    mk: s[9],
+    yk: s[10],
+    cmy: s[11],
+    cmk: s[12],
+    cyk: s[13],
+    myk: s[14],
+    cmyk: s[15],
+  }
+
+  Press.new(swatches, limit) catch _ { panic("a sample swatch is mistyped") }
+}
+
 // A color of any lightness and hue. Most are muted, as cloth is, and about half can't be printed.
 pub fn random_color(edit rng: random.Rng) -> Lab {
   lightness = 100.0 * rng.float()

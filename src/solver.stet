@@ -1,8 +1,10 @@
 // Chooses each fabric's recipe: the one that favors hue, unless that alone would get it flagged.
 
 import ./color { Lab, Tolerance, difference }
+import ./gamut
 import ./lanes
 import ./press { Press, Recipe, mix }
+import ./rows { width, zeros }
 import ./tuning
 
 pub data Fabric { color: Lab, locked: Recipe? = none }
@@ -41,23 +43,53 @@ pub fn solve(press: Press, fabrics: [Fabric], allowed: Tolerance, edit matches: 
 
   measure(press, fabrics, allowed, edit matches)
 
-  // Holding on to the hue can leave a color outside the allowed difference when a slightly
-  // different hue would be inside. It multiplies the error by `hue_weight` at most, so a color
-  // that's further out than that, with 1 to spare for rounding, isn't worth another search.
-  hopeless = F64(tuning.hue_weight) * allowed + 1.0
-  var near_misses = List.filled(fabrics.size, 0), count = 0
-  for at, found in matches {
-    near_misses[count] = at
-    count += Int((allowed < found.error) & (found.error <= hopeless) & (fabrics[at].locked is none))
-  }
-
-  near_misses.truncate(count)
+  near_misses = worth_retrying(press, fabrics, matches, allowed)
   closest = lanes.best_recipes(press, near_misses.map(at => fabrics[at].color), 1.0)
   var retries = closest.map(recipe => Match { ..blank, recipe })
   measure(press, near_misses.map(at => fabrics[at]), allowed, edit retries)
   for i, at in near_misses {
     if not retries[i].is_flagged { matches[at] = retries[i] }
   }
+}
+
+// Holding on to the hue can leave a color outside the allowed difference when a slightly different
+// hue would be inside. Returns the positions of the fabrics where that may have happened.
+fn worth_retrying(
+  press: Press,
+  fabrics: [Fabric],
+  matches: [Match],
+  allowed: Tolerance,
+) -> List<Int> {
+  require matches.size == fabrics.size
+
+  // It multiplies the error by `hue_weight` at most, so a color that's further out than that, with
+  // 1 to spare for rounding, isn't worth another search.
+  hopeless = F64(tuning.hue_weight) * allowed + 1.0
+  var misses = List.filled(fabrics.size, 0), count = 0
+  for at, found in matches {
+    misses[count] = at
+    count += Int((allowed < found.error) & (found.error <= hopeless) & (fabrics[at].locked is none))
+  }
+
+  // Nor is one that no recipe reaches.
+  var kept = 0, cloth = [zeros; 3], printed = [zeros; 3]
+  for from in 0..count by width {
+    lanes_used = min(width, count - from)
+    for lane in 0..lanes_used {
+      (x, y) = (fabrics[misses[from + lane]].color, matches[misses[from + lane]].printed)
+      (cloth[0][lane], cloth[1][lane], cloth[2][lane]) = (F32(x.l), F32(x.a), F32(x.b))
+      (printed[0][lane], printed[1][lane], printed[2][lane]) = (F32(y.l), F32(y.a), F32(y.b))
+    }
+
+    is_out = gamut.out_of_reach(press, cloth, printed, allowed)
+    for lane in 0..lanes_used {
+      misses[kept] = misses[from + lane]
+      kept += 1 - Int((is_out >> lane) & 1)
+    }
+  }
+
+  misses.truncate(kept)
+  misses
 }
 
 // Fills in the rest of each match from its recipe, for eight at a time.
