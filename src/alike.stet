@@ -3,7 +3,7 @@
 import parallel
 
 import ./color { Lab, Shade, Tolerance, mutual_difference, shade_of }
-import ./partners { Partners }
+import ./partners { Page }
 import ./parts { Block, Reach }
 import ./rows { row_at, width, zeros }
 
@@ -57,19 +57,24 @@ pub fn pairs<T: Plain>(items: [T], color_of: pure fn(T) -> Lab, within: Toleranc
     partners.of_slab(bounds[k], bounds[k + 1], blocks, shades, reach)
   })
 
-  total = slabs.sum(slab => slab.total)
-  (blanks, runs) = parallel.both_complete(
-    () => List.filled(total, Pair { first: 0, second: 1, difference: 0.0 }),
-    () => in_order(slabs, shades.size),
-  )
+  var pages = List<Page>()
+  for more in take slabs { pages.append(more) }
 
-  var found = blanks
+  total = pages.sum(page => page.total)
+  var spots = List.filled(shades.size, Spot { page: 0, start: 0, count: 0 })
+  var found = List<Pair>()
+  found.reserve_exact(total)
+  (_, cursors) =
+    parallel.both_complete(() => found.grow_to(total, blank), () => locate(pages, edit spots))
+
   found.parallel_chunks(pairs_at_once, (place, edit chunk) => {
-    write(edit chunk, place, runs, slabs, shades)
+    write(edit chunk, cursors[place / pairs_at_once], spots, pages, shades)
   })
 
   found
 }
+
+const blank = Pair { first: 0, second: 1, difference: 0.0 }
 
 // Up to this many colors, it's quickest to compare every two.
 const few = 12
@@ -115,57 +120,57 @@ fn slab_bounds(shades: [Shade], within: Tolerance) -> List<F32> {
   bounds
 }
 
-// A run of partners, with the slab that lists them and the place of its first pair in the result.
-type Placed { first: u32, slab: u32, start: Size, place: Size }
+// Where a color's partners are listed.
+type Spot { page: u32, start: u32, count: u32 }
 
-// All the slabs' runs in order, and then one more whose place is the end of the result.
-fn in_order(slabs: [Partners], colors: Size) -> List<Placed> {
-  // Until the runs are packed together, `place` holds their lengths.
-  var runs = List.filled(colors + 1, Placed { first: 0, slab: 0, start: 0, place: 0 })
-  for number, slab in slabs {
-    var end = slab.total
-    for run in reverse slab.runs {
-      runs[run.first] = Placed {
-        first: run.first,
-        slab: u32(number),
-        start: run.start,
-        place: end - run.start,
-      }
+// A place in the result: the pairs of the color at `first`, after the first `skip` of them.
+type Cursor { first: Size, skip: Size }
 
-      end = run.start
+// Fills in each color's spot, and returns where each chunk of the result begins.
+fn locate(pages: [Page], edit spots: [Spot]) -> List<Cursor> {
+  for number, page in pages {
+    var start: u32 = 0
+    for k in 0..page.runs {
+      run = page.run(k)
+      spots[run.first] = Spot { page: u32(number), start, count: run.count }
+      start += run.count
     }
   }
 
-  var kept = 0, place = 0
-  for at in 0..colors {
-    run = copy runs[at]
-    runs[kept] = Placed { ..run, place }
-    kept += Int(run.place > 0)
-    place += run.place
+  // The next chunk begins `ahead` pairs after this color's first.
+  var cursors = List<Cursor>(), ahead = 0
+  for first, spot in spots {
+    while ahead < spot.count {
+      cursors.push(Cursor { first, skip: ahead })
+      ahead += pairs_at_once
+    }
+
+    ahead -= spot.count
   }
 
-  runs[kept].place = place
-  runs.truncate(kept + 1)
-  runs
+  cursors
 }
 
-// Fills in the pairs from `place` on.
-simd fn write(edit out: [Pair], place: Size, runs: [Placed], slabs: [Partners], shades: [Shade]) {
+// Fills in the pairs from a cursor on.
+simd fn write(edit out: [Pair], from: Cursor, spots: [Spot], pages: [Page], shades: [Shade]) {
   require out.size <= pairs_at_once
 
-  // Whole rows are copied, and the next run overwrites what's past a run's end.
+  // Whole rows are copied, and the next color overwrites what's past this one's partners.
   var firsts = [u32(0); pairs_at_once + width], seconds = [u32(0); pairs_at_once + width]
-  var number = runs.partition_point(run => run.place <= place) - 1, done = 0
+  var color = from.first, skip = from.skip, done = 0
   while done < out.size {
-    run = runs[number]
-    end = min(runs[number + 1].place - place, out.size)
-    source = slabs[run.slab].seconds[run.start + place + done - run.place..]
-    for at in done..end by width {
-      firsts[at..at + width].copy_from([run.first; width])
+    spot = spots[color]
+    end = min(done + spot.count - skip, out.size)
+    source = pages[spot.page].words[spot.start + skip..]
+    var at = done
+    loop {
+      firsts[at..at + width].copy_from([u32(color); width])
       seconds[at..at + width].copy_from(row_at<u32, width>(source, at - done))
+      at += width
+      if at >= end { break }
     }
 
-    (number, done) = (number + 1, end)
+    (color, skip, done) = (color + 1, 0, end)
   }
 
   for at in 0..out.size - 7 by 8 {

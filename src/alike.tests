@@ -74,7 +74,23 @@ test "so does one that's shared among the cores" {
   expect agree(List.filled_by(2100, _ => season_color(edit rng)), 2.0)
 }
 
-test "so do colors that no press could print" {
+test "a crowd that can't be cut is all paired, though a color's partners fill more than a page" {
+  set_time_limit(120s)
+  var rng = random.new(2)
+  colors = List.filled_by(2100, _ => lab(50.0 + 0.6 * rng.float(), 0.6 * rng.float(), 0.0))
+  found = pairs_of(colors, 1.0)
+  expect found.size == 2100 * 2099 / 2
+
+  var place = 0
+  for first in 0..colors.size {
+    for second in first + 1..colors.size {
+      if found[place].first != first or found[place].second != second { panic("out of order") }
+      place += 1
+    }
+  }
+}
+
+test "colors that no press could print have the pairs that comparing every two finds" {
   odd = each(F64.nan(), F64.infinity(), 1e30, -999.0)
   stray = each(lab(odd, 0.0, 0.0), lab(50.0, 0.0, odd))
   expect agree(crowd(1) + [stray, stray] + crowd(2), each(1.0, F64.infinity()))

@@ -5,111 +5,209 @@
 // exactly.
 
 import masks
+import parallel
 
 import ./color { Shade }
-import ./parts { Block, Group, Reach, guest }
+import ./parts { Block, Group, Reach }
 import ./rows { packed, row_at, width, zeros }
 
-// The partners of the color at `first` are listed from `start` to the start of the next run.
-pub data Run { first: u32, start: Size }
+// The color at `first` has `count` partners.
+pub data Run { first: u32, count: u32 }
 
-// Each run has a partner at least. `seconds` lists `total` of them, and then has a row to spare.
-pub data Partners { runs: List<Run>, seconds: List<u32>, total: Size }
+// `words` has each run's partners in turn, which are `total` in all. Then come two words for each
+// run, and at least a row can be read from any partner on.
+pub type Page { pub readonly words: List<u32>, pub readonly total: Size, pub readonly runs: Size }
 
-// The lanes of the group `others` that may be partners of `first`, and those that certainly are.
-type Hit { first: u32, others: u32, near: u16, sure: u16 }
+pub fn Page.run(self, number: Int) -> Run {
+  Run { first: @words[@total + 2 * number], count: @words[@total + 2 * number + 1] }
+}
+
+// A page is one block of 8 KB, unless a single run needs more. The runtime is slow to reuse a
+// larger block that one core has made and another has freed, and many smaller ones take long to
+// free.
+const page_words = 2048
+
+// A part with more groups than this is a crowd that can't be cut, so the cores share its residents.
+const crowd_groups = 24
+const homes_at_once = 4
 
 // The partners of the colors whose lightness is at least `low` and under `high`.
-pub fn of_slab(low: F32, high: F32, blocks: [Block], shades: [Shade], reach: Reach) -> Partners {
-  var found = Partners { runs: [], seconds: [], total: 0 }, hits = List<Hit>()
+pub fn of_slab(low: F32, high: F32, blocks: [Block], shades: [Shade], reach: Reach) -> List<Page> {
+  var finder = Finder {}
   parts.each_part(blocks, low, high, reach, groups => {
-    hits.grow_to(width * groups.size, Hit { first: 0, others: 0, near: 0, sure: 0 })
-    for number in 0..groups.size {
-      count = compare(groups[number..], reach, edit hits)
-      if count > 0 {
-        found.add(groups[number..], hits[..count], shades, reach.within)
-      }
+    if groups.size <= crowd_groups {
+      finder.search(groups, groups.size, shades, reach)
+    } else {
+      shares = parallel.filled_by(groups.size.ceil_div(homes_at_once), k => {
+        var helper = Finder {}
+        rest = groups[k * homes_at_once..]
+        helper.search(rest, min(homes_at_once, rest.size), shades, reach)
+        helper.finish()
+      })
+
+      for pages in take shares { finder.pages.append(pages) }
     }
   })
 
-  found
+  finder.finish()
 }
 
-// Compares the first group's residents with the colors after them, and returns the number of hits.
-// It only gets a version for AVX-512 while it has nothing in it but whole rows.
-simd fn compare(groups: [Group], reach: Reach, edit hits: [Hit]) -> Size {
-  require groups.size > 0
+// The lanes of the group `others` that may be a resident's partners, and those that certainly are.
+// Once they're listed, `others` is reused for where they end in the list.
+type Hit { others: u32, near: u16, sure: u16 }
 
-  (inner, outer) = (reach.inner_squared, reach.outer * reach.outer)
-  home = groups[0]
-  var residents = u64(masks.bitmask_x16(lane => home.at[lane] < guest)), count: Size = 0
-  while residents != 0 {
-    own = masks.first_set_bit(residents)
-    residents = masks.clear_first_set_bit(residents)
-    (first, l, a, b, chroma) =
-      (home.at[own], home.l[own], home.a[own], home.b[own], home.chroma[own])
-    (chroma_rate, hue_rate) = (0.045 * home.root[own], 0.015 * home.root[own])
-    var later = u16.wrap(0xfffe << own)
-    for number, others in groups {
-      // The square of CIE94 is `size / scale`.
-      var size = zeros, scale = zeros
-      for lane in 0..width {
-        (off_l, off_a, off_b) = (l - others.l[lane], a - others.a[lane], b - others.b[lane])
-        off_chroma = chroma - others.chroma[lane]
-        chroma_scale = others.root[lane].mul_add(chroma_rate, 1.0)
-        hue_scale = others.root[lane].mul_add(hue_rate, 1.0)
-        (by_chroma, by_hue) = (chroma_scale * chroma_scale, hue_scale * hue_scale)
-        chroma_squared = off_chroma * off_chroma
-        hue_squared = off_a.mul_add(off_a, off_b.mul_add(off_b, -chroma_squared))
-        rest = (off_l * off_l).mul_add(by_hue, hue_squared)
-        size[lane] = rest.mul_add(by_chroma, chroma_squared * by_hue)
-        scale[lane] = by_chroma * by_hue
+// A resident that has hits, and where they end.
+type Mark { first: u32, end: u32 }
+
+// `runs` and the first `total` of `seconds` aren't on a page yet. `hits` and `marks` are scratch.
+type Finder {
+  pages: List<Page> = [],
+  runs: List<Run> = [],
+  seconds: List<u32> = [],
+  total: Size = 0,
+  hits: List<Hit> = [],
+  marks: List<Mark> = [],
+}
+
+// Finds the partners of the residents of the first `homes` groups.
+fn Finder.search(edit self, groups: [Group], homes: Size, shades: [Shade], reach: Reach) {
+  var comparisons = 0
+  for number, home in groups[..homes] {
+    comparisons += home.residents.count_ones() * (groups.size - number)
+  }
+
+  @hits.grow_to(comparisons, Hit { others: 0, near: 0, sure: 0 })
+  @marks.grow_to(homes * width, Mark { first: 0, end: 0 })
+  (marked, most) = compare(groups, homes, reach, edit @hits, edit @marks)
+  if marked == 0 { return }
+
+  (marks, hit_count) = (@marks[..marked], Int(@marks[marked - 1].end))
+  edit hits = @hits[..hit_count]
+  @seconds.grow_to(@total + most + width, 0)
+  list_partners(groups, marks, edit hits, shades, reach.within, edit @seconds[@total..])
+
+  var start: u32 = 0
+  for mark in marks {
+    end = hits[mark.end - 1].others
+    if end > start { @runs.push(Run { first: mark.first, count: end - start }) }
+    start = end
+  }
+
+  @total += start
+  if @total >= page_words { @fill_pages(is_last: false) }
+}
+
+// Moves runs to pages. Those that wouldn't fill one stay behind, unless there are no more to come.
+fn Finder.fill_pages(edit self, is_last: Bool) {
+  var from = 0, start = 0
+  while from < @runs.size {
+    var to = from + 1, total = Int(@runs[from].count)
+    while to < @runs.size and total + @runs[to].count + 2 * (to - from) + width <= page_words {
+      total += @runs[to].count
+      to += 1
+    }
+
+    if to == @runs.size and not is_last { break }
+    var words = List<u32>()
+    words.reserve_exact(max(total + width, page_words))
+    words.extend(@seconds[start..start + total])
+    for run in @runs[from..to] { words.extend([run.first, run.count]) }
+    words.grow_to(total + width, 0)
+    @pages.push(Page { words, total, runs: to - from })
+    (from, start) = (to, start + total)
+  }
+
+  @runs.remove_range(0, from)
+  @seconds.copy_items(start, 0, @total - start)
+  @total -= start
+}
+
+fn Finder.finish(edit self) -> List<Page> {
+  @fill_pages(is_last: true)
+  @pages.take()
+}
+
+// Compares the first `homes` groups' residents with the colors after them, and returns the number
+// of marks and the most partners that there can be. This only gets a version for AVX-512 while it
+// has nothing in it but whole rows.
+simd fn compare(
+  groups: [Group],
+  homes: Size,
+  reach: Reach,
+  edit hits: [Hit],
+  edit marks: [Mark],
+) -> (Size, Size) {
+  limit = reach.outer * reach.outer
+  var count: Size = 0, marked: Size = 0, most: Size = 0
+  for home_number, home in groups[..homes] {
+    var doubts = zeros, residents = u64(home.residents)
+    for lane in 0..width { doubts[lane] = reach.doubt(home.chroma[lane]) }
+    while residents != 0 {
+      own = masks.first_set_bit(residents)
+      residents = masks.clear_first_set_bit(residents)
+      (l, a, b, chroma, doubt) =
+        (home.l[own], home.a[own], home.b[own], home.chroma[own], doubts[own])
+      (chroma_rate, hue_rate) = (0.045 * home.root[own], 0.015 * home.root[own])
+      before = count
+      var later = u16.wrap(0xfffe << own)
+      for number in home_number..groups.size {
+        others = groups[number]
+
+        // How far CIE94's square is under the limit, times the squares of both scales.
+        var slack = zeros
+        for lane in 0..width {
+          (off_l, off_a, off_b) = (l - others.l[lane], a - others.a[lane], b - others.b[lane])
+          off_chroma = chroma - others.chroma[lane]
+          chroma_scale = others.root[lane].mul_add(chroma_rate, 1.0)
+          hue_scale = others.root[lane].mul_add(hue_rate, 1.0)
+          (by_chroma, by_hue) = (chroma_scale * chroma_scale, hue_scale * hue_scale)
+          chroma_squared = off_chroma * off_chroma
+          after_l = (-off_l).mul_add(off_l, limit).mul_add(by_hue, chroma_squared)
+          after_hue = (-off_a).mul_add(off_a, (-off_b).mul_add(off_b, after_l))
+          slack[lane] = after_hue.mul_add(by_chroma, -(chroma_squared * by_hue))
+        }
+
+        near = masks.bitmask_x16(lane => slack[lane] > 0.0) & later
+        sure = masks.bitmask_x16(lane => slack[lane] > doubt)
+        hits[count] = Hit { others: u32(number), near, sure }
+        count += Int(near != 0)
+        most += near.count_ones()
+        later = 0xffff
       }
 
-      near = masks.bitmask_x16(lane => size[lane] < outer * scale[lane]) & later
-      sure = masks.bitmask_x16(lane => size[lane] < inner * scale[lane])
-      hits[count] = Hit { first, others: u32.wrap(number), near, sure }
-      count += Int(near != 0)
-      later = 0xffff
+      marks[marked] = Mark { first: home.at[own], end: u32(count) }
+      marked += Int(count > before)
     }
   }
 
-  count
+  (marked, most)
 }
 
-// Lists the partners that one call of `compare` hit.
-simd fn Partners.add(edit self, groups: [Group], hits: [Hit], shades: [Shade], within: F64) {
-  var end = @total, last = @runs.size - 1
-  @seconds.grow_to(end + (hits.size + 1) * width, 0)
-  @runs.grow_by(width, Run { first: 0, start: 0 })
-  edit seconds = @seconds[..]
-  edit runs = @runs[..]
-
-  var previous = guest, start = end
-  for hit in hits {
+// Writes each hit's partners to `seconds`, which needs a row to spare.
+simd fn list_partners(
+  groups: [Group],
+  marks: [Mark],
+  edit hits: [Hit],
+  shades: [Shade],
+  within: F64,
+  edit seconds: [u32],
+) {
+  var end: Size = 0
+  for number, edit hit in hits {
     others = groups[hit.others].at
     var near = hit.near
     if (near & ~hit.sure) != 0 {
-      near ^= too_far(near & ~hit.sure, shades[hit.first], others, shades, within)
-      if near == 0 { continue }
+      first = marks[marks.partition_point(mark => mark.end <= number)].first
+      near ^= too_far(near & ~hit.sure, shades[first], others, shades, within)
     }
 
-    is_new = hit.first != previous
-    previous = hit.first
-    last += Int(is_new)
-    start = if is_new { end } else { start }
-    runs[last] = Run { first: hit.first, start }
-    for half in 0..2 {
-      mask = Int(near >> (8 * half)) & 255
-      var at = packed<u32>(row_at(others, 8 * half), mask)
-      for lane in 0..8 { at[lane] &= ~guest }
-      seconds[end..end + 8].copy_from(at)
-      end += mask.count_ones()
-    }
+    edit room = seconds[end..end + width]
+    (low, high) = (Int(near) & 255, Int(near >> 8))
+    room[..8].copy_from(packed<u32>(row_at(others, 0), low))
+    room[low.count_ones()..][..8].copy_from(packed<u32>(row_at(others, 8), high))
+    end += near.count_ones()
+    hit.others = u32(end)
   }
-
-  @runs.truncate(last + 1)
-  @total = end
 }
 
 // Those of the doubtful lanes whose exact difference is over the tolerance.
@@ -124,7 +222,7 @@ inline fn too_far(
   while left != 0 {
     lane = masks.first_set_bit(left)
     left = masks.clear_first_set_bit(left)
-    if first.difference(shades[at[lane] & ~guest]) > within { far |= 1 << lane }
+    if first.difference(shades[at[lane]]) > within { far |= 1 << lane }
   }
 
   far

@@ -20,11 +20,11 @@ pub data Block { l: Row, a: Row, b: Row }
 // The lightness of a lane that holds no color, which is out of every color's reach.
 pub const nowhere: F32 = 1e6
 
-// A tolerance, with margins for working in F32. A difference whose square comes out under
-// `inner_squared` is certainly within it, and one of `outer` or more certainly isn't. Alike colors
-// are less than `outer` apart in lightness, and less than `spread` times either's chroma scale in a
-// and b.
-pub data Reach { within: Tolerance, inner_squared: F32, outer: F32, spread: F32 }
+// A tolerance, with margins for working in F32. A difference that comes out as `outer` or more is
+// certainly over it, and one whose square is more than `band` under that is certainly within it.
+// Alike colors are less than `outer` apart in lightness, and less than `spread` times either's
+// chroma scale in a and b.
+pub data Reach { within: Tolerance, outer: F32, band: F32, spread: F32, size: F32 }
 
 // No color's lightness or chroma may be over `size`.
 pub fn Reach.new(within: Tolerance, size: F64) -> Reach {
@@ -43,11 +43,26 @@ pub fn Reach.new(within: Tolerance, size: F64) -> Reach {
 
   // A square can come out just under zero, so that isn't low enough to rule everything out.
   inner_squared = if limit > margin { (limit - margin).powi(2) } else { -everywhere }
-  Reach { within, inner_squared: F32(inner_squared), outer: F32(outer), spread: F32(spread) }
+  Reach {
+    within,
+    band: F32(outer * outer - inner_squared),
+    size: F32(size),
+    outer: F32(outer),
+    spread: F32(spread),
+  }
+}
+
+// The most that `band` can come to, times the squares of both of CIE94's scales, for a color with
+// this chroma and one that's alike.
+pub inline fn Reach.doubt(self, chroma: F32) -> F32 {
+  stretched = chroma + 0.5 * @spread * (1.0 + 0.045 * chroma)
+  mean = if stretched < @size { stretched } else { @size }
+  scales = (1.0 + 0.045 * mean) * (1.0 + 0.015 * mean)
+  @band * scales * scales
 }
 
 // Sixteen colors of a finished part. `root` is the square root of the chroma.
-pub data Group { l: Row, a: Row, b: Row, chroma: Row, root: Row, at: [u32; width] }
+pub data Group { l: Row, a: Row, b: Row, chroma: Row, root: Row, at: [u32; width], residents: u16 }
 
 // The colors of the parts that aren't finished, one part after another.
 type Columns { l: List<F32>, a: List<F32>, b: List<F32>, at: List<u32> }
@@ -257,6 +272,9 @@ simd fn Columns.finish(edit self, part: Part, edit groups: List<Group>) {
       root[lane] = chroma[lane].sqrt()
     }
 
-    groups.push(Group { l, a, b, chroma, root, at: row_at(@at, from) })
+    var at: [u32; width] = row_at(@at, from)
+    residents = masks.bitmask_x16(lane => at[lane] < guest)
+    for lane in 0..width { at[lane] &= ~guest }
+    groups.push(Group { l, a, b, chroma, root, at, residents })
   }
 }
