@@ -37,44 +37,34 @@ pub fn pairs<T: Plain>(items: [T], color_of: pure fn(T) -> Lab, within: Toleranc
     return plain_pairs(items.map(item => color_of(item)), within)
   }
 
-  var shades = List.filled(items.size, Shade { l: 0.0, a: 0.0, b: 0.0, chroma: 0.0 })
-  var blocks = List.filled(items.size.ceil_div(width), Block { l: zeros, a: zeros, b: zeros })
-  var sizes = List.filled(items.size.ceil_div(colors_at_once), 0.0)
-  parallel.each_index(sizes.size, k => {
-    edit own_shades = shades.chunk_up_to(k, colors_at_once)
-    for i, item in items.chunk_up_to(k, colors_at_once) { own_shades[i] = shade_of(color_of(item)) }
-    sizes[k] = to_blocks(own_shades, edit blocks.chunk_up_to(k, colors_at_once / width))
-  })
-
-  size = sizes.max() else panic("there's a color")
-  if size > parts.largest_size or items.size > parts.guest {
+  (shades, blocks, size) = prepare(items, color_of)
+  if F64(size) > parts.largest_size or items.size > parts.guest {
     return plain_pairs(items.map(item => color_of(item)), within)
   }
 
-  reach = Reach.new(within, size)
-  bounds = slab_bounds(shades, within)
-  slabs = parallel.filled_by(bounds.size - 1, k => {
-    partners.of_slab(bounds[k], bounds[k + 1], blocks, shades, reach)
-  })
+  reach = Reach.new(within, F64(size))
+  var found = List<Pair>(), spots = List<Spot>()
+  spots.reserve_exact(shades.size)
 
-  var pages = List<Page>()
-  for more in take slabs { pages.append(more) }
+  // Only one core can make the result's list, so it makes most of it while the others search.
+  (_, pages) = parallel.both_complete(
+    () => {
+      resize(edit found, low_guess(shades, reach))
+      spots.grow_to(shades.size, Spot { page: 0, start: 0, count: 0 })
+    },
+    () => all_partners(blocks, shades, reach),
+  )
 
   total = pages.sum(page => page.total)
-  var spots = List.filled(shades.size, Spot { page: 0, start: 0, count: 0 })
-  var found = List<Pair>()
-  found.reserve_exact(total)
-  (_, cursors) =
-    parallel.both_complete(() => found.grow_to(total, blank), () => locate(pages, edit spots))
-
+  found.reserve_exact(max(total - found.size, 0))
+  (cursors, _) =
+    parallel.both_complete(() => locate(pages, edit spots), () => resize(edit found, total))
   found.parallel_chunks(pairs_at_once, (place, edit chunk) => {
     write(edit chunk, cursors[place / pairs_at_once], spots, pages, shades)
   })
 
   found
 }
-
-const blank = Pair { first: 0, second: 1, difference: 0.0 }
 
 // Up to this many colors, it's quickest to compare every two.
 const few = 12
@@ -83,28 +73,91 @@ const few = 12
 const colors_at_once = 1024
 const pairs_at_once = 2048
 
-// Copies the colors into blocks, and returns their largest lightness or chroma, or infinity if one
-// isn't a number.
-simd fn to_blocks(shades: [Shade], edit blocks: [Block]) -> F64 {
-  var largest = 0.0
+// New pairs are placeholders.
+fn resize(edit found: List<Pair>, size: Size) {
+  found.truncate(size)
+  found.reserve_exact(size - found.size)
+  found.grow_to(size, Pair { first: 0, second: 1, difference: 0.0 })
+}
+
+const sample_size = 512
+
+// Usually a little under the number of pairs. It only affects speed, and is kept in proportion to
+// the input, since a sample can mislead.
+fn low_guess(shades: [Shade], reach: Reach) -> Size {
+  if shades.size < 16 * sample_size { return 0 }
+  picked = List.filled_by(sample_size, i => shades[i * shades.size / sample_size])
+  (sample, blocks, _) = prepare(picked, x => Lab { l: x.l, a: x.a, b: x.b })
+  seen = F64(partners.of_slab(-edge, edge, blocks, sample, reach).sum(page => page.total))
+  scale = F64(shades.size) / F64(sample_size)
+  ((seen - seen.sqrt()) * scale * scale).to_int_clamped(0, 16 * shades.size)
+}
+
+fn all_partners(blocks: [Block], shades: [Shade], reach: Reach) -> List<Page> {
+  bounds = slab_bounds(shades, reach.within)
+  count = bounds.size - 1
+  var slabs = List.filled_by(count, _ => List<Page>()), pages = List<Page>()
+
+  // Colors that can't be printed pile up at the dark and light ends, so those slabs go first.
+  slabs.threaded_each((turn, edit slab) => {
+    k = if turn % 2 == 0 { turn / 2 } else { count - 1 - turn / 2 }
+    slab = partners.of_slab(bounds[k], bounds[k + 1], blocks, shades, reach)
+  })
+
+  for slab in take slabs { pages.append(slab) }
+  pages
+}
+
+// The items' colors, exactly and in F32, and their size as `fill_blocks` gives it.
+fn prepare<T: Plain>(items: [T], color_of: pure fn(T) -> Lab) -> (List<Shade>, List<Block>, F32) {
+  var shades = List.filled(items.size, Shade { l: 0.0, a: 0.0, b: 0.0, chroma: 0.0 })
+  var blocks = List.filled(items.size.ceil_div(width), Block { l: zeros, a: zeros, b: zeros })
+  var sizes = List.filled(items.size.ceil_div(colors_at_once), F32(0))
+  parallel.each_index(sizes.size, k => {
+    edit own_shades = shades.chunk_up_to(k, colors_at_once)
+    for i, item in items.chunk_up_to(k, colors_at_once) { own_shades[i] = shade_of(color_of(item)) }
+    sizes[k] = fill_blocks(own_shades, edit blocks.chunk_up_to(k, colors_at_once / width))
+  })
+
+  (shades, blocks, sizes.max() else panic("there's a color"))
+}
+
+// Returns the colors' largest lightness or chroma, or infinity if one isn't a number.
+simd fn fill_blocks(shades: [Shade], edit blocks: [Block]) -> F32 {
+  var largest = zeros
   for number, edit block in blocks {
-    block = Block { l: [parts.nowhere; width], a: zeros, b: zeros }
-    for lane, shade in shades.chunk_up_to(number, width) {
-      (block.l[lane], block.a[lane], block.b[lane]) = (F32(shade.l), F32(shade.a), F32(shade.b))
-      if not (shade.l.abs() <= largest and shade.chroma <= largest) {
-        size = max(largest, max(shade.l.abs(), shade.chroma))
-        largest = if (shade.l + shade.chroma).is_nan() { F64.infinity() } else { size }
+    own = shades.chunk_up_to(number, width)
+    var l = zeros, a = zeros, b = zeros, chroma = zeros
+    if own.size == width {
+      for lane in 0..width {
+        x = own[lane]
+        (l[lane], a[lane], b[lane], chroma[lane]) = (F32(x.l), F32(x.a), F32(x.b), F32(x.chroma))
+      }
+    } else {
+      for lane, x in own {
+        (l[lane], a[lane], b[lane], chroma[lane]) = (F32(x.l), F32(x.a), F32(x.b), F32(x.chroma))
       }
     }
+
+    for lane in 0..width {
+      size = if l[lane].abs() > chroma[lane] { l[lane].abs() } else { chroma[lane] }
+      worst = if (l[lane] + chroma[lane]).is_nan() { F32.infinity() } else { size }
+      largest[lane] = if worst > largest[lane] { worst } else { largest[lane] }
+    }
+
+    block = Block { l, a, b }
+    if own.size < width { block.l[own.size..].fill(parts.nowhere) }
   }
 
-  largest
+  largest.max() else panic("a row has lanes")
 }
+
+// A lightness that's past every color.
+const edge = F32(2.0 * parts.largest_size)
 
 // The lightnesses that divide the colors into slabs of about the same size, for the cores to share.
 fn slab_bounds(shades: [Shade], within: Tolerance) -> List<F32> {
-  count = (shades.size / 1000).clamp(1, 16)
-  edge = F32(2.0 * parts.largest_size)
+  count = (shades.size / 1000).clamp(1, 12)
   var sample = List.filled_by(8 * count, i => F32(shades[i * shades.size / (8 * count)].l))
   sample.sort()
 
@@ -129,6 +182,11 @@ type Cursor { first: Size, skip: Size }
 // Fills in each color's spot, and returns where each chunk of the result begins.
 fn locate(pages: [Page], edit spots: [Spot]) -> List<Cursor> {
   for number, page in pages {
+    // Other cores wrote the pages, so they're slow to arrive.
+    if pages.get(number + 3) is some(next) {
+      for k in 0..4 { next.words.prefetch(next.total + 16 * k) }
+    }
+
     var start: u32 = 0
     for k in 0..page.runs {
       run = page.run(k)
@@ -160,6 +218,7 @@ simd fn write(edit out: [Pair], from: Cursor, spots: [Spot], pages: [Page], shad
   var color = from.first, skip = from.skip, done = 0
   while done < out.size {
     spot = spots[color]
+    if spots.get(color + 12) is some(next) { pages[next.page].words.prefetch(next.start) }
     end = min(done + spot.count - skip, out.size)
     source = pages[spot.page].words[spot.start + skip..]
     var at = done
@@ -175,6 +234,7 @@ simd fn write(edit out: [Pair], from: Cursor, spots: [Spot], pages: [Page], shad
 
   for at in 0..out.size - 7 by 8 {
     var x = [[0.0; 8]; 4], y = [[0.0; 8]; 4], differences = [0.0; 8]
+    for k in 0..8 { shades.prefetch(seconds[min(at + 48, pairs_at_once) + k]) }
     for lane in 0..8 {
       (p, q) = (shades[firsts[at + lane]], shades[seconds[at + lane]])
       (x[0][lane], x[1][lane], x[2][lane], x[3][lane]) = (p.l, p.a, p.b, p.chroma)

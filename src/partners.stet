@@ -28,7 +28,7 @@ pub fn Page.run(self, number: Int) -> Run {
 const page_words = 2048
 
 // A part with more groups than this is a crowd that can't be cut, so the cores share its residents.
-const crowd_groups = 24
+const crowd_groups = 32
 const homes_at_once = 4
 
 // The partners of the colors whose lightness is at least `low` and under `high`.

@@ -138,7 +138,7 @@ simd fn Columns.load(edit self, blocks: [Block], low: F32, high: F32, reach: Rea
 // A cut pays if a part's size times its residents is at least `least_work`, and their standard
 // deviation is at least `least_width` times their reach.
 const least_size = 48
-const least_work: F32 = 3000.0
+const least_work: F32 = 8000.0
 const least_width: F32 = 0.8
 
 // The cut through the middle of a part's residents, across the axis that they're most spread along.

@@ -33,4 +33,13 @@ fn main() {
       }
     }
   }
+
+  // A list this long is sampled to guess at the number of pairs. The guess is low for the first of
+  // these, and too high for the second, whose sampled colors are all equal.
+  long = List.filled_by(12_288, _ => season_color(edit rng))
+  for colors in [long, List.filled_by(long.size, at => long[if at % 24 == 0 { 0 } else { at }])] {
+    if alike.pairs(colors, shade => shade, 0.5) != alike.plain_pairs(colors, 0.5) {
+      panic("a long list's pairs aren't those of comparing every two")
+    }
+  }
 }
