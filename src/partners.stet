@@ -5,7 +5,6 @@
 // exactly.
 
 import masks
-import parallel
 
 import ./color { Shade }
 import ./parts { Block, Group, Reach }
@@ -27,29 +26,24 @@ pub fn Page.run(self, number: Int) -> Run {
 // free.
 const page_words = 2048
 
-// A part with more groups than this is a crowd that can't be cut, so the cores share its residents.
-const crowd_groups = 32
-const homes_at_once = 4
+// A large part is searched a few groups at a time, which keeps the scratch lists short.
+const group_pairs_at_once = 96
 
 // The partners of the colors whose lightness is at least `low` and under `high`.
 pub fn of_slab(low: F32, high: F32, blocks: [Block], shades: [Shade], reach: Reach) -> List<Page> {
   var finder = Finder {}
   parts.each_part(blocks, low, high, reach, groups => {
-    if groups.size <= crowd_groups {
-      finder.search(groups, groups.size, shades, reach)
-    } else {
-      shares = parallel.filled_by(groups.size.ceil_div(homes_at_once), k => {
-        var helper = Finder {}
-        rest = groups[k * homes_at_once..]
-        helper.search(rest, min(homes_at_once, rest.size), shades, reach)
-        helper.finish()
-      })
-
-      for pages in take shares { finder.pages.append(pages) }
+    var from = 0
+    while from < groups.size {
+      rest = groups[from..]
+      homes = (group_pairs_at_once / rest.size).clamp(1, rest.size)
+      finder.search(rest, homes, shades, reach)
+      from += homes
     }
   })
 
-  finder.finish()
+  finder.fill_pages(is_last: true)
+  take finder.pages
 }
 
 // The lanes of the group `others` that may be a resident's partners, and those that certainly are.
@@ -120,11 +114,6 @@ fn Finder.fill_pages(edit self, is_last: Bool) {
   @runs.remove_range(0, from)
   @seconds.copy_items(start, 0, @total - start)
   @total -= start
-}
-
-fn Finder.finish(edit self) -> List<Page> {
-  @fill_pages(is_last: true)
-  @pages.take()
 }
 
 // Compares the first `homes` groups' residents with the colors after them, and returns the number

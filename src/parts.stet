@@ -77,7 +77,7 @@ type Cut { axis: Axis, at: F32 }
 pub inline fn each_part(blocks: [Block], low: F32, high: F32, reach: Reach, visit: fn([Group])) {
   var columns = Columns { l: [], a: [], b: [], at: [] }, groups = List<Group>()
   count = count_between(blocks, low - reach.outer, high + reach.outer)
-  columns.make_room(2 * count)
+  columns.make_room(3 * count)
   columns.load(blocks, low, high, reach)
 
   var parts: List<Part> = [Part { start: 0, size: count, has_shrunk: true }]
