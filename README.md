@@ -49,29 +49,46 @@ A percentage, an ink limit or a tolerance that's out of range panics. Check one 
 ## How it works
 A recipe's color is interpolated between the 16 swatches (src/press.stet). The search adjusts the four amounts ten times, and then takes the best way to round them. An error of hue counts five times as much as usual, unless giving up some hue would save the color from being flagged. Where several mixes print the same color, it leans to the one with the least ink, which has the most black.
 
-src/plain.stet explains the search, for one color at a time. src/lanes.stet runs it for 16 colors at once, and is what the package uses. These times are from bench/main.stet, for 10,000 fabrics on one core of a recent Xeon. They vary by about a third from run to run.
+src/plain.stet explains the search, for one color at a time. src/lanes.stet runs it for 16 colors at once, and is what the package uses. src/gamut.stet saves the search that gives up hue, for most of the colors that no recipe could reach.
 
-| | AVX-512 | AVX2 |
-|-|-:|-:|
-| The plain search | 93 ms | 94 ms |
-| The search in lanes | 1.7 ms | 2.5 ms |
-| All of `match_fabrics` | 3.5 ms | 4.7 ms |
-| `alike_pairs` | 6.2 ms | 6.4 ms |
+To find pairs, src/parts.stet cuts the printed colors into small parts of space, src/partners.stet compares those in each part, and src/alike.stet lists the pairs in order.
 
-The number of pairs, and the time to list them, grows with the square of the number of fabrics. 100,000 random ones make 3 million pairs, in about half a second.
+## Speed
+Both calls share their work among the cores, and give the same answers on any number of them. `STET_CORES` limits how many they use. In a server's request they use one.
+
+bench/season.stet runs a season's library of 20,000 fabrics, which makes about 165,000 pairs, and one issue's 300. These are its times on a recent Xeon, where it peaks at 14 MB. They vary by about a third from run to run.
+
+| | 4 cores, AVX-512 | 4 cores, AVX2 | 1 core, AVX-512 | 1 core, AVX2 |
+|-|-:|-:|-:|-:|
+| `match_fabrics`, 20,000 | 0.7 ms | 1.0 ms | 2.4 ms | 3.6 ms |
+| `alike_pairs`, 20,000 | 0.9 ms | 0.9 ms | 2.4 ms | 2.8 ms |
+| `match_fabrics`, 300 | 30 us | 36 us | 61 us | 87 us |
+| `alike_pairs`, 300 | 16 us | 19 us | 16 us | 20 us |
+
+bench/main.stet compares the searches on one core, where the one in lanes is about 65 times as fast as the plain one with AVX-512.
+
+The number of pairs, and the time and memory to list them, grow with the square of the number of fabrics. A library of 200,000 makes about 16 million, in 0.12 s, and each takes 24 bytes.
 
 ## What's proved
-- No recipe is over the ink limit, and each amount is a whole number from 0 to 100.
-- A locked recipe comes back unchanged.
-- Each printed color and error is what `predict` and `difference` give for the rounded recipe. Those two formulas are only tested.
-- A fabric is flagged exactly when its error isn't within the allowed difference.
-- `match_fabrics` always ends, never panics, and answers for every fabric, unless it fails for one of the two reasons above.
-- Each pair that's listed has printed colors within the tolerance. The formula for their difference is only tested.
+- When `match_fabrics` succeeds, it returns one match for each fabric.
+
+That each amount is a whole number from 0 to 100 is part of its type, and is checked as a recipe is made.
 
 ## What's only tested
+These are `tested claim`s, whose proofs are still to be written for the tuned code:
+- No recipe is over the ink limit.
+- A locked recipe comes back unchanged.
+- Each printed color and error is what `predict` and `difference` give for the rounded recipe.
+- A fabric is flagged exactly when its error isn't within the allowed difference.
+- `match_fabrics` never panics, and fails only for the two reasons above, and always for them.
 - The lanes give exactly the plain solver's recipes, whatever else is in the batch.
+- The pairs are exactly those that comparing every two finds, so none is false, missed or listed twice.
+
+These have ordinary tests:
+- `match_fabrics` ends.
+- A color that some recipe reaches is never ruled out by src/gamut.stet.
+- The formulas for a printed color and for the differences.
 - The recipes are good. The search is local, so it doesn't promise the best of all recipes. On three sample presses, a color that can be printed is matched to within 1. Against a search of every recipe (slow/exhaustive.stet), no color was flagged that some recipe brings inside the allowed difference with 0.75 to spare, or with 7.5% to spare for a difference over 10.
 - Hue is favored.
-- No alike pair is missed or listed twice, by comparison with trying every two.
 
 The mixing model hasn't been compared with a real print.

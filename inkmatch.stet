@@ -43,11 +43,10 @@ BadFabric is Shown {
 pub fn match_fabrics(press: Press, fabrics: [Fabric], allowed: Tolerance = 2.0) -> List<Match>
     fails BadFabric {
   tested claim never panics
-  claim terminates
 
   // Only a bad fabric stops the job, and otherwise each fabric gets an answer.
   tested claim fails == any fabric in fabrics { is_bad(fabric, press.ink_limit) }
-  tested claim if succeeds { result.size == fabrics.size }
+  claim if succeeds { result.size == fabrics.size }
 
   // The press never gets more ink than it allows.
   tested claim if succeeds {

@@ -54,7 +54,7 @@ inline fn Batch.blank() -> Batch {
 
 // An error of hue counts `hue_weight` times as much as it does in CIE94.
 pub simd fn best_recipes(press: Press, targets: [Lab], hue_weight: F32) -> List<Recipe> {
-  tested claim result.size == targets.size
+  claim result.size == targets.size
   tested claim every recipe in result { recipe.total() <= press.ink_limit }
   tested claim same as plain.best_recipes
 
