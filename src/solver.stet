@@ -62,16 +62,15 @@ fn worth_retrying(
 ) -> List<Int> {
   require matches.size == fabrics.size
 
-  // It multiplies the error by `hue_weight` at most, so a color that's further out than that, with
-  // 1 to spare for rounding, isn't worth another search.
-  hopeless = F64(tuning.hue_weight) * allowed + 1.0
+  // A large error doesn't show that a color is hopeless, since the first search may have ended far
+  // from the best recipe.
   var misses = List.filled(fabrics.size, 0), count = 0
   for at, found in matches {
     misses[count] = at
-    count += Int((allowed < found.error) & (found.error <= hopeless) & (fabrics[at].locked is none))
+    count += Int(found.is_flagged & (fabrics[at].locked is none))
   }
 
-  // Nor is one that no recipe reaches.
+  // A color that no recipe reaches isn't worth another search.
   var kept = 0, cloth = [zeros; 3], printed = [zeros; 3]
   for from in 0..count by width {
     lanes_used = min(width, count - from)

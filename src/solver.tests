@@ -1,6 +1,6 @@
 import ./plain
 import ./press { InkLimit }
-import ./samples { Paper, lab, press_for, random_colors, recipe }
+import ./samples { Paper, lab, odd_press, press_for, random_colors, recipe }
 
 fn error_of(press: Press, target: Lab, inks: Recipe) -> F64 {
   difference(target, press.predict(inks))
@@ -13,7 +13,7 @@ fn recipes_for(press: Press, targets: [Lab], allowed: F64) -> List<Recipe> {
 }
 
 test "recipes are the plain solver's" (paper: Paper, limit: InkLimit, seed: Int) {
-  press = press_for(paper, limit)
+  press = each(press_for(paper, limit), odd_press(seed ^ 1, limit))
   allowed = each(0.3, 2.0, 6.0)
   targets = random_colors(seed, 18)
   expect recipes_for(press, targets, allowed)
@@ -27,6 +27,13 @@ test "hue gives way when that brings a color within the allowed difference, and 
   expect error_of(press, lemon, favored) > 2.0
   expect error_of(press, lemon, recipes_for(press, [lemon], 2.0)[0]) <= 2.0
   expect recipes_for(press, [lemon], 0.5)[0] == favored
+}
+
+test "a color that the first search misses by a long way still gets the second" {
+  press = odd_press(16, 160)
+  teal = lab(42.76267722598496, -20.645972230393646, -2.085340344648637)
+  expect error_of(press, teal, lanes.best_recipes(press, [teal], tuning.hue_weight)[0]) > 20.0
+  expect recipes_for(press, [teal], 0.3) == [recipe(87, 53, 0, 18)]
 }
 
 // A limit of 12 leaves only 1,820 recipes, so all of them can be tried.
