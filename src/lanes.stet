@@ -8,7 +8,7 @@
 import ./color { Lab }
 import ./plain
 import ./press { InkLimit, Press, Recipe }
-import ./rows { Row, row_at, width, zeros }
+import ./rows { Lane, Row, row_at, width, zeros }
 import ./tuning
 
 // This many batches fit in the nearest cache together.
@@ -55,7 +55,9 @@ inline fn Batch.blank() -> Batch {
 // An error of hue counts `hue_weight` times as much as it does in CIE94.
 pub simd fn best_recipes(press: Press, targets: [Lab], hue_weight: F32) -> List<Recipe> {
   claim result.size == targets.size
-  tested claim every recipe in result { recipe.total() <= press.ink_limit }
+  claim never panics
+  claim terminates
+  claim every recipe in result { recipe.total() <= press.ink_limit }
   tested claim same as plain.best_recipes
 
   if targets.is_empty() { return [] }
@@ -64,8 +66,14 @@ pub simd fn best_recipes(press: Press, targets: [Lab], hue_weight: F32) -> List<
   var costs = List.filled(targets.size, F32(0)), pending = List.filled_by(targets.size, at => at)
   var batches = [Batch.blank(); most_batches], colors = [[F32(0); most_batches * width]; 3]
   for attempt, start in [tuning.black_start, tuning.color_start] {
+    invariant every recipe in recipes { recipe.total() <= press.ink_limit }
+    invariant every at in pending { 0 <= at < targets.size }
+    invariant attempt > 0 or pending.size == targets.size
+
     walls = walls_around(start, press.ink_limit)
     for group in pending.chunks(most_batches * width) {
+      invariant every recipe in recipes { recipe.total() <= press.ink_limit }
+
       // Lanes past the end of a short batch aim at an earlier color, and their answers are dropped.
       for i, at in group {
         target = targets[at]
@@ -85,8 +93,12 @@ pub simd fn best_recipes(press: Press, targets: [Lab], hue_weight: F32) -> List<
 
       descend(edit busy, model)
       for k, batch in busy {
+        invariant every recipe in recipes { recipe.total() <= press.ink_limit }
+
         (amounts, cost) = rounded(batch.miss, model, batch.walls, press.ink_limit)
         for lane, at in group.chunk_up_to(k, width) {
+          invariant every recipe in recipes { recipe.total() <= press.ink_limit }
+
           if attempt > 0 and not (cost[lane] < costs[at]) { continue }
           costs[at] = cost[lane]
           recipes[at] = Recipe {
@@ -103,6 +115,8 @@ pub simd fn best_recipes(press: Press, targets: [Lab], hue_weight: F32) -> List<
     if attempt == 0 {
       var poor = 0
       for at, cost in costs {
+        invariant every each in pending { 0 <= each < targets.size }
+
         pending[poor] = at
         poor += Int(not (cost <= tuning.good_enough))
       }
@@ -447,9 +461,15 @@ inline fn rounded(
   walls: Walls,
   limit: InkLimit,
 ) -> ([[i32; width]; 4], Row) {
+  claim every lane in 0..width { is_within(result.0, lane, limit) }
+
   var low = [[i32(0); width]; 4], choices = [[zeros; 2]; 4], spare = [i32(limit); width]
   for ink in 0..4 {
+    invariant every lane in 0..width { is_floored(low, spare, limit, ink, lane) }
+
     for lane in 0..width {
+      invariant every j in 0..width { is_floored(low, spare, limit, ink + Int(j < lane), j) }
+
       low[ink][lane] = i32(walls.room[ink][lane].to_int_clamped(0, 99))
       spare[lane] -= low[ink][lane]
       choices[ink][0][lane] = F32(low[ink][lane])
@@ -462,6 +482,8 @@ inline fn rounded(
   paper = [miss.lightness, miss.sideways[0][0], miss.sideways[1][0]]
   var best = [i32(-1); width], best_cost = squared_miss(miss, paper)
   for k in 0..2 {
+    invariant every j in 0..width { is_allowed(best[j], spare[j]) }
+
     var cm = [[[zeros; 4]; 3]; 2]
     for part in 0..3 {
       cmy = fix<16, 8>(miss.terms(model, part), choices[3][k])
@@ -469,13 +491,21 @@ inline fn rounded(
     }
 
     for y in 0..2 {
+      invariant every j in 0..width { is_allowed(best[j], spare[j]) }
+
       for m in 0..2 {
+        invariant every j in 0..width { is_allowed(best[j], spare[j]) }
+
         var c = [[zeros; 2]; 3]
         for part in 0..3 { c[part] = fix<4, 2>(cm[y][part], choices[1][m]) }
         for up in 0..2 {
+          invariant every j in 0..width { is_allowed(best[j], spare[j]) }
+
           cyan = choices[0][up]
           cost = squared_miss(miss, [line(c[0], cyan), line(c[1], cyan), line(c[2], cyan)])
           for lane in 0..width {
+            invariant every j in 0..width { is_allowed(best[j], spare[j]) }
+
             is_better = (i32(k + y + m + up) <= spare[lane]) & (cost[lane] < best_cost[lane])
             best[lane] = if is_better { i32(8 * k + 4 * y + 2 * m + up) } else { best[lane] }
             best_cost[lane] = if is_better { cost[lane] } else { best_cost[lane] }
@@ -487,7 +517,17 @@ inline fn rounded(
 
   var amounts = [[i32(0); width]; 4]
   for ink in 0..4 {
+    invariant every i in 0..ink {
+      every j in 0..width { amounts[i][j] == amount_by(best[j], low[i][j], i) }
+    }
+
     for lane in 0..width {
+      invariant every i in 0..ink {
+        every j in 0..width { amounts[i][j] == amount_by(best[j], low[i][j], i) }
+      }
+
+      invariant every j in 0..lane { amounts[ink][j] == amount_by(best[j], low[ink][j], ink) }
+
       amounts[ink][lane] = if best[lane] < 0 {
         0
       } else {
@@ -497,4 +537,32 @@ inline fn rounded(
   }
 
   (amounts, best_cost)
+}
+
+spec fn is_within(amounts: [[i32; width]; 4], lane: Lane, limit: Int) -> Bool {
+  (every ink in 0..4 { 0 <= amounts[ink][lane] <= 100 })
+    and amounts[0][lane] + amounts[1][lane] + amounts[2][lane] + amounts[3][lane] <= limit
+}
+
+// A lane's first few inks have been rounded down, and taken from the limit.
+spec fn is_floored(
+  low: [[i32; width]; 4],
+  spare: [i32; width],
+  limit: Int,
+  inks: Int,
+  lane: Lane,
+) -> Bool {
+  (every ink in 0..4 {
+    0 <= low[ink][lane] <= if ink < inks { 99 } else { 0 }
+  }) and spare[lane] == limit - low[0][lane] - low[1][lane] - low[2][lane] - low[3][lane]
+}
+
+spec fn is_allowed(way: i32, spare: i32) -> Bool {
+  way == -1 or (0 <= way < 16 and way % 2 + way / 2 % 2 + way / 4 % 2 + way / 8 <= spare)
+}
+
+spec fn amount_by(way: i32, low: i32, ink: Int) -> Int {
+  require 0 <= ink < 4
+
+  if way < 0 { 0 } else { low + ((way >> ink) & 1) }
 }

@@ -2,6 +2,8 @@
 
 pub const width = 16
 
+pub type Lane = Int where 0 <= it < width
+
 // One number for each color. Every `for lane in 0..width` becomes vector instructions.
 pub type Row = [F32; width]
 

@@ -24,19 +24,40 @@ pub const blank = Match {
   is_flagged: false,
 }
 
+// The recipe is the brand's, or else it's within the ink limit.
+pub spec fn is_permitted(recipe: Recipe, press: Press, fabric: Fabric) -> Bool {
+  if fabric.locked is some(brand) { recipe == brand } else { recipe.total() <= press.ink_limit }
+}
+
+// The color, the error and the flag are those of the recipe.
+pub spec fn is_measured(found: Match, press: Press, cloth: Lab, allowed: Tolerance) -> Bool {
+  identical(found.printed, press.predict(found.recipe))
+    and identical(found.error, difference(cloth, found.printed))
+    and found.is_flagged == not (found.error <= allowed)
+}
+
 // Fills in each fabric's match.
 pub fn solve(press: Press, fabrics: [Fabric], allowed: Tolerance, edit matches: [Match]) {
   require matches.size == fabrics.size
+  claim never panics
+  claim terminates
+  claim every at, found in matches { is_permitted(found.recipe, press, fabrics[at]) }
+  claim every at, found in matches { is_measured(found, press, fabrics[at].color, allowed) }
 
   var targets = List<Lab>()
   targets.reserve(fabrics.size)
-  for fabric in fabrics {
+  for at, fabric in fabrics {
+    invariant targets.size == fabrics[..at].count(each => each.locked is none)
+
     if fabric.locked is none { targets.push(fabric.color) }
   }
 
   favored = lanes.best_recipes(press, targets, tuning.hue_weight)
   var used = 0
   for at, fabric in fabrics {
+    invariant used == fabrics[..at].count(each => each.locked is none)
+    invariant every i in 0..at { is_permitted(matches[i].recipe, press, fabrics[i]) }
+
     matches[at].recipe = fabric.locked else favored[used]
     if fabric.locked is none { used += 1 }
   }
@@ -48,6 +69,9 @@ pub fn solve(press: Press, fabrics: [Fabric], allowed: Tolerance, edit matches: 
   var retries = closest.map(recipe => Match { ..blank, recipe })
   measure(press, near_misses.map(at => fabrics[at]), allowed, edit retries)
   for i, at in near_misses {
+    invariant every k, found in matches { is_permitted(found.recipe, press, fabrics[k]) }
+    invariant every k, found in matches { is_measured(found, press, fabrics[k].color, allowed) }
+
     if not retries[i].is_flagged { matches[at] = retries[i] }
   }
 }
@@ -61,11 +85,15 @@ fn worth_retrying(
   allowed: Tolerance,
 ) -> List<Int> {
   require matches.size == fabrics.size
+  claim every at in result { 0 <= at < fabrics.size and fabrics[at].locked is none }
 
   // A large error doesn't show that a color is hopeless, since the first search may have ended far
   // from the best recipe.
   var misses = List.filled(fabrics.size, 0), count = 0
   for at, found in matches {
+    invariant 0 <= count <= at
+    invariant every i in 0..count { 0 <= misses[i] < at and fabrics[misses[i]].locked is none }
+
     misses[count] = at
     count += Int(found.is_flagged & (fabrics[at].locked is none))
   }
@@ -73,6 +101,11 @@ fn worth_retrying(
   // A color that no recipe reaches isn't worth another search.
   var kept = 0, cloth = [zeros; 3], printed = [zeros; 3]
   for from in 0..count by width {
+    invariant 0 <= kept <= min(from, count)
+    invariant every i in 0..count {
+      0 <= misses[i] < fabrics.size and fabrics[misses[i]].locked is none
+    }
+
     lanes_used = min(width, count - from)
     for lane in 0..lanes_used {
       (x, y) = (fabrics[misses[from + lane]].color, matches[misses[from + lane]].printed)
@@ -82,6 +115,11 @@ fn worth_retrying(
 
     is_out = gamut.out_of_reach(press, cloth, printed, allowed)
     for lane in 0..lanes_used {
+      invariant 0 <= kept <= from + lane
+      invariant every i in 0..count {
+        0 <= misses[i] < fabrics.size and fabrics[misses[i]].locked is none
+      }
+
       misses[kept] = misses[from + lane]
       kept += 1 - Int((is_out >> lane) & 1)
     }
@@ -94,10 +132,24 @@ fn worth_retrying(
 // Fills in the rest of each match from its recipe, for eight at a time.
 simd fn measure(press: Press, fabrics: [Fabric], allowed: Tolerance, edit matches: [Match]) {
   require matches.size == fabrics.size
+  claim every at, found in matches { found.recipe == (old matches)[at].recipe }
+  claim every at, found in matches { is_measured(found, press, fabrics[at].color, allowed) }
 
   for from in 0..fabrics.size - 7 by 8 {
+    invariant every i, found in matches { found.recipe == (old matches)[i].recipe }
+    invariant every i in 0..from { is_measured(matches[i], press, fabrics[i].color, allowed) }
+
     var inks = [[0; 8]; 4], cloth = [[0.0; 8]; 3], printed = [[0.0; 8]; 3], errors = [0.0; 8]
     for lane in 0..8 {
+      invariant every j in 0..lane {
+        r = matches[from + j].recipe
+        inks[0][j] == r.cyan
+          and inks[1][j] == r.magenta
+          and inks[2][j] == r.yellow
+          and inks[3][j] == r.black
+          and identical(lab_in(cloth, j), fabrics[from + j].color)
+      }
+
       (r, color) = (matches[from + lane].recipe, fabrics[from + lane].color)
       (inks[0][lane], inks[1][lane], inks[2][lane], inks[3][lane]) =
         (r.cyan, r.magenta, r.yellow, r.black)
@@ -105,6 +157,11 @@ simd fn measure(press: Press, fabrics: [Fabric], allowed: Tolerance, edit matche
     }
 
     for lane in 0..8 {
+      invariant every j in 0..lane {
+        identical(lab_in(printed, j), press.predict(matches[from + j].recipe))
+          and identical(errors[j], difference(fabrics[from + j].color, lab_in(printed, j)))
+      }
+
       color = mix(
         press.swatches,
         F64(inks[0][lane]),
@@ -118,6 +175,11 @@ simd fn measure(press: Press, fabrics: [Fabric], allowed: Tolerance, edit matche
     }
 
     for lane in 0..8 {
+      invariant every i, found in matches { found.recipe == (old matches)[i].recipe }
+      invariant every i in 0..from + lane {
+        is_measured(matches[i], press, fabrics[i].color, allowed)
+      }
+
       edit found = matches[from + lane]
       found.printed = Lab { l: printed[0][lane], a: printed[1][lane], b: printed[2][lane] }
       (found.error, found.is_flagged) = (errors[lane], not (errors[lane] <= allowed))
@@ -125,9 +187,18 @@ simd fn measure(press: Press, fabrics: [Fabric], allowed: Tolerance, edit matche
   }
 
   for at in fabrics.size - fabrics.size % 8..fabrics.size {
+    invariant every i, found in matches { found.recipe == (old matches)[i].recipe }
+    invariant every i in 0..at { is_measured(matches[i], press, fabrics[i].color, allowed) }
+
     edit found = matches[at]
     found.printed = press.predict(found.recipe)
     found.error = difference(fabrics[at].color, found.printed)
     found.is_flagged = not (found.error <= allowed)
   }
+}
+
+spec fn lab_in(colors: [[F64; 8]; 3], lane: Int) -> Lab {
+  require 0 <= lane < 8
+
+  Lab { l: colors[0][lane], a: colors[1][lane], b: colors[2][lane] }
 }
