@@ -2,6 +2,8 @@
 
 pub module
 
+import parallel
+
 import ./src/alike
 import ./src/color
 import ./src/press as presses
@@ -42,26 +44,30 @@ BadFabric is Shown {
 // Finds a recipe for each fabric, in order, and flags those that print more than `allowed` from it.
 pub fn match_fabrics(press: Press, fabrics: [Fabric], allowed: Tolerance = 2.0) -> List<Match>
     fails BadFabric {
-  tested claim never panics
+  claim never panics
+  claim terminates
 
   // Only a bad fabric stops the job, and otherwise each fabric gets an answer.
-  tested claim fails == any fabric in fabrics { is_bad(fabric, press.ink_limit) }
+  claim fails == any fabric in fabrics { is_bad(fabric, press.ink_limit) }
   claim if succeeds { result.size == fabrics.size }
 
+  // A failure says which fabric is the first bad one, and what's wrong with it.
+  claim if fails problem { is_first_problem(problem, fabrics, press.ink_limit) }
+
   // The press never gets more ink than it allows.
-  tested claim if succeeds {
+  claim if succeeds {
     every found in result { ink_in(found.recipe) <= press.ink_limit }
   }
 
   // A locked recipe is never changed.
-  tested claim if succeeds {
+  claim if succeeds {
     every at, fabric in fabrics {
       if fabric.locked is some(brand) { result[at].recipe == brand }
     }
   }
 
   // The color and the error are those of the rounded recipe.
-  tested claim if succeeds {
+  claim if succeeds {
     every at, found in result {
       identical(found.printed, press.predict(found.recipe))
         and identical(found.error, difference(fabrics[at].color, found.printed))
@@ -69,24 +75,47 @@ pub fn match_fabrics(press: Press, fabrics: [Fabric], allowed: Tolerance = 2.0) 
   }
 
   // A color goes unflagged only if it's within the allowed difference, and always if it is.
-  tested claim if succeeds {
+  claim if succeeds {
     every found in result { found.is_flagged == not (found.error <= allowed) }
   }
 
+  size = chunk_size(fabrics.size)
   var matches = List.filled(fabrics.size, solver.blank)
-  matches.parallel_chunks(chunk_size(fabrics.size), (start, edit chunk) => {
-    own = fabrics[start..start + chunk.size]
-    for at, fabric in own {
-      if not fabric.color.is_measurable() { fail BadFabric.unmeasurable(start + at) }
-      if fabric.locked is some(brand) and brand.total() > press.ink_limit {
-        fail BadFabric.locked_over_limit(start + at)
-      }
+  var is_solved = List.filled(fabrics.size.ceil_div(size), false)
+  parallel.each_index(is_solved.size, k => {
+    spec done = min(k * size, fabrics.size)
+    spec all_solved = every j in 0..k { is_solved[j] }
+
+    invariant all_solved == every at in 0..done { not is_bad(fabrics[at], press.ink_limit) }
+    invariant if all_solved {
+      every at in 0..done { solver.is_answer(matches[at], press, fabrics[at], allowed) }
     }
 
-    solver.solve(press, own, allowed, edit chunk)
+    own = fabrics.chunk_up_to(k, size)
+    is_solved[k] = first_problem(own, press.ink_limit) is none
+    if is_solved[k] {
+      solver.solve(press, own, allowed, edit matches.chunk_up_to(k, size))
+    }
   })
 
+  // Looking again from the start finds the same fabric, whichever core met a bad one first.
+  if is_solved.has(false) and first_problem(fabrics, press.ink_limit) is some(problem) {
+    fail problem
+  }
+
   matches
+}
+
+fn first_problem(fabrics: [Fabric], ink_limit: InkLimit) -> BadFabric? {
+  claim (result is not none) == any fabric in fabrics { is_bad(fabric, ink_limit) }
+  claim if result is some(problem) { is_first_problem(problem, fabrics, ink_limit) }
+
+  for at, fabric in fabrics {
+    if not fabric.color.is_measurable() { return :unmeasurable(at) }
+    if fabric.locked is some(brand) and brand.total() > ink_limit { return :locked_over_limit(at) }
+  }
+
+  none
 }
 
 // How many fabrics a core takes on at a time. Small chunks share the work more evenly, and large
@@ -114,4 +143,16 @@ spec fn ink_in(recipe: Recipe) -> Int {
 
 spec fn is_bad(fabric: Fabric, ink_limit: Int) -> Bool {
   not fabric.color.is_measurable() or (fabric.locked is some(brand) and ink_in(brand) > ink_limit)
+}
+
+// A fabric that's bad in both ways counts as unmeasurable.
+spec fn is_first_problem(problem: BadFabric, fabrics: [Fabric], ink_limit: Int) -> Bool {
+  at = match problem {
+    :unmeasurable(index) | :locked_over_limit(index) => index
+  }
+
+  0 <= at < fabrics.size
+    and is_bad(fabrics[at], ink_limit)
+    and (every earlier in 0..at { not is_bad(fabrics[earlier], ink_limit) })
+    and (problem is :unmeasurable(_)) == not fabrics[at].color.is_measurable()
 }

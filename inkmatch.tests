@@ -81,6 +81,14 @@ test "of bad fabrics in different chunks, the first is the one that's reported" 
   expect match_fabrics(press_for(:coated, 400), fabrics) fails :unmeasurable(101)
 }
 
+test "a fabric that's bad in both ways is unmeasurable, at either end of any chunk" {
+  size = chunk_size(170)
+  var fabrics = List.filled(170, Fabric { color: camel, locked: recipe(0, 0, 0, 0) })
+  at = each(0, size - 1, size, 169)
+  fabrics[at] = Fabric { color: lab(-1.0, 0.0, 0.0), locked: recipe(100, 100, 100, 100) }
+  expect match_fabrics(press_for(:coated, 300), fabrics) fails :unmeasurable(at)
+}
+
 test "a limit of 0 leaves the paper bare" (seed: Int) {
   for found in match_fabrics(press_for(:coated, 0), unlocked(random_colors(seed, 5))) {
     expect found.recipe == recipe(0, 0, 0, 0)

@@ -24,13 +24,19 @@ pub const blank = Match {
   is_flagged: false,
 }
 
+pub spec fn is_answer(found: Match, press: Press, fabric: Fabric, allowed: Tolerance) -> Bool {
+  opaque
+
+  is_permitted(found.recipe, press, fabric) and is_measured(found, press, fabric.color, allowed)
+}
+
 // The recipe is the brand's, or else it's within the ink limit.
-pub spec fn is_permitted(recipe: Recipe, press: Press, fabric: Fabric) -> Bool {
+spec fn is_permitted(recipe: Recipe, press: Press, fabric: Fabric) -> Bool {
   if fabric.locked is some(brand) { recipe == brand } else { recipe.total() <= press.ink_limit }
 }
 
 // The color, the error and the flag are those of the recipe.
-pub spec fn is_measured(found: Match, press: Press, cloth: Lab, allowed: Tolerance) -> Bool {
+spec fn is_measured(found: Match, press: Press, cloth: Lab, allowed: Tolerance) -> Bool {
   identical(found.printed, press.predict(found.recipe))
     and identical(found.error, difference(cloth, found.printed))
     and found.is_flagged == not (found.error <= allowed)
@@ -41,8 +47,7 @@ pub fn solve(press: Press, fabrics: [Fabric], allowed: Tolerance, edit matches: 
   require matches.size == fabrics.size
   claim never panics
   claim terminates
-  claim every at, found in matches { is_permitted(found.recipe, press, fabrics[at]) }
-  claim every at, found in matches { is_measured(found, press, fabrics[at].color, allowed) }
+  claim every at, found in matches { is_answer(found, press, fabrics[at], allowed) }
 
   var targets = List<Lab>()
   targets.reserve(fabrics.size)
@@ -69,8 +74,7 @@ pub fn solve(press: Press, fabrics: [Fabric], allowed: Tolerance, edit matches: 
   var retries = closest.map(recipe => Match { ..blank, recipe })
   measure(press, near_misses.map(at => fabrics[at]), allowed, edit retries)
   for i, at in near_misses {
-    invariant every k, found in matches { is_permitted(found.recipe, press, fabrics[k]) }
-    invariant every k, found in matches { is_measured(found, press, fabrics[k].color, allowed) }
+    invariant every k, found in matches { is_answer(found, press, fabrics[k], allowed) }
 
     if not retries[i].is_flagged { matches[at] = retries[i] }
   }

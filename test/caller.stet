@@ -1,0 +1,27 @@
+// Shows that a program which imports the package can prove that its own use of it never panics and
+// always ends. `stet prove` checks that, and running this checks that it has an answer.
+
+import inkmatch { Fabric, Press, Tolerance }
+
+import ../src/samples { lab, press_for }
+
+fn first_flagged(press: Press, fabrics: [Fabric], allowed: Tolerance) -> Fabric? {
+  claim never panics
+  claim terminates
+
+  matches = inkmatch.match_fabrics(press, fabrics, allowed) catch problem {
+    return match problem {
+      :unmeasurable(at) | :locked_over_limit(at) => fabrics[at]
+    }
+  }
+
+  fabrics[try matches.find_where(found => found.is_flagged)]
+}
+
+fn main() {
+  (camel, neon) =
+    (Fabric { color: lab(64.0, 10.0, 28.0) }, Fabric { color: lab(92.0, -75.0, 85.0) })
+  if first_flagged(press_for(:coated, 300), [camel, neon], 2.0) != neon {
+    panic("the neon isn't flagged")
+  }
+}
