@@ -4,6 +4,8 @@
 // nine walls: no ink under 0, no ink over 100, and the ink limit. Each step moves them toward the
 // fabric's color while the walls push back, less hard each time. At the end, each amount is rounded
 // down or up, in whichever combination prints best.
+//
+// The stages are public so that lanes.stet can claim that each of its own gives the same answer.
 
 import ./color { Lab, Tolerance, difference }
 import ./press { Press, Recipe }
@@ -11,16 +13,19 @@ import ./tuning
 
 // A polynomial in the four amounts. As with a swatch, a term's index has a bit for each of its
 // inks.
-type Polynomial = [F32; 16]
+pub type Polynomial = [F32; 16]
 
 // How far a recipe prints from the fabric: in lightness, along the fabric's hue, and across it. A
 // color that goes along the hue to gray and out the other side has the opposite hue, which is a
 // fourth error. That one is `along * past_gray_scale + past_gray_offset`, where that's negative.
-type Miss { parts: [Polynomial; 3], past_gray_scale: F32, past_gray_offset: F32 }
+pub data Miss { parts: [Polynomial; 3], past_gray_scale: F32, past_gray_offset: F32 }
 
 // For each wall, the room that's left and how hard it pushes. Walls 0 to 3 are the inks' floors, so
 // their rooms are the amounts. Walls 4 to 7 are the ceilings, and wall 8 is the ink limit.
-type Walls { room: [F32; 9], force: [F32; 9] }
+pub data Walls { room: [F32; 9], force: [F32; 9] }
+
+// Four equations with a symmetric matrix, of which only the upper half is read.
+pub data Equations { matrix: [[F32; 4]; 4], right_side: [F32; 4] }
 
 // The whole choice for one color, with no shortcut: the recipe that favors hue, unless that would
 // be flagged and the closest one wouldn't.
@@ -33,20 +38,24 @@ pub fn recipe_for(press: Press, target: Lab, allowed: Tolerance) -> Recipe {
 
 // An error of hue counts `hue_weight` times as much as it does in CIE94.
 pub fn best_recipes(press: Press, targets: [Lab], hue_weight: F32) -> List<Recipe> {
-  model = [
+  model = model_of(press)
+  targets.map(target => best_recipe(miss_from(model, target, hue_weight), press.ink_limit))
+}
+
+pub fn model_of(press: Press) -> [Polynomial; 3] {
+  [
     polynomial(press.swatches.map(swatch => swatch.l)),
     polynomial(press.swatches.map(swatch => swatch.a)),
     polynomial(press.swatches.map(swatch => swatch.b)),
   ]
-
-  targets.map(target => best_recipe(miss_from(model, target, hue_weight), press.ink_limit))
 }
 
-fn best_recipe(miss: Miss, limit: Int) -> Recipe {
-  (first, first_cost) = rounded(miss, descend(miss, tuning.black_start, limit), limit)
+pub fn best_recipe(miss: Miss, limit: Int) -> Recipe {
+  (first, first_cost) = rounded(miss, descend(miss, walls_around(tuning.black_start, limit)), limit)
   if first_cost <= tuning.good_enough { return first }
 
-  (second, second_cost) = rounded(miss, descend(miss, tuning.color_start, limit), limit)
+  (second, second_cost) =
+    rounded(miss, descend(miss, walls_around(tuning.color_start, limit)), limit)
   if second_cost < first_cost { second } else { first }
 }
 
@@ -63,7 +72,7 @@ fn polynomial(values: [F64]) -> Polynomial {
   mapped(terms, term => F32(term))
 }
 
-fn miss_from(model: [Polynomial; 3], target: Lab, hue_weight: F32) -> Miss {
+pub fn miss_from(model: [Polynomial; 3], target: Lab, hue_weight: F32) -> Miss {
   (l, a, b) = (F32(target.l), F32(target.a), F32(target.b))
   chroma = (a * a + b * b).sqrt()
 
@@ -89,19 +98,19 @@ fn miss_from(model: [Polynomial; 3], target: Lab, hue_weight: F32) -> Miss {
   Miss { parts, past_gray_scale: extra / along, past_gray_offset: extra * chroma }
 }
 
-fn Miss.errors(self, amounts: [F32; 4]) -> [F32; 4] {
+pub fn Miss.errors(self, amounts: [F32; 4]) -> [F32; 4] {
   [lightness, along, across] = mapped(@parts, part => value_at(part, amounts))
   past_gray = along.mul_add(@past_gray_scale, @past_gray_offset)
   [lightness, along, across, if past_gray < 0.0 { past_gray } else { 0.0 }]
 }
 
 // How each error changes with one ink.
-fn Miss.slopes(self, amounts: [F32; 4], ink: Int, is_past_gray: Bool) -> [F32; 4] {
-  [lightness, along, across] = mapped(@parts, part => value_at(derivative(part, ink), amounts))
+pub fn Miss.slopes(self, amounts: [F32; 4], ink: Int, is_past_gray: Bool) -> [F32; 4] {
+  [lightness, along, across] = mapped(@parts, part => slope_at(part, amounts, ink))
   [lightness, along, across, if is_past_gray { along * @past_gray_scale } else { 0.0 }]
 }
 
-fn value_at(polynomial: Polynomial, amounts: [F32; 4]) -> F32 {
+pub fn value_at(polynomial: Polynomial, amounts: [F32; 4]) -> F32 {
   var terms = polynomial
   for ink in reverse 0..4 {
     bit = 1 << ink
@@ -113,17 +122,25 @@ fn value_at(polynomial: Polynomial, amounts: [F32; 4]) -> F32 {
   terms[0]
 }
 
-fn derivative(polynomial: Polynomial, ink: Int) -> Polynomial {
-  bit = 1 << ink
-  var terms = [F32(0); 16]
-  for term in 0..16 {
-    if (term & bit) != 0 { terms[term - bit] = polynomial[term] }
+// The same steps, except that one ink's keeps the terms that it multiplies.
+pub fn slope_at(polynomial: Polynomial, amounts: [F32; 4], varied: Int) -> F32 {
+  var terms = polynomial
+  for ink in reverse 0..4 {
+    bit = 1 << ink
+    for term in 0..bit {
+      with_ink = terms[term + bit]
+      terms[term] = if ink == varied {
+        with_ink
+      } else {
+        with_ink.mul_add(amounts[ink], terms[term])
+      }
+    }
   }
 
-  terms
+  terms[0]
 }
 
-fn dot(x: [F32; 4], y: [F32; 4]) -> F32 {
+pub fn dot(x: [F32; 4], y: [F32; 4]) -> F32 {
   var total = x[0] * y[0]
   for i in 1..4 { total = x[i].mul_add(y[i], total) }
   total
@@ -131,14 +148,17 @@ fn dot(x: [F32; 4], y: [F32; 4]) -> F32 {
 
 fn sum(x: [F32; 4]) -> F32 { (x[0] + x[1]) + (x[2] + x[3]) }
 
-fn Walls.amounts(self) -> [F32; 4] { [@room[0], @room[1], @room[2], @room[3]] }
+pub fn Walls.amounts(self) -> [F32; 4] { [@room[0], @room[1], @room[2], @room[3]] }
 
-// The amounts that print closest, before rounding.
-fn descend(miss: Miss, start: [F32; 4], limit: Int) -> [F32; 4] {
+fn Walls.nearness(self, wall: Int) -> F32 { 1.0 / @room[wall] }
+
+pub fn Walls.stiffness(self, wall: Int) -> F32 { @force[wall] * @nearness(wall) }
+
+pub fn walls_around(start: [F32; 4], limit: Int) -> Walls {
   allowed = F32(limit) + tuning.limit_margin
   scale = min(tuning.start_share * allowed / sum(start), 1.0)
 
-  var room = [F32(0); 9], barrier = tuning.first_barrier
+  var room = [F32(0); 9]
   for ink in 0..4 {
     room[ink] = scale * start[ink]
     room[ink + 4] = 100.0 - room[ink]
@@ -146,65 +166,88 @@ fn descend(miss: Miss, start: [F32; 4], limit: Int) -> [F32; 4] {
 
   room[8] = allowed - scale * sum(start)
 
-  var walls = Walls { room, force: mapped(room, left => barrier / left) }
+  Walls { room, force: mapped(room, left => tuning.first_barrier / left) }
+}
+
+// The amounts that print closest, before rounding.
+pub fn descend(miss: Miss, start: Walls) -> [F32; 4] {
+  var walls = start, barrier = tuning.first_barrier
   for _ in 0..tuning.steps {
-    step(miss, edit walls, barrier)
+    walls = stepped(miss, walls, barrier)
     barrier *= tuning.barrier_decay
   }
 
   walls.amounts()
 }
 
-fn step(miss: Miss, edit walls: Walls, barrier: F32) {
+pub fn stepped(miss: Miss, walls: Walls, barrier: F32) -> Walls {
+  advanced(walls, change_for(equations(miss, walls, barrier), walls.stiffness(8)), barrier)
+}
+
+// The miss's curvature, and the pull on each ink.
+pub fn equations(miss: Miss, walls: Walls, barrier: F32) -> Equations {
   amounts = walls.amounts()
   error = miss.errors(amounts)
   var slopes = [[F32(0); 4]; 4]
   for ink in 0..4 { slopes[ink] = miss.slopes(amounts, ink, error[3] < 0.0) }
 
-  nearness = mapped(walls.room, left => 1.0 / left)
-  var stiffness = [F32(0); 9]
-  for wall in 0..9 { stiffness[wall] = walls.force[wall] * nearness[wall] }
-
   damping = dot(error, error).sqrt().mul_add(tuning.damping_per_miss, tuning.least_damping)
   var curvature = [[F32(0); 4]; 4], pull = [F32(0); 4]
   for ink in 0..4 {
     for other in 0..4 { curvature[ink][other] = dot(slopes[ink], slopes[other]) }
-    curvature[ink][ink] += damping + (stiffness[ink] + stiffness[ink + 4])
-    push = barrier * (nearness[ink] - nearness[ink + 4] - nearness[8])
+    curvature[ink][ink] += damping + (walls.stiffness(ink) + walls.stiffness(ink + 4))
+    push = barrier * (walls.nearness(ink) - walls.nearness(ink + 4) - walls.nearness(8))
     pull[ink] = push - (dot(error, slopes[ink]) + tuning.ink_cost)
   }
 
+  Equations { matrix: curvature, right_side: pull }
+}
+
+// How much a full step would widen each wall's room.
+pub fn change_for(system: Equations, limit_stiffness: F32) -> [F32; 9] {
   // The ink limit's stiffness belongs in every cell of the matrix, where it would swamp the rest in
   // an F32. So it's applied afterward, by the Sherman-Morrison formula.
-  free = solution(curvature, pull)
-  give = solution(curvature, [1.0; 4])
-  added = sum(free) / stiffness[8].mul_add(sum(give), 1.0)
+  free = substituted(eliminated(system))
+  give = substituted(eliminated(Equations { ..system, right_side: [1.0; 4] }))
+  added = sum(free) / limit_stiffness.mul_add(sum(give), 1.0)
 
   var change = [F32(0); 9]
   for ink in 0..4 {
-    change[ink] = (-give[ink]).mul_add(stiffness[8] * added, free[ink])
+    change[ink] = (-give[ink]).mul_add(limit_stiffness * added, free[ink])
     change[ink + 4] = -change[ink]
   }
 
   change[8] = -added
+  change
+}
 
+// Takes as much of the change as stays inside the walls, and updates their forces.
+pub fn advanced(walls: Walls, change: [F32; 9], barrier: F32) -> Walls {
+  stride = stride_for(walls, change)
+  var next = walls
+  for wall in 0..9 {
+    force = (-walls.stiffness(wall)).mul_add(change[wall], barrier * walls.nearness(wall))
+    least = tuning.force_kept * walls.force[wall]
+    next.force[wall] = if force > least { force } else { least }
+    next.room[wall] = change[wall].mul_add(stride, walls.room[wall])
+  }
+
+  next
+}
+
+pub fn stride_for(walls: Walls, change: [F32; 9]) -> F32 {
   var overreach = tuning.boldness
   for wall in 0..9 {
-    share = -change[wall] * nearness[wall]
+    share = -change[wall] * walls.nearness(wall)
     if share > overreach { overreach = share }
   }
 
-  for wall in 0..9 {
-    force = (-stiffness[wall]).mul_add(change[wall], barrier * nearness[wall])
-    least = tuning.force_kept * walls.force[wall]
-    walls.force[wall] = if force > least { force } else { least }
-    walls.room[wall] = change[wall].mul_add(tuning.boldness / overreach, walls.room[wall])
-  }
+  tuning.boldness / overreach
 }
 
-// Solves four equations with a symmetric matrix, by Gaussian elimination on its upper half.
-fn solution(matrix: [[F32; 4]; 4], right_side: [F32; 4]) -> [F32; 4] {
-  var m = matrix, x = right_side
+// Gaussian elimination, which leaves a triangle.
+pub fn eliminated(system: Equations) -> Equations {
+  var m = system.matrix, x = system.right_side
   for pivot in 0..4 {
     for row in pivot + 1..4 {
       factor = -m[pivot][row] * (1.0 / m[pivot][pivot])
@@ -216,6 +259,13 @@ fn solution(matrix: [[F32; 4]; 4], right_side: [F32; 4]) -> [F32; 4] {
     }
   }
 
+  Equations { matrix: m, right_side: x }
+}
+
+// Solves a triangle from the bottom up.
+pub fn substituted(triangle: Equations) -> [F32; 4] {
+  m = triangle.matrix
+  var x = triangle.right_side
   for row in reverse 0..4 {
     for column in reverse row + 1..4 { x[row] = (-m[row][column]).mul_add(x[column], x[row]) }
     x[row] *= 1.0 / m[row][row]
@@ -225,7 +275,7 @@ fn solution(matrix: [[F32; 4]; 4], right_side: [F32; 4]) -> [F32; 4] {
 }
 
 // The best of the 16 ways to round that the limit allows, and its squared miss.
-fn rounded(miss: Miss, amounts: [F32; 4], limit: Int) -> (Recipe, F32) {
+pub fn rounded(miss: Miss, amounts: [F32; 4], limit: Int) -> (Recipe, F32) {
   (c, m, y, k) = (down(amounts[0]), down(amounts[1]), down(amounts[2]), down(amounts[3]))
 
   // Bare paper is within every limit, so it stands until something beats it.
@@ -250,7 +300,7 @@ fn rounded(miss: Miss, amounts: [F32; 4], limit: Int) -> (Recipe, F32) {
 // The lower of the two whole amounts to try.
 fn down(amount: F32) -> Int { amount.to_int_clamped(0, 99) }
 
-fn cost_of(miss: Miss, recipe: Recipe) -> F32 {
+pub fn cost_of(miss: Miss, recipe: Recipe) -> F32 {
   amounts = [F32(recipe.cyan), F32(recipe.magenta), F32(recipe.yellow), F32(recipe.black)]
   error = miss.errors(amounts)
   dot(error, error)

@@ -68,3 +68,13 @@ test "a violet that's lighter than the paper gets ink against the paper's yellow
   paper = press.predict(recipe(0, 0, 0, 0))
   expect press.predict(best_for(press, lab(91.29, 16.33, -63.93))).b < paper.b - 1.0
 }
+
+test "a slope is the change that one more of an ink makes" (terms: [i8; 16]) {
+  polynomial = mapped(terms, term => F32(term))
+  ink = each(0..4)
+  amounts: [F32; 4] = [2.0, 3.0, 5.0, 7.0]
+  var more = copy amounts
+  more[ink] += 1.0
+  expect slope_at(polynomial, amounts, ink)
+    == value_at(polynomial, more) - value_at(polynomial, amounts)
+}
