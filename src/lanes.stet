@@ -5,8 +5,10 @@
 // Most of a step is one long chain of operations that wait for each other. So a step is split into
 // short stages, and each stage runs for several batches in a row, which the processor overlaps.
 
+part proofs/lanes
+
 import ./color { Lab }
-import ./plain
+import ./plain { Equations }
 import ./press { InkLimit, Press, Recipe }
 import ./rows { Lane, Row, row_at, width, zeros }
 import ./tuning
@@ -129,24 +131,41 @@ pub simd fn best_recipes(press: Press, targets: [Lab], hue_weight: F32) -> List<
 }
 
 fn model_of(press: Press) -> Model {
-  var exact = [[0.0; 16]; 3], model = [[F32(0); 16]; 3]
+  claim identical(result, plain.model_of(press))
+
+  var exact = [[0.0; 16]; 3]
   for inks, swatch in press.swatches {
     (exact[0][inks], exact[1][inks], exact[2][inks]) = (swatch.l, swatch.a, swatch.b)
   }
 
-  for part in 0..3 {
-    for bit in [1, 2, 4, 8] {
-      for block in 0..16 by 2 * bit {
-        for low in block..block + bit {
-          exact[part][low + bit] = (exact[part][low + bit] - exact[part][low]) / 100.0
-        }
-      }
-    }
+  prove identical(exact[0][..], press.swatches.map(swatch => swatch.l))
+  prove identical(exact[1][..], press.swatches.map(swatch => swatch.a))
+  prove identical(exact[2][..], press.swatches.map(swatch => swatch.b))
+  [polynomial(exact[0]), polynomial(exact[1]), polynomial(exact[2])]
+}
 
-    for term in 0..16 { model[part][term] = F32(exact[part][term]) }
+inline fn polynomial(values: [F64; 16]) -> [F32; 16] {
+  claim every term in 0..16 {
+    identical(result[term], F32(plain.term_after(values, 4, term)))
   }
 
-  model
+  var exact = copy values, terms = [F32(0); 16]
+  for _done, bit in [1, 2, 4, 8] {
+    invariant plain.has_terms(exact, values, _done, 0)
+
+    for block in 0..16 by 2 * bit {
+      invariant plain.has_terms(exact, values, _done, block)
+
+      for low in block..block + bit {
+        invariant plain.has_terms(exact, values, _done, low + bit)
+
+        exact[low + bit] = (exact[low + bit] - exact[low]) / 100.0
+      }
+    }
+  }
+
+  for term in 0..16 { terms[term] = F32(exact[term]) }
+  terms
 }
 
 inline fn descend(edit batches: [Batch], model: Model) {
@@ -168,6 +187,10 @@ inline fn descend(edit batches: [Batch], model: Model) {
 }
 
 inline fn walls_around(start: [F32; 4], limit: InkLimit) -> Walls {
+  claim every lane in 0..width {
+    identical(result.in_lane(lane), plain.walls_around(start, limit))
+  }
+
   allowed = F32(limit) + tuning.limit_margin
   total = (start[0] + start[1]) + (start[2] + start[3])
   scale = min(tuning.start_share * allowed / total, 1.0)
@@ -187,6 +210,14 @@ inline fn walls_around(start: [F32; 4], limit: InkLimit) -> Walls {
 
 // Moves and turns the model so that each lane's target is at zero, with its hue along an axis.
 inline fn aim(edit miss: Miss, model: Model, l: Row, a: Row, b: Row, hue_weight: F32) {
+  claim every lane in 0..width {
+    every target: Lab {
+      if identical((l[lane], a[lane], b[lane]), (F32(target.l), F32(target.a), F32(target.b))) {
+        identical(miss.in_lane(model, lane), plain.miss_from(model, target, hue_weight))
+      }
+    }
+  }
+
   var turn = [zeros; 4]
   for lane in 0..width {
     chroma = (a[lane] * a[lane] + b[lane] * b[lane]).sqrt()
@@ -202,19 +233,56 @@ inline fn aim(edit miss: Miss, model: Model, l: Row, a: Row, b: Row, hue_weight:
     (miss.past_gray_scale[lane], miss.past_gray_offset[lane]) = (extra / along, extra * chroma)
   }
 
+  prove every lane in 0..width {
+    identical(four(turn, lane), turn_for(a[lane], b[lane], hue_weight))
+  }
+
   for lane in 0..width { miss.lightness[lane] = model[0][0] - l[lane] }
   for term in 0..16 {
+    invariant every t in 0..term {
+      every j in 0..width { miss.is_turned(model, a, b, turn, t, j) }
+    }
+
     for lane in 0..width {
+      invariant every t in 0..term {
+        every j in 0..width { miss.is_turned(model, a, b, turn, t, j) }
+      }
+
+      invariant every j in 0..lane { miss.is_turned(model, a, b, turn, term, j) }
+
       off_a = if term == 0 { model[1][0] - a[lane] } else { model[1][term] }
       off_b = if term == 0 { model[2][0] - b[lane] } else { model[2][term] }
       miss.sideways[0][term][lane] = off_a.mul_add(turn[0][lane], off_b * turn[1][lane])
-      miss.sideways[1][term][lane] = off_b.mul_add(turn[2][lane], -(off_a * turn[3][lane]))
+      miss.sideways[1][term][lane] = off_b.mul_add(turn[2][lane], -off_a * turn[3][lane])
     }
+  }
+
+  prove every lane in 0..width {
+    every target: Lab {
+      every part in 0..3 {
+        every term in 0..16 {
+          if identical((l[lane], a[lane], b[lane]), (F32(target.l), F32(target.a), F32(target.b))) {
+            identical(
+              miss.term(model, part, term, lane),
+              plain.miss_from(model, target, hue_weight).parts[part][term],
+            )
+          }
+        }
+      }
+    }
+  } by {
+    terms_of_miss(model, target, hue_weight, term)
+    cases part
   }
 }
 
 // The polynomial for the miss in lightness (0), along the hue (1) or across it (2).
 inline fn Miss.terms(self, model: Model, part: Int) -> [Row; 16] {
+  require 0 <= part < 3
+  claim every lane in 0..width {
+    identical(in_lane(result, lane), @polynomial(model, part, lane))
+  }
+
   var terms = [zeros; 16]
   for term in 0..16 {
     terms[term] = if part > 0 {
@@ -231,10 +299,22 @@ inline fn Miss.terms(self, model: Model, part: Int) -> [Row; 16] {
 
 // Sets the upper half of the matrix, and puts the pull on each ink in `change`.
 inline fn Batch.set_equations(edit self, model: Model, barrier: F32) {
+  claim @is_measured()
+  claim every lane in 0..width {
+    identical(
+      @equations_in(lane),
+      plain.equations(@miss.in_lane(model, lane), @walls.in_lane(lane), barrier),
+    )
+  }
+
   // A division is slow but runs beside other work, so the walls' are spread out.
   var error = [zeros; 4], slopes = [[zeros; 4]; 4]
   for wall in 0..5 { @measure(wall) }
   for part in 0..3 {
+    invariant every done in 0..part {
+      every lane in 0..width { @has_slopes(model, error, slopes, done, lane) }
+    }
+
     (value, slope) = value_and_slopes(@miss.terms(model, part), @walls)
     error[part] = value
     for ink in 0..4 { slopes[ink][part] = slope[ink] }
@@ -248,21 +328,92 @@ inline fn Batch.set_equations(edit self, model: Model, barrier: F32) {
 
   for wall in 5..9 { @measure(wall) }
   for ink in 0..4 {
-    for lane in 0..width {
-      slope = slopes[ink][1][lane] * @miss.past_gray_scale[lane]
-      slopes[ink][3][lane] = if error[3][lane] < 0.0 { slope } else { 0.0 }
+    slopes[ink][3] = past_gray_slope(@miss, error[3], slopes[ink][1])
+  }
+
+  prove every lane in 0..width {
+    identical(four(error, lane), @miss.in_lane(model, lane).errors(@walls.in_lane(lane).amounts()))
+  }
+
+  prove every lane in 0..width {
+    every ink in 0..4 {
+      identical(
+        four(slopes[ink], lane),
+        @miss.in_lane(model, lane)
+          .slopes(@walls.in_lane(lane).amounts(), ink, error[3][lane] < 0.0),
+      )
     }
   }
 
+  prove every lane in 0..width {
+    identical(damping[lane], plain.damping_for(four(error, lane)))
+  }
+
+  @fill_equations(error, slopes, damping, barrier)
+  prove every lane in 0..width {
+    identical(
+      @equations_in(lane),
+      plain.equations(@miss.in_lane(model, lane), @walls.in_lane(lane), barrier),
+    )
+  } by {
+    equations_agree(
+      @equations_in(lane),
+      @miss.in_lane(model, lane),
+      @walls.in_lane(lane),
+      barrier,
+      four(error, lane),
+      square(slopes, lane),
+    )
+  }
+}
+
+inline fn Batch.fill_equations(
+  edit self,
+  error: [Row; 4],
+  slopes: [[Row; 4]; 4],
+  damping: Row,
+  barrier: F32,
+) {
+  proved require @is_measured()
+  proved require every lane in 0..width {
+    identical(damping[lane], plain.damping_for(four(error, lane)))
+  }
+
+  claim every lane in 0..width {
+    plain.are_equations(
+      @equations_in(lane),
+      four(error, lane),
+      square(slopes, lane),
+      @walls.in_lane(lane),
+      barrier,
+    )
+  }
+
   for ink in 0..4 {
+    invariant @has_products(slopes, ink, 0)
+
     for other in 0..4 {
+      invariant @has_products(slopes, ink, other)
+
       if other > ink { @curvature[ink][other] = dot(slopes[ink], slopes[other]) }
     }
   }
 
   for ink in 0..4 {
+    invariant @has_products(slopes, 4, 0)
+    invariant every i in 0..ink {
+      every j in 0..width { @has_row(error, slopes, barrier, i, j) }
+    }
+
     (own, gradient) = (dot(slopes[ink], slopes[ink]), dot(error, slopes[ink]))
     for lane in 0..width {
+      invariant @has_products(slopes, 4, 0)
+      invariant every i in 0..ink {
+        every j in 0..width { @has_row(error, slopes, barrier, i, j) }
+      }
+
+      invariant every j in 0..lane { @has_row(error, slopes, barrier, ink, j) }
+
       stiffness = @stiffness(ink, lane) + @stiffness(ink + 4, lane)
       @curvature[ink][ink][lane] = own[lane] + (damping[lane] + stiffness)
       push = barrier * (@nearness[ink][lane] - @nearness[ink + 4][lane] - @nearness[8][lane])
@@ -283,25 +434,46 @@ inline fn Batch.stiffness(self, wall: Int, lane: Int) -> F32 {
 // One elimination serves two right sides: the pull in `change`, and a 1 for each ink in `give`. It
 // leaves each pivot's inverse in the pivot's place.
 inline fn Batch.eliminate(edit self) {
+  claim every lane in 0..width { @has_eliminated(lane, (old self).equations_in(lane)) }
+
+  spec start = self
+  prove every lane in 0..width {
+    every pivots in 0..4 {
+      every row in pivots..4 {
+        every column in row..4 {
+          identical(
+            start.equations_in(lane).cell(pivots, row, column),
+            with_ones(start.equations_in(lane)).cell(pivots, row, column),
+          )
+        }
+      }
+    }
+  } by {
+    plain.matrix_ignores_right_side(
+      start.equations_in(lane),
+      with_ones(start.equations_in(lane)),
+      pivots,
+    )
+  }
+
   var m = [[zeros; 4]; 4], x = loaded(@change), y = [[F32(1); width]; 4]
   for row in 0..4 { m[row] = loaded(@curvature[row]) }
   for pivot in 0..4 {
-    for lane in 0..width { m[pivot][pivot][lane] = 1.0 / m[pivot][pivot][lane] }
-    for row in 0..4 {
-      if row <= pivot { continue }
-      var factor = zeros
-      for lane in 0..width { factor[lane] = m[pivot][row][lane] * m[pivot][pivot][lane] }
-      for column in 0..4 {
-        if column >= row {
-          m[row][column] = less(m[row][column], factor, m[pivot][column])
-        }
-      }
-
-      x[row] = less(x[row], factor, x[pivot])
-      y[row] = less(y[row], factor, y[pivot])
+    invariant start.matrix_became(m, (pivot, 0, 0), pivot), start.sides_became(x, y, (pivot, 0, 0))
+    invariant every r in 0..pivot { identical(@change[r], x[r]) and identical(@give[r], y[r]) }
+    invariant every r in 0..pivot {
+      every c in r..4 { identical(@curvature[r][c], m[r][c]) }
     }
 
+    m[pivot][pivot] = inverse(m[pivot][pivot])
+    clear_below(edit m, edit x, edit y, pivot)
     for column in 0..4 {
+      invariant every r in 0..pivot {
+        every c in r..4 { identical(@curvature[r][c], m[r][c]) }
+      }
+
+      invariant every c in pivot..column { identical(@curvature[pivot][c], m[pivot][c]) }
+
       if column >= pivot { @curvature[pivot][column] = m[pivot][column] }
     }
 
@@ -309,15 +481,48 @@ inline fn Batch.eliminate(edit self) {
   }
 }
 
-// Finishes both solutions, and combines them into the change in each ink and in their total.
-inline fn Batch.substitute(edit self) {
-  var free = loaded(@change), give = loaded(@give)
-  for column in reverse 0..4 {
-    for lane in 0..width {
-      free[column][lane] *= @curvature[column][column][lane]
-      give[column][lane] *= @curvature[column][column][lane]
+// Takes a multiple of the pivot's row from each row below it.
+inline fn clear_below(edit m: [[Row; 4]; 4], edit x: [Row; 4], edit y: [Row; 4], pivot: Int) {
+  require 0 <= pivot < 4
+  claim is_cleared(m, old m, pivot, 4, 0)
+  claim is_side_cleared(x, old x, old m, pivot, 4), is_side_cleared(y, old y, old m, pivot, 4)
+
+  for row in 0..4 {
+    invariant is_cleared(m, old m, pivot, row, 0)
+    invariant is_side_cleared(x, old x, old m, pivot, row),
+      is_side_cleared(y, old y, old m, pivot, row)
+
+    if row <= pivot { continue }
+    factor = times(m[pivot][row], m[pivot][pivot])
+    for column in 0..4 {
+      invariant is_cleared(m, old m, pivot, row, column)
+
+      if column >= row {
+        m[row][column] = less(m[row][column], factor, m[pivot][column])
+      }
     }
 
+    x[row] = less(x[row], factor, x[pivot])
+    y[row] = less(y[row], factor, y[pivot])
+  }
+}
+
+// Finishes both solutions, and combines them into the change in each ink and in their total.
+inline fn Batch.substitute(edit self) {
+  claim every lane in 0..width {
+    every system: Equations {
+      if (old self).has_eliminated(lane, system) {
+        identical(@change_in(lane), plain.change_for(system, @stiffness(8, lane)))
+      }
+    }
+  } by {
+    change_is(system, @stiffness(8, lane))
+  }
+
+  var free = loaded(@change), give = loaded(@give)
+  for column in reverse 0..4 {
+    free[column] = times(free[column], @curvature[column][column])
+    give[column] = times(give[column], @curvature[column][column])
     for row in 0..4 {
       if row >= column { continue }
       free[row] = less(free[row], @curvature[row][column], free[column])
@@ -325,41 +530,59 @@ inline fn Batch.substitute(edit self) {
     }
   }
 
+  prove every lane in 0..width { @is_solution(free, @change, lane) }
+  prove every lane in 0..width { @is_solution(give, @give, lane) }
+
   var push_back = zeros
   for lane in 0..width {
+    invariant every j in 0..lane {
+      identical(@added[j], added_by(four(free, j), four(give, j), @stiffness(8, j)))
+    }
+
+    invariant every j in 0..lane { identical(push_back[j], @stiffness(8, j) * @added[j]) }
+
     all_free = (free[0][lane] + free[1][lane]) + (free[2][lane] + free[3][lane])
     all_give = (give[0][lane] + give[1][lane]) + (give[2][lane] + give[3][lane])
     @added[lane] = all_free / @stiffness(8, lane).mul_add(all_give, 1.0)
     push_back[lane] = @stiffness(8, lane) * @added[lane]
   }
 
-  for ink in 0..4 {
-    for lane in 0..width {
-      @change[ink][lane] = (-give[ink][lane]).mul_add(push_back[lane], free[ink][lane])
+  for ink in 0..4 { @change[ink] = less(free[ink], give[ink], push_back) }
+  prove every lane in 0..width {
+    every system: Equations {
+      if (old self).has_eliminated(lane, system) {
+        identical(four(free, lane), plain.substituted(plain.eliminated(system)))
+          and identical(four(give, lane), plain.substituted(plain.eliminated(with_ones(system))))
+      }
     }
+  } by {
+    solves_triangle(old self, free, old @change, lane, plain.eliminated(system))
+    solves_triangle(old self, give, @give, lane, plain.eliminated(with_ones(system)))
   }
 }
 
 // Takes as much of the change as stays inside the walls, and updates their forces.
 inline fn Batch.advance(edit self, barrier: F32, is_last: Bool) {
-  change = loaded(@change)
-
-  // The floors' shares are kept apart and negative, which saves negating each.
-  var stride = zeros
-  for lane in 0..width {
-    var down = -tuning.boldness, up = larger(@added[lane] * @nearness[8][lane], tuning.boldness)
-    for ink in 0..4 {
-      share = change[ink][lane] * @nearness[ink][lane]
-      down = if share < down { share } else { down }
-      up = larger(change[ink][lane] * @nearness[ink + 4][lane], up)
+  proved require @is_measured()
+  claim every lane in 0..width {
+    next = plain.advanced((old @walls).in_lane(lane), @change_in(lane), barrier)
+    if is_last {
+      identical(@walls.in_lane(lane).amounts(), next.amounts())
+    } else {
+      identical(@walls.in_lane(lane), next)
     }
-
-    stride[lane] = tuning.boldness / larger(-down, up)
   }
 
+  change = loaded(@change)
+
+  stride = @stride(change)
   for wall in 0..9 {
+    invariant @has_advanced(old self, barrier, is_last, wall, 0)
+
     if is_last and wall >= 4 { continue }
     for lane in 0..width {
+      invariant @has_advanced(old self, barrier, is_last, wall, lane)
+
       wider = if wall < 4 {
         change[wall][lane]
       } else if wall < 8 {
@@ -368,8 +591,10 @@ inline fn Batch.advance(edit self, barrier: F32, is_last: Bool) {
         -@added[lane]
       }
 
+      prove identical(wider, @change_in(lane)[wall]) by { cases wall }
+      proof wall_advanced((old @walls).in_lane(lane), @change_in(lane), barrier, wall)
       if not is_last {
-        force = (-wider).mul_add(@stiffness(wall, lane), barrier * @nearness[wall][lane])
+        force = (-@stiffness(wall, lane)).mul_add(wider, barrier * @nearness[wall][lane])
         @walls.force[wall][lane] = larger(force, tuning.force_kept * @walls.force[wall][lane])
       }
 
@@ -378,16 +603,74 @@ inline fn Batch.advance(edit self, barrier: F32, is_last: Bool) {
   }
 }
 
+inline fn Batch.stride(self, change: [Row; 4]) -> Row {
+  proved require @is_measured(), identical(change, @change)
+  claim every lane in 0..width {
+    identical(result[lane], plain.stride_for(@walls.in_lane(lane), @change_in(lane)))
+  }
+
+  // The floors' shares are kept apart and negative, which saves negating each.
+  var stride = zeros
+  for lane in 0..width {
+    invariant every j in 0..lane {
+      identical(stride[j], plain.stride_for(@walls.in_lane(j), @change_in(j)))
+    }
+
+    var down = -tuning.boldness, up = larger(@added[lane] * @nearness[8][lane], tuning.boldness)
+    spec shares = plain.shares_of(@walls.in_lane(lane), @change_in(lane))
+    for ink in 0..4 {
+      invariant plain.is_overreach(-down, shares, 0, ink, 9),
+        plain.is_overreach(up, shares, 4, 4 + ink, 8)
+
+      share = change[ink][lane] * @nearness[ink][lane]
+      proof negated_product(change[ink][lane], @nearness[ink][lane])
+      prove identical(shares[ink], -share)
+      prove identical(shares[ink + 4], change[ink][lane] * @nearness[ink + 4][lane])
+      down = if share < down { share } else { down }
+      up = larger(change[ink][lane] * @nearness[ink + 4][lane], up)
+    }
+
+    proof stride_is(@walls.in_lane(lane), @change_in(lane), larger(-down, up))
+    stride[lane] = tuning.boldness / larger(-down, up)
+  }
+
+  stride
+}
+
 // A copy that stays in registers, which a `copy` of the whole array doesn't always.
-inline fn loaded(four: [Row; 4]) -> [Row; 4] { [four[0], four[1], four[2], four[3]] }
+inline fn loaded(rows: [Row; 4]) -> [Row; 4] {
+  claim identical(result, rows)
+
+  [rows[0], rows[1], rows[2], rows[3]]
+}
 
 // The second number wins if the first is a NaN.
 inline fn larger(x: F32, y: F32) -> F32 {
   if x > y { x } else { y }
 }
 
+inline fn inverse(x: Row) -> Row {
+  claim every lane in 0..width { identical(result[lane], 1.0 / x[lane]) }
+
+  var inverses = zeros
+  for lane in 0..width { inverses[lane] = 1.0 / x[lane] }
+  inverses
+}
+
+inline fn times(x: Row, y: Row) -> Row {
+  claim every lane in 0..width { identical(result[lane], x[lane] * y[lane]) }
+
+  var product = zeros
+  for lane in 0..width { product[lane] = x[lane] * y[lane] }
+  product
+}
+
 // `total` less `x` times `y`, rounded once.
 inline fn less(total: Row, x: Row, y: Row) -> Row {
+  claim every lane in 0..width {
+    identical(result[lane], (-x[lane]).mul_add(y[lane], total[lane]))
+  }
+
   var rest = zeros
   for lane in 0..width { rest[lane] = (-x[lane]).mul_add(y[lane], total[lane]) }
   rest
@@ -396,6 +679,22 @@ inline fn less(total: Row, x: Row, y: Row) -> Row {
 // Horner's rule, an ink at a time. The terms that an ink multiplies are also the slope for that
 // ink.
 inline fn value_and_slopes(terms: [Row; 16], walls: Walls) -> (Row, [Row; 4]) {
+  claim every lane in 0..width {
+    identical(result.0[lane], plain.value_at(in_lane(terms, lane), walls.in_lane(lane).amounts()))
+  }
+
+  claim every lane in 0..width {
+    every ink in 0..4 {
+      identical(
+        result.1[ink][lane],
+        plain.slope_at(in_lane(terms, lane), walls.in_lane(lane).amounts(), ink),
+      )
+    }
+  } by {
+    slopes_by_horner(in_lane(terms, lane), walls.in_lane(lane).amounts())
+    cases ink
+  }
+
   (cyan, magenta, yellow, black) = (walls.room[0], walls.room[1], walls.room[2], walls.room[3])
   cmy = fix<16, 8>(terms, black)
   cm = fix<8, 4>(cmy, yellow)
@@ -409,6 +708,16 @@ inline fn value_and_slopes(terms: [Row; 16], walls: Walls) -> (Row, [Row; 4]) {
 
 // Fixes the amount of a polynomial's last ink, which leaves half as many terms.
 inline fn fix<n, half>(terms: [Row; n], amount: Row) -> [Row; half] {
+  require n == 2 * half
+  claim every term in 0..half {
+    every lane in 0..width {
+      identical(
+        result[term][lane],
+        terms[term + half][lane].mul_add(amount[lane], terms[term][lane]),
+      )
+    }
+  }
+
   var rest = [zeros; half]
   for term in 0..half { rest[term] = line([terms[term], terms[term + half]], amount) }
   rest
@@ -416,12 +725,19 @@ inline fn fix<n, half>(terms: [Row; n], amount: Row) -> [Row; half] {
 
 // The terms that have a polynomial's last ink.
 inline fn upper<n, half>(terms: [Row; n]) -> [Row; half] {
+  require n == 2 * half
+  claim every term in 0..half { identical(result[term], terms[term + half]) }
+
   var rest = [zeros; half]
   for term in 0..half { rest[term] = terms[term + half] }
   rest
 }
 
 inline fn line(terms: [Row; 2], amount: Row) -> Row {
+  claim every lane in 0..width {
+    identical(result[lane], terms[1][lane].mul_add(amount[lane], terms[0][lane]))
+  }
+
   var value = zeros
   for lane in 0..width {
     value[lane] = terms[1][lane].mul_add(amount[lane], terms[0][lane])
@@ -431,6 +747,11 @@ inline fn line(terms: [Row; 2], amount: Row) -> Row {
 }
 
 inline fn past_gray(miss: Miss, along: Row) -> Row {
+  claim every lane in 0..width {
+    past = along[lane].mul_add(miss.past_gray_scale[lane], miss.past_gray_offset[lane])
+    identical(result[lane], if past < 0.0 { past } else { 0.0 })
+  }
+
   var error = line([miss.past_gray_offset, miss.past_gray_scale], along)
   for lane in 0..width {
     error[lane] = if error[lane] < 0.0 { error[lane] } else { 0.0 }
@@ -439,12 +760,32 @@ inline fn past_gray(miss: Miss, along: Row) -> Row {
   error
 }
 
+inline fn past_gray_slope(miss: Miss, error: Row, along: Row) -> Row {
+  claim every lane in 0..width {
+    identical(
+      result[lane],
+      if error[lane] < 0.0 { along[lane] * miss.past_gray_scale[lane] } else { 0.0 },
+    )
+  }
+
+  var slope = times(along, miss.past_gray_scale)
+  for lane in 0..width {
+    slope[lane] = if error[lane] < 0.0 { slope[lane] } else { 0.0 }
+  }
+
+  slope
+}
+
 inline fn squared_miss(miss: Miss, parts: [Row; 3]) -> Row {
   error = [parts[0], parts[1], parts[2], past_gray(miss, parts[1])]
   dot(error, error)
 }
 
 inline fn dot(x: [Row; 4], y: [Row; 4]) -> Row {
+  claim every lane in 0..width {
+    identical(result[lane], plain.dot(four(x, lane), four(y, lane)))
+  }
+
   var total = zeros
   for lane in 0..width {
     two = x[1][lane].mul_add(y[1][lane], x[0][lane] * y[0][lane])

@@ -7,9 +7,13 @@
 //
 // The stages are public so that lanes.stet can claim that each of its own gives the same answer.
 
+part proofs/plain
+
 import ./color { Lab, Tolerance, difference }
 import ./press { Press, Recipe }
 import ./tuning
+
+pub type Ink = Int where 0 <= it < 4
 
 // A polynomial in the four amounts. As with a swatch, a term's index has a bit for each of its
 // inks.
@@ -61,10 +65,17 @@ pub fn best_recipe(miss: Miss, limit: Int) -> Recipe {
 
 // The polynomial that has these values at the 16 swatches.
 fn polynomial(values: [F64]) -> Polynomial {
+  require values.size == 16
+  claim every term in 0..16 { identical(result[term], F32(term_after(values, 4, term))) }
+
   var terms = [0.0; 16]
   terms.copy_from(values)
-  for ink in [1, 2, 4, 8] {
+  for _done, ink in [1, 2, 4, 8] {
+    invariant has_terms(terms, values, _done, 0)
+
     for term in 0..16 {
+      invariant has_terms(terms, values, _done, term)
+
       if (term & ink) != 0 { terms[term] = (terms[term] - terms[term - ink]) / 100.0 }
     }
   }
@@ -150,7 +161,7 @@ fn sum(x: [F32; 4]) -> F32 { (x[0] + x[1]) + (x[2] + x[3]) }
 
 pub fn Walls.amounts(self) -> [F32; 4] { [@room[0], @room[1], @room[2], @room[3]] }
 
-fn Walls.nearness(self, wall: Int) -> F32 { 1.0 / @room[wall] }
+pub fn Walls.nearness(self, wall: Int) -> F32 { 1.0 / @room[wall] }
 
 pub fn Walls.stiffness(self, wall: Int) -> F32 { @force[wall] * @nearness(wall) }
 
@@ -186,21 +197,52 @@ pub fn stepped(miss: Miss, walls: Walls, barrier: F32) -> Walls {
 
 // The miss's curvature, and the pull on each ink.
 pub fn equations(miss: Miss, walls: Walls, barrier: F32) -> Equations {
+  claim are_equations(
+    result,
+    miss.errors(walls.amounts()),
+    miss.all_slopes(walls.amounts()),
+    walls,
+    barrier,
+  )
+
   amounts = walls.amounts()
   error = miss.errors(amounts)
   var slopes = [[F32(0); 4]; 4]
   for ink in 0..4 { slopes[ink] = miss.slopes(amounts, ink, error[3] < 0.0) }
 
-  damping = dot(error, error).sqrt().mul_add(tuning.damping_per_miss, tuning.least_damping)
-  var curvature = [[F32(0); 4]; 4], pull = [F32(0); 4]
+  prove identical(slopes, miss.all_slopes(amounts))
+  var matrix = [[F32(0); 4]; 4], right_side = [F32(0); 4]
   for ink in 0..4 {
-    for other in 0..4 { curvature[ink][other] = dot(slopes[ink], slopes[other]) }
-    curvature[ink][ink] += damping + (walls.stiffness(ink) + walls.stiffness(ink + 4))
-    push = barrier * (walls.nearness(ink) - walls.nearness(ink + 4) - walls.nearness(8))
-    pull[ink] = push - (dot(error, slopes[ink]) + tuning.ink_cost)
+    for other in 0..4 {
+      matrix[ink][other] = curvature(ink, other, error, slopes, walls)
+    }
+
+    right_side[ink] = pull_on(ink, error, slopes[ink], walls, barrier)
   }
 
-  Equations { matrix: curvature, right_side: pull }
+  Equations { matrix, right_side }
+}
+
+pub fn curvature(
+  ink: Ink,
+  other: Ink,
+  error: [F32; 4],
+  slopes: [[F32; 4]; 4],
+  walls: Walls,
+) -> F32 {
+  if other < ink { return 0.0 }
+  product = dot(slopes[ink], slopes[other])
+  if other > ink { return product }
+  product + (damping_for(error) + (walls.stiffness(ink) + walls.stiffness(ink + 4)))
+}
+
+pub fn damping_for(error: [F32; 4]) -> F32 {
+  dot(error, error).sqrt().mul_add(tuning.damping_per_miss, tuning.least_damping)
+}
+
+pub fn pull_on(ink: Ink, error: [F32; 4], slopes: [F32; 4], walls: Walls, barrier: F32) -> F32 {
+  push = barrier * (walls.nearness(ink) - walls.nearness(ink + 4) - walls.nearness(8))
+  push - (dot(error, slopes) + tuning.ink_cost)
 }
 
 // How much a full step would widen each wall's room.
@@ -236,8 +278,16 @@ pub fn advanced(walls: Walls, change: [F32; 9], barrier: F32) -> Walls {
 }
 
 pub fn stride_for(walls: Walls, change: [F32; 9]) -> F32 {
+  claim every most: F32 {
+    if is_overreach(most, shares_of(walls, change), 0, 9, 9) {
+      identical(result, tuning.boldness / most)
+    }
+  }
+
   var overreach = tuning.boldness
   for wall in 0..9 {
+    invariant is_overreach(overreach, shares_of(walls, change), 0, wall, 9)
+
     share = -change[wall] * walls.nearness(wall)
     if share > overreach { overreach = share }
   }
@@ -247,11 +297,24 @@ pub fn stride_for(walls: Walls, change: [F32; 9]) -> F32 {
 
 // Gaussian elimination, which leaves a triangle.
 pub fn eliminated(system: Equations) -> Equations {
+  claim every row in 0..4 { identical(result.right_side[row], system.cell(row, row, 4)) }
+  claim every row in 0..4 {
+    every column in row..4 {
+      identical(result.matrix[row][column], system.cell(row, row, column))
+    }
+  }
+
   var m = system.matrix, x = system.right_side
   for pivot in 0..4 {
+    invariant system.became(m, x, (pivot, 0, 0))
+
     for row in pivot + 1..4 {
+      invariant system.became(m, x, (pivot, row, 0))
+
       factor = -m[pivot][row] * (1.0 / m[pivot][pivot])
       for column in row..4 {
+        invariant system.became(m, x, (pivot, row, column))
+
         m[row][column] = factor.mul_add(m[pivot][column], m[row][column])
       }
 

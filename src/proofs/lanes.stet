@@ -1,0 +1,459 @@
+// What one lane holds, in the plain solver's terms.
+
+part of lanes
+
+spec fn four(rows: [Row; 4], lane: Lane) -> [F32; 4] {
+  [rows[0][lane], rows[1][lane], rows[2][lane], rows[3][lane]]
+}
+
+spec fn in_lane<n>(rows: [Row; n], lane: Lane) -> [F32; n] {
+  opaque
+
+  claim every i in 0..n { identical(result[i], rows[i][lane]) }
+
+  var own = [F32(0); n]
+  for i in 0..n { own[i] = rows[i][lane] }
+  own
+}
+
+spec fn Miss.polynomial(self, model: Model, part: Int, lane: Lane) -> plain.Polynomial {
+  opaque
+
+  require 0 <= part < 3
+  claim every term in 0..16 { identical(result[term], @term(model, part, term, lane)) }
+
+  var terms = [F32(0); 16]
+  for term in 0..16 { terms[term] = @term(model, part, term, lane) }
+  terms
+}
+
+spec fn Miss.term(self, model: Model, part: Int, term: Int, lane: Lane) -> F32 {
+  require 0 <= part < 3, 0 <= term < 16
+
+  if part > 0 {
+    @sideways[part - 1][term][lane]
+  } else if term == 0 {
+    @lightness[lane]
+  } else {
+    model[0][term]
+  }
+}
+
+spec fn Miss.in_lane(self, model: Model, lane: Lane) -> plain.Miss {
+  plain.Miss {
+    parts: [@polynomial(model, 0, lane), @polynomial(model, 1, lane), @polynomial(model, 2, lane)],
+    past_gray_scale: @past_gray_scale[lane],
+    past_gray_offset: @past_gray_offset[lane],
+  }
+}
+
+spec fn Walls.in_lane(self, lane: Lane) -> plain.Walls {
+  plain.Walls { room: in_lane(@room, lane), force: in_lane(@force, lane) }
+}
+
+spec fn Batch.is_measured(self) -> Bool {
+  every wall in 0..9 {
+    every lane in 0..width {
+      identical(@nearness[wall][lane], 1.0 / @walls.room[wall][lane])
+    }
+  }
+}
+
+spec fn Batch.equations_in(self, lane: Lane) -> Equations {
+  opaque
+
+  claim every row in 0..4 { identical(result.right_side[row], @change[row][lane]) }
+  claim every row in 0..4 {
+    every column in 0..4 {
+      identical(
+        result.matrix[row][column],
+        if column < row { 0.0 } else { @curvature[row][column][lane] },
+      )
+    }
+  }
+
+  m = @curvature
+  matrix: [[F32; 4]; 4] = [
+    four(m[0], lane),
+    [0.0, m[1][1][lane], m[1][2][lane], m[1][3][lane]],
+    [0.0, 0.0, m[2][2][lane], m[2][3][lane]],
+    [0.0, 0.0, 0.0, m[3][3][lane]],
+  ]
+
+  Equations { matrix, right_side: four(@change, lane) }
+}
+
+spec fn Batch.has_eliminated(self, lane: Lane, system: Equations) -> Bool {
+  @has_triangle(lane, @change, plain.eliminated(system))
+    and @has_triangle(lane, @give, plain.eliminated(with_ones(system)))
+}
+
+spec fn Batch.has_triangle(self, lane: Lane, right_side: [Row; 4], triangle: Equations) -> Bool {
+  every row in 0..4 {
+    identical(right_side[row][lane], triangle.right_side[row])
+      and identical(@curvature[row][row][lane], 1.0 / triangle.matrix[row][row])
+      and every column in row + 1..4 {
+        identical(@curvature[row][column][lane], triangle.matrix[row][column])
+      }
+  }
+}
+
+spec fn Batch.change_in(self, lane: Lane) -> [F32; 9] {
+  change_of(four(@change, lane), @added[lane])
+}
+
+spec fn change_of(inks: [F32; 4], added: F32) -> [F32; 9] {
+  opaque
+
+  claim every wall in 0..9 {
+    identical(
+      result[wall],
+      if wall < 4 { inks[wall] } else if wall < 8 { -inks[wall - 4] } else { -added },
+    )
+  } by {
+    cases wall
+  }
+
+  [c, m, y, k] = inks
+  [c, m, y, k, -c, -m, -y, -k, -added]
+}
+
+spec fn Batch.is_solution(self, solution: [Row; 4], right_side: [Row; 4], lane: Lane) -> Bool {
+  (x, r) = (four(solution, lane), four(right_side, lane))
+  (a, b, c, d) = (
+    four(@curvature[0], lane),
+    four(@curvature[1], lane),
+    four(@curvature[2], lane),
+    four(@curvature[3], lane),
+  )
+  identical(x[3], r[3] * d[3])
+    and identical(x[2], (-c[3]).mul_add(x[3], r[2]) * c[2])
+    and identical(x[1], (-b[2]).mul_add(x[2], (-b[3]).mul_add(x[3], r[1])) * b[1])
+    and identical(
+      x[0],
+      (-a[1]).mul_add(x[1], (-a[2]).mul_add(x[2], (-a[3]).mul_add(x[3], r[0]))) * a[0],
+    )
+}
+
+proof fn solves_triangle(
+  batch: Batch,
+  solution: [Row; 4],
+  right_side: [Row; 4],
+  lane: Lane,
+  triangle: Equations,
+) {
+  claim if batch.has_triangle(lane, right_side, triangle)
+      and batch.is_solution(solution, right_side, lane) {
+    identical(four(solution, lane), plain.substituted(triangle))
+  }
+
+  (x, m, r) = (plain.substituted(triangle), triangle.matrix, triangle.right_side)
+  substitution_steps(triangle)
+  if batch.has_triangle(lane, right_side, triangle)
+      and batch.is_solution(solution, right_side, lane) {
+    prove identical(solution[3][lane], x[3])
+    prove identical(solution[2][lane], x[2])
+    prove identical(solution[1][lane], x[1])
+    prove identical(solution[0][lane], x[0])
+  }
+}
+
+proof fn substitution_steps(triangle: Equations) {
+  spec x = plain.substituted(triangle)
+  spec m = triangle.matrix
+  spec r = triangle.right_side
+  claim identical(x[3], r[3] * (1.0 / m[3][3]))
+  claim identical(x[2], (-m[2][3]).mul_add(x[3], r[2]) * (1.0 / m[2][2]))
+  claim identical(x[1], (-m[1][2]).mul_add(x[2], (-m[1][3]).mul_add(x[3], r[1])) * (1.0 / m[1][1]))
+  claim identical(
+    x[0],
+    (-m[0][1]).mul_add(x[1], (-m[0][2]).mul_add(x[2], (-m[0][3]).mul_add(x[3], r[0])))
+      * (1.0 / m[0][0]),
+  )
+}
+
+spec fn with_ones(system: Equations) -> Equations { Equations { ..system, right_side: [1.0; 4] } }
+
+spec fn Batch.matrix_became(self, m: [[Row; 4]; 4], at: (Int, Int, Int), inverted: Int) -> Bool {
+  require at.0 >= 0
+
+  every lane in 0..width {
+    every row in 0..4 {
+      every column in row..4 {
+        cell = @equations_in(lane).cell(plain.pivots_had(row, column, at), row, column)
+        identical(
+          m[row][column][lane],
+          if column == row and row < inverted { 1.0 / cell } else { cell },
+        )
+      }
+    }
+  }
+}
+
+spec fn Batch.sides_became(self, x: [Row; 4], y: [Row; 4], at: (Int, Int, Int)) -> Bool {
+  require at.0 >= 0
+
+  every lane in 0..width {
+    every row in 0..4 {
+      pivots = plain.pivots_had(row, 4, at)
+      identical(x[row][lane], @equations_in(lane).cell(pivots, row, 4))
+        and identical(y[row][lane], with_ones(@equations_in(lane)).cell(pivots, row, 4))
+    }
+  }
+}
+
+spec fn is_cleared(
+  m: [[Row; 4]; 4],
+  was: [[Row; 4]; 4],
+  pivot: Int,
+  row: Int,
+  column: Int,
+) -> Bool {
+  require 0 <= pivot < 4
+
+  every r in 0..4 {
+    every c in 0..4 {
+      is_done = pivot < r <= c and (r < row or (r == row and c < column))
+      identical(
+        m[r][c],
+        if is_done {
+          less(was[r][c], times(was[pivot][r], was[pivot][pivot]), was[pivot][c])
+        } else {
+          was[r][c]
+        },
+      )
+    }
+  }
+}
+
+spec fn is_side_cleared(
+  x: [Row; 4],
+  was: [Row; 4],
+  m: [[Row; 4]; 4],
+  pivot: Int,
+  row: Int,
+) -> Bool {
+  require 0 <= pivot < 4
+
+  every r in 0..4 {
+    identical(
+      x[r],
+      if pivot < r < row {
+        less(was[r], times(m[pivot][r], m[pivot][pivot]), was[pivot])
+      } else {
+        was[r]
+      },
+    )
+  }
+}
+
+spec fn added_by(free: [F32; 4], give: [F32; 4], stiffness: F32) -> F32 {
+  ((free[0] + free[1]) + (free[2] + free[3]))
+    / stiffness.mul_add((give[0] + give[1]) + (give[2] + give[3]), 1.0)
+}
+
+proof fn change_is(system: Equations, stiffness: F32) {
+  spec free = plain.substituted(plain.eliminated(system))
+  spec give = plain.substituted(plain.eliminated(with_ones(system)))
+  spec added = added_by(free, give, stiffness)
+  spec change = plain.change_for(system, stiffness)
+  claim identical(change[8], -added)
+  claim every ink in 0..4 {
+    identical(change[ink], (-give[ink]).mul_add(stiffness * added, free[ink]))
+      and identical(change[ink + 4], -change[ink])
+  }
+}
+
+spec fn square(rows: [[Row; 4]; 4], lane: Lane) -> [[F32; 4]; 4] {
+  claim every i in 0..4 { identical(result[i], four(rows[i], lane)) }
+
+  [four(rows[0], lane), four(rows[1], lane), four(rows[2], lane), four(rows[3], lane)]
+}
+
+spec fn Batch.has_slopes(
+  self,
+  model: Model,
+  error: [Row; 4],
+  slopes: [[Row; 4]; 4],
+  part: Int,
+  lane: Lane,
+) -> Bool {
+  require 0 <= part < 3
+
+  (terms, amounts) = (@miss.polynomial(model, part, lane), @walls.in_lane(lane).amounts())
+  identical(error[part][lane], plain.value_at(terms, amounts)) and every ink in 0..4 {
+    identical(slopes[ink][part][lane], plain.slope_at(terms, amounts, ink))
+  }
+}
+
+proof fn equations_agree(
+  system: Equations,
+  miss: plain.Miss,
+  walls: plain.Walls,
+  barrier: F32,
+  error: [F32; 4],
+  slopes: [[F32; 4]; 4],
+) {
+  require identical(error, miss.errors(walls.amounts()))
+  require every ink in 0..4 {
+    identical(slopes[ink], miss.slopes(walls.amounts(), ink, error[3] < 0.0))
+  }
+
+  require plain.are_equations(system, error, slopes, walls, barrier)
+  claim identical(system, plain.equations(miss, walls, barrier))
+
+  theirs = plain.equations(miss, walls, barrier)
+  prove identical(slopes, miss.all_slopes(walls.amounts()))
+  prove every ink in 0..4 { identical(system.matrix[ink], theirs.matrix[ink]) }
+}
+
+spec fn Batch.has_products(self, slopes: [[Row; 4]; 4], row: Int, column: Int) -> Bool {
+  every r in 0..4 {
+    every c in r + 1..4 {
+      if r < row or (r == row and c < column) {
+        identical(@curvature[r][c], dot(slopes[r], slopes[c]))
+      }
+    }
+  }
+}
+
+spec fn Batch.has_row(
+  self,
+  error: [Row; 4],
+  slopes: [[Row; 4]; 4],
+  barrier: F32,
+  ink: Int,
+  lane: Lane,
+) -> Bool {
+  require 0 <= ink < 4
+
+  (own, slope, walls) = (four(error, lane), four(slopes[ink], lane), @walls.in_lane(lane))
+  identical(@curvature[ink][ink][lane], plain.curvature(ink, ink, own, square(slopes, lane), walls))
+    and identical(@change[ink][lane], plain.pull_on(ink, own, slope, walls, barrier))
+}
+
+spec fn turn_for(a: F32, b: F32, hue_weight: F32) -> [F32; 4] {
+  chroma = (a * a + b * b).sqrt()
+  (cos, sin) = if chroma < 0.001 { (F32(1), F32(0)) } else { (a / chroma, b / chroma) }
+  along = 1.0 / (1.0 + 0.045 * chroma)
+  across = (1.0 + (hue_weight - 1.0) * min(chroma / tuning.colorful, 1.0)) / (1.0 + 0.015 * chroma)
+  [along * cos, along * sin, across * cos, across * sin]
+}
+
+spec fn turned(model: Model, a: F32, b: F32, turn: [F32; 4], term: Int) -> (F32, F32) {
+  require 0 <= term < 16
+
+  off_a = if term == 0 { model[1][0] - a } else { model[1][term] }
+  off_b = if term == 0 { model[2][0] - b } else { model[2][term] }
+  (off_a.mul_add(turn[0], off_b * turn[1]), off_b.mul_add(turn[2], -off_a * turn[3]))
+}
+
+spec fn Miss.is_turned(
+  self,
+  model: Model,
+  a: Row,
+  b: Row,
+  turn: [Row; 4],
+  term: Int,
+  lane: Lane,
+) -> Bool {
+  require 0 <= term < 16
+
+  identical(
+    (@sideways[0][term][lane], @sideways[1][term][lane]),
+    turned(model, a[lane], b[lane], four(turn, lane), term),
+  )
+}
+
+proof fn terms_of_miss(model: Model, target: Lab, hue_weight: F32, term: Int) {
+  require 0 <= term < 16
+
+  spec parts = plain.miss_from(model, target, hue_weight).parts
+  spec turn = turn_for(F32(target.a), F32(target.b), hue_weight)
+  claim identical(
+    parts[0][term],
+    if term == 0 { model[0][0] - F32(target.l) } else { model[0][term] },
+  )
+  claim identical(
+    (parts[1][term], parts[2][term]),
+    turned(model, F32(target.a), F32(target.b), turn, term),
+  )
+}
+
+proof fn stride_is(walls: plain.Walls, change: [F32; 9], most: F32) {
+  require plain.is_overreach(most, plain.shares_of(walls, change), 0, 9, 9)
+  claim identical(plain.stride_for(walls, change), tuning.boldness / most)
+}
+
+spec fn Batch.has_advanced(
+  self,
+  was: Batch,
+  barrier: F32,
+  is_last: Bool,
+  wall: Int,
+  lane: Int,
+) -> Bool {
+  every w in 0..9 {
+    every j in 0..width {
+      next = plain.advanced(was.walls.in_lane(j), was.change_in(j), barrier)
+      if w < wall or (w == wall and j < lane) {
+        (identical(@walls.room[w][j], next.room[w]) or (is_last and w >= 4))
+          and (identical(@walls.force[w][j], next.force[w]) or is_last)
+      } else {
+        identical(@walls.room[w][j], was.walls.room[w][j])
+          and identical(@walls.force[w][j], was.walls.force[w][j])
+      }
+    }
+  }
+}
+
+proof fn wall_advanced(walls: plain.Walls, change: [F32; 9], barrier: F32, wall: Int) {
+  require 0 <= wall < 9
+
+  spec next = plain.advanced(walls, change, barrier)
+  spec force = (-walls.stiffness(wall)).mul_add(change[wall], barrier * walls.nearness(wall))
+  claim identical(next.force[wall], larger(force, tuning.force_kept * walls.force[wall]))
+  claim identical(
+    next.room[wall],
+    change[wall].mul_add(plain.stride_for(walls, change), walls.room[wall]),
+  )
+}
+
+proof fn slopes_by_horner(p: plain.Polynomial, x: [F32; 4]) {
+  claim identical(plain.slope_at(p, x, 0), with_ymk(p, x, 1))
+  claim identical(plain.slope_at(p, x, 1), with_yk(p, x, 3).mul_add(x[0], with_yk(p, x, 2)))
+  claim identical(
+    plain.slope_at(p, x, 2),
+    with_k(p, x, 7)
+      .mul_add(x[1], with_k(p, x, 5))
+      .mul_add(x[0], with_k(p, x, 6).mul_add(x[1], with_k(p, x, 4))),
+  )
+  claim identical(plain.slope_at(p, x, 3), with_ym(p, x, 9).mul_add(x[0], with_ym(p, x, 8)))
+}
+
+// A term of a polynomial, once the amounts of some inks are fixed.
+spec fn with_k(p: plain.Polynomial, x: [F32; 4], term: Int) -> F32 {
+  require 0 <= term < 8
+
+  p[term + 8].mul_add(x[3], p[term])
+}
+
+spec fn with_yk(p: plain.Polynomial, x: [F32; 4], term: Int) -> F32 {
+  require 0 <= term < 4
+
+  with_k(p, x, term + 4).mul_add(x[2], with_k(p, x, term))
+}
+
+spec fn with_ymk(p: plain.Polynomial, x: [F32; 4], term: Int) -> F32 {
+  require 0 <= term < 2
+
+  with_yk(p, x, term + 2).mul_add(x[1], with_yk(p, x, term))
+}
+
+spec fn with_ym(p: plain.Polynomial, x: [F32; 4], term: Int) -> F32 {
+  require 8 <= term < 10
+
+  p[term + 6].mul_add(x[2], p[term + 2]).mul_add(x[1], p[term + 4].mul_add(x[2], p[term]))
+}
+
+proof fn negated_product(x: F32, y: F32) { claim identical(-x * y, -(x * y)), identical(-(-x), x) }

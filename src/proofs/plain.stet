@@ -1,0 +1,117 @@
+// What the plain solver's loops have worked out partway through.
+
+part of plain
+
+// A polynomial's term, once its first few inks have been turned from values into differences.
+pub spec fn term_after(values: [F64], inks: Int, term: Int) -> F64 {
+  require values.size == 16, 0 <= inks <= 4, 0 <= term < 16
+  decreases inks
+
+  if inks == 0 { return values[term] }
+  bit = [1, 2, 4, 8][inks - 1]
+  own = term_after(values, inks - 1, term)
+  if (term & bit) == 0 { own } else { (own - term_after(values, inks - 1, term - bit)) / 100.0 }
+}
+
+// That many inks are done, and the next one is done for the terms before `next`.
+pub spec fn has_terms(terms: [F64; 16], values: [F64], inks: Int, next: Int) -> Bool {
+  require values.size == 16, 0 <= inks <= 4 - Int(next > 0)
+
+  every term in 0..16 {
+    identical(terms[term], term_after(values, inks + Int(term < next), term))
+  }
+}
+
+// A cell of the equations after some pivots. Column 4 is the right side.
+pub spec fn Equations.cell(self, pivots: Int, row: Int, column: Int) -> F32 {
+  require 0 <= pivots <= row < 4, row <= column <= 4
+  decreases pivots
+
+  if pivots == 0 {
+    return if column < 4 { @matrix[row][column] } else { @right_side[row] }
+  }
+
+  last = pivots - 1
+  factor = @cell(last, last, row) * (1.0 / @cell(last, last, last))
+  (-factor).mul_add(@cell(last, last, column), @cell(last, row, column))
+}
+
+// How many pivots a cell has had, when the elimination is at a pivot, a row and a column.
+pub spec fn pivots_had(row: Int, column: Int, at: (Int, Int, Int)) -> Int {
+  min(at.0 + Int(row < at.1 or (row == at.1 and column < at.2)), row)
+}
+
+spec fn Equations.became(self, m: [[F32; 4]; 4], x: [F32; 4], at: (Int, Int, Int)) -> Bool {
+  require at.0 >= 0
+
+  (every row in 0..4 { identical(x[row], @cell(pivots_had(row, 4, at), row, 4)) })
+    and every row in 0..4 {
+      every column in row..4 {
+        identical(m[row][column], @cell(pivots_had(row, column, at), row, column))
+      }
+    }
+}
+
+pub proof fn matrix_ignores_right_side(a: Equations, b: Equations, pivots: Int) {
+  require identical(a.matrix, b.matrix), 0 <= pivots < 4
+  decreases pivots
+  claim every row in pivots..4 {
+    every column in row..4 {
+      identical(a.cell(pivots, row, column), b.cell(pivots, row, column))
+    }
+  }
+
+  if pivots > 0 { matrix_ignores_right_side(a, b, pivots - 1) }
+}
+
+// The share of each wall's room that a full step would use up.
+pub spec fn shares_of(walls: Walls, change: [F32; 9]) -> [F32; 9] {
+  opaque
+
+  claim every wall in 0..9 {
+    identical(result[wall], -change[wall] * walls.nearness(wall))
+  }
+
+  var shares = [F32(0); 9]
+  for wall in 0..9 { shares[wall] = -change[wall] * walls.nearness(wall) }
+  shares
+}
+
+// `most` is the largest of the boldness, the shares in `from..to`, and those from `rest` on.
+pub spec fn is_overreach(most: F32, shares: [F32; 9], from: Int, to: Int, rest: Int) -> Bool {
+  most >= tuning.boldness
+    and (every wall in 0..9 {
+      if from <= wall < to or wall >= rest { not (shares[wall] > most) }
+    })
+    and (identical(most, tuning.boldness) or any wall in 0..9 { identical(most, shares[wall]) })
+}
+
+pub spec fn Miss.all_slopes(self, amounts: [F32; 4]) -> [[F32; 4]; 4] {
+  opaque
+
+  claim every ink in 0..4 {
+    identical(result[ink], @slopes(amounts, ink, @errors(amounts)[3] < 0.0))
+  }
+
+  var slopes = [[F32(0); 4]; 4]
+  for ink in 0..4 {
+    slopes[ink] = @slopes(amounts, ink, @errors(amounts)[3] < 0.0)
+  }
+
+  slopes
+}
+
+pub spec fn are_equations(
+  system: Equations,
+  error: [F32; 4],
+  slopes: [[F32; 4]; 4],
+  walls: Walls,
+  barrier: F32,
+) -> Bool {
+  every ink in 0..4 {
+    identical(system.right_side[ink], pull_on(ink, error, slopes[ink], walls, barrier))
+      and every other in 0..4 {
+        identical(system.matrix[ink][other], curvature(ink, other, error, slopes, walls))
+      }
+  }
+}
