@@ -15,6 +15,13 @@ import ./tuning
 
 // This many batches fit in the nearest cache together.
 const most_batches = 4
+const group_size = most_batches * width
+
+// The L, a and b of the colors that are searched for together.
+type Colors = [[F32; group_size]; 3]
+
+// A whole number for each color.
+type Wholes = [i32; width]
 
 // The press's L, a and b, as polynomials in the four amounts.
 type Model = [[F32; 16]; 3]
@@ -60,74 +67,172 @@ pub simd fn best_recipes(press: Press, targets: [Lab], hue_weight: F32) -> List<
   claim never panics
   claim terminates
   claim every recipe in result { recipe.total() <= press.ink_limit }
-  tested claim same as plain.best_recipes
+  claim every at, target in targets { result[at] == plain.best_for(press, target, hue_weight) }
+  claim same as plain.best_recipes
 
   if targets.is_empty() { return [] }
   model = model_of(press)
   var recipes = List.filled(targets.size, Recipe { cyan: 0, magenta: 0, yellow: 0, black: 0 })
   var costs = List.filled(targets.size, F32(0)), pending = List.filled_by(targets.size, at => at)
-  var batches = [Batch.blank(); most_batches], colors = [[F32(0); most_batches * width]; 3]
+  var batches = [Batch.blank(); most_batches], colors = [[F32(0); group_size]; 3]
+  spec first = outcomes(model, targets, hue_weight, tuning.black_start, press.ink_limit)
+  spec second = outcomes(model, targets, hue_weight, tuning.color_start, press.ink_limit)
+  prove every at in 0..targets.size { pending[at] == at and pending.has(at) }
   for attempt, start in [tuning.black_start, tuning.color_start] {
-    invariant every recipe in recipes { recipe.total() <= press.ink_limit }
     invariant every at in pending { 0 <= at < targets.size }
     invariant attempt > 0 or pending.size == targets.size
+    invariant every at in 0..targets.size {
+      pending.has(at) == (attempt == 0 or is_poor(first[at].1))
+    }
+
+    invariant every at in 0..targets.size {
+      is_second = attempt == 2 and is_poor(first[at].1) and second[at].1 < first[at].1
+      attempt == 0
+        or identical((recipes[at], costs[at]), if is_second { second[at] } else { first[at] })
+    }
 
     walls = walls_around(start, press.ink_limit)
-    for group in pending.chunks(most_batches * width) {
-      invariant every recipe in recipes { recipe.total() <= press.ink_limit }
-
-      // Lanes past the end of a short batch aim at an earlier color, and their answers are dropped.
-      for i, at in group {
-        target = targets[at]
-        (colors[0][i], colors[1][i], colors[2][i]) = (F32(target.l), F32(target.a), F32(target.b))
-      }
-
-      edit busy = batches[..group.size.ceil_div(width)]
-      for k, edit batch in busy {
-        at = k * width
-        (l, a, b): (Row, Row, Row) =
-          (row_at(colors[0], at), row_at(colors[1], at), row_at(colors[2], at))
-        aim(edit batch.miss, model, l, a, b, hue_weight)
-        for wall in 0..9 {
-          (batch.walls.room[wall], batch.walls.force[wall]) = (walls.room[wall], walls.force[wall])
-        }
-      }
-
-      descend(edit busy, model)
-      for k, batch in busy {
-        invariant every recipe in recipes { recipe.total() <= press.ink_limit }
-
-        (amounts, cost) = rounded(batch.miss, model, batch.walls, press.ink_limit)
-        for lane, at in group.chunk_up_to(k, width) {
-          invariant every recipe in recipes { recipe.total() <= press.ink_limit }
-
-          if attempt > 0 and not (cost[lane] < costs[at]) { continue }
-          costs[at] = cost[lane]
-          recipes[at] = Recipe {
-            cyan: amounts[0][lane],
-            magenta: amounts[1][lane],
-            yellow: amounts[2][lane],
-            black: amounts[3][lane],
-          }
-        }
-      }
+    spec round = Round {
+      recipes,
+      costs,
+      found: if attempt == 0 { first } else { second },
+      is_first: attempt == 0,
     }
+
+    for from in 0..pending.size by group_size {
+      invariant round.has_kept(recipes, costs, pending[..min(from, pending.size)])
+
+      group = pending[from..min(from + group_size, pending.size)]
+      gather(edit colors, targets, group)
+      edit busy = batches[..group.size.ceil_div(width)]
+      begin(edit busy, model, colors, hue_weight, walls)
+      descend(edit busy, model)
+      prove every i, at in group {
+        identical(busy[i / width].outcome(model, press.ink_limit, i % width), round.found[at])
+      }
+
+      keep_better(
+        edit recipes,
+        edit costs,
+        group,
+        busy,
+        model,
+        press.ink_limit,
+        attempt == 0,
+        proof_only(round),
+        proof_only(pending[..from]),
+      )
+      prove pending[..from] + group == pending[..from + group.size]
+    }
+
+    prove round.has_kept(recipes, costs, pending)
 
     // The colors that need the second start are packed together, so that no lane idles.
-    if attempt == 0 {
-      var poor = 0
-      for at, cost in costs {
-        invariant every each in pending { 0 <= each < targets.size }
-
-        pending[poor] = at
-        poor += Int(not (cost <= tuning.good_enough))
-      }
-
-      pending.truncate(poor)
-    }
+    if attempt == 0 { list_poor(edit pending, costs) }
   }
 
   recipes
+}
+
+// Rounds each lane's amounts, and keeps that recipe if it's the first or beats the first.
+inline fn keep_better(
+  edit recipes: [Recipe],
+  edit costs: [F32],
+  group: [Int],
+  batches: [Batch],
+  model: Model,
+  limit: InkLimit,
+  is_first: Bool,
+  round: ProofOnly<Round>,
+  done: ProofOnly<List<Int>>,
+) {
+  require batches.size == group.size.ceil_div(width)
+  proved require is_first == round.is_first, round.has_kept(recipes, costs, done)
+  proved require every i, at in group {
+    0 <= at < round.found.size
+      and identical(batches[i / width].outcome(model, limit, i % width), round.found[at])
+  }
+
+  claim round.has_kept(recipes, costs, done + group)
+
+  for k, batch in batches {
+    invariant round.has_kept(recipes, costs, done + group[..min(k * width, group.size)])
+
+    (amounts, cost) = rounded(batch.miss, model, batch.walls, limit)
+    for lane, at in group.chunk_up_to(k, width) {
+      invariant round.has_kept(recipes, costs, done + group[..k * width + lane])
+
+      prove at == group[k * width + lane]
+      prove identical(batch.outcome(model, limit, lane), round.found[at])
+      if not is_first and not (cost[lane] < costs[at]) { continue }
+      costs[at] = cost[lane]
+      recipes[at] = Recipe {
+        cyan: amounts[0][lane],
+        magenta: amounts[1][lane],
+        yellow: amounts[2][lane],
+        black: amounts[3][lane],
+      }
+    }
+  }
+}
+
+inline fn is_poor(cost: F32) -> Bool { not (cost <= tuning.good_enough) }
+
+inline fn list_poor(edit positions: List<Int>, costs: [F32]) {
+  require positions.size == costs.size
+  claim every at in positions { 0 <= at < costs.size }
+  claim every at, cost in costs { positions.has(at) == is_poor(cost) }
+
+  var poor = 0
+  for at, cost in costs {
+    invariant 0 <= poor <= at
+    invariant positions[..poor] == range_list(0, at).filter(i => is_poor(costs[i]))
+
+    positions[poor] = at
+    poor += Int(is_poor(cost))
+  }
+
+  positions.truncate(poor)
+}
+
+// Lanes past the end of a short group keep an earlier color, and their answers are dropped.
+inline fn gather(edit colors: Colors, targets: [Lab], group: [Int]) {
+  require group.size <= group_size
+  proved require every at in group { 0 <= at < targets.size }
+  claim every i, at in group { has_color(colors, i, targets[at]) }
+
+  for i, at in group {
+    target = targets[at]
+    (colors[0][i], colors[1][i], colors[2][i]) = (F32(target.l), F32(target.a), F32(target.b))
+  }
+}
+
+// Starts each lane's search for its color.
+inline fn begin(
+  edit batches: [Batch],
+  model: Model,
+  colors: Colors,
+  hue_weight: F32,
+  walls: Walls,
+) {
+  require batches.size <= most_batches
+  claim every k, batch in batches {
+    identical(batch.walls, walls) and batch.miss.aims_at(model, colors, k, hue_weight)
+  }
+
+  for k, edit batch in batches {
+    invariant every j in 0..k {
+      identical(batches[j].walls, walls) and batches[j].miss.aims_at(model, colors, j, hue_weight)
+    }
+
+    at = k * width
+    (l, a, b): (Row, Row, Row) =
+      (row_at(colors[0], at), row_at(colors[1], at), row_at(colors[2], at))
+    aim(edit batch.miss, model, l, a, b, hue_weight)
+    for wall in 0..9 {
+      (batch.walls.room[wall], batch.walls.force[wall]) = (walls.room[wall], walls.force[wall])
+    }
+  }
 }
 
 fn model_of(press: Press) -> Model {
@@ -168,21 +273,67 @@ inline fn polynomial(values: [F64; 16]) -> [F32; 16] {
   terms
 }
 
-inline fn descend(edit batches: [Batch], model: Model) {
-  var barrier = tuning.first_barrier
-  for step in 1..=tuning.steps {
-    for edit batch in batches { batch.set_equations(model, barrier) }
-    for edit batch in batches { batch.eliminate() }
-    for edit batch in batches { batch.substitute() }
+simd fn descend(edit batches: [Batch], model: Model) {
+  claim every k, batch in batches { identical(batch.miss, (old batches)[k].miss) }
+  claim every k, batch in batches {
+    every lane in 0..width {
+      identical(
+        batch.walls.in_lane(lane).amounts(),
+        plain.descend(batch.miss.in_lane(model, lane), (old batches)[k].walls.in_lane(lane)),
+      )
+    }
+  }
 
-    // Only the amounts are needed from the last step.
-    if step < tuning.steps {
-      for edit batch in batches { batch.advance(barrier, is_last: false) }
-    } else {
-      for edit batch in batches { batch.advance(barrier, is_last: true) }
+  var barrier = tuning.first_barrier
+  for step in 0..tuning.steps {
+    invariant identical(barrier, plain.barrier_after(step))
+    invariant every k, batch in batches { batch.is_after((old batches)[k], model, step) }
+
+    spec before = batches
+    take_step(edit batches, model, barrier, is_last: step + 1 == tuning.steps)
+    prove every k, batch in batches { batch.is_after((old batches)[k], model, step + 1) } by {
+      one_more_step((old batches)[k], before[k], batch, model, step)
     }
 
     barrier *= tuning.barrier_decay
+  }
+}
+
+inline fn take_step(edit batches: [Batch], model: Model, barrier: F32, is_last: Bool) {
+  claim every k, batch in batches { batch.has_stepped((old batches)[k], model, barrier, is_last) }
+
+  spec step = Step { before: batches, model, barrier, is_last }
+  for _k, edit batch in batches {
+    invariant step.has_reached(batches, 0, _k)
+
+    batch.set_equations(model, barrier)
+  }
+
+  for _k, edit batch in batches {
+    invariant step.has_reached(batches, 1, _k)
+
+    batch.eliminate()
+  }
+
+  for _k, edit batch in batches {
+    invariant step.has_reached(batches, 2, _k)
+
+    batch.substitute()
+  }
+
+  // Only the amounts are needed from the last step.
+  if is_last {
+    for _k, edit batch in batches {
+      invariant step.has_reached(batches, 3, _k)
+
+      batch.advance(barrier, is_last: true)
+    }
+  } else {
+    for _k, edit batch in batches {
+      invariant step.has_reached(batches, 3, _k)
+
+      batch.advance(barrier, is_last: false)
+    }
   }
 }
 
@@ -777,6 +928,11 @@ inline fn past_gray_slope(miss: Miss, error: Row, along: Row) -> Row {
 }
 
 inline fn squared_miss(miss: Miss, parts: [Row; 3]) -> Row {
+  claim every lane in 0..width {
+    error = four([parts[0], parts[1], parts[2], past_gray(miss, parts[1])], lane)
+    identical(result[lane], plain.dot(error, error))
+  }
+
   error = [parts[0], parts[1], parts[2], past_gray(miss, parts[1])]
   dot(error, error)
 }
@@ -796,114 +952,145 @@ inline fn dot(x: [Row; 4], y: [Row; 4]) -> Row {
 }
 
 // Each lane's best of the 16 ways to round that the limit allows, and its squared miss.
-inline fn rounded(
-  miss: Miss,
-  model: Model,
-  walls: Walls,
-  limit: InkLimit,
-) -> ([[i32; width]; 4], Row) {
-  claim every lane in 0..width { is_within(result.0, lane, limit) }
+inline fn rounded(miss: Miss, model: Model, walls: Walls, limit: InkLimit) -> ([Wholes; 4], Row) {
+  claim every lane in 0..width {
+    (recipe, cost) = plain.rounded(miss.in_lane(model, lane), walls.in_lane(lane).amounts(), limit)
+    has_recipe(result.0, lane, recipe) and identical(result.1[lane], cost)
+  }
 
-  var low = [[i32(0); width]; 4], choices = [[zeros; 2]; 4], spare = [i32(limit); width]
+  var low = [[i32(0); width]; 4], choices = [[zeros; 2]; 4], spare = [i32(0); width]
   for ink in 0..4 {
-    invariant every lane in 0..width { is_floored(low, spare, limit, ink, lane) }
+    invariant every i in 0..ink { are_neighbors(low[i], choices[i], walls.room[i]) }
 
-    for lane in 0..width {
-      invariant every j in 0..width { is_floored(low, spare, limit, ink + Int(j < lane), j) }
+    (low[ink], choices[ink]) = neighbors(walls.room[ink])
+  }
 
-      low[ink][lane] = i32(walls.room[ink][lane].to_int_clamped(0, 99))
-      spare[lane] -= low[ink][lane]
-      choices[ink][0][lane] = F32(low[ink][lane])
-      choices[ink][1][lane] = choices[ink][0][lane] + 1.0
-    }
+  for lane in 0..width {
+    spare[lane] = i32(limit) - low[0][lane] - low[1][lane] - low[2][lane] - low[3][lane]
   }
 
   // A way has a bit for each ink that's rounded up. Bare paper, which is -1, is within every limit,
   // so it stands until something beats it.
+  spec job = Rounding { miss, model, walls, limit }
   paper = [miss.lightness, miss.sideways[0][0], miss.sideways[1][0]]
   var best = [i32(-1); width], best_cost = squared_miss(miss, paper)
+  prove job.has_spare(spare)
   for k in 0..2 {
-    invariant every j in 0..width { is_allowed(best[j], spare[j]) }
+    invariant job.has_best(best, best_cost, 8 * k)
 
     var cm = [[[zeros; 4]; 3]; 2]
     for part in 0..3 {
+      invariant every p in 0..part {
+        every y in 0..2 {
+          identical(
+            cm[y][p],
+            fix<8, 4>(fix<16, 8>(miss.terms(model, p), choices[3][k]), choices[2][y]),
+          )
+        }
+      }
+
       cmy = fix<16, 8>(miss.terms(model, part), choices[3][k])
       for y in 0..2 { cm[y][part] = fix<8, 4>(cmy, choices[2][y]) }
     }
 
     for y in 0..2 {
-      invariant every j in 0..width { is_allowed(best[j], spare[j]) }
+      invariant job.has_best(best, best_cost, 8 * k + 4 * y)
 
       for m in 0..2 {
-        invariant every j in 0..width { is_allowed(best[j], spare[j]) }
+        invariant job.has_best(best, best_cost, 8 * k + 4 * y + 2 * m)
 
         var c = [[zeros; 2]; 3]
         for part in 0..3 { c[part] = fix<4, 2>(cm[y][part], choices[1][m]) }
         for up in 0..2 {
-          invariant every j in 0..width { is_allowed(best[j], spare[j]) }
+          invariant job.has_best(best, best_cost, 8 * k + 4 * y + 2 * m + up)
 
-          cyan = choices[0][up]
+          (way, cyan) = (8 * k + 4 * y + 2 * m + up, choices[0][up])
           cost = squared_miss(miss, [line(c[0], cyan), line(c[1], cyan), line(c[2], cyan)])
-          for lane in 0..width {
-            invariant every j in 0..width { is_allowed(best[j], spare[j]) }
-
-            is_better = (i32(k + y + m + up) <= spare[lane]) & (cost[lane] < best_cost[lane])
-            best[lane] = if is_better { i32(8 * k + 4 * y + 2 * m + up) } else { best[lane] }
-            best_cost[lane] = if is_better { cost[lane] } else { best_cost[lane] }
+          spec tried: [Row; 4] = [cyan, choices[1][m], choices[2][y], choices[3][k]]
+          prove every part in 0..3 {
+            identical(line(c[part], cyan), value_at(miss.terms(model, part), tried))
           }
+
+          proof one_more_way(job, low, choices, spare, best, best_cost, cost, tried, [up, m, y, k])
+          (best, best_cost) = better(best, best_cost, i32(way), cost, i32(k + y + m + up), spare)
         }
       }
     }
   }
 
-  var amounts = [[i32(0); width]; 4]
-  for ink in 0..4 {
-    invariant every i in 0..ink {
-      every j in 0..width { amounts[i][j] == amount_by(best[j], low[i][j], i) }
+  amounts = amounts_by(best, low)
+  prove every lane in 0..width { has_recipe(amounts, lane, job.outcome(lane, best[lane]).0) }
+  (amounts, best_cost)
+}
+
+// Each amount rounded down, and then as floats rounded down and up.
+inline fn neighbors(amounts: Row) -> (Wholes, [Row; 2]) {
+  claim are_neighbors(result.0, result.1, amounts)
+
+  var low = [i32(0); width], down = zeros, up = zeros
+  for lane in 0..width {
+    invariant every j in 0..lane {
+      low[j] == plain.down(amounts[j])
+        and identical((down[j], up[j]), (F32(Int(low[j])), F32(Int(low[j]) + 1)))
     }
 
+    low[lane] = i32(amounts[lane].to_int_clamped(0, 99))
+    proof small_wholes_are_exact(low[lane])
+    down[lane] = F32(low[lane])
+    up[lane] = down[lane] + 1.0
+  }
+
+  (low, [down, up])
+}
+
+// Takes `way` in the lanes where it costs less, if its `extra` ink can be spared.
+inline fn better(
+  best: Wholes,
+  best_cost: Row,
+  way: i32,
+  cost: Row,
+  extra: i32,
+  spare: Wholes,
+) -> (Wholes, Row) {
+  claim every lane in 0..width {
+    is_better = extra <= spare[lane] and cost[lane] < best_cost[lane]
+    identical(
+      (result.0[lane], result.1[lane]),
+      if is_better { (way, cost[lane]) } else { (best[lane], best_cost[lane]) },
+    )
+  }
+
+  var ways = [i32(0); width], costs = zeros
+  for lane in 0..width {
+    is_better = (extra <= spare[lane]) & (cost[lane] < best_cost[lane])
+    ways[lane] = if is_better { way } else { best[lane] }
+    costs[lane] = if is_better { cost[lane] } else { best_cost[lane] }
+  }
+
+  (ways, costs)
+}
+
+inline fn amounts_by(ways: Wholes, low: [Wholes; 4]) -> [Wholes; 4] {
+  proved require every ink in 0..4 {
+    every lane in 0..width { 0 <= low[ink][lane] <= 99 }
+  }
+
+  claim every ink in 0..4 {
+    every lane in 0..width {
+      result[ink][lane] == amount_by(ways[lane], low[ink][lane], ink)
+    }
+  }
+
+  var amounts = [[i32(0); width]; 4]
+  for ink in 0..4 {
     for lane in 0..width {
-      invariant every i in 0..ink {
-        every j in 0..width { amounts[i][j] == amount_by(best[j], low[i][j], i) }
-      }
-
-      invariant every j in 0..lane { amounts[ink][j] == amount_by(best[j], low[ink][j], ink) }
-
-      amounts[ink][lane] = if best[lane] < 0 {
+      amounts[ink][lane] = if ways[lane] < 0 {
         0
       } else {
-        low[ink][lane] + ((best[lane] >> ink) & 1)
+        low[ink][lane] + ((ways[lane] >> ink) & 1)
       }
     }
   }
 
-  (amounts, best_cost)
-}
-
-spec fn is_within(amounts: [[i32; width]; 4], lane: Lane, limit: Int) -> Bool {
-  (every ink in 0..4 { 0 <= amounts[ink][lane] <= 100 })
-    and amounts[0][lane] + amounts[1][lane] + amounts[2][lane] + amounts[3][lane] <= limit
-}
-
-// A lane's first few inks have been rounded down, and taken from the limit.
-spec fn is_floored(
-  low: [[i32; width]; 4],
-  spare: [i32; width],
-  limit: Int,
-  inks: Int,
-  lane: Lane,
-) -> Bool {
-  (every ink in 0..4 {
-    0 <= low[ink][lane] <= if ink < inks { 99 } else { 0 }
-  }) and spare[lane] == limit - low[0][lane] - low[1][lane] - low[2][lane] - low[3][lane]
-}
-
-spec fn is_allowed(way: i32, spare: i32) -> Bool {
-  way == -1 or (0 <= way < 16 and way % 2 + way / 2 % 2 + way / 4 % 2 + way / 8 <= spare)
-}
-
-spec fn amount_by(way: i32, low: i32, ink: Int) -> Int {
-  require 0 <= ink < 4
-
-  if way < 0 { 0 } else { low + ((way >> ink) & 1) }
+  amounts
 }

@@ -42,6 +42,11 @@ pub fn recipe_for(press: Press, target: Lab, allowed: Tolerance) -> Recipe {
 
 // An error of hue counts `hue_weight` times as much as it does in CIE94.
 pub fn best_recipes(press: Press, targets: [Lab], hue_weight: F32) -> List<Recipe> {
+  claim never panics
+  claim terminates
+  claim result.size == targets.size
+  claim every at, target in targets { result[at] == best_for(press, target, hue_weight) }
+
   model = model_of(press)
   targets.map(target => best_recipe(miss_from(model, target, hue_weight), press.ink_limit))
 }
@@ -55,12 +60,16 @@ pub fn model_of(press: Press) -> [Polynomial; 3] {
 }
 
 pub fn best_recipe(miss: Miss, limit: Int) -> Recipe {
-  (first, first_cost) = rounded(miss, descend(miss, walls_around(tuning.black_start, limit)), limit)
+  (first, first_cost) = search(miss, tuning.black_start, limit)
   if first_cost <= tuning.good_enough { return first }
 
-  (second, second_cost) =
-    rounded(miss, descend(miss, walls_around(tuning.color_start, limit)), limit)
+  (second, second_cost) = search(miss, tuning.color_start, limit)
   if second_cost < first_cost { second } else { first }
+}
+
+// The recipe that's found from one start, and its squared miss.
+pub fn search(miss: Miss, start: [F32; 4], limit: Int) -> (Recipe, F32) {
+  rounded(miss, descend(miss, walls_around(start, limit)), limit)
 }
 
 // The polynomial that has these values at the 16 swatches.
@@ -110,7 +119,11 @@ pub fn miss_from(model: [Polynomial; 3], target: Lab, hue_weight: F32) -> Miss {
 }
 
 pub fn Miss.errors(self, amounts: [F32; 4]) -> [F32; 4] {
-  [lightness, along, across] = mapped(@parts, part => value_at(part, amounts))
+  @with_past_gray(mapped(@parts, part => value_at(part, amounts)))
+}
+
+fn Miss.with_past_gray(self, parts: [F32; 3]) -> [F32; 4] {
+  [lightness, along, across] = parts
   past_gray = along.mul_add(@past_gray_scale, @past_gray_offset)
   [lightness, along, across, if past_gray < 0.0 { past_gray } else { 0.0 }]
 }
@@ -182,8 +195,13 @@ pub fn walls_around(start: [F32; 4], limit: Int) -> Walls {
 
 // The amounts that print closest, before rounding.
 pub fn descend(miss: Miss, start: Walls) -> [F32; 4] {
+  claim identical(result, walls_after(miss, start, tuning.steps).amounts())
+
   var walls = start, barrier = tuning.first_barrier
-  for _ in 0..tuning.steps {
+  for _step in 0..tuning.steps {
+    invariant identical(walls, walls_after(miss, start, _step)),
+      identical(barrier, barrier_after(_step))
+
     walls = stepped(miss, walls, barrier)
     barrier *= tuning.barrier_decay
   }
@@ -339,33 +357,48 @@ pub fn substituted(triangle: Equations) -> [F32; 4] {
 
 // The best of the 16 ways to round that the limit allows, and its squared miss.
 pub fn rounded(miss: Miss, amounts: [F32; 4], limit: Int) -> (Recipe, F32) {
-  (c, m, y, k) = (down(amounts[0]), down(amounts[1]), down(amounts[2]), down(amounts[3]))
+  claim identical(result, outcome_of(miss, amounts, best_way(miss, amounts, limit, 16)))
 
   // Bare paper is within every limit, so it stands until something beats it.
-  var best = Recipe { cyan: 0, magenta: 0, yellow: 0, black: 0 }
-  var best_cost = cost_of(miss, best)
-  for black in k..=k + 1 {
-    for yellow in y..=y + 1 {
-      for magenta in m..=m + 1 {
-        for cyan in c..=c + 1 {
-          if cyan + magenta + yellow + black > limit { continue }
-          recipe = Recipe { cyan, magenta, yellow, black }
-          cost = cost_of(miss, recipe)
-          if cost < best_cost { (best, best_cost) = (recipe, cost) }
-        }
-      }
-    }
+  var best = Recipe { cyan: 0, magenta: 0, yellow: 0, black: 0 }, best_cost = paper_cost(miss)
+  for way in 0..16 {
+    invariant identical(
+      (best, best_cost),
+      outcome_of(miss, amounts, best_way(miss, amounts, limit, way)),
+    )
+
+    recipe = rounded_by(amounts, way)
+    cost = cost_of(miss, recipe)
+    if recipe.total() <= limit and cost < best_cost { (best, best_cost) = (recipe, cost) }
   }
 
   (best, best_cost)
 }
 
+// A way has a bit for each ink that's rounded up.
+pub fn rounded_by(amounts: [F32; 4], way: Int) -> Recipe {
+  require 0 <= way < 16
+
+  Recipe {
+    cyan: down(amounts[0]) + way % 2,
+    magenta: down(amounts[1]) + way / 2 % 2,
+    yellow: down(amounts[2]) + way / 4 % 2,
+    black: down(amounts[3]) + way / 8,
+  }
+}
+
 // The lower of the two whole amounts to try.
-fn down(amount: F32) -> Int { amount.to_int_clamped(0, 99) }
+pub fn down(amount: F32) -> Int { amount.to_int_clamped(0, 99) }
 
 pub fn cost_of(miss: Miss, recipe: Recipe) -> F32 {
   amounts = [F32(recipe.cyan), F32(recipe.magenta), F32(recipe.yellow), F32(recipe.black)]
   error = miss.errors(amounts)
+  dot(error, error)
+}
+
+// With no ink, only the constant terms are left.
+pub fn paper_cost(miss: Miss) -> F32 {
+  error = miss.with_past_gray(mapped(miss.parts, part => part[0]))
   dot(error, error)
 }
 

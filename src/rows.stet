@@ -11,6 +11,9 @@ pub const zeros: Row = [0.0; width]
 
 // The items from `at` on, as a row.
 pub inline fn row_at<T: Plain, n>(items: [T], at: Int) -> [T; n] {
+  require 0 <= at, at + n <= items.size
+  claim every lane in 0..n { identical(result[lane], items[at + lane]) }
+
   var row = [items[at]; n]
   row.copy_from(items[at..at + n])
   row

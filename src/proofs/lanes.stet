@@ -419,6 +419,10 @@ proof fn wall_advanced(walls: plain.Walls, change: [F32; 9], barrier: F32, wall:
   )
 }
 
+proof fn value_by_horner(p: plain.Polynomial, x: [F32; 4]) {
+  claim identical(plain.value_at(p, x), with_ymk(p, x, 1).mul_add(x[0], with_ymk(p, x, 0)))
+}
+
 proof fn slopes_by_horner(p: plain.Polynomial, x: [F32; 4]) {
   claim identical(plain.slope_at(p, x, 0), with_ymk(p, x, 1))
   claim identical(plain.slope_at(p, x, 1), with_yk(p, x, 3).mul_add(x[0], with_yk(p, x, 2)))
@@ -457,3 +461,240 @@ spec fn with_ym(p: plain.Polynomial, x: [F32; 4], term: Int) -> F32 {
 }
 
 proof fn negated_product(x: F32, y: F32) { claim identical(-x * y, -(x * y)), identical(-(-x), x) }
+
+spec fn has_color(colors: Colors, i: Int, target: Lab) -> Bool {
+  0 <= i < group_size
+    and identical(
+      (colors[0][i], colors[1][i], colors[2][i]),
+      (F32(target.l), F32(target.a), F32(target.b)),
+    )
+}
+
+spec fn Miss.aims_at(self, model: Model, colors: Colors, batch: Int, hue_weight: F32) -> Bool {
+  every lane in 0..width {
+    every target: Lab {
+      if has_color(colors, batch * width + lane, target) {
+        identical(@in_lane(model, lane), plain.miss_from(model, target, hue_weight))
+      }
+    }
+  }
+}
+
+// What the plain search finds for each target, from one start.
+spec fn outcomes(
+  model: Model,
+  targets: [Lab],
+  hue_weight: F32,
+  start: [F32; 4],
+  limit: InkLimit,
+) -> [(Recipe, F32)] {
+  targets.map(target => plain.search(plain.miss_from(model, target, hue_weight), start, limit))
+}
+
+spec fn Batch.outcome(self, model: Model, limit: InkLimit, lane: Lane) -> (Recipe, F32) {
+  plain.rounded(@miss.in_lane(model, lane), @walls.in_lane(lane).amounts(), limit)
+}
+
+// The search from one start: the recipes and costs before it, and what it finds.
+spec data Round {
+  recipes: List<Recipe>,
+  costs: List<F32>,
+  found: List<(Recipe, F32)>,
+  is_first: Bool,
+}
+
+spec fn Round.has_kept(self, recipes: [Recipe], costs: [F32], done: [Int]) -> Bool {
+  recipes.size == costs.size == @recipes.size == @costs.size == @found.size
+    and every at in 0..recipes.size {
+      is_new = done.has(at) and (@is_first or @found[at].1 < @costs[at])
+      identical(
+        (recipes[at], costs[at]),
+        if is_new { @found[at] } else { (@recipes[at], @costs[at]) },
+      )
+    }
+}
+
+// The last step only keeps the amounts.
+spec fn Walls.agree(self, lane: Lane, walls: plain.Walls, is_last: Bool) -> Bool {
+  if is_last {
+    identical(@in_lane(lane).amounts(), walls.amounts())
+  } else {
+    identical(@in_lane(lane), walls)
+  }
+}
+
+spec fn Batch.is_after(self, start: Batch, model: Model, steps: Int) -> Bool {
+  identical(@miss, start.miss) and every lane in 0..width {
+    walls = plain.walls_after(@miss.in_lane(model, lane), start.walls.in_lane(lane), steps)
+    @walls.agree(lane, walls, steps == tuning.steps)
+  }
+}
+
+spec fn Batch.has_stepped(self, before: Batch, model: Model, barrier: F32, is_last: Bool) -> Bool {
+  identical(@miss, before.miss) and every lane in 0..width {
+    @walls.agree(
+      lane,
+      plain.stepped(@miss.in_lane(model, lane), before.walls.in_lane(lane), barrier),
+      is_last,
+    )
+  }
+}
+
+proof fn one_more_step(start: Batch, before: Batch, after: Batch, model: Model, step: Int) {
+  require 0 <= step < tuning.steps, before.is_after(start, model, step)
+  require after.has_stepped(before, model, plain.barrier_after(step), step + 1 == tuning.steps)
+  claim after.is_after(start, model, step + 1)
+}
+
+spec data Step { before: List<Batch>, model: Model, barrier: F32, is_last: Bool }
+
+// Every batch has had that many of the step's four stages, and those before `next` one more.
+spec fn Step.has_reached(self, batches: [Batch], stages: Int, next: Int) -> Bool {
+  batches.size == @before.size
+    and (every k, batch in batches {
+      if k < next { @has_had(batch, @before[k], stages + 1) }
+    })
+    and every k, batch in batches {
+      if k >= next { @has_had(batch, @before[k], stages) }
+    }
+}
+
+spec fn Step.has_had(self, batch: Batch, before: Batch, stages: Int) -> Bool {
+  if stages == 0 { return identical(batch, before) }
+  if stages == 4 { return batch.has_stepped(before, @model, @barrier, @is_last) }
+  identical(batch.miss, before.miss)
+    and identical(batch.walls, before.walls)
+    and batch.is_measured()
+    and every lane in 0..width {
+      walls = before.walls.in_lane(lane)
+      system = plain.equations(before.miss.in_lane(@model, lane), walls, @barrier)
+      match stages {
+        1 => identical(batch.equations_in(lane), system)
+        2 => batch.has_eliminated(lane, system)
+        else => identical(batch.change_in(lane), plain.change_for(system, walls.stiffness(8)))
+      }
+    }
+}
+
+spec data Rounding { miss: Miss, model: Model, walls: Walls, limit: InkLimit }
+
+spec fn Rounding.outcome(self, lane: Lane, way: Int) -> (Recipe, F32) {
+  require way < 16
+
+  plain.outcome_of(@miss.in_lane(@model, lane), @walls.in_lane(lane).amounts(), way)
+}
+
+spec fn Rounding.has_best(self, best: Wholes, cost: Row, ways: Int) -> Bool {
+  opaque
+
+  require 0 <= ways <= 16
+
+  every lane in 0..width {
+    best[lane]
+        == plain.best_way(@miss.in_lane(@model, lane), @walls.in_lane(lane).amounts(), @limit, ways)
+      and identical(cost[lane], @outcome(lane, best[lane]).1)
+  }
+}
+
+spec fn Rounding.has_spare(self, spare: Wholes) -> Bool {
+  every lane in 0..width {
+    spare[lane] == @limit - plain.rounded_by(@walls.in_lane(lane).amounts(), 0).total()
+  }
+}
+
+spec fn are_neighbors(low: Wholes, choices: [Row; 2], amounts: Row) -> Bool {
+  every lane in 0..width {
+    down = plain.down(amounts[lane])
+    low[lane] == down
+      and identical(choices[0][lane], F32(down))
+      and identical(choices[1][lane], F32(down + 1))
+  }
+}
+
+spec fn has_recipe(amounts: [Wholes; 4], lane: Lane, recipe: Recipe) -> Bool {
+  amounts[0][lane] == recipe.cyan
+    and amounts[1][lane] == recipe.magenta
+    and amounts[2][lane] == recipe.yellow
+    and amounts[3][lane] == recipe.black
+}
+
+spec fn amount_by(way: i32, low: i32, ink: plain.Ink) -> Int {
+  if way < 0 { 0 } else { low + ((way >> ink) & 1) }
+}
+
+spec fn value_at(terms: [Row; 16], amounts: [Row; 4]) -> Row {
+  claim every lane in 0..width {
+    identical(result[lane], plain.value_at(in_lane(terms, lane), four(amounts, lane)))
+  } by {
+    value_by_horner(in_lane(terms, lane), four(amounts, lane))
+  }
+
+  line(fix<4, 2>(fix<8, 4>(fix<16, 8>(terms, amounts[3]), amounts[2]), amounts[1]), amounts[0])
+}
+
+proof fn cost_in_lane(miss: Miss, model: Model, tried: [Row; 4], lane: Lane, recipe: Recipe) {
+  require identical(four(tried, lane), [
+    F32(recipe.cyan),
+    F32(recipe.magenta),
+    F32(recipe.yellow),
+    F32(recipe.black),
+  ])
+  claim identical(
+    cost_at(miss, model, tried)[lane],
+    plain.cost_of(miss.in_lane(model, lane), recipe),
+  )
+}
+
+spec fn cost_at(miss: Miss, model: Model, amounts: [Row; 4]) -> Row {
+  squared_miss(miss, [
+    value_at(miss.terms(model, 0), amounts),
+    value_at(miss.terms(model, 1), amounts),
+    value_at(miss.terms(model, 2), amounts),
+  ])
+}
+
+proof fn one_more_way(
+  job: Rounding,
+  low: [Wholes; 4],
+  choices: [[Row; 2]; 4],
+  spare: Wholes,
+  best: Wholes,
+  best_cost: Row,
+  cost: Row,
+  tried: [Row; 4],
+  ups: [Int; 4],
+) {
+  require every up in ups { 0 <= up <= 1 }
+
+  spec way = 8 * ups[3] + 4 * ups[2] + 2 * ups[1] + ups[0]
+  spec extra = ups[3] + ups[2] + ups[1] + ups[0]
+  spec next = better(best, best_cost, i32(way), cost, i32(extra), spare)
+
+  require every ink in 0..4 { are_neighbors(low[ink], choices[ink], job.walls.room[ink]) }
+  require job.has_spare(spare), job.has_best(best, best_cost, way)
+  require every ink in 0..4 { identical(tried[ink], choices[ink][ups[ink]]) }
+  require identical(cost, cost_at(job.miss, job.model, tried))
+
+  claim job.has_best(next.0, next.1, way + 1)
+
+  prove way % 2 == ups[0], way / 2 % 2 == ups[1], way / 4 % 2 == ups[2], way / 8 == ups[3]
+  prove every lane in 0..width {
+    every ink in 0..4 {
+      identical(choices[ink][ups[ink]][lane], F32(plain.down(job.walls.room[ink][lane]) + ups[ink]))
+    }
+  }
+
+  prove every lane in 0..width { identical(cost[lane], job.outcome(lane, way).1) } by {
+    cost_in_lane(job.miss, job.model, tried, lane, job.outcome(lane, way).0)
+  }
+
+  prove every lane in 0..width {
+    (extra <= spare[lane]) == (job.outcome(lane, way).0.total() <= job.limit)
+  }
+}
+
+proof fn small_wholes_are_exact(n: Int) {
+  require 0 <= n <= 99
+  claim identical(F32(i32(n)), F32(n))
+  claim identical(F32(n) + 1.0, F32(n + 1))
+}
