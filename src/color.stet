@@ -1,5 +1,7 @@
 // Colors, and how different two of them look.
 
+part proofs/color
+
 // A CIELAB color: lightness, green to red, and blue to yellow. All of a job's colors have to be
 // measured under the same light, which in printing is usually D50.
 pub data Lab { l: F64, a: F64, b: F64 }
@@ -18,7 +20,7 @@ pub type Tolerance = F64 where it >= 0.0
 
 // The eye forgives more in a vivid color. These say by how much, for chroma and for hue.
 pub fn chroma_scale(chroma: F64) -> F64 { 1.0 + 0.045 * chroma }
-fn hue_scale(chroma: F64) -> F64 { 1.0 + 0.015 * chroma }
+pub fn hue_scale(chroma: F64) -> F64 { 1.0 + 0.015 * chroma }
 
 // How far a sample looks from its standard, by CIE94. About 1 is just visible.
 pub inline fn difference(standard: Lab, sample: Lab) -> F64 {
@@ -39,7 +41,7 @@ pub inline fn Shade.difference(self, other: Shade) -> F64 {
   cie94(self, other, (@chroma * other.chroma).sqrt())
 }
 
-inline fn cie94(x: Shade, y: Shade, scaling_chroma: F64) -> F64 {
+pub inline fn cie94(x: Shade, y: Shade, scaling_chroma: F64) -> F64 {
   (l, a, b, chroma) = (x.l - y.l, x.a - y.a, x.b - y.b, x.chroma - y.chroma)
 
   // Rounding can take this just below zero when the hues are equal.

@@ -4,17 +4,22 @@
 // So a color is out of reach if a plane divides all such means from all the colors that are near
 // it. The plane is looked for by Gilbert's algorithm. Not finding one shows nothing.
 
+part proofs/frame, proofs/gamut
+
 import masks
 
-import ./color { Tolerance }
-import ./press { Press }
-import ./rows { Row, width, zeros }
+import ./color { Lab, Shade, Tolerance, Weights, chroma_scale, hue_scale, near, shade_of, squared }
+import ./press as presses { InkLimit, Press, Recipe, ink_count }
+import ./rows { Lane, Row, width, zeros }
 
 // For each lane, a color's L, a and b.
 pub type Colors = [Row; 3]
 
 // On a magazine's presses, this many planes rule out four fifths of the near misses.
 const tries = 4
+
+// No two measurable colors are this far apart.
+const widest = 1e4
 
 // Has a bit for each lane whose target is certainly more than `allowed` from every recipe's color.
 // `printed` is where to start looking, and is best if it's a printable color near the target.
@@ -24,17 +29,28 @@ pub simd fn out_of_reach(
   printed: Colors,
   allowed: Tolerance,
 ) -> u16 {
+  claim every lane in 0..width {
+    if has_bit(result, lane) { rules_out(press, targets, lane, allowed) }
+  }
+
+  if not (allowed <= widest) { return 0 }
   frame = Frame.around(targets, F32(allowed))
   var nearest = frame.place(printed), is_out: u16 = 0
   for _ in 0..tries {
-    corner = frame.place(lowest_mean(press, frame.gradient(nearest)))
-    (length, height) = (dot(nearest, nearest), dot(nearest, corner))
+    invariant every lane in 0..width {
+      if has_bit(is_out, lane) { rules_out(press, targets, lane, allowed) }
+    }
 
-    // The margins are ten times what rounding can do to colors that are measurable.
-    radius = F32(allowed) * 1.001 + 0.02
-    is_out |= masks.bitmask_x16(lane => height[lane] > radius * length[lane].sqrt() + 1e-6)
+    (lowest, is_divided) = frame.try_plane(press, unit(nearest), allowed)
+    prove every lane in 0..width {
+      has_bit(is_out | is_divided, lane) == (has_bit(is_out, lane) or has_bit(is_divided, lane))
+    }
+
+    is_out |= is_divided
 
     // Move to the point between here and the corner that's nearest the target.
+    corner = frame.place(lowest)
+    (length, height) = (dot(nearest, nearest), dot(nearest, corner))
     var way = [zeros; 3]
     for axis in 0..3 {
       for lane in 0..width { way[axis][lane] = corner[axis][lane] - nearest[axis][lane] }
@@ -52,24 +68,97 @@ pub simd fn out_of_reach(
   is_out
 }
 
+// Returns the printable color that's lowest along a direction, and a bit for each lane where that's
+// higher than any color near the target.
+inline fn Frame.try_plane(
+  self,
+  press: Press,
+  direction: [Row; 3],
+  allowed: Tolerance,
+) -> (Colors, u16) {
+  proved require every lane in 0..width { is_clamped(three(direction, lane)) }
+  proved require allowed <= widest, every lane in 0..width { @has_axes(lane, F32(allowed)) }
+  claim every lane in 0..width {
+    if has_bit(result.1, lane) { rules_out(press, @origin, lane, allowed) }
+  }
+
+  gradient = @gradient(direction)
+  lowest = lowest_mean(press, gradient)
+  (length, floor, height) = (dot(direction, direction), lowest[3], dot(@origin, gradient))
+  prove every lane in 0..width {
+    every target: Lab {
+      if target.is_measurable()
+          and holds(@origin, lane, target)
+          and is_clear(length[lane], floor[lane], height[lane], F32(allowed)) {
+        is_unreachable(press, target, allowed)
+      }
+    }
+  } by {
+    prove identical(
+      three(gradient, lane),
+      axes_of(target, allowed).gradient(three(direction, lane)),
+    )
+    plane_divides(press, target, allowed, three(direction, lane), floor[lane])
+  }
+
+  is_divided =
+    masks.bitmask_x16(lane => is_clear(length[lane], floor[lane], height[lane], F32(allowed)))
+  ([lowest[0], lowest[1], lowest[2]], is_divided)
+}
+
+// Whether the floor is more than `allowed` above the target's height, along a direction with this
+// squared length. The proofs show that the margins cover all that rounding can do.
+inline fn is_clear(length: F32, floor: F32, height: F32, allowed: F32) -> Bool {
+  (length <= 1.00001) & (floor > height + (allowed * 1.001 + 0.02))
+}
+
+inline fn unit(x: [Row; 3]) -> [Row; 3] {
+  claim every lane in 0..width { is_clamped(three(result, lane)) }
+
+  var scale = dot(x, x), scaled = [zeros; 3]
+  for lane in 0..width { scale[lane] = 1.0 / scale[lane].sqrt() }
+  for axis in 0..3 {
+    for lane in 0..width { scaled[axis][lane] = clamped(x[axis][lane] * scale[lane]) }
+  }
+
+  scaled
+}
+
+// A NaN becomes 1.
+inline fn clamped(x: F32) -> F32 {
+  claim -1.0 <= result <= 1.0
+
+  low = if x < 1.0 { x } else { 1.0 }
+  if low > -1.0 { low } else { -1.0 }
+}
+
 // Axes with a target at their origin: lightness, along its hue and across it. They're scaled so
 // that a color within the allowed difference is no further than that from the origin.
 type Frame { origin: Colors, along: [Row; 2], across: [Row; 2] }
 
+// The hue of one target, and how much its frame shrinks a distance along that and across it.
+type Axes { cos: F32, sin: F32, by_chroma: F32, sideways: F32 }
+
 // If a color is u along the hue and v across it, then the square of CIE94 is
 //   dL² + (u² + v²) / chroma_scale² + dH² * (1 / hue_scale² - 1 / chroma_scale²)
 // and dH² is at least v² times the target's chroma over the color's.
+inline fn Axes.around(a: F32, b: F32, allowed: F32) -> Axes {
+  chroma = (a * a + b * b).sqrt()
+  cos = if chroma < 0.001 { F32(1) } else { a / chroma }
+  sin = if chroma < 0.001 { F32(0) } else { b / chroma }
+  (by_chroma, by_hue) = (1.0 / (1.0 + 0.045 * chroma), 1.0 / (1.0 + 0.015 * chroma))
+  most = chroma + allowed * (1.0 + 0.045 * chroma) + 0.001
+  extra = (by_hue * by_hue - by_chroma * by_chroma) * (chroma / most)
+  Axes { cos, sin, by_chroma, sideways: (by_chroma * by_chroma + extra).sqrt() }
+}
+
 inline fn Frame.around(targets: Colors, allowed: F32) -> Frame {
+  claim identical(result.origin, targets), every lane in 0..width { result.has_axes(lane, allowed) }
+
   var along = [zeros; 2], across = [zeros; 2]
   for lane in 0..width {
-    (a, b) = (targets[1][lane], targets[2][lane])
-    chroma = (a * a + b * b).sqrt()
-    cos = if chroma < 0.001 { F32(1) } else { a / chroma }
-    sin = if chroma < 0.001 { F32(0) } else { b / chroma }
-    (by_chroma, by_hue) = (1.0 / (1.0 + 0.045 * chroma), 1.0 / (1.0 + 0.015 * chroma))
-    most_chroma = chroma + allowed * (1.0 + 0.045 * chroma) + 0.001
-    extra = (by_hue * by_hue - by_chroma * by_chroma) * (chroma / most_chroma)
-    sideways = (by_chroma * by_chroma + extra).sqrt()
+    Axes { cos, sin, by_chroma, sideways } =
+      Axes.around(targets[1][lane], targets[2][lane], allowed)
     (along[0][lane], along[1][lane]) = (by_chroma * cos, by_chroma * sin)
     (across[0][lane], across[1][lane]) = (-sideways * sin, sideways * cos)
   }
@@ -91,6 +180,16 @@ inline fn Frame.place(self, colors: Colors) -> [Row; 3] {
 
 // How fast a color moves in a direction of the frame, for each unit of L, a and b.
 inline fn Frame.gradient(self, direction: [Row; 3]) -> [Row; 3] {
+  claim identical(result[0], direction[0])
+  claim every axis in 0..2 {
+    every lane in 0..width {
+      identical(
+        result[axis + 1][lane],
+        direction[1][lane].mul_add(@along[axis][lane], direction[2][lane] * @across[axis][lane]),
+      )
+    }
+  }
+
   var rates = [direction[0], zeros, zeros]
   for axis in 0..2 {
     for lane in 0..width {
@@ -107,39 +206,89 @@ type Corner = [Row; 4]
 
 // The mean of swatches, within the ink limit, that's lowest along a gradient. It's either one
 // swatch, or a mean of two that's right at the limit.
-inline fn lowest_mean(press: Press, gradient: [Row; 3]) -> Colors {
-  // The lowest swatch with each number of inks.
-  var lowest = [[[F32.infinity(); width]; 4]; 5]
-  for inks in 0..16 {
-    swatch = press.swatches[inks]
-    color = [[F32(swatch.l); width], [F32(swatch.a); width], [F32(swatch.b); width]]
-    count = inks % 2 + inks / 2 % 2 + inks / 4 % 2 + inks / 8
-    lowest[count] = lower(lowest[count], [color[0], color[1], color[2], dot(color, gradient)])
-  }
+inline fn lowest_mean(press: Press, gradient: [Row; 3]) -> Corner {
+  claim every lane in 0..width { prints_above(press, three(gradient, lane), result[3][lane]) }
 
+  (lowest, limit) = (lowest_swatches(press, gradient), press.ink_limit)
   var best = [lowest[0][0], lowest[0][1], lowest[0][2], lowest[0][3]]
   for fewer in 0..5 {
-    if 100 * fewer > press.ink_limit { continue }
+    invariant every lane in 0..width {
+      is_floor(best[3][lane], heights_in(lowest, lane), limit, fewer, (fewer, 0))
+    }
+
+    if 100 * fewer > limit { continue }
     best = lower(best, lowest[fewer])
     for more in 0..5 {
-      if more <= fewer or 100 * more <= press.ink_limit { continue }
-      share = F32(press.ink_limit - 100 * fewer) / F32(100 * (more - fewer))
-      var mean = [zeros; 4]
-      for part in 0..4 {
-        for lane in 0..width {
-          from = lowest[fewer][part][lane]
-          mean[part][lane] = (lowest[more][part][lane] - from).mul_add(share, from)
-        }
+      invariant every lane in 0..width {
+        is_floor(best[3][lane], heights_in(lowest, lane), limit, fewer + 1, (fewer, more))
       }
 
-      best = lower(best, mean)
+      if more <= fewer or 100 * more <= limit { continue }
+      share = F32(limit - 100 * fewer) / F32(100 * (more - fewer))
+      best = lower(best, mean_of(lowest[fewer], lowest[more], share))
     }
   }
 
-  [best[0], best[1], best[2]]
+  prove every lane in 0..width { prints_above(press, three(gradient, lane), best[3][lane]) } by {
+    floor_holds(press, three(gradient, lane), heights_in(lowest, lane), best[3][lane])
+  }
+
+  best
+}
+
+// The lowest swatch with each number of inks.
+inline fn lowest_swatches(press: Press, gradient: [Row; 3]) -> [Corner; 5] {
+  claim every lane in 0..width {
+    are_lowest(heights_in(result, lane), press, three(gradient, lane), 16)
+  }
+
+  var lowest = [[[F32.infinity(); width]; 4]; 5]
+  for inks in 0..16 {
+    invariant every lane in 0..width {
+      are_lowest(heights_in(lowest, lane), press, three(gradient, lane), inks)
+    }
+
+    swatch = press.swatches[inks]
+    own = [[F32(swatch.l); width], [F32(swatch.a); width], [F32(swatch.b); width]]
+    (count, height) = (inks % 2 + inks / 2 % 2 + inks / 4 % 2 + inks / 8, dot(own, gradient))
+    spec before = lowest
+    lowest[count] = lower(lowest[count], [own[0], own[1], own[2], height])
+    prove every lane in 0..width {
+      are_lowest(heights_in(lowest, lane), press, three(gradient, lane), inks + 1)
+    } by {
+      one_more_swatch(
+        heights_in(before, lane),
+        heights_in(lowest, lane),
+        press,
+        three(gradient, lane),
+        inks,
+      )
+    }
+  }
+
+  lowest
+}
+
+inline fn mean_of(from: Corner, to: Corner, share: F32) -> Corner {
+  claim every lane in 0..width {
+    identical(result[3][lane], (to[3][lane] - from[3][lane]).mul_add(share, from[3][lane]))
+  }
+
+  var mean = [zeros; 4]
+  for part in 0..4 {
+    for lane in 0..width {
+      mean[part][lane] = (to[part][lane] - from[part][lane]).mul_add(share, from[part][lane])
+    }
+  }
+
+  mean
 }
 
 inline fn lower(x: Corner, y: Corner) -> Corner {
+  claim every lane in 0..width {
+    identical(result[3][lane], if y[3][lane] < x[3][lane] { y[3][lane] } else { x[3][lane] })
+  }
+
   var low = [zeros; 4]
   for part in 0..4 {
     for lane in 0..width {
@@ -151,6 +300,10 @@ inline fn lower(x: Corner, y: Corner) -> Corner {
 }
 
 inline fn dot(x: [Row; 3], y: [Row; 3]) -> Row {
+  claim every lane in 0..width {
+    identical(result[lane], dot32(three(x, lane), three(y, lane)))
+  }
+
   var total = zeros
   for lane in 0..width {
     total[lane] =

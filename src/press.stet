@@ -1,6 +1,8 @@
 // A press, and the mixing model that says what color a recipe prints on it.
 
-import ./color { Lab }
+part proofs/press
+
+import ./color { Lab, near }
 
 pub type Percent = Int where 0 <= it <= 100
 
@@ -37,6 +39,7 @@ pub data Swatches {
 
 // The index of a swatch has a bit for each ink: 1 for cyan, 2 magenta, 4 yellow and 8 black.
 pub type Press { pub readonly swatches: [Lab; 16], pub readonly ink_limit: InkLimit }
+  claim every swatch in @swatches { swatch.is_measurable() }
 
 const swatch_names: List<Text> =
   "paper c m cm y cy my cmy k ck mk cmk yk cyk myk cmyk".words().map(name => "{name}")

@@ -1,0 +1,302 @@
+// A recipe prints a weighted mean of the swatches, to within rounding.
+
+part of press
+
+// How many inks a swatch has.
+pub spec fn ink_count(swatch: Int) -> Int {
+  require 0 <= swatch < 16
+  claim 0 <= result <= 4
+
+  swatch % 2 + swatch / 2 % 2 + swatch / 4 % 2 + swatch / 8
+}
+
+// If every swatch is above a plane, once each percent of its ink has earned it `bonus`, then so is
+// every recipe's color.
+pub proof fn print_is_above(press: Press, recipe: Recipe, slope: Lab, bonus: F64, floor: F64) {
+  require slope.is_within(3.0), 0.0 <= bonus <= 2e4, floor.abs() <= 1e7
+  require every i in 0..16 {
+    slope.dot(press.swatches[i]) + bonus * F64(100 * ink_count(i)) >= floor
+  }
+
+  claim slope.dot(press.predict(recipe)) + bonus * F64(recipe.total()) >= floor - 1e-3
+
+  sums_are_above(press, recipe, slope, bonus, floor, 16)
+  shares_add_up(recipe)
+  prints_the_sum(press, recipe)
+  mean_is_above(
+    slope.dot(press.predict(recipe)),
+    area_sum(recipe, 16),
+    ink_sum(recipe, 16),
+    F64(recipe.total()),
+    bonus,
+    floor,
+  )
+}
+
+pub proof fn print_is_bounded(press: Press, recipe: Recipe) {
+  claim press.predict(recipe).is_within(501.0)
+
+  prints_the_sum(press, recipe)
+  print_is_above(press, recipe, Lab { l: 1.0, a: 0.0, b: 0.0 }, 0.0, -500.5)
+  print_is_above(press, recipe, Lab { l: -1.0, a: 0.0, b: 0.0 }, 0.0, -500.5)
+  print_is_above(press, recipe, Lab { l: 0.0, a: 1.0, b: 0.0 }, 0.0, -500.5)
+  print_is_above(press, recipe, Lab { l: 0.0, a: -1.0, b: 0.0 }, 0.0, -500.5)
+  print_is_above(press, recipe, Lab { l: 0.0, a: 0.0, b: 1.0 }, 0.0, -500.5)
+  print_is_above(press, recipe, Lab { l: 0.0, a: 0.0, b: -1.0 }, 0.0, -500.5)
+}
+
+spec fn share_of(recipe: Recipe, swatch: Int) -> F64 {
+  opaque
+
+  require 0 <= swatch < 16
+  claim 0.0 <= result <= 1.1
+
+  area(recipe.cyan, swatch % 2) * area(recipe.magenta, swatch / 2 % 2)
+    * area(recipe.yellow, swatch / 4 % 2) * area(recipe.black, swatch / 8)
+}
+
+spec fn area(amount: Percent, is_inked: Int) -> F64 {
+  opaque
+
+  require 0 <= is_inked <= 1
+  claim 0.0 <= result <= 1.001
+  claim near(
+    result,
+    if is_inked == 1 { F64(amount) / 100.0 } else { 1.0 - F64(amount) / 100.0 },
+    2e-15,
+  )
+
+  areas(F64(amount))[is_inked]
+}
+
+// These three add up the first few swatches' shares of the paper, their ink and their color.
+spec fn area_sum(recipe: Recipe, count: Int) -> F64 {
+  require 0 <= count <= 16
+  claim 0.0 <= result <= 2.0 * F64(count)
+
+  if count == 0 { 0.0 } else { area_sum(recipe, count - 1) + share_of(recipe, count - 1) }
+}
+
+spec fn ink_sum(recipe: Recipe, count: Int) -> F64 {
+  require 0 <= count <= 16
+  claim 0.0 <= result <= 500.0 * F64(count)
+
+  if count == 0 { return 0.0 }
+  ink_sum(recipe, count - 1) + share_of(recipe, count - 1) * F64(100 * ink_count(count - 1))
+}
+
+spec fn color_sum(press: Press, recipe: Recipe, count: Int) -> Lab {
+  require 0 <= count <= 16
+  claim result.is_within(600.0 * F64(count))
+
+  if count == 0 { return Lab { l: 0.0, a: 0.0, b: 0.0 } }
+  proof added_is_bounded(
+    color_sum(press, recipe, count - 1),
+    share_of(recipe, count - 1),
+    press.swatches[count - 1],
+    count,
+  )
+  added(color_sum(press, recipe, count - 1), share_of(recipe, count - 1), press.swatches[count - 1])
+}
+
+spec fn added(sum: Lab, share: F64, swatch: Lab) -> Lab {
+  Lab { l: sum.l + share * swatch.l, a: sum.a + share * swatch.a, b: sum.b + share * swatch.b }
+}
+
+proof fn added_is_bounded(sum: Lab, share: F64, swatch: Lab, count: Int) {
+  require 1 <= count <= 16,
+    sum.is_within(600.0 * F64(count - 1)),
+    0.0 <= share <= 1.1,
+    swatch.is_measurable()
+  claim added(sum, share, swatch).is_within(600.0 * F64(count))
+}
+
+proof fn prints_the_sum(press: Press, recipe: Recipe) {
+  claim identical(press.predict(recipe), color_sum(press, recipe, 16))
+
+  (c, m, y, k) = (F64(recipe.cyan), F64(recipe.magenta), F64(recipe.yellow), F64(recipe.black))
+  prove every n in 0..17 {
+    identical(mix.given(press.swatches, c, m, y, k).after(n).l, color_sum(press, recipe, n).l)
+      and identical(mix.given(press.swatches, c, m, y, k).after(n).a, color_sum(press, recipe, n).a)
+      and identical(mix.given(press.swatches, c, m, y, k).after(n).b, color_sum(press, recipe, n).b)
+  }
+}
+
+proof fn shares_add_up(recipe: Recipe) {
+  claim near(area_sum(recipe, 16), 1.0, 2e-12)
+  claim near(ink_sum(recipe, 16), F64(recipe.total()), 1e-9)
+
+  four_shares(recipe, 0, 0)
+  four_shares(recipe, 1, 0)
+  four_shares(recipe, 0, 1)
+  four_shares(recipe, 1, 1)
+}
+
+// What's added by the four swatches that have the same yellow and black.
+proof fn four_shares(recipe: Recipe, y: Int, k: Int) {
+  require 0 <= y <= 1, 0 <= k <= 1
+
+  spec from = 4 * y + 8 * k
+  spec both = area(recipe.yellow, y) * area(recipe.black, k)
+  claim near(area_sum(recipe, from + 4), area_sum(recipe, from) + both, 2e-13)
+  claim near(
+    ink_sum(recipe, from + 4),
+    ink_sum(recipe, from) + both * (F64(recipe.cyan) + F64(recipe.magenta) + F64(100 * (y + k))),
+    1e-10,
+  )
+
+  (yellow, black) = (area(recipe.yellow, y), area(recipe.black, k))
+  bare = area(recipe.cyan, 0) * area(recipe.magenta, 0) * yellow * black
+  cyan = area(recipe.cyan, 1) * area(recipe.magenta, 0) * yellow * black
+  magenta = area(recipe.cyan, 0) * area(recipe.magenta, 1) * yellow * black
+  blue = area(recipe.cyan, 1) * area(recipe.magenta, 1) * yellow * black
+  prove identical(share_of(recipe, from), bare), identical(share_of(recipe, from + 1), cyan)
+  prove identical(share_of(recipe, from + 2), magenta), identical(share_of(recipe, from + 3), blue)
+  prove ink_count(from) == y + k,
+    ink_count(from + 1) == y + k + 1,
+    ink_count(from + 2) == y + k + 1,
+    ink_count(from + 3) == y + k + 2
+  prove identical(
+    area_sum(recipe, from + 4),
+    area_sum(recipe, from) + bare + cyan + magenta + blue,
+  ) by {
+    unfold area_sum(recipe, from + 4) 4
+  }
+
+  (none_more, one_more, two_more) =
+    (F64(100 * (y + k)), F64(100 * (y + k + 1)), F64(100 * (y + k + 2)))
+  prove identical(
+    ink_sum(recipe, from + 4),
+    ink_sum(recipe, from)
+      + bare * none_more
+      + cyan * one_more
+      + magenta * one_more
+      + blue * two_more,
+  ) by {
+    unfold ink_sum(recipe, from + 4) 4
+  }
+
+  (c, m) = (
+    (area(recipe.cyan, 0), area(recipe.cyan, 1)),
+    (area(recipe.magenta, 0), area(recipe.magenta, 1)),
+  )
+  four_products(c, m, F64(recipe.cyan), F64(recipe.magenta), yellow, black)
+  four_terms(
+    area_sum(recipe, from),
+    ink_sum(recipe, from),
+    [bare, cyan, magenta, blue],
+    both,
+    F64(recipe.cyan) + F64(recipe.magenta),
+    y + k,
+  )
+}
+
+proof fn four_products(c: (F64, F64), m: (F64, F64), cyan: F64, magenta: F64, y: F64, k: F64) {
+  require 0.0 <= c.0 <= 1.001,
+    0.0 <= c.1 <= 1.001,
+    0.0 <= m.0 <= 1.001,
+    0.0 <= m.1 <= 1.001,
+    0.0 <= y <= 1.001,
+    0.0 <= k <= 1.001
+  require 0.0 <= cyan <= 100.0, near(c.0, 1.0 - cyan / 100.0, 2e-15), near(c.1, cyan / 100.0, 2e-15)
+  require 0.0 <= magenta <= 100.0,
+    near(m.0, 1.0 - magenta / 100.0, 2e-15),
+    near(m.1, magenta / 100.0, 2e-15)
+  claim are_shares(
+    [c.0 * m.0 * y * k, c.1 * m.0 * y * k, c.0 * m.1 * y * k, c.1 * m.1 * y * k],
+    y * k,
+    cyan + magenta,
+    4e-14,
+  )
+
+  scaled_shares([c.0 * m.0, c.1 * m.0, c.0 * m.1, c.1 * m.1], cyan + magenta, y, k)
+}
+
+// Shares with neither ink, each ink and both make up an area, with that much ink on average.
+spec fn are_shares(s: [F64; 4], area: F64, ink: F64, gap: F64) -> Bool {
+  0.0 <= s[0] <= 1.1
+    and 0.0 <= s[1] <= 1.1
+    and 0.0 <= s[2] <= 1.1
+    and 0.0 <= s[3] <= 1.1
+    and 0.0 <= area <= 1.1
+    and 0.0 <= ink <= 201.0
+    and near(s[0] + s[1] + s[2] + s[3], area, gap)
+    and near(s[1] + s[2] + 2.0 * s[3], area * ink / 100.0, gap)
+}
+
+proof fn scaled_shares(s: [F64; 4], ink: F64, y: F64, k: F64) {
+  require are_shares(s, 1.0, ink, 2e-14), 0.0 <= y <= 1.001, 0.0 <= k <= 1.001
+  claim are_shares([s[0] * y * k, s[1] * y * k, s[2] * y * k, s[3] * y * k], y * k, ink, 4e-14)
+}
+
+proof fn four_terms(areas: F64, inks: F64, s: [F64; 4], area: F64, ink: F64, solids: Int) {
+  require 0.0 <= areas <= 40.0,
+    0.0 <= inks <= 1e4,
+    are_shares(s, area, ink, 4e-14),
+    0 <= solids <= 2
+  claim near(areas + s[0] + s[1] + s[2] + s[3], areas + area, 2e-13)
+  claim near(
+    inks
+      + s[0] * F64(100 * solids)
+      + s[1] * F64(100 * (solids + 1))
+      + s[2] * F64(100 * (solids + 1))
+      + s[3] * F64(100 * (solids + 2)),
+    inks + area * (ink + F64(100 * solids)),
+    1e-10,
+  )
+}
+
+proof fn sums_are_above(
+  press: Press,
+  recipe: Recipe,
+  slope: Lab,
+  bonus: F64,
+  floor: F64,
+  count: Int,
+) {
+  require slope.is_within(3.0), 0.0 <= bonus <= 2e4, floor.abs() <= 1e7, 0 <= count <= 16
+  require every i in 0..16 {
+    slope.dot(press.swatches[i]) + bonus * F64(100 * ink_count(i)) >= floor
+  }
+
+  decreases count
+  claim slope.dot(color_sum(press, recipe, count)) + bonus * ink_sum(recipe, count)
+    >= floor * area_sum(recipe, count) - 2e-5 * F64(count + 1)
+
+  if count == 0 { return }
+  last = count - 1
+  sums_are_above(press, recipe, slope, bonus, floor, last)
+  stays_above(
+    slope,
+    bonus,
+    floor,
+    (color_sum(press, recipe, last), ink_sum(recipe, last), area_sum(recipe, last)),
+    (press.swatches[last], F64(100 * ink_count(last)), share_of(recipe, last)),
+    count,
+  )
+}
+
+// `sums` and `next` each have a color, its ink and its share of the paper.
+proof fn stays_above(
+  slope: Lab,
+  bonus: F64,
+  floor: F64,
+  sums: (Lab, F64, F64),
+  next: (Lab, F64, F64),
+  count: Int,
+) {
+  require slope.is_within(3.0), 0.0 <= bonus <= 2e4, floor.abs() <= 1e7, 0 <= count <= 16
+  require sums.0.is_within(1e4), 0.0 <= sums.1 <= 1e4, 0.0 <= sums.2 <= 40.0
+  require next.0.is_within(500.0), 0.0 <= next.1 <= 400.0, 0.0 <= next.2 <= 1.1
+  require slope.dot(sums.0) + bonus * sums.1 >= floor * sums.2 - 2e-5 * F64(count)
+  require slope.dot(next.0) + bonus * next.1 >= floor
+  claim slope.dot(added(sums.0, next.2, next.0)) + bonus * (sums.1 + next.2 * next.1)
+    >= floor * (sums.2 + next.2) - 2e-5 * F64(count + 1)
+}
+
+proof fn mean_is_above(height: F64, area: F64, ink: F64, total: F64, bonus: F64, floor: F64) {
+  require height.abs() <= 1e5, 0.0 <= bonus <= 2e4, floor.abs() <= 1e7, 0.0 <= total <= 400.0
+  require near(area, 1.0, 2e-12), near(ink, total, 1e-9)
+  require height + bonus * ink >= floor * area - 5e-4
+  claim height + bonus * total >= floor - 1e-3
+}
