@@ -6,6 +6,7 @@ import parallel
 
 import ./src/alike
 import ./src/color
+import ./src/plain
 import ./src/press as presses
 import ./src/solver
 
@@ -63,6 +64,15 @@ pub fn match_fabrics(press: Press, fabrics: [Fabric], allowed: Tolerance = 2.0) 
   claim if succeeds {
     every at, fabric in fabrics {
       if fabric.locked is some(brand) { result[at].recipe == brand }
+    }
+  }
+
+  // Any other fabric gets the plain solver's recipe, whatever else is in the list.
+  claim if succeeds {
+    every at, fabric in fabrics {
+      if fabric.locked is none {
+        result[at].recipe == plain.recipe_for(press, fabric.color, allowed)
+      }
     }
   }
 

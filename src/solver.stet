@@ -3,6 +3,7 @@
 import ./color { Lab, Tolerance, difference }
 import ./gamut
 import ./lanes
+import ./plain
 import ./press { Press, Recipe, mix }
 import ./rows { width, zeros }
 import ./tuning
@@ -27,12 +28,17 @@ pub const blank = Match {
 pub spec fn is_answer(found: Match, press: Press, fabric: Fabric, allowed: Tolerance) -> Bool {
   opaque
 
-  is_permitted(found.recipe, press, fabric) and is_measured(found, press, fabric.color, allowed)
+  is_chosen(found.recipe, press, fabric, allowed)
+    and is_measured(found, press, fabric.color, allowed)
 }
 
-// The recipe is the brand's, or else it's within the ink limit.
-spec fn is_permitted(recipe: Recipe, press: Press, fabric: Fabric) -> Bool {
-  if fabric.locked is some(brand) { recipe == brand } else { recipe.total() <= press.ink_limit }
+// The recipe is the brand's, or else the plain solver's.
+spec fn is_chosen(recipe: Recipe, press: Press, fabric: Fabric, allowed: Tolerance) -> Bool {
+  recipe == (fabric.locked else plain.recipe_for(press, fabric.color, allowed))
+}
+
+spec fn first_choice(press: Press, fabric: Fabric) -> Recipe {
+  fabric.locked else plain.best_for(press, fabric.color, tuning.hue_weight)
 }
 
 // The color, the error and the flag are those of the recipe.
@@ -45,6 +51,7 @@ spec fn is_measured(found: Match, press: Press, cloth: Lab, allowed: Tolerance) 
 // Fills in each fabric's match.
 pub fn solve(press: Press, fabrics: [Fabric], allowed: Tolerance, edit matches: [Match]) {
   require matches.size == fabrics.size
+  proved require every fabric in fabrics { fabric.color.is_measurable() }
   claim never panics
   claim terminates
   claim every at, found in matches { is_answer(found, press, fabrics[at], allowed) }
@@ -52,7 +59,13 @@ pub fn solve(press: Press, fabrics: [Fabric], allowed: Tolerance, edit matches: 
   var targets = List<Lab>()
   targets.reserve(fabrics.size)
   for at, fabric in fabrics {
-    invariant targets.size == fabrics[..at].count(each => each.locked is none)
+    invariant targets.size == unlocked_before(fabrics, at)
+    invariant every i in 0..at {
+      if fabrics[i].locked is none {
+        unlocked_before(fabrics, i) < targets.size
+          and identical(targets[unlocked_before(fabrics, i)], fabrics[i].color)
+      }
+    }
 
     if fabric.locked is none { targets.push(fabric.color) }
   }
@@ -60,8 +73,8 @@ pub fn solve(press: Press, fabrics: [Fabric], allowed: Tolerance, edit matches: 
   favored = lanes.best_recipes(press, targets, tuning.hue_weight)
   var used = 0
   for at, fabric in fabrics {
-    invariant used == fabrics[..at].count(each => each.locked is none)
-    invariant every i in 0..at { is_permitted(matches[i].recipe, press, fabrics[i]) }
+    invariant used == unlocked_before(fabrics, at)
+    invariant every i in 0..at { matches[i].recipe == first_choice(press, fabrics[i]) }
 
     matches[at].recipe = fabric.locked else favored[used]
     if fabric.locked is none { used += 1 }
@@ -73,8 +86,29 @@ pub fn solve(press: Press, fabrics: [Fabric], allowed: Tolerance, edit matches: 
   closest = lanes.best_recipes(press, near_misses.map(at => fabrics[at].color), 1.0)
   var retries = closest.map(recipe => Match { ..blank, recipe })
   measure(press, near_misses.map(at => fabrics[at]), allowed, edit retries)
+  spec firsts = matches
+  prove every k, found in matches {
+    near_misses.has(k) or is_answer(found, press, fabrics[k], allowed)
+  } by {
+    first_stands(found, press, fabrics[k], allowed)
+  }
+
+  prove every i, at in near_misses {
+    is_answer(
+      if retries[i].is_flagged { firsts[at] } else { retries[i] },
+      press,
+      fabrics[at],
+      allowed,
+    )
+  } by {
+    retry_decides(firsts[at], retries[i], press, fabrics[at], allowed)
+  }
+
   for i, at in near_misses {
-    invariant every k, found in matches { is_answer(found, press, fabrics[k], allowed) }
+    invariant every k, found in matches {
+      is_answer(found, press, fabrics[k], allowed)
+        or (identical(found, firsts[k]) and near_misses[i..].has(k))
+    }
 
     if not retries[i].is_flagged { matches[at] = retries[i] }
   }
@@ -89,29 +123,43 @@ fn worth_retrying(
   allowed: Tolerance,
 ) -> List<Int> {
   require matches.size == fabrics.size
-  claim every at in result { 0 <= at < fabrics.size and fabrics[at].locked is none }
+  claim every at in result { 0 <= at < fabrics.size and is_miss(matches[at], fabrics[at]) }
+  claim every at, found in matches {
+    if is_miss(found, fabrics[at]) { result.has(at) or is_hopeless(press, fabrics[at], allowed) }
+  }
 
   // A large error doesn't show that a color is hopeless, since the first search may have ended far
   // from the best recipe.
   var misses = List.filled(fabrics.size, 0), count = 0
   for at, found in matches {
     invariant 0 <= count <= at
-    invariant every i in 0..count { 0 <= misses[i] < at and fabrics[misses[i]].locked is none }
+    invariant misses[..count] == range_list(0, at).filter(i => is_miss(matches[i], fabrics[i]))
 
     misses[count] = at
-    count += Int(found.is_flagged & (fabrics[at].locked is none))
+    count += Int(is_miss(found, fabrics[at]))
+  }
+
+  spec all = misses[..count]
+  prove every at in all { 0 <= at < fabrics.size and is_miss(matches[at], fabrics[at]) }
+  prove every at, found in matches {
+    if is_miss(found, fabrics[at]) { all.has(at) }
   }
 
   // A color that no recipe reaches isn't worth another search.
   var kept = 0, cloth = [zeros; 3], printed = [zeros; 3]
   for from in 0..count by width {
-    invariant 0 <= kept <= min(from, count)
-    invariant every i in 0..count {
-      0 <= misses[i] < fabrics.size and fabrics[misses[i]].locked is none
+    spec done = min(from, count)
+
+    invariant 0 <= kept <= done, every i in done..count { misses[i] == all[i] }
+    invariant every at in misses[..kept] { all.has(at) }
+    invariant every i in 0..done {
+      misses[..kept].has(all[i]) or is_hopeless(press, fabrics[all[i]], allowed)
     }
 
     lanes_used = min(width, count - from)
     for lane in 0..lanes_used {
+      invariant every j in 0..lane { gamut.holds(cloth, j, fabrics[all[from + j]].color) }
+
       (x, y) = (fabrics[misses[from + lane]].color, matches[misses[from + lane]].printed)
       (cloth[0][lane], cloth[1][lane], cloth[2][lane]) = (F32(x.l), F32(x.a), F32(x.b))
       (printed[0][lane], printed[1][lane], printed[2][lane]) = (F32(y.l), F32(y.a), F32(y.b))
@@ -119,18 +167,26 @@ fn worth_retrying(
 
     is_out = gamut.out_of_reach(press, cloth, printed, allowed)
     for lane in 0..lanes_used {
-      invariant 0 <= kept <= from + lane
-      invariant every i in 0..count {
-        0 <= misses[i] < fabrics.size and fabrics[misses[i]].locked is none
+      invariant 0 <= kept <= from + lane, every i in from + lane..count { misses[i] == all[i] }
+      invariant every at in misses[..kept] { all.has(at) }
+      invariant every i in 0..from + lane {
+        misses[..kept].has(all[i]) or is_hopeless(press, fabrics[all[i]], allowed)
       }
 
+      spec before = misses[..kept]
       misses[kept] = misses[from + lane]
       kept += 1 - Int((is_out >> lane) & 1)
+      prove misses[..kept]
+        == if has_bit(is_out, lane) { before } else { before + [all[from + lane]] }
     }
   }
 
   misses.truncate(kept)
   misses
+}
+
+inline fn is_miss(found: Match, fabric: Fabric) -> Bool {
+  found.is_flagged & (fabric.locked is none)
 }
 
 // Fills in the rest of each match from its recipe, for eight at a time.
@@ -205,4 +261,43 @@ spec fn lab_in(colors: [[F64; 8]; 3], lane: Int) -> Lab {
   require 0 <= lane < 8
 
   Lab { l: colors[0][lane], a: colors[1][lane], b: colors[2][lane] }
+}
+
+spec fn unlocked_before(fabrics: [Fabric], at: Int) -> Int {
+  require 0 <= at <= fabrics.size
+  claim 0 <= result <= at
+
+  if at == 0 {
+    0
+  } else {
+    unlocked_before(fabrics, at - 1) + Int(fabrics[at - 1].locked is none)
+  }
+}
+
+spec fn is_hopeless(press: Press, fabric: Fabric, allowed: Tolerance) -> Bool {
+  if fabric.color.is_measurable() { gamut.is_unreachable(press, fabric.color, allowed) }
+}
+
+proof fn first_stands(first: Match, press: Press, fabric: Fabric, allowed: Tolerance) {
+  require fabric.color.is_measurable()
+  require first.recipe == first_choice(press, fabric),
+    is_measured(first, press, fabric.color, allowed)
+  claim if not is_miss(first, fabric) or is_hopeless(press, fabric, allowed) {
+    is_answer(first, press, fabric, allowed)
+  }
+}
+
+proof fn retry_decides(
+  first: Match,
+  retry: Match,
+  press: Press,
+  fabric: Fabric,
+  allowed: Tolerance,
+) {
+  require is_miss(first, fabric)
+  require first.recipe == first_choice(press, fabric),
+    is_measured(first, press, fabric.color, allowed)
+  require retry.recipe == plain.best_for(press, fabric.color, 1.0),
+    is_measured(retry, press, fabric.color, allowed)
+  claim is_answer(if retry.is_flagged { first } else { retry }, press, fabric, allowed)
 }
