@@ -4,7 +4,8 @@ import parallel
 
 import ./color { Lab, Shade, Tolerance, mutual_difference, shade_of }
 import ./partners { Page }
-import ./parts { Block, Reach }
+import ./parts { Block }
+import ./reach as reaches { Reach, largest_size }
 import ./rows { row_at, width, zeros }
 
 // Two positions in a list, and how far apart their colors are.
@@ -38,11 +39,11 @@ pub fn pairs<T: Plain>(items: [T], color_of: pure fn(T) -> Lab, within: Toleranc
   }
 
   (shades, blocks, size) = prepare(items, color_of)
-  if F64(size) > parts.largest_size or items.size > parts.guest {
+  if F64(size) > largest_size or items.size > parts.guest {
     return plain_pairs(items.map(item => color_of(item)), within)
   }
 
-  reach = Reach.new(within, F64(size))
+  reach = Reach.new(within, max(F64(size), 100.0) + 0.5)
   var found = List<Pair>(), spots = List<Spot>()
   spots.reserve_exact(shades.size)
 
@@ -153,7 +154,7 @@ simd fn fill_blocks(shades: [Shade], edit blocks: [Block]) -> F32 {
 }
 
 // A lightness that's past every color.
-const edge = F32(2.0 * parts.largest_size)
+const edge = F32(2.0 * largest_size)
 
 // The lightnesses that divide the colors into slabs of about the same size, for the cores to share.
 fn slab_bounds(shades: [Shade], within: Tolerance) -> List<F32> {

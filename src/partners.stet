@@ -7,7 +7,8 @@
 import masks
 
 import ./color { Shade }
-import ./parts { Block, Group, Reach }
+import ./parts { Block, Group }
+import ./reach as reaches { Reach }
 import ./rows { packed, row_at, width, zeros }
 
 // The color at `first` has `count` partners.
@@ -126,38 +127,24 @@ simd fn compare(
   edit hits: [Hit],
   edit marks: [Mark],
 ) -> (Size, Size) {
-  limit = reach.outer * reach.outer
   var count: Size = 0, marked: Size = 0, most: Size = 0
   for home_number, home in groups[..homes] {
-    var doubts = zeros, residents = u64(home.residents)
-    for lane in 0..width { doubts[lane] = reach.doubt(home.chroma[lane]) }
+    var residents = u64(home.residents)
     while residents != 0 {
       own = masks.first_set_bit(residents)
       residents = masks.clear_first_set_bit(residents)
-      (l, a, b, chroma, doubt) =
-        (home.l[own], home.a[own], home.b[own], home.chroma[own], doubts[own])
-      (chroma_rate, hue_rate) = (0.045 * home.root[own], 0.015 * home.root[own])
-      before = count
+      (x, before) = (home.color(own), count)
       var later = u16.wrap(0xfffe << own)
       for number in home_number..groups.size {
         others = groups[number]
-
-        // How far CIE94's square is under the limit, times the squares of both scales.
-        var slack = zeros
+        var slack = zeros, doubt = zeros
         for lane in 0..width {
-          (off_l, off_a, off_b) = (l - others.l[lane], a - others.a[lane], b - others.b[lane])
-          off_chroma = chroma - others.chroma[lane]
-          chroma_scale = others.root[lane].mul_add(chroma_rate, 1.0)
-          hue_scale = others.root[lane].mul_add(hue_rate, 1.0)
-          (by_chroma, by_hue) = (chroma_scale * chroma_scale, hue_scale * hue_scale)
-          chroma_squared = off_chroma * off_chroma
-          after_l = (-off_l).mul_add(off_l, limit).mul_add(by_hue, chroma_squared)
-          after_hue = (-off_a).mul_add(off_a, (-off_b).mul_add(off_b, after_l))
-          slack[lane] = after_hue.mul_add(by_chroma, -(chroma_squared * by_hue))
+          verdict = reach.compare(x, others.color(lane))
+          (slack[lane], doubt[lane]) = (verdict.slack, verdict.doubt)
         }
 
         near = masks.bitmask_x16(lane => slack[lane] > 0.0) & later
-        sure = masks.bitmask_x16(lane => slack[lane] > doubt)
+        sure = masks.bitmask_x16(lane => slack[lane] > doubt[lane])
         hits[count] = Hit { others: u32(number), near, sure }
         count += Int(near != 0)
         most += near.count_ones()

@@ -5,11 +5,8 @@
 
 import masks
 
-import ./color { Tolerance }
-import ./rows { Mask, Row, mask_of, packed, picks, row_at, width, zeros }
-
-// The most that a color's lightness or chroma can be. It's past any measurable color.
-pub const largest_size = 1000.0
+import ./reach as reaches { Reach, Rough }
+import ./rows { Lane, Mask, Row, mask_of, packed, picks, row_at, width, zeros }
 
 // A color's position shares a u32 with this bit, which marks a guest.
 pub const guest: u32 = 1 << 31
@@ -20,49 +17,12 @@ pub data Block { l: Row, a: Row, b: Row }
 // The lightness of a lane that holds no color, which is out of every color's reach.
 pub const nowhere: F32 = 1e6
 
-// A tolerance, with margins for working in F32. A difference that comes out as `outer` or more is
-// certainly over it, and one whose square is more than `band` under that is certainly within it.
-// Alike colors are less than `outer` apart in lightness, and less than `spread` times either's
-// chroma scale in a and b.
-pub data Reach { within: Tolerance, outer: F32, band: F32, spread: F32, size: F32 }
-
-// No color's lightness or chroma may be over `size`.
-pub fn Reach.new(within: Tolerance, size: F64) -> Reach {
-  // No two colors are this far apart, and a much larger tolerance would overflow when squared.
-  everywhere = 4.0 * largest_size
-  limit = min(within, everywhere)
-
-  // Rounding the colors moves a difference by under 2e-6 of their size, and the arithmetic by under
-  // 1e-5 of itself.
-  margin = 4e-6 * max(size, 1.0) + 2e-5 * limit
-  outer = limit + margin
-
-  // A color at a distance d raises the pair's mean chroma by d / 2 at most, which stretches the
-  // tolerance in turn. From about 44 on, that has no end.
-  spread = if outer < 40.0 { outer / (1.0 - 0.0225 * outer) } else { everywhere }
-
-  // A square can come out just under zero, so that isn't low enough to rule everything out.
-  inner_squared = if limit > margin { (limit - margin).powi(2) } else { -everywhere }
-  Reach {
-    within,
-    band: F32(outer * outer - inner_squared),
-    size: F32(size),
-    outer: F32(outer),
-    spread: F32(spread),
-  }
-}
-
-// The most that `band` can come to, times the squares of both of CIE94's scales, for a color with
-// this chroma and one that's alike.
-pub inline fn Reach.doubt(self, chroma: F32) -> F32 {
-  stretched = chroma + 0.5 * @spread * (1.0 + 0.045 * chroma)
-  mean = if stretched < @size { stretched } else { @size }
-  scales = (1.0 + 0.045 * mean) * (1.0 + 0.015 * mean)
-  @band * scales * scales
-}
-
 // Sixteen colors of a finished part. `root` is the square root of the chroma.
 pub data Group { l: Row, a: Row, b: Row, chroma: Row, root: Row, at: [u32; width], residents: u16 }
+
+pub inline fn Group.color(self, lane: Lane) -> Rough {
+  Rough { l: @l[lane], a: @a[lane], b: @b[lane], chroma: @chroma[lane], root: @root[lane] }
+}
 
 // The colors of the parts that aren't finished, one part after another.
 type Columns { l: List<F32>, a: List<F32>, b: List<F32>, at: List<u32> }
@@ -177,7 +137,7 @@ simd fn Columns.best_cut(self, part: Part, reach: Reach) -> Cut? {
     variance[axis] = total(squares[axis]) / residents - mean * mean
   }
 
-  sideways = reach.spread * rough_scale(middle[1], middle[2])
+  sideways = reach.sideways(middle[1], middle[2])
   var best: Cut? = none, widest = least_width * least_width
   for axis in Axis.all {
     radius = if axis is :l { reach.outer } else { sideways }
@@ -197,13 +157,6 @@ inline fn total(row: Row) -> F32 {
   (quarter[0] + quarter[2]) + (quarter[1] + quarter[3])
 }
 
-// At least a color's chroma scale, without a square root.
-inline fn rough_scale(a: F32, b: F32) -> F32 {
-  (x, y) = (a.abs(), b.abs())
-  (larger, smaller) = (if x > y { x } else { y }, if x < y { x } else { y })
-  larger.mul_add(0.045, smaller.mul_add(0.045 * 0.415, 1.0))
-}
-
 // Cuts the last part in two. The lower one takes its place, and the upper one comes after it.
 simd fn Columns.divide(edit self, part: Part, cut: Cut, reach: Reach) -> [Part; 2] {
   end = part.start + part.size
@@ -221,7 +174,7 @@ simd fn Columns.divide(edit self, part: Part, cut: Cut, reach: Reach) -> [Part; 
       is_a = cut.axis is :a
       for lane in 0..8 {
         past[lane] = (if is_a { colors[1][lane] } else { colors[2][lane] }) - cut.at
-        radius[lane] = reach.spread * rough_scale(colors[1][lane], colors[2][lane])
+        radius[lane] = reach.sideways(colors[1][lane], colors[2][lane])
       }
     }
 
@@ -268,8 +221,8 @@ simd fn Columns.finish(edit self, part: Part, edit groups: List<Group>) {
     [l, a, b]: [Row; 3] = [row_at(@l, from), row_at(@a, from), row_at(@b, from)]
     var chroma = zeros, root = zeros
     for lane in 0..width {
-      chroma[lane] = a[lane].mul_add(a[lane], b[lane] * b[lane]).sqrt()
-      root[lane] = chroma[lane].sqrt()
+      rough = Rough.new(l[lane], a[lane], b[lane])
+      (chroma[lane], root[lane]) = (rough.chroma, rough.root)
     }
 
     var at: [u32; width] = row_at(@at, from)

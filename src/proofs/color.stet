@@ -136,8 +136,8 @@ pub proof fn cie94_bounds_chroma(x: Shade, y: Shade, chroma: F64, most: F64) {
   times_divisor(x.chroma - y.chroma, chroma_scale(chroma), cie94(x, y, chroma), most)
 }
 
-proof fn times_divisor(x: F64, divisor: F64, root: F64, most: F64) {
-  require x.abs() <= 1002.0,
+pub proof fn times_divisor(x: F64, divisor: F64, root: F64, most: F64) {
+  require x.abs() <= 2003.0,
     0.9999 <= divisor <= 47.0,
     0.0 <= root <= most <= 1e4,
     (x / divisor).abs() <= root + 1e-7
