@@ -2,11 +2,12 @@
 
 import parallel
 
-import ./color { Lab, Shade, Tolerance, mutual_difference, shade_of }
+import ./color { Lab, Shade, Tolerance, mutual_difference }
 import ./partners { Page }
-import ./parts { Block }
-import ./reach as reaches { Reach, largest_size }
-import ./rows { row_at, width, zeros }
+import ./parts { can_cut_at, edge }
+import ./reach as reaches
+import ./rows { row_at, width }
+import ./scene as scenes { Scene }
 
 // Two positions in a list, and how far apart their colors are.
 pub data Pair { first: Int, second: Int, difference: F64 } where 0 <= first < second
@@ -34,26 +35,25 @@ pub fn plain_pairs(colors: [Lab], within: Tolerance) -> List<Pair> {
 pub fn pairs<T: Plain>(items: [T], color_of: pure fn(T) -> Lab, within: Tolerance) -> List<Pair> {
   tested claim identical(result, plain_pairs(items.map(item => color_of(item)), within))
 
-  if items.size <= few {
-    return plain_pairs(items.map(item => color_of(item)), within)
+  if items.size > few and Scene.of(items, color_of, within) is some(scene) {
+    return pairs_in(scene)
   }
 
-  (shades, blocks, size) = prepare(items, color_of)
-  if F64(size) > largest_size or items.size > parts.guest {
-    return plain_pairs(items.map(item => color_of(item)), within)
-  }
+  plain_pairs(items.map(item => color_of(item)), within)
+}
 
-  reach = Reach.new(within, max(F64(size), 100.0) + 0.5)
+fn pairs_in(scene: Scene) -> List<Pair> {
+  shades = scene.shades
   var found = List<Pair>(), spots = List<Spot>()
   spots.reserve_exact(shades.size)
 
   // Only one core can make the result's list, so it makes most of it while the others search.
   (_, pages) = parallel.both_complete(
     () => {
-      resize(edit found, low_guess(shades, reach))
+      resize(edit found, low_guess(scene))
       spots.grow_to(shades.size, Spot { page: 0, start: 0, count: 0 })
     },
-    () => all_partners(blocks, shades, reach),
+    () => all_partners(scene),
   )
 
   total = pages.sum(page => page.total)
@@ -71,7 +71,6 @@ pub fn pairs<T: Plain>(items: [T], color_of: pure fn(T) -> Lab, within: Toleranc
 const few = 12
 
 // How much a core takes on at a time.
-const colors_at_once = 1024
 const pairs_at_once = 2048
 
 // New pairs are placeholders.
@@ -85,79 +84,42 @@ const sample_size = 512
 
 // Usually a little under the number of pairs. It only affects speed, and is kept in proportion to
 // the input, since a sample can mislead.
-fn low_guess(shades: [Shade], reach: Reach) -> Size {
+fn low_guess(scene: Scene) -> Size {
+  shades = scene.shades
   if shades.size < 16 * sample_size { return 0 }
   picked = List.filled_by(sample_size, i => shades[i * shades.size / sample_size])
-  (sample, blocks, _) = prepare(picked, x => Lab { l: x.l, a: x.a, b: x.b })
-  seen = F64(partners.of_slab(-edge, edge, blocks, sample, reach).sum(page => page.total))
+  sample = Scene.of(picked, x => Lab { l: x.l, a: x.a, b: x.b }, scene.reach.within) else return 0
+  seen = F64(partners.of_slab(sample, -edge, edge).sum(page => page.total))
   scale = F64(shades.size) / F64(sample_size)
   ((seen - seen.sqrt()) * scale * scale).to_int_clamped(0, 16 * shades.size)
 }
 
-fn all_partners(blocks: [Block], shades: [Shade], reach: Reach) -> List<Page> {
-  bounds = slab_bounds(shades, reach.within)
+fn all_partners(scene: Scene) -> List<Page> {
+  bounds = slab_bounds(scene)
   count = bounds.size - 1
   var slabs = List.filled_by(count, _ => List<Page>()), pages = List<Page>()
 
   // Colors that can't be printed pile up at the dark and light ends, so those slabs go first.
   slabs.threaded_each((turn, edit slab) => {
     k = if turn % 2 == 0 { turn / 2 } else { count - 1 - turn / 2 }
-    slab = partners.of_slab(bounds[k], bounds[k + 1], blocks, shades, reach)
+    slab = partners.of_slab(scene, bounds[k], bounds[k + 1])
   })
 
   for slab in take slabs { pages.append(slab) }
   pages
 }
 
-// The items' colors, exactly and in F32, and their size as `fill_blocks` gives it.
-fn prepare<T: Plain>(items: [T], color_of: pure fn(T) -> Lab) -> (List<Shade>, List<Block>, F32) {
-  var shades = List.filled(items.size, Shade { l: 0.0, a: 0.0, b: 0.0, chroma: 0.0 })
-  var blocks = List.filled(items.size.ceil_div(width), Block { l: zeros, a: zeros, b: zeros })
-  var sizes = List.filled(items.size.ceil_div(colors_at_once), F32(0))
-  parallel.each_index(sizes.size, k => {
-    edit own_shades = shades.chunk_up_to(k, colors_at_once)
-    for i, item in items.chunk_up_to(k, colors_at_once) { own_shades[i] = shade_of(color_of(item)) }
-    sizes[k] = fill_blocks(own_shades, edit blocks.chunk_up_to(k, colors_at_once / width))
-  })
+// The lightnesses that divide the colors into slabs of about the same size, for the cores to share.
+fn slab_bounds(scene: Scene) -> List<F32> {
+  claim result.size >= 2, identical(result[0], -edge), identical(result[result.size - 1], edge)
+  claim every bound in result { can_cut_at(bound) }
 
-  (shades, blocks, sizes.max() else panic("there's a color"))
-}
-
-// Returns the colors' largest lightness or chroma, or infinity if one isn't a number.
-simd fn fill_blocks(shades: [Shade], edit blocks: [Block]) -> F32 {
-  var largest = zeros
-  for number, edit block in blocks {
-    own = shades.chunk_up_to(number, width)
-    var l = zeros, a = zeros, b = zeros, chroma = zeros
-    if own.size == width {
-      for lane in 0..width {
-        x = own[lane]
-        (l[lane], a[lane], b[lane], chroma[lane]) = (F32(x.l), F32(x.a), F32(x.b), F32(x.chroma))
-      }
-    } else {
-      for lane, x in own {
-        (l[lane], a[lane], b[lane], chroma[lane]) = (F32(x.l), F32(x.a), F32(x.b), F32(x.chroma))
-      }
-    }
-
-    for lane in 0..width {
-      size = if l[lane].abs() > chroma[lane] { l[lane].abs() } else { chroma[lane] }
-      worst = if (l[lane] + chroma[lane]).is_nan() { F32.infinity() } else { size }
-      largest[lane] = if worst > largest[lane] { worst } else { largest[lane] }
-    }
-
-    block = Block { l, a, b }
-    if own.size < width { block.l[own.size..].fill(parts.nowhere) }
+  (shades, within) = (scene.shades, scene.reach.within)
+  prove every at, shade in shades { can_cut_at(F32(shade.l)) } by {
+    scenes.is_prepared(scene, at)
+    reaches.stays_with_itself(scene.reach, shade)
   }
 
-  largest.max() else panic("a row has lanes")
-}
-
-// A lightness that's past every color.
-const edge = F32(2.0 * largest_size)
-
-// The lightnesses that divide the colors into slabs of about the same size, for the cores to share.
-fn slab_bounds(shades: [Shade], within: Tolerance) -> List<F32> {
   count = (shades.size / 1000).clamp(1, 12)
   var sample = List.filled_by(8 * count, i => F32(shades[i * shades.size / (8 * count)].l))
   sample.sort()

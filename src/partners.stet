@@ -7,9 +7,10 @@
 import masks
 
 import ./color { Shade }
-import ./parts { Block, Group }
+import ./parts { Cutter, Group }
 import ./reach as reaches { Reach }
 import ./rows { packed, row_at, width, zeros }
+import ./scene as scenes { Scene }
 
 // The color at `first` has `count` partners.
 pub data Run { first: u32, count: u32 }
@@ -31,17 +32,22 @@ const page_words = 2048
 const group_pairs_at_once = 96
 
 // The partners of the colors whose lightness is at least `low` and under `high`.
-pub fn of_slab(low: F32, high: F32, blocks: [Block], shades: [Shade], reach: Reach) -> List<Page> {
-  var finder = Finder {}
-  parts.each_part(blocks, low, high, reach, groups => {
+pub fn of_slab(scene: Scene, low: F32, high: F32) -> List<Page> {
+  proved require parts.can_cut_at(low), parts.can_cut_at(high)
+
+  var finder = Finder {}, cutter = Cutter.new(scene, low, high)
+  while cutter.advance(scene) {
+    invariant cutter.is_sound(scene)
+
+    groups = cutter.groups
     var from = 0
     while from < groups.size {
       rest = groups[from..]
       homes = (group_pairs_at_once / rest.size).clamp(1, rest.size)
-      finder.search(rest, homes, shades, reach)
+      finder.search(rest, homes, scene.shades, scene.reach)
       from += homes
     }
-  })
+  }
 
   finder.fill_pages(is_last: true)
   take finder.pages

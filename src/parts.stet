@@ -3,19 +3,17 @@
 // Each color is a *resident* of one part, and a *guest* of the others that it could reach into. A
 // part's colors stay in the list's order.
 
+part proofs/parts
+
 import masks
 
+import ./color { Shade }
 import ./reach as reaches { Reach, Rough }
-import ./rows { Lane, Mask, Row, mask_of, packed, picks, row_at, width, zeros }
+import ./rows { Lane, Mask, Row, mask_of, packed, row_at, width, zeros }
+import ./scene as scenes { Scene, nowhere }
 
 // A color's position shares a u32 with this bit, which marks a guest.
 pub const guest: u32 = 1 << 31
-
-// Sixteen colors that are next to each other in the list.
-pub data Block { l: Row, a: Row, b: Row }
-
-// The lightness of a lane that holds no color, which is out of every color's reach.
-pub const nowhere: F32 = 1e6
 
 // Sixteen colors of a finished part. `root` is the square root of the chroma.
 pub data Group { l: Row, a: Row, b: Row, chroma: Row, root: Row, at: [u32; width], residents: u16 }
@@ -26,42 +24,150 @@ pub inline fn Group.color(self, lane: Lane) -> Rough {
 
 // The colors of the parts that aren't finished, one part after another.
 type Columns { l: List<F32>, a: List<F32>, b: List<F32>, at: List<u32> }
+  claim @l.size == @a.size == @b.size == @at.size
 
 // `has_shrunk` is false if the last cut left the part as large as it was, so cutting always ends.
-type Part { start: Size, size: Size, has_shrunk: Bool }
+type Part { start: Size, size: Size, has_shrunk: Bool, members: ProofOnly<List<u32>> }
 
 type Axis = l | a | b
 type Cut { axis: Axis, at: F32 }
 
-// Calls `visit` with each part of the slab whose lightness is at least `low` and under `high`.
-pub inline fn each_part(blocks: [Block], low: F32, high: F32, reach: Reach, visit: fn([Group])) {
-  var columns = Columns { l: [], a: [], b: [], at: [] }, groups = List<Group>()
-  count = count_between(blocks, low - reach.outer, high + reach.outer)
-  columns.make_room(3 * count)
-  columns.load(blocks, low, high, reach)
+// Gives out the parts of a slab, one at a time. `groups` has the latest one's colors.
+pub type Cutter {
+  columns: Columns,
+  parts: List<Part>,
+  pub readonly groups: List<Group> = [],
+  pub readonly members: ProofOnly<List<u32>> = proof_only([]),
+}
 
-  var parts: List<Part> = [Part { start: 0, size: count, has_shrunk: true }]
-  while parts.pop() is some(part) {
-    if columns.best_cut(part, reach) is some(cut) {
-      parts.extend(columns.divide(part, cut, reach))
-    } else {
-      columns.finish(part, edit groups)
-      visit(groups)
-    }
+// Past every color, on any axis.
+pub const edge: F32 = 2000.0
+
+pub inline fn can_cut_at(at: F32) -> Bool { -edge <= at <= edge }
+
+pub inline fn is_in_slab(l: F32, low: F32, high: F32) -> Bool {
+  (not (l - low < 0.0)) & (l - high < 0.0)
+}
+
+inline fn reaches_slab(l: F32, low: F32, high: F32, radius: F32) -> Bool {
+  (-(l - low) < radius) & (l - high < radius)
+}
+
+// Starts on the slab whose lightness is at least `low` and under `high`.
+pub fn Cutter.new(scene: Scene, low: F32, high: F32) -> Cutter {
+  proved require can_cut_at(low), can_cut_at(high)
+  claim never panics
+  claim terminates
+  claim result.is_sound(scene)
+  claim every at, shade in scene.shades {
+    if is_in_slab(F32(shade.l), low, high) { result.owes(u32(at)) }
+  }
+
+  spec sieve = slab_sieve(scene, low, high)
+  var columns = Columns { l: [], a: [], b: [], at: [] }
+  count = count_between(scene, low, high)
+  columns.make_room(3 * count)
+  proof everyone_is_a_part(scene)
+  proof sieve_makes_a_part(sieve)
+  list_between(edit columns.at, scene, low, high)
+  columns.load(scene, low, high, count)
+  prove every at, shade in scene.shades {
+    if is_in_slab(F32(shade.l), low, high) { sieve.all().has(everyone(scene)[at]) }
+  }
+
+  Cutter {
+    columns,
+    parts: [Part { start: 0, size: count, has_shrunk: true, members: proof_only(sieve.all()) }],
   }
 }
 
-simd fn count_between(blocks: [Block], low: F32, high: F32) -> Size {
-  var count: Size = 0
-  for block in blocks {
-    count += masks.bitmask_x16(lane => (low <= block.l[lane]) & (block.l[lane] < high)).count_ones()
+// Moves on to the next part, or returns false if there's none.
+pub fn Cutter.advance(edit self, scene: Scene) -> Bool {
+  proved require @is_sound(scene)
+  claim never panics
+  claim terminates
+  claim @is_sound(scene)
+  claim if result {
+    are_groups(@groups, scene, @members) and @work() < (old self).work()
   }
 
+  claim every color: u32 {
+    if color < guest and (old self).owes(color) { result and (@owes(color) or @members.has(color)) }
+  }
+
+  while @parts.pop() is some(part) {
+    invariant are_stacked(@parts, @columns, scene, @columns.room()), @work() <= (old self).work()
+    invariant every color: u32 {
+      if color < guest and (old self).owes(color) { @owes(color) }
+    }
+
+    decreases @work()
+
+    spec before = @columns
+    cut = @columns.best_cut(part, scene.reach) else {
+      @columns.finish(part, edit @groups, proof_only(scene))
+      @members = part.members
+      proof stay_stacked(@parts, before, @columns, scene, part.start)
+      return true
+    }
+
+    (lower, upper) = @columns.divide(part, cut, scene)
+    proof stay_stacked(@parts, before, @columns, scene, part.start)
+    proof tripled_grows(lower.size + 1, part.size)
+    proof tripled_grows(upper.size + 1, part.size)
+    prove lower.work() + upper.work() < part.work()
+    spec rest = @parts
+    @parts.push(lower)
+    prove are_stacked(@parts, @columns, scene, upper.start), @work() == work_of(rest) + lower.work()
+    @parts.push(upper)
+    prove @work() == work_of(rest) + lower.work() + upper.work()
+    prove identical(@parts[rest.size], lower), identical(@parts[rest.size + 1], upper)
+  }
+
+  false
+}
+
+// Has a bit for each of a block's colors that reaches into a slab.
+inline fn inside_slab(scene: Scene, number: Int, low: F32, high: F32) -> u16 {
+  require 0 <= number < scene.blocks.size
+  claim slab_sieve(scene, low, high).has_mask(width * number, Int(result) & 255)
+  claim slab_sieve(scene, low, high).has_mask(width * number + 8, Int(result >> 8))
+
+  (l, radius) = (scene.blocks[number].l, scene.reach.outer)
+  inside = masks.bitmask_x16(lane => reaches_slab(l[lane], low, high, radius))
+  prove every lane in 0..width {
+    has_bit(inside, lane) == slab_sieve(scene, low, high).keeps(width * number + lane)
+  } by {
+    scenes.is_prepared(scene, width * number + lane)
+  }
+
+  proof rows.halves_of(inside)
+  inside
+}
+
+simd fn count_between(scene: Scene, low: F32, high: F32) -> Size {
+  spec sieve = slab_sieve(scene, low, high)
+  claim result == sieve.all().size
+
+  var count: Size = 0
+  for number in 0..scene.blocks.size {
+    invariant count == sieve.kept(width * number).size
+
+    inside = inside_slab(scene, number, low, high)
+    proof kept_from_row(sieve, width * number, Int(inside) & 255, 8)
+    proof kept_from_row(sieve, width * number + 8, Int(inside >> 8), 8)
+    proof rows.halves_of(inside)
+    count += inside.count_ones()
+  }
+
+  proof kept_grows(sieve, scene.shades.size, width * scene.blocks.size)
   count
 }
 
 // Leaves a row to spare, since whole rows are read and written past a part's end.
 fn Columns.make_room(edit self, end: Size) {
+  claim @room() >= end + width, @agree(old self, 0, (old self).room())
+
   if @l.size >= end + width { return }
   size = end + end / 4 + width
   @l.grow_to(size, 0.0)
@@ -70,28 +176,71 @@ fn Columns.make_room(edit self, end: Size) {
   @at.grow_to(size, 0)
 }
 
-simd fn Columns.load(edit self, blocks: [Block], low: F32, high: F32, reach: Reach) {
-  (from, to) = (low - reach.outer, high + reach.outer)
+// Lists the positions of the colors that reach into a slab.
+simd fn list_between(edit positions: [u32], scene: Scene, low: F32, high: F32) {
+  spec sieve = slab_sieve(scene, low, high)
+  proved require positions.size >= sieve.all().size + width
+  claim every i, member in sieve.all() { positions[i] == position(member) }
+
+  proof kept_grows(sieve, scene.shades.size, width * scene.blocks.size)
   var count: Size = 0
-  for number, block in blocks {
-    inside = masks.bitmask_x16(lane => (from <= block.l[lane]) & (block.l[lane] < to))
+  for number in 0..scene.blocks.size {
+    invariant count == sieve.kept(width * number).size <= sieve.all().size
+    invariant every i, member in sieve.kept(width * number) { positions[i] == position(member) }
+
+    inside = inside_slab(scene, number, low, high)
     for half in 0..2 {
-      mask = Int(inside >> (8 * half)) & 255
-      var at = copy picks[mask]
-      for lane in 0..8 { at[lane] = at[lane] +% u32.wrap(width * number + 8 * half) }
-      @at[count..count + 8].copy_from(at)
+      invariant count == sieve.kept(width * number + 8 * half).size <= sieve.all().size
+      invariant every i, member in sieve.kept(width * number + 8 * half) {
+        positions[i] == position(member)
+      }
+
+      from = width * number + 8 * half
+      mask = if half == 0 { Int(inside) & 255 } else { Int(inside >> 8) }
+      proof kept_from_row(sieve, from, mask, 8)
+      proof kept_grows(sieve, from + 8, width * scene.blocks.size)
+      proof rows.counts_eight(mask)
+      positions[count..count + 8].copy_from(rows.picked_from(u32(from), mask))
       count += mask.count_ones()
     }
   }
+}
+
+// Fills in the colors at the positions that have been listed, and marks the guests.
+simd fn Columns.load(edit self, scene: Scene, low: F32, high: F32, count: Size) {
+  spec sieve = slab_sieve(scene, low, high)
+  spec members = sieve.all()
+  proved require count == members.size,
+    @room() >= count + width,
+    is_part(scene, members),
+    sieve.region.is_sound()
+  proved require every i, member in members { @at[i] == position(member) }
+  claim @hold(scene, 0, members, 0)
 
   for i in 0..count {
-    (block, lane) = (blocks[@at[i] / width], @at[i] % width)
+    invariant every j in 0..i { is_slot_for(@slot(j), scene, @at[j]) }
+
+    prove @at[i] == position(members[i]) < scene.shades.size
+    proof scenes.is_prepared(scene, @at[i])
+    (block, lane) = (scene.blocks[@at[i] / width], @at[i] % width)
     (@l[i], @a[i], @b[i]) = (block.l[lane], block.a[lane], block.b[lane])
   }
 
+  spec loaded = self
   edit positions = @at[..count]
   for i, l in @l[..count] {
-    positions[i] |= if (low <= l) & (l < high) { 0 } else { guest }
+    invariant every j in 0..count {
+      positions[j] == if j < i { members[j] } else { loaded.at[j] }
+    }
+
+    prove is_slot_for(loaded.slot(i), scene, positions[i]), positions[i] == position(members[i])
+    proof slab_member(scene, low, high, i)
+    positions[i] = marked(positions[i], is_guest: not is_in_slab(l, low, high))
+    prove positions[i] == members[i]
+  }
+
+  prove every i in 0..count { is_slot_for(@slot(i), scene, members[i]) } by {
+    prove is_slot_for(loaded.slot(i), scene, loaded.at[i]), loaded.at[i] == position(members[i])
   }
 }
 
@@ -104,6 +253,9 @@ const least_width: F32 = 0.8
 // The cut through the middle of a part's residents, across the axis that they're most spread along.
 // Which cuts are made only affects speed.
 simd fn Columns.best_cut(self, part: Part, reach: Reach) -> Cut? {
+  proved require part.start + part.size <= @room()
+  claim if result is some(cut) { part.has_shrunk and can_cut_at(cut.at) }
+
   if part.size < least_size or not part.has_shrunk { return none }
 
   // Sums are taken around one of the colors, so that they keep their precision.
@@ -140,9 +292,11 @@ simd fn Columns.best_cut(self, part: Part, reach: Reach) -> Cut? {
   sideways = reach.sideways(middle[1], middle[2])
   var best: Cut? = none, widest = least_width * least_width
   for axis in Axis.all {
+    invariant if best is some(cut) { can_cut_at(cut.at) }
+
     radius = if axis is :l { reach.outer } else { sideways }
     wideness = variance[Int(axis)] / (radius * radius)
-    if wideness > widest {
+    if wideness > widest and can_cut_at(middle[Int(axis)]) {
       (best, widest) = (Cut { axis, at: middle[Int(axis)] }, wideness)
     }
   }
@@ -158,76 +312,232 @@ inline fn total(row: Row) -> F32 {
 }
 
 // Cuts the last part in two. The lower one takes its place, and the upper one comes after it.
-simd fn Columns.divide(edit self, part: Part, cut: Cut, reach: Reach) -> [Part; 2] {
-  end = part.start + part.size
-  starts = [part.start, end + 8]
-  @make_room(starts[1] + part.size)
-
-  var ends = copy starts
-  for from in part.start..end by 8 {
-    colors: [[F32; 8]; 3] = [row_at(@l, from), row_at(@a, from), row_at(@b, from)]
-    at: [u32; 8] = row_at(@at, from)
-    var past = [F32(0); 8], radius = [reach.outer; 8]
-    if cut.axis is :l {
-      for lane in 0..8 { past[lane] = colors[0][lane] - cut.at }
-    } else {
-      is_a = cut.axis is :a
-      for lane in 0..8 {
-        past[lane] = (if is_a { colors[1][lane] } else { colors[2][lane] }) - cut.at
-        radius[lane] = reach.sideways(colors[1][lane], colors[2][lane])
-      }
-    }
-
-    var lower_at = copy at, upper_at = copy at
-    for lane in 0..8 {
-      lower_at[lane] |= if past[lane] < 0.0 { 0 } else { guest }
-      upper_at[lane] |= if past[lane] < 0.0 { guest } else { 0 }
-    }
-
-    used = (1 << min(end - from, 8)) - 1
-    ends[0] = @put(ends[0], mask_of(lane => past[lane] < radius[lane]) & used, colors, lower_at)
-    ends[1] = @put(ends[1], mask_of(lane => -past[lane] < radius[lane]) & used, colors, upper_at)
+simd fn Columns.divide(edit self, part: Part, cut: Cut, scene: Scene) -> (Part, Part) {
+  proved require @have(scene, part), can_cut_at(cut.at)
+  claim @agree(old self, 0, part.start), @have(scene, result.0), @have(scene, result.1)
+  claim result.0.start == part.start, part.start + result.0.size <= result.1.start
+  claim result.0.has_shrunk == (result.0.size < part.size),
+    result.1.has_shrunk == (result.1.size < part.size)
+  claim every member in part.members {
+    if member < guest { result.0.members.has(member) or result.1.members.has(member) }
   }
 
-  (lower, upper) = (ends[0] - starts[0], ends[1] - starts[1])
-  [
-    Part { start: starts[0], size: lower, has_shrunk: lower < part.size },
-    Part { start: starts[1], size: upper, has_shrunk: upper < part.size },
-  ]
+  spec below = Sieve { scene, region: :below(cut), members: part.members }
+  spec above = Sieve { scene, region: :above(cut), members: part.members }
+  (start, upper_start, reach) = (part.start, part.start + part.size + 8, copy scene.reach)
+  @make_room(upper_start + part.size)
+
+  var lower: Size = 0, upper: Size = 0, from: Size = 0
+  while from < part.size {
+    invariant lower == below.kept(from).size, upper == above.kept(from).size
+    invariant @room() >= upper_start + part.size + width, @agree(old self, 0, start)
+    invariant @hold(scene, start, part.members, from)
+    invariant @hold(scene, start, below.kept(from), 0)
+    invariant @hold(scene, upper_start, above.kept(from), 0)
+
+    (colors, at) = @rows_at(start + from)
+    sides = sides_of(colors, at, min(part.size - from, 8), cut, reach)
+    proof sides_are_sieved(sides, colors, at, cut, scene, part.members, from)
+    spec first = self
+    lower += @put(start + lower, colors, sides.0, proof_only(below), proof_only(from))
+    spec second = self
+    proof stays_held(
+      first,
+      second,
+      scene,
+      upper_start,
+      above.kept(from),
+      0,
+      start + below.kept(from).size,
+    )
+    proof stays_held(
+      first,
+      second,
+      scene,
+      start,
+      part.members,
+      from + 8,
+      start + below.kept(from).size,
+    )
+    upper += @put(upper_start + upper, colors, sides.1, proof_only(above), proof_only(from))
+    proof stays_held(
+      second,
+      self,
+      scene,
+      start,
+      below.kept(from + 8),
+      0,
+      upper_start + above.kept(from).size,
+    )
+    proof stays_held(
+      second,
+      self,
+      scene,
+      start,
+      part.members,
+      from + 8,
+      upper_start + above.kept(from).size,
+    )
+    from += 8
+  }
+
+  proof {
+    kept_grows(below, part.size, from)
+    kept_grows(above, part.size, from)
+    sieve_makes_a_part(below)
+    sieve_makes_a_part(above)
+  }
+
+  (
+    Part { start, size: lower, has_shrunk: lower < part.size, members: proof_only(below.all()) },
+    Part {
+      start: upper_start,
+      size: upper,
+      has_shrunk: upper < part.size,
+      members: proof_only(above.all()),
+    },
+  )
 }
 
-// Stores the picked lanes from `end` on, and returns where they end.
+inline fn Columns.rows_at(self, from: Size) -> ([[F32; 8]; 3], [u32; 8]) {
+  proved require from + 8 <= @room()
+  claim every lane in 0..8 {
+    identical(slot_in(result.0, result.1, lane), @slot(from + lane))
+  }
+
+  ([row_at(@l, from), row_at(@a, from), row_at(@b, from)], row_at(@at, from))
+}
+
+// Which of eight colors reach one side of a cut, and their positions with its guests marked.
+type Side { mask: Mask, at: [u32; 8] }
+
+// The lower side and the upper one, for the first `count` lanes.
+inline fn sides_of(
+  colors: [[F32; 8]; 3],
+  at: [u32; 8],
+  count: Int,
+  cut: Cut,
+  reach: Reach,
+) -> (Side, Side) {
+  require 0 <= count <= 8
+  claim every lane in 0..8 {
+    are_sides(result, slot_in(colors, at, lane), lane, count, cut, reach)
+  }
+
+  var past = [F32(0); 8], radius = [reach.outer; 8]
+  if cut.axis is :l {
+    for lane in 0..8 { past[lane] = colors[0][lane] - cut.at }
+  } else {
+    is_a = cut.axis is :a
+    for lane in 0..8 {
+      past[lane] = (if is_a { colors[1][lane] } else { colors[2][lane] }) - cut.at
+      radius[lane] = reach.sideways(colors[1][lane], colors[2][lane])
+    }
+  }
+
+  prove every lane in 0..8 {
+    identical(past[lane], cut.past(slot_in(colors, at, lane)))
+      and identical(radius[lane], cut.radius(slot_in(colors, at, lane), reach))
+  }
+
+  var lower_at = copy at, upper_at = copy at
+  for lane in 0..8 {
+    lower_at[lane] = marked(at[lane], is_guest: not (past[lane] < 0.0))
+    upper_at[lane] = marked(at[lane], is_guest: past[lane] < 0.0)
+  }
+
+  (
+    Side {
+      mask: rows.first_lanes(mask_of(lane => past[lane] < radius[lane]), count),
+      at: lower_at,
+    },
+    Side {
+      mask: rows.first_lanes(mask_of(lane => -past[lane] < radius[lane]), count),
+      at: upper_at,
+    },
+  )
+}
+
+inline fn marked(member: u32, is_guest: Bool) -> u32 {
+  claim result == if is_guest and member < guest { Int(member) + Int(guest) } else { Int(member) }
+
+  member | if is_guest { guest } else { 0 }
+}
+
+// Stores a side's colors from `end` on, and returns how many there are.
 inline fn Columns.put(
   edit self,
   end: Size,
-  mask: Mask,
   colors: [[F32; 8]; 3],
-  at: [u32; 8],
+  side: Side,
+  sieve: ProofOnly<Sieve>,
+  from: ProofOnly<Int>,
 ) -> Size {
-  @l[end..end + 8].copy_from(packed(colors[0], mask))
-  @a[end..end + 8].copy_from(packed(colors[1], mask))
-  @b[end..end + 8].copy_from(packed(colors[2], mask))
-  @at[end..end + 8].copy_from(packed(at, mask))
-  end + mask.count_ones()
+  spec start = end - sieve.kept(from).size
+  proved require sieve.has_mask(from, side.mask), sieve.has_rows(from, colors, side.at)
+  proved require @hold(sieve.scene, start, sieve.kept(from), 0),
+    start + sieve.members.size + width <= @room()
+  claim result == sieve.kept(from + 8).size - sieve.kept(from).size
+  claim @hold(sieve.scene, start, sieve.kept(from + 8), 0), @only_changed(old self, end)
+
+  @store(
+    end,
+    [packed(colors[0], side.mask), packed(colors[1], side.mask), packed(colors[2], side.mask)],
+    packed(side.at, side.mask),
+  )
+  prove every i in end..end + 8 {
+    identical(@slot(i), slot_in(colors, side.at, rows.pick(side.mask, i - end)))
+  }
+
+  proof kept_from_row(sieve, from, side.mask, 8)
+  proof rows.counts_eight(side.mask)
+  side.mask.count_ones()
+}
+
+inline fn Columns.store(edit self, end: Size, colors: [[F32; 8]; 3], at: [u32; 8]) {
+  proved require end + 8 <= @room()
+  claim @only_changed(old self, end)
+  claim every i in end..end + 8 { identical(@slot(i), slot_in(colors, at, i - end)) }
+
+  @l[end..end + 8].copy_from(colors[0])
+  @a[end..end + 8].copy_from(colors[1])
+  @b[end..end + 8].copy_from(colors[2])
+  @at[end..end + 8].copy_from(at)
 }
 
 // Replaces `groups` with the last part's colors.
-simd fn Columns.finish(edit self, part: Part, edit groups: List<Group>) {
+simd fn Columns.finish(edit self, part: Part, edit groups: List<Group>, scene: ProofOnly<Scene>) {
+  proved require @have(scene, part)
+  claim @agree(old self, 0, part.start), are_groups(groups, scene, part.members)
+
   end = part.start + part.size
   @l[end..end + width].copy_from([nowhere; width])
   @at[end..end + width].copy_from([guest; width])
+  prove @agree(old self, 0, end)
+  prove @hold(scene, part.start, part.members, 0)
   groups.clear()
-  for from in part.start..end by width {
-    [l, a, b]: [Row; 3] = [row_at(@l, from), row_at(@a, from), row_at(@b, from)]
-    var chroma = zeros, root = zeros
-    for lane in 0..width {
-      rough = Rough.new(l[lane], a[lane], b[lane])
-      (chroma[lane], root[lane]) = (rough.chroma, rough.root)
-    }
+  for number in 0..part.size.ceil_div(width) {
+    invariant groups.size == number,
+      every k, group in groups { group.holds(scene, part.members, k) }
 
-    var at: [u32; width] = row_at(@at, from)
-    residents = masks.bitmask_x16(lane => at[lane] < guest)
-    for lane in 0..width { at[lane] &= ~guest }
-    groups.push(Group { l, a, b, chroma, root, at, residents })
+    group = @group_at(part.start + number * width)
+    proof group_is_right(group, self, scene, part.start, part.members, number)
+    groups.push(group)
   }
+}
+
+inline fn Columns.group_at(self, from: Size) -> Group {
+  proved require from + width <= @room()
+  claim every lane in 0..width { result.has_slot(lane, @slot(from + lane)) }
+
+  [l, a, b]: [Row; 3] = [row_at(@l, from), row_at(@a, from), row_at(@b, from)]
+  var chroma = zeros, root = zeros, at = [u32(0); width]
+  for lane in 0..width {
+    rough = Rough.new(l[lane], a[lane], b[lane])
+    (chroma[lane], root[lane]) = (rough.chroma, rough.root)
+  }
+
+  members: [u32; width] = row_at(@at, from)
+  for lane in 0..width { at[lane] = members[lane] % guest }
+  Group { l, a, b, chroma, root, at, residents: masks.bitmask_x16(lane => members[lane] < guest) }
 }

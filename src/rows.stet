@@ -19,10 +19,14 @@ pub inline fn row_at<T: Plain, n>(items: [T], at: Int) -> [T; n] {
   row
 }
 
+pub type HalfLane = Int where 0 <= it < 8
+
 // A choice of lanes from a row of 8, with a bit for each.
 pub type Mask = Int where 0 <= it < 256
 
-pub inline fn mask_of(is_picked: fn(Int) -> Bool) -> Mask {
+pub inline fn mask_of(is_picked: fn(HalfLane) -> Bool) -> Mask {
+  claim every lane in 0..8 { has_bit(u64(result), lane) == is_picked(lane) }
+
   var mask: u32 = 0
   for lane in 0..8 {
     mask |= if is_picked(lane) { u32(1) << lane } else { 0 }
@@ -32,7 +36,7 @@ pub inline fn mask_of(is_picked: fn(Int) -> Bool) -> Mask {
 }
 
 // For each mask, the lanes that it picks, in order, and then zeros.
-pub const picks: [[u32; 8]; 256] = all_picks()
+const picks: [[u32; 8]; 256] = all_picks()
 
 fn all_picks() -> [[u32; 8]; 256] {
   var all = [[u32(0); 8]; 256]
@@ -48,9 +52,70 @@ fn all_picks() -> [[u32; 8]; 256] {
 
 // Moves the picked lanes to the front of a row, with one shuffle. The rest are of no use.
 pub inline fn packed<T: Plain>(row: [T; 8], mask: Mask) -> [T; 8] {
+  claim every lane in 0..8 { identical(result[lane], row[pick(mask, lane)]) }
+
   var front = row
   for lane in 0..8 { front[lane] = row[Int(picks[mask][lane] & 7)] }
   front
+}
+
+// The picked lanes of a row that counts up from `first`.
+pub inline fn picked_from(first: u32, mask: Mask) -> [u32; 8] {
+  claim if first < 1 << 31 {
+    every lane in 0..8 { result[lane] == first + pick(mask, lane) }
+  }
+
+  var row = [u32(0); 8]
+  for lane in 0..8 { row[lane] = (picks[mask][lane] & 7) +% first }
+  row
+}
+
+pub inline fn first_lanes(mask: Mask, count: Int) -> Mask {
+  require 0 <= count <= 8
+  claim every lane in 0..8 {
+    has_bit(u64(result), lane) == (lane < count and has_bit(u64(mask), lane))
+  }
+
+  mask & ((1 << count) - 1)
+}
+
+// The lane that packing moves to this place.
+pub spec fn pick(mask: Mask, place: Int) -> HalfLane {
+  opaque
+
+  if 0 <= place < 8 { Int(picks[mask][place] & 7) } else { 0 }
+}
+
+const are_picks_in_order: Bool = check_picks(picks)
+
+fn check_picks(all: [[u32; 8]; 256]) -> Bool {
+  every mask in 0..256 {
+    every lane in 0..8 {
+      ((mask >> lane) & 1) == 0 or all[mask][(mask & ((1 << lane) - 1)).count_ones() % 8] == lane
+    }
+  }
+}
+
+pub proof fn picks_in_order(mask: Mask, lane: HalfLane) {
+  claim if has_bit(u64(mask), lane) { pick(mask, count_ones(u64(mask), lane)) == lane }
+
+  prove are_picks_in_order
+  prove check_picks(picks)
+  prove count_ones(u64(mask), lane) == (mask & ((1 << lane) - 1)).count_ones() by { cases lane }
+}
+
+pub proof fn counts_eight(mask: Mask) { claim mask.count_ones() == count_ones(u64(mask), 8) }
+
+pub proof fn halves_of(bits: u16) {
+  spec low = Int(bits) & 255
+  spec high = Int(bits >> 8)
+  claim every lane in 0..8 { has_bit(u64(low), lane) == has_bit(bits, lane) }
+  claim every lane in 0..8 { has_bit(u64(high), lane) == has_bit(bits, lane + 8) }
+  claim bits.count_ones() == count_ones(u64(low), 8) + count_ones(u64(high), 8)
+
+  counts_eight(low)
+  counts_eight(high)
+  prove bits.count_ones() == low.count_ones() + high.count_ones()
 }
 
 test "packing keeps the picked lanes in order" {

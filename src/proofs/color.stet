@@ -21,6 +21,8 @@ pub spec fn Shade.is_sound(self, size: F64) -> Bool {
     and near(squared(@chroma), @a * @a + @b * @b, 1e-9)
 }
 
+pub spec fn Shade.has_own_chroma(self) -> Bool { identical(@chroma, (@a * @a + @b * @b).sqrt()) }
+
 pub proof fn shade_is_sound(x: Lab, size: F64) {
   require x.l.abs() <= size, x.chroma() <= size, 1.0 <= size <= 1001.0
   claim shade_of(x).is_sound(size)
