@@ -10,13 +10,23 @@ import masks
 import ./color { Shade }
 import ./reach as reaches { Reach, Rough }
 import ./rows { Lane, Mask, Row, mask_of, packed, row_at, width, zeros }
-import ./scene as scenes { Scene, nowhere }
+import ./scene as scenes { Scene }
 
 // A color's position shares a u32 with this bit, which marks a guest.
 pub const guest: u32 = 1 << 31
 
-// Sixteen colors of a finished part. `root` is the square root of the chroma.
-pub data Group { l: Row, a: Row, b: Row, chroma: Row, root: Row, at: [u32; width], residents: u16 }
+// Up to sixteen colors of a finished part. `root` is the square root of the chroma, and `used` has
+// a bit for each lane that holds a color.
+pub data Group {
+  l: Row,
+  a: Row,
+  b: Row,
+  chroma: Row,
+  root: Row,
+  at: [u32; width],
+  used: u16,
+  residents: u16,
+}
 
 pub inline fn Group.color(self, lane: Lane) -> Rough {
   Rough { l: @l[lane], a: @a[lane], b: @b[lane], chroma: @chroma[lane], root: @root[lane] }
@@ -107,7 +117,6 @@ pub fn Cutter.advance(edit self, scene: Scene) -> Bool {
     cut = @columns.best_cut(part, scene.reach) else {
       @columns.finish(part, edit @groups, proof_only(scene))
       @members = part.members
-      proof stay_stacked(@parts, before, @columns, scene, part.start)
       return true
     }
 
@@ -506,29 +515,25 @@ inline fn Columns.store(edit self, end: Size, colors: [[F32; 8]; 3], at: [u32; 8
 }
 
 // Replaces `groups` with the last part's colors.
-simd fn Columns.finish(edit self, part: Part, edit groups: List<Group>, scene: ProofOnly<Scene>) {
+simd fn Columns.finish(self, part: Part, edit groups: List<Group>, scene: ProofOnly<Scene>) {
   proved require @have(scene, part)
-  claim @agree(old self, 0, part.start), are_groups(groups, scene, part.members)
+  claim are_groups(groups, scene, part.members)
 
-  end = part.start + part.size
-  @l[end..end + width].copy_from([nowhere; width])
-  @at[end..end + width].copy_from([guest; width])
-  prove @agree(old self, 0, end)
-  prove @hold(scene, part.start, part.members, 0)
   groups.clear()
   for number in 0..part.size.ceil_div(width) {
     invariant groups.size == number,
       every k, group in groups { group.holds(scene, part.members, k) }
 
-    group = @group_at(part.start + number * width)
+    group = @group_at(part.start + number * width, min(part.size - number * width, width))
     proof group_is_right(group, self, scene, part.start, part.members, number)
     groups.push(group)
   }
 }
 
-inline fn Columns.group_at(self, from: Size) -> Group {
+inline fn Columns.group_at(self, from: Size, count: Int) -> Group {
+  require 0 <= count <= width
   proved require from + width <= @room()
-  claim every lane in 0..width { result.has_slot(lane, @slot(from + lane)) }
+  claim every lane in 0..width { result.has_slot(lane, @slot(from + lane), lane < count) }
 
   [l, a, b]: [Row; 3] = [row_at(@l, from), row_at(@a, from), row_at(@b, from)]
   var chroma = zeros, root = zeros, at = [u32(0); width]
@@ -539,5 +544,7 @@ inline fn Columns.group_at(self, from: Size) -> Group {
 
   members: [u32; width] = row_at(@at, from)
   for lane in 0..width { at[lane] = members[lane] % guest }
-  Group { l, a, b, chroma, root, at, residents: masks.bitmask_x16(lane => members[lane] < guest) }
+  (used, residents) = (u16((1 << count) - 1), masks.bitmask_x16(lane => members[lane] < guest))
+  proof used_lanes(count, residents)
+  Group { l, a, b, chroma, root, at, used, residents: residents & used }
 }

@@ -106,6 +106,8 @@ pub proof fn picks_in_order(mask: Mask, lane: HalfLane) {
 
 pub proof fn counts_eight(mask: Mask) { claim mask.count_ones() == count_ones(u64(mask), 8) }
 
+pub proof fn counts_sixteen(bits: u16) { claim bits.count_ones() == count_ones(bits, 16) }
+
 pub proof fn halves_of(bits: u16) {
   spec low = Int(bits) & 255
   spec high = Int(bits >> 8)

@@ -15,7 +15,7 @@ pub const most_colors = 1 << 31
 const colors_at_once = 1024
 
 // The lightness of a lane that holds no color, for which every comparison is false.
-pub const nowhere = F32.nan()
+const nowhere = F32.nan()
 
 // Sixteen colors that are next to each other in the list.
 pub data Block { l: Row, a: Row, b: Row }

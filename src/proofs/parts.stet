@@ -413,10 +413,21 @@ proof fn marks_by_owner(sieve: Sieve, count: Int) {
   if count > 0 { marks_by_owner(sieve, count - 1) }
 }
 
-spec fn Group.has_slot(self, lane: Lane, slot: Slot) -> Bool {
+spec fn Group.has_slot(self, lane: Lane, slot: Slot, is_used: Bool) -> Bool {
   identical(@color(lane), Rough.new(slot.l, slot.a, slot.b))
     and @at[lane] == position(slot.member)
-    and has_bit(@residents, lane) == (slot.member < guest)
+    and has_bit(@used, lane) == is_used
+    and has_bit(@residents, lane) == (is_used and slot.member < guest)
+}
+
+proof fn used_lanes(count: Int, residents: u16) {
+  require 0 <= count <= width
+
+  spec used = u16((1 << count) - 1)
+  claim every lane in 0..width { has_bit(used, lane) == (lane < count) }
+  claim every lane in 0..width {
+    has_bit(residents & used, lane) == (lane < count and has_bit(residents, lane))
+  }
 }
 
 proof fn group_is_right(
@@ -428,12 +439,12 @@ proof fn group_is_right(
   number: Int,
 ) {
   require columns.hold(scene, start, members, 0), 0 <= number * width < members.size
-  require every i in start + members.size..start + members.size + width {
-    columns.l[i].is_nan() and columns.at[i] == guest
-  }
-
   require every lane in 0..width {
-    group.has_slot(lane, columns.slot(start + number * width + lane))
+    group.has_slot(
+      lane,
+      columns.slot(start + number * width + lane),
+      number * width + lane < members.size,
+    )
   }
 
   claim group.holds(scene, members, number)
@@ -443,12 +454,13 @@ pub spec fn Group.holds(self, scene: Scene, members: [u32], number: Int) -> Bool
   number >= 0 and every lane in 0..width {
     at = number * width + lane
     if at < members.size {
-      @at[lane] == position(members[at])
+      has_bit(@used, lane)
+        and @at[lane] == position(members[at])
         and @at[lane] < scene.shades.size
         and identical(@color(lane), Rough.of(scene.shades[@at[lane]]))
         and has_bit(@residents, lane) == (members[at] < guest)
     } else {
-      @l[lane].is_nan() and not has_bit(@residents, lane)
+      not has_bit(@used, lane) and not has_bit(@residents, lane)
     }
   }
 }
