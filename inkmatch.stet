@@ -139,10 +139,25 @@ fn chunk_size(fabrics: Size) -> Int {
 // Finds every two fabrics whose printed colors are no more than `within` apart, in order of their
 // positions. A group of n fabrics that all print alike makes n * (n - 1) / 2 pairs.
 pub fn alike_pairs(matches: [Match], within: Tolerance = 1.0) -> List<Pair> {
-  // No pair is a false alarm.
-  tested claim every pair in result {
-    alike.is_alike(pair, matches.map(found => found.printed), within)
+  spec printed = matches.map(found => found.printed)
+
+  claim never panics
+  claim terminates
+
+  // No pair is a false alarm, and each has its true difference.
+  claim every pair in result { alike.is_alike(pair, printed, within) }
+
+  // No pair is missed.
+  claim every second in 0..matches.size {
+    every first in 0..second {
+      if color.mutual_difference(printed[first], printed[second]) <= within {
+        alike.has_pair(result, first, second)
+      }
+    }
   }
+
+  // They're in order, and none is listed twice.
+  claim alike.are_in_order(result)
 
   alike.pairs(matches, found => found.printed, within)
 }

@@ -1,7 +1,7 @@
 // Shows that a program which imports the package can prove that its own use of it never panics and
 // always ends. `stet prove` checks that, and running this checks that it has an answer.
 
-import inkmatch { Fabric, Press, Tolerance }
+import inkmatch { Fabric, Match, Press, Tolerance }
 
 import ../src/samples { lab, press_for }
 
@@ -18,10 +18,22 @@ fn first_flagged(press: Press, fabrics: [Fabric], allowed: Tolerance) -> Fabric?
   fabrics[try matches.find_where(found => found.is_flagged)]
 }
 
+fn first_twins(matches: [Match], within: Tolerance) -> (Match, Match)? {
+  claim never panics
+  claim terminates
+
+  pairs = inkmatch.alike_pairs(matches, within)
+  pair = try pairs.first()
+  (matches[pair.first], matches[pair.second])
+}
+
 fn main() {
   (camel, neon) =
     (Fabric { color: lab(64.0, 10.0, 28.0) }, Fabric { color: lab(92.0, -75.0, 85.0) })
   if first_flagged(press_for(:coated, 300), [camel, neon], 2.0) != neon {
     panic("the neon isn't flagged")
   }
+
+  matches = inkmatch.match_fabrics(press_for(:coated, 300), [camel, neon, camel])
+  if first_twins(matches, 1.0) is none { panic("the camels aren't paired") }
 }

@@ -30,6 +30,10 @@ pub proof fn listed_around(scene: Scene, runs: [Run], from: Int, to: Int) {
 }
 
 pub spec fn Page.is_sound(self, scene: Scene) -> Bool {
+  opaque
+
+  claim if result { @words.size >= width and @all_runs.size == @runs }
+
   @all_runs.size == @runs
     and are_runs(@all_runs, scene)
     and @total == listed(scene, @all_runs).size
