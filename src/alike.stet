@@ -57,9 +57,6 @@ pub fn plain_pairs(colors: [Lab], within: Tolerance) -> List<Pair> {
 
   var found = List<Pair>()
   for first in 0..colors.size {
-    invariant are_in_order(found),
-      every pair in found { is_alike(pair, colors, within) and pair.first < first }
-    invariant every earlier in 0..first { misses_none(found, colors, within, earlier, colors.size) }
     invariant every scene: Scene {
       if is_scene_of(scene, colors, within) { are_at(found, scene, pairs_before(scene, first)) }
     }
@@ -98,8 +95,6 @@ pub fn pairs<T: Plain>(items: [T], color_of: pure fn(T) -> Lab, within: Toleranc
 
   if items.size > few and Scene.of(items, color_of, within) is some(scene) {
     found = pairs_in(scene)
-    prove is_scene_of(scene, colors, within)
-    proof same_pairs(found, scene)
     proof pairs_are_right(found, scene, colors, within)
     return found
   }
@@ -190,8 +185,6 @@ fn all_partners(scene: Scene) -> List<Page> {
   count = bounds.size - 1
   var slabs = List.filled_by(count, _ => List<Page>()), pages = List<Page>()
   slabs.parallel_each((turn, edit slab) => {
-    invariant every done in 0..turn { covers_slab(slabs[done], scene, bounds, done) }
-
     k = slab_on(turn, count)
     slab = partners.of_slab(scene, bounds[k], bounds[k + 1])
   })
@@ -204,7 +197,6 @@ fn all_partners(scene: Scene) -> List<Page> {
 
   spec all = slabs
   for _turn, slab in take slabs {
-    invariant are_sound(pages, scene)
     invariant every done in 0.._turn {
       every color in 0..scene.shades.size {
         if is_listed(all[done], scene, color) { is_listed(pages, scene, color) }
@@ -235,10 +227,7 @@ fn slab_bounds(scene: Scene) -> List<F32> {
   claim every bound in result { can_cut_at(bound) }
 
   (shades, within) = (scene.shades, scene.reach.within)
-  prove every at, shade in shades { can_cut_at(F32(shade.l)) } by {
-    scenes.is_prepared(scene, at)
-    reaches.stays_with_itself(scene.reach, shade)
-  }
+  prove every at, shade in shades { can_cut_at(F32(shade.l)) } by { scenes.is_prepared(scene, at) }
 
   count = (shades.size / 1000).clamp(1, most_slabs)
   var sample = List.filled_by(8 * count, i => F32(shades[i * shades.size / (8 * count)].l))
@@ -320,7 +309,6 @@ fn cursors_for(spots: [Spot], scene: ProofOnly<Scene>) -> (List<Cursor>, Int) {
     while ahead < spot.count {
       invariant 0 <= ahead < spot.count + pairs_at_once,
         place_of(scene, first) + ahead == cursors.size * pairs_at_once
-      invariant every k, cursor in cursors { cursor.is_at(scene, k * pairs_at_once) }
 
       cursors.push(Cursor { first, skip: ahead })
       ahead += pairs_at_once
@@ -359,10 +347,6 @@ simd fn write(
     proof_only(scene),
     proof_only(place),
   )
-  prove every k in 0..out.size {
-    found.at(k) == all_pairs(scene)[place + k]
-      and scene.is_partner(found.firsts[k], found.seconds[k])
-  }
 
   for row in 0..out.size / 8 {
     invariant every k in 0..8 * row { out[k].is_at(scene, found.at(k)) }
@@ -374,8 +358,6 @@ simd fn write(
 
     differences = found.differences(at, scene.shades)
     for lane in 0..8 {
-      invariant every k in 0..at + lane { out[k].is_at(scene, found.at(k)) }
-
       out[at + lane] = Pair {
         first: found.firsts[at + lane],
         second: found.seconds[at + lane],
@@ -385,8 +367,6 @@ simd fn write(
   }
 
   for at in out.size / 8 * 8..out.size {
-    invariant every k in 0..at { out[k].is_at(scene, found.at(k)) }
-
     (first, second) = (found.firsts[at], found.seconds[at])
     out[at] = Pair {
       first,
@@ -413,7 +393,6 @@ inline fn Positions.list(
   claim @has(scene, place, count)
 
   var color: Size = from.first, skip: Size = from.skip, done: Size = 0
-  prove spots[color].is_for(pages, scene, color), pages.size > 0
   while done < count {
     invariant done <= count,
       @has(scene, place, done),
@@ -422,18 +401,13 @@ inline fn Positions.list(
     invariant done == count or place_of(scene, color) + skip == place + done
     decreases spots.size - color
 
-    prove color < spots.size
     spot = spots[color]
-    if spots.get(color + 12) is some(next) {
-      prove next.is_for(pages, scene, color + 12), next.page < pages.size
-      pages[next.page].words.prefetch(next.start)
-    }
+    if spots.get(color + 12) is some(next) { pages[next.page].words.prefetch(next.start) }
 
     prove spot.is_for(pages, scene, color), spot.page < pages.size
     end = min(done + spot.count - skip, count)
     proof pairs_of_one(scene, color, spots.size)
     @add(done, end, u32(color), pages[spot.page].words[spot.start + skip..])
-    prove every at in done..end { @seconds[at] == scene.partners(color)[skip + at - done] }
     (color, skip, done) = (color + 1, 0, end)
   }
 }
@@ -446,8 +420,6 @@ inline fn Positions.add(edit self, from: Size, to: Size, first: u32, seconds: [u
 
   var at = from
   loop {
-    invariant from <= at <= to, every k in 0..from { @at(k) == (old self).at(k) }
-    invariant every k in from..at { @firsts[k] == first and @seconds[k] == seconds[k - from] }
     decreases to - at
 
     @firsts[at..at + width].copy_from([first; width])
@@ -478,10 +450,6 @@ inline fn Positions.differences(self, at: Size, shades: [Shade]) -> [F64; 8] {
   }
 
   for lane in 0..8 {
-    invariant every j in 0..lane {
-      identical(differences[j], shade_in(x, j).difference(shade_in(y, j)))
-    }
-
     differences[lane] = shade_in(x, lane).difference(shade_in(y, lane))
   }
 

@@ -37,14 +37,12 @@ pub simd fn out_of_reach(
   frame = Frame.around(targets, F32(allowed))
   var nearest = frame.place(printed), is_out: u16 = 0
   for _ in 0..tries {
+    // Any one plane is enough, however its direction was chosen.
     invariant every lane in 0..width {
       if has_bit(is_out, lane) { rules_out(press, targets, lane, allowed) }
     }
 
     (lowest, is_divided) = frame.try_plane(press, unit(nearest), allowed)
-    prove every lane in 0..width {
-      has_bit(is_out | is_divided, lane) == (has_bit(is_out, lane) or has_bit(is_divided, lane))
-    }
 
     is_out |= is_divided
 

@@ -77,7 +77,6 @@ pub simd fn best_recipes(press: Press, targets: [Lab], hue_weight: F32) -> List<
   var batches = [Batch.blank(); most_batches], colors = [[F32(0); group_size]; 3]
   spec first = outcomes(model, targets, hue_weight, tuning.black_start, press.ink_limit)
   spec second = outcomes(model, targets, hue_weight, tuning.color_start, press.ink_limit)
-  prove every at in 0..targets.size { pending[at] == at and pending.has(at) }
   for attempt, start in [tuning.black_start, tuning.color_start] {
     invariant every at in pending { 0 <= at < targets.size }
     invariant attempt > 0 or pending.size == targets.size
@@ -122,7 +121,6 @@ pub simd fn best_recipes(press: Press, targets: [Lab], hue_weight: F32) -> List<
         proof_only(round),
         proof_only(pending[..from]),
       )
-      prove pending[..from] + group == pending[..from + group.size]
     }
 
     prove round.has_kept(recipes, costs, pending)
@@ -162,8 +160,6 @@ inline fn keep_better(
     for lane, at in group.chunk_up_to(k, width) {
       invariant round.has_kept(recipes, costs, done + group[..k * width + lane])
 
-      prove at == group[k * width + lane]
-      prove identical(batch.outcome(model, limit, lane), round.found[at])
       if not is_first and not (cost[lane] < costs[at]) { continue }
       costs[at] = cost[lane]
       recipes[at] = Recipe {
@@ -185,9 +181,6 @@ inline fn list_poor(edit positions: List<Int>, costs: [F32]) {
 
   var poor = 0
   for at, cost in costs {
-    invariant 0 <= poor <= at
-    invariant positions[..poor] == range_list(0, at).filter(i => is_poor(costs[i]))
-
     positions[poor] = at
     poor += Int(is_poor(cost))
   }
@@ -221,10 +214,6 @@ inline fn begin(
   }
 
   for k, edit batch in batches {
-    invariant every j in 0..k {
-      identical(batches[j].walls, walls) and batches[j].miss.aims_at(model, colors, j, hue_weight)
-    }
-
     at = k * width
     (l, a, b): (Row, Row, Row) =
       (row_at(colors[0], at), row_at(colors[1], at), row_at(colors[2], at))
@@ -259,13 +248,7 @@ inline fn polynomial(values: [F64; 16]) -> [F32; 16] {
     invariant plain.has_terms(exact, values, _done, 0)
 
     for block in 0..16 by 2 * bit {
-      invariant plain.has_terms(exact, values, _done, block)
-
-      for low in block..block + bit {
-        invariant plain.has_terms(exact, values, _done, low + bit)
-
-        exact[low + bit] = (exact[low + bit] - exact[low]) / 100.0
-      }
+      for low in block..block + bit { exact[low + bit] = (exact[low + bit] - exact[low]) / 100.0 }
     }
   }
 
@@ -289,11 +272,7 @@ simd fn descend(edit batches: [Batch], model: Model) {
     invariant identical(barrier, plain.barrier_after(step))
     invariant every k, batch in batches { batch.is_after((old batches)[k], model, step) }
 
-    spec before = batches
     take_step(edit batches, model, barrier, is_last: step + 1 == tuning.steps)
-    prove every k, batch in batches { batch.is_after((old batches)[k], model, step + 1) } by {
-      one_more_step((old batches)[k], before[k], batch, model, step)
-    }
 
     barrier *= tuning.barrier_decay
   }
@@ -496,10 +475,6 @@ inline fn Batch.set_equations(edit self, model: Model, barrier: F32) {
     }
   }
 
-  prove every lane in 0..width {
-    identical(damping[lane], plain.damping_for(four(error, lane)))
-  }
-
   @fill_equations(error, slopes, damping, barrier)
   prove every lane in 0..width {
     identical(
@@ -558,11 +533,6 @@ inline fn Batch.fill_equations(
 
     (own, gradient) = (dot(slopes[ink], slopes[ink]), dot(error, slopes[ink]))
     for lane in 0..width {
-      invariant @has_products(slopes, 4, 0)
-      invariant every i in 0..ink {
-        every j in 0..width { @has_row(error, slopes, barrier, i, j) }
-      }
-
       invariant every j in 0..lane { @has_row(error, slopes, barrier, ink, j) }
 
       stiffness = @stiffness(ink, lane) + @stiffness(ink + 4, lane)
@@ -639,10 +609,6 @@ inline fn clear_below(edit m: [[Row; 4]; 4], edit x: [Row; 4], edit y: [Row; 4],
   claim is_side_cleared(x, old x, old m, pivot, 4), is_side_cleared(y, old y, old m, pivot, 4)
 
   for row in 0..4 {
-    invariant is_cleared(m, old m, pivot, row, 0)
-    invariant is_side_cleared(x, old x, old m, pivot, row),
-      is_side_cleared(y, old y, old m, pivot, row)
-
     if row <= pivot { continue }
     factor = times(m[pivot][row], m[pivot][pivot])
     for column in 0..4 {
@@ -667,6 +633,7 @@ inline fn Batch.substitute(edit self) {
       }
     }
   } by {
+    // The plain solver combines its two solutions in the same way. The proof is slow without this.
     change_is(system, @stiffness(8, lane))
   }
 
@@ -728,8 +695,6 @@ inline fn Batch.advance(edit self, barrier: F32, is_last: Bool) {
 
   stride = @stride(change)
   for wall in 0..9 {
-    invariant @has_advanced(old self, barrier, is_last, wall, 0)
-
     if is_last and wall >= 4 { continue }
     for lane in 0..width {
       invariant @has_advanced(old self, barrier, is_last, wall, lane)
@@ -742,7 +707,6 @@ inline fn Batch.advance(edit self, barrier: F32, is_last: Bool) {
         -@added[lane]
       }
 
-      prove identical(wider, @change_in(lane)[wall]) by { cases wall }
       proof wall_advanced((old @walls).in_lane(lane), @change_in(lane), barrier, wall)
       if not is_last {
         force = (-@stiffness(wall, lane)).mul_add(wider, barrier * @nearness[wall][lane])
@@ -1029,11 +993,6 @@ inline fn neighbors(amounts: Row) -> (Wholes, [Row; 2]) {
 
   var low = [i32(0); width], down = zeros, up = zeros
   for lane in 0..width {
-    invariant every j in 0..lane {
-      low[j] == plain.down(amounts[j])
-        and identical((down[j], up[j]), (F32(Int(low[j])), F32(Int(low[j]) + 1)))
-    }
-
     low[lane] = i32(amounts[lane].to_int_clamped(0, 99))
     proof small_wholes_are_exact(low[lane])
     down[lane] = F32(low[lane])

@@ -51,7 +51,6 @@ pub fn of_slab(scene: Scene, low: F32, high: F32) -> List<Page> {
 
   var finder = Finder {}, cutter = Cutter.new(scene, low, high)
   while cutter.advance(scene) {
-    invariant cutter.is_sound(scene), finder.is_sound(scene)
     invariant every at, shade in scene.shades {
       if parts.is_in_slab(F32(shade.l), low, high) { cutter.owes(u32(at)) or finder.has(scene, at) }
     }
@@ -95,18 +94,12 @@ fn Finder.search_part(edit self, groups: [Group], scene: Scene, members: ProofOn
 
   var from: Size = 0
   while from < groups.size {
-    invariant @is_sound(scene),
-      every color: Int {
-        if (old self).has(scene, color) { @has(scene, color) }
-      }
-
     invariant every at, member in members {
       if at < from * width and member < guest { @has(scene, member) }
     }
 
     rest = groups.size - from
     homes = (group_pairs_at_once / rest).clamp(1, rest)
-    prove homes * rest <= max(group_pairs_at_once, rest)
     @search(groups, from, homes, scene, members)
     from += homes
   }
@@ -150,11 +143,7 @@ fn Finder.search(
   edit hits = @hits[..marks[marked - 1].end]
   @seconds.grow_to(@total + most + width, 0)
   list_partners(groups, marks, edit hits, scene, edit @seconds[@total..], trail)
-  prove starts_with(@seconds, listed(scene, @runs) + trail.seconds)
   @total += add_runs(edit @runs, marks, hits, proof_only(scene), trail)
-  prove every color: Int {
-    if (old self).has(scene, color) { @has(scene, color) }
-  }
 
   prove every at, member in members {
     if from * width <= at < (from + homes) * width and member < guest { @has(scene, member) }
@@ -191,13 +180,6 @@ inline fn add_runs(
     invariant total == trail.end_of(hits_before(marks, _done)) <= trail.seconds.size
     invariant are_runs(runs, scene),
       listed(scene, runs) == listed(scene, old runs) + trail.seconds[..total]
-    invariant every color: Int {
-      if has_run(old runs, color) { has_run(runs, color) }
-    }
-
-    invariant every k in 0.._done {
-      scene.partners(marks[k].first).size == 0 or has_run(runs, marks[k].first)
-    }
 
     prove trail.has(hits_before(marks, _done), mark.end, scene.partners(mark.first))
     count = hits[mark.end - 1].others -% u32.wrap(total)
@@ -222,8 +204,6 @@ fn Finder.fill_pages(edit self, is_last: Bool, scene: ProofOnly<Scene>) {
   var from: Size = 0, start: Size = 0
   while from < @runs.size {
     invariant from <= @runs.size, start + listed(scene, @runs[from..]).size == @total
-    invariant starts_with(@seconds[start..], listed(scene, @runs[from..]))
-    invariant every page in @pages { page.is_sound(scene) }
     invariant every color: Int {
       if (old self).has(scene, color) { is_found(@pages, @runs[from..], scene, color) }
     }
@@ -231,17 +211,12 @@ fn Finder.fill_pages(edit self, is_last: Bool, scene: ProofOnly<Scene>) {
     rest = @runs[from..]
     (count, total) = runs_that_fit(rest, scene)
     if count == rest.size and not is_last { break }
-    proof listed_around(scene, rest, 0, count)
-    prove rest[count..] == @runs[from + count..]
     page = Page.new(rest[..count], @seconds[start..start + total], scene)
-    proof stays_found(@pages, page, rest, count, scene)
     @pages.push(page)
     (from, start) = (from + count, start + total)
   }
 
-  spec left = @runs[from..]
   @runs.remove_range(0, from)
-  prove @runs == left
   @seconds.copy_items(start, 0, @total - start)
   @total -= start
 }
@@ -254,12 +229,7 @@ inline fn runs_that_fit(runs: [Run], scene: ProofOnly<Scene>) -> (Size, Size) {
     result.1 == listed(scene, runs[..result.0]).size <= scenes.most_colors
 
   var count: Size = 1, total: Size = runs[0].count
-  proof listed_around(scene, runs, 0, 0)
   while count < runs.size and total + runs[count].count + 2 * count + width <= page_words {
-    invariant 0 < count <= runs.size,
-      total == listed(scene, runs[..count]).size <= scenes.most_colors
-
-    proof listed_around(scene, runs, 0, count)
     total += runs[count].count
     count += 1
   }
@@ -275,15 +245,7 @@ fn Page.new(runs: [Run], seconds: [u32], scene: ProofOnly<Scene>) -> Page {
   var words = List<u32>()
   words.reserve_exact(max(seconds.size + width, page_words))
   words.extend(seconds)
-  for _done, run in runs {
-    invariant words.size == seconds.size + 2 * _done, words[..seconds.size] == seconds
-    invariant every k in 0.._done {
-      words[seconds.size + 2 * k] == runs[k].first
-        and words[seconds.size + 2 * k + 1] == runs[k].count
-    }
-
-    words.extend([run.first, run.count])
-  }
+  for run in runs { words.extend([run.first, run.count]) }
 
   words.grow_to(seconds.size + width, 0)
   Page { words, total: seconds.size, runs: runs.size, all_runs: proof_only(runs) }
@@ -319,8 +281,6 @@ simd fn compare(
     var residents = u64(groups[home].residents)
     spec var next = 0
     while residents != 0 {
-      invariant 0 <= next <= width,
-        tally.has_done(part, groups, hits, marks, from, home * width + next)
       invariant every k in 0..64 {
         has_bit(residents, k) == (k >= next and has_bit(groups[home].residents, k))
       }
@@ -456,12 +416,8 @@ simd fn list_partners(
   for number in 0..hits.size {
     invariant end == trail.end_of(number) <= trail.seconds.size,
       every i in 0..end { seconds[i] == trail.seconds[i] }
-    invariant every k in 0..number { hits[k].others == trail.end_of(k + 1) % (1 << 32) }
-    invariant every k in number..hits.size { hits[k] == (old hits)[k] }
 
     hit = copy hits[number]
-    prove trail.has_hit(scene, groups, number, hit)
-    prove hit.others < groups.size
     others = groups[hit.others].at
     spec first = trail.notes[number].first
     prove hit.is_safe(scene, first, others),
@@ -497,8 +453,6 @@ inline fn owner_of(
   claim result == trail.notes[hit].first
 
   number = marks.partition_point(mark => mark.end <= hit)
-  prove number < marks.size, hits_before(marks, number) <= hit < marks[number].end
-  prove trail.has_mark(scene, hits_before(marks, number), marks[number])
   marks[number].first
 }
 
@@ -523,7 +477,6 @@ inline fn Hit.settled(self, first: u32, at: [u32; width], scene: Scene) -> u16 {
     lane = masks.first_set_bit(left)
     left = masks.clear_first_set_bit(left)
     is_alike = scene.shades[first].difference(scene.shades[at[lane]]) <= scene.reach.within
-    prove is_alike == scene.is_partner(first, at[lane])
     if not is_alike { kept = without(kept, only(lane)) }
   }
 
@@ -550,8 +503,6 @@ inline fn pack(edit room: [u32], row: [u32; width], mask: u16) {
   claim every i in 0..min(mask.count_ones(), width) { room[i] == row[wide_pick(mask, i)] }
 
   (low, high) = (Int(mask) & 255, Int(mask >> 8))
-  proof rows.halves_of(mask)
-  proof rows.counts_eight(low)
   room[..8].copy_from(packed<u32>(row_at(row, 0), low))
   room[low.count_ones()..][..8].copy_from(packed<u32>(row_at(row, 8), high))
 }

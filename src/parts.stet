@@ -124,13 +124,8 @@ pub fn Cutter.advance(edit self, scene: Scene) -> Bool {
     proof stay_stacked(@parts, before, @columns, scene, part.start)
     proof tripled_grows(lower.size + 1, part.size)
     proof tripled_grows(upper.size + 1, part.size)
-    prove lower.work() + upper.work() < part.work()
-    spec rest = @parts
     @parts.push(lower)
-    prove are_stacked(@parts, @columns, scene, upper.start), @work() == work_of(rest) + lower.work()
     @parts.push(upper)
-    prove @work() == work_of(rest) + lower.work() + upper.work()
-    prove identical(@parts[rest.size], lower), identical(@parts[rest.size + 1], upper)
   }
 
   false
@@ -150,7 +145,6 @@ inline fn inside_slab(scene: Scene, number: Int, low: F32, high: F32) -> u16 {
     scenes.is_prepared(scene, width * number + lane)
   }
 
-  proof rows.halves_of(inside)
   inside
 }
 
@@ -165,7 +159,6 @@ simd fn count_between(scene: Scene, low: F32, high: F32) -> Size {
     inside = inside_slab(scene, number, low, high)
     proof kept_from_row(sieve, width * number, Int(inside) & 255, 8)
     proof kept_from_row(sieve, width * number + 8, Int(inside >> 8), 8)
-    proof rows.halves_of(inside)
     count += inside.count_ones()
   }
 
@@ -195,7 +188,6 @@ simd fn list_between(edit positions: [u32], scene: Scene, low: F32, high: F32) {
   var count: Size = 0
   for number in 0..scene.blocks.size {
     invariant count == sieve.kept(width * number).size <= sieve.all().size
-    invariant every i, member in sieve.kept(width * number) { positions[i] == position(member) }
 
     inside = inside_slab(scene, number, low, high)
     for half in 0..2 {
@@ -208,7 +200,6 @@ simd fn list_between(edit positions: [u32], scene: Scene, low: F32, high: F32) {
       mask = if half == 0 { Int(inside) & 255 } else { Int(inside >> 8) }
       proof kept_from_row(sieve, from, mask, 8)
       proof kept_grows(sieve, from + 8, width * scene.blocks.size)
-      proof rows.counts_eight(mask)
       positions[count..count + 8].copy_from(rows.picked_from(u32(from), mask))
       count += mask.count_ones()
     }
@@ -227,10 +218,6 @@ simd fn Columns.load(edit self, scene: Scene, low: F32, high: F32, count: Size) 
   claim @hold(scene, 0, members, 0)
 
   for i in 0..count {
-    invariant every j in 0..i { is_slot_for(@slot(j), scene, @at[j]) }
-
-    prove @at[i] == position(members[i]) < scene.shades.size
-    proof scenes.is_prepared(scene, @at[i])
     (block, lane) = (scene.blocks[@at[i] / width], @at[i] % width)
     (@l[i], @a[i], @b[i]) = (block.l[lane], block.a[lane], block.b[lane])
   }
@@ -242,14 +229,8 @@ simd fn Columns.load(edit self, scene: Scene, low: F32, high: F32, count: Size) 
       positions[j] == if j < i { members[j] } else { loaded.at[j] }
     }
 
-    prove is_slot_for(loaded.slot(i), scene, positions[i]), positions[i] == position(members[i])
     proof slab_member(scene, low, high, i)
     positions[i] = marked(positions[i], is_guest: not is_in_slab(l, low, high))
-    prove positions[i] == members[i]
-  }
-
-  prove every i in 0..count { is_slot_for(@slot(i), scene, members[i]) } by {
-    prove is_slot_for(loaded.slot(i), scene, loaded.at[i]), loaded.at[i] == position(members[i])
   }
 }
 
@@ -301,8 +282,6 @@ simd fn Columns.best_cut(self, part: Part, reach: Reach) -> Cut? {
   sideways = reach.sideways(middle[1], middle[2])
   var best: Cut? = none, widest = least_width * least_width
   for axis in Axis.all {
-    invariant if best is some(cut) { can_cut_at(cut.at) }
-
     radius = if axis is :l { reach.outer } else { sideways }
     wideness = variance[Int(axis)] / (radius * radius)
     if wideness > widest and can_cut_at(middle[Int(axis)]) {
@@ -339,7 +318,6 @@ simd fn Columns.divide(edit self, part: Part, cut: Cut, scene: Scene) -> (Part, 
   var lower: Size = 0, upper: Size = 0, from: Size = 0
   while from < part.size {
     invariant lower == below.kept(from).size, upper == above.kept(from).size
-    invariant @room() >= upper_start + part.size + width, @agree(old self, 0, start)
     invariant @hold(scene, start, part.members, from)
     invariant @hold(scene, start, below.kept(from), 0)
     invariant @hold(scene, upper_start, above.kept(from), 0)
@@ -494,12 +472,8 @@ inline fn Columns.put(
     [packed(colors[0], side.mask), packed(colors[1], side.mask), packed(colors[2], side.mask)],
     packed(side.at, side.mask),
   )
-  prove every i in end..end + 8 {
-    identical(@slot(i), slot_in(colors, side.at, rows.pick(side.mask, i - end)))
-  }
 
   proof kept_from_row(sieve, from, side.mask, 8)
-  proof rows.counts_eight(side.mask)
   side.mask.count_ones()
 }
 
@@ -545,6 +519,5 @@ inline fn Columns.group_at(self, from: Size, count: Int) -> Group {
   members: [u32; width] = row_at(@at, from)
   for lane in 0..width { at[lane] = members[lane] % guest }
   (used, residents) = (u16((1 << count) - 1), masks.bitmask_x16(lane => members[lane] < guest))
-  proof used_lanes(count, residents)
   Group { l, a, b, chroma, root, at, used, residents: residents & used }
 }

@@ -83,8 +83,6 @@ fn polynomial(values: [F64]) -> Polynomial {
     invariant has_terms(terms, values, _done, 0)
 
     for term in 0..16 {
-      invariant has_terms(terms, values, _done, term)
-
       if (term & ink) != 0 { terms[term] = (terms[term] - terms[term - ink]) / 100.0 }
     }
   }
@@ -324,8 +322,6 @@ pub fn eliminated(system: Equations) -> Equations {
 
   var m = system.matrix, x = system.right_side
   for pivot in 0..4 {
-    invariant system.became(m, x, (pivot, 0, 0))
-
     for row in pivot + 1..4 {
       invariant system.became(m, x, (pivot, row, 0))
 

@@ -114,10 +114,6 @@ pub proof fn halves_of(bits: u16) {
   claim every lane in 0..8 { has_bit(u64(low), lane) == has_bit(bits, lane) }
   claim every lane in 0..8 { has_bit(u64(high), lane) == has_bit(bits, lane + 8) }
   claim bits.count_ones() == count_ones(u64(low), 8) + count_ones(u64(high), 8)
-
-  counts_eight(low)
-  counts_eight(high)
-  prove bits.count_ones() == low.count_ones() + high.count_ones()
 }
 
 test "packing keeps the picked lanes in order" {

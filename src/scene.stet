@@ -78,7 +78,6 @@ simd fn fill_blocks(shades: [Shade], edit blocks: [Block]) -> F32 {
   var largest = zeros
   for number, edit block in blocks {
     invariant every size in largest { size >= 0.0 }
-    invariant every i in 0..number * width { has_color(blocks, shades, i) }
     invariant every i in 0..min(number * width, shades.size) {
       is_under(shades[i], largest[i % width])
     }
@@ -125,9 +124,6 @@ inline fn widened(sizes: Row, l: Row, chroma: Row, count: Int) -> Row {
 
   var wider = zeros
   for lane in 0..width {
-    invariant every j in 0..lane { wider[j] >= sizes[j] }
-    invariant every j in 0..min(lane, count) { is_within(l[j], chroma[j], wider[j]) }
-
     size = if l[lane].abs() > chroma[lane] { l[lane].abs() } else { chroma[lane] }
     worst = if l[lane].is_nan() | chroma[lane].is_nan() { F32.infinity() } else { size }
     wider[lane] = if (i32(lane) < i32(count)) & (worst > sizes[lane]) { worst } else { sizes[lane] }

@@ -132,7 +132,6 @@ fn worth_retrying(
   // from the best recipe.
   var misses = List.filled(fabrics.size, 0), count = 0
   for at, found in matches {
-    invariant 0 <= count <= at
     invariant misses[..count] == range_list(0, at).filter(i => is_miss(matches[i], fabrics[i]))
 
     misses[count] = at
@@ -141,9 +140,6 @@ fn worth_retrying(
 
   spec all = misses[..count]
   prove every at in all { 0 <= at < fabrics.size and is_miss(matches[at], fabrics[at]) }
-  prove every at, found in matches {
-    if is_miss(found, fabrics[at]) { all.has(at) }
-  }
 
   // A color that no recipe reaches isn't worth another search.
   var kept = 0, cloth = [zeros; 3], printed = [zeros; 3]
@@ -151,10 +147,6 @@ fn worth_retrying(
     spec done = min(from, count)
 
     invariant 0 <= kept <= done, every i in done..count { misses[i] == all[i] }
-    invariant every at in misses[..kept] { all.has(at) }
-    invariant every i in 0..done {
-      misses[..kept].has(all[i]) or is_hopeless(press, fabrics[all[i]], allowed)
-    }
 
     lanes_used = min(width, count - from)
     for lane in 0..lanes_used {
@@ -168,16 +160,12 @@ fn worth_retrying(
     is_out = gamut.out_of_reach(press, cloth, printed, allowed)
     for lane in 0..lanes_used {
       invariant 0 <= kept <= from + lane, every i in from + lane..count { misses[i] == all[i] }
-      invariant every at in misses[..kept] { all.has(at) }
       invariant every i in 0..from + lane {
         misses[..kept].has(all[i]) or is_hopeless(press, fabrics[all[i]], allowed)
       }
 
-      spec before = misses[..kept]
       misses[kept] = misses[from + lane]
       kept += 1 - Int((is_out >> lane) & 1)
-      prove misses[..kept]
-        == if has_bit(is_out, lane) { before } else { before + [all[from + lane]] }
     }
   }
 
@@ -235,11 +223,6 @@ simd fn measure(press: Press, fabrics: [Fabric], allowed: Tolerance, edit matche
     }
 
     for lane in 0..8 {
-      invariant every i, found in matches { found.recipe == (old matches)[i].recipe }
-      invariant every i in 0..from + lane {
-        is_measured(matches[i], press, fabrics[i].color, allowed)
-      }
-
       edit found = matches[from + lane]
       found.printed = Lab { l: printed[0][lane], a: printed[1][lane], b: printed[2][lane] }
       (found.error, found.is_flagged) = (errors[lane], not (errors[lane] <= allowed))
@@ -247,9 +230,6 @@ simd fn measure(press: Press, fabrics: [Fabric], allowed: Tolerance, edit matche
   }
 
   for at in fabrics.size - fabrics.size % 8..fabrics.size {
-    invariant every i, found in matches { found.recipe == (old matches)[i].recipe }
-    invariant every i in 0..at { is_measured(matches[i], press, fabrics[i].color, allowed) }
-
     edit found = matches[at]
     found.printed = press.predict(found.recipe)
     found.error = difference(fabrics[at].color, found.printed)

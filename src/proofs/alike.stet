@@ -53,15 +53,6 @@ spec fn is_scene_of(scene: Scene, colors: [Lab], within: F64) -> Bool {
     and every at, shade in scene.shades { identical(shade, color.shade_of(colors[at])) }
 }
 
-proof fn same_pairs(fast: [Pair], scene: Scene) {
-  require are_at(fast, scene, all_pairs(scene))
-  claim every plain: List<Pair> {
-    if are_at(plain, scene, all_pairs(scene)) { identical(fast, plain) }
-  } by {
-    prove every k, pair in fast { identical(pair, plain[k]) }
-  }
-}
-
 proof fn partners_are_all(scene: Scene, first: Int, end: Int) {
   require end >= 0
   decreases end
@@ -94,7 +85,6 @@ proof fn pairs_ascend(scene: Scene, end: Int) {
   if end == 0 { return }
   pairs_ascend(scene, end - 1)
   partners_are_all(scene, end - 1, scene.shades.size)
-  prove scene.partners(end - 1) == scene.partners_before(end - 1, scene.shades.size)
 }
 
 proof fn partner_is_paired(found: [Pair], scene: Scene, first: Int, second: Int) {
@@ -102,12 +92,7 @@ proof fn partner_is_paired(found: [Pair], scene: Scene, first: Int, second: Int)
   claim has_pair(found, first, second)
 
   partners_are_all(scene, first, scene.shades.size)
-  prove scene.partners(first).has(second)
   pairs_of_one(scene, first, scene.shades.size)
-  if scene.partners(first).find(second) is some(i) {
-    prove all_pairs(scene).get(place_of(scene, first) + i) == (first, second)
-    prove found[place_of(scene, first) + i].second == second
-  }
 }
 
 proof fn pairs_are_right(found: [Pair], scene: Scene, colors: [Lab], within: F64) {
@@ -117,7 +102,6 @@ proof fn pairs_are_right(found: [Pair], scene: Scene, colors: [Lab], within: F64
   claim are_in_order(found)
 
   pairs_ascend(scene, scene.shades.size)
-  prove every pair in found { scene.is_partner(pair.first, pair.second) }
   prove every first in 0..colors.size {
     every second in first + 1..colors.size {
       if mutual_difference(colors[first], colors[second]) <= within {
@@ -163,18 +147,10 @@ proof fn some_slab_has(slabs: [List<Page>], scene: Scene, bounds: [F32], color: 
   claim any slab in slabs { is_listed(slab, scene, color) }
 
   (l, count) = (F32(scene.shades[color].l), slabs.size)
-  scenes.is_prepared(scene, color)
   reaches.stays_with_itself(scene.reach, scene.shades[color])
-  inside_the_edges(l)
   k = slab_of(bounds, l, count)
   turn = if 2 * k < count { 2 * k } else { 2 * (count - 1 - k) + 1 }
   prove slab_on(turn, count) == k
-  prove is_listed(slabs[turn], scene, color)
-}
-
-proof fn inside_the_edges(l: F32) {
-  require -1002.0 <= l <= 1002.0
-  claim parts.is_in_slab(l, -edge, edge)
 }
 
 // A color with no partners has the start of the first page.
@@ -204,9 +180,6 @@ proof fn run_makes_a_spot(pages: [Page], scene: Scene, spot: Spot, k: Int) {
 
   claim spot.is_for(pages, scene, page.all_runs[k].first)
   claim spot.start + spot.count == listed(scene, page.all_runs[..k + 1]).size <= scenes.most_colors
-
-  partners.listed_around(scene, page.all_runs, 0, k)
-  partners.listed_around(scene, page.all_runs, 0, k + 1)
 }
 
 spec fn Cursor.is_at(self, scene: Scene, place: Int) -> Bool {

@@ -61,9 +61,6 @@ pub spec fn Weights.sum(self, x: Shade, y: Shade) -> F64 {
 pub proof fn weights_are_ordered(chroma: F64) {
   require 0.0 <= chroma <= 1002.0
   claim Weights.at(chroma).are_ordered()
-
-  prove squared(hue_scale(chroma)) <= squared(chroma_scale(chroma)) * (1.0 + 4e-15)
-  prove squared(chroma_scale(chroma)) <= 8.9 * squared(hue_scale(chroma))
 }
 
 pub proof fn hue_by_product(x: Shade, y: Shade) {
@@ -82,7 +79,6 @@ pub proof fn cie94_squared(x: Shade, y: Shade, chroma: F64) {
     1e-14 * squared(cie94(x, y, chroma)) + 1e-20,
   )
 
-  hue_by_product(x, y)
   root_of_sum(
     x.l - y.l,
     x.chroma - y.chroma,
@@ -107,15 +103,6 @@ proof fn root_of_sum(l: F64, chroma: F64, hue: F64, by_chroma: F64, by_hue: F64)
     1e-14 * (root * root) + 1e-20,
   )
   claim (chroma / by_chroma).abs() <= root + 1e-7, l.abs() <= root + 1e-7
-
-  root_is_most(l, chroma / by_chroma, hue / squared(by_hue))
-}
-
-proof fn root_is_most(x: F64, y: F64, rest: F64) {
-  require x.abs() <= 2003.0, y.abs() <= 1003.0, 0.0 <= rest <= 1.01e7
-
-  spec root = (x * x + y * y + rest).sqrt()
-  claim 0.0 <= root <= 3900.0, x.abs() <= root + 1e-7, y.abs() <= root + 1e-7
 }
 
 pub proof fn cie94_bounds_chroma(x: Shade, y: Shade, chroma: F64, most: F64) {

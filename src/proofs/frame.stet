@@ -29,8 +29,6 @@ proof fn errors_add_up(height: F64, shadow: F64, allowed: F64) {
     -1e4 <= shadow <= (allowed * 1.0003 + 0.004) * 1.0001 + 1e-4,
     height <= shadow + 0.007
   claim height <= allowed * 1.0005 + 0.014
-
-  prove shadow + 0.007 <= allowed * 1.0005 + 0.014
 }
 
 spec fn exact(x: [F32; 3]) -> Lab { Lab { l: F64(x[0]), a: F64(x[1]), b: F64(x[2]) } }
@@ -105,8 +103,6 @@ proof fn cosine_is_close(a: F64, chroma: F64, rough: F32) {
   require near(F64(rough), chroma, 4e-7 * chroma + 1e-12)
   claim near(F64(F32(a) / rough), a / chroma, 1e-6)
 
-  prove near(chroma / F64(rough), 1.0, 4.2e-7)
-  prove near(a / F64(rough), a / chroma * (chroma / F64(rough)), 1e-9)
   prove near(a / F64(rough), a / chroma, 5e-7)
 
   quotient_rounds(a, rough)
@@ -117,8 +113,6 @@ proof fn quotient_rounds(a: F64, divisor: F32) {
   claim near(F64(F32(a) / divisor), a / F64(divisor), 3e-7)
 
   prove a.abs() <= 1.003 * F64(divisor)
-  prove near(F64(F32(a)), a, 1e-7 * F64(divisor))
-  prove near(F64(F32(a)) / F64(divisor), a / F64(divisor), 1.1e-7)
 }
 
 proof fn axes_are_close(target: Lab, allowed: F64) {
@@ -200,16 +194,12 @@ proof fn weights_are_close(chroma: F64, rough: F32) {
   claim is_root(1.0 / (1.0 + 0.015 * rough), Weights.at(chroma).hue)
   claim if rough < 0.001 { Weights.at(chroma).hue <= 1.0001 * Weights.at(chroma).chroma }
 
-  inverse_is_close(chroma_scale(chroma), 1.0 + 0.045 * rough)
   inverse_is_close(hue_scale(chroma), 1.0 + 0.015 * rough)
 }
 
 proof fn inverse_is_close(scale: F64, rough: F32) {
   require 0.9999 <= scale <= 34.0, 0.9999 <= rough <= 34.0, near(F64(rough), scale, 1e-6 * scale)
   claim is_root(1.0 / rough, 1.0 / squared(scale))
-
-  prove near(F64(1.0 / rough) * scale, 1.0, 1.2e-6)
-  prove near(squared(F64(1.0 / rough)) * squared(scale), 1.0, 2.6e-6)
 }
 
 proof fn share_is_close(chroma: F64, rough: F32, allowed: F64) {
@@ -222,27 +212,6 @@ proof fn share_is_close(chroma: F64, rough: F32, allowed: F64) {
   claim 0.0 <= share <= 1.0,
     0.0 <= share32(rough, allowed),
     F64(share32(rough, allowed)) <= share + 5e-6
-
-  (most, rough_most) =
-    (most_chroma(chroma, allowed), rough + F32(allowed) * (1.0 + 0.045 * rough) + 0.001)
-  prove F64(1.0 + 0.045 * rough) >= chroma_scale(chroma) * 0.999999
-  prove F64(F32(allowed) * (1.0 + 0.045 * rough))
-    >= allowed * chroma_scale(chroma) * 0.9999985 - 1e-20
-  quotient_is_close(chroma, rough, most, rough_most)
-}
-
-proof fn quotient_is_close(part: F64, rough_part: F32, whole: F64, rough_whole: F32) {
-  require 0.0 <= part <= whole - 0.0009,
-    0.0009 <= whole <= 1e6,
-    0.0 <= rough_part <= 710.0,
-    0.0009 <= rough_whole <= 1e6
-  require F64(rough_part) <= 1.000001 * part + 1e-11, F64(rough_whole) >= 0.999998 * whole
-  claim 0.0 <= part / whole <= 1.0, 0.0 <= rough_part / rough_whole
-  claim F64(rough_part / rough_whole) <= part / whole + 5e-6
-
-  prove 0.0 <= part / whole <= 1.0
-  prove F64(rough_part) <= (part / whole + 4e-6) * (0.999998 * whole)
-  prove F64(rough_part) <= (part / whole + 4.1e-6) * F64(rough_whole)
 }
 
 proof fn blend_is_close(
@@ -310,8 +279,6 @@ proof fn same_across(t: Shade, x: Shade, cos: F64, sin: F64) {
   claim near(turned(x.a - t.a, x.b - t.b, cos, sin).1, turned(x.a, x.b, cos, sin).1, 1e-11)
 
   product_is_near(t.a, t.chroma * cos, 1e-12, sin)
-  product_is_near(t.b, t.chroma * sin, 1e-12, cos)
-  prove near(t.b * cos, t.a * sin, 7e-12)
 }
 
 proof fn product_is_near(x: F64, y: F64, gap: F64, factor: F64) {
@@ -329,8 +296,6 @@ proof fn chord_is_longer(inner: F64, outer: F64, along: F64, across: F64, v: F64
   require hue >= 2.0 * inner * (outer - along) - 2e-7
   claim v * v * inner <= hue * outer + 1e-6 * (inner + outer) + 1e-20
 
-  prove squared(outer - along) >= 0.0
-  prove v * v <= across * across + 1e-7
   prove v * v <= 2.0 * outer * (outer - along) + 5e-7
 }
 
@@ -342,8 +307,6 @@ proof fn share_is_hue(across: F64, hue: F64, inner: F64, outer: F64, most: F64) 
     0.0009 <= most <= 1e6
   require across * inner <= hue * outer + 1e-6 * (inner + outer) + 1e-20
   claim across * (inner / most) <= hue + 3e-6
-
-  prove across * inner <= (hue + 2.5e-6) * most
 }
 
 proof fn frame_shrinks(target: Lab, x: Lab, allowed: F64) {
@@ -461,10 +424,6 @@ proof fn scaled_is_less(
       + squared(F64(axes.by_chroma) * offset.a)
       + squared(F64(axes.sideways) * offset.b)
     <= squared(allowed * 1.0003 + 0.004)
-
-  prove squared(F64(axes.by_chroma) * offset.a) <= 1.0002 * squared(offset.a) * along + 1e-7
-  prove squared(F64(axes.sideways) * offset.b) <= 1.0002 * squared(offset.b) * across + 1e-7
-  prove 1.0002 * (error * error) + 8e-6 <= squared(allowed * 1.0003 + 0.004)
 }
 
 // The Cauchy-Schwarz inequality.
@@ -483,9 +442,6 @@ proof fn shadow_is_shorter(direction: Lab, x: Lab, length: F64) {
   }
 
   prove gap.dot(gap) >= 0.0
-  prove 2.0 * length * direction.dot(x)
-    <= x.dot(x) + length * length * (direction.dot(direction) + 1e-9) + 2e-7
-  prove 2.0 * length * direction.dot(x) <= length * length * 2.00011 + 3e-7
 }
 
 proof fn slope_is_close(axes: Axes, direction: [F32; 3], cos: F64, sin: F64) {

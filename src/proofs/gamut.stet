@@ -131,8 +131,6 @@ proof fn one_more_swatch(
   }
 
   claim are_lowest(after, press, gradient, swatch + 1)
-
-  height_is_close(press.swatches[swatch], gradient)
 }
 
 // What a percent of ink has to be worth, for a swatch that's over the limit to reach the floor.
@@ -197,14 +195,11 @@ proof fn mean_is_close(from: F32, to: F32, part: Int, whole: Int) {
     near(F64(mean), blend(F64(from), F64(to), F64(part) / F64(whole)), 0.0016)
 
   whole_is_exact(part)
-  whole_is_exact(whole)
-  prove 0.0 <= F64(part) / F64(whole) <= 1.0001
-  prove near(F64(F32(part) / F32(whole)), F64(part) / F64(whole), 1e-7)
 }
 
 proof fn whole_is_exact(n: Int) {
   require 0 <= n <= 400
-  claim F64(F32(n)) == F64(n) by { cases n }
+  claim F64(F32(n)) == F64(n)
 }
 
 proof fn lever(from: F64, to: F64, spare: F64, excess: F64, span: F64, floor: F64) {
@@ -216,9 +211,6 @@ proof fn lever(from: F64, to: F64, spare: F64, excess: F64, span: F64, floor: F6
   require blend(from, to, spare / span) >= floor
   claim ((floor - to) / excess).abs() <= 1e4
   claim from - (floor - to) / excess * spare >= floor - 1e-7
-
-  prove from * span + (to - from) * spare >= floor * span - 1e-8
-  prove from * excess - (floor - to) * spare >= floor * excess - 5e-8
 }
 
 // With the right bonus for ink, no swatch is under the floor, and so no mean of them is.

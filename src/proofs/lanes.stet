@@ -147,15 +147,7 @@ proof fn solves_triangle(
     identical(four(solution, lane), plain.substituted(triangle))
   }
 
-  (x, m, r) = (plain.substituted(triangle), triangle.matrix, triangle.right_side)
   substitution_steps(triangle)
-  if batch.has_triangle(lane, right_side, triangle)
-      and batch.is_solution(solution, right_side, lane) {
-    prove identical(solution[3][lane], x[3])
-    prove identical(solution[2][lane], x[2])
-    prove identical(solution[1][lane], x[1])
-    prove identical(solution[0][lane], x[0])
-  }
 }
 
 proof fn substitution_steps(triangle: Equations) {
@@ -301,10 +293,6 @@ proof fn equations_agree(
 
   require plain.are_equations(system, error, slopes, walls, barrier)
   claim identical(system, plain.equations(miss, walls, barrier))
-
-  theirs = plain.equations(miss, walls, barrier)
-  prove identical(slopes, miss.all_slopes(walls.amounts()))
-  prove every ink in 0..4 { identical(system.matrix[ink], theirs.matrix[ink]) }
 }
 
 spec fn Batch.has_products(self, slopes: [[Row; 4]; 4], row: Int, column: Int) -> Bool {
@@ -538,12 +526,6 @@ spec fn Batch.has_stepped(self, before: Batch, model: Model, barrier: F32, is_la
       is_last,
     )
   }
-}
-
-proof fn one_more_step(start: Batch, before: Batch, after: Batch, model: Model, step: Int) {
-  require 0 <= step < tuning.steps, before.is_after(start, model, step)
-  require after.has_stepped(before, model, plain.barrier_after(step), step + 1 == tuning.steps)
-  claim after.is_after(start, model, step + 1)
 }
 
 spec data Step { before: List<Batch>, model: Model, barrier: F32, is_last: Bool }

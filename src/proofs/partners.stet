@@ -25,8 +25,6 @@ pub proof fn listed_around(scene: Scene, runs: [Run], from: Int, to: Int) {
     listed(scene, runs[from..to + 1])
       == listed(scene, runs[from..to]) + scene.partners(runs[to].first)
   }
-
-  prove runs[from..] == runs[from..to] + runs[to..], runs == runs[..to] + runs[to..]
 }
 
 pub spec fn Page.is_sound(self, scene: Scene) -> Bool {
@@ -126,22 +124,7 @@ proof fn next_place(mask: u16, lane: Lane) {
     == place + Int(has_bit(mask, lane))
   claim if has_bit(mask, lane) { wide_pick(mask, place) == lane }
 
-  rows.halves_of(mask)
-  if lane < 8 {
-    rows.picks_in_order(low, lane)
-    ones_grow(u64(low), lane + 1, 8)
-  } else {
-    prove has_bit(u64(high), lane - 8) == has_bit(mask, lane)
-    rows.picks_in_order(high, lane - 8)
-  }
-}
-
-proof fn ones_grow(bits: u64, fewer: Int, more: Int) {
-  require 0 <= fewer <= more <= 64
-  decreases more
-  claim count_ones(bits, fewer) <= count_ones(bits, more)
-
-  if fewer < more { ones_grow(bits, fewer, more - 1) }
+  if lane < 8 { rows.picks_in_order(low, lane) }
 }
 
 // The near lanes hold later colors, and the sure ones among them are partners.
@@ -194,8 +177,6 @@ proof fn lane_holds(part: Part, groups: [Group], number: Int, lane: Lane) {
       and group.at[lane] < part.scene.shades.size
       and identical(group.color(lane), Rough.of(part.scene.shades[group.at[lane]]))
   }
-
-  prove group.holds(part.scene, part.members, number)
 }
 
 proof fn lane_is_right(
@@ -230,10 +211,7 @@ proof fn lane_is_right(
   at = number * width + lane
   lane_holds(part, groups, number, lane)
   if at < part.members.size {
-    prove parts.are_in_order(scene, part.members)
     prove (at > own) == (second > first)
-    scenes.is_prepared(scene, first)
-    scenes.is_prepared(scene, second)
     reaches.verdict_is_safe(scene.reach, scene.shades[first], scene.shades[second])
   }
 }
@@ -270,7 +248,6 @@ proof fn hit_is_right(hit: Hit, part: Part, groups: [Group], own: Int, number: I
     lane_is_right(hit, part, groups, own, number, later, lane)
   }
 
-  prove groups[number].holds(scene, part.members, number)
   among_a_group(part, first, at, hit.near, number * width, width)
 }
 
@@ -305,8 +282,6 @@ proof fn partners_lie_between(part: Part, own: Int, count: Int) {
   claim if count <= own { found.size == 0 }
   claim if count >= part.members.size { found == part.scene.partners(part.members[own]) }
 
-  prove parts.are_in_order(part.scene, part.members),
-    parts.has_partners(part.scene, part.members, part.members[own])
   if count > 0 { partners_lie_between(part, own, count - 1) }
 }
 
@@ -392,14 +367,11 @@ proof fn one_more_hit(
   claim next.seconds.size <= trail.seconds.size + hit.near.count_ones(),
     hit.near.count_ones() <= width
 
-  rows.counts_sixteen(hit.near)
   prove every number in 0..trail.notes.size {
     next.has_hit(scene, groups, number, hits[number])
   } by {
     prove trail.has_hit(scene, groups, number, hits[number])
   }
-
-  if hit.near != 0 { prove next.has_hit(scene, groups, trail.notes.size, hit) }
 }
 
 proof fn one_more_mark(earlier: Trail, trail: Trail, scene: Scene, marks: [Mark], mark: Mark) {
@@ -414,12 +386,6 @@ proof fn one_more_mark(earlier: Trail, trail: Trail, scene: Scene, marks: [Mark]
   } else {
     trail.has_marks(scene, marks) and scene.partners(mark.first).size == 0
   }
-
-  prove every number, each in marks { trail.has_mark(scene, hits_before(marks, number), each) } by {
-    prove earlier.has_mark(scene, hits_before(marks, number), each)
-  }
-
-  if trail.notes.size > earlier.notes.size { prove trail.has_mark(scene, earlier.notes.size, mark) }
 }
 
 // Each resident among these members has a mark, unless it has no partners.
@@ -478,24 +444,9 @@ proof fn skips_guests(
   } by {
     lane_holds(part, groups, home, at - home * width)
   }
-
-  has_room(
-    home * width + next - from * width - 1,
-    home * width + to - from * width,
-    groups.size - from,
-  )
 }
 
 proof fn has_room(done: Int, residents: Int, groups: Int) {
   require done < residents, groups >= 0
   claim (done + 1) * groups <= residents * groups
-}
-
-proof fn stays_found(pages: [Page], page: Page, runs: [Run], count: Int, scene: Scene) {
-  require 0 <= count <= runs.size, page.all_runs == runs[..count]
-  claim every color: Int {
-    if is_found(pages, runs, scene, color) { is_found(pages + [page], runs[count..], scene, color) }
-  }
-
-  prove runs == runs[..count] + runs[count..], identical((pages + [page])[pages.size], page)
 }

@@ -122,9 +122,7 @@ proof fn keeps_its_own(region: Region, scene: Scene, first: Int, second: Int) {
   require region.is_sound(), region.owns(scene, first)
   claim if second == first or scene.is_partner(first, second) { region.keeps(scene, second) }
 
-  scenes.is_prepared(scene, first)
   if scene.is_partner(first, second) {
-    scenes.is_prepared(scene, second)
     reaches.alike_stay_together(scene.reach, scene.shades[first], scene.shades[second])
   } else {
     reaches.stays_with_itself(scene.reach, scene.shades[first])
@@ -418,16 +416,6 @@ spec fn Group.has_slot(self, lane: Lane, slot: Slot, is_used: Bool) -> Bool {
     and @at[lane] == position(slot.member)
     and has_bit(@used, lane) == is_used
     and has_bit(@residents, lane) == (is_used and slot.member < guest)
-}
-
-proof fn used_lanes(count: Int, residents: u16) {
-  require 0 <= count <= width
-
-  spec used = u16((1 << count) - 1)
-  claim every lane in 0..width { has_bit(used, lane) == (lane < count) }
-  claim every lane in 0..width {
-    has_bit(residents & used, lane) == (lane < count and has_bit(residents, lane))
-  }
 }
 
 proof fn group_is_right(

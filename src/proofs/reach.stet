@@ -41,7 +41,6 @@ pub proof fn alike_stay_together(reach: Reach, x: Shade, y: Shade) {
   (limit, size, scale) =
     (min(reach.within, everywhere), reach.size, chroma_scale(mean_chroma(x, y)))
   offsets_are_bounded(x, y, size)
-  prove x.difference(y) <= limit <= everywhere
   lightness_stays(x.l, y.l, x.difference(y), limit, size)
   rough_scale_is_enough(y, size)
   mean_is_near(x.chroma, y.chroma)
@@ -81,7 +80,6 @@ pub proof fn verdict_is_safe(reach: Reach, x: Shade, y: Shade) {
   (p, q, weights) = (Rough.of(x), Rough.of(y), Weights.at(mean))
   (by_chroma, by_hue) = (scale_squared(0.045, p.root, q.root), scale_squared(0.015, p.root, q.root))
   offsets: [F32; 4] = [p.l - q.l, p.a - q.a, p.b - q.b, p.chroma - q.chroma]
-  prove 0.0 <= limit <= everywhere
   offsets_are_bounded(x, y, size)
   color.weights_are_ordered(mean)
   offsets_are_close(x, y, size)
@@ -105,11 +103,6 @@ spec fn mean_chroma(x: Shade, y: Shade) -> F64 { (x.chroma * y.chroma).sqrt() }
 proof fn mean_is_near(x: F64, y: F64) {
   require 0.0 <= x <= 1001.0, 0.0 <= y <= 1001.0
   claim 0.0 <= (x * y).sqrt() <= 1002.0, (x * y).sqrt() <= (x + y) / 2.0 + 1e-6
-
-  prove squared(x - y) >= 0.0
-  prove x * y <= squared((x + y) / 2.0) * (1.0 + 1e-13) + 1e-20
-
-  color.root_is_less((x * y).sqrt(), (x + y) / 2.0 + 1e-6)
 }
 
 proof fn offsets_are_bounded(x: Shade, y: Shade, size: F64) {
@@ -123,9 +116,6 @@ proof fn offsets_are_bounded(x: Shade, y: Shade, size: F64) {
   claim (x.a - y.a).abs() <= most * scale, (x.b - y.b).abs() <= most * scale
 
   mean = mean_chroma(x, y)
-  fits_the_largest(x, size)
-  fits_the_largest(y, size)
-  mean_is_near(x.chroma, y.chroma)
   color.cie94_squared(x, y, mean)
   color.cie94_bounds_chroma(x, y, mean, x.difference(y))
   color.weights_are_ordered(mean)
@@ -169,7 +159,6 @@ proof fn squares_are_less(l: F64, a: F64, b: F64, chroma: F64, weights: Weights)
     b * weights.chroma <= sum * (1.0 + 4e-11) + 1e-20
 
   square_is_less(l, a, chroma, hue, weights)
-  square_is_less(l, b, chroma, hue, weights)
 }
 
 proof fn square_is_less(l: F64, a: F64, chroma: F64, hue: F64, weights: Weights) {
@@ -182,8 +171,6 @@ proof fn square_is_less(l: F64, a: F64, chroma: F64, hue: F64, weights: Weights)
 
   spec sum = l + chroma * weights.chroma + hue * weights.hue
   claim 0.0 <= sum <= 1e8, a * weights.chroma <= sum * (1.0 + 4e-11) + 1e-20
-
-  prove weights.chroma <= weights.hue * (1.0 + 3e-11)
 }
 
 proof fn offset_is_less(offset: F64, scale: F64, sum: F64, root: F64) {
@@ -192,29 +179,7 @@ proof fn offset_is_less(offset: F64, scale: F64, sum: F64, root: F64) {
   require near(squared(root), sum, 1e-14 * squared(root) + 1e-20)
   claim offset.abs() <= (root + 2e-7) * scale
 
-  prove squared(offset / scale) <= squared(root) * (1.0 + 4.1e-11) + 1e-19
-  prove squared(offset / scale) <= squared(root + 1e-7) * (1.0 - 1e-14)
-
   color.root_is_less(offset / scale, root + 1e-7)
-  color.times_divisor(offset, scale, root, root)
-}
-
-proof fn near_values_stay(own: F32, other: F32, radius: F32) {
-  require own.abs() <= 1002.0, other.abs() <= 1002.0, 1e-5 <= radius <= 1e6
-  require near(F64(own), F64(other), 0.999999 * F64(radius))
-  claim stays_with(own, other, radius)
-
-  prove every cut: F32 {
-    if -2000.0 <= cut <= 2000.0 and own - cut < 0.0 { other - cut < radius }
-  } by {
-    cases other >= cut
-  }
-
-  prove every cut: F32 {
-    if -2000.0 <= cut <= 2000.0 and not (own - cut < 0.0) { -(other - cut) < radius }
-  } by {
-    cases other >= cut
-  }
 }
 
 // What rounding to F32 leaves of the gap between two numbers.
@@ -226,10 +191,6 @@ proof fn gap_stays(own: F64, other: F64, gap: F64, size: F64, radius: F32) {
     0.0 <= radius <= 1e6
   require (own - other).abs() <= gap, gap + 1e-6 * size <= 0.99999 * F64(radius)
   claim stays_with(F32(own), F32(other), radius)
-
-  rounds_by_little(own, size)
-  rounds_by_little(other, size)
-  near_values_stay(F32(own), F32(other), radius)
 }
 
 proof fn rounds_by_little(x: F64, size: F64) {
@@ -244,8 +205,6 @@ proof fn lightness_stays(own: F64, other: F64, error: F64, limit: F64, size: F64
     0.0 <= error <= limit <= everywhere
   require (own - other).abs() <= error + 2e-7
   claim stays_with(F32(own), F32(other), F32(limit + margin_for(limit, size)))
-
-  gap_stays(own, other, error + 2e-7, size, F32(limit + margin_for(limit, size)))
 }
 
 proof fn rough_scale_is_enough(x: Shade, size: F64) {
@@ -273,8 +232,6 @@ proof fn octagon_is_outside(larger: F32, smaller: F32, chroma: F64) {
     chroma_scale(chroma) <= 1.00001 * F64(octagon(larger, smaller))
 
   side = F64(larger) + 0.4145 * F64(smaller)
-  prove squared(F64(larger)) + squared(F64(smaller)) <= 1.0000001 * squared(side) + 1e-20
-  prove squared(chroma) <= squared(1.000002 * side + 5e-5) * (1.0 - 1e-14)
   color.root_is_less(chroma, 1.000002 * side + 5e-5)
 }
 
@@ -297,8 +254,6 @@ proof fn stretch_is_bounded(
   claim 0.9999 <= chroma_scale(mean) <= 47.0
   claim chroma_scale(mean) * (1.0 - 0.0225 * (limit + margin_for(limit, size)))
     <= 1.00002 * F64(rough)
-
-  prove own - other <= (limit + 1e-6) * chroma_scale(mean)
 }
 
 proof fn sideways_stays(
@@ -324,23 +279,10 @@ proof fn sideways_stays(
   claim stays_with(F32(own), F32(other), F32(spread_for(outer)) * rough)
 
   if outer < 40.0 {
-    spread_is_enough(outer, scale, rough)
-    prove (error + 2e-7) * scale + 2e-6 * size <= 0.99994 * outer * scale
     gap_stays(own, other, (error + 2e-7) * scale, size, F32(spread_for(outer)) * rough)
   } else {
     gap_stays(own, other, 2003.0, size, F32(everywhere) * rough)
   }
-}
-
-proof fn spread_is_enough(outer: F64, scale: F64, rough: F32) {
-  require 1e-4 <= outer < 40.0, 0.9999 <= scale <= 47.0, 0.999 <= rough <= 70.0
-  require scale * (1.0 - 0.0225 * outer) <= 1.00002 * F64(rough)
-
-  spec radius = F32(spread_for(outer)) * rough
-  claim 0.0 <= radius <= 1e6, 0.99997 * outer * scale <= F64(radius)
-
-  prove 5e-5 <= spread_for(outer) <= 500.0
-  prove outer * scale <= 1.000021 * spread_for(outer) * F64(rough)
 }
 
 spec fn are_close(offsets: [F32; 4], x: Shade, y: Shade, size: F64) -> Bool {
@@ -389,9 +331,6 @@ proof fn offsets_are_close(x: Shade, y: Shade, size: F64) {
 proof fn offset_is_close(x: F64, y: F64, size: F64) {
   require 100.0 <= size <= 1001.0, x.abs() <= size + 0.01, y.abs() <= size + 0.01
   claim (F32(x) - F32(y)).abs() <= 2010.0, near(F64(F32(x) - F32(y)), x - y, 2.5e-7 * size)
-
-  rounds_by_little(x, size)
-  rounds_by_little(y, size)
 }
 
 proof fn chromas_are_close(x: F64, y: F64, p: F32, q: F32, size: F64) {
@@ -432,39 +371,11 @@ proof fn fourth_root_is_close(x: F64, rough: F32) {
   claim 0.0 <= x.sqrt() <= 32.0,
     0.0 <= rough.sqrt() <= 32.0,
     near(F64(rough.sqrt()), x.sqrt(), 2e-7 * x.sqrt() + 2e-9)
-
-  roots_are_near(F64(rough.sqrt()), x.sqrt())
-}
-
-proof fn roots_are_near(x: F64, y: F64) {
-  require 0.0 <= x <= 32.0, 0.0 <= y <= 32.0, near(x * x, y * y, 3.5e-7 * (y * y) + 1.1e-18)
-  claim near(x, y, 2e-7 * y + 2e-9)
-
-  prove x * x <= squared(y * (1.0 + 1.9e-7) + 1.5e-9) * (1.0 - 1e-14)
-  prove y * y <= squared(x * (1.0 + 1.9e-7) + 1.5e-9) * (1.0 - 1e-14)
-
-  color.root_is_less(x, y * (1.0 + 1.9e-7) + 1.5e-9)
-  color.root_is_less(y, x * (1.0 + 1.9e-7) + 1.5e-9)
 }
 
 proof fn roots_multiply(x: F64, y: F64) {
   require 0.0 <= x <= 1001.0, 0.0 <= y <= 1001.0
   claim 0.0 <= (x * y).sqrt() <= 1002.0, near((x * y).sqrt(), x.sqrt() * y.sqrt(), 2e-8)
-
-  (whole, product) = ((x * y).sqrt(), x.sqrt() * y.sqrt())
-  prove 0.0 <= whole <= 1002.0, 0.0 <= product <= 1030.0
-  prove near(product * product, whole * whole, 1e-14 * (whole * whole) + 1e-20)
-  roots_are_equal(product, whole)
-}
-
-proof fn roots_are_equal(x: F64, y: F64) {
-  require 0.0 <= x <= 1030.0, 0.0 <= y <= 1030.0, near(x * x, y * y, 1e-14 * (y * y) + 1e-20)
-  claim near(y, x, 2e-8)
-
-  prove x * x <= squared(y + 1e-8) * (1.0 - 1e-14), y * y <= squared(x + 1e-8) * (1.0 - 1e-14)
-
-  color.root_is_less(x, y + 1e-8)
-  color.root_is_less(y, x + 1e-8)
 }
 
 proof fn product_is_close(x: F64, y: F64, p: F32, q: F32, mean: F64) {
@@ -486,16 +397,6 @@ proof fn both_scales_are_close(p: F32, q: F32, mean: F64) {
     near(F64(p) * F64(q), mean, 4.1e-7 * mean + 1e-6)
   claim undoes(scale_squared(0.045, p, q), Weights.at(mean).chroma),
     undoes(scale_squared(0.015, p, q), Weights.at(mean).hue)
-
-  square_undoes(q.mul_add(0.045 * p, 1.0), chroma_scale(mean))
-  square_undoes(q.mul_add(0.015 * p, 1.0), hue_scale(mean))
-}
-
-proof fn square_undoes(rough: F32, scale: F64) {
-  require 0.999 <= rough <= 47.5, 0.999 <= scale <= 47.0, near(F64(rough), scale, 7e-7 * scale)
-  claim undoes(rough * rough, 1.0 / squared(scale))
-
-  prove near(F64(rough * rough), squared(scale), 1.6e-6 * squared(scale))
 }
 
 // CIE94's square for these offsets in L, a, b and chroma.
@@ -587,7 +488,6 @@ proof fn sum_is_unclamped(x: Shade, y: Shade, weights: Weights, size: F64) {
   fits_the_largest(x, size)
   fits_the_largest(y, size)
   product_is_less(x.a, x.b, y.a, y.b)
-  hue_is_positive(x, y)
   clamp_is_small(
     squared(x.l - y.l),
     squared(x.a - y.a),
@@ -603,8 +503,6 @@ proof fn product_is_less(a: F64, b: F64, c: F64, d: F64) {
   spec product = (a * a + b * b).sqrt() * (c * c + d * d).sqrt()
   claim a * c + b * d <= product + 1e-7
 
-  prove squared(a * d - b * c) >= 0.0
-  prove squared(a * c + b * d) <= (a * a + b * b) * (c * c + d * d) * (1.0 + 1e-14) + 1e-20
   product_of_roots(a * c + b * d, a * a + b * b, c * c + d * d)
 }
 
@@ -614,27 +512,6 @@ proof fn product_of_roots(x: F64, p: F64, q: F64) {
     0.0 <= q <= 2.1e6,
     x * x <= p * q * (1.0 + 1e-14) + 1e-20
   claim x <= p.sqrt() * q.sqrt() + 1e-7
-
-  product = p.sqrt() * q.sqrt()
-  prove 0.0 <= product <= 2.2e6
-  prove x * x <= product * product * (1.0 + 2e-14) + 1e-19
-  large_root_is_less(x, product)
-}
-
-proof fn large_root_is_less(x: F64, most: F64) {
-  require x.abs() <= 3e6, 0.0 <= most <= 2.2e6, x * x <= most * most * (1.0 + 2e-14) + 1e-19
-  claim x <= most + 1e-7
-
-  prove x * x <= squared(most + 1e-7) * (1.0 - 1e-14)
-
-  color.root_is_less(x, most + 1e-7)
-}
-
-proof fn hue_is_positive(x: Shade, y: Shade) {
-  require x.is_sound(1001.0),
-    y.is_sound(1001.0),
-    x.a * y.a + x.b * y.b <= x.chroma * y.chroma + 1e-7
-  claim squared(x.a - y.a) + squared(x.b - y.b) - squared(x.chroma - y.chroma) >= -3e-7
 }
 
 proof fn clamp_is_small(l: F64, a: F64, b: F64, chroma: F64, weights: Weights) {
@@ -663,18 +540,6 @@ proof fn weights_tame_scale(chroma: F64) {
     tames(Weights.at(chroma).hue, chroma_scale(chroma))
 
   prove squared(0.015 * chroma - 0.32) >= 0.0
-  prove chroma_scale(chroma) <= 1.135 * squared(hue_scale(chroma))
-
-  inverse_tames(squared(hue_scale(chroma)), chroma_scale(chroma))
-  inverse_tames(squared(chroma_scale(chroma)), chroma_scale(chroma))
-}
-
-proof fn inverse_tames(square: F64, scale: F64) {
-  require 0.999999 <= square <= 2300.0,
-    0.9999 <= scale <= 47.0,
-    scale <= 1.135 * square,
-    scale * scale <= 8.9 * square
-  claim tames(1.0 / square, scale)
 }
 
 spec fn is_term_close(rough: F64, exact: F64, error: F64, gap: F64) -> Bool {
@@ -694,8 +559,7 @@ proof fn term_is_close(offset: F64, rough: F32, weight: F64, scale: F64, error: 
   claim is_term_close(term(rough, weight), squared(offset) * weight, error, gap)
 
   offset_is_tamed(offset.abs(), weight, scale, error + 2e-7)
-  prove squared(offset) * weight <= 9.02 * squared(error + 2e-7) by { cases offset >= 0.0 }
-  prove 9.03 * squared(error + 2e-7) <= 9.1 * squared(error) + 1e-9 by { cases error >= 1e-4 }
+  prove 9.03 * squared(error + 2e-7) <= 9.1 * squared(error) + 1e-9
   square_moves(offset, F64(rough), weight, error, gap)
 }
 
@@ -703,7 +567,6 @@ proof fn offset_is_tamed(offset: F64, weight: F64, scale: F64, most: F64) {
   require 1e-7 <= most <= 3901.0, tames(weight, scale), 0.0 <= offset <= most * scale
   claim offset * weight <= 1.141 * most, offset * offset * weight <= 9.01 * most * most
 
-  prove offset * offset <= 1.0001 * (most * most) * (scale * scale)
   prove offset * offset * weight <= 1.0002 * (most * most) * (weight * scale * scale) + 1e-30
 }
 
@@ -798,25 +661,6 @@ proof fn first_terms(limit: F32, l: F32, chroma: F32, by_hue: F32, weight: F64) 
   spec whole = F64(limit) + term(l, 1.0) + term(chroma, weight)
   claim 0.0 <= term(l, 1.0) <= 5e6, 0.0 <= term(chroma, weight) <= 5e6, whole <= 4e7
   claim is_partial(sum, weight, F64(limit) - term(l, 1.0) + term(chroma, weight), whole, 2.3e-6)
-
-  rest = (-l).mul_add(l, limit)
-  prove 0.0 <= term(l, 1.0) <= 5e6, 0.0 <= term(chroma, weight) <= 5e6
-  prove near(
-    F64(chroma * chroma) * weight,
-    term(chroma, weight),
-    1e-7 * term(chroma, weight) + 1e-30,
-  )
-  scaled_sum(
-    rest,
-    by_hue,
-    chroma * chroma,
-    1.0,
-    weight,
-    F64(limit) - term(l, 1.0),
-    F64(limit) + term(l, 1.0),
-    term(chroma, weight),
-    1e-7,
-  )
 }
 
 // A sum that stands for `signed` once it's weighted, with an error in proportion to its terms.
@@ -881,8 +725,6 @@ proof fn scaled_sum(
   )
 
   (own, ratio, extra) = (F64(sum) * weight, F64(square) * undo, F64(more) * (undo * weight))
-  prove own.abs() <= 1.01 * whole
-  prove sum.abs() <= 4e11
   fused_rounds(sum, square, more, weight, undo)
   errors_add_up(
     F64(sum.mul_add(square, more)) * undo * weight,
@@ -992,15 +834,6 @@ proof fn last_product(chroma: F32, by_hue: F32, weights: Weights) {
   spec product = -(chroma * chroma * by_hue)
   claim 0.0 <= last <= 5e6, product.abs() <= 1e11
   claim near(F64(product) * (weights.chroma * weights.hue), -last, 2.2e-6 * (-last).abs() + 1e-29)
-
-  prove 0.0 <= last <= 5e6
-  ratio = F64(by_hue) * weights.hue
-  prove near(
-    F64(product) * (weights.chroma * weights.hue),
-    -(last * ratio),
-    1.3e-7 * (last * ratio) + 1e-30,
-  )
-  prove near(last * ratio, last, 2.01e-6 * last + 1e-30)
 }
 
 proof fn same_terms(x: F64, limit: F64, t: [F64; 5]) {
@@ -1065,9 +898,7 @@ proof fn margins_suffice(limit: F64, size: F64, error: F64, slack: F64, signed: 
   claim if error <= limit { slack >= 1e-9 }
   claim if slack >= 0.999 * F64(F32(band_for(limit, margin))) { error <= limit }
 
-  limits_are_close(limit, size)
   (square, band) = (F64(outer * outer), F64(F32(band_for(limit, margin))))
-  slack_is_between(slack, square, signed, whole, error, size)
   if error <= limit {
     outer_is_enough(limit, size, error, slack, square)
   } else {
@@ -1083,15 +914,6 @@ spec fn most_slack(square: F64, error: F64, size: F64) -> F64 {
   1.000006 * square - 0.99984 * squared(error) + 1.01 * drift(error, size) + 2e-6
 }
 
-proof fn slack_is_between(slack: F64, square: F64, signed: F64, whole: F64, error: F64, size: F64) {
-  require 0.0 <= square <= 2e7,
-    100.0 <= size <= 1001.0,
-    0.0 <= error <= 3900.0,
-    are_sums_close(signed, whole, error, size)
-  require near(slack, square - signed, 5e-6 * (square + whole))
-  claim least_slack(square, error, size) <= slack <= most_slack(square, error, size)
-}
-
 proof fn outer_is_enough(limit: F64, size: F64, error: F64, slack: F64, square: F64) {
   spec exact = squared(limit + margin_for(limit, size))
 
@@ -1102,9 +924,6 @@ proof fn outer_is_enough(limit: F64, size: F64, error: F64, slack: F64, square: 
   require least_slack(square, error, size) <= slack <= 2e15
 
   claim slack >= 1e-9
-
-  prove squared(error) <= squared(limit) * 1.0000001 + 1e-20,
-    drift(error, size) <= 1.001 * drift(limit, size)
 }
 
 proof fn band_is_enough(limit: F64, size: F64, error: F64, slack: F64, square: F64, band: F64) {
@@ -1120,7 +939,4 @@ proof fn band_is_enough(limit: F64, size: F64, error: F64, slack: F64, square: F
   claim slack < 0.999 * band
 
   prove squared(error - limit - 2.2e-6 * size) >= 0.0
-  prove (error - limit) * limit >= 0.0
-  prove 0.99984 * squared(error) - 4.3e-6 * size * error
-    >= 0.99983 * squared(limit) - 4.4e-6 * size * limit - 5e-12 * size * size - 1e-6
 }

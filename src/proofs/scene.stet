@@ -68,7 +68,6 @@ proof fn reach_covers(shades: [Shade], within: Tolerance, largest: F32) {
   spec reach = reach_for(within, largest)
   claim reach.is_sound(), every shade in shades { reach.covers(shade) }
 
-  prove 100.0 <= reach.size <= 1001.0
   prove every shade in shades { reach.covers(shade) } by { shade_fits(shade, largest, reach.size) }
 }
 
@@ -80,18 +79,5 @@ proof fn shade_fits(x: Shade, largest: F32, size: F64) {
   require identical(size, if largest > 100.0 { F64(largest) + 0.5 } else { 100.5 })
   claim reaches.fits(x, size)
 
-  prove not (x.chroma < 0.0)
-
-  rounds_under(x.l, largest, size)
-  rounds_under(x.chroma, largest, size)
   color.shade_is_sound(Lab { l: x.l, a: x.a, b: x.b }, size)
-}
-
-proof fn rounds_under(x: F64, largest: F32, size: F64) {
-  require F32(x).abs() <= largest <= F32(largest_size),
-    100.0 <= size <= 1001.0,
-    F64(largest) + 0.4 <= size
-  claim x.abs() <= size
-
-  prove -2000.0 <= x <= 2000.0
 }
