@@ -1,5 +1,7 @@
 // Chooses each fabric's recipe: the one that favors hue, unless that alone would get it flagged.
 
+part proofs/solver
+
 import ./color { Lab, Tolerance, difference }
 import ./gamut
 import ./lanes
@@ -35,10 +37,6 @@ pub spec fn is_answer(found: Match, press: Press, fabric: Fabric, allowed: Toler
 // The recipe is the brand's, or else the plain solver's.
 spec fn is_chosen(recipe: Recipe, press: Press, fabric: Fabric, allowed: Tolerance) -> Bool {
   recipe == (fabric.locked else plain.recipe_for(press, fabric.color, allowed))
-}
-
-spec fn first_choice(press: Press, fabric: Fabric) -> Recipe {
-  fabric.locked else plain.best_for(press, fabric.color, tuning.hue_weight)
 }
 
 // The color, the error and the flag are those of the recipe.
@@ -235,49 +233,4 @@ simd fn measure(press: Press, fabrics: [Fabric], allowed: Tolerance, edit matche
     found.error = difference(fabrics[at].color, found.printed)
     found.is_flagged = not (found.error <= allowed)
   }
-}
-
-spec fn lab_in(colors: [[F64; 8]; 3], lane: Int) -> Lab {
-  require 0 <= lane < 8
-
-  Lab { l: colors[0][lane], a: colors[1][lane], b: colors[2][lane] }
-}
-
-spec fn unlocked_before(fabrics: [Fabric], at: Int) -> Int {
-  require 0 <= at <= fabrics.size
-  claim 0 <= result <= at
-
-  if at == 0 {
-    0
-  } else {
-    unlocked_before(fabrics, at - 1) + Int(fabrics[at - 1].locked is none)
-  }
-}
-
-spec fn is_hopeless(press: Press, fabric: Fabric, allowed: Tolerance) -> Bool {
-  if fabric.color.is_measurable() { gamut.is_unreachable(press, fabric.color, allowed) }
-}
-
-proof fn first_stands(first: Match, press: Press, fabric: Fabric, allowed: Tolerance) {
-  require fabric.color.is_measurable()
-  require first.recipe == first_choice(press, fabric),
-    is_measured(first, press, fabric.color, allowed)
-  claim if not is_miss(first, fabric) or is_hopeless(press, fabric, allowed) {
-    is_answer(first, press, fabric, allowed)
-  }
-}
-
-proof fn retry_decides(
-  first: Match,
-  retry: Match,
-  press: Press,
-  fabric: Fabric,
-  allowed: Tolerance,
-) {
-  require is_miss(first, fabric)
-  require first.recipe == first_choice(press, fabric),
-    is_measured(first, press, fabric.color, allowed)
-  require retry.recipe == plain.best_for(press, fabric.color, 1.0),
-    is_measured(retry, press, fabric.color, allowed)
-  claim is_answer(if retry.is_flagged { first } else { retry }, press, fabric, allowed)
 }
