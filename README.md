@@ -39,7 +39,7 @@ fn separate(swatches: Swatches) {
 | Call | What it does |
 |-|-|
 | `Press.new(swatches, ink_limit)` | Describes a press. It fails if a swatch isn't a measurable color. |
-| `match_fabrics(press, fabrics, allowed = 2.0)` | Returns each fabric's `recipe`, its `printed` color, its `error` and `is_flagged`. It fails, with the fabric's index, if a color isn't measurable or a locked recipe is over the ink limit. |
+| `match_fabrics(press, fabrics, allowed = 2.0)` | Returns each fabric's `recipe`, its `printed` color, its `error` and `is_flagged`. It fails, with the first such fabric's index, if a color isn't measurable or a locked recipe is over the ink limit. |
 | `alike_pairs(matches, within = 1.0)` | Returns the indexes of every two fabrics whose printed colors are that close. |
 | `press.predict(recipe)` | Returns the color that a recipe prints. |
 | `difference(standard, sample)` | Returns the CIE94 difference, which is the unit of errors and tolerances. About 1 is just visible. |
@@ -51,7 +51,7 @@ A recipe's color is interpolated between the 16 swatches (src/press.stet). The s
 
 src/plain.stet explains the search, for one color at a time. src/lanes.stet runs it for 16 colors at once, and is what the package uses. src/gamut.stet saves the search that gives up hue, for most of the colors that no recipe could reach.
 
-To find pairs, src/parts.stet cuts the printed colors into small parts of space, src/partners.stet compares those in each part, and src/alike.stet lists the pairs in order.
+To find pairs, src/parts.stet cuts the printed colors into small parts of space, src/partners.stet compares those in each part, and src/alike.stet lists the pairs in order. They work on the F32 copies in src/scene.stet, with the margins in src/reach.stet, and settle a doubtful pair in F64.
 
 ## Speed
 Both calls share their work among the cores, and give the same answers on any number of them. `STET_CORES` limits how many they use. In a server's request they use one.
@@ -70,24 +70,41 @@ bench/main.stet compares the searches on one core, where the one in lanes is abo
 The number of pairs, and the time and memory to list them, grow with the square of the number of fabrics. A library of 200,000 makes about 16 million, in 0.12 s, and each takes 24 bytes.
 
 ## What's proved
-- When `match_fabrics` succeeds, it returns one match for each fabric.
+These are claims on the public calls, in inkmatch.stet, and they hold for every press, list and tolerance. The lemmas are in src/proofs/.
 
-That each amount is a whole number from 0 to 100 is part of its type, and is checked as a recipe is made.
-
-## What's only tested
-These are `tested claim`s, whose proofs are still to be written for the tuned code:
-- No recipe is over the ink limit.
+`match_fabrics`:
+- It returns one match for each fabric.
+- No recipe is over the ink limit, and each amount is a whole number from 0 to 100.
 - A locked recipe comes back unchanged.
+- Every other fabric gets the recipe that the plain solver (`plain.recipe_for`) gives it, whatever else is in the list. So neither the lanes nor skipping a second search changes an answer.
 - Each printed color and error is what `predict` and `difference` give for the rounded recipe.
 - A fabric is flagged exactly when its error isn't within the allowed difference.
-- `match_fabrics` never panics, and fails only for the two reasons above, and always for them.
-- The lanes give exactly the plain solver's recipes, whatever else is in the batch.
-- The pairs are exactly those that comparing every two finds, so none is false, missed or listed twice.
+- It fails exactly when a fabric isn't measurable or has a locked recipe over the limit. The failure has the index of the first such fabric, and says which is wrong with it.
 
-These have ordinary tests:
-- `match_fabrics` ends.
-- A color that some recipe reaches is never ruled out by src/gamut.stet.
-- The formulas for a printed color and for the differences.
+`alike_pairs`:
+- Every pair's printed colors are within the tolerance, and its `difference` is theirs.
+- No such pair is missed.
+- Pairs are in order of their indexes, and none is listed twice.
+
+Neither call ever panics, and both always end. A caller can prove the same of its own use of them, as test/caller.stet does.
+
+### Where the proofs stop
+- They assume that memory doesn't run out, that the work on several cores gives what a plain loop would, and that the processor's floats are IEEE's. They say nothing about time.
+- The claims and the code share the formulas for a printed color and for the differences, and the test of what's measurable. That those are the right ones is only tested.
+- The recipes are proved to be the plain solver's, and not to be good ones.
+
+### What rests on the F32 margins
+| Margins in | If one were too small |
+|-|-|
+| src/reach.stet | A pair near the tolerance could be missed, or listed falsely. |
+| src/gamut.stet | A color could miss the second search, and so be flagged needlessly and not get the plain solver's recipe. Its error and flag would still be true of the recipe that it got. |
+
+Both are proved wide enough for the worst case of every rounding, as part of the claims above, so `stet prove` fails if one is made too small. test/margins.stet also tries them in a built program, on colors that are right at a limit. It can pass a margin that the proof refuses, since it doesn't find the very worst case.
+
+## What's only tested
+- The formulas for a printed color and for the differences, and which colors are measurable.
+- `Press.new` accepts good swatches, puts each in its place, and names a bad one.
+- A built program, on its real cores and vector instructions, agrees with the plain solver and with comparing every two colors (the scripts in test/).
 - The recipes are good. The search is local, so it doesn't promise the best of all recipes. On three sample presses, a color that can be printed is matched to within 1. Against a search of every recipe (slow/exhaustive.stet), no color was flagged that some recipe brings inside the allowed difference with 0.75 to spare, or with 7.5% to spare for a difference over 10.
 - Hue is favored.
 
