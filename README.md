@@ -86,7 +86,7 @@ These are claims on the public calls, in inkmatch.stet, and they hold for every 
 - No such pair is missed.
 - Pairs are in order of their indexes, and none is listed twice.
 
-Neither call ever panics, and both always end. A caller can prove the same of its own use of them, as test/caller.stet does.
+Neither call ever panics, and both always end. A caller can prove the same of its own use of them, as test/caller.stet does. A project that adds the package proves its lemmas again, which takes a minute or two the first time. slow/added.sh checks that it can, so run that after changing a proof.
 
 ### Where the proofs stop
 - They assume that memory doesn't run out, that the work on several cores gives what a plain loop would, and that the processor's floats are IEEE's. They say nothing about time.

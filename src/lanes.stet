@@ -364,7 +364,7 @@ inline fn aim(edit miss: Miss, model: Model, l: Row, a: Row, b: Row, hue_weight:
   }
 
   prove every lane in 0..width {
-    identical(four(turn, lane), turn_for(a[lane], b[lane], hue_weight))
+    identical(four(turn, lane), plain.turn_for(a[lane], b[lane], hue_weight))
   }
 
   for lane in 0..width { miss.lightness[lane] = model[0][0] - l[lane] }
@@ -401,7 +401,6 @@ inline fn aim(edit miss: Miss, model: Model, l: Row, a: Row, b: Row, hue_weight:
       }
     }
   } by {
-    terms_of_miss(model, target, hue_weight, term)
     cases part
   }
 }
@@ -707,7 +706,6 @@ inline fn Batch.advance(edit self, barrier: F32, is_last: Bool) {
         -@added[lane]
       }
 
-      proof wall_advanced((old @walls).in_lane(lane), @change_in(lane), barrier, wall)
       if not is_last {
         force = (-@stiffness(wall, lane)).mul_add(wider, barrier * @nearness[wall][lane])
         @walls.force[wall][lane] = larger(force, tuning.force_kept * @walls.force[wall][lane])

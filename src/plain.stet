@@ -91,6 +91,12 @@ fn polynomial(values: [F64]) -> Polynomial {
 }
 
 pub fn miss_from(model: [Polynomial; 3], target: Lab, hue_weight: F32) -> Miss {
+  claim is_aimed(result.parts, model, target, hue_weight, 16)
+  claim identical(
+    (result.past_gray_scale, result.past_gray_offset),
+    past_gray_for(F32(target.a), F32(target.b), hue_weight),
+  )
+
   (l, a, b) = (F32(target.l), F32(target.a), F32(target.b))
   chroma = (a * a + b * b).sqrt()
 
@@ -107,6 +113,8 @@ pub fn miss_from(model: [Polynomial; 3], target: Lab, hue_weight: F32) -> Miss {
 
   var parts = offset
   for term in 0..16 {
+    invariant is_aimed(parts, model, target, hue_weight, term)
+
     parts[1][term] = offset[1][term].mul_add(along * cos, offset[2][term] * (along * sin))
     parts[2][term] = offset[2][term].mul_add(across * cos, -offset[1][term] * (across * sin))
   }
@@ -146,10 +154,20 @@ pub fn value_at(polynomial: Polynomial, amounts: [F32; 4]) -> F32 {
 
 // The same steps, except that one ink's keeps the terms that it multiplies.
 pub fn slope_at(polynomial: Polynomial, amounts: [F32; 4], varied: Int) -> F32 {
+  claim identical(result, slope_term(polynomial, amounts, varied, 0, 0))
+
   var terms = polynomial
   for ink in reverse 0..4 {
+    invariant every t in 0..1 << ink {
+      identical(terms[t], slope_term(polynomial, amounts, varied, ink, t))
+    }
+
     bit = 1 << ink
     for term in 0..bit {
+      invariant every t in 0..2 * bit {
+        identical(terms[t], slope_term(polynomial, amounts, varied, ink + Int(t >= term), t))
+      }
+
       with_ink = terms[term + bit]
       terms[term] = if ink == varied {
         with_ink
@@ -281,9 +299,13 @@ pub fn change_for(system: Equations, limit_stiffness: F32) -> [F32; 9] {
 
 // Takes as much of the change as stays inside the walls, and updates their forces.
 pub fn advanced(walls: Walls, change: [F32; 9], barrier: F32) -> Walls {
+  claim every wall in 0..9 { result.has_moved(walls, change, barrier, wall) }
+
   stride = stride_for(walls, change)
   var next = walls
   for wall in 0..9 {
+    invariant every done in 0..wall { next.has_moved(walls, change, barrier, done) }
+
     force = (-walls.stiffness(wall)).mul_add(change[wall], barrier * walls.nearness(wall))
     least = tuning.force_kept * walls.force[wall]
     next.force[wall] = if force > least { force } else { least }

@@ -81,9 +81,10 @@ pub fn solve(press: Press, fabrics: [Fabric], allowed: Tolerance, edit matches: 
   measure(press, fabrics, allowed, edit matches)
 
   near_misses = worth_retrying(press, fabrics, matches, allowed)
-  closest = lanes.best_recipes(press, near_misses.map(at => fabrics[at].color), 1.0)
+  missed = fabrics_at(fabrics, near_misses)
+  closest = lanes.best_recipes(press, missed.map(fabric => fabric.color), 1.0)
   var retries = closest.map(recipe => Match { ..blank, recipe })
-  measure(press, near_misses.map(at => fabrics[at]), allowed, edit retries)
+  measure(press, missed, allowed, edit retries)
   spec firsts = matches
   prove every k, found in matches {
     near_misses.has(k) or is_answer(found, press, fabrics[k], allowed)
@@ -110,6 +111,19 @@ pub fn solve(press: Press, fabrics: [Fabric], allowed: Tolerance, edit matches: 
 
     if not retries[i].is_flagged { matches[at] = retries[i] }
   }
+}
+
+// With a closure in place of this loop, a program that adds the package couldn't prove that it
+// never panics.
+fn fabrics_at(fabrics: [Fabric], positions: [Int]) -> List<Fabric> {
+  proved require every at in positions { 0 <= at < fabrics.size }
+  claim result.size == positions.size,
+    every i, at in positions { identical(result[i], fabrics[at]) }
+
+  var picked = List<Fabric>()
+  picked.reserve(positions.size)
+  for at in positions { picked.push(fabrics[at]) }
+  picked
 }
 
 // Holding on to the hue can leave a color outside the allowed difference when a slightly different

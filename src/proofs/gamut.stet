@@ -181,7 +181,29 @@ proof fn light_is_lifted(from: F32, to: F32, fewer: Int, more: Int, floor: F32, 
 
   (spare, excess, span) = (limit - 100 * fewer, 100 * more - limit, 100 * (more - fewer))
   mean_is_close(from, to, spare, span)
+  blend_is_above(from, to, F64(spare) / F64(span), mean_at(limit, fewer, more, from, to), floor)
   lever(F64(from), F64(to), F64(spare), F64(excess), F64(span), low)
+  spare_ink_lifts(from, fewer, bonus_for(low, to, excess), low, limit)
+}
+
+proof fn blend_is_above(from: F32, to: F32, share: F64, mean: F32, floor: F32) {
+  require -3200.0 <= from <= 3200.0,
+    -3200.0 <= to <= 3200.0,
+    -4000.0 <= floor <= 3200.0,
+    0.0 <= share <= 5.0
+  require mean.abs() <= 3e4,
+    not (mean < floor),
+    near(F64(mean), blend(F64(from), F64(to), share), 0.0016)
+  claim blend(F64(from), F64(to), share) >= F64(floor) - 0.0017
+}
+
+proof fn spare_ink_lifts(height: F32, inks: Int, bonus: F64, floor: F64, limit: InkLimit) {
+  require -3200.0 <= height <= 3200.0,
+    0 <= 100 * inks <= limit,
+    bonus.abs() <= 1e4,
+    floor.abs() <= 4001.0
+  require F64(height) - bonus * F64(limit - 100 * inks) >= floor - 1e-7
+  claim is_lifted(height, inks, bonus, floor, limit)
 }
 
 proof fn mean_is_close(from: F32, to: F32, part: Int, whole: Int) {

@@ -320,22 +320,6 @@ spec fn Batch.has_row(
     and identical(@change[ink][lane], plain.pull_on(ink, own, slope, walls, barrier))
 }
 
-spec fn turn_for(a: F32, b: F32, hue_weight: F32) -> [F32; 4] {
-  chroma = (a * a + b * b).sqrt()
-  (cos, sin) = if chroma < 0.001 { (F32(1), F32(0)) } else { (a / chroma, b / chroma) }
-  along = 1.0 / (1.0 + 0.045 * chroma)
-  across = (1.0 + (hue_weight - 1.0) * min(chroma / tuning.colorful, 1.0)) / (1.0 + 0.015 * chroma)
-  [along * cos, along * sin, across * cos, across * sin]
-}
-
-spec fn turned(model: Model, a: F32, b: F32, turn: [F32; 4], term: Int) -> (F32, F32) {
-  require 0 <= term < 16
-
-  off_a = if term == 0 { model[1][0] - a } else { model[1][term] }
-  off_b = if term == 0 { model[2][0] - b } else { model[2][term] }
-  (off_a.mul_add(turn[0], off_b * turn[1]), off_b.mul_add(turn[2], -off_a * turn[3]))
-}
-
 spec fn Miss.is_turned(
   self,
   model: Model,
@@ -349,22 +333,7 @@ spec fn Miss.is_turned(
 
   identical(
     (@sideways[0][term][lane], @sideways[1][term][lane]),
-    turned(model, a[lane], b[lane], four(turn, lane), term),
-  )
-}
-
-proof fn terms_of_miss(model: Model, target: Lab, hue_weight: F32, term: Int) {
-  require 0 <= term < 16
-
-  spec parts = plain.miss_from(model, target, hue_weight).parts
-  spec turn = turn_for(F32(target.a), F32(target.b), hue_weight)
-  claim identical(
-    parts[0][term],
-    if term == 0 { model[0][0] - F32(target.l) } else { model[0][term] },
-  )
-  claim identical(
-    (parts[1][term], parts[2][term]),
-    turned(model, F32(target.a), F32(target.b), turn, term),
+    plain.turned(model, a[lane], b[lane], four(turn, lane), term),
   )
 }
 
@@ -395,18 +364,6 @@ spec fn Batch.has_advanced(
   }
 }
 
-proof fn wall_advanced(walls: plain.Walls, change: [F32; 9], barrier: F32, wall: Int) {
-  require 0 <= wall < 9
-
-  spec next = plain.advanced(walls, change, barrier)
-  spec force = (-walls.stiffness(wall)).mul_add(change[wall], barrier * walls.nearness(wall))
-  claim identical(next.force[wall], larger(force, tuning.force_kept * walls.force[wall]))
-  claim identical(
-    next.room[wall],
-    change[wall].mul_add(plain.stride_for(walls, change), walls.room[wall]),
-  )
-}
-
 proof fn value_by_horner(p: plain.Polynomial, x: [F32; 4]) {
   claim identical(plain.value_at(p, x), with_ymk(p, x, 1).mul_add(x[0], with_ymk(p, x, 0)))
 }
@@ -421,6 +378,11 @@ proof fn slopes_by_horner(p: plain.Polynomial, x: [F32; 4]) {
       .mul_add(x[0], with_k(p, x, 6).mul_add(x[1], with_k(p, x, 4))),
   )
   claim identical(plain.slope_at(p, x, 3), with_ym(p, x, 9).mul_add(x[0], with_ym(p, x, 8)))
+
+  unfold plain.slope_term(p, x, 0, 0, 0) 5
+  unfold plain.slope_term(p, x, 1, 0, 0) 5
+  unfold plain.slope_term(p, x, 2, 0, 0) 5
+  unfold plain.slope_term(p, x, 3, 0, 0) 5
 }
 
 // A term of a polynomial, once the amounts of some inks are fixed.

@@ -159,3 +159,84 @@ pub spec fn best_for(press: Press, target: Lab, hue_weight: F32) -> Recipe {
 
   best_recipe(miss_from(model_of(press), target, hue_weight), press.ink_limit)
 }
+
+// What a miss is multiplied by, along the hue and across it.
+spec fn scales_for(chroma: F32, hue_weight: F32) -> (F32, F32) {
+  favor = 1.0 + (hue_weight - 1.0) * min(chroma / tuning.colorful, 1.0)
+  (1.0 / (1.0 + 0.045 * chroma), favor / (1.0 + 0.015 * chroma))
+}
+
+spec fn past_gray_for(a: F32, b: F32, hue_weight: F32) -> (F32, F32) {
+  chroma = (a * a + b * b).sqrt()
+  (along, across) = scales_for(chroma, hue_weight)
+  extra = (across * across - along * along).sqrt()
+  (extra / along, extra * chroma)
+}
+
+pub spec fn turn_for(a: F32, b: F32, hue_weight: F32) -> [F32; 4] {
+  chroma = (a * a + b * b).sqrt()
+  (cos, sin) = if chroma < 0.001 { (F32(1), F32(0)) } else { (a / chroma, b / chroma) }
+  (along, across) = scales_for(chroma, hue_weight)
+  [along * cos, along * sin, across * cos, across * sin]
+}
+
+pub spec fn turned(
+  model: [Polynomial; 3],
+  a: F32,
+  b: F32,
+  turn: [F32; 4],
+  term: Int,
+) -> (F32, F32) {
+  require 0 <= term < 16
+
+  off_a = if term == 0 { model[1][0] - a } else { model[1][term] }
+  off_b = if term == 0 { model[2][0] - b } else { model[2][term] }
+  (off_a.mul_add(turn[0], off_b * turn[1]), off_b.mul_add(turn[2], -off_a * turn[3]))
+}
+
+// A term of a slope, once the inks from `ink` on have been taken out.
+pub spec fn slope_term(
+  polynomial: Polynomial,
+  amounts: [F32; 4],
+  varied: Int,
+  ink: Int,
+  term: Int,
+) -> F32 {
+  require 0 <= ink <= 4, 0 <= term < 1 << ink
+  decreases 4 - ink
+
+  if ink == 4 { return polynomial[term] }
+  with_ink = slope_term(polynomial, amounts, varied, ink + 1, term + (1 << ink))
+  if ink == varied { return with_ink }
+  with_ink.mul_add(amounts[ink], slope_term(polynomial, amounts, varied, ink + 1, term))
+}
+
+spec fn Walls.has_moved(self, before: Walls, change: [F32; 9], barrier: F32, wall: Int) -> Bool {
+  require 0 <= wall < 9
+
+  force = (-before.stiffness(wall)).mul_add(change[wall], barrier * before.nearness(wall))
+  least = tuning.force_kept * before.force[wall]
+  identical(@force[wall], if force > least { force } else { least })
+    and identical(@room[wall], change[wall].mul_add(stride_for(before, change), before.room[wall]))
+}
+
+spec fn is_aimed(
+  parts: [Polynomial; 3],
+  model: [Polynomial; 3],
+  target: Lab,
+  hue_weight: F32,
+  terms: Int,
+) -> Bool {
+  require terms <= 16
+
+  (l, a, b) = (F32(target.l), F32(target.a), F32(target.b))
+  (every term in 0..16 {
+    identical(parts[0][term], if term == 0 { model[0][0] - l } else { model[0][term] })
+  })
+    and every term in 0..terms {
+      identical(
+        (parts[1][term], parts[2][term]),
+        turned(model, a, b, turn_for(a, b, hue_weight), term),
+      )
+    }
+}

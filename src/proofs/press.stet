@@ -130,6 +130,67 @@ proof fn shares_add_up(recipe: Recipe) {
   four_shares(recipe, 1, 0)
   four_shares(recipe, 0, 1)
   four_shares(recipe, 1, 1)
+  (y, k) = (
+    (area(recipe.yellow, 0), area(recipe.yellow, 1)),
+    (area(recipe.black, 0), area(recipe.black, 1)),
+  )
+  shares: [F64; 4] = [y.0 * k.0, y.1 * k.0, y.0 * k.1, y.1 * k.1]
+  (first_two, last_two) =
+    (F64(recipe.cyan) + F64(recipe.magenta), F64(recipe.yellow) + F64(recipe.black))
+  two_inks_share(y, k, F64(recipe.yellow), F64(recipe.black))
+  four_areas(
+    [area_sum(recipe, 4), area_sum(recipe, 8), area_sum(recipe, 12), area_sum(recipe, 16)],
+    shares,
+    last_two,
+  )
+  four_inks(
+    [ink_sum(recipe, 4), ink_sum(recipe, 8), ink_sum(recipe, 12), ink_sum(recipe, 16)],
+    shares,
+    first_two,
+    last_two,
+  )
+  total_is_near(ink_sum(recipe, 16), recipe)
+}
+
+proof fn two_inks_share(y: (F64, F64), k: (F64, F64), yellow: F64, black: F64) {
+  require 0.0 <= y.0 <= 1.001, 0.0 <= y.1 <= 1.001, 0.0 <= k.0 <= 1.001, 0.0 <= k.1 <= 1.001
+  require 0.0 <= yellow <= 100.0,
+    near(y.0, 1.0 - yellow / 100.0, 2e-15),
+    near(y.1, yellow / 100.0, 2e-15)
+  require 0.0 <= black <= 100.0,
+    near(k.0, 1.0 - black / 100.0, 2e-15),
+    near(k.1, black / 100.0, 2e-15)
+  claim are_shares([y.0 * k.0, y.1 * k.0, y.0 * k.1, y.1 * k.1], 1.0, yellow + black, 2e-14)
+}
+
+proof fn four_areas(sums: [F64; 4], s: [F64; 4], ink: F64) {
+  require are_shares(s, 1.0, ink, 2e-14)
+  require 0.0 <= sums[0] <= 40.0,
+    0.0 <= sums[1] <= 40.0,
+    0.0 <= sums[2] <= 40.0,
+    0.0 <= sums[3] <= 40.0
+  require near(sums[0], 0.0 + s[0], 2e-13), near(sums[1], sums[0] + s[1], 2e-13)
+  require near(sums[2], sums[1] + s[2], 2e-13), near(sums[3], sums[2] + s[3], 2e-13)
+  claim near(sums[3], 1.0, 2e-12)
+}
+
+proof fn four_inks(sums: [F64; 4], s: [F64; 4], base: F64, ink: F64) {
+  require are_shares(s, 1.0, ink, 2e-14), 0.0 <= base <= 201.0
+  require 0.0 <= sums[0] <= 1e4, 0.0 <= sums[1] <= 1e4, 0.0 <= sums[2] <= 1e4, 0.0 <= sums[3] <= 1e4
+  require near(sums[0], 0.0 + s[0] * (base + 0.0), 1e-10)
+  require near(sums[1], sums[0] + s[1] * (base + 100.0), 1e-10)
+  require near(sums[2], sums[1] + s[2] * (base + 100.0), 1e-10)
+  require near(sums[3], sums[2] + s[3] * (base + 200.0), 1e-10)
+  claim near(sums[3], base + ink, 6e-10)
+}
+
+proof fn total_is_near(ink: F64, recipe: Recipe) {
+  require near(
+    ink,
+    (F64(recipe.cyan) + F64(recipe.magenta)) + (F64(recipe.yellow) + F64(recipe.black)),
+    6e-10,
+  )
+  claim near(ink, F64(recipe.total()), 1e-9)
 }
 
 // What's added by the four swatches that have the same yellow and black.
