@@ -44,4 +44,4 @@ fn main() {
 }
 END
 
-stet prove --fix
+stet prove --fix --fresh

@@ -394,10 +394,6 @@ inline fn Positions.list(
 
   var color: Size = from.first, skip: Size = from.skip, done: Size = 0
   while done < count {
-    invariant done <= count,
-      @has(scene, place, done),
-      color <= spots.size,
-      skip <= scene.partners(color).size
     invariant done == count or place_of(scene, color) + skip == place + done
     decreases spots.size - color
 

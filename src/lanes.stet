@@ -369,10 +369,6 @@ inline fn aim(edit miss: Miss, model: Model, l: Row, a: Row, b: Row, hue_weight:
 
   for lane in 0..width { miss.lightness[lane] = model[0][0] - l[lane] }
   for term in 0..16 {
-    invariant every t in 0..term {
-      every j in 0..width { miss.is_turned(model, a, b, turn, t, j) }
-    }
-
     for lane in 0..width {
       invariant every t in 0..term {
         every j in 0..width { miss.is_turned(model, a, b, turn, t, j) }
@@ -400,8 +396,6 @@ inline fn aim(edit miss: Miss, model: Model, l: Row, a: Row, b: Row, hue_weight:
         }
       }
     }
-  } by {
-    cases part
   }
 }
 

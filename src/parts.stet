@@ -319,7 +319,6 @@ simd fn Columns.divide(edit self, part: Part, cut: Cut, scene: Scene) -> (Part, 
   while from < part.size {
     invariant lower == below.kept(from).size, upper == above.kept(from).size
     invariant @hold(scene, start, part.members, from)
-    invariant @hold(scene, start, below.kept(from), 0)
     invariant @hold(scene, upper_start, above.kept(from), 0)
 
     (colors, at) = @rows_at(start + from)
@@ -337,34 +336,7 @@ simd fn Columns.divide(edit self, part: Part, cut: Cut, scene: Scene) -> (Part, 
       0,
       start + below.kept(from).size,
     )
-    proof stays_held(
-      first,
-      second,
-      scene,
-      start,
-      part.members,
-      from + 8,
-      start + below.kept(from).size,
-    )
     upper += @put(upper_start + upper, colors, sides.1, proof_only(above), proof_only(from))
-    proof stays_held(
-      second,
-      self,
-      scene,
-      start,
-      below.kept(from + 8),
-      0,
-      upper_start + above.kept(from).size,
-    )
-    proof stays_held(
-      second,
-      self,
-      scene,
-      start,
-      part.members,
-      from + 8,
-      upper_start + above.kept(from).size,
-    )
     from += 8
   }
 

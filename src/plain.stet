@@ -113,8 +113,6 @@ pub fn miss_from(model: [Polynomial; 3], target: Lab, hue_weight: F32) -> Miss {
 
   var parts = offset
   for term in 0..16 {
-    invariant is_aimed(parts, model, target, hue_weight, term)
-
     parts[1][term] = offset[1][term].mul_add(along * cos, offset[2][term] * (along * sin))
     parts[2][term] = offset[2][term].mul_add(across * cos, -offset[1][term] * (across * sin))
   }
@@ -164,10 +162,6 @@ pub fn slope_at(polynomial: Polynomial, amounts: [F32; 4], varied: Int) -> F32 {
 
     bit = 1 << ink
     for term in 0..bit {
-      invariant every t in 0..2 * bit {
-        identical(terms[t], slope_term(polynomial, amounts, varied, ink + Int(t >= term), t))
-      }
-
       with_ink = terms[term + bit]
       terms[term] = if ink == varied {
         with_ink
@@ -304,8 +298,6 @@ pub fn advanced(walls: Walls, change: [F32; 9], barrier: F32) -> Walls {
   stride = stride_for(walls, change)
   var next = walls
   for wall in 0..9 {
-    invariant every done in 0..wall { next.has_moved(walls, change, barrier, done) }
-
     force = (-walls.stiffness(wall)).mul_add(change[wall], barrier * walls.nearness(wall))
     least = tuning.force_kept * walls.force[wall]
     next.force[wall] = if force > least { force } else { least }
@@ -345,8 +337,6 @@ pub fn eliminated(system: Equations) -> Equations {
   var m = system.matrix, x = system.right_side
   for pivot in 0..4 {
     for row in pivot + 1..4 {
-      invariant system.became(m, x, (pivot, row, 0))
-
       factor = -m[pivot][row] * (1.0 / m[pivot][pivot])
       for column in row..4 {
         invariant system.became(m, x, (pivot, row, column))

@@ -72,7 +72,6 @@ pub fn solve(press: Press, fabrics: [Fabric], allowed: Tolerance, edit matches: 
   var used = 0
   for at, fabric in fabrics {
     invariant used == unlocked_before(fabrics, at)
-    invariant every i in 0..at { matches[i].recipe == first_choice(press, fabrics[i]) }
 
     matches[at].recipe = fabric.locked else favored[used]
     if fabric.locked is none { used += 1 }
@@ -196,7 +195,6 @@ simd fn measure(press: Press, fabrics: [Fabric], allowed: Tolerance, edit matche
   claim every at, found in matches { is_measured(found, press, fabrics[at].color, allowed) }
 
   for from in 0..fabrics.size - 7 by 8 {
-    invariant every i, found in matches { found.recipe == (old matches)[i].recipe }
     invariant every i in 0..from { is_measured(matches[i], press, fabrics[i].color, allowed) }
 
     var inks = [[0; 8]; 4], cloth = [[0.0; 8]; 3], printed = [[0.0; 8]; 3], errors = [0.0; 8]

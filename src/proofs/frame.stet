@@ -103,8 +103,6 @@ proof fn cosine_is_close(a: F64, chroma: F64, rough: F32) {
   require near(F64(rough), chroma, 4e-7 * chroma + 1e-12)
   claim near(F64(F32(a) / rough), a / chroma, 1e-6)
 
-  prove near(a / F64(rough), a / chroma, 5e-7)
-
   quotient_rounds(a, rough)
 }
 
@@ -193,13 +191,6 @@ proof fn weights_are_close(chroma: F64, rough: F32) {
   claim is_root(1.0 / (1.0 + 0.045 * rough), Weights.at(chroma).chroma)
   claim is_root(1.0 / (1.0 + 0.015 * rough), Weights.at(chroma).hue)
   claim if rough < 0.001 { Weights.at(chroma).hue <= 1.0001 * Weights.at(chroma).chroma }
-
-  inverse_is_close(hue_scale(chroma), 1.0 + 0.015 * rough)
-}
-
-proof fn inverse_is_close(scale: F64, rough: F32) {
-  require 0.9999 <= scale <= 34.0, 0.9999 <= rough <= 34.0, near(F64(rough), scale, 1e-6 * scale)
-  claim is_root(1.0 / rough, 1.0 / squared(scale))
 }
 
 proof fn share_is_close(chroma: F64, rough: F32, allowed: F64) {

@@ -378,11 +378,6 @@ proof fn slopes_by_horner(p: plain.Polynomial, x: [F32; 4]) {
       .mul_add(x[0], with_k(p, x, 6).mul_add(x[1], with_k(p, x, 4))),
   )
   claim identical(plain.slope_at(p, x, 3), with_ym(p, x, 9).mul_add(x[0], with_ym(p, x, 8)))
-
-  unfold plain.slope_term(p, x, 0, 0, 0) 5
-  unfold plain.slope_term(p, x, 1, 0, 0) 5
-  unfold plain.slope_term(p, x, 2, 0, 0) 5
-  unfold plain.slope_term(p, x, 3, 0, 0) 5
 }
 
 // A term of a polynomial, once the amounts of some inks are fixed.

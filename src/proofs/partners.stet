@@ -366,12 +366,6 @@ proof fn one_more_hit(
   claim next.has_hits(scene, groups, hits.with_item_at(trail.notes.size, hit))
   claim next.seconds.size <= trail.seconds.size + hit.near.count_ones(),
     hit.near.count_ones() <= width
-
-  prove every number in 0..trail.notes.size {
-    next.has_hit(scene, groups, number, hits[number])
-  } by {
-    prove trail.has_hit(scene, groups, number, hits[number])
-  }
 }
 
 proof fn one_more_mark(earlier: Trail, trail: Trail, scene: Scene, marks: [Mark], mark: Mark) {

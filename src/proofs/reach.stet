@@ -280,8 +280,6 @@ proof fn sideways_stays(
 
   if outer < 40.0 {
     gap_stays(own, other, (error + 2e-7) * scale, size, F32(spread_for(outer)) * rough)
-  } else {
-    gap_stays(own, other, 2003.0, size, F32(everywhere) * rough)
   }
 }
 
