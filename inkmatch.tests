@@ -14,6 +14,16 @@ test "a color that the press can't reach is flagged, and one that it can isn't" 
   expect matches[1].error > 10.0 and matches[1].is_flagged
 }
 
+test "a deep blue that can't be printed gets cyan and magenta, and not mostly black" {
+  (paper, limit, blue, rival) = each(
+    (Paper.coated, 200, lab(16.3, 26.8, -59.5), recipe(100, 99, 0, 1)),
+    (Paper.lightweight, 240, lab(12.4, 15.6, -38.3), recipe(100, 100, 0, 40)),
+  )
+  press = press_for(paper, limit)
+  found = match_fabrics(press, unlocked([blue]))[0]
+  expect found.error < difference(blue, press.predict(rival)) + 0.5
+}
+
 test "the error is that of the rounded recipe" {
   // Some black between 40% and 41% would be a perfect match, and a whole amount can't be.
   press = press_for(:coated, 41)
