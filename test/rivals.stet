@@ -1,0 +1,66 @@
+// Checks the recipes for colors that a press can't print, against every recipe in steps of 10%.
+
+import parallel
+
+import inkmatch { Lab, Press, Recipe }
+
+import ../src/lanes
+import ../src/plain
+import ../src/samples { Paper, lab, press_for, random_colors, recipe }
+import ../src/tuning
+
+data Rival { inks: Recipe, printed: Lab }
+
+fn main() -> u8 {
+  var problems = List<Text>()
+  for paper in Paper.all {
+    for limit in [100, 150, 200, 220, 240, 300, 400] {
+      press = press_for(paper, limit)
+      rivals = rivals_on(press)
+      found = short_searches(press, rivals, fabric_colors(limit))
+      problems.append(found.map(problem => "{paper} at {limit}%: {problem}"))
+    }
+  }
+
+  for problem in problems.first_items(10) { Console.print(problem) }
+  Console.print("{problems.size} recipes were beaten")
+  if problems.is_empty() { 0 } else { 1 }
+}
+
+// Half are dark, which is where the ink limit matters.
+fn fabric_colors(seed: Int) -> List<Lab> {
+  random_colors(seed, 2000).flat_map(x => [x, lab(0.4 * x.l, x.a, x.b)])
+}
+
+fn rivals_on(press: Press) -> List<Rival> {
+  List
+    .filled_by(11.pow(4), n => [n % 11, n / 11 % 11, n / 121 % 11, n / 1331])
+    .map(([c, m, y, k]) => recipe(10 * c, 10 * m, 10 * y, 10 * k))
+    .filter(inks => inks.total() <= press.ink_limit)
+    .map(inks => Rival { inks, printed: press.predict(inks) })
+}
+
+// By a search's own measure, no rival may be visibly better than what it finds.
+fn short_searches(press: Press, rivals: [Rival], colors: [Lab]) -> List<Text> {
+  model = plain.model_of(press)
+  [tuning.hue_weight, 1.0].flat_map(weight => {
+    recipes = lanes.best_recipes(press, colors, weight)
+    parallel
+      .filled_by(colors.size, at => {
+        (color, miss) = (colors[at], plain.miss_from(model, colors[at], weight))
+        to_beat = plain.cost_of(miss, recipes[at]).sqrt() - 1.0
+        rivals
+          .first_where(rival => {
+            is_in_running(rival, color, F64(to_beat))
+              and plain.cost_of(miss, rival.inks).sqrt() < to_beat
+          })
+          .map(rival => "the search for {color} ends at {recipes[at]}, short of {rival.inks}")
+      })
+      .filter_map(problem => problem)
+  })
+}
+
+// Lightness is part of every measure, so this saves working out the rest for most rivals.
+fn is_in_running(rival: Rival, color: Lab, to_beat: F64) -> Bool {
+  (rival.printed.l - color.l).abs() < to_beat
+}
