@@ -31,9 +31,10 @@ test "hue gives way when that brings a color within the allowed difference, and 
 
 test "a color that the first search misses by a long way still gets the second" {
   press = odd_press(16, 160)
+  mauve = lab(40.0, 20.0, 0.0)
   teal = lab(42.76267722598496, -20.645972230393646, -2.085340344648637)
-  expect error_of(press, teal, lanes.best_recipes(press, [teal], tuning.hue_weight)[0]) > 20.0
-  expect recipes_for(press, [teal], 0.3) == [recipe(87, 53, 0, 18)]
+  expect error_of(press, mauve, lanes.best_recipes(press, [mauve], tuning.hue_weight)[0]) > 20.0
+  expect recipes_for(press, [mauve, teal], 0.3) == [recipe(0, 20, 93, 16), recipe(87, 53, 0, 18)]
 }
 
 // A limit of 12 leaves only 1,820 recipes, so all of them can be tried.

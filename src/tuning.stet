@@ -10,9 +10,11 @@ pub const hue_weight: F32 = 5.0
 pub const colorful: F32 = 10.0
 
 // A dark color can be reached with black or with the other three inks. Under a tight limit, the way
-// from one to the other leads through worse colors, so the search has a start for each.
+// from one to the other leads through worse colors, so the search has a start for each. The
+// second is a blue, since that's the darkest that two inks print. From a gray, the first steps
+// trade the three inks for black, and both starts end on the same side.
 pub const black_start: [F32; 4] = [20.0, 20.0, 20.0, 70.0]
-pub const color_start: [F32; 4] = [70.0, 70.0, 70.0, 5.0]
+pub const color_start: [F32; 4] = [70.0, 70.0, 20.0, 5.0]
 
 // A start is scaled down until it uses no more than this share of the ink limit.
 pub const start_share: F32 = 0.8
