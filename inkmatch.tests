@@ -24,6 +24,15 @@ test "a deep blue that can't be printed gets cyan and magenta, and not mostly bl
   expect found.error < difference(blue, press.predict(rival)) + 0.5
 }
 
+test "a neon yellow is printed yellow, and not left as nearly bare paper" {
+  (paper, limit, neon) = each(
+    (Paper.lightweight, 240, lab(100.0, -35.0, 100.0)),
+    (Paper.coated, 300, lab(108.0, -35.0, 118.0)),
+  )
+  found = match_fabrics(press_for(paper, limit), unlocked([neon]))[0]
+  expect found.recipe.yellow > 50 and found.is_flagged
+}
+
 test "the error is that of the rounded recipe" {
   // Some black between 40% and 41% would be a perfect match, and a whole amount can't be.
   press = press_for(:coated, 41)
