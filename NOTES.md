@@ -18,6 +18,7 @@
 - A color is measurable if its L is from 0 to 200, and its a and b are within 500 of zero. That leaves room for fluorescent cloth.
 - A fabric that's both unmeasurable and locked over the limit is reported as unmeasurable.
 - A flag is about the recipe that's returned. Rounding alone can miss by about 0.7, so a smaller allowed difference can flag a color that some other recipe would reach.
+- If a flagged fabric's best try at its hue is still over 5 degrees off, it gets the closest recipe instead, provided that's less than 5 degrees worse and under 45 degrees off. This doesn't apply to a nearly gray fabric.
 - A nearly gray fabric, with a chroma under 10, has its hue favored less, and a pure gray not at all.
 - A color that's lighter than the paper can keep some of the paper's tint, even of the opposite hue, since canceling it would darken the print.
 - Pairs go by printed color alone, so they include fabrics that are locked, flagged or alike as cloth. They're in order of their indexes.

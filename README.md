@@ -47,7 +47,7 @@ fn separate(swatches: Swatches) {
 A percentage, an ink limit or a tolerance that's out of range panics. Check one that comes from outside with `Percent.of`, `InkLimit.of` or `Tolerance.of`.
 
 ## How it works
-A recipe's color is interpolated between the 16 swatches (src/press.stet). The search adjusts the four amounts ten times, and then takes the best way to round them. An error of hue counts five times as much as usual, unless giving up some hue would save the color from being flagged. Where several mixes print the same color, it leans to the one with the least ink, which has the most black.
+A recipe's color is interpolated between the 16 swatches (src/press.stet). The search adjusts the four amounts ten times, and then takes the best way to round them. An error of hue counts five times as much as usual, unless giving up some hue would save the color from being flagged, or from being washed out when the press can't print its hue anyway. Where several mixes print the same color, it leans to the one with the least ink, which has the most black.
 
 src/plain.stet explains the search, for one color at a time. src/lanes.stet runs it for 16 colors at once, and is what the package uses. src/gamut.stet saves the search that gives up hue, for most of the colors that no recipe could reach.
 

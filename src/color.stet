@@ -15,6 +15,12 @@ pub fn Lab.is_measurable(self) -> Bool {
 // The distance from gray.
 pub fn Lab.chroma(self) -> F64 { (@a * @a + @b * @b).sqrt() }
 
+// How many degrees apart two hues are. A pure gray's hue is neither right nor opposite.
+pub fn hue_angle(x: Lab, y: Lab) -> F64 {
+  (along, across) = (x.a * y.a + x.b * y.b, x.a * y.b - x.b * y.a)
+  if along == 0.0 and across == 0.0 { 90.0 } else { across.abs().atan2(along).to_degrees() }
+}
+
 // The largest difference that's acceptable. A NaN isn't one.
 pub type Tolerance = F64 where it >= 0.0
 

@@ -30,6 +30,17 @@ test "a mutual difference is the same both ways, and between the two one-way one
 // The chromas are 10 and 40, whose geometric mean is 20.
 expect mutual_difference(lab(50.0, 10.0, 0.0), lab(50.0, 40.0, 0.0)).is_near(30.0 / 1.9, 1e-9)
 
+test "the angle between hues goes the short way round, whatever the chromas" {
+  (x, y, degrees) = each(
+    (lab(50.0, 10.0, 0.0), lab(20.0, 70.0, 0.0), 0.0),
+    (lab(50.0, 10.0, 0.0), lab(50.0, 3.0, -3.0), 45.0),
+    (lab(50.0, -5.0, 5.0), lab(50.0, -5.0, -5.0), 90.0),
+    (lab(50.0, 0.0, 9.0), lab(50.0, 0.0, -1.0), 180.0),
+    (lab(50.0, -9.0, -9.0), lab(50.0, 0.0, 0.0), 90.0),
+  )
+  expect hue_angle(x, y).is_near(degrees, 1e-9) and hue_angle(y, x).is_near(degrees, 1e-9)
+}
+
 test "neon cloth can be measured, and nonsense can't" {
   expect lab(108.0, -35.0, 118.0).is_measurable()
   expect lab(0.0, 0.0, 0.0).is_measurable()

@@ -9,7 +9,7 @@
 
 part proofs/plain
 
-import ./color { Lab, Tolerance, difference }
+import ./color { Lab, Tolerance, difference, hue_angle }
 import ./press { Press, Recipe }
 import ./tuning
 
@@ -32,12 +32,30 @@ pub data Walls { room: [F32; 9], force: [F32; 9] }
 pub data Equations { matrix: [[F32; 4]; 4], right_side: [F32; 4] }
 
 // The whole choice for one color, with no shortcut: the recipe that favors hue, unless that would
-// be flagged and the closest one wouldn't.
+// be flagged and should give way to the closest one.
 pub fn recipe_for(press: Press, target: Lab, allowed: Tolerance) -> Recipe {
   favored = best_recipes(press, [target], tuning.hue_weight)[0]
   if difference(target, press.predict(favored)) <= allowed { return favored }
   closest = best_recipes(press, [target], 1.0)[0]
-  if difference(target, press.predict(closest)) <= allowed { closest } else { favored }
+  if difference(target, press.predict(closest)) <= allowed { return closest }
+  if is_washed_out(target, press.predict(favored), press.predict(closest)) {
+    closest
+  } else {
+    favored
+  }
+}
+
+// Every color near gray is near the line of the target's hue. So if a press can't print that hue,
+// favoring it can drain the color out, and gain little or no hue on the closest recipe.
+pub fn is_washed_out(target: Lab, favored: Lab, closest: Lab) -> Bool {
+  has_lost_hue(target, favored)
+    and difference(target, closest) < difference(target, favored)
+    and hue_angle(target, closest)
+      < min(hue_angle(target, favored) + tuning.hue_slack, tuning.wrong_hue)
+}
+
+pub fn has_lost_hue(target: Lab, printed: Lab) -> Bool {
+  target.chroma() >= F64(tuning.colorful) and hue_angle(target, printed) > tuning.hue_slack
 }
 
 // An error of hue counts `hue_weight` times as much as it does in CIE94.

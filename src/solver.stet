@@ -1,4 +1,5 @@
-// Chooses each fabric's recipe: the one that favors hue, unless that alone would get it flagged.
+// Chooses each fabric's recipe: the one that favors hue, unless that alone would get it flagged, or
+// washes its color out.
 
 part proofs/solver
 
@@ -93,7 +94,7 @@ pub fn solve(press: Press, fabrics: [Fabric], allowed: Tolerance, edit matches: 
 
   prove every i, at in near_misses {
     is_answer(
-      if retries[i].is_flagged { firsts[at] } else { retries[i] },
+      if is_better(retries[i], firsts[at], fabrics[at]) { retries[i] } else { firsts[at] },
       press,
       fabrics[at],
       allowed,
@@ -108,8 +109,12 @@ pub fn solve(press: Press, fabrics: [Fabric], allowed: Tolerance, edit matches: 
         or (identical(found, firsts[k]) and near_misses[i..].has(k))
     }
 
-    if not retries[i].is_flagged { matches[at] = retries[i] }
+    if is_better(retries[i], matches[at], fabrics[at]) { matches[at] = retries[i] }
   }
+}
+
+fn is_better(retry: Match, first: Match, fabric: Fabric) -> Bool {
+  not retry.is_flagged or plain.is_washed_out(fabric.color, first.printed, retry.printed)
 }
 
 // With a closure in place of this loop, a program that adds the package couldn't prove that it
@@ -126,7 +131,8 @@ fn fabrics_at(fabrics: [Fabric], positions: [Int]) -> List<Fabric> {
 }
 
 // Holding on to the hue can leave a color outside the allowed difference when a slightly different
-// hue would be inside. Returns the positions of the fabrics where that may have happened.
+// hue would be inside, or wash the color out. Returns the positions of the fabrics where either may
+// have happened.
 fn worth_retrying(
   press: Press,
   fabrics: [Fabric],
@@ -136,7 +142,9 @@ fn worth_retrying(
   require matches.size == fabrics.size
   claim every at in result { 0 <= at < fabrics.size and is_miss(matches[at], fabrics[at]) }
   claim every at, found in matches {
-    if is_miss(found, fabrics[at]) { result.has(at) or is_hopeless(press, fabrics[at], allowed) }
+    if is_miss(found, fabrics[at]) {
+      result.has(at) or is_hopeless(found, press, fabrics[at], allowed)
+    }
   }
 
   // A large error doesn't show that a color is hopeless, since the first search may have ended far
@@ -152,7 +160,7 @@ fn worth_retrying(
   spec all = misses[..count]
   prove every at in all { 0 <= at < fabrics.size and is_miss(matches[at], fabrics[at]) }
 
-  // A color that no recipe reaches isn't worth another search.
+  // A color that no recipe reaches isn't worth another search, if it has its hue.
   var kept = 0, cloth = [zeros; 3], printed = [zeros; 3]
   for from in 0..count by width {
     spec done = min(from, count)
@@ -172,11 +180,14 @@ fn worth_retrying(
     for lane in 0..lanes_used {
       invariant 0 <= kept <= from + lane, every i in from + lane..count { misses[i] == all[i] }
       invariant every i in 0..from + lane {
-        misses[..kept].has(all[i]) or is_hopeless(press, fabrics[all[i]], allowed)
+        misses[..kept].has(all[i]) or is_hopeless(matches[all[i]], press, fabrics[all[i]], allowed)
       }
 
-      misses[kept] = misses[from + lane]
-      kept += 1 - Int((is_out >> lane) & 1)
+      at = misses[from + lane]
+      misses[kept] = at
+      kept += Int(
+        (((is_out >> lane) & 1) == 0) | plain.has_lost_hue(fabrics[at].color, matches[at].printed)
+      )
     }
   }
 

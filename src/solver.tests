@@ -20,13 +20,27 @@ test "recipes are the plain solver's" (paper: Paper, limit: InkLimit, seed: Int)
     == targets.map(x => plain.recipe_for(press, x, allowed))
 }
 
-test "hue gives way when that brings a color within the allowed difference, and only then" {
+test "a hue that was held gives way only to bring a color within the allowed difference" {
   press = press_for(:coated, 300)
   lemon = lab(89.0, -9.0, 93.0)
   favored = lanes.best_recipes(press, [lemon], tuning.hue_weight)[0]
   expect error_of(press, lemon, favored) > 2.0
   expect error_of(press, lemon, recipes_for(press, [lemon], 2.0)[0]) <= 2.0
   expect recipes_for(press, [lemon], 0.5)[0] == favored
+}
+
+test "hue doesn't give way if it was held, or to a much worse one, or to a wrong one" {
+  (paper, target) = each(
+    (Paper.lightweight, lab(92.0, -15.0, 75.0)),
+    (Paper.lightweight, lab(97.0, -22.0, 94.0)),
+    (Paper.newsprint, lab(96.0, 3.0, -13.0)),
+  )
+  press = press_for(paper, 240)
+  [favored, closest] = [tuning.hue_weight, 1.0].map(
+    weight => lanes.best_recipes(press, [target], weight)[0]
+  ) else panic("two weights")
+  expect error_of(press, target, closest) < error_of(press, target, favored)
+  expect recipes_for(press, [target], 2.0) == [favored]
 }
 
 test "a color that the first search misses by a long way still gets the second" {

@@ -9,6 +9,13 @@ pub const hue_weight: F32 = 5.0
 // A fabric with less chroma than this is nearly gray, and its hue is favored that much less.
 pub const colorful: F32 = 10.0
 
+// A recipe has lost its fabric's hue if it's more than this many degrees off. A closer one may then
+// be this much further off.
+pub const hue_slack = 5.0
+
+// From this many degrees on, a hue is that of another color.
+pub const wrong_hue = 45.0
+
 // A dark color can be reached with black or with the other three inks. Under a tight limit, the way
 // from one to the other leads through worse colors, so the search has a start for each. The
 // second is a blue, since that's the darkest that two inks print. From a gray, the first steps

@@ -23,15 +23,16 @@ spec fn unlocked_before(fabrics: [Fabric], at: Int) -> Int {
   }
 }
 
-spec fn is_hopeless(press: Press, fabric: Fabric, allowed: Tolerance) -> Bool {
-  if fabric.color.is_measurable() { gamut.is_unreachable(press, fabric.color, allowed) }
+spec fn is_hopeless(first: Match, press: Press, fabric: Fabric, allowed: Tolerance) -> Bool {
+  not plain.has_lost_hue(fabric.color, first.printed)
+    and if fabric.color.is_measurable() { gamut.is_unreachable(press, fabric.color, allowed) }
 }
 
 proof fn first_stands(first: Match, press: Press, fabric: Fabric, allowed: Tolerance) {
   require fabric.color.is_measurable()
   require first.recipe == first_choice(press, fabric),
     is_measured(first, press, fabric.color, allowed)
-  claim if not is_miss(first, fabric) or is_hopeless(press, fabric, allowed) {
+  claim if not is_miss(first, fabric) or is_hopeless(first, press, fabric, allowed) {
     is_answer(first, press, fabric, allowed)
   }
 }
@@ -48,5 +49,10 @@ proof fn retry_decides(
     is_measured(first, press, fabric.color, allowed)
   require retry.recipe == plain.best_for(press, fabric.color, 1.0),
     is_measured(retry, press, fabric.color, allowed)
-  claim is_answer(if retry.is_flagged { first } else { retry }, press, fabric, allowed)
+  claim is_answer(
+    if is_better(retry, first, fabric) { retry } else { first },
+    press,
+    fabric,
+    allowed,
+  )
 }
