@@ -1,5 +1,5 @@
 import ./src/plain
-import ./src/samples { Paper, lab, press_for, random_colors, recipe }
+import ./src/samples { Paper, lab, press_for, press_of, random_colors, recipe }
 
 const neon_green = lab(92.0, -75.0, 85.0)
 const camel = lab(64.0, 10.0, 28.0)
@@ -126,6 +126,22 @@ test "a locked fabric is paired by what it prints, and not by its cloth" {
   brand = Fabric { color: camel, locked: recipe(0, 100, 100, 0) }
   matches = match_fabrics(press_for(:coated, 300), [brand] + unlocked([camel, red]))
   expect alike_pairs(matches) == [Pair { first: 0, second: 2, difference: 0.0 }]
+}
+
+test "unless told otherwise, fabrics print alike up to a difference of 1" {
+  // On this press, each percent of black takes `step` off the lightness.
+  step = each(1.0, 1.001)
+  press =
+    press_of(List.filled_by(16, at => lab(if at == 4 { 0.0 } else { 100.0 * step }, 0.0, 0.0)), 300)
+  grays = [0, 1].map(black => Fabric { color: camel, locked: recipe(0, 0, 0, black) })
+  expect alike_pairs(match_fabrics(press, grays)).size == Int(step == 1.0)
+}
+
+test "a refusal says which fabric or swatch is wrong, and how" {
+  expect "{BadFabric.unmeasurable(3)}" == "the fabric at index 3 isn't a measurable Lab color"
+  expect "{BadFabric.locked_over_limit(4)}"
+    == "the fabric at index 4 has a locked recipe over the ink limit"
+  expect "{BadSwatch { name: "cy" }}" == "the swatch cy isn't a measurable Lab color"
 }
 
 expect Tolerance.of(F64.nan()) is none and Tolerance.of(-1.0) is none

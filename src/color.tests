@@ -49,3 +49,12 @@ test "neon cloth can be measured, and nonsense can't" {
   bad = each(F64.nan(), F64.infinity(), -F64.infinity(), 501.0)
   expect not each(lab(bad, 0.0, 0.0), lab(50.0, bad, 0.0), lab(50.0, 0.0, bad)).is_measurable()
 }
+
+test "what's measurable ends exactly at an L of 200, and at 500 either way in a and b" {
+  edge = each(-500.0, 500.0)
+  expect lab(each(0.0, 200.0), edge, each(-500.0, 500.0)).is_measurable()
+
+  past = edge.nextafter(2.0 * edge)
+  expect not each(lab(200.001, 0.0, 0.0), lab(50.0, past, 0.0), lab(50.0, 0.0, past))
+    .is_measurable()
+}

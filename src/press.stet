@@ -52,6 +52,7 @@ BadSwatch is Shown {
 }
 
 pub fn Press.new(measured: Swatches, ink_limit: InkLimit) -> Press fails BadSwatch {
+  claim fails == not are_measurable(measured)
   claim if succeeds { result.ink_limit == ink_limit }
 
   Swatches { paper, c, m, y, k, cm, cy, my, ck, mk, yk, cmy, cmk, cyk, myk, cmyk } = measured
@@ -61,6 +62,11 @@ pub fn Press.new(measured: Swatches, ink_limit: InkLimit) -> Press fails BadSwat
   }
 
   Press { swatches, ink_limit }
+}
+
+spec fn are_measurable(s: Swatches) -> Bool {
+  [s.paper, s.c, s.m, s.y, s.k, s.cm, s.cy, s.my].all(swatch => swatch.is_measurable())
+    and [s.ck, s.mk, s.yk, s.cmy, s.cmk, s.cyk, s.myk, s.cmyk].all(swatch => swatch.is_measurable())
 }
 
 // The color that a recipe prints, by Neugebauer's model: halftone dots overlap at random, and each

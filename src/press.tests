@@ -49,9 +49,25 @@ test "a tint lies between the colors without that ink and with all of it" (
 test "a swatch that isn't a color is refused by name" {
   good = swatches_for(:coated)
   bad = lab(F64.nan(), 0.0, 0.0)
-  expect Press.new(Swatches { ..good, paper: bad }, 300) fails BadSwatch { name: "paper" }
-  expect Press.new(Swatches { ..good, y: bad }, 300) fails BadSwatch { name: "y" }
-  expect Press.new(Swatches { ..good, cyk: bad }, 300) fails BadSwatch { name: "cyk" }
+  (measured, name) = each(
+    (Swatches { ..good, paper: bad }, "paper"),
+    (Swatches { ..good, c: bad }, "c"),
+    (Swatches { ..good, m: bad }, "m"),
+    (Swatches { ..good, y: bad }, "y"),
+    (Swatches { ..good, k: bad }, "k"),
+    (Swatches { ..good, cm: bad }, "cm"),
+    (Swatches { ..good, cy: bad }, "cy"),
+    (Swatches { ..good, my: bad }, "my"),
+    (Swatches { ..good, ck: bad }, "ck"),
+    (Swatches { ..good, mk: bad }, "mk"),
+    (Swatches { ..good, yk: bad }, "yk"),
+    (Swatches { ..good, cmy: bad }, "cmy"),
+    (Swatches { ..good, cmk: bad }, "cmk"),
+    (Swatches { ..good, cyk: bad }, "cyk"),
+    (Swatches { ..good, myk: bad }, "myk"),
+    (Swatches { ..good, cmyk: bad }, "cmyk"),
+  )
+  expect Press.new(measured, 300) fails BadSwatch { name }
 }
 
 expect "{recipe(5, 100, 80, 0)}" == "C5 M100 Y80 K0"
