@@ -40,7 +40,7 @@ fn separate(swatches: Swatches) {
 |-|-|
 | `Press.new(swatches, ink_limit)` | Describes a press. It fails if a swatch isn't a measurable color. |
 | `match_fabrics(press, fabrics, allowed = 2.0)` | Returns each fabric's `recipe`, its `printed` color, its `error` and `is_flagged`. It fails, with the first such fabric's index, if a color isn't measurable or a locked recipe is over the ink limit. |
-| `alike_pairs(matches, within = 1.0)` | Returns the indexes of every two fabrics whose printed colors are that close. |
+| `alike_pairs(matches, within = 1.0)` | Returns the indexes of every two fabrics whose printed colors are that close. Neither is the standard, so a pair's `difference` lies between what `difference` gives each way round. |
 | `press.predict(recipe)` | Returns the color that a recipe prints. |
 | `difference(standard, sample)` | Returns the CIE94 difference, which is the unit of errors and tolerances. About 1 is just visible. |
 
@@ -56,7 +56,7 @@ To find pairs, src/parts.stet cuts the printed colors into small parts of space,
 ## Speed
 Both calls share their work among the cores, and give the same answers on any number of them. `STET_CORES` limits how many they use. In a server's request they use one.
 
-bench/season.stet runs a season's library of 20,000 fabrics, which makes about 165,000 pairs, and one issue's 300. These are its times on a recent Xeon, where it peaks at 14 MB. They vary by about a third from run to run.
+bench/season.stet runs a season's library of 20,000 fabrics, which makes about 165,000 pairs, and one issue's 300. These are its times on a recent Xeon, where it peaks at 14 MB. They vary by about a third from run to run, and were taken without the check for washed-out colors, which adds about 6% to `match_fabrics`.
 
 | | 4 cores, AVX-512 | 4 cores, AVX2 | 1 core, AVX-512 | 1 core, AVX2 |
 |-|-:|-:|-:|-:|
@@ -70,7 +70,7 @@ bench/main.stet compares the searches on one core, where the one in lanes is abo
 The number of pairs, and the time and memory to list them, grow with the square of the number of fabrics. A library of 200,000 makes about 16 million, in 0.12 s, and each takes 24 bytes.
 
 ## What's proved
-These are claims on the public calls, in inkmatch.stet, and they hold for every press, list and tolerance. The lemmas are in src/proofs/.
+These are claims on the public calls, in inkmatch.stet and src/press.stet, and they hold for every press, list and tolerance. The lemmas are in src/proofs/.
 
 `match_fabrics`:
 - It returns one match for each fabric.
@@ -86,12 +86,14 @@ These are claims on the public calls, in inkmatch.stet, and they hold for every 
 - No such pair is missed.
 - Pairs are in order of their indexes, and none is listed twice.
 
-Neither call ever panics, and both always end. A caller can prove the same of its own use of them, as test/caller.stet does. A project that adds the package proves its lemmas again, which takes a minute or two the first time. slow/added.sh checks that it can, so run that after changing a proof.
+`Press.new` fails exactly when a swatch isn't measurable, and otherwise has the ink limit that it was given.
+
+Neither `match_fabrics` nor `alike_pairs` ever panics, and both always end. A caller can prove the same of its own use of them, as test/caller.stet does. A project that adds the package proves its lemmas again, which takes a minute or two the first time. slow/added.sh checks that it can, so run that after changing a proof.
 
 ### Where the proofs stop
 - They assume that memory doesn't run out, that the work on several cores gives what a plain loop would, and that the processor's floats are IEEE's. They say nothing about time.
 - The claims and the code share the formulas for a printed color and for the differences, and the test of what's measurable. That those are the right ones is only tested.
-- The recipes are proved to be the plain solver's, and not to be good ones.
+- The recipes are proved to be the plain solver's, and not to be good ones. The two solvers share the numbers in src/tuning.stet and the rule for a washed-out color, so a slip there would change both.
 
 ### What rests on the F32 margins
 | Margins in | If one were too small |
@@ -103,9 +105,9 @@ Both are proved wide enough for the worst case of every rounding, as part of the
 
 ## What's only tested
 - The formulas for a printed color and for the differences, and which colors are measurable.
-- `Press.new` accepts good swatches, puts each in its place, and names a bad one.
+- `Press.new` puts each swatch in its place, and names a bad one.
 - A built program, on its real cores and vector instructions, agrees with the plain solver and with comparing every two colors (the scripts in test/).
 - The recipes are good. The search is local, so it doesn't promise the best of all recipes. On three sample presses, a color that can be printed is matched to within 1. Against a search of every recipe (slow/exhaustive.stet), no color was flagged that some recipe brings inside the allowed difference with 0.75 to spare, or with 7.5% to spare for a difference over 10.
-- Hue is favored.
+- Hue is favored, and not at any price. test/rivals.stet compares drawn colors on the sample presses with every recipe in steps of 10%. None beats a search by more than 1 in its own measure. At limits from 150%, none that's within 25 degrees of a fabric's hue is both as true in hue and closer by more than 1.5. Finer steps find a few that are closer by about 2, on newsprint at 150%.
 
 The mixing model hasn't been compared with a real print.

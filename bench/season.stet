@@ -1,4 +1,4 @@
-// Runs the load in TICKET.md as a caller would, and prints the time that each call took. Its
+// Runs a season's fabrics as a caller would, and prints the time that each call took. Its
 // arguments are the number of rounds and, to try another load, one of the names in `Load`.
 
 import random
