@@ -5,7 +5,7 @@
 - **Which color difference?** The spec names none. This uses CIE94 with its graphic arts weights, which splits into lightness, chroma and hue, so that hue can be favored. A shop whose tolerances are in CIEDE2000 will see somewhat different numbers.
 - **Which mixing model?** The spec gives only solid inks and their overprints, so tints are interpolated between those 16 colors in Lab. That builds in a dot gain that can't be set. On the sample coated paper, a 50% tint gains about 11 to 18 points in the colored inks, and 25 in black. If the real black gains 17, a middle gray prints about 6 lighter than predicted, and isn't flagged. Mending that needs measured tints, which the package doesn't take.
 - **What is "a plain solver"?** It's taken to be the same search, written simply, for one color at a time. It isn't a search of all 104 million recipes, which can get a fraction of a unit closer to a printable color.
-- **How much is the right hue worth?** Holding it adds up to about 4 to a flagged fabric's error on the sample presses, mostly by making it duller. On lightweight paper at 240%, a neon green (92, -75, 85) gets C4 Y2, which is nearly bare paper, since a stronger green would be too dark. A pale pink (97, 9, 0) gets C5 M3, a gray that cancels the paper's yellow. Under a tight limit a dark magenta can get a gray too, as (39, 49, -11) does on newsprint at 100%, where solid magenta is closer in every way. Keeping such colors vivid would take a measure other than CIE94, and larger errors for most of them.
+- **How much is the right hue worth?** Holding it adds up to about 4 to a flagged fabric's error on the sample presses, mostly by making it duller. On lightweight paper at 240%, a neon green (92, -75, 85) gets C4 Y2, which is nearly bare paper, since a stronger green would be too dark. A pale pink (97, 9, 0) gets C5 M3, a gray that cancels the paper's yellow. Under a tight limit a dark magenta can get a gray too, as (39, 49, -11) does on newsprint at 100%, where solid magenta is closer in every way. Keeping such colors vivid would take another measure of hue in the search, and would raise some of their errors.
 
 ## Rules that must always hold
 1. No recipe puts more ink on the paper than the press allows, and every amount is a whole percentage from 0 to 100.
