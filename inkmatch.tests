@@ -1,7 +1,8 @@
 import ./src/plain
-import ./src/samples { Paper, lab, press_for, press_of, random_colors, recipe }
+import ./src/samples { Paper, keeps_color, lab, press_for, press_of, random_colors, recipe }
 
 const neon_green = lab(92.0, -75.0, 85.0)
+const pale_pink = lab(97.0, 9.0, 0.0)
 const camel = lab(64.0, 10.0, 28.0)
 
 fn unlocked(colors: [Lab]) -> List<Fabric> { colors.map(shade => Fabric { color: shade }) }
@@ -31,6 +32,19 @@ test "a neon yellow is printed yellow, and not left as nearly bare paper" {
   )
   found = match_fabrics(press_for(paper, limit), unlocked([neon]))[0]
   expect found.recipe.yellow > 50 and found.is_flagged
+}
+
+test "a colorful fabric that can't be printed keeps its color, if that costs little" {
+  (paper, limit, cloth, most_error) = each(
+    (Paper.lightweight, 240, pale_pink, 13.9),
+    (Paper.lightweight, 240, neon_green, 22.8),
+    (Paper.newsprint, 100, lab(39.0, 49.0, -11.0), 17.9),
+    (Paper.lightweight, 240, lab(91.0, 8.0, -11.0), 14.1),
+  )
+  press = press_for(paper, limit)
+  found = match_fabrics(press, unlocked([cloth]))[0]
+  expect keeps_color(cloth, found.printed) and found.error <= most_error
+  expect found.error == difference(cloth, press.predict(found.recipe)) and found.is_flagged
 }
 
 test "the error is that of the rounded recipe" {

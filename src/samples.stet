@@ -80,6 +80,18 @@ pub fn season_color(edit rng: random.Rng) -> Lab {
 // A number from -1 to 1, most often near 0.
 fn scatter(edit rng: random.Rng) -> F64 { rng.float() - rng.float() }
 
+// The owner's words for a print that isn't washed out. This and `degrees_between` are written apart
+// from the package's own, so that the tests don't share a slip in those.
+pub fn keeps_color(cloth: Lab, printed: Lab) -> Bool {
+  3.0 * printed.a.hypot(printed.b) >= cloth.a.hypot(cloth.b)
+    and degrees_between(cloth, printed) <= 25.0
+}
+
+pub fn degrees_between(x: Lab, y: Lab) -> F64 {
+  turn = (x.b.atan2(x.a) - y.b.atan2(y.a)).abs().to_degrees()
+  min(turn, 360.0 - turn)
+}
+
 pub fn swatches_for(paper: Paper) -> Swatches {
   match paper {
     :coated => Swatches {

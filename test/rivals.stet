@@ -6,7 +6,7 @@ import inkmatch { Fabric, Lab, Press, Recipe, difference }
 
 import ../src/lanes
 import ../src/plain
-import ../src/samples { Paper, lab, press_for, random_colors, recipe }
+import ../src/samples { Paper, degrees_between, lab, press_for, random_colors, recipe }
 import ../src/tuning
 
 data Rival { inks: Recipe, printed: Lab }
@@ -88,11 +88,6 @@ fn poor_choices(press: Press, rivals: [Rival], colors: [Lab]) -> List<Text> {
         )
     })
     .filter_map(problem => problem)
-}
-
-fn degrees_between(x: Lab, y: Lab) -> F64 {
-  turn = (x.b.atan2(x.a) - y.b.atan2(y.a)).abs().to_degrees()
-  min(turn, 360.0 - turn)
 }
 
 // Lightness is part of every measure, so this saves working out the rest for most rivals.
