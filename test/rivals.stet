@@ -1,12 +1,13 @@
-// Checks the recipes for colors that a press can't print, against every recipe in steps of 10%.
+// Checks the recipes for colors that a press can't print, against every recipe in steps of 10%, and
+// every pale one in steps of 2%.
 
 import parallel
 
-import inkmatch { Fabric, Lab, Press, Recipe, difference }
+import inkmatch { Fabric, Lab, Match, Press, Recipe, difference }
 
 import ../src/lanes
 import ../src/plain
-import ../src/samples { Paper, degrees_between, lab, press_for, random_colors, recipe }
+import ../src/samples { Paper, degrees_between, keeps_color, lab, press_for, random_colors, recipe }
 import ../src/tuning
 
 data Rival { inks: Recipe, printed: Lab }
@@ -16,9 +17,10 @@ fn main() -> u8 {
   for paper in Paper.all {
     for limit in [100, 150, 200, 220, 240, 300, 400] {
       press = press_for(paper, limit)
-      rivals = rivals_on(press)
+      rivals = rivals_on(press, step: 10)
       colors = fabric_colors(limit)
       var found = short_searches(press, rivals, colors)
+      found.append(washed_out(press, rivals + rivals_on(press, step: 2), colors))
 
       // At 100%, a dark magenta on newsprint is known to get a gray. NOTES.md asks about that.
       if limit > 100 { found.append(poor_choices(press, rivals, colors)) }
@@ -37,10 +39,10 @@ fn fabric_colors(seed: Int) -> List<Lab> {
     .flat_map(x => [x, lab(0.4 * x.l, x.a, x.b), lab(85.0 + 0.25 * x.l, x.a, x.b)])
 }
 
-fn rivals_on(press: Press) -> List<Rival> {
+fn rivals_on(press: Press, step: Int) -> List<Rival> {
   List
     .filled_by(11.pow(4), n => [n % 11, n / 11 % 11, n / 121 % 11, n / 1331])
-    .map(([c, m, y, k]) => recipe(10 * c, 10 * m, 10 * y, 10 * k))
+    .map(([c, m, y, k]) => recipe(step * c, step * m, step * y, step * k))
     .filter(inks => inks.total() <= press.ink_limit)
     .map(inks => Rival { inks, printed: press.predict(inks) })
 }
@@ -69,10 +71,7 @@ fn short_searches(press: Press, rivals: [Rival], colors: [Lab]) -> List<Text> {
 // rival that's over 25 degrees off doesn't count, since a gray may rightly be chosen over a wrong
 // tint.
 fn poor_choices(press: Press, rivals: [Rival], colors: [Lab]) -> List<Text> {
-  matches = inkmatch.match_fabrics(press, colors.map(color => Fabric { color })) catch _ {
-    panic("a sample color isn't measurable")
-  }
-
+  matches = matches_for(press, colors)
   parallel
     .filled_by(colors.size, at => {
       (color, found) = (colors[at], matches[at])
@@ -88,6 +87,39 @@ fn poor_choices(press: Press, rivals: [Rival], colors: [Lab]) -> List<Text> {
         )
     })
     .filter_map(problem => problem)
+}
+
+// A colorful fabric that's flagged mustn't be washed out if a rival keeps its color for at most 3
+// more error.
+fn washed_out(press: Press, rivals: [Rival], colors: [Lab]) -> List<Text> {
+  matches = matches_for(press, colors)
+  parallel
+    .filled_by(colors.size, at => {
+      (color, found) = (colors[at], matches[at])
+      if not found.is_flagged or color.chroma() < 8.0 or keeps_color(color, found.printed) {
+        return none
+      }
+
+      keeper_within(rivals, color, found.error + 3.0)
+        .map(inks => "{color} is washed out by {found.recipe}, though {inks} keeps its color")
+    })
+    .filter_map(problem => problem)
+}
+
+fn keeper_within(rivals: [Rival], color: Lab, most_error: F64) -> Recipe? {
+  rivals
+    .first_where(rival => {
+      is_in_running(rival, color, most_error)
+        and difference(color, rival.printed) <= most_error
+        and keeps_color(color, rival.printed)
+    })
+    .map(rival => rival.inks)
+}
+
+fn matches_for(press: Press, colors: [Lab]) -> List<Match> {
+  inkmatch.match_fabrics(press, colors.map(color => Fabric { color })) catch _ {
+    panic("a sample color isn't measurable")
+  }
 }
 
 // Lightness is part of every measure, so this saves working out the rest for most rivals.
