@@ -21,9 +21,7 @@ fn main() -> u8 {
       colors = fabric_colors(limit)
       var found = short_searches(press, rivals, colors)
       found.append(washed_out(press, rivals + rivals_on(press, step: 2), colors))
-
-      // At 100%, a dark magenta on newsprint is known to get a gray. NOTES.md asks about that.
-      if limit > 100 { found.append(poor_choices(press, rivals, colors)) }
+      found.append(poor_choices(press, rivals, colors))
       problems.append(found.map(problem => "{paper} at {limit}%: {problem}"))
     }
   }
@@ -34,9 +32,11 @@ fn main() -> u8 {
 }
 
 // A third are dark, which is where the ink limit matters, and a third are as light as neon cloth.
+// Few drawn ones are like the last, a dark magenta that a tight limit can turn gray.
 fn fabric_colors(seed: Int) -> List<Lab> {
-  random_colors(seed, 2000)
+  drawn = random_colors(seed, 2000)
     .flat_map(x => [x, lab(0.4 * x.l, x.a, x.b), lab(85.0 + 0.25 * x.l, x.a, x.b)])
+  drawn + [lab(39.0, 49.0, -11.0)]
 }
 
 fn rivals_on(press: Press, step: Int) -> List<Rival> {
@@ -69,7 +69,7 @@ fn short_searches(press: Press, rivals: [Rival], colors: [Lab]) -> List<Text> {
 
 // Hue may cost some error, but a rival mustn't be clearly closer if its hue is just as true. A
 // rival that's over 25 degrees off doesn't count, since a gray may rightly be chosen over a wrong
-// tint.
+// tint. Nor does a washed-out one count against a recipe that keeps the color.
 fn poor_choices(press: Press, rivals: [Rival], colors: [Lab]) -> List<Text> {
   matches = matches_for(press, colors)
   parallel
@@ -81,6 +81,7 @@ fn poor_choices(press: Press, rivals: [Rival], colors: [Lab]) -> List<Text> {
           is_in_running(rival, color, to_beat)
             and difference(color, rival.printed) < to_beat
             and degrees_between(color, rival.printed) <= min(own_hue, 25.0)
+            and (keeps_color(color, rival.printed) or not keeps_color(color, found.printed))
         })
         .map(
           rival => "{color} gets {found.recipe}, though {rival.inks} is closer and as true in hue"
