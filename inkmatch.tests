@@ -47,6 +47,32 @@ test "a colorful fabric that can't be printed keeps its color, if that costs lit
   expect found.error == difference(cloth, press.predict(found.recipe)) and found.is_flagged
 }
 
+test "a fabric stays washed out if keeping its color would cost too much" {
+  cloth = lab(90.0, 40.0, -70.0)
+  found = match_fabrics(press_for(:lightweight, 240), unlocked([cloth]))[0]
+  expect found.recipe == recipe(6, 3, 0, 0) and found.error.is_near(18.17, 0.005)
+  expect not keeps_color(cloth, found.printed) and found.is_flagged
+}
+
+test "a locked recipe is kept even if it washes the color out" {
+  fabric = Fabric { color: pale_pink, locked: recipe(5, 3, 0, 0) }
+  found = match_fabrics(press_for(:lightweight, 240), [fabric])[0]
+  expect found.recipe == recipe(5, 3, 0, 0) and found.error.is_near(12.62, 0.005)
+  expect found.is_flagged
+}
+
+test "a fabric that's nearly gray, keeps its color or isn't flagged gets its usual recipe" {
+  colors = [lab(95.0, 0.0, -3.0), lab(100.0, -35.0, 100.0)]
+  [white, yellow] =
+    match_fabrics(press_for(:lightweight, 240), unlocked(colors)) else panic("two fabrics")
+  expect white.recipe == recipe(4, 1, 0, 0) and white.is_flagged
+  expect yellow.recipe == recipe(0, 0, 58, 0) and yellow.is_flagged
+
+  found = match_fabrics(press_for(:coated, 300), unlocked([camel]))[0]
+  expect found.recipe == recipe(0, 21, 45, 28) and found.error.is_near(0.2, 0.005)
+  expect not found.is_flagged
+}
+
 test "the error is that of the rounded recipe" {
   // Some black between 40% and 41% would be a perfect match, and a whole amount can't be.
   press = press_for(:coated, 41)
