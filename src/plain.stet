@@ -38,16 +38,12 @@ pub fn recipe_for(press: Press, target: Lab, allowed: Tolerance) -> Recipe {
   if difference(target, press.predict(favored)) <= allowed { return favored }
   closest = best_recipes(press, [target], 1.0)[0]
   if difference(target, press.predict(closest)) <= allowed { return closest }
-  if is_washed_out(target, press.predict(favored), press.predict(closest)) {
-    closest
-  } else {
-    favored
-  }
+  if is_drained(target, press.predict(favored), press.predict(closest)) { closest } else { favored }
 }
 
 // Every color near gray is near the line of the target's hue. So if a press can't print that hue,
 // favoring it can drain the color out, and gain little or no hue on the closest recipe.
-pub fn is_washed_out(target: Lab, favored: Lab, closest: Lab) -> Bool {
+pub fn is_drained(target: Lab, favored: Lab, closest: Lab) -> Bool {
   has_lost_hue(target, favored)
     and difference(target, closest) < difference(target, favored)
     and hue_angle(target, closest)

@@ -114,7 +114,7 @@ pub fn solve(press: Press, fabrics: [Fabric], allowed: Tolerance, edit matches: 
 }
 
 fn is_better(retry: Match, first: Match, fabric: Fabric) -> Bool {
-  not retry.is_flagged or plain.is_washed_out(fabric.color, first.printed, retry.printed)
+  not retry.is_flagged or plain.is_drained(fabric.color, first.printed, retry.printed)
 }
 
 // With a closure in place of this loop, a program that adds the package couldn't prove that it
