@@ -21,6 +21,16 @@ pub fn hue_angle(x: Lab, y: Lab) -> F64 {
   if along == 0.0 and across == 0.0 { 90.0 } else { across.abs().atan2(along).to_degrees() }
 }
 
+// A print keeps a fabric's color if it's within this many degrees of its hue, and has a third of
+// its chroma. Otherwise it's washed out.
+pub const kept_hue = 25.0
+
+pub fn kept_chroma(cloth: Lab) -> F64 { cloth.chroma() / 3.0 }
+
+pub fn keeps_color(cloth: Lab, printed: Lab) -> Bool {
+  printed.chroma() >= kept_chroma(cloth) and hue_angle(cloth, printed) <= kept_hue
+}
+
 // The largest difference that's acceptable. A NaN isn't one.
 pub type Tolerance = F64 where it >= 0.0
 

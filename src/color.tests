@@ -58,3 +58,19 @@ test "what's measurable ends exactly at an L of 200, and at 500 either way in a 
   expect not each(lab(200.001, 0.0, 0.0), lab(50.0, past, 0.0), lab(50.0, 0.0, past))
     .is_measurable()
 }
+
+test "a print keeps a color up to 25 degrees from its hue, and down to a third of its chroma" {
+  (chroma, degrees, is_kept) = each(
+    (10.01, 24.99, true),
+    (10.01, -24.99, true),
+    (90.0, 0.0, true),
+    (9.99, 0.0, false),
+    (30.0, 25.01, false),
+    (30.0, -25.01, false),
+    (30.0, 180.0, false),
+    (0.0, 0.0, false),
+  )
+  hue = F64(180.0 + degrees).to_radians()
+  printed = lab(20.0, chroma * hue.cos(), chroma * hue.sin())
+  expect keeps_color(lab(50.0, -30.0, 0.0), printed) == is_kept
+}

@@ -53,3 +53,11 @@ pub const least_damping: F32 = 0.00001
 // Four inks can print most colors in many ways. This cost for each percent is too small to move the
 // color visibly, and settles on the way that takes the least ink.
 pub const ink_cost: F32 = 0.001
+
+// A rescue settles for a recipe that's this much further off than the closest one that keeps the
+// color. At 1.5 or more, it could return one that another recipe clearly beats.
+pub const rescue_slack = 1.4
+
+// A rescue gives up after this many steps. On the sample presses it typically takes 20, and at most
+// about 400.
+pub const rescue_steps = 5000

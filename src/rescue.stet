@@ -1,0 +1,307 @@
+// Looks for a recipe that keeps a fabric's color, for a fabric that would print washed out.
+//
+// Such recipes can be few and far apart, so a search that slides downhill misses some. This one
+// halves each ink's range, which cuts a block of recipes into 16 parts, one for each lane. It drops
+// the parts that can't hold a clearly better recipe than it has, and cuts up the others in turn. A
+// recipe prints a weighted mean of its part's corners, so those are enough to judge a part by.
+
+import masks
+
+import ./color { Lab, chroma_scale, difference, hue_scale, keeps_color, kept_chroma, kept_hue }
+import ./press { Percent, Press, Recipe }
+import ./rows { Lane, Row, width, zeros }
+import ./tuning
+
+// Parts are judged in F32s, and get the benefit of this much doubt. A recipe is only taken once it
+// has been measured in F64s.
+const doubt: F32 = 0.002
+
+const hue_cos = F32(kept_hue.to_radians().cos())
+const hue_tan = F32(kept_hue.to_radians().tan())
+
+// The recipes whose amounts are all from `low` to `high`. A corner's number has a bit for each ink
+// that's high, and so does that of the part around it.
+type Block { low: [Percent; 4], high: [Percent; 4] }
+
+// No recipe in a part keeps the color with less than that part's least error. It's infinite for a
+// part that's ruled out, or has been searched.
+type Cut { block: Block, least_errors: Row }
+
+// The press as seen from one fabric. The polynomials in the four amounts give l, u and v: how much
+// lighter than the fabric a recipe prints, and how far from gray along its hue and across it. The
+// weights are those of a squared miss in CIE94.
+type View {
+  polynomials: [[F32; 16]; 3],
+  ink_limit: F32,
+  chroma: F32,
+  least_chroma: F32,
+  chroma_weight: F32,
+  hue_weight: F32,
+}
+
+type Best { recipe: Recipe?, error: F64 }
+
+// Finds a recipe that keeps the color and is off by less than `most_error`. Unless it runs out of
+// steps, no other that keeps the color beats the answer, or else `most_error`, by over the slack.
+pub simd fn search(press: Press, cloth: Lab, most_error: F64) -> Recipe? {
+  claim never panics
+  claim terminates
+  claim if result is some(recipe) { is_keeper(recipe, press, cloth, most_error) }
+
+  view = View.of(press, cloth)
+  var best = Best { recipe: none, error: most_error }, cuts = List<Cut>()
+  var next: Block? = Block { low: [0; 4], high: [min(press.ink_limit, 100); 4] }
+  cuts.reserve(8)
+  for _ in 0..tuning.rescue_steps {
+    invariant best.is_no_worse(Best { recipe: none, error: most_error }, press, cloth)
+
+    if next is some(block) {
+      best.try_corners(block, view.hopeful_corners(block, F32(best.error)), press, cloth)
+      if block.has_inside() {
+        cuts.push(Cut { block, least_errors: view.least_errors(block) })
+      }
+    }
+
+    if cuts.is_empty() { break }
+    next = cuts[cuts.size - 1].take_part(F32(best.error - tuning.rescue_slack))
+    if next is none { cuts.pop() }
+  }
+
+  best.recipe
+}
+
+pub spec fn is_keeper(recipe: Recipe, press: Press, cloth: Lab, most_error: F64) -> Bool {
+  recipe.total() <= press.ink_limit
+    and keeps_color(cloth, press.predict(recipe))
+    and difference(cloth, press.predict(recipe)) < most_error
+}
+
+spec fn Best.is_no_worse(self, before: Best, press: Press, cloth: Lab) -> Bool {
+  identical(self, before)
+    or (@error < before.error
+      and @recipe is some(recipe)
+      and is_keeper(recipe, press, cloth, before.error))
+}
+
+inline fn Best.try_corners(edit self, block: Block, corners: u16, press: Press, cloth: Lab) {
+  claim @is_no_worse(old self, press, cloth)
+
+  var left = u64(corners)
+  while left != 0 {
+    invariant @is_no_worse(old self, press, cloth)
+
+    recipe = block.recipe_at(masks.first_set_bit(left))
+    left = masks.clear_first_set_bit(left)
+    printed = press.predict(recipe)
+    error = difference(cloth, printed)
+    if error < @error and recipe.total() <= press.ink_limit and keeps_color(cloth, printed) {
+      (@recipe, @error) = (recipe, error)
+    }
+  }
+}
+
+// Hands out the most promising part, if its least error is under `to_beat`.
+inline fn Cut.take_part(edit self, to_beat: F32) -> Block? {
+  errors = @least_errors
+  least = lowest(errors)
+  part = Lane.of(masks.first_set_bit(masks.bitmask_x16(lane => errors[lane] == least)))
+  if least < to_beat and part is some(taken) {
+    for lane in 0..width {
+      @least_errors[lane] = if lane == taken { F32.infinity() } else { errors[lane] }
+    }
+
+    return @block.part(taken)
+  }
+
+  none
+}
+
+inline fn is_high(corner: Lane, ink: Int) -> Bool { ((corner >> ink) & 1) == 1 }
+
+inline fn Block.amount(self, corner: Lane, ink: Int) -> Percent {
+  if is_high(corner, ink) { @high[ink] } else { @low[ink] }
+}
+
+inline fn Block.recipe_at(self, corner: Lane) -> Recipe {
+  Recipe {
+    cyan: @amount(corner, 0),
+    magenta: @amount(corner, 1),
+    yellow: @amount(corner, 2),
+    black: @amount(corner, 3),
+  }
+}
+
+// Whether it has any recipes besides its corners. All four sides are of one length.
+inline fn Block.has_inside(self) -> Bool { @high[0] - @low[0] > 1 }
+
+// If a side has a whole middle, both halves include it, so that they're of one length too.
+inline fn Block.part(self, corner: Lane) -> Block {
+  var part = self
+  for ink in 0..4 {
+    ends = @low[ink] + @high[ink]
+    part.low[ink] = if is_high(corner, ink) { (ends + 1) / 2 } else { @low[ink] }
+    part.high[ink] = if is_high(corner, ink) { @high[ink] } else { ends / 2 }
+  }
+
+  part
+}
+
+inline fn View.of(press: Press, cloth: Lab) -> View {
+  chroma = cloth.chroma()
+  (cos, sin) = (cloth.a / chroma, cloth.b / chroma)
+  var polynomials = [[F32(0); 16]; 3]
+  for inks, swatch in press.swatches {
+    polynomials[0][inks] = F32(swatch.l - cloth.l)
+    polynomials[1][inks] = F32(swatch.a * cos + swatch.b * sin)
+    polynomials[2][inks] = F32(swatch.b * cos - swatch.a * sin)
+  }
+
+  for edit terms in polynomials {
+    for ink in [1, 2, 4, 8] {
+      for term in 0..16 {
+        if (term & ink) != 0 { terms[term] = 0.01 * (terms[term] - terms[term - ink]) }
+      }
+    }
+  }
+
+  View {
+    polynomials,
+    ink_limit: F32(press.ink_limit),
+    chroma: F32(chroma),
+    least_chroma: F32(kept_chroma(cloth)) - doubt,
+    chroma_weight: F32(1.0 / (chroma_scale(chroma) * chroma_scale(chroma))),
+    hue_weight: F32(1.0 / (hue_scale(chroma) * hue_scale(chroma))),
+  }
+}
+
+// Has a bit for each corner that seems to keep the color, with less error than `to_beat`.
+inline fn View.hopeful_corners(self, block: Block, to_beat: F32) -> u16 {
+  amounts = by_lane(block.low, block.high)
+  prints = @prints(amounts)
+  masks.bitmask_x16(lane => {
+    (l, u, v) = (prints[0][lane], prints[1][lane], prints[2][lane])
+    chroma = (u * u + v * v).sqrt()
+    (duller, hue_squared) = (@chroma - chroma, 2.0 * @chroma * (chroma - u))
+    (l * l + @chroma_weight * duller * duller + @hue_weight * hue_squared < to_beat * to_beat)
+      & (chroma >= @least_chroma)
+      & (v.abs() <= u * hue_tan + doubt)
+      & @is_within_limit(amounts, lane)
+  })
+}
+
+// Within a part, a plane is lowest at some corner, and each sign of color is strongest at one.
+inline fn View.least_errors(self, block: Block) -> Row {
+  (lower, upper) = (block.part(0), block.part(15))
+  (low, high) = (by_lane(lower.low, upper.low), by_lane(lower.high, upper.high))
+  (slopes, offset) = @plane_under_error(low, high)
+
+  // The signs are the squared chroma, u, and the room inside the hue's limit on either side.
+  var floor = [F32.infinity(); width], most = [[-F32.infinity(); width]; 4]
+  for corner in 0..16 {
+    // Black changes fastest, so that corners in a row share most of their polynomials' steps.
+    var amounts = [zeros; 4]
+    for ink in 0..4 {
+      amounts[ink] = if is_high(corner, 3 - ink) { high[ink] } else { low[ink] }
+    }
+
+    prints = @prints(amounts)
+    for lane in 0..width {
+      (l, u, v) = (prints[0][lane], prints[1][lane], prints[2][lane])
+      height = l.mul_add(slopes[0][lane], u.mul_add(slopes[1][lane], v * slopes[2][lane]))
+      floor[lane] = smaller(floor[lane], height)
+      most[0][lane] = larger(most[0][lane], u.mul_add(u, v * v))
+      most[1][lane] = larger(most[1][lane], u)
+      most[2][lane] = larger(most[2][lane], u.mul_add(hue_tan, v))
+      most[3][lane] = larger(most[3][lane], u.mul_add(hue_tan, -v))
+    }
+  }
+
+  var least_errors = zeros
+  for lane in 0..width {
+    may_keep_color = (most[0][lane] >= @least_chroma * @least_chroma)
+      & (most[1][lane] >= @least_chroma * hue_cos)
+      & (most[2][lane] >= -doubt)
+      & (most[3][lane] >= -doubt)
+      & @is_within_limit(low, lane)
+    least = larger(floor[lane] + offset[lane], 0.0).sqrt()
+    least_errors[lane] = if may_keep_color { least } else { F32.infinity() }
+  }
+
+  least_errors
+}
+
+// The square of CIE94 is convex in l, u and v, so any plane that touches it stays under it. This
+// one touches it at each part's middle, moved out from gray if that's too dull to keep the color.
+inline fn View.plane_under_error(self, low: [Row; 4], high: [Row; 4]) -> ([Row; 3], Row) {
+  var middle = [zeros; 4], slopes = [zeros; 3], offset = zeros
+  for ink in 0..4 {
+    for lane in 0..width { middle[ink][lane] = 0.5 * (low[ink][lane] + high[ink][lane]) }
+  }
+
+  prints = @prints(middle)
+  for lane in 0..width {
+    (l, u, v) = (prints[0][lane], larger(prints[1][lane], @least_chroma), prints[2][lane])
+    squared = u * u + v * v
+    outward = 2.0 * (@chroma_weight + @chroma * (@hue_weight - @chroma_weight) / squared.sqrt())
+    slopes[0][lane] = 2.0 * l
+    slopes[1][lane] = outward * u - 2.0 * @chroma * @hue_weight
+    slopes[2][lane] = outward * v
+    offset[lane] = @chroma_weight * (@chroma * @chroma - squared) - l * l
+  }
+
+  (slopes, offset)
+}
+
+inline fn View.is_within_limit(self, amounts: [Row; 4], lane: Lane) -> Bool {
+  amounts[0][lane] + amounts[1][lane] + amounts[2][lane] + amounts[3][lane] <= @ink_limit
+}
+
+// Each lane gets the amounts of the corner with its number.
+inline fn by_lane(low: [Percent; 4], high: [Percent; 4]) -> [Row; 4] {
+  var amounts = [zeros; 4]
+  for ink in 0..4 {
+    (less, more) = (F32(low[ink]), F32(high[ink]))
+    for lane in 0..width {
+      amounts[ink][lane] = if is_high(lane, ink) { more } else { less }
+    }
+  }
+
+  amounts
+}
+
+// The l, u and v that each lane's amounts print.
+inline fn View.prints(self, amounts: [Row; 4]) -> [Row; 3] {
+  var prints = [zeros; 3]
+  for axis in 0..3 {
+    terms = @polynomials[axis]
+    for lane in 0..width {
+      (c, m, y, k) = (amounts[0][lane], amounts[1][lane], amounts[2][lane], amounts[3][lane])
+      without_black = with_cm(terms, 4, c, m).mul_add(y, with_cm(terms, 0, c, m))
+      per_black = with_cm(terms, 12, c, m).mul_add(y, with_cm(terms, 8, c, m))
+      prints[axis][lane] = per_black.mul_add(k, without_black)
+    }
+  }
+
+  prints
+}
+
+// The four terms from `at` on, which differ only in cyan and magenta, for these amounts of those.
+inline fn with_cm(terms: [F32; 16], at: Int, c: F32, m: F32) -> F32 {
+  terms[at + 3].mul_add(c, terms[at + 2]).mul_add(m, terms[at + 1].mul_add(c, terms[at]))
+}
+
+inline fn lowest(row: Row) -> F32 {
+  var of_two = [F32(0); 8], of_four = [F32(0); 8], of_eight = [F32(0); 8]
+  for i in 0..8 { of_two[i] = smaller(row[i], row[i + 8]) }
+  for i in 0..8 { of_four[i] = smaller(of_two[i], of_two[i ^ 4]) }
+  for i in 0..8 { of_eight[i] = smaller(of_four[i], of_four[i ^ 2]) }
+  smaller(of_eight[0], of_eight[1])
+}
+
+inline fn smaller(x: F32, y: F32) -> F32 {
+  if x < y { x } else { y }
+}
+
+inline fn larger(x: F32, y: F32) -> F32 {
+  if x > y { x } else { y }
+}

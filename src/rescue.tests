@@ -1,0 +1,70 @@
+import ./samples { Paper, lab, odd_press, press_for, random_colors, recipe }
+
+fn error_of(press: Press, cloth: Lab, inks: Recipe) -> F64 {
+  difference(cloth, press.predict(inks))
+}
+
+// The least error of any recipe that keeps the color, by trying them all.
+fn least_kept_error(press: Press, cloth: Lab) -> F64 {
+  var least = F64.infinity()
+  for c in 0..=press.ink_limit {
+    for m in 0..=press.ink_limit - c {
+      for y in 0..=press.ink_limit - c - m {
+        for k in 0..=press.ink_limit - c - m - y {
+          printed = press.predict(recipe(c, m, y, k))
+          if samples.keeps_color(cloth, printed) { least = min(least, difference(cloth, printed)) }
+        }
+      }
+    }
+  }
+
+  least
+}
+
+type TightLimit = Int where 0 <= it <= 9
+
+test "under a tight limit, a close recipe is found exactly if any keeps the color" (
+  paper: Paper,
+  limit: TightLimit,
+  seed: Int,
+) {
+  press = each(press_for(paper, limit), odd_press(seed ^ 1, limit))
+
+  // Around three times the paper's chroma, some recipes keep the color and some don't.
+  (bare, shade) = (press.swatches[0], random_colors(seed, 1)[0])
+  cloth = lab(shade.l, 3.0 * bare.a + shade.a / 4.0, 3.0 * bare.b + shade.b / 4.0)
+  least = least_kept_error(press, cloth)
+  found = search(press, cloth, 1000.0)
+  expect (found is none) == (least == F64.infinity())
+  if found is some(inks) {
+    expect inks.total() <= limit and samples.keeps_color(cloth, press.predict(inks))
+    expect error_of(press, cloth, inks) < least + 1.5
+  }
+}
+
+test "no recipe that keeps the color clearly beats the one that's found" (
+  paper: Paper,
+  rival: Recipe,
+  lighter: i8,
+  seed: Int,
+) {
+  press = each(press_for(paper, rival.total()), odd_press(seed, 400))
+  printed = press.predict(rival)
+
+  // The rival only just keeps this color, in both hue and chroma.
+  (chroma, hue) = (2.99 * printed.chroma(), printed.b.atan2(printed.a) + F64(24.9).to_radians())
+  cloth = lab(printed.l + F64(lighter) / 8.0, chroma * hue.cos(), chroma * hue.sin())
+  expect search(press, cloth, error_of(press, cloth, rival) + 1.5) is not none
+}
+
+test "a recipe is only taken if it's off by less than the most that's allowed" {
+  (press, pink) = (press_for(:lightweight, 240), lab(97.0, 9.0, 0.0))
+  expect search(press, pink, 11.8) is none
+  expect search(press, pink, 13.4) is not none
+}
+
+test "bare paper keeps a color of exactly three times its chroma, and of no more" {
+  press = press_for(:lightweight, 0)
+  expect search(press, lab(95.0, 0.0, 9.0), 100.0) == recipe(0, 0, 0, 0)
+  expect search(press, lab(95.0, 0.0, 9.0001), 100.0) is none
+}
