@@ -76,6 +76,15 @@ pub fn match_fabrics(press: Press, fabrics: [Fabric], allowed: Tolerance = 2.0) 
     }
   }
 
+  // That's its usual recipe, unless it's rescued from being washed out, for at most 5 more error.
+  claim if succeeds {
+    every at, fabric in fabrics {
+      if fabric.locked is none {
+        is_usual_or_rescued(result[at].recipe, press, fabric.color, allowed)
+      }
+    }
+  }
+
   // The color and the error are those of the rounded recipe.
   claim if succeeds {
     every at, found in result {
@@ -164,6 +173,19 @@ pub fn alike_pairs(matches: [Match], within: Tolerance = 1.0) -> List<Pair> {
 
 spec fn ink_in(recipe: Recipe) -> Int {
   recipe.cyan + recipe.magenta + recipe.yellow + recipe.black
+}
+
+// Only a flagged, colorful and washed-out fabric loses its usual recipe, and then it keeps its
+// color.
+spec fn is_usual_or_rescued(recipe: Recipe, press: Press, cloth: Lab, allowed: Tolerance) -> Bool {
+  usual = plain.usual_recipe(press, cloth, allowed)
+  (before, after) = (press.predict(usual), press.predict(recipe))
+  recipe == usual
+    or (not (difference(cloth, before) <= allowed)
+      and cloth.chroma() >= 8.0
+      and not color.keeps_color(cloth, before)
+      and color.keeps_color(cloth, after)
+      and difference(cloth, after) <= difference(cloth, before) + 5.0)
 }
 
 spec fn is_bad(fabric: Fabric, ink_limit: Int) -> Bool {

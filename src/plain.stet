@@ -11,6 +11,7 @@ part proofs/plain
 
 import ./color { Lab, Tolerance, difference, hue_angle }
 import ./press { Press, Recipe }
+import ./rescue
 import ./tuning
 
 pub type Ink = Int where 0 <= it < 4
@@ -31,9 +32,17 @@ pub data Walls { room: [F32; 9], force: [F32; 9] }
 // Four equations with a symmetric matrix, of which only the upper half is read.
 pub data Equations { matrix: [[F32; 4]; 4], right_side: [F32; 4] }
 
-// The whole choice for one color, with no shortcut: the recipe that favors hue, unless that would
-// be flagged and should give way to the closest one.
+// The whole choice for one color, with no shortcut: the usual recipe, unless that would be flagged
+// and washed out, and the color can be kept for a little more error.
 pub fn recipe_for(press: Press, target: Lab, allowed: Tolerance) -> Recipe {
+  usual = usual_recipe(press, target, allowed)
+  printed = press.predict(usual)
+  if difference(target, printed) <= allowed { return usual }
+  rescue.recipe_for(press, target, printed) else usual
+}
+
+// The recipe that favors hue, unless that would be flagged and should give way to the closest one.
+pub fn usual_recipe(press: Press, target: Lab, allowed: Tolerance) -> Recipe {
   favored = best_recipes(press, [target], tuning.hue_weight)[0]
   if difference(target, press.predict(favored)) <= allowed { return favored }
   closest = best_recipes(press, [target], 1.0)[0]

@@ -41,9 +41,24 @@ type View {
 
 type Best { recipe: Recipe?, error: F64 }
 
+// The recipe that replaces a flagged fabric's usual one, whose color is `printed`, if there is one.
+pub fn recipe_for(press: Press, cloth: Lab, printed: Lab) -> Recipe? {
+  claim if result is some(recipe) {
+    difference(cloth, press.predict(recipe)) <= difference(cloth, printed) + 5.0
+  } by {
+    price_is_fair(difference(cloth, printed))
+  }
+
+  if cloth.chroma() >= tuning.rescue_chroma and not keeps_color(cloth, printed) {
+    search(press, cloth, difference(cloth, printed) + tuning.rescue_price)
+  } else {
+    none
+  }
+}
+
 // Finds a recipe that keeps the color and is off by less than `most_error`. Unless it runs out of
 // steps, no other that keeps the color beats the answer, or else `most_error`, by over the slack.
-pub simd fn search(press: Press, cloth: Lab, most_error: F64) -> Recipe? {
+simd fn search(press: Press, cloth: Lab, most_error: F64) -> Recipe? {
   claim never panics
   claim terminates
   claim if result is some(recipe) { is_keeper(recipe, press, cloth, most_error) }
@@ -70,7 +85,13 @@ pub simd fn search(press: Press, cloth: Lab, most_error: F64) -> Recipe? {
   best.recipe
 }
 
-pub spec fn is_keeper(recipe: Recipe, press: Press, cloth: Lab, most_error: F64) -> Bool {
+proof fn price_is_fair(before: F64) {
+  claim every after: F64 {
+    if after < before + tuning.rescue_price { after <= before + 5.0 }
+  }
+}
+
+spec fn is_keeper(recipe: Recipe, press: Press, cloth: Lab, most_error: F64) -> Bool {
   recipe.total() <= press.ink_limit
     and keeps_color(cloth, press.predict(recipe))
     and difference(cloth, press.predict(recipe)) < most_error

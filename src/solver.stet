@@ -1,5 +1,5 @@
 // Chooses each fabric's recipe: the one that favors hue, unless that alone would get it flagged, or
-// washes its color out.
+// drains its color. A flagged fabric that's still washed out is then rescued, if it can be.
 
 part proofs/solver
 
@@ -8,6 +8,7 @@ import ./gamut
 import ./lanes
 import ./plain
 import ./press { Press, Recipe, mix }
+import ./rescue
 import ./rows { width, zeros }
 import ./tuning
 
@@ -55,6 +56,29 @@ pub fn solve(press: Press, fabrics: [Fabric], allowed: Tolerance, edit matches: 
   claim terminates
   claim every at, found in matches { is_answer(found, press, fabrics[at], allowed) }
 
+  solve_as_usual(press, fabrics, allowed, edit matches)
+  for at, fabric in fabrics {
+    invariant every i in 0..at { is_answer(matches[i], press, fabrics[i], allowed) }
+    invariant every i in at..fabrics.size { is_usual(matches[i], press, fabrics[i], allowed) }
+
+    rescue_if_needed(edit matches[at], press, fabric, allowed)
+  }
+}
+
+inline fn rescue_if_needed(edit found: Match, press: Press, fabric: Fabric, allowed: Tolerance) {
+  proved require is_usual(found, press, fabric, allowed)
+  claim is_answer(found, press, fabric, allowed)
+
+  if not is_miss(found, fabric) { return }
+  found.recipe = rescue.recipe_for(press, fabric.color, found.printed) else return
+  found.measure(press, fabric.color, allowed)
+}
+
+fn solve_as_usual(press: Press, fabrics: [Fabric], allowed: Tolerance, edit matches: [Match]) {
+  require matches.size == fabrics.size
+  proved require every fabric in fabrics { fabric.color.is_measurable() }
+  claim every at, found in matches { is_usual(found, press, fabrics[at], allowed) }
+
   var targets = List<Lab>()
   targets.reserve(fabrics.size)
   for at, fabric in fabrics {
@@ -87,13 +111,13 @@ pub fn solve(press: Press, fabrics: [Fabric], allowed: Tolerance, edit matches: 
   measure(press, missed, allowed, edit retries)
   spec firsts = matches
   prove every k, found in matches {
-    near_misses.has(k) or is_answer(found, press, fabrics[k], allowed)
+    near_misses.has(k) or is_usual(found, press, fabrics[k], allowed)
   } by {
     first_stands(found, press, fabrics[k], allowed)
   }
 
   prove every i, at in near_misses {
-    is_answer(
+    is_usual(
       if is_better(retries[i], firsts[at], fabrics[at]) { retries[i] } else { firsts[at] },
       press,
       fabrics[at],
@@ -105,7 +129,7 @@ pub fn solve(press: Press, fabrics: [Fabric], allowed: Tolerance, edit matches: 
 
   for i, at in near_misses {
     invariant every k, found in matches {
-      is_answer(found, press, fabrics[k], allowed)
+      is_usual(found, press, fabrics[k], allowed)
         or (identical(found, firsts[k]) and near_misses[i..].has(k))
     }
 
@@ -131,7 +155,7 @@ fn fabrics_at(fabrics: [Fabric], positions: [Int]) -> List<Fabric> {
 }
 
 // Holding on to the hue can leave a color outside the allowed difference when a slightly different
-// hue would be inside, or wash the color out. Returns the positions of the fabrics where either may
+// hue would be inside, or drain the color. Returns the positions of the fabrics where either may
 // have happened.
 fn worth_retrying(
   press: Press,
@@ -251,9 +275,12 @@ simd fn measure(press: Press, fabrics: [Fabric], allowed: Tolerance, edit matche
   }
 
   for at in fabrics.size - fabrics.size % 8..fabrics.size {
-    edit found = matches[at]
-    found.printed = press.predict(found.recipe)
-    found.error = difference(fabrics[at].color, found.printed)
-    found.is_flagged = not (found.error <= allowed)
+    matches[at].measure(press, fabrics[at].color, allowed)
   }
+}
+
+inline fn Match.measure(edit self, press: Press, cloth: Lab, allowed: Tolerance) {
+  @printed = press.predict(@recipe)
+  @error = difference(cloth, @printed)
+  @is_flagged = not (@error <= allowed)
 }

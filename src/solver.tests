@@ -40,7 +40,27 @@ test "hue doesn't give way if it was held, or to a much worse one, or to a wrong
     weight => lanes.best_recipes(press, [target], weight)[0]
   ) else panic("two weights")
   expect error_of(press, target, closest) < error_of(press, target, favored)
-  expect recipes_for(press, [target], 2.0) == [favored]
+  var matches = [blank]
+  solve_as_usual(press, [Fabric { color: target }], 2.0, edit matches)
+  expect matches[0].recipe == favored
+}
+
+test "a washed-out fabric is only rescued if it's flagged and has a chroma of 8" {
+  (chroma, allowed, is_rescued) = each((8.0, 2.0, true), (7.99, 2.0, false), (8.0, 13.0, false))
+  (press, pink) = (press_for(:lightweight, 240), lab(97.0, chroma, 0.0))
+  usual = plain.usual_recipe(press, pink, allowed)
+  found = recipes_for(press, [pink], allowed)[0]
+  expect not samples.keeps_color(pink, press.predict(usual))
+  expect if is_rescued { samples.keeps_color(pink, press.predict(found)) } else { found == usual }
+}
+
+test "a rescue that brings a fabric within the allowed difference takes its flag away" {
+  (press, cloth) = (press_for(:newsprint, 100), lab(39.0, 49.0, -11.0))
+  var matches = [blank]
+  solve_as_usual(press, [Fabric { color: cloth }], 17.0, edit matches)
+  expect matches[0].is_flagged
+  solve(press, [Fabric { color: cloth }], 17.0, edit matches)
+  expect not matches[0].is_flagged
 }
 
 test "a color that the first search misses by a long way still gets the second" {

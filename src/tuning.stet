@@ -54,6 +54,13 @@ pub const least_damping: F32 = 0.00001
 // color visibly, and settles on the way that takes the least ink.
 pub const ink_cost: F32 = 0.001
 
+// A flagged fabric is rescued from being washed out if it has this much chroma.
+pub const rescue_chroma = 8.0
+
+// A rescue adds less than this to the error. The owner's limit is 5, and less the slack it has to
+// be over 3, so that no recipe that costs 3 is passed over.
+pub const rescue_price = 4.5
+
 // A rescue settles for a recipe that's this much further off than the closest one that keeps the
 // color. At 1.5 or more, it could return one that another recipe clearly beats.
 pub const rescue_slack = 1.4

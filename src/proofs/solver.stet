@@ -2,6 +2,14 @@
 
 part of solver
 
+// The match as it is before any rescue.
+spec fn is_usual(found: Match, press: Press, fabric: Fabric, allowed: Tolerance) -> Bool {
+  opaque
+
+  found.recipe == (fabric.locked else plain.usual_recipe(press, fabric.color, allowed))
+    and is_measured(found, press, fabric.color, allowed)
+}
+
 spec fn first_choice(press: Press, fabric: Fabric) -> Recipe {
   fabric.locked else plain.best_for(press, fabric.color, tuning.hue_weight)
 }
@@ -33,7 +41,7 @@ proof fn first_stands(first: Match, press: Press, fabric: Fabric, allowed: Toler
   require first.recipe == first_choice(press, fabric),
     is_measured(first, press, fabric.color, allowed)
   claim if not is_miss(first, fabric) or is_hopeless(first, press, fabric, allowed) {
-    is_answer(first, press, fabric, allowed)
+    is_usual(first, press, fabric, allowed)
   }
 }
 
@@ -49,7 +57,7 @@ proof fn retry_decides(
     is_measured(first, press, fabric.color, allowed)
   require retry.recipe == plain.best_for(press, fabric.color, 1.0),
     is_measured(retry, press, fabric.color, allowed)
-  claim is_answer(
+  claim is_usual(
     if is_better(retry, first, fabric) { retry } else { first },
     press,
     fabric,
