@@ -1,20 +1,23 @@
 // Checks the flags against a search of every recipe that the limit allows. Each color is given an
 // allowed difference a little over the least that any recipe reaches, and mustn't then be flagged.
+// It also checks that washed-out colors are kept, against every recipe that keeps them.
 
 import parallel
 
 import inkmatch { Fabric, Lab, Press }
 
-import ../src/samples { Paper, lab, press_for, random_colors, recipe }
+import ../src/plain
+import ../src/samples { Paper, keeps_color, lab, press_for, random_colors, recipe }
 
 // Rounding accounts for the 0.75. The search measures hue as a straight distance, and CIE94 as an
 // angle, and the two drift apart for a color that's missed by more than 10.
 fn slack(least: F64) -> F64 { max(0.75, 0.075 * least) }
 
 // The model is a straight line in cyan, so only its ends are predicted. Lightness is part of the
-// difference, so a recipe whose lightness alone is too far off needn't be measured.
-fn least_error(press: Press, target: Lab) -> F64 {
-  var least = F64.infinity()
+// difference, so a recipe whose lightness alone is too far off needn't be measured. Given
+// `kept_under`, it only counts recipes that keep the color, and returns no more than that.
+fn least_error(press: Press, target: Lab, kept_under: F64? = none) -> F64 {
+  var least = kept_under else F64.infinity()
   for k in 0..=100 {
     for y in 0..=100 {
       for m in 0..=min(100, press.ink_limit - k - y) {
@@ -24,13 +27,52 @@ fn least_error(press: Press, target: Lab) -> F64 {
           l = from.l + t * (to.l - from.l)
           if (l - target.l).abs() >= least { continue }
           printed = lab(l, from.a + t * (to.a - from.a), from.b + t * (to.b - from.b))
-          least = min(least, inkmatch.difference(target, printed))
+          error = inkmatch.difference(target, printed)
+          if error < least and (kept_under is none or keeps_color(target, printed)) {
+            least = error
+          }
         }
       }
     }
   }
 
   least
+}
+
+// Counts the colors that are left washed out needlessly, or get a recipe that's over 1.5 further
+// off than the closest one that keeps the color.
+fn poor_rescues(paper: Paper, limit: Int) -> Int {
+  press = press_for(paper, limit)
+  washed_out = random_colors(limit + Int(paper), 40)
+    .flat_map(x => [x, lab(0.4 * x.l, x.a, x.b), lab(85.0 + 0.25 * x.l, x.a, x.b)])
+    .map(target => (target, press.predict(plain.usual_recipe(press, target, 2.0))))
+    .filter(((target, usual)) => {
+      inkmatch.difference(target, usual) > 2.0
+        and target.chroma() >= 8.0
+        and not keeps_color(target, usual)
+    })
+
+  leasts = parallel.map(washed_out, ((target, usual)) => {
+    least_error(press, target, kept_under: inkmatch.difference(target, usual) + 5.0)
+  })
+
+  var poor = 0
+  for at, (target, usual) in washed_out {
+    found = inkmatch.match_fabrics(press, [Fabric { color: target }])[0]
+    is_poor = if keeps_color(target, found.printed) {
+      found.error > leasts[at] + 1.5
+    } else {
+      leasts[at] <= inkmatch.difference(target, usual) + 3.0
+    }
+
+    if is_poor {
+      poor += 1
+      Console.print("  {target} gets {found.recipe}, and can be kept with an error of {leasts[at]}")
+    }
+  }
+
+  Console.print("{paper} at {limit}%: {poor} of {washed_out.size} washed-out colors fared badly")
+  poor
 }
 
 fn main() -> u8 {
@@ -55,6 +97,8 @@ fn main() -> u8 {
 
       Console.print("{paper} at {limit}%: at most {worst.to_fixed(2)} worse than the best recipe")
     }
+
+    for limit in [30, 100, 150, 240, 300] { missed += poor_rescues(paper, limit) }
   }
 
   if missed == 0 { 0 } else { 1 }

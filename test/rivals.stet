@@ -20,7 +20,9 @@ fn main() -> u8 {
       rivals = rivals_on(press, step: 10)
       colors = fabric_colors(limit)
       var found = short_searches(press, rivals, colors)
-      found.append(washed_out(press, rivals + rivals_on(press, step: 2), colors))
+      with_pale = rivals + rivals_on(press, step: 2)
+      found.append(washed_out(press, with_pale, colors))
+      found.append(poor_rescues(press, with_pale, colors))
       found.append(poor_choices(press, rivals, colors))
       problems.append(found.map(problem => "{paper} at {limit}%: {problem}"))
     }
@@ -103,6 +105,25 @@ fn washed_out(press: Press, rivals: [Rival], colors: [Lab]) -> List<Text> {
 
       keeper_within(rivals, color, found.error + 3.0)
         .map(inks => "{color} is washed out by {found.recipe}, though {inks} keeps its color")
+    })
+    .filter_map(problem => problem)
+}
+
+// A recipe that replaces the usual one has to keep the color for at most 5 more error, and be
+// within 2 of any rival that keeps it.
+fn poor_rescues(press: Press, rivals: [Rival], colors: [Lab]) -> List<Text> {
+  matches = matches_for(press, colors)
+  parallel
+    .filled_by(colors.size, at => {
+      (color, found, usual) = (colors[at], matches[at], plain.usual_recipe(press, colors[at], 2.0))
+      if found.recipe == usual { return none }
+      cost = found.error - difference(color, press.predict(usual))
+      if cost > 5.0 or not keeps_color(color, found.printed) {
+        return "{color} gives up {usual} for {found.recipe}, which is washed out or costs too much"
+      }
+
+      keeper_within(rivals, color, found.error - 2.0)
+        .map(inks => "{color} gets {found.recipe}, though {inks} keeps its color and is far closer")
     })
     .filter_map(problem => problem)
 }
