@@ -1,6 +1,7 @@
 # Notes
 
 ## Open questions
+- **Does "about twice as long" cover newsprint?** It's taken to mean the season's library on the magazine papers, where keeping colors makes matching take 1.5 times as long. On newsprint a quarter of the library is washed out, and it takes 4 times as long. A quicker search would leave some fabrics washed out needlessly, so rule 7 was put first.
 - **Which mixing model?** The spec gives only solid inks and their overprints, so tints are interpolated between those 16 colors in Lab. That builds in a dot gain that can't be set. On the sample coated paper, a 50% tint gains about 11 to 18 points in the colored inks, and 25 in black. If the real black gains 17, a middle gray prints about 6 lighter than predicted, and isn't flagged. Mending that needs measured tints, which the package doesn't take. The owner will ask for dot gain separately.
 
 ## Rules that must always hold

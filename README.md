@@ -47,27 +47,32 @@ fn separate(swatches: Swatches) {
 A percentage, an ink limit or a tolerance that's out of range panics. Check one that comes from outside with `Percent.of`, `InkLimit.of` or `Tolerance.of`.
 
 ## How it works
-A recipe's color is interpolated between the 16 swatches (src/press.stet). The search adjusts the four amounts ten times, and then takes the best way to round them. An error of hue counts five times as much as usual, unless giving up some hue would save the color from being flagged, or from being washed out when the press can't print its hue anyway. Where several mixes print the same color, it leans to the one with the least ink, which has the most black.
+A recipe's color is interpolated between the 16 swatches (src/press.stet). The search adjusts the four amounts ten times, and then takes the best way to round them. An error of hue counts five times as much as usual, unless giving up some hue would save the color from being flagged, or from being drained when the press can't print its hue anyway. Where several mixes print the same color, it leans to the one with the least ink, which has the most black. That's a fabric's usual recipe.
 
-src/plain.stet explains the search, for one color at a time. src/lanes.stet runs it for 16 colors at once, and is what the package uses. src/gamut.stet saves the search that gives up hue, for most of the colors that no recipe could reach.
+A print keeps a fabric's color if it's within 25 degrees of its hue and has a third of its chroma, and is otherwise washed out. If a fabric has a chroma of 8 or more, and its usual recipe is flagged and washed out, it's rescued: it gets a close recipe that keeps its color, provided that adds less than 4.5 to the error. It may be left washed out if the closest such recipe adds more than 3.1.
+
+src/plain.stet explains the search, for one color at a time. src/lanes.stet runs it for 16 colors at once, and is what the package uses. src/gamut.stet saves the search that gives up hue, for most of the colors that no recipe could reach. src/rescue.stet has the search for a recipe that keeps a color, which both solvers call for one color at a time. It cuts the recipes into blocks, and rules blocks out by their corners.
 
 To find pairs, src/parts.stet cuts the printed colors into small parts of space, src/partners.stet compares those in each part, and src/alike.stet lists the pairs in order. They work on the F32 copies in src/scene.stet, with the margins in src/reach.stet, and settle a doubtful pair in F64.
 
 ## Speed
 Both calls share their work among the cores, and give the same answers on any number of them. `STET_CORES` limits how many they use. In a server's request they use one.
 
-bench/season.stet runs a season's library of 20,000 fabrics, which makes about 165,000 pairs, and one issue's 300. These are its times on a recent Xeon, where it peaks at 14 MB. They vary by about a third from run to run, and were taken without the check for washed-out colors, which adds about 6% to `match_fabrics`.
+bench/season.stet runs a season's library of 20,000 fabrics, which makes about 165,000 pairs, and one issue's 300. These are its times on a shared Xeon, where it peaks at 15 MB. They vary by about a third from run to run.
 
 | | 4 cores, AVX-512 | 4 cores, AVX2 | 1 core, AVX-512 | 1 core, AVX2 |
 |-|-:|-:|-:|-:|
-| `match_fabrics`, 20,000 | 0.7 ms | 1.0 ms | 2.4 ms | 3.6 ms |
-| `alike_pairs`, 20,000 | 0.9 ms | 0.9 ms | 2.4 ms | 2.8 ms |
-| `match_fabrics`, 300 | 30 us | 36 us | 61 us | 87 us |
-| `alike_pairs`, 300 | 16 us | 19 us | 16 us | 20 us |
+| `match_fabrics`, 20,000 | 1.6 ms | 2.3 ms | 5.7 ms | 7.0 ms |
+| `alike_pairs`, 20,000 | 1.5 ms | 1.9 ms | 5.1 ms | 5.2 ms |
+| `match_fabrics`, 300 | 82 us | 117 us | 148 us | 180 us |
+| `alike_pairs`, 300 | 29 us | 43 us | 37 us | 39 us |
+| `match_fabrics`, 20,000 on newsprint | 6.7 ms | 8.1 ms | 19 ms | 25 ms |
+
+A washed-out fabric takes about 3 us more. On the magazine papers about 3% of the library is washed out, so matching takes about 1.5 times as long as it would with no rescues. On newsprint a quarter is, and it takes about 4 times as long.
 
 bench/main.stet compares the searches on one core, where the one in lanes is about 65 times as fast as the plain one with AVX-512.
 
-The number of pairs, and the time and memory to list them, grow with the square of the number of fabrics. A library of 200,000 makes about 16 million, in 0.12 s, and each takes 24 bytes.
+The number of pairs, and the time and memory to list them, grow with the square of the number of fabrics. A library of 200,000 makes about 16 million, in 0.19 s, and each takes 24 bytes.
 
 ## What's proved
 These are claims on the public calls, in inkmatch.stet and src/press.stet, and they hold for every press, list and tolerance. The lemmas are in src/proofs/.
@@ -77,6 +82,8 @@ These are claims on the public calls, in inkmatch.stet and src/press.stet, and t
 - No recipe is over the ink limit, and each amount is a whole number from 0 to 100.
 - A locked recipe comes back unchanged.
 - Every other fabric gets the recipe that the plain solver (`plain.recipe_for`) gives it, whatever else is in the list. So neither the lanes nor skipping a second search changes an answer.
+- That's the usual recipe (`plain.usual_recipe`) if that one is unflagged or keeps the color, or if the fabric's chroma is under 8.
+- Any recipe that replaces the usual one keeps the color, and adds at most 5 to the error. Finding one is only tested.
 - Each printed color and error is what `predict` and `difference` give for the rounded recipe.
 - A fabric is flagged exactly when its error isn't within the allowed difference.
 - It fails exactly when a fabric isn't measurable or has a locked recipe over the limit. The failure has the index of the first such fabric, and says which is wrong with it.
@@ -92,8 +99,8 @@ Neither `match_fabrics` nor `alike_pairs` ever panics, and both always end. A ca
 
 ### Where the proofs stop
 - They assume that memory doesn't run out, that the work on several cores gives what a plain loop would, and that the processor's floats are IEEE's. They say nothing about time.
-- The claims and the code share the formulas for a printed color and for the differences, and the test of what's measurable. That those are the right ones is only tested.
-- The recipes are proved to be the plain solver's, and not to be good ones. The two solvers share the numbers in src/tuning.stet and the rule for a washed-out color, so a slip there would change both.
+- The claims and the code share the formulas for a printed color and for the differences, and the tests of what's measurable and of what keeps a color. That those are the right ones is only tested.
+- The recipes are proved to be the plain solver's, and not to be good ones. The two solvers share the numbers in src/tuning.stet, the rule for a drained color and all of src/rescue.stet, so a slip there would change both.
 
 ### What rests on the F32 margins
 | Margins in | If one were too small |
@@ -103,11 +110,18 @@ Neither `match_fabrics` nor `alike_pairs` ever panics, and both always end. A ca
 
 Both are proved wide enough for the worst case of every rounding, as part of the claims above, so `stet prove` fails if one is made too small. test/margins.stet also tries them in a built program, on colors that are right at a limit. It can pass a margin that the proof refuses, since it doesn't find the very worst case.
 
+src/rescue.stet has a margin too, which is only tested. If it were too small, a recipe that only just keeps a color could be missed.
+
 ## What's only tested
-- The formulas for a printed color and for the differences, and which colors are measurable.
+- The formulas for a printed color and for the differences, which colors are measurable, and which prints keep a color.
 - `Press.new` puts each swatch in its place, and names a bad one.
 - A built program, on its real cores and vector instructions, agrees with the plain solver and with comparing every two colors (the scripts in test/).
 - The recipes are good. The search is local, so it doesn't promise the best of all recipes. On three sample presses, a color that can be printed is matched to within 1. Against a search of every recipe (slow/exhaustive.stet), no color was flagged that some recipe brings inside the allowed difference with 0.75 to spare, or with 7.5% to spare for a difference over 10.
-- Hue is favored, and not at any price. test/rivals.stet compares drawn colors on the sample presses with every recipe in steps of 10%. None beats a search by more than 1 in its own measure. At limits from 150%, none that's within 25 degrees of a fabric's hue is both as true in hue and closer by more than 1.5. Finer steps find a few that are closer by about 2, on newsprint at 150%.
+- Hue is favored, and not at any price. test/rivals.stet compares drawn colors on the sample presses with every recipe in steps of 10%. None beats a search by more than 1 in its own measure. At limits from 100%, none that's within 25 degrees of a fabric's hue is both as true in hue and closer by more than 1.5, not counting a washed-out recipe against one that keeps the color. Finer steps can find a few that are closer by about 2.
+- A fabric isn't left washed out when keeping its color costs 3 or less, and a rescue is within 2 of the closest recipe that keeps it. No exception has been found on the three sample presses:
+  - test/rivals.stet tries 6,000 colors on each, at seven limits from 100% to 400%, against the same grid and against steps of 2% up to 20% of each ink.
+  - slow/exhaustive.stet tries about 900 washed-out colors, at limits from 30% to 300%, against every recipe. All rescues are within 1.5.
+  - The search is meant to hold on any press, but it gives up after 20,000 steps, with the best recipe that it has by then, if any. The most seen is 600 on the sample presses, and 4,000 on random inks.
+- Unflagged and nearly gray fabrics get the recipes that users have saved. test/unchanged.stet has a digest of about 60,000.
 
 The mixing model hasn't been compared with a real print.
