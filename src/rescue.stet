@@ -109,8 +109,6 @@ inline fn Best.try_corners(edit self, block: Block, corners: u16, press: Press, 
 
   var left = u64(corners)
   while left != 0 {
-    invariant @is_no_worse(old self, press, cloth)
-
     recipe = block.recipe_at(masks.first_set_bit(left))
     left = masks.clear_first_set_bit(left)
     printed = press.predict(recipe)

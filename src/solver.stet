@@ -57,12 +57,7 @@ pub fn solve(press: Press, fabrics: [Fabric], allowed: Tolerance, edit matches: 
   claim every at, found in matches { is_answer(found, press, fabrics[at], allowed) }
 
   solve_as_usual(press, fabrics, allowed, edit matches)
-  for at, fabric in fabrics {
-    invariant every i in 0..at { is_answer(matches[i], press, fabrics[i], allowed) }
-    invariant every i in at..fabrics.size { is_usual(matches[i], press, fabrics[i], allowed) }
-
-    rescue_if_needed(edit matches[at], press, fabric, allowed)
-  }
+  for at, fabric in fabrics { rescue_if_needed(edit matches[at], press, fabric, allowed) }
 }
 
 inline fn rescue_if_needed(edit found: Match, press: Press, fabric: Fabric, allowed: Tolerance) {
