@@ -58,6 +58,7 @@ pub fn recipe_for(press: Press, cloth: Lab, printed: Lab) -> Recipe? {
 
 // Finds a recipe that keeps the color and is off by less than `most_error`. Unless it runs out of
 // steps, no other that keeps the color beats the answer, or else `most_error`, by over the slack.
+// The cloth has to have a hue.
 simd fn search(press: Press, cloth: Lab, most_error: F64) -> Recipe? {
   claim never panics
   claim terminates

@@ -50,11 +50,16 @@ test "no recipe that keeps the color clearly beats the one that's found" (
 ) {
   press = each(press_for(paper, rival.total()), odd_press(seed, 400))
   printed = press.predict(rival)
+  if printed.chroma() < 0.01 { return }  // A pure gray has no hue to keep.
 
   // The rival only just keeps this color, in both hue and chroma.
   (chroma, hue) = (2.99 * printed.chroma(), printed.b.atan2(printed.a) + F64(24.9).to_radians())
   cloth = lab(printed.l + F64(lighter) / 8.0, chroma * hue.cos(), chroma * hue.sin())
   expect search(press, cloth, error_of(press, cloth, rival) + 1.5) is not none
+}
+
+test "a pure gray isn't searched for" {
+  expect recipe_for(press_for(:coated, 100), lab(16.0, 0.0, 0.0), lab(30.0, 0.0, 0.0)) is none
 }
 
 test "a recipe is only taken if it's off by less than the most that's allowed" {
