@@ -1,11 +1,10 @@
 # Notes
 
 ## Open questions
-- **Does "about twice as long" cover newsprint?** It's taken to mean the season's library on the magazine papers, where keeping colors makes matching take 1.5 times as long. On newsprint a quarter of the library is washed out, and it takes 4 times as long. A quicker search would leave some fabrics washed out needlessly, so rule 7 was put first.
-- **Which mixing model?** The spec gives only solid inks and their overprints, so tints are interpolated between those 16 colors in Lab. That builds in a dot gain that can't be set. On the sample coated paper, a 50% tint gains about 11 to 18 points in the colored inks, and 25 in black. If the real black gains 17, a middle gray prints about 6 lighter than predicted, and isn't flagged. Mending that needs measured tints, which the package doesn't take. The owner will ask for dot gain separately.
+- **Does a tint fall short by its own coverage, and get predicted by its raised one?** That's how it's read. A tint that's raised to a smaller tint's coverage is compared, for reason 5, with the color that the press then predicts for it.
 
 ## Rules that must always hold
-1. No recipe puts more ink on the paper than the press allows, and every amount is a whole percentage from 0 to 100.
+1. No recipe puts more ink on the paper than the press allows, and every amount is a whole percentage from 0 to 100. The limit is on the sum of the plate amounts, and never on coverage.
 2. A locked brand recipe comes back exactly as it went in.
 3. The error that I'm told is the error of the rounded recipe that I'll print.
 4. A color that prints further off than I allowed is always flagged, even if it's locked.
@@ -13,6 +12,8 @@
 6. I'm told of every two fabrics that would print alike, and of no others.
 7. A flagged fabric isn't left washed out when keeping its color costs 3 or less, and keeping it never costs more than 5.
 8. Keeping colors changes no other fabric's recipe.
+9. More of an ink never covers less, and an unlocked recipe never has an amount whose coverage a smaller one gives.
+10. A press without tints gives exactly the answers that it gave before there were tints.
 
 ## Settled by the owner
 - A print keeps a fabric's color if its hue is within 25 degrees of the cloth's, and it has at least a third of the cloth's chroma. Otherwise it's washed out.
@@ -22,6 +23,11 @@
 - Differences are CIE94, with its graphic arts weights.
 - The plain solver is the same search, for one color at a time.
 - An allowed difference under about 0.7 can flag a printable color, since rounding alone can miss by that much.
+- The time that keeping colors takes on newsprint is fine. With tints, matching may take about three times as long as without.
+- The swatches are mixed by coverage. A tint's coverage is how far along the line from the paper to its solid the nearest point is, in plain Lab, held to between 0 and 1. Amount 0 covers 0, 100 covers 1, and coverage runs straight between known amounts.
+- A tint that covers up to 0.02 less than a smaller one of its ink takes the highest coverage among the smaller ones.
+- A tint is refused if (1) its amount is 0, 100 or given twice, (2) its color isn't measurable, (3) its solid is under 1 from the paper, (4) it falls short by more than 0.02, or (5) its predicted color is more than 8 from it. A bad swatch is reported first. Then it goes by cyan, magenta, yellow and black, by the smallest amount, and by that list.
+- On the sample presses, if one more percent never adds over 0.02 of coverage, a color that a recipe within the limit prints exactly isn't flagged at an allowed difference of 2.
 
 ## Other rules
 - A color is measurable if its L is from 0 to 200, and its a and b are within 500 of zero. That leaves room for fluorescent cloth.
