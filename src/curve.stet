@@ -1,0 +1,51 @@
+// How much of the paper each amount of one ink covers.
+
+import ./press { Percent }
+
+// For each amount, the percentage of the paper that it covers.
+pub type Percents = [F64; 101]
+
+pub type Curve {
+  pub readonly percents: Percents,
+
+  // For each amount, the smallest one that covers as much.
+  pub readonly thinnest: [u8; 101],
+
+  // No amount covers more than this many points over its own number.
+  pub readonly most_gain: Percent,
+}
+  claim rises_to(@percents, 100)
+  claim every amount in 0..=100 { is_thinnest_for(@thinnest[amount], amount, @percents) }
+  claim every amount in 0..=100 { @percents[amount] <= F64(amount + @most_gain) }
+
+pub fn Curve.of(percents: Percents) -> Curve {
+  proved require rises_to(percents, 100)
+  claim identical(result.percents, percents)
+
+  var thinnest = [u8(0); 101], most_gain: Percent = 0
+  for amount in 1..101 {
+    is_more = share(percents[amount]) > share(percents[amount - 1])
+    thinnest[amount] = if is_more { u8(amount) } else { thinnest[amount - 1] }
+    while percents[amount] > F64(amount + most_gain) { most_gain += 1 }
+  }
+
+  Curve { percents, thinnest, most_gain }
+}
+
+// From 0 to 1.
+pub fn Curve.coverage(self, amount: Percent) -> F64 { share(@percents[amount]) }
+
+fn share(percent: F64) -> F64 { percent / 100.0 }
+
+// Up to that amount, they start at 0, never fall and never pass 100.
+pub spec fn rises_to(percents: Percents, last: Percent) -> Bool {
+  percents[0] == 0.0 and every more in 0..=last {
+    0.0 <= percents[more] <= 100.0 and every less in 0..more { percents[less] <= percents[more] }
+  }
+}
+
+spec fn is_thinnest_for(thinnest: Int, amount: Percent, percents: Percents) -> Bool {
+  0 <= thinnest <= amount
+    and share(percents[thinnest]) == share(percents[amount])
+    and every less in 0..thinnest { share(percents[less]) < share(percents[thinnest]) }
+}

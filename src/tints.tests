@@ -1,0 +1,114 @@
+import ./samples { lab, swatches_for }
+
+fn black(amount: Percent, color: Lab) -> Tint { Tint { ink: :black, amount, color } }
+
+fn black_curve(tints: [Tint]) -> Curve {
+  curve_for(:black, swatches_for(:coated).paper, swatches_for(:coated).k, tints)
+}
+
+// The color of a black that covers this much of the coated paper.
+fn gray(coverage: F64) -> Lab { lab(95.0 - 79.0 * coverage, 0.0, -2.0 + 2.0 * coverage) }
+
+fn covers(curve: Curve, amount: Percent, coverage: F64) -> Bool {
+  curve.coverage(amount).is_near(coverage, 0.00005)
+}
+
+test "an ink with no tints of its own covers its amount over 100" {
+  curve = black_curve([Tint { ink: :cyan, amount: 50, color: lab(72.1, -19.6, -29.1) }])
+  amount = each(0..=100)
+  expect curve.coverage(amount) == F64(amount) / 100.0
+  expect curve.thinnest[amount] == amount and curve.most_gain == 0
+}
+
+test "coverage runs in a straight line between known amounts" {
+  curve = black_curve([black(50, lab(62.0, 0.0, -1.0))])
+  expect covers(curve, 25, 0.2089) and covers(curve, 50, 0.4178) and covers(curve, 75, 0.7089)
+  expect curve.coverage(0) == 0.0 and curve.coverage(100) == 1.0
+}
+
+test "small dots can vanish, and shadows can fill in" {
+  curve = black_curve([
+    black(95, lab(15.8, 0.0, 0.0)),
+    black(3, lab(95.2, 0.0, -2.0)),
+    black(50, lab(50.0, 0.0, -1.0)),
+  ])
+  expect covers(curve, 50, 0.5696) and curve.most_gain == 7
+  for amount in 0..=100 {
+    expect (curve.coverage(amount) == 0.0) == (amount <= 3)
+    expect (curve.coverage(amount) == 1.0) == (amount >= 95)
+    expect curve.thinnest[amount] == if amount <= 3 { 0 } else { min(amount, 95) }
+  }
+}
+
+test "a tint that falls a little short takes the coverage of a smaller one" {
+  forty = black(40, lab(60.0, 0.0, -1.0))
+  curve = black_curve([forty, black(45, lab(61.0, 0.0, -1.0))])
+  for amount in 40..=45 {
+    expect covers(curve, amount, 0.4431) and curve.thinnest[amount] == 40
+  }
+
+  expect black_curve([forty, black(45, lab(62.0, 0.0, -1.0))]) fails BadTint {
+    ink: :black,
+    amount: 45,
+    reason: :falls_short,
+  }
+}
+
+test "a shortfall is from the highest smaller tint, and not from the last" {
+  expect black_curve([
+    black(40, gray(0.5)),
+    black(41, gray(0.485)),
+    black(42, gray(0.47)),
+  ]) fails BadTint { ink: :black, amount: 42, reason: :falls_short }
+}
+
+test "a tint may fall short by exactly 0.02, and no more" {
+  high = F64(each(3..=100)) / 100.0
+  expect black_curve([black(40, gray(high)), black(45, gray(high - 0.02))]) succeeds
+  expect black_curve([black(40, gray(high)), black(45, gray(high - 0.020001))]) fails BadTint {
+    reason: :falls_short,
+    ..,
+  }
+}
+
+test "a solid may be exactly 1 from the paper, and nearer if its ink has no tints" {
+  paper = lab(95.0, 0.0, -2.0)
+  expect curve_for(:black, paper, lab(95.0, 0.0, -1.0), [black(50, paper)]) succeeds
+  expect curve_for(:black, paper, lab(95.0, 0.0, -1.001), [black(50, paper)]) fails BadTint {
+    reason: :faint_solid,
+    ..,
+  }
+
+  expect curve_for(:black, paper, paper, []) succeeds
+}
+
+test "a tint may be 8 from its predicted color, with the tint as the standard" {
+  expect black_curve([black(5, lab(103.0, 0.0, -2.0))]) succeeds
+  expect black_curve([black(5, lab(103.001, 0.0, -2.0))]) fails BadTint { reason: :unlike_ink, .. }
+
+  // These are 7.9 and 8.1 from the solid, which is over 12 from each of them.
+  expect black_curve([black(95, lab(16.0, 12.3, 0.0))]) succeeds
+  expect black_curve([black(95, lab(16.0, 12.7, 0.0))]) fails BadTint { reason: :unlike_ink, .. }
+}
+
+test "a tint that's raised is compared with the color of its raised coverage" {
+  reddish = black(99, lab(17.0, 12.45, -0.03))
+  expect black_curve([reddish]) succeeds
+  expect black_curve([black(98, gray(1.0)), reddish]) fails BadTint { reason: :unlike_ink, .. }
+}
+
+test "of an ink's bad tints, the smallest is reported, for its first reason" {
+  (nan, red, fine) = (lab(F64.nan(), 0.0, 0.0), lab(90.0, 60.0, 0.0), black(30, gray(0.3)))
+  (tints, amount, reason) = each(
+    ([black(100, nan), black(0, nan), fine], 0, TintFault.bad_amount),
+    ([black(50, nan), fine, black(50, gray(0.5))], 50, TintFault.bad_amount),
+    ([black(100, nan), black(50, nan), fine], 50, TintFault.unmeasurable),
+    ([black(60, nan), black(50, red), fine], 50, TintFault.falls_short),
+    ([fine, fine, black(20, red)], 20, TintFault.unlike_ink),
+  )
+  expect black_curve(tints) fails BadTint { ink: :black, amount, reason }
+  expect curve_for(:black, red, red, [black(50, nan)]) fails BadTint { reason: :unmeasurable, .. }
+}
+
+expect "{BadTint { ink: :black, amount: 45, reason: :falls_short }}"
+  == "the tint black 45 covers clearly less than a smaller tint"
