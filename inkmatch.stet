@@ -9,6 +9,7 @@ import ./src/color
 import ./src/plain
 import ./src/press as presses
 import ./src/solver
+import ./src/tints
 
 pub type Lab = color.Lab
 pub type Tolerance = color.Tolerance
@@ -18,6 +19,10 @@ pub type Recipe = presses.Recipe
 pub type Swatches = presses.Swatches
 pub type Press = presses.Press
 pub type BadSwatch = presses.BadSwatch
+pub type Ink = tints.Ink
+pub type Tint = tints.Tint
+pub type BadTint = tints.BadTint
+pub type TintFault = tints.TintFault
 pub type Pair = alike.Pair
 
 // How far a sample looks from its standard, by CIE94. About 1 is just visible.

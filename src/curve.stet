@@ -18,6 +18,17 @@ pub type Curve {
   claim every amount in 0..=100 { is_thinnest_for(@thinnest[amount], amount, @percents) }
   claim every amount in 0..=100 { @percents[amount] <= F64(amount + @most_gain) }
 
+Curve is Equal
+
+// The curve of an ink with no tints.
+pub const straight = Curve.of(own_numbers())
+
+fn own_numbers() -> Percents {
+  var percents = [0.0; 101]
+  for amount in 0..101 { percents[amount] = F64(amount) }
+  percents
+}
+
 pub fn Curve.of(percents: Percents) -> Curve {
   proved require rises_to(percents, 100)
   claim identical(result.percents, percents)

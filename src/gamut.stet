@@ -1,8 +1,8 @@
 // Shows that no recipe prints within a tolerance of a color, far more cheaply than a search.
 //
-// A recipe prints a weighted mean of the swatches, whose mean number of inks is its total over 100.
-// So a color is out of reach if a plane divides all such means from all the colors that are near
-// it. The plane is looked for by Gilbert's algorithm. Not finding one shows nothing.
+// A recipe prints a weighted mean of the swatches, whose mean number of inks is the sum of its
+// coverages. So a color is out of reach if a plane divides all such means from all the colors that
+// are near it. The plane is looked for by Gilbert's algorithm. Not finding one shows nothing.
 
 part proofs/frame, proofs/gamut
 
@@ -202,12 +202,12 @@ inline fn Frame.gradient(self, direction: [Row; 3]) -> [Row; 3] {
 // A color's L, a and b, and then its height along a gradient.
 type Corner = [Row; 4]
 
-// The mean of swatches, within the ink limit, that's lowest along a gradient. It's either one
-// swatch, or a mean of two that's right at the limit.
+// The mean of swatches, within the limit on coverage, that's lowest along a gradient. It's either
+// one swatch, or a mean of two that's right at the limit.
 inline fn lowest_mean(press: Press, gradient: [Row; 3]) -> Corner {
   claim every lane in 0..width { prints_above(press, three(gradient, lane), result[3][lane]) }
 
-  (lowest, limit) = (lowest_swatches(press, gradient), press.ink_limit)
+  (lowest, limit) = (lowest_swatches(press, gradient), press.coverage_limit())
   var best = [lowest[0][0], lowest[0][1], lowest[0][2], lowest[0][3]]
   for fewer in 0..5 {
     invariant every lane in 0..width {

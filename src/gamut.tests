@@ -2,7 +2,7 @@ import random
 
 import ./color { Lab, difference }
 import ./press { InkLimit, Recipe }
-import ./samples { Paper, lab, odd_press, press_for, random_colors, recipe }
+import ./samples { Dots, Paper, lab, odd_press, press_for, random_colors, recipe, tinted_press }
 
 fn is_out(press: Press, target: Lab, printed: Lab, allowed: F64) -> Bool {
   (out_of_reach(press, in_every_lane(target), in_every_lane(printed), allowed) & 1) == 1
@@ -28,6 +28,18 @@ test "a color is never ruled out if a recipe is exactly the allowed difference f
   [l, a, b] = [0; 3].map(_ => away * (2.0 * rng.float() - 1.0)) else panic("three axes")
   target = each(lab(printed.l + l, printed.a + a, printed.b + b), lab(printed.l + l, 0.0, 0.0))
   expect not is_out(press, target, printed, difference(target, printed))
+}
+
+test "a color that tints bring within the limit isn't ruled out" (
+  paper: Paper,
+  dots: Dots,
+  inks: Recipe,
+  seed: Int,
+) {
+  for own in [inks, Recipe { ..inks, magenta: 0, black: 0 }, recipe(0, 0, 0, inks.black)] {
+    press = tinted_press(paper, own.total(), dots, seed)
+    expect not is_out(press, press.predict(own), press.predict(recipe(0, 0, 0, 0)), 0.0)
+  }
 }
 
 test "where the search starts can't make it wrong" (paper: Paper, inks: Recipe, seed: Int) {

@@ -3,6 +3,8 @@
 part proofs/press
 
 import ./color { Lab, near }
+import ./curve { Curve }
+import ./tints { BadTint, Ink, Tint, curve_for }
 
 pub type Percent = Int where 0 <= it <= 100
 
@@ -38,8 +40,15 @@ pub data Swatches {
 }
 
 // The index of a swatch has a bit for each ink: 1 for cyan, 2 magenta, 4 yellow and 8 black.
-pub type Press { pub readonly swatches: [Lab; 16], pub readonly ink_limit: InkLimit }
+// The curves are in that order too.
+pub type Press {
+  pub readonly swatches: [Lab; 16],
+  pub readonly ink_limit: InkLimit,
+  internal readonly curves: [Curve; 4],
+}
   claim every swatch in @swatches { swatch.is_measurable() }
+
+Press is Equal
 
 const swatch_names: List<Text> =
   "paper c m cm y cy my cmy k ck mk cmk yk cyk myk cmyk".words().map(name => "{name}")
@@ -61,7 +70,23 @@ pub fn Press.new(measured: Swatches, ink_limit: InkLimit) -> Press fails BadSwat
     fail BadSwatch { name: swatch_names[at] }
   }
 
-  Press { swatches, ink_limit }
+  Press { swatches, ink_limit, curves: [curve.straight; 4] }
+}
+
+// Describes a press by its tints too, which may be in any order. An ink needn't have any.
+pub fn Press.with_tints(measured: Swatches, ink_limit: InkLimit, tints: [Tint]) -> Press
+    fails BadSwatch | BadTint {
+  claim if succeeds { result.ink_limit == ink_limit }
+
+  solids = Press.new(measured, ink_limit)
+  curves = [
+    curve_for(:cyan, measured.paper, measured.c, tints),
+    curve_for(:magenta, measured.paper, measured.m, tints),
+    curve_for(:yellow, measured.paper, measured.y, tints),
+    curve_for(:black, measured.paper, measured.k, tints),
+  ]
+
+  Press { ..solids, curves }
 }
 
 spec fn are_measurable(s: Swatches) -> Bool {
@@ -69,14 +94,41 @@ spec fn are_measurable(s: Swatches) -> Bool {
     and [s.ck, s.mk, s.yk, s.cmy, s.cmk, s.cyk, s.myk, s.cmyk].all(swatch => swatch.is_measurable())
 }
 
+// How much of the paper an amount of an ink hides, from 0 to 1.
+pub fn Press.coverage(self, ink: Ink, amount: Percent) -> F64 {
+  claim 0.0 <= result <= 1.0
+
+  // More of an ink never covers less.
+  claim every less in 0..amount { @curves[Int(ink)].coverage(less) <= result }
+
+  @curves[Int(ink)].coverage(amount)
+}
+
+// The percentage of the paper that each of a recipe's inks covers.
+internal inline fn Press.percents(self, recipe: Recipe) -> [F64; 4] {
+  [
+    @curves[0].percents[recipe.cyan],
+    @curves[1].percents[recipe.magenta],
+    @curves[2].percents[recipe.yellow],
+    @curves[3].percents[recipe.black],
+  ]
+}
+
+// No recipe within the ink limit has percentages of coverage that add up to more than this.
+internal inline fn Press.coverage_limit(self) -> InkLimit {
+  gain = @curves[0].most_gain + @curves[1].most_gain + @curves[2].most_gain + @curves[3].most_gain
+  min(@ink_limit + gain, 400)
+}
+
 // The color that a recipe prints, by Neugebauer's model: halftone dots overlap at random, and each
 // swatch counts by the share of the paper that has just its inks. Mixing in Lab, which is a cube
 // root of reflectance, amounts to the Yule-Nielsen correction with n = 3.
 pub fn Press.predict(self, recipe: Recipe) -> Lab {
-  mix(@swatches, F64(recipe.cyan), F64(recipe.magenta), F64(recipe.yellow), F64(recipe.black))
+  [c, m, y, k] = @percents(recipe)
+  mix(@swatches, c, m, y, k)
 }
 
-// The same for whole percentages that are already floats, in a form that vector code can use.
+// The same for percentages of coverage, in a form that vector code can use.
 pub inline fn mix(swatches: [Lab; 16], c: F64, m: F64, y: F64, k: F64) -> Lab {
   (cyan, magenta, yellow, black) = (areas(c), areas(m), areas(y), areas(k))
 
@@ -92,7 +144,7 @@ pub inline fn mix(swatches: [Lab; 16], c: F64, m: F64, y: F64, k: F64) -> Lab {
 }
 
 // The shares of the paper that are without an ink, and with it.
-inline fn areas(amount: F64) -> [F64; 2] { [hundredths(100.0 - amount), hundredths(amount)] }
+inline fn areas(percent: F64) -> [F64; 2] { [hundredths(100.0 - percent), hundredths(percent)] }
 
 // Exactly `percent / 100.0` for a whole percentage, without a slow division. The second term makes
 // up for 0.01 being a little more than a hundredth.

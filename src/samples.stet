@@ -4,7 +4,8 @@
 import random
 
 import ./color { Lab }
-import ./press { InkLimit, Press, Recipe, Swatches }
+import ./press { InkLimit, Percent, Press, Recipe, Swatches }
+import ./tints { Ink, Tint }
 
 pub type Paper = coated | lightweight | newsprint
 
@@ -16,6 +17,77 @@ pub fn recipe(cyan: Int, magenta: Int, yellow: Int, black: Int) -> Recipe {
 
 pub fn press_for(paper: Paper, ink_limit: InkLimit) -> Press {
   Press.new(swatches_for(paper), ink_limit) catch _ { panic("a sample swatch is mistyped") }
+}
+
+pub fn tint(ink: Ink, amount: Percent, l: F64, a: F64, b: F64) -> Tint {
+  Tint { ink, amount, color: lab(l, a, b) }
+}
+
+// The tints on a control strip, for the coated paper.
+pub const strip: List<Tint> = [
+  tint(:cyan, 25, 82.9, -9.9, -16.1),
+  tint(:cyan, 50, 72.1, -19.6, -29.1),
+  tint(:cyan, 75, 62.7, -28.7, -40.5),
+  tint(:magenta, 25, 81.7, 19.5, -2.2),
+  tint(:magenta, 50, 69.3, 38.6, -2.5),
+  tint(:magenta, 75, 58.0, 56.9, -2.7),
+  tint(:yellow, 25, 93.2, -1.5, 23.0),
+  tint(:yellow, 50, 91.6, -2.8, 47.2),
+  tint(:yellow, 75, 90.2, -4.0, 70.6),
+  tint(:black, 25, 72.6, 0.0, -1.5),
+  tint(:black, 50, 51.7, 0.0, -1.0),
+  tint(:black, 75, 32.6, 0.0, -0.5),
+]
+
+// How a press's dots spread:
+// - gaining: smoothly, from 10 points of loss at 50% to 25 of gain.
+// - clipped: with some gain, but small dots vanish and shadows fill in.
+// - noisy: with some gain, and measured at every amount, to within a point.
+// - stepped: like no real ones, in long flats and steep climbs.
+// - jumpy: the same, and one more percent can add any coverage. In the others it adds 0.02 at most.
+pub type Dots = gaining | clipped | noisy | stepped | jumpy
+
+// A sample press with drawn tints.
+pub fn tinted_press(paper: Paper, ink_limit: InkLimit, dots: Dots, seed: Int) -> Press {
+  var rng = random.new(seed), drawn = List<Tint>()
+  s = swatches_for(paper)
+  for ink in Ink.all {
+    (bare, solid) = (s.paper, [s.c, s.m, s.y, s.k][Int(ink)])
+    var (last, covered) = (0, 0.0)
+    for (amount, wanted) in drawn_points(dots, edit rng) {
+      steepest = if dots is :jumpy { 100.0 } else { 1.999 }
+      least = max(covered, 100.0 - steepest * F64(100 - amount))
+      covered = max(min(wanted, min(covered + steepest * F64(amount - last), 100.0)), least)
+      last = amount
+      t = covered / 100.0
+      (l, a, b) = (solid.l - bare.l, solid.a - bare.a, solid.b - bare.b)
+      drawn.push(tint(ink, amount, bare.l + t * l, bare.a + t * a, bare.b + t * b))
+    }
+  }
+
+  Press.with_tints(s, ink_limit, drawn) catch _ { panic("a drawn tint is refused") }
+}
+
+// Rising amounts, each with a percentage of the paper for it to cover.
+fn drawn_points(dots: Dots, edit rng: random.Rng) -> List<(Int, F64)> {
+  gain = if dots is :gaining { 35.0 * rng.float() - 10.0 } else { 15.0 * rng.float() }
+  quarters = [25, 50, 75].map(amount => (amount, gained(amount, gain)))
+  match dots {
+    :gaining => quarters
+    :clipped => [(1 + rng.below(6), 0.0)] + quarters + [(88 + rng.below(12), 100.0)]
+    :noisy => List.filled_by(99, at => (at + 1, gained(at + 1, gain) + scatter(edit rng)))
+    :stepped | :jumpy => {
+      amounts = List.filled_by(6, _ => 1 + rng.below(99))
+      Set.of(amounts)
+        .keys()
+        .sorted()
+        .map(amount => (amount, F64(amount) + 90.0 * scatter(edit rng)))
+    }
+  }
+}
+
+fn gained(amount: Int, gain: F64) -> F64 {
+  F64(amount) + gain * F64(amount * (100 - amount)) / 2500.0
 }
 
 // A press whose inks mix like no real ones.

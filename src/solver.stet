@@ -227,20 +227,17 @@ simd fn measure(press: Press, fabrics: [Fabric], allowed: Tolerance, edit matche
   for from in 0..fabrics.size - 7 by 8 {
     invariant every i in 0..from { is_measured(matches[i], press, fabrics[i].color, allowed) }
 
-    var inks = [[0; 8]; 4], cloth = [[0.0; 8]; 3], printed = [[0.0; 8]; 3], errors = [0.0; 8]
+    var inks = [[0.0; 8]; 4], cloth = [[0.0; 8]; 3], printed = [[0.0; 8]; 3], errors = [0.0; 8]
     for lane in 0..8 {
       invariant every j in 0..lane {
-        r = matches[from + j].recipe
-        inks[0][j] == r.cyan
-          and inks[1][j] == r.magenta
-          and inks[2][j] == r.yellow
-          and inks[3][j] == r.black
+        [c, m, y, k] = press.percents(matches[from + j].recipe)
+        identical((inks[0][j], inks[1][j], inks[2][j], inks[3][j]), (c, m, y, k))
           and identical(lab_in(cloth, j), fabrics[from + j].color)
       }
 
-      (r, color) = (matches[from + lane].recipe, fabrics[from + lane].color)
-      (inks[0][lane], inks[1][lane], inks[2][lane], inks[3][lane]) =
-        (r.cyan, r.magenta, r.yellow, r.black)
+      [c, m, y, k] = press.percents(matches[from + lane].recipe)
+      color = fabrics[from + lane].color
+      (inks[0][lane], inks[1][lane], inks[2][lane], inks[3][lane]) = (c, m, y, k)
       (cloth[0][lane], cloth[1][lane], cloth[2][lane]) = (color.l, color.a, color.b)
     }
 
@@ -250,13 +247,7 @@ simd fn measure(press: Press, fabrics: [Fabric], allowed: Tolerance, edit matche
           and identical(errors[j], difference(fabrics[from + j].color, lab_in(printed, j)))
       }
 
-      color = mix(
-        press.swatches,
-        F64(inks[0][lane]),
-        F64(inks[1][lane]),
-        F64(inks[2][lane]),
-        F64(inks[3][lane]),
-      )
+      color = mix(press.swatches, inks[0][lane], inks[1][lane], inks[2][lane], inks[3][lane])
       (printed[0][lane], printed[1][lane], printed[2][lane]) = (color.l, color.a, color.b)
       errors[lane] =
         difference(Lab { l: cloth[0][lane], a: cloth[1][lane], b: cloth[2][lane] }, color)
