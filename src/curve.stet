@@ -9,7 +9,7 @@ pub type Curve {
   pub readonly percents: Percents,
 
   // For each amount, the smallest one that covers as much.
-  pub readonly thinnest: [u8; 101],
+  pub readonly thinnest: [Percent; 101],
 
   // No amount covers more than this many points over its own number.
   pub readonly most_gain: Percent,
@@ -33,10 +33,10 @@ pub fn Curve.of(percents: Percents) -> Curve {
   proved require rises_to(percents, 100)
   claim identical(result.percents, percents)
 
-  var thinnest = [u8(0); 101], most_gain: Percent = 0
+  var thinnest: [Percent; 101] = [0; 101], most_gain: Percent = 0
   for amount in 1..101 {
     is_more = share(percents[amount]) > share(percents[amount - 1])
-    thinnest[amount] = if is_more { u8(amount) } else { thinnest[amount - 1] }
+    thinnest[amount] = if is_more { amount } else { thinnest[amount - 1] }
     while percents[amount] > F64(amount + most_gain) { most_gain += 1 }
   }
 

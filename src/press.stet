@@ -114,6 +114,32 @@ internal inline fn Press.percents(self, recipe: Recipe) -> [F64; 4] {
   ]
 }
 
+// The recipe that covers the same with the least of each ink.
+internal inline fn Press.thinned(self, recipe: Recipe) -> Recipe {
+  claim result.total() <= recipe.total(), @wastes_no_ink(result)
+
+  Recipe {
+    cyan: @curves[0].thinnest[recipe.cyan],
+    magenta: @curves[1].thinnest[recipe.magenta],
+    yellow: @curves[2].thinnest[recipe.yellow],
+    black: @curves[3].thinnest[recipe.black],
+  }
+}
+
+// No smaller amount of any of its inks covers as much.
+pub spec fn Press.wastes_no_ink(self, recipe: Recipe) -> Bool {
+  opaque
+
+  @needs(:cyan, recipe.cyan)
+    and @needs(:magenta, recipe.magenta)
+    and @needs(:yellow, recipe.yellow)
+    and @needs(:black, recipe.black)
+}
+
+spec fn Press.needs(self, ink: Ink, amount: Percent) -> Bool {
+  every less in 0..amount { @coverage(ink, less) < @coverage(ink, amount) }
+}
+
 // No recipe within the ink limit has percentages of coverage that add up to more than this.
 internal inline fn Press.coverage_limit(self) -> InkLimit {
   gain = @curves[0].most_gain + @curves[1].most_gain + @curves[2].most_gain + @curves[3].most_gain

@@ -3,11 +3,13 @@
 // Such recipes can be few and far apart, so a search that slides downhill misses some. This one
 // halves each ink's range, which cuts a block of recipes into 16 parts, one for each lane. It drops
 // the parts that can't hold a clearly better recipe than it has, and cuts up the others in turn. A
-// recipe prints a weighted mean of its part's corners, so those are enough to judge a part by.
+// recipe prints a weighted mean of its part's corners, since more ink never covers less, so those
+// are enough to judge a part by.
 
 import masks
 
 import ./color { Lab, chroma_scale, difference, hue_scale, keeps_color, kept_chroma, kept_hue }
+import ./plain { Ink }
 import ./press { Percent, Press, Recipe }
 import ./rows { Lane, Row, width, zeros }
 import ./tuning
@@ -27,9 +29,9 @@ type Block { low: [Percent; 4], high: [Percent; 4] }
 // part that's ruled out, or has been searched.
 type Cut { block: Block, least_errors: Row }
 
-// The press as seen from one fabric. The polynomials in the four amounts give l, u and v: how much
-// lighter than the fabric a recipe prints, and how far from gray along its hue and across it. The
-// weights are those of a squared miss in CIE94.
+// The press as seen from one fabric. The polynomials in the four coverages give l, u and v: how
+// much lighter than the fabric a recipe prints, and how far from gray along its hue and across it.
+// The weights are those of a squared miss in CIE94.
 type View {
   polynomials: [[F32; 16]; 3],
   ink_limit: F32,
@@ -72,9 +74,9 @@ simd fn search(press: Press, cloth: Lab, most_error: F64) -> Recipe? {
     invariant best.is_no_worse(Best { recipe: none, error: most_error }, press, cloth)
 
     if next is some(block) {
-      best.try_corners(block, view.hopeful_corners(block, F32(best.error)), press, cloth)
+      best.try_corners(block, view.hopeful_corners(press, block, F32(best.error)), press, cloth)
       if block.has_inside() {
-        cuts.push(Cut { block, least_errors: view.least_errors(block) })
+        cuts.push(Cut { block, least_errors: view.least_errors(press, block) })
       }
     }
 
@@ -94,6 +96,7 @@ proof fn price_is_fair(before: F64) {
 
 spec fn is_keeper(recipe: Recipe, press: Press, cloth: Lab, most_error: F64) -> Bool {
   recipe.total() <= press.ink_limit
+    and press.wastes_no_ink(recipe)
     and keeps_color(cloth, press.predict(recipe))
     and difference(cloth, press.predict(recipe)) < most_error
 }
@@ -110,7 +113,7 @@ inline fn Best.try_corners(edit self, block: Block, corners: u16, press: Press, 
 
   var left = u64(corners)
   while left != 0 {
-    recipe = block.recipe_at(masks.first_set_bit(left))
+    recipe = press.thinned(block.recipe_at(masks.first_set_bit(left)))
     left = masks.clear_first_set_bit(left)
     printed = press.predict(recipe)
     error = difference(cloth, printed)
@@ -195,9 +198,9 @@ inline fn View.of(press: Press, cloth: Lab) -> View {
 }
 
 // Has a bit for each corner that seems to keep the color, with less error than `to_beat`.
-inline fn View.hopeful_corners(self, block: Block, to_beat: F32) -> u16 {
-  amounts = by_lane(block.low, block.high)
-  prints = @prints(amounts)
+inline fn View.hopeful_corners(self, press: Press, block: Block, to_beat: F32) -> u16 {
+  amounts = by_lane(block.low, block.high, (_, amount) => F32(amount))
+  prints = @prints(percents_by_lane(press, block.low, block.high))
   masks.bitmask_x16(lane => {
     (l, u, v) = (prints[0][lane], prints[1][lane], prints[2][lane])
     chroma = (u * u + v * v).sqrt()
@@ -210,21 +213,22 @@ inline fn View.hopeful_corners(self, block: Block, to_beat: F32) -> u16 {
 }
 
 // Within a part, a plane is lowest at some corner, and each sign of color is strongest at one.
-inline fn View.least_errors(self, block: Block) -> Row {
+inline fn View.least_errors(self, press: Press, block: Block) -> Row {
   (lower, upper) = (block.part(0), block.part(15))
-  (low, high) = (by_lane(lower.low, upper.low), by_lane(lower.high, upper.high))
+  low = percents_by_lane(press, lower.low, upper.low)
+  high = percents_by_lane(press, lower.high, upper.high)
   (slopes, offset) = @plane_under_error(low, high)
 
   // The signs are the squared chroma, u, and the room inside the hue's limit on either side.
   var floor = [F32.infinity(); width], most = [[-F32.infinity(); width]; 4]
   for corner in 0..16 {
     // Black changes fastest, so that corners in a row share most of their polynomials' steps.
-    var amounts = [zeros; 4]
+    var percents = [zeros; 4]
     for ink in 0..4 {
-      amounts[ink] = if is_high(corner, 3 - ink) { high[ink] } else { low[ink] }
+      percents[ink] = if is_high(corner, 3 - ink) { high[ink] } else { low[ink] }
     }
 
-    prints = @prints(amounts)
+    prints = @prints(percents)
     for lane in 0..width {
       (l, u, v) = (prints[0][lane], prints[1][lane], prints[2][lane])
       height = l.mul_add(slopes[0][lane], u.mul_add(slopes[1][lane], v * slopes[2][lane]))
@@ -236,13 +240,14 @@ inline fn View.least_errors(self, block: Block) -> Row {
     }
   }
 
+  least_ink = by_lane(lower.low, upper.low, (_, amount) => F32(amount))
   var least_errors = zeros
   for lane in 0..width {
     may_keep_color = (most[0][lane] >= @least_chroma * @least_chroma)
       & (most[1][lane] >= @least_chroma * hue_cos)
       & (most[2][lane] >= -doubt)
       & (most[3][lane] >= -doubt)
-      & @is_within_limit(low, lane)
+      & @is_within_limit(least_ink, lane)
     least = larger(floor[lane] + offset[lane], 0.0).sqrt()
     least_errors[lane] = if may_keep_color { least } else { F32.infinity() }
   }
@@ -276,26 +281,34 @@ inline fn View.is_within_limit(self, amounts: [Row; 4], lane: Lane) -> Bool {
   amounts[0][lane] + amounts[1][lane] + amounts[2][lane] + amounts[3][lane] <= @ink_limit
 }
 
-// Each lane gets the amounts of the corner with its number.
-inline fn by_lane(low: [Percent; 4], high: [Percent; 4]) -> [Row; 4] {
-  var amounts = [zeros; 4]
+// Each lane gets, for each ink, the value of its amount at the corner with that lane's number.
+inline fn by_lane(
+  low: [Percent; 4],
+  high: [Percent; 4],
+  value: fn(Ink, Percent) -> F32,
+) -> [Row; 4] {
+  var values = [zeros; 4]
   for ink in 0..4 {
-    (less, more) = (F32(low[ink]), F32(high[ink]))
+    (less, more) = (value(ink, low[ink]), value(ink, high[ink]))
     for lane in 0..width {
-      amounts[ink][lane] = if is_high(lane, ink) { more } else { less }
+      values[ink][lane] = if is_high(lane, ink) { more } else { less }
     }
   }
 
-  amounts
+  values
 }
 
-// The l, u and v that each lane's amounts print.
-inline fn View.prints(self, amounts: [Row; 4]) -> [Row; 3] {
+inline fn percents_by_lane(press: Press, low: [Percent; 4], high: [Percent; 4]) -> [Row; 4] {
+  by_lane(low, high, (ink, amount) => F32(press.curves[ink].percents[amount]))
+}
+
+// The l, u and v that each lane's percentages of coverage print.
+inline fn View.prints(self, percents: [Row; 4]) -> [Row; 3] {
   var prints = [zeros; 3]
   for axis in 0..3 {
     terms = @polynomials[axis]
     for lane in 0..width {
-      (c, m, y, k) = (amounts[0][lane], amounts[1][lane], amounts[2][lane], amounts[3][lane])
+      (c, m, y, k) = (percents[0][lane], percents[1][lane], percents[2][lane], percents[3][lane])
       without_black = with_cm(terms, 4, c, m).mul_add(y, with_cm(terms, 0, c, m))
       per_black = with_cm(terms, 12, c, m).mul_add(y, with_cm(terms, 8, c, m))
       prints[axis][lane] = per_black.mul_add(k, without_black)
@@ -305,7 +318,7 @@ inline fn View.prints(self, amounts: [Row; 4]) -> [Row; 3] {
   prints
 }
 
-// The four terms from `at` on, which differ only in cyan and magenta, for these amounts of those.
+// The four terms from `at` on, which differ only in cyan and magenta, for this much of those.
 inline fn with_cm(terms: [F32; 16], at: Int, c: F32, m: F32) -> F32 {
   terms[at + 3].mul_add(c, terms[at + 2]).mul_add(m, terms[at + 1].mul_add(c, terms[at]))
 }

@@ -1,4 +1,4 @@
-import ./samples { Paper, lab, odd_press, press_for, random_colors, recipe }
+import ./samples { Dots, Paper, lab, odd_press, press_for, random_colors, recipe, tinted_press }
 
 fn error_of(press: Press, cloth: Lab, inks: Recipe) -> F64 {
   difference(cloth, press.predict(inks))
@@ -26,9 +26,14 @@ type TightLimit = Int where 0 <= it <= 9
 test "under a tight limit, a close recipe is found exactly if any keeps the color" (
   paper: Paper,
   limit: TightLimit,
+  dots: Dots,
   seed: Int,
 ) {
-  press = each(press_for(paper, limit), odd_press(seed ^ 1, limit))
+  press = each(
+    press_for(paper, limit),
+    odd_press(seed ^ 1, limit),
+    tinted_press(paper, limit, dots, seed),
+  )
 
   // Around three times the paper's chroma, some recipes keep the color and some don't.
   (bare, shade) = (press.swatches[0], random_colors(seed, 1)[0])
@@ -38,7 +43,7 @@ test "under a tight limit, a close recipe is found exactly if any keeps the colo
   expect (found is none) == (least == F64.infinity())
   if found is some(inks) {
     expect inks.total() <= limit and samples.keeps_color(cloth, press.predict(inks))
-    expect error_of(press, cloth, inks) < least + 1.5
+    expect error_of(press, cloth, inks) < least + 1.5 and press.thinned(inks) == inks
   }
 }
 
@@ -46,9 +51,12 @@ test "no recipe that keeps the color clearly beats the one that's found" (
   paper: Paper,
   rival: Recipe,
   lighter: i8,
+  dots: Dots,
   seed: Int,
 ) {
-  press = each(press_for(paper, rival.total()), odd_press(seed, 400))
+  limit = rival.total()
+  press =
+    each(press_for(paper, limit), odd_press(seed, 400), tinted_press(paper, limit, dots, seed))
   printed = press.predict(rival)
   if printed.chroma() < 0.01 { return }  // A pure gray has no hue to keep.
 
