@@ -1,5 +1,6 @@
 import ./src/plain
 import ./src/samples { Paper, keeps_color, lab, press_for, press_of, random_colors, recipe }
+import ./src/samples { Dots, strip, swatches_for, tint, tinted_press }
 
 const neon_green = lab(92.0, -75.0, 85.0)
 const pale_pink = lab(97.0, 9.0, 0.0)
@@ -185,3 +186,87 @@ test "a refusal says which fabric or swatch is wrong, and how" {
 }
 
 expect Tolerance.of(F64.nan()) is none and Tolerance.of(-1.0) is none
+
+fn coated_with(given: [Tint], limit: InkLimit = 300) -> Press {
+  Press.with_tints(swatches_for(:coated), limit, given)
+}
+
+test "a recipe from before the tints keeps its amounts if it's locked, and is then flagged" {
+  old_recipe = recipe(0, 21, 45, 28)
+  fabrics = [Fabric { color: camel, locked: old_recipe }, Fabric { color: camel }]
+  [locked, free] = match_fabrics(coated_with(strip), fabrics) else panic("two fabrics")
+  expect locked.recipe == old_recipe and locked.error.is_near(3.08, 0.005) and locked.is_flagged
+  expect locked.printed.l.is_near(60.95, 0.005) and locked.printed.a.is_near(10.28, 0.005)
+  expect locked.printed.b.is_near(27.31, 0.005)
+  expect free.error <= 1.0 and not free.is_flagged
+
+  untinted = match_fabrics(coated_with([]), unlocked([camel]))[0]
+  expect untinted.recipe == old_recipe and untinted.error.is_near(0.2, 0.005)
+}
+
+test "the ink limit is on amounts, though they cover more" {
+  (press, violet) = (coated_with(strip, 100), lab(52.5, 14.1, -27.8))
+  expect (press.coverage(:cyan, 50) + press.coverage(:magenta, 50)).is_near(1.087, 0.0005)
+  fabrics = [Fabric { color: violet }, Fabric { color: violet, locked: recipe(50, 50, 0, 0) }]
+  [free, locked] = match_fabrics(press, fabrics) else panic("two fabrics")
+  expect not free.is_flagged and free.recipe.total() <= 100
+  expect locked.error.is_near(0.06, 0.005)
+}
+
+test "the ink limit is on amounts, though they cover less" {
+  press = coated_with([tint(:black, 50, 62.0, 0.0, -1.0)], 50)
+  expect press.coverage(:black, 51).is_near(0.43, 0.005)
+  expect match_fabrics(press, [
+    Fabric { color: camel, locked: recipe(0, 0, 0, 51) },
+  ]) fails :locked_over_limit(0)
+}
+
+const clipped_black: List<Tint> = [
+  tint(:black, 3, 95.2, 0.0, -2.0),
+  tint(:black, 50, 50.0, 0.0, -1.0),
+  tint(:black, 95, 15.8, 0.0, 0.0),
+]
+
+test "no unlocked fabric gets black dots that vanish, or more black than fills in" {
+  grays = List.filled_by(200, at => lab(F64(at) / 2.0, 0.0, -1.0))
+  for found in match_fabrics(coated_with(clipped_black), unlocked(grays + random_colors(4, 200))) {
+    expect found.recipe.black is 0 | 4..=95
+  }
+}
+
+test "a black that has filled in is printed, under a limit that a solid would pass" {
+  found = match_fabrics(coated_with(clipped_black, 95), unlocked([lab(16.0, 0.0, 0.0)]))[0]
+  expect found.recipe == recipe(0, 0, 0, 95) and not found.is_flagged
+}
+
+test "locked recipes that waste ink are kept, and print alike" {
+  fabrics = [96, 100].map(black => Fabric { color: camel, locked: recipe(0, 0, 0, black) })
+  matches = match_fabrics(coated_with(clipped_black), fabrics)
+  expect matches.map(found => found.recipe.black) == [96, 100]
+  expect alike_pairs(matches) == [Pair { first: 0, second: 1, difference: 0.0 }]
+}
+
+test "a flagged fabric keeps its color by the tints" {
+  press = Press.with_tints(swatches_for(:lightweight), 240, [tint(:magenta, 25, 74.0, 25.0, 0.5)])
+  expect press.coverage(:magenta, 25).is_near(0.3534, 0.00005)
+  expect difference(pale_pink, press.predict(recipe(1, 5, 0, 0))).is_near(11.89, 0.005)
+  found = match_fabrics(press, unlocked([pale_pink]))[0]
+  expect found.is_flagged and keeps_color(pale_pink, found.printed) and found.error <= 13.89
+}
+
+test "with any tints, no recipe is over the limit or has ink that covers nothing more" (
+  paper: Paper,
+  limit: InkLimit,
+  dots: Dots,
+  seed: Int,
+) {
+  press = tinted_press(paper, limit, dots, seed)
+  for found in match_fabrics(press, unlocked(random_colors(seed, 8))) {
+    Recipe { cyan, magenta, yellow, black } = found.recipe
+    expect cyan + magenta + yellow + black <= limit
+    for ink in Ink.all {
+      amount = [cyan, magenta, yellow, black][Int(ink)]
+      expect amount == 0 or press.coverage(ink, amount - 1) < press.coverage(ink, amount)
+    }
+  }
+}

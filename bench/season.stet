@@ -1,11 +1,12 @@
 // Runs a season's fabrics as a caller would, and prints the time that each call took. Its
-// arguments are the number of rounds and, to try another load, one of the names in `Load`.
+// arguments are the number of rounds and, to try another load, one of the names in `Load`. A name
+// from `Dots` after that gives the presses tints.
 
 import random
 
 import inkmatch { Fabric, Match, Pair, Press }
 
-import ../src/samples { press_for, recipe, season_color }
+import ../src/samples { Dots, Paper, press_for, recipe, season_color, tinted_press }
 
 table Load  | library: Size | issue: Size | within: F64 {
   season    | 20_000        | 300         | 1.0
@@ -17,10 +18,20 @@ table Load  | library: Size | issue: Size | within: F64 {
   exact     | 20_000        | 300         | 0.0
 }
 
-fn presses_for(load: Load) -> List<Press> {
+fn presses_for(load: Load, dots: Dots?) -> List<Press> {
+  papers_for(load).map(((paper, limit)) => {
+    if dots is some(kind) {
+      tinted_press(paper, limit, kind, limit)
+    } else {
+      press_for(paper, limit)
+    }
+  })
+}
+
+fn papers_for(load: Load) -> List<(Paper, Int)> {
   // Newsprint can't reach the crowded colors, so each crowd collapses into a few printed ones.
-  if load is :newsprint { return [press_for(:newsprint, 240)] }
-  [press_for(:lightweight, 240), press_for(:lightweight, 280), press_for(:coated, 300)]
+  if load is :newsprint { return [(:newsprint, 240)] }
+  [(:lightweight, 240), (:lightweight, 280), (:coated, 300)]
 }
 
 fn fabrics_of(seed: Int, count: Size) -> List<Fabric> {
@@ -56,7 +67,8 @@ fn main() {
   rounds = args.get(0)?.to_int() else 500
   load = Load.from_name(args.get(1) else "season") else panic("there's no such load")
   jobs = [fabrics_of(1, load.library), fabrics_of(2, load.issue)]
-  presses = presses_for(load)
+  dots = args.get(2).map(name => Dots.from_name(name) else panic("there are no such dots"))
+  presses = presses_for(load, dots)
 
   var matching = [0s; 2], pairing = [0s; 2], reported = 0
   for round in 0..rounds {

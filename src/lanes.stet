@@ -7,8 +7,11 @@
 
 part proofs/lanes
 
+import cpu/simd
+
 import ./color { Lab }
-import ./plain { Equations }
+import ./guide { Guide }
+import ./plain { Equations, Ink }
 import ./press { InkLimit, Press, Recipe }
 import ./rows { Lane, Row, row_at, width, zeros }
 import ./tuning
@@ -23,12 +26,12 @@ type Colors = [[F32; group_size]; 3]
 // A whole number for each color.
 type Wholes = [i32; width]
 
-// The press's L, a and b, as polynomials in the four amounts.
+// The press's L, a and b, as polynomials in the four percentages of coverage.
 type Model = [[F32; 16]; 3]
 
-// Each lane's miss in lightness, along its hue and across it, as polynomials in the four amounts,
-// and what turns the second of those into the error of having gone past gray. The lanes only differ
-// in lightness by the constant term, so the other terms are read from the model.
+// Each lane's miss in lightness, along its hue and across it, as polynomials like those, and what
+// turns the second of them into the error of having gone past gray. The lanes only differ in
+// lightness by the constant term, so the other terms are read from the model.
 type Miss { lightness: Row, sideways: [[Row; 16]; 2], past_gray_scale: Row, past_gray_offset: Row }
 
 type Walls { room: [Row; 9], force: [Row; 9] }
@@ -71,12 +74,14 @@ pub simd fn best_recipes(press: Press, targets: [Lab], hue_weight: F32) -> List<
   claim same as plain.best_recipes
 
   if targets.is_empty() { return [] }
+  simd.enable_gathers()
   model = model_of(press)
+  guide = press.guide
   var recipes = List.filled(targets.size, Recipe { cyan: 0, magenta: 0, yellow: 0, black: 0 })
   var costs = List.filled(targets.size, F32(0)), pending = List.filled_by(targets.size, at => at)
   var batches = [Batch.blank(); most_batches], colors = [[F32(0); group_size]; 3]
-  spec first = outcomes(model, targets, hue_weight, tuning.black_start, press.ink_limit)
-  spec second = outcomes(model, targets, hue_weight, tuning.color_start, press.ink_limit)
+  spec first = outcomes(model, guide, targets, hue_weight, tuning.black_start, press.ink_limit)
+  spec second = outcomes(model, guide, targets, hue_weight, tuning.color_start, press.ink_limit)
   for attempt, start in [tuning.black_start, tuning.color_start] {
     invariant every at in pending { 0 <= at < targets.size }
     invariant attempt > 0 or pending.size == targets.size
@@ -90,7 +95,7 @@ pub simd fn best_recipes(press: Press, targets: [Lab], hue_weight: F32) -> List<
         or identical((recipes[at], costs[at]), if is_second { second[at] } else { first[at] })
     }
 
-    walls = walls_around(start, press.ink_limit)
+    walls = walls_around(guide.amounts_at(start), guide.ceilings, press.ink_limit)
     spec round = Round {
       recipes,
       costs,
@@ -105,9 +110,12 @@ pub simd fn best_recipes(press: Press, targets: [Lab], hue_weight: F32) -> List<
       gather(edit colors, targets, group)
       edit busy = batches[..group.size.ceil_div(width)]
       begin(edit busy, model, colors, hue_weight, walls)
-      descend(edit busy, model)
+      descend(edit busy, model, guide)
       prove every i, at in group {
-        identical(busy[i / width].outcome(model, press.ink_limit, i % width), round.found[at])
+        identical(
+          busy[i / width].outcome(model, guide, press.ink_limit, i % width),
+          round.found[at],
+        )
       }
 
       keep_better(
@@ -116,6 +124,7 @@ pub simd fn best_recipes(press: Press, targets: [Lab], hue_weight: F32) -> List<
         group,
         busy,
         model,
+        guide,
         press.ink_limit,
         attempt == 0,
         proof_only(round),
@@ -129,6 +138,7 @@ pub simd fn best_recipes(press: Press, targets: [Lab], hue_weight: F32) -> List<
     if attempt == 0 { list_poor(edit pending, costs) }
   }
 
+  for edit recipe in recipes { recipe = press.thinned(recipe) }
   recipes
 }
 
@@ -139,6 +149,7 @@ inline fn keep_better(
   group: [Int],
   batches: [Batch],
   model: Model,
+  guide: Guide,
   limit: InkLimit,
   is_first: Bool,
   round: ProofOnly<Round>,
@@ -148,7 +159,7 @@ inline fn keep_better(
   proved require is_first == round.is_first, round.has_kept(recipes, costs, done)
   proved require every i, at in group {
     0 <= at < round.found.size
-      and identical(batches[i / width].outcome(model, limit, i % width), round.found[at])
+      and identical(batches[i / width].outcome(model, guide, limit, i % width), round.found[at])
   }
 
   claim round.has_kept(recipes, costs, done + group)
@@ -156,7 +167,7 @@ inline fn keep_better(
   for k, batch in batches {
     invariant round.has_kept(recipes, costs, done + group[..min(k * width, group.size)])
 
-    (amounts, cost) = rounded(batch.miss, model, batch.walls, limit)
+    (amounts, cost) = rounded(batch.miss, model, guide, batch.walls, limit)
     for lane, at in group.chunk_up_to(k, width) {
       invariant round.has_kept(recipes, costs, done + group[..k * width + lane])
 
@@ -256,36 +267,45 @@ inline fn polynomial(values: [F64; 16]) -> [F32; 16] {
   terms
 }
 
-simd fn descend(edit batches: [Batch], model: Model) {
+simd fn descend(edit batches: [Batch], model: Model, guide: Guide) {
   claim every k, batch in batches { identical(batch.miss, (old batches)[k].miss) }
   claim every k, batch in batches {
     every lane in 0..width {
       identical(
         batch.walls.in_lane(lane).amounts(),
-        plain.descend(batch.miss.in_lane(model, lane), (old batches)[k].walls.in_lane(lane)),
+        plain.descend(batch.miss.in_lane(model, lane), guide, (old batches)[k].walls.in_lane(lane)),
       )
     }
   }
 
+  simd.enable_gathers()
   var barrier = tuning.first_barrier
   for step in 0..tuning.steps {
     invariant identical(barrier, plain.barrier_after(step))
-    invariant every k, batch in batches { batch.is_after((old batches)[k], model, step) }
+    invariant every k, batch in batches { batch.is_after((old batches)[k], model, guide, step) }
 
-    take_step(edit batches, model, barrier, is_last: step + 1 == tuning.steps)
+    take_step(edit batches, model, guide, barrier, is_last: step + 1 == tuning.steps)
 
     barrier *= tuning.barrier_decay
   }
 }
 
-inline fn take_step(edit batches: [Batch], model: Model, barrier: F32, is_last: Bool) {
-  claim every k, batch in batches { batch.has_stepped((old batches)[k], model, barrier, is_last) }
+inline fn take_step(
+  edit batches: [Batch],
+  model: Model,
+  guide: Guide,
+  barrier: F32,
+  is_last: Bool,
+) {
+  claim every k, batch in batches {
+    batch.has_stepped((old batches)[k], model, guide, barrier, is_last)
+  }
 
-  spec step = Step { before: batches, model, barrier, is_last }
+  spec step = Step { before: batches, model, guide, barrier, is_last }
   for _k, edit batch in batches {
     invariant step.has_reached(batches, 0, _k)
 
-    batch.set_equations(model, barrier)
+    batch.set_equations(model, guide, barrier)
   }
 
   for _k, edit batch in batches {
@@ -316,9 +336,9 @@ inline fn take_step(edit batches: [Batch], model: Model, barrier: F32, is_last: 
   }
 }
 
-inline fn walls_around(start: [F32; 4], limit: InkLimit) -> Walls {
+inline fn walls_around(start: [F32; 4], ceilings: [F32; 4], limit: InkLimit) -> Walls {
   claim every lane in 0..width {
-    identical(result.in_lane(lane), plain.walls_around(start, limit))
+    identical(result.in_lane(lane), plain.walls_around(start, ceilings, limit))
   }
 
   allowed = F32(limit) + tuning.limit_margin
@@ -328,7 +348,7 @@ inline fn walls_around(start: [F32; 4], limit: InkLimit) -> Walls {
   var room = [[allowed - scale * total; width]; 9], force = [zeros; 9]
   for ink in 0..4 {
     room[ink] = [scale * start[ink]; width]
-    room[ink + 4] = [100.0 - scale * start[ink]; width]
+    room[ink + 4] = [ceilings[ink] - scale * start[ink]; width]
   }
 
   for wall in 0..9 {
@@ -421,13 +441,23 @@ inline fn Miss.terms(self, model: Model, part: Int) -> [Row; 16] {
 }
 
 // Sets the upper half of the matrix, and puts the pull on each ink in `change`.
-inline fn Batch.set_equations(edit self, model: Model, barrier: F32) {
+inline fn Batch.set_equations(edit self, model: Model, guide: Guide, barrier: F32) {
   claim @is_measured()
   claim every lane in 0..width {
     identical(
       @equations_in(lane),
-      plain.equations(@miss.in_lane(model, lane), @walls.in_lane(lane), barrier),
+      plain.equations(@miss.in_lane(model, lane), guide, @walls.in_lane(lane), barrier),
     )
+  }
+
+  var percents = [zeros; 4], rates = [zeros; 4]
+  for ink in 0..4 {
+    percents[ink] = percents_for(guide, ink, @walls.room[ink])
+    rates[ink] = rates_at(guide, ink, @walls.room[ink])
+  }
+
+  prove every lane in 0..width {
+    identical(four(percents, lane), guide.percents_for(@walls.in_lane(lane).amounts()))
   }
 
   // A division is slow but runs beside other work, so the walls' are spread out.
@@ -435,12 +465,14 @@ inline fn Batch.set_equations(edit self, model: Model, barrier: F32) {
   for wall in 0..5 { @measure(wall) }
   for part in 0..3 {
     invariant every done in 0..part {
-      every lane in 0..width { @has_slopes(model, error, slopes, done, lane) }
+      every lane in 0..width {
+        @has_slopes(model, percents, rates, error, slopes, done, lane)
+      }
     }
 
-    (value, slope) = value_and_slopes(@miss.terms(model, part), @walls)
+    (value, slope) = value_and_slopes(@miss.terms(model, part), percents)
     error[part] = value
-    for ink in 0..4 { slopes[ink][part] = slope[ink] }
+    for ink in 0..4 { slopes[ink][part] = times(slope[ink], rates[ink]) }
   }
 
   error[3] = past_gray(@miss, error[1])
@@ -455,7 +487,7 @@ inline fn Batch.set_equations(edit self, model: Model, barrier: F32) {
   }
 
   prove every lane in 0..width {
-    identical(four(error, lane), @miss.in_lane(model, lane).errors(@walls.in_lane(lane).amounts()))
+    identical(four(error, lane), @miss.in_lane(model, lane).errors(four(percents, lane)))
   }
 
   prove every lane in 0..width {
@@ -463,7 +495,7 @@ inline fn Batch.set_equations(edit self, model: Model, barrier: F32) {
       identical(
         four(slopes[ink], lane),
         @miss.in_lane(model, lane)
-          .slopes(@walls.in_lane(lane).amounts(), ink, error[3][lane] < 0.0),
+          .slopes(guide, @walls.in_lane(lane).amounts(), ink, error[3][lane] < 0.0),
       )
     }
   }
@@ -472,18 +504,37 @@ inline fn Batch.set_equations(edit self, model: Model, barrier: F32) {
   prove every lane in 0..width {
     identical(
       @equations_in(lane),
-      plain.equations(@miss.in_lane(model, lane), @walls.in_lane(lane), barrier),
+      plain.equations(@miss.in_lane(model, lane), guide, @walls.in_lane(lane), barrier),
     )
   } by {
     equations_agree(
       @equations_in(lane),
       @miss.in_lane(model, lane),
+      guide,
       @walls.in_lane(lane),
       barrier,
       four(error, lane),
       square(slopes, lane),
     )
   }
+}
+
+inline fn percents_for(guide: Guide, ink: Ink, amounts: Row) -> Row {
+  claim every lane in 0..width { identical(result[lane], guide.percent(ink, amounts[lane])) }
+
+  if guide.is_straight { return amounts }
+  var percents = zeros
+  for lane in 0..width { percents[lane] = guide.percent(ink, amounts[lane]) }
+  percents
+}
+
+inline fn rates_at(guide: Guide, ink: Ink, amounts: Row) -> Row {
+  claim every lane in 0..width { identical(result[lane], guide.rate(ink, amounts[lane])) }
+
+  if guide.is_straight { return [1.0; width] }
+  var rates = zeros
+  for lane in 0..width { rates[lane] = guide.rate(ink, amounts[lane]) }
+  rates
 }
 
 inline fn Batch.fill_equations(
@@ -785,24 +836,24 @@ inline fn less(total: Row, x: Row, y: Row) -> Row {
 
 // Horner's rule, an ink at a time. The terms that an ink multiplies are also the slope for that
 // ink.
-inline fn value_and_slopes(terms: [Row; 16], walls: Walls) -> (Row, [Row; 4]) {
+inline fn value_and_slopes(terms: [Row; 16], percents: [Row; 4]) -> (Row, [Row; 4]) {
   claim every lane in 0..width {
-    identical(result.0[lane], plain.value_at(in_lane(terms, lane), walls.in_lane(lane).amounts()))
+    identical(result.0[lane], plain.value_at(in_lane(terms, lane), four(percents, lane)))
   }
 
   claim every lane in 0..width {
     every ink in 0..4 {
       identical(
         result.1[ink][lane],
-        plain.slope_at(in_lane(terms, lane), walls.in_lane(lane).amounts(), ink),
+        plain.slope_at(in_lane(terms, lane), four(percents, lane), ink),
       )
     }
   } by {
-    slopes_by_horner(in_lane(terms, lane), walls.in_lane(lane).amounts())
+    slopes_by_horner(in_lane(terms, lane), four(percents, lane))
     cases ink
   }
 
-  (cyan, magenta, yellow, black) = (walls.room[0], walls.room[1], walls.room[2], walls.room[3])
+  (cyan, magenta, yellow, black) = (percents[0], percents[1], percents[2], percents[3])
   cmy = fix<16, 8>(terms, black)
   cm = fix<8, 4>(cmy, yellow)
   c = fix<4, 2>(cm, magenta)
@@ -908,17 +959,24 @@ inline fn dot(x: [Row; 4], y: [Row; 4]) -> Row {
 }
 
 // Each lane's best of the 16 ways to round that the limit allows, and its squared miss.
-inline fn rounded(miss: Miss, model: Model, walls: Walls, limit: InkLimit) -> ([Wholes; 4], Row) {
+inline fn rounded(
+  miss: Miss,
+  model: Model,
+  guide: Guide,
+  walls: Walls,
+  limit: InkLimit,
+) -> ([Wholes; 4], Row) {
   claim every lane in 0..width {
-    (recipe, cost) = plain.rounded(miss.in_lane(model, lane), walls.in_lane(lane).amounts(), limit)
+    (recipe, cost) =
+      plain.rounded(miss.in_lane(model, lane), guide, walls.in_lane(lane).amounts(), limit)
     has_recipe(result.0, lane, recipe) and identical(result.1[lane], cost)
   }
 
   var low = [[i32(0); width]; 4], choices = [[zeros; 2]; 4], spare = [i32(0); width]
   for ink in 0..4 {
-    invariant every i in 0..ink { are_neighbors(low[i], choices[i], walls.room[i]) }
+    invariant every i in 0..ink { are_neighbors(guide, i, low[i], choices[i], walls.room[i]) }
 
-    (low[ink], choices[ink]) = neighbors(walls.room[ink])
+    (low[ink], choices[ink]) = neighbors(guide, ink, walls.room[ink])
   }
 
   for lane in 0..width {
@@ -927,7 +985,7 @@ inline fn rounded(miss: Miss, model: Model, walls: Walls, limit: InkLimit) -> ([
 
   // A way has a bit for each ink that's rounded up. Bare paper, which is -1, is within every limit,
   // so it stands until something beats it.
-  spec job = Rounding { miss, model, walls, limit }
+  spec job = Rounding { miss, model, guide, walls, limit }
   paper = [miss.lightness, miss.sideways[0][0], miss.sideways[1][0]]
   var best = [i32(-1); width], best_cost = squared_miss(miss, paper)
   prove job.has_spare(spare)
@@ -979,9 +1037,9 @@ inline fn rounded(miss: Miss, model: Model, walls: Walls, limit: InkLimit) -> ([
   (amounts, best_cost)
 }
 
-// Each amount rounded down, and then as floats rounded down and up.
-inline fn neighbors(amounts: Row) -> (Wholes, [Row; 2]) {
-  claim are_neighbors(result.0, result.1, amounts)
+// Each amount rounded down, and then what it covers when rounded down and up.
+inline fn neighbors(guide: Guide, ink: Ink, amounts: Row) -> (Wholes, [Row; 2]) {
+  claim are_neighbors(guide, ink, result.0, result.1, amounts)
 
   var low = [i32(0); width], down = zeros, up = zeros
   for lane in 0..width {
@@ -991,7 +1049,7 @@ inline fn neighbors(amounts: Row) -> (Wholes, [Row; 2]) {
     up[lane] = down[lane] + 1.0
   }
 
-  (low, [down, up])
+  (low, [percents_for(guide, ink, down), percents_for(guide, ink, up)])
 }
 
 // Takes `way` in the lanes where it costs less, if its `extra` ink can be spared.

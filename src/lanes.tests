@@ -1,4 +1,4 @@
-import ./samples { Paper, lab, odd_press, press_for, press_of, random_colors }
+import ./samples { Dots, Paper, lab, odd_press, press_for, press_of, random_colors, tinted_press }
 
 fn agree(press: Press, targets: [Lab], hue_weight: F32 = tuning.hue_weight) -> Bool {
   best_recipes(press, targets, hue_weight) == plain.best_recipes(press, targets, hue_weight)
@@ -15,6 +15,15 @@ test "any paper and limit get the plain solver's recipes" (
   seed: Int,
 ) {
   expect agree(press_for(paper, limit), random_colors(seed, 20), each(tuning.hue_weight, 1.0))
+}
+
+test "any tints get the plain solver's recipes" (
+  paper: Paper,
+  limit: InkLimit,
+  dots: Dots,
+  seed: Int,
+) {
+  expect agree(tinted_press(paper, limit, dots, seed), random_colors(seed, 20))
 }
 
 test "grays and the most extreme colors get the plain solver's recipes" {

@@ -1,23 +1,26 @@
 // The plain solver, which finds a recipe for one color at a time.
 //
 // It's a primal-dual interior-point search with Gauss-Newton steps. The amounts start well inside
-// nine walls: no ink under 0, no ink over 100, and the ink limit. Each step moves them toward the
-// fabric's color while the walls push back, less hard each time. At the end, each amount is rounded
-// down or up, in whichever combination prints best.
+// nine walls: no ink under 0, no ink over what covers the paper, and the ink limit. Each step moves
+// them toward the fabric's color while the walls push back, less hard each time. At the end, each
+// amount is rounded down or up, in whichever combination prints best.
+//
+// The walls are in amounts, and colors go by coverage. The press's guide turns one into the other.
 //
 // The stages are public so that lanes.stet can claim that each of its own gives the same answer.
 
 part proofs/plain
 
 import ./color { Lab, Tolerance, difference, hue_angle }
+import ./guide { Guide }
 import ./press { Press, Recipe }
 import ./rescue
 import ./tuning
 
 pub type Ink = Int where 0 <= it < 4
 
-// A polynomial in the four amounts. As with a swatch, a term's index has a bit for each of its
-// inks.
+// A polynomial in the four percentages of coverage. As with a swatch, a term's index has a bit for
+// each of its inks.
 pub type Polynomial = [F32; 16]
 
 // How far a recipe prints from the fabric: in lightness, along the fabric's hue, and across it. A
@@ -71,7 +74,9 @@ pub fn best_recipes(press: Press, targets: [Lab], hue_weight: F32) -> List<Recip
   claim every at, target in targets { result[at] == best_for(press, target, hue_weight) }
 
   model = model_of(press)
-  targets.map(target => best_recipe(miss_from(model, target, hue_weight), press.ink_limit))
+  targets.map(target => {
+    press.thinned(best_recipe(miss_from(model, target, hue_weight), press.guide, press.ink_limit))
+  })
 }
 
 pub fn model_of(press: Press) -> [Polynomial; 3] {
@@ -82,17 +87,18 @@ pub fn model_of(press: Press) -> [Polynomial; 3] {
   ]
 }
 
-pub fn best_recipe(miss: Miss, limit: Int) -> Recipe {
-  (first, first_cost) = search(miss, tuning.black_start, limit)
+pub fn best_recipe(miss: Miss, guide: Guide, limit: Int) -> Recipe {
+  (first, first_cost) = search(miss, guide, tuning.black_start, limit)
   if first_cost <= tuning.good_enough { return first }
 
-  (second, second_cost) = search(miss, tuning.color_start, limit)
+  (second, second_cost) = search(miss, guide, tuning.color_start, limit)
   if second_cost < first_cost { second } else { first }
 }
 
 // The recipe that's found from one start, and its squared miss.
-pub fn search(miss: Miss, start: [F32; 4], limit: Int) -> (Recipe, F32) {
-  rounded(miss, descend(miss, walls_around(start, limit)), limit)
+pub fn search(miss: Miss, guide: Guide, start: [F32; 4], limit: Int) -> (Recipe, F32) {
+  walls = walls_around(guide.amounts_at(start), guide.ceilings, limit)
+  rounded(miss, guide, descend(miss, guide, walls), limit)
 }
 
 // The polynomial that has these values at the 16 swatches.
@@ -145,8 +151,8 @@ pub fn miss_from(model: [Polynomial; 3], target: Lab, hue_weight: F32) -> Miss {
   Miss { parts, past_gray_scale: extra / along, past_gray_offset: extra * chroma }
 }
 
-pub fn Miss.errors(self, amounts: [F32; 4]) -> [F32; 4] {
-  @with_past_gray(mapped(@parts, part => value_at(part, amounts)))
+pub fn Miss.errors(self, percents: [F32; 4]) -> [F32; 4] {
+  @with_past_gray(mapped(@parts, part => value_at(part, percents)))
 }
 
 fn Miss.with_past_gray(self, parts: [F32; 3]) -> [F32; 4] {
@@ -155,9 +161,16 @@ fn Miss.with_past_gray(self, parts: [F32; 3]) -> [F32; 4] {
   [lightness, along, across, if past_gray < 0.0 { past_gray } else { 0.0 }]
 }
 
-// How each error changes with one ink.
-pub fn Miss.slopes(self, amounts: [F32; 4], ink: Int, is_past_gray: Bool) -> [F32; 4] {
-  [lightness, along, across] = mapped(@parts, part => slope_at(part, amounts, ink))
+// How each error changes with the amount of one ink.
+pub fn Miss.slopes(
+  self,
+  guide: Guide,
+  amounts: [F32; 4],
+  ink: Ink,
+  is_past_gray: Bool,
+) -> [F32; 4] {
+  (percents, rate) = (guide.percents_for(amounts), guide.rate(ink, amounts[ink]))
+  [lightness, along, across] = mapped(@parts, part => slope_at(part, percents, ink) * rate)
   [lightness, along, across, if is_past_gray { along * @past_gray_scale } else { 0.0 }]
 }
 
@@ -211,14 +224,14 @@ pub fn Walls.nearness(self, wall: Int) -> F32 { 1.0 / @room[wall] }
 
 pub fn Walls.stiffness(self, wall: Int) -> F32 { @force[wall] * @nearness(wall) }
 
-pub fn walls_around(start: [F32; 4], limit: Int) -> Walls {
+pub fn walls_around(start: [F32; 4], ceilings: [F32; 4], limit: Int) -> Walls {
   allowed = F32(limit) + tuning.limit_margin
   scale = min(tuning.start_share * allowed / sum(start), 1.0)
 
   var room = [F32(0); 9]
   for ink in 0..4 {
     room[ink] = scale * start[ink]
-    room[ink + 4] = 100.0 - room[ink]
+    room[ink + 4] = ceilings[ink] - room[ink]
   }
 
   room[8] = allowed - scale * sum(start)
@@ -227,41 +240,43 @@ pub fn walls_around(start: [F32; 4], limit: Int) -> Walls {
 }
 
 // The amounts that print closest, before rounding.
-pub fn descend(miss: Miss, start: Walls) -> [F32; 4] {
-  claim identical(result, walls_after(miss, start, tuning.steps).amounts())
+pub fn descend(miss: Miss, guide: Guide, start: Walls) -> [F32; 4] {
+  claim identical(result, walls_after(miss, guide, start, tuning.steps).amounts())
 
   var walls = start, barrier = tuning.first_barrier
   for _step in 0..tuning.steps {
-    invariant identical(walls, walls_after(miss, start, _step)),
+    invariant identical(walls, walls_after(miss, guide, start, _step)),
       identical(barrier, barrier_after(_step))
 
-    walls = stepped(miss, walls, barrier)
+    walls = stepped(miss, guide, walls, barrier)
     barrier *= tuning.barrier_decay
   }
 
   walls.amounts()
 }
 
-pub fn stepped(miss: Miss, walls: Walls, barrier: F32) -> Walls {
-  advanced(walls, change_for(equations(miss, walls, barrier), walls.stiffness(8)), barrier)
+pub fn stepped(miss: Miss, guide: Guide, walls: Walls, barrier: F32) -> Walls {
+  advanced(walls, change_for(equations(miss, guide, walls, barrier), walls.stiffness(8)), barrier)
 }
 
 // The miss's curvature, and the pull on each ink.
-pub fn equations(miss: Miss, walls: Walls, barrier: F32) -> Equations {
+pub fn equations(miss: Miss, guide: Guide, walls: Walls, barrier: F32) -> Equations {
   claim are_equations(
     result,
-    miss.errors(walls.amounts()),
-    miss.all_slopes(walls.amounts()),
+    miss.errors(guide.percents_for(walls.amounts())),
+    miss.all_slopes(guide, walls.amounts()),
     walls,
     barrier,
   )
 
   amounts = walls.amounts()
-  error = miss.errors(amounts)
+  error = miss.errors(guide.percents_for(amounts))
   var slopes = [[F32(0); 4]; 4]
-  for ink in 0..4 { slopes[ink] = miss.slopes(amounts, ink, error[3] < 0.0) }
+  for ink in 0..4 {
+    slopes[ink] = miss.slopes(guide, amounts, ink, error[3] < 0.0)
+  }
 
-  prove identical(slopes, miss.all_slopes(amounts))
+  prove identical(slopes, miss.all_slopes(guide, amounts))
   var matrix = [[F32(0); 4]; 4], right_side = [F32(0); 4]
   for ink in 0..4 {
     for other in 0..4 {
@@ -387,19 +402,22 @@ pub fn substituted(triangle: Equations) -> [F32; 4] {
 }
 
 // The best of the 16 ways to round that the limit allows, and its squared miss.
-pub fn rounded(miss: Miss, amounts: [F32; 4], limit: Int) -> (Recipe, F32) {
-  claim identical(result, outcome_of(miss, amounts, best_way(miss, amounts, limit, 16)))
+pub fn rounded(miss: Miss, guide: Guide, amounts: [F32; 4], limit: Int) -> (Recipe, F32) {
+  claim identical(
+    result,
+    outcome_of(miss, guide, amounts, best_way(miss, guide, amounts, limit, 16)),
+  )
 
   // Bare paper is within every limit, so it stands until something beats it.
   var best = Recipe { cyan: 0, magenta: 0, yellow: 0, black: 0 }, best_cost = paper_cost(miss)
   for way in 0..16 {
     invariant identical(
       (best, best_cost),
-      outcome_of(miss, amounts, best_way(miss, amounts, limit, way)),
+      outcome_of(miss, guide, amounts, best_way(miss, guide, amounts, limit, way)),
     )
 
     recipe = rounded_by(amounts, way)
-    cost = cost_of(miss, recipe)
+    cost = cost_of(miss, guide, recipe)
     if recipe.total() <= limit and cost < best_cost { (best, best_cost) = (recipe, cost) }
   }
 
@@ -421,9 +439,9 @@ pub fn rounded_by(amounts: [F32; 4], way: Int) -> Recipe {
 // The lower of the two whole amounts to try.
 pub fn down(amount: F32) -> Int { amount.to_int_clamped(0, 99) }
 
-pub fn cost_of(miss: Miss, recipe: Recipe) -> F32 {
+pub fn cost_of(miss: Miss, guide: Guide, recipe: Recipe) -> F32 {
   amounts = [F32(recipe.cyan), F32(recipe.magenta), F32(recipe.yellow), F32(recipe.black)]
-  error = miss.errors(amounts)
+  error = miss.errors(guide.percents_for(amounts))
   dot(error, error)
 }
 

@@ -1,5 +1,5 @@
 import ./press { InkLimit }
-import ./samples { Paper, lab, press_for, random_colors, recipe }
+import ./samples { Paper, lab, press_for, random_colors, recipe, tinted_press }
 
 fn best_for(press: Press, target: Lab, hue_weight: F32 = tuning.hue_weight) -> Recipe {
   best_recipes(press, [target], hue_weight)[0]
@@ -33,6 +33,16 @@ test "a color that can be printed is matched, even with no ink to spare" (paper:
   press = press_for(paper, each(r.total(), 400))
   target = press.predict(r)
   expect difference(target, press.predict(best_for(press, target))) < 1.0
+}
+
+test "a color that smooth tints print is matched, even with no ink to spare" (
+  paper: Paper,
+  r: Recipe,
+  seed: Int,
+) {
+  press = tinted_press(paper, each(r.total(), 400), :gaining, seed)
+  target = press.predict(r)
+  expect difference(target, press.predict(best_for(press, target))) < 1.5
 }
 
 test "no recipe is over the limit" (paper: Paper, limit: InkLimit, seed: Int) {

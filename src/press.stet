@@ -4,6 +4,7 @@ part proofs/press
 
 import ./color { Lab, near }
 import ./curve { Curve }
+import ./guide { Guide }
 import ./tints { BadTint, Ink, Tint, curve_for }
 
 pub type Percent = Int where 0 <= it <= 100
@@ -45,6 +46,7 @@ pub type Press {
   pub readonly swatches: [Lab; 16],
   pub readonly ink_limit: InkLimit,
   internal readonly curves: [Curve; 4],
+  internal readonly guide: Guide,
 }
   claim every swatch in @swatches { swatch.is_measurable() }
 
@@ -70,7 +72,7 @@ pub fn Press.new(measured: Swatches, ink_limit: InkLimit) -> Press fails BadSwat
     fail BadSwatch { name: swatch_names[at] }
   }
 
-  Press { swatches, ink_limit, curves: [curve.straight; 4] }
+  Press { swatches, ink_limit, curves: [curve.straight; 4], guide: guide.straight }
 }
 
 // Describes a press by its tints too, which may be in any order. An ink needn't have any.
@@ -86,7 +88,7 @@ pub fn Press.with_tints(measured: Swatches, ink_limit: InkLimit, tints: [Tint]) 
     curve_for(:black, measured.paper, measured.k, tints),
   ]
 
-  Press { ..solids, curves }
+  Press { ..solids, curves, guide: Guide.of(curves) }
 }
 
 spec fn are_measurable(s: Swatches) -> Bool {

@@ -54,6 +54,11 @@ pub const least_damping: F32 = 0.00001
 // color visibly, and settles on the way that takes the least ink.
 pub const ink_cost: F32 = 0.001
 
+// The search takes the rate at which an ink's coverage rises from this many amounts on either side,
+// and never takes it to be under the least rate.
+pub const rate_reach = 3
+pub const least_rate: F32 = 0.3
+
 // A flagged fabric is rescued from being washed out if it has this much chroma.
 pub const rescue_chroma = 8.0
 

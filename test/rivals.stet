@@ -57,16 +57,25 @@ fn short_searches(press: Press, rivals: [Rival], colors: [Lab]) -> List<Text> {
     parallel
       .filled_by(colors.size, at => {
         (color, miss) = (colors[at], plain.miss_from(model, colors[at], weight))
-        to_beat = plain.cost_of(miss, recipes[at]).sqrt() - 1.0
+        to_beat = size_of(miss, press, recipes[at]) - 1.0
         rivals
           .first_where(rival => {
-            is_in_running(rival, color, F64(to_beat))
-              and plain.cost_of(miss, rival.inks).sqrt() < to_beat
+            is_in_running(rival, color, F64(to_beat)) and size_of(miss, press, rival.inks) < to_beat
           })
           .map(rival => "the search for {color} ends at {recipes[at]}, short of {rival.inks}")
       })
       .filter_map(problem => problem)
   })
+}
+
+fn size_of(miss: plain.Miss, press: Press, inks: Recipe) -> F32 {
+  error = miss.errors([
+    F32(100.0 * press.coverage(:cyan, inks.cyan)),
+    F32(100.0 * press.coverage(:magenta, inks.magenta)),
+    F32(100.0 * press.coverage(:yellow, inks.yellow)),
+    F32(100.0 * press.coverage(:black, inks.black)),
+  ])
+  plain.dot(error, error).sqrt()
 }
 
 // Hue may cost some error, but a rival mustn't be clearly closer if its hue is just as true. A

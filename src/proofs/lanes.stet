@@ -265,6 +265,8 @@ spec fn square(rows: [[Row; 4]; 4], lane: Lane) -> [[F32; 4]; 4] {
 spec fn Batch.has_slopes(
   self,
   model: Model,
+  percents: [Row; 4],
+  rates: [Row; 4],
   error: [Row; 4],
   slopes: [[Row; 4]; 4],
   part: Int,
@@ -272,27 +274,28 @@ spec fn Batch.has_slopes(
 ) -> Bool {
   require 0 <= part < 3
 
-  (terms, amounts) = (@miss.polynomial(model, part, lane), @walls.in_lane(lane).amounts())
-  identical(error[part][lane], plain.value_at(terms, amounts)) and every ink in 0..4 {
-    identical(slopes[ink][part][lane], plain.slope_at(terms, amounts, ink))
+  (terms, own) = (@miss.polynomial(model, part, lane), four(percents, lane))
+  identical(error[part][lane], plain.value_at(terms, own)) and every ink in 0..4 {
+    identical(slopes[ink][part][lane], plain.slope_at(terms, own, ink) * rates[ink][lane])
   }
 }
 
 proof fn equations_agree(
   system: Equations,
   miss: plain.Miss,
+  guide: Guide,
   walls: plain.Walls,
   barrier: F32,
   error: [F32; 4],
   slopes: [[F32; 4]; 4],
 ) {
-  require identical(error, miss.errors(walls.amounts()))
+  require identical(error, miss.errors(guide.percents_for(walls.amounts())))
   require every ink in 0..4 {
-    identical(slopes[ink], miss.slopes(walls.amounts(), ink, error[3] < 0.0))
+    identical(slopes[ink], miss.slopes(guide, walls.amounts(), ink, error[3] < 0.0))
   }
 
   require plain.are_equations(system, error, slopes, walls, barrier)
-  claim identical(system, plain.equations(miss, walls, barrier))
+  claim identical(system, plain.equations(miss, guide, walls, barrier))
 }
 
 spec fn Batch.has_products(self, slopes: [[Row; 4]; 4], row: Int, column: Int) -> Bool {
@@ -428,16 +431,25 @@ spec fn Miss.aims_at(self, model: Model, colors: Colors, batch: Int, hue_weight:
 // What the plain search finds for each target, from one start.
 spec fn outcomes(
   model: Model,
+  guide: Guide,
   targets: [Lab],
   hue_weight: F32,
   start: [F32; 4],
   limit: InkLimit,
 ) -> [(Recipe, F32)] {
-  targets.map(target => plain.search(plain.miss_from(model, target, hue_weight), start, limit))
+  targets.map(
+    target => plain.search(plain.miss_from(model, target, hue_weight), guide, start, limit)
+  )
 }
 
-spec fn Batch.outcome(self, model: Model, limit: InkLimit, lane: Lane) -> (Recipe, F32) {
-  plain.rounded(@miss.in_lane(model, lane), @walls.in_lane(lane).amounts(), limit)
+spec fn Batch.outcome(
+  self,
+  model: Model,
+  guide: Guide,
+  limit: InkLimit,
+  lane: Lane,
+) -> (Recipe, F32) {
+  plain.rounded(@miss.in_lane(model, lane), guide, @walls.in_lane(lane).amounts(), limit)
 }
 
 // The search from one start: the recipes and costs before it, and what it finds.
@@ -468,24 +480,31 @@ spec fn Walls.agree(self, lane: Lane, walls: plain.Walls, is_last: Bool) -> Bool
   }
 }
 
-spec fn Batch.is_after(self, start: Batch, model: Model, steps: Int) -> Bool {
+spec fn Batch.is_after(self, start: Batch, model: Model, guide: Guide, steps: Int) -> Bool {
   identical(@miss, start.miss) and every lane in 0..width {
-    walls = plain.walls_after(@miss.in_lane(model, lane), start.walls.in_lane(lane), steps)
+    walls = plain.walls_after(@miss.in_lane(model, lane), guide, start.walls.in_lane(lane), steps)
     @walls.agree(lane, walls, steps == tuning.steps)
   }
 }
 
-spec fn Batch.has_stepped(self, before: Batch, model: Model, barrier: F32, is_last: Bool) -> Bool {
+spec fn Batch.has_stepped(
+  self,
+  before: Batch,
+  model: Model,
+  guide: Guide,
+  barrier: F32,
+  is_last: Bool,
+) -> Bool {
   identical(@miss, before.miss) and every lane in 0..width {
     @walls.agree(
       lane,
-      plain.stepped(@miss.in_lane(model, lane), before.walls.in_lane(lane), barrier),
+      plain.stepped(@miss.in_lane(model, lane), guide, before.walls.in_lane(lane), barrier),
       is_last,
     )
   }
 }
 
-spec data Step { before: List<Batch>, model: Model, barrier: F32, is_last: Bool }
+spec data Step { before: List<Batch>, model: Model, guide: Guide, barrier: F32, is_last: Bool }
 
 // Every batch has had that many of the step's four stages, and those before `next` one more.
 spec fn Step.has_reached(self, batches: [Batch], stages: Int, next: Int) -> Bool {
@@ -500,13 +519,16 @@ spec fn Step.has_reached(self, batches: [Batch], stages: Int, next: Int) -> Bool
 
 spec fn Step.has_had(self, batch: Batch, before: Batch, stages: Int) -> Bool {
   if stages == 0 { return identical(batch, before) }
-  if stages == 4 { return batch.has_stepped(before, @model, @barrier, @is_last) }
+  if stages == 4 {
+    return batch.has_stepped(before, @model, @guide, @barrier, @is_last)
+  }
+
   identical(batch.miss, before.miss)
     and identical(batch.walls, before.walls)
     and batch.is_measured()
     and every lane in 0..width {
       walls = before.walls.in_lane(lane)
-      system = plain.equations(before.miss.in_lane(@model, lane), walls, @barrier)
+      system = plain.equations(before.miss.in_lane(@model, lane), @guide, walls, @barrier)
       match stages {
         1 => identical(batch.equations_in(lane), system)
         2 => batch.has_eliminated(lane, system)
@@ -515,12 +537,12 @@ spec fn Step.has_had(self, batch: Batch, before: Batch, stages: Int) -> Bool {
     }
 }
 
-spec data Rounding { miss: Miss, model: Model, walls: Walls, limit: InkLimit }
+spec data Rounding { miss: Miss, model: Model, guide: Guide, walls: Walls, limit: InkLimit }
 
 spec fn Rounding.outcome(self, lane: Lane, way: Int) -> (Recipe, F32) {
   require way < 16
 
-  plain.outcome_of(@miss.in_lane(@model, lane), @walls.in_lane(lane).amounts(), way)
+  plain.outcome_of(@miss.in_lane(@model, lane), @guide, @walls.in_lane(lane).amounts(), way)
 }
 
 spec fn Rounding.has_best(self, best: Wholes, cost: Row, ways: Int) -> Bool {
@@ -529,9 +551,13 @@ spec fn Rounding.has_best(self, best: Wholes, cost: Row, ways: Int) -> Bool {
   require 0 <= ways <= 16
 
   every lane in 0..width {
-    best[lane]
-        == plain.best_way(@miss.in_lane(@model, lane), @walls.in_lane(lane).amounts(), @limit, ways)
-      and identical(cost[lane], @outcome(lane, best[lane]).1)
+    best[lane] == plain.best_way(
+      @miss.in_lane(@model, lane),
+      @guide,
+      @walls.in_lane(lane).amounts(),
+      @limit,
+      ways,
+    ) and identical(cost[lane], @outcome(lane, best[lane]).1)
   }
 }
 
@@ -541,12 +567,18 @@ spec fn Rounding.has_spare(self, spare: Wholes) -> Bool {
   }
 }
 
-spec fn are_neighbors(low: Wholes, choices: [Row; 2], amounts: Row) -> Bool {
+spec fn are_neighbors(
+  guide: Guide,
+  ink: Ink,
+  low: Wholes,
+  choices: [Row; 2],
+  amounts: Row,
+) -> Bool {
   every lane in 0..width {
     down = plain.down(amounts[lane])
     low[lane] == down
-      and identical(choices[0][lane], F32(down))
-      and identical(choices[1][lane], F32(down + 1))
+      and identical(choices[0][lane], guide.percent(ink, F32(down)))
+      and identical(choices[1][lane], guide.percent(ink, F32(down + 1)))
   }
 }
 
@@ -571,16 +603,26 @@ spec fn value_at(terms: [Row; 16], amounts: [Row; 4]) -> Row {
   line(fix<4, 2>(fix<8, 4>(fix<16, 8>(terms, amounts[3]), amounts[2]), amounts[1]), amounts[0])
 }
 
-proof fn cost_in_lane(miss: Miss, model: Model, tried: [Row; 4], lane: Lane, recipe: Recipe) {
-  require identical(four(tried, lane), [
-    F32(recipe.cyan),
-    F32(recipe.magenta),
-    F32(recipe.yellow),
-    F32(recipe.black),
-  ])
+proof fn cost_in_lane(
+  miss: Miss,
+  model: Model,
+  guide: Guide,
+  tried: [Row; 4],
+  lane: Lane,
+  recipe: Recipe,
+) {
+  require identical(
+    four(tried, lane),
+    guide.percents_for([
+      F32(recipe.cyan),
+      F32(recipe.magenta),
+      F32(recipe.yellow),
+      F32(recipe.black),
+    ]),
+  )
   claim identical(
     cost_at(miss, model, tried)[lane],
-    plain.cost_of(miss.in_lane(model, lane), recipe),
+    plain.cost_of(miss.in_lane(model, lane), guide, recipe),
   )
 }
 
@@ -609,7 +651,10 @@ proof fn one_more_way(
   spec extra = ups[3] + ups[2] + ups[1] + ups[0]
   spec next = better(best, best_cost, i32(way), cost, i32(extra), spare)
 
-  require every ink in 0..4 { are_neighbors(low[ink], choices[ink], job.walls.room[ink]) }
+  require every ink in 0..4 {
+    are_neighbors(job.guide, ink, low[ink], choices[ink], job.walls.room[ink])
+  }
+
   require job.has_spare(spare), job.has_best(best, best_cost, way)
   require every ink in 0..4 { identical(tried[ink], choices[ink][ups[ink]]) }
   require identical(cost, cost_at(job.miss, job.model, tried))
@@ -619,12 +664,15 @@ proof fn one_more_way(
   prove way % 2 == ups[0], way / 2 % 2 == ups[1], way / 4 % 2 == ups[2], way / 8 == ups[3]
   prove every lane in 0..width {
     every ink in 0..4 {
-      identical(choices[ink][ups[ink]][lane], F32(plain.down(job.walls.room[ink][lane]) + ups[ink]))
+      identical(
+        choices[ink][ups[ink]][lane],
+        job.guide.percent(ink, F32(plain.down(job.walls.room[ink][lane]) + ups[ink])),
+      )
     }
   }
 
   prove every lane in 0..width { identical(cost[lane], job.outcome(lane, way).1) } by {
-    cost_in_lane(job.miss, job.model, tried, lane, job.outcome(lane, way).0)
+    cost_in_lane(job.miss, job.model, job.guide, tried, lane, job.outcome(lane, way).0)
   }
 
   prove every lane in 0..width {

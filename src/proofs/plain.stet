@@ -86,16 +86,19 @@ pub spec fn is_overreach(most: F32, shares: [F32; 9], from: Int, to: Int, rest: 
     and (identical(most, tuning.boldness) or any wall in 0..9 { identical(most, shares[wall]) })
 }
 
-pub spec fn Miss.all_slopes(self, amounts: [F32; 4]) -> [[F32; 4]; 4] {
+pub spec fn Miss.all_slopes(self, guide: Guide, amounts: [F32; 4]) -> [[F32; 4]; 4] {
   opaque
 
   claim every ink in 0..4 {
-    identical(result[ink], @slopes(amounts, ink, @errors(amounts)[3] < 0.0))
+    identical(
+      result[ink],
+      @slopes(guide, amounts, ink, @errors(guide.percents_for(amounts))[3] < 0.0),
+    )
   }
 
   var slopes = [[F32(0); 4]; 4]
   for ink in 0..4 {
-    slopes[ink] = @slopes(amounts, ink, @errors(amounts)[3] < 0.0)
+    slopes[ink] = @slopes(guide, amounts, ink, @errors(guide.percents_for(amounts))[3] < 0.0)
   }
 
   slopes
@@ -120,44 +123,45 @@ pub spec fn barrier_after(steps: Int) -> F32 {
   if steps <= 0 { tuning.first_barrier } else { barrier_after(steps - 1) * tuning.barrier_decay }
 }
 
-pub spec fn walls_after(miss: Miss, start: Walls, steps: Int) -> Walls {
+pub spec fn walls_after(miss: Miss, guide: Guide, start: Walls, steps: Int) -> Walls {
   if steps <= 0 { return start }
-  stepped(miss, walls_after(miss, start, steps - 1), barrier_after(steps - 1))
+  stepped(miss, guide, walls_after(miss, guide, start, steps - 1), barrier_after(steps - 1))
 }
 
 // The best of the first few ways to round, or -1 for bare paper.
-pub spec fn best_way(miss: Miss, amounts: [F32; 4], limit: Int, ways: Int) -> Int {
+pub spec fn best_way(miss: Miss, guide: Guide, amounts: [F32; 4], limit: Int, ways: Int) -> Int {
   require 0 <= ways <= 16
   claim -1 <= result < ways
   claim result < 0 or rounded_by(amounts, result).total() <= limit
 
   if ways == 0 { return -1 }
-  earlier = best_way(miss, amounts, limit, ways - 1)
-  (recipe, cost) = outcome_of(miss, amounts, ways - 1)
-  if recipe.total() <= limit and cost < outcome_of(miss, amounts, earlier).1 {
+  earlier = best_way(miss, guide, amounts, limit, ways - 1)
+  (recipe, cost) = outcome_of(miss, guide, amounts, ways - 1)
+  if recipe.total() <= limit and cost < outcome_of(miss, guide, amounts, earlier).1 {
     ways - 1
   } else {
     earlier
   }
 }
 
-pub spec fn outcome_of(miss: Miss, amounts: [F32; 4], way: Int) -> (Recipe, F32) {
+pub spec fn outcome_of(miss: Miss, guide: Guide, amounts: [F32; 4], way: Int) -> (Recipe, F32) {
   require way < 16
 
   if way < 0 {
     return (Recipe { cyan: 0, magenta: 0, yellow: 0, black: 0 }, paper_cost(miss))
   }
 
-  (rounded_by(amounts, way), cost_of(miss, rounded_by(amounts, way)))
+  (rounded_by(amounts, way), cost_of(miss, guide, rounded_by(amounts, way)))
 }
 
 // What `best_recipes` gives one color.
 pub spec fn best_for(press: Press, target: Lab, hue_weight: F32) -> Recipe {
   opaque
 
-  claim result.total() <= press.ink_limit
+  claim result.total() <= press.ink_limit, press.wastes_no_ink(result)
 
-  best_recipe(miss_from(model_of(press), target, hue_weight), press.ink_limit)
+  miss = miss_from(model_of(press), target, hue_weight)
+  press.thinned(best_recipe(miss, press.guide, press.ink_limit))
 }
 
 // What a miss is multiplied by, along the hue and across it.
