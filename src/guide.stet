@@ -16,19 +16,27 @@ pub data Guide {
 
   // The smallest amount of each ink that covers all of the paper.
   ceilings: [F32; 4],
+
+  // For each whole percentage of the paper, the last amount that covers under a half more than it.
+  amounts: [[F32; 100]; 4],
 }
 
 pub const straight = Guide.of([curve.straight; 4])
 
 pub fn Guide.of(curves: [Curve; 4]) -> Guide {
   var percents = [[F32(0); 101]; 4], rates = [[F32(0); 100]; 4], ceilings = [F32(0); 4]
+  var amounts = [[F32(0); 100]; 4]
   for ink, own in curves {
     for amount in 0..101 { percents[ink][amount] = F32(own.percents[amount]) }
     for amount in 0..100 { rates[ink][amount] = rate_around(own, amount) }
     ceilings[ink] = F32(own.thinnest[100])
+    for whole in 0..100 {
+      amounts[ink][whole] = F32(own.percents.partition_point(x => x < F64(whole) + 0.5) - 1)
+    }
   }
 
-  Guide { is_straight: curves.all(own => own == curve.straight), percents, rates, ceilings }
+  is_straight = curves.all(own => own == curve.straight)
+  Guide { is_straight, percents, rates, ceilings, amounts }
 }
 
 // The curve's own slope would stall the search on a flat, and shake it where tints are noisy.
@@ -59,6 +67,11 @@ pub fn Guide.percents_for(self, amounts: [F32; 4]) -> [F32; 4] {
     @percent(2, amounts[2]),
     @percent(3, amounts[3]),
   ]
+}
+
+// The amount that covers about this percentage of the paper, rounded down.
+pub inline fn Guide.amount_for(self, ink: Ink, percent: F32) -> F32 {
+  @amounts[ink][percent.to_int_clamped(0, 99)]
 }
 
 // A start for the search, given as a percentage of each ink's ceiling.

@@ -10,7 +10,7 @@ part proofs/lanes
 import cpu/simd
 
 import ./color { Lab }
-import ./guide { Guide }
+import ./guide { Guide, straight }
 import ./plain { Equations, Ink }
 import ./press { InkLimit, Press, Recipe }
 import ./rows { Lane, Row, row_at, width, zeros }
@@ -80,27 +80,23 @@ pub simd fn best_recipes(press: Press, targets: [Lab], hue_weight: F32) -> List<
   var recipes = List.filled(targets.size, Recipe { cyan: 0, magenta: 0, yellow: 0, black: 0 })
   var costs = List.filled(targets.size, F32(0)), pending = List.filled_by(targets.size, at => at)
   var batches = [Batch.blank(); most_batches], colors = [[F32(0); group_size]; 3]
-  spec first = outcomes(model, guide, targets, hue_weight, tuning.black_start, press.ink_limit)
-  spec second = outcomes(model, guide, targets, hue_weight, tuning.color_start, press.ink_limit)
-  for attempt, start in [tuning.black_start, tuning.color_start] {
+  for done in 0..plain.attempt_count(guide) {
     invariant every at in pending { 0 <= at < targets.size }
-    invariant attempt > 0 or pending.size == targets.size
-    invariant every at in 0..targets.size {
-      pending.has(at) == (attempt == 0 or is_poor(first[at].1))
+    invariant every at in 0..targets.size { pending.has(at) == (done == 0 or is_poor(costs[at])) }
+    invariant every at, target in targets {
+      miss = plain.miss_from(model, target, hue_weight)
+      done == 0
+        or identical((recipes[at], costs[at]), plain.best_after(miss, guide, press.ink_limit, done))
     }
 
-    invariant every at in 0..targets.size {
-      is_second = attempt == 2 and is_poor(first[at].1) and second[at].1 < first[at].1
-      attempt == 0
-        or identical((recipes[at], costs[at]), if is_second { second[at] } else { first[at] })
-    }
-
-    walls = walls_around(guide.amounts_at(start), guide.ceilings, press.ink_limit)
+    attempt = plain.attempts[done]
+    path = if attempt.is_by_coverage { straight } else { guide }
+    walls = walls_around(path.amounts_at(attempt.start), path.ceilings, press.ink_limit)
     spec round = Round {
       recipes,
       costs,
-      found: if attempt == 0 { first } else { second },
-      is_first: attempt == 0,
+      found: outcomes(model, guide, targets, hue_weight, attempt, press.ink_limit),
+      is_first: done == 0,
     }
 
     for from in 0..pending.size by group_size {
@@ -110,7 +106,8 @@ pub simd fn best_recipes(press: Press, targets: [Lab], hue_weight: F32) -> List<
       gather(edit colors, targets, group)
       edit busy = batches[..group.size.ceil_div(width)]
       begin(edit busy, model, colors, hue_weight, walls)
-      descend(edit busy, model, guide)
+      descend(edit busy, model, path)
+      if attempt.is_by_coverage { look_up_amounts(edit busy, guide) }
       prove every i, at in group {
         identical(
           busy[i / width].outcome(model, guide, press.ink_limit, i % width),
@@ -126,7 +123,7 @@ pub simd fn best_recipes(press: Press, targets: [Lab], hue_weight: F32) -> List<
         model,
         guide,
         press.ink_limit,
-        attempt == 0,
+        done == 0,
         proof_only(round),
         proof_only(pending[..from]),
       )
@@ -134,15 +131,29 @@ pub simd fn best_recipes(press: Press, targets: [Lab], hue_weight: F32) -> List<
 
     prove round.has_kept(recipes, costs, pending)
 
-    // The colors that need the second start are packed together, so that no lane idles.
-    if attempt == 0 { list_poor(edit pending, costs) }
+    // The colors that need another attempt are packed together, so that no lane idles.
+    list_poor(edit pending, costs)
   }
 
   for edit recipe in recipes { recipe = press.thinned(recipe) }
   recipes
 }
 
-// Rounds each lane's amounts, and keeps that recipe if it's the first or beats the first.
+// Turns the percentages of coverage that each lane has ended at into amounts.
+inline fn look_up_amounts(edit batches: [Batch], guide: Guide) {
+  claim every k, batch in batches { batch.has_amounts_for((old batches)[k], guide) }
+
+  for edit batch in batches {
+    for ink in 0..4 {
+      percents = batch.walls.room[ink]
+      var amounts = zeros
+      for lane in 0..width { amounts[lane] = guide.amount_for(ink, percents[lane]) }
+      batch.walls.room[ink] = amounts
+    }
+  }
+}
+
+// Rounds each lane's amounts, and keeps that recipe if it's the first or the best so far.
 inline fn keep_better(
   edit recipes: [Recipe],
   edit costs: [F32],
@@ -186,10 +197,11 @@ inline fn keep_better(
 inline fn is_poor(cost: F32) -> Bool { not (cost <= tuning.good_enough) }
 
 inline fn list_poor(edit positions: List<Int>, costs: [F32]) {
-  require positions.size == costs.size
+  require positions.size <= costs.size
   claim every at in positions { 0 <= at < costs.size }
   claim every at, cost in costs { positions.has(at) == is_poor(cost) }
 
+  positions.grow_to(costs.size, 0)
   var poor = 0
   for at, cost in costs {
     positions[poor] = at

@@ -12,8 +12,8 @@
 part proofs/plain
 
 import ./color { Lab, Tolerance, difference, hue_angle }
-import ./guide { Guide }
-import ./press { Press, Recipe }
+import ./guide { Guide, straight }
+import ./press { InkLimit, Press, Recipe }
 import ./rescue
 import ./tuning
 
@@ -34,6 +34,21 @@ pub data Walls { room: [F32; 9], force: [F32; 9] }
 
 // Four equations with a symmetric matrix, of which only the upper half is read.
 pub data Equations { matrix: [[F32; 4]; 4], right_side: [F32; 4] }
+
+// One run of the search. Steps in amounts cross a flat in an ink's curve slowly. So a press with
+// tints gets a third attempt, which steps in coverage as if it had none, and then looks up the
+// amounts. Those can be over the limit, which is why that isn't the only attempt.
+pub data Attempt { start: [F32; 4], is_by_coverage: Bool }
+
+pub const attempts: [Attempt; 3] = [
+  Attempt { start: tuning.black_start, is_by_coverage: false },
+  Attempt { start: tuning.color_start, is_by_coverage: false },
+  Attempt { start: tuning.black_start, is_by_coverage: true },
+]
+
+pub fn attempt_count(guide: Guide) -> Int {
+  if guide.is_straight { 2 } else { 3 }
+}
 
 // The whole choice for one color, with no shortcut: the usual recipe, unless that would be flagged
 // and washed out, and the color can be kept for a little more error.
@@ -87,18 +102,31 @@ pub fn model_of(press: Press) -> [Polynomial; 3] {
   ]
 }
 
-pub fn best_recipe(miss: Miss, guide: Guide, limit: Int) -> Recipe {
-  (first, first_cost) = search(miss, guide, tuning.black_start, limit)
-  if first_cost <= tuning.good_enough { return first }
+pub fn best_recipe(miss: Miss, guide: Guide, limit: InkLimit) -> Recipe {
+  claim result == best_after(miss, guide, limit, attempt_count(guide)).0
 
-  (second, second_cost) = search(miss, guide, tuning.color_start, limit)
-  if second_cost < first_cost { second } else { first }
+  var best = search(miss, guide, attempts[0], limit)
+  for done in 1..attempt_count(guide) {
+    invariant identical(best, best_after(miss, guide, limit, done))
+
+    if best.1 <= tuning.good_enough { continue }
+    found = search(miss, guide, attempts[done], limit)
+    if found.1 < best.1 { best = found }
+  }
+
+  best.0
 }
 
-// The recipe that's found from one start, and its squared miss.
-pub fn search(miss: Miss, guide: Guide, start: [F32; 4], limit: Int) -> (Recipe, F32) {
-  walls = walls_around(guide.amounts_at(start), guide.ceilings, limit)
-  rounded(miss, guide, descend(miss, guide, walls), limit)
+// The recipe that's found in one attempt, and its squared miss.
+pub fn search(miss: Miss, guide: Guide, attempt: Attempt, limit: Int) -> (Recipe, F32) {
+  path = if attempt.is_by_coverage { straight } else { guide }
+  end = descend(miss, path, walls_around(path.amounts_at(attempt.start), path.ceilings, limit))
+  rounded(miss, guide, if attempt.is_by_coverage { amounts_for(guide, end) } else { end }, limit)
+}
+
+pub fn amounts_for(guide: Guide, percents: [F32; 4]) -> [F32; 4] {
+  [c, m, y, k] = percents
+  [guide.amount_for(0, c), guide.amount_for(1, m), guide.amount_for(2, y), guide.amount_for(3, k)]
 }
 
 // The polynomial that has these values at the 16 swatches.

@@ -1,5 +1,5 @@
 import ./press { InkLimit }
-import ./samples { Paper, lab, press_for, random_colors, recipe, tinted_press }
+import ./samples { Paper, lab, press_for, random_colors, recipe, swatches_for, tint, tinted_press }
 
 fn best_for(press: Press, target: Lab, hue_weight: F32 = tuning.hue_weight) -> Recipe {
   best_recipes(press, [target], hue_weight)[0]
@@ -43,6 +43,17 @@ test "a color that smooth tints print is matched, even with no ink to spare" (
   press = tinted_press(paper, each(r.total(), 400), :gaining, seed)
   target = press.predict(r)
   expect difference(target, press.predict(best_for(press, target))) < 1.5
+}
+
+test "a color that needs just more than the dots that vanish is matched" {
+  press = Press.with_tints(swatches_for(:coated), 400, [
+    tint(:cyan, 8, 95.0, 0.0, -2.0),
+    tint(:cyan, 50, 72.1, -19.6, -29.1),
+    tint(:black, 6, 95.0, 0.0, -2.0),
+    tint(:black, 50, 50.0, 0.0, -1.0),
+  ])
+  target = press.predict(recipe(each(0, 10, 14), 10, 10, each(8, 40)))
+  expect difference(target, press.predict(best_for(press, target))) < 0.9
 }
 
 test "no recipe is over the limit" (paper: Paper, limit: InkLimit, seed: Int) {

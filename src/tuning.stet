@@ -26,8 +26,7 @@ pub const color_start: [F32; 4] = [70.0, 70.0, 20.0, 5.0]
 // A start is scaled down until it uses no more than this share of the ink limit.
 pub const start_share: F32 = 0.8
 
-// The second start is skipped if the first one's squared miss is this small, as it can be from
-// rounding alone.
+// Later attempts are skipped once the squared miss is this small, as it can be from rounding alone.
 pub const good_enough: F32 = 0.5
 
 // The search stays strictly inside its walls, so it needs some room even under a limit of 0.

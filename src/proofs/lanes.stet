@@ -428,18 +428,27 @@ spec fn Miss.aims_at(self, model: Model, colors: Colors, batch: Int, hue_weight:
   }
 }
 
-// What the plain search finds for each target, from one start.
+// What the plain search finds for each target, in one attempt.
 spec fn outcomes(
   model: Model,
   guide: Guide,
   targets: [Lab],
   hue_weight: F32,
-  start: [F32; 4],
+  attempt: plain.Attempt,
   limit: InkLimit,
 ) -> [(Recipe, F32)] {
   targets.map(
-    target => plain.search(plain.miss_from(model, target, hue_weight), guide, start, limit)
+    target => plain.search(plain.miss_from(model, target, hue_weight), guide, attempt, limit)
   )
+}
+
+spec fn Batch.has_amounts_for(self, before: Batch, guide: Guide) -> Bool {
+  identical(@miss, before.miss) and every lane in 0..width {
+    identical(
+      @walls.in_lane(lane).amounts(),
+      plain.amounts_for(guide, before.walls.in_lane(lane).amounts()),
+    )
+  }
 }
 
 spec fn Batch.outcome(
@@ -452,7 +461,7 @@ spec fn Batch.outcome(
   plain.rounded(@miss.in_lane(model, lane), guide, @walls.in_lane(lane).amounts(), limit)
 }
 
-// The search from one start: the recipes and costs before it, and what it finds.
+// One attempt: the recipes and costs before it, and what it finds.
 spec data Round {
   recipes: List<Recipe>,
   costs: List<F32>,

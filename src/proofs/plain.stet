@@ -154,6 +154,17 @@ pub spec fn outcome_of(miss: Miss, guide: Guide, amounts: [F32; 4], way: Int) ->
   (rounded_by(amounts, way), cost_of(miss, guide, rounded_by(amounts, way)))
 }
 
+// The best recipe of the first few attempts, and its squared miss.
+pub spec fn best_after(miss: Miss, guide: Guide, limit: InkLimit, count: Int) -> (Recipe, F32) {
+  require 1 <= count <= 3
+  claim result.0.total() <= limit
+
+  found = search(miss, guide, attempts[count - 1], limit)
+  if count == 1 { return found }
+  earlier = best_after(miss, guide, limit, count - 1)
+  if not (earlier.1 <= tuning.good_enough) and found.1 < earlier.1 { found } else { earlier }
+}
+
 // What `best_recipes` gives one color.
 pub spec fn best_for(press: Press, target: Lab, hue_weight: F32) -> Recipe {
   opaque
