@@ -46,6 +46,16 @@ pub fn Curve.of(percents: Percents) -> Curve {
 // From 0 to 1.
 pub fn Curve.coverage(self, amount: Percent) -> F64 { share(@percents[amount]) }
 
+// The thinnest amounts that cover most up to the middle of two amounts' coverages, and least from
+// there on. They're the same if one covers exactly that.
+pub inline fn Curve.around_middle(self, low: Percent, high: Percent) -> (Percent, Percent) {
+  middle = 0.5 * (@percents[low] + @percents[high])
+  var above: Percent = (low + high + 1) / 2
+  while above < high and @percents[above] < middle { above += 1 }
+  while above > low and @percents[above - 1] >= middle { above -= 1 }
+  (if above > low and @percents[above] > middle { @thinnest[above - 1] } else { above }, above)
+}
+
 fn share(percent: F64) -> F64 { percent / 100.0 }
 
 // Up to that amount, they start at 0, never fall and never pass 100.

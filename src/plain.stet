@@ -63,9 +63,16 @@ pub fn recipe_for(press: Press, target: Lab, allowed: Tolerance) -> Recipe {
 pub fn usual_recipe(press: Press, target: Lab, allowed: Tolerance) -> Recipe {
   favored = best_recipes(press, [target], tuning.hue_weight)[0]
   if difference(target, press.predict(favored)) <= allowed { return favored }
-  closest = best_recipes(press, [target], 1.0)[0]
+  closest = closest_recipe(press, target, allowed)
   if difference(target, press.predict(closest)) <= allowed { return closest }
   if is_drained(target, press.predict(favored), press.predict(closest)) { closest } else { favored }
+}
+
+// The recipe that doesn't favor hue, unless that would be flagged and another needn't be.
+pub fn closest_recipe(press: Press, target: Lab, allowed: Tolerance) -> Recipe {
+  found = best_recipes(press, [target], 1.0)[0]
+  if difference(target, press.predict(found)) <= allowed { return found }
+  rescue.within(press, target, allowed) else found
 }
 
 // Every color near gray is near the line of the target's hue. So if a press can't print that hue,

@@ -1,14 +1,17 @@
-// Looks for a recipe that keeps a fabric's color, for a fabric that would print washed out.
+// Looks for a recipe that keeps a fabric's color, for a fabric that would print washed out, or for
+// one that's within the allowed difference, for a fabric that tints would leave flagged.
 //
 // Such recipes can be few and far apart, so a search that slides downhill misses some. This one
-// halves each ink's range, which cuts a block of recipes into 16 parts, one for each lane. It drops
-// the parts that can't hold a clearly better recipe than it has, and cuts up the others in turn. A
-// recipe prints a weighted mean of its part's corners, since more ink never covers less, so those
-// are enough to judge a part by.
+// halves each ink's coverage, which cuts a block of recipes into 16 parts, one for each lane. It
+// drops the parts that can't hold a clearly better recipe than it has, and cuts up the others in
+// turn. A recipe prints a weighted mean of its part's corners, since more ink never covers less, so
+// those are enough to judge a part by.
 
 import masks
 
-import ./color { Lab, chroma_scale, difference, hue_scale, keeps_color, kept_chroma, kept_hue }
+import ./color {
+  Lab, Tolerance, chroma_scale, difference, hue_scale, keeps_color, kept_chroma, kept_hue,
+}
 import ./plain { Ink }
 import ./press { Percent, Press, Recipe }
 import ./rows { Lane, Row, width, zeros }
@@ -25,9 +28,12 @@ const hue_tan = F32(kept_hue.to_radians().tan())
 // that's high, and so does that of the part around it.
 type Block { low: [Percent; 4], high: [Percent; 4] }
 
-// No recipe in a part keeps the color with less than that part's least error. It's infinite for a
+// The parts of a block in which every ink is low, and in which every ink is high.
+type Halves { lower: Block, upper: Block }
+
+// No recipe in a part meets the goal with less than that part's least error. It's infinite for a
 // part that's ruled out, or has been searched.
-type Cut { block: Block, least_errors: Row }
+type Cut { halves: Halves, least_errors: Row }
 
 // The press as seen from one fabric. The polynomials in the four coverages give l, u and v: how
 // much lighter than the fabric a recipe prints, and how far from gray along its hue and across it.
@@ -35,10 +41,19 @@ type Cut { block: Block, least_errors: Row }
 type View {
   polynomials: [[F32; 16]; 3],
   ink_limit: F32,
+  takes_any_color: Bool,
+  to_beat: F32,
   chroma: F32,
   least_chroma: F32,
   chroma_weight: F32,
   hue_weight: F32,
+}
+
+// What a recipe has to do, besides being close. A search settles for one that's `slack` further off
+// than the closest.
+table Goal   | slack: F64 {
+  kept_color | tuning.rescue_slack
+  any_color  | tuning.reach_slack
 }
 
 type Best { recipe: Recipe?, error: F64 }
@@ -52,36 +67,49 @@ pub fn recipe_for(press: Press, cloth: Lab, printed: Lab) -> Recipe? {
   }
 
   if cloth.chroma() >= tuning.rescue_chroma and not keeps_color(cloth, printed) {
-    search(press, cloth, difference(cloth, printed) + tuning.rescue_price)
+    search(press, cloth, :kept_color, difference(cloth, printed) + tuning.rescue_price)
   } else {
     none
   }
 }
 
-// Finds a recipe that keeps the color and is off by less than `most_error`. Unless it runs out of
-// steps, no other that keeps the color beats the answer, or else `most_error`, by over the slack.
-// The cloth has to have a hue.
-simd fn search(press: Press, cloth: Lab, most_error: F64) -> Recipe? {
+// A recipe that isn't flagged, for a fabric that the local searches have left flagged. Tints can
+// hide one from those, since the way to it can cost ink and gain nothing until the end.
+pub fn within(press: Press, cloth: Lab, allowed: Tolerance) -> Recipe? {
+  if press.guide.is_straight { none } else { search(press, cloth, :any_color, allowed) }
+}
+
+// Finds a recipe that meets the goal and is off by less than `most_error`. Unless it runs out of
+// steps, no other that meets the goal beats the answer, or else `most_error`, by over the slack.
+// For its color to be kept, the cloth has to have a hue.
+simd fn search(press: Press, cloth: Lab, goal: Goal, most_error: F64) -> Recipe? {
   claim never panics
   claim terminates
-  claim if result is some(recipe) { is_keeper(recipe, press, cloth, most_error) }
+  claim if result is some(recipe) { is_keeper(recipe, press, cloth, goal, most_error) }
 
-  view = View.of(press, cloth)
+  view = View.of(press, cloth, goal, most_error)
   var best = Best { recipe: none, error: most_error }, cuts = List<Cut>()
   var next: Block? = Block { low: [0; 4], high: [min(press.ink_limit, 100); 4] }
   cuts.reserve(8)
   for _ in 0..tuning.rescue_steps {
-    invariant best.is_no_worse(Best { recipe: none, error: most_error }, press, cloth)
+    invariant best.is_no_worse(Best { recipe: none, error: most_error }, press, cloth, goal)
 
     if next is some(block) {
-      best.try_corners(block, view.hopeful_corners(press, block, F32(best.error)), press, cloth)
-      if block.has_inside() {
-        cuts.push(Cut { block, least_errors: view.least_errors(press, block) })
+      best.try_corners(
+        block,
+        view.hopeful_corners(press, block, F32(best.error)),
+        press,
+        cloth,
+        goal,
+      )
+      if block.has_inside(press) {
+        halves = block.halves(press)
+        cuts.push(Cut { halves, least_errors: view.least_errors(press, halves) })
       }
     }
 
     if cuts.is_empty() { break }
-    next = cuts[cuts.size - 1].take_part(F32(best.error - tuning.rescue_slack))
+    next = cuts[cuts.size - 1].take_part(F32(best.error - goal.slack))
     if next is none { cuts.pop() }
   }
 
@@ -94,22 +122,33 @@ proof fn price_is_fair(before: F64) {
   }
 }
 
-spec fn is_keeper(recipe: Recipe, press: Press, cloth: Lab, most_error: F64) -> Bool {
+spec fn is_keeper(recipe: Recipe, press: Press, cloth: Lab, goal: Goal, most_error: F64) -> Bool {
   recipe.total() <= press.ink_limit
     and press.wastes_no_ink(recipe)
-    and keeps_color(cloth, press.predict(recipe))
+    and goal.is_met(cloth, press.predict(recipe))
     and difference(cloth, press.predict(recipe)) < most_error
 }
 
-spec fn Best.is_no_worse(self, before: Best, press: Press, cloth: Lab) -> Bool {
+spec fn Best.is_no_worse(self, before: Best, press: Press, cloth: Lab, goal: Goal) -> Bool {
   identical(self, before)
     or (@error < before.error
       and @recipe is some(recipe)
-      and is_keeper(recipe, press, cloth, before.error))
+      and is_keeper(recipe, press, cloth, goal, before.error))
 }
 
-inline fn Best.try_corners(edit self, block: Block, corners: u16, press: Press, cloth: Lab) {
-  claim @is_no_worse(old self, press, cloth)
+inline fn Goal.is_met(self, cloth: Lab, printed: Lab) -> Bool {
+  self is :any_color or keeps_color(cloth, printed)
+}
+
+inline fn Best.try_corners(
+  edit self,
+  block: Block,
+  corners: u16,
+  press: Press,
+  cloth: Lab,
+  goal: Goal,
+) {
+  claim @is_no_worse(old self, press, cloth, goal)
 
   var left = u64(corners)
   while left != 0 {
@@ -117,7 +156,7 @@ inline fn Best.try_corners(edit self, block: Block, corners: u16, press: Press, 
     left = masks.clear_first_set_bit(left)
     printed = press.predict(recipe)
     error = difference(cloth, printed)
-    if error < @error and recipe.total() <= press.ink_limit and keeps_color(cloth, printed) {
+    if error < @error and recipe.total() <= press.ink_limit and goal.is_met(cloth, printed) {
       (@recipe, @error) = (recipe, error)
     }
   }
@@ -133,7 +172,7 @@ inline fn Cut.take_part(edit self, to_beat: F32) -> Block? {
       @least_errors[lane] = if lane == taken { F32.infinity() } else { errors[lane] }
     }
 
-    return @block.part(taken)
+    return @halves.part(taken)
   }
 
   none
@@ -154,24 +193,52 @@ inline fn Block.recipe_at(self, corner: Lane) -> Recipe {
   }
 }
 
-// Whether it has any recipes besides its corners. All four sides are of one length.
-inline fn Block.has_inside(self) -> Bool { @high[0] - @low[0] > 1 }
+// Whether any of its recipes covers differently from all of its corners.
+inline fn Block.has_inside(self, press: Press) -> Bool {
+  for ink in 0..4 {
+    if @high[ink] > 0 and press.curves[ink].thinnest[@high[ink] - 1] > @low[ink] { return true }
+  }
 
-// If a side has a whole middle, both halves include it, so that they're of one length too.
-inline fn Block.part(self, corner: Lane) -> Block {
-  var part = self
+  false
+}
+
+// Cutting by coverage leaves a leap in a curve between the halves, where no part has to span it.
+inline fn Block.halves(self, press: Press) -> Halves {
+  var lower = self, upper = self
   for ink in 0..4 {
     ends = @low[ink] + @high[ink]
-    part.low[ink] = if is_high(corner, ink) { (ends + 1) / 2 } else { @low[ink] }
-    part.high[ink] = if is_high(corner, ink) { @high[ink] } else { ends / 2 }
+    (lower.high[ink], upper.low[ink]) = if press.guide.is_straight {
+      (ends / 2, (ends + 1) / 2)
+    } else {
+      press.curves[ink].around_middle(@low[ink], @high[ink])
+    }
+  }
+
+  Halves { lower, upper }
+}
+
+inline fn Halves.part(self, corner: Lane) -> Block {
+  var part = @lower
+  for ink in 0..4 {
+    part.low[ink] = if is_high(corner, ink) { @upper.low[ink] } else { @lower.low[ink] }
+    part.high[ink] = if is_high(corner, ink) { @upper.high[ink] } else { @lower.high[ink] }
   }
 
   part
 }
 
-inline fn View.of(press: Press, cloth: Lab) -> View {
+// A side with only one coverage has the same halves, and the second needn't be searched.
+inline fn Halves.repeated_inks(self) -> Int {
+  var inks = 0
+  for ink in 0..4 { inks |= Int(@upper.low[ink] == @lower.low[ink]) << ink }
+  inks
+}
+
+inline fn View.of(press: Press, cloth: Lab, goal: Goal, most_error: F64) -> View {
   chroma = cloth.chroma()
-  (cos, sin) = (cloth.a / chroma, cloth.b / chroma)
+
+  // A gray has no hue, so any direction will do.
+  (cos, sin) = if chroma < 1e-100 { (1.0, 0.0) } else { (cloth.a / chroma, cloth.b / chroma) }
   var polynomials = [[F32(0); 16]; 3]
   for inks, swatch in press.swatches {
     polynomials[0][inks] = F32(swatch.l - cloth.l)
@@ -190,6 +257,8 @@ inline fn View.of(press: Press, cloth: Lab) -> View {
   View {
     polynomials,
     ink_limit: F32(press.ink_limit),
+    takes_any_color: goal is :any_color,
+    to_beat: F32(most_error - goal.slack),
     chroma: F32(chroma),
     least_chroma: F32(kept_chroma(cloth)) - doubt,
     chroma_weight: F32(1.0 / (chroma_scale(chroma) * chroma_scale(chroma))),
@@ -197,7 +266,7 @@ inline fn View.of(press: Press, cloth: Lab) -> View {
   }
 }
 
-// Has a bit for each corner that seems to keep the color, with less error than `to_beat`.
+// Has a bit for each corner that seems to meet the goal, with less error than `to_beat`.
 inline fn View.hopeful_corners(self, press: Press, block: Block, to_beat: F32) -> u16 {
   amounts = by_lane(block.low, block.high, (_, amount) => F32(amount))
   prints = @prints(percents_by_lane(press, block.low, block.high))
@@ -206,15 +275,14 @@ inline fn View.hopeful_corners(self, press: Press, block: Block, to_beat: F32) -
     chroma = (u * u + v * v).sqrt()
     (duller, hue_squared) = (@chroma - chroma, 2.0 * @chroma * (chroma - u))
     (l * l + @chroma_weight * duller * duller + @hue_weight * hue_squared < to_beat * to_beat)
-      & (chroma >= @least_chroma)
-      & (v.abs() <= u * hue_tan + doubt)
+      & (@takes_any_color | ((chroma >= @least_chroma) & (v.abs() <= u * hue_tan + doubt)))
       & @is_within_limit(amounts, lane)
   })
 }
 
 // Within a part, a plane is lowest at some corner, and each sign of color is strongest at one.
-inline fn View.least_errors(self, press: Press, block: Block) -> Row {
-  (lower, upper) = (block.part(0), block.part(15))
+inline fn View.least_errors(self, press: Press, halves: Halves) -> Row {
+  Halves { lower, upper } = halves
   low = percents_by_lane(press, lower.low, upper.low)
   high = percents_by_lane(press, lower.high, upper.high)
   (slopes, offset) = @plane_under_error(low, high)
@@ -241,22 +309,26 @@ inline fn View.least_errors(self, press: Press, block: Block) -> Row {
   }
 
   least_ink = by_lane(lower.low, upper.low, (_, amount) => F32(amount))
+  repeated = u32.wrap(halves.repeated_inks())
   var least_errors = zeros
   for lane in 0..width {
     may_keep_color = (most[0][lane] >= @least_chroma * @least_chroma)
       & (most[1][lane] >= @least_chroma * hue_cos)
       & (most[2][lane] >= -doubt)
       & (most[3][lane] >= -doubt)
+    may_do = (@takes_any_color | may_keep_color)
       & @is_within_limit(least_ink, lane)
+      & ((u32(lane) & repeated) == 0)
     least = larger(floor[lane] + offset[lane], 0.0).sqrt()
-    least_errors[lane] = if may_keep_color { least } else { F32.infinity() }
+    least_errors[lane] = if may_do { least } else { F32.infinity() }
   }
 
   least_errors
 }
 
 // The square of CIE94 is convex in l, u and v, so any plane that touches it stays under it. This
-// one touches it at each part's middle, moved out from gray if that's too dull to keep the color.
+// one touches it at each part's middle, moved to where that rules most out: in to the error that
+// has to be beaten if any color will do, or else out from gray if it's too dull to keep the color.
 inline fn View.plane_under_error(self, low: [Row; 4], high: [Row; 4]) -> ([Row; 3], Row) {
   var middle = [zeros; 4], slopes = [zeros; 3], offset = zeros
   for ink in 0..4 {
@@ -265,8 +337,17 @@ inline fn View.plane_under_error(self, low: [Row; 4], high: [Row; 4]) -> ([Row; 
 
   prints = @prints(middle)
   for lane in 0..width {
-    (l, u, v) = (prints[0][lane], larger(prints[1][lane], @least_chroma), prints[2][lane])
-    squared = u * u + v * v
+    var l = prints[0][lane], u = prints[1][lane], v = prints[2][lane]
+    if @takes_any_color {
+      along = u - @chroma
+      far = (l * l + @chroma_weight * along * along + @hue_weight * v * v).sqrt()
+      share = smaller(@to_beat / far, 1.0)
+      (l, u, v) = (share * l, share.mul_add(along, @chroma), share * v)
+    } else {
+      u = larger(u, @least_chroma)
+    }
+
+    squared = larger(u * u + v * v, 1e-12)  // A gray would be divided by 0.
     outward = 2.0 * (@chroma_weight + @chroma * (@hue_weight - @chroma_weight) / squared.sqrt())
     slopes[0][lane] = 2.0 * l
     slopes[1][lane] = outward * u - 2.0 * @chroma * @hue_weight

@@ -39,7 +39,7 @@ test "under a tight limit, a close recipe is found exactly if any keeps the colo
   (bare, shade) = (press.swatches[0], random_colors(seed, 1)[0])
   cloth = lab(shade.l, 3.0 * bare.a + shade.a / 4.0, 3.0 * bare.b + shade.b / 4.0)
   least = least_kept_error(press, cloth)
-  found = search(press, cloth, 1000.0)
+  found = search(press, cloth, :kept_color, 1000.0)
   expect (found is none) == (least == F64.infinity())
   if found is some(inks) {
     expect inks.total() <= limit and samples.keeps_color(cloth, press.predict(inks))
@@ -63,7 +63,7 @@ test "no recipe that keeps the color clearly beats the one that's found" (
   // The rival only just keeps this color, in both hue and chroma.
   (chroma, hue) = (2.99 * printed.chroma(), printed.b.atan2(printed.a) + F64(24.9).to_radians())
   cloth = lab(printed.l + F64(lighter) / 8.0, chroma * hue.cos(), chroma * hue.sin())
-  expect search(press, cloth, error_of(press, cloth, rival) + 1.5) is not none
+  expect search(press, cloth, :kept_color, error_of(press, cloth, rival) + 1.5) is not none
 }
 
 test "a pure gray isn't searched for" {
@@ -72,12 +72,30 @@ test "a pure gray isn't searched for" {
 
 test "a recipe is only taken if it's off by less than the most that's allowed" {
   (press, pink) = (press_for(:lightweight, 240), lab(97.0, 9.0, 0.0))
-  expect search(press, pink, 11.8) is none
-  expect search(press, pink, 13.4) is not none
+  expect search(press, pink, :kept_color, 11.8) is none
+  expect search(press, pink, :kept_color, 13.4) is not none
 }
 
 test "bare paper keeps a color of exactly three times its chroma, and of no more" {
   press = press_for(:lightweight, 0)
-  expect search(press, lab(95.0, 0.0, 9.0), 100.0) == recipe(0, 0, 0, 0)
-  expect search(press, lab(95.0, 0.0, 9.0001), 100.0) is none
+  expect search(press, lab(95.0, 0.0, 9.0), :kept_color, 100.0) == recipe(0, 0, 0, 0)
+  expect search(press, lab(95.0, 0.0, 9.0001), :kept_color, 100.0) is none
+}
+
+test "a color is reached if any recipe is three quarters inside the allowed difference" (
+  paper: Paper,
+  dots: Dots,
+  rival: Recipe,
+  seed: Int,
+) {
+  press = tinted_press(paper, rival.total(), dots, seed)
+  (printed, shade) = (press.predict(rival), random_colors(seed, 1)[0])
+  cloth = each(
+    printed,
+    lab(printed.l, 0.0, 0.0),
+    lab(printed.l + 2.0, printed.a + shade.a / 8.0, printed.b + shade.b / 8.0),
+  )
+  allowed = error_of(press, cloth, rival) + 0.75
+  inks = within(press, cloth, allowed) else panic("no recipe was found")
+  expect error_of(press, cloth, inks) <= allowed and inks.total() <= press.ink_limit
 }

@@ -104,6 +104,10 @@ fn solve_as_usual(press: Press, fabrics: [Fabric], allowed: Tolerance, edit matc
   closest = lanes.best_recipes(press, missed.map(fabric => fabric.color), 1.0)
   var retries = closest.map(recipe => Match { ..blank, recipe })
   measure(press, missed, allowed, edit retries)
+  for at, fabric in missed {
+    reach_if_needed(edit retries[at], press, fabric.color, allowed)
+  }
+
   spec firsts = matches
   prove every k, found in matches {
     near_misses.has(k) or is_usual(found, press, fabrics[k], allowed)
@@ -130,6 +134,17 @@ fn solve_as_usual(press: Press, fabrics: [Fabric], allowed: Tolerance, edit matc
 
     if is_better(retries[i], matches[at], fabrics[at]) { matches[at] = retries[i] }
   }
+}
+
+inline fn reach_if_needed(edit retry: Match, press: Press, cloth: Lab, allowed: Tolerance) {
+  proved require retry.recipe == plain.best_for(press, cloth, 1.0)
+  proved require is_measured(retry, press, cloth, allowed)
+  claim retry.recipe == plain.closest_recipe(press, cloth, allowed)
+  claim is_measured(retry, press, cloth, allowed)
+
+  if not retry.is_flagged { return }
+  retry.recipe = rescue.within(press, cloth, allowed) else return
+  retry.measure(press, cloth, allowed)
 }
 
 fn is_better(retry: Match, first: Match, fabric: Fabric) -> Bool {

@@ -1,6 +1,6 @@
 import ./plain
 import ./press { InkLimit }
-import ./samples { Paper, lab, odd_press, press_for, random_colors, recipe }
+import ./samples { Dots, Paper, lab, odd_press, press_for, random_colors, recipe, tinted_press }
 
 fn error_of(press: Press, target: Lab, inks: Recipe) -> F64 {
   difference(target, press.predict(inks))
@@ -16,6 +16,19 @@ test "recipes are the plain solver's" (paper: Paper, limit: InkLimit, seed: Int)
   press = each(press_for(paper, limit), odd_press(seed ^ 1, limit))
   allowed = each(0.3, 2.0, 6.0)
   targets = random_colors(seed, 18)
+  expect recipes_for(press, targets, allowed)
+    == targets.map(x => plain.recipe_for(press, x, allowed))
+}
+
+test "with tints, recipes are the plain solver's" (
+  paper: Paper,
+  limit: InkLimit,
+  dots: Dots,
+  seed: Int,
+) {
+  press = tinted_press(paper, limit, dots, seed)
+  allowed = each(2.0, 6.0)
+  targets = random_colors(seed, 9)
   expect recipes_for(press, targets, allowed)
     == targets.map(x => plain.recipe_for(press, x, allowed))
 }

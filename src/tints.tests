@@ -1,3 +1,4 @@
+import ./curve as curves
 import ./samples { lab, swatches_for }
 
 fn black(amount: Percent, color: Lab) -> Tint { Tint { ink: :black, amount, color } }
@@ -112,3 +113,11 @@ test "of an ink's bad tints, the smallest is reported, for its first reason" {
 
 expect "{BadTint { ink: :black, amount: 45, reason: :falls_short }}"
   == "the tint black 45 covers clearly less than a smaller tint"
+
+test "a curve is halved at the middle of its coverage, by the thinnest amounts" {
+  expect curves.straight.around_middle(0, 100) == (50, 50)
+  expect curves.straight.around_middle(0, 25) == (12, 13)
+
+  leap = black_curve([black(10, gray(0.1)), black(20, gray(0.1)), black(21, gray(0.9))])
+  expect leap.around_middle(0, 100) == (10, 21) and leap.around_middle(10, 10) == (10, 10)
+}

@@ -55,7 +55,7 @@ proof fn retry_decides(
   require is_miss(first, fabric)
   require first.recipe == first_choice(press, fabric),
     is_measured(first, press, fabric.color, allowed)
-  require retry.recipe == plain.best_for(press, fabric.color, 1.0),
+  require retry.recipe == plain.closest_recipe(press, fabric.color, allowed),
     is_measured(retry, press, fabric.color, allowed)
   claim is_usual(
     if is_better(retry, first, fabric) { retry } else { first },
