@@ -65,6 +65,13 @@ pub fn match_fabrics(press: Press, fabrics: [Fabric], allowed: Tolerance = 2.0) 
     every found in result { ink_in(found.recipe) <= press.ink_limit }
   }
 
+  // Unless it's locked, a recipe never has an amount whose coverage a smaller one gives.
+  claim if succeeds {
+    every at, fabric in fabrics {
+      if fabric.locked is none { press.wastes_no_ink(result[at].recipe) }
+    }
+  }
+
   // A locked recipe is never changed.
   claim if succeeds {
     every at, fabric in fabrics {

@@ -5,8 +5,12 @@ import ./press { Percent }
 // For each amount, the percentage of the paper that it covers.
 pub type Percents = [F64; 101]
 
+// The shares of the paper that are without an ink, and with it.
+pub type Areas = [F64; 2]
+
 pub type Curve {
   pub readonly percents: Percents,
+  pub readonly areas: [Areas; 101],
 
   // For each amount, the smallest one that covers as much.
   pub readonly thinnest: [Percent; 101],
@@ -14,7 +18,8 @@ pub type Curve {
   // No amount covers more than this many points over its own number.
   pub readonly most_gain: Percent,
 }
-  claim rises_to(@percents, 100)
+  claim rises_to(@percents, 100), @percents[100] == 100.0
+  claim every amount in 0..=100 { identical(@areas[amount], areas_for(@percents[amount])) }
   claim every amount in 0..=100 { is_thinnest_for(@thinnest[amount], amount, @percents) }
   claim every amount in 0..=100 { @percents[amount] <= F64(amount + @most_gain) }
 
@@ -30,8 +35,11 @@ fn own_numbers() -> Percents {
 }
 
 pub fn Curve.of(percents: Percents) -> Curve {
-  proved require rises_to(percents, 100)
+  proved require rises_to(percents, 100), percents[100] == 100.0
   claim identical(result.percents, percents)
+
+  var areas = [[0.0; 2]; 101]
+  for amount in 0..101 { areas[amount] = areas_for(percents[amount]) }
 
   var thinnest: [Percent; 101] = [0; 101], most_gain: Percent = 0
   for amount in 1..101 {
@@ -40,14 +48,14 @@ pub fn Curve.of(percents: Percents) -> Curve {
     while percents[amount] > F64(amount + most_gain) { most_gain += 1 }
   }
 
-  Curve { percents, thinnest, most_gain }
+  Curve { percents, areas, thinnest, most_gain }
 }
 
 // From 0 to 1.
 pub fn Curve.coverage(self, amount: Percent) -> F64 { share(@percents[amount]) }
 
-// The thinnest amounts that cover most up to the middle of two amounts' coverages, and least from
-// there on. They're the same if one covers exactly that.
+// Takes the coverage that's halfway between two amounts', and returns the thinnest amounts that
+// come nearest to it from below and from above. They're the same if one covers exactly that.
 pub inline fn Curve.around_middle(self, low: Percent, high: Percent) -> (Percent, Percent) {
   middle = 0.5 * (@percents[low] + @percents[high])
   var above: Percent = (low + high + 1) / 2
@@ -55,6 +63,8 @@ pub inline fn Curve.around_middle(self, low: Percent, high: Percent) -> (Percent
   while above > low and @percents[above - 1] >= middle { above -= 1 }
   (if above > low and @percents[above] > middle { @thinnest[above - 1] } else { above }, above)
 }
+
+pub fn areas_for(percent: F64) -> Areas { [share(100.0 - percent), share(percent)] }
 
 fn share(percent: F64) -> F64 { percent / 100.0 }
 

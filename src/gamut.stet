@@ -81,7 +81,7 @@ inline fn Frame.try_plane(
   }
 
   gradient = @gradient(direction)
-  lowest = lowest_mean(press, gradient)
+  lowest = lowest_mean(press, press.coverage_limit(), gradient)
   (length, floor, height) = (dot(direction, direction), lowest[3], dot(@origin, gradient))
   prove every lane in 0..width {
     every target: Lab {
@@ -204,10 +204,11 @@ type Corner = [Row; 4]
 
 // The mean of swatches, within the limit on coverage, that's lowest along a gradient. It's either
 // one swatch, or a mean of two that's right at the limit.
-inline fn lowest_mean(press: Press, gradient: [Row; 3]) -> Corner {
+inline fn lowest_mean(press: Press, limit: InkLimit, gradient: [Row; 3]) -> Corner {
+  proved require limit == press.coverage_limit()
   claim every lane in 0..width { prints_above(press, three(gradient, lane), result[3][lane]) }
 
-  (lowest, limit) = (lowest_swatches(press, gradient), press.coverage_limit())
+  lowest = lowest_swatches(press, gradient)
   var best = [lowest[0][0], lowest[0][1], lowest[0][2], lowest[0][3]]
   for fewer in 0..5 {
     invariant every lane in 0..width {

@@ -143,14 +143,23 @@ pub simd fn best_recipes(press: Press, targets: [Lab], hue_weight: F32) -> List<
 inline fn look_up_amounts(edit batches: [Batch], guide: Guide) {
   claim every k, batch in batches { batch.has_amounts_for((old batches)[k], guide) }
 
-  for edit batch in batches {
-    for ink in 0..4 {
-      percents = batch.walls.room[ink]
-      var amounts = zeros
-      for lane in 0..width { amounts[lane] = guide.amount_for(ink, percents[lane]) }
-      batch.walls.room[ink] = amounts
-    }
+  for edit batch in batches { batch.look_up_amounts(guide) }
+}
+
+inline fn Batch.look_up_amounts(edit self, guide: Guide) {
+  claim @has_amounts_for(old self, guide)
+
+  for ink in 0..4 { @walls.room[ink] = amounts_for(guide, ink, @walls.room[ink]) }
+}
+
+inline fn amounts_for(guide: Guide, ink: Ink, percents: Row) -> Row {
+  claim every lane in 0..width {
+    identical(result[lane], guide.amount_for(ink, percents[lane]))
   }
+
+  var amounts = zeros
+  for lane in 0..width { amounts[lane] = guide.amount_for(ink, percents[lane]) }
+  amounts
 }
 
 // Rounds each lane's amounts, and keeps that recipe if it's the first or the best so far.
@@ -472,6 +481,12 @@ inline fn Batch.set_equations(edit self, model: Model, guide: Guide, barrier: F3
     identical(four(percents, lane), guide.percents_for(@walls.in_lane(lane).amounts()))
   }
 
+  prove every ink in 0..4 {
+    every lane in 0..width {
+      identical(rates[ink][lane], guide.rate(ink, @walls.in_lane(lane).amounts()[ink]))
+    }
+  }
+
   // A division is slow but runs beside other work, so the walls' are spread out.
   var error = [zeros; 4], slopes = [[zeros; 4]; 4]
   for wall in 0..5 { @measure(wall) }
@@ -510,6 +525,16 @@ inline fn Batch.set_equations(edit self, model: Model, guide: Guide, barrier: F3
           .slopes(guide, @walls.in_lane(lane).amounts(), ink, error[3][lane] < 0.0),
       )
     }
+  } by {
+    slopes_agree(
+      four(slopes[ink], lane),
+      @miss.in_lane(model, lane),
+      guide,
+      @walls.in_lane(lane).amounts(),
+      ink,
+      (four(percents, lane), rates[ink][lane]),
+      error[3][lane] < 0.0,
+    )
   }
 
   @fill_equations(error, slopes, damping, barrier)

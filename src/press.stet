@@ -3,7 +3,7 @@
 part proofs/press
 
 import ./color { Lab, near }
-import ./curve { Curve }
+import ./curve { Areas, Curve, areas_for }
 import ./guide { Guide }
 import ./tints { BadTint, Ink, Tint, curve_for }
 
@@ -78,6 +78,8 @@ pub fn Press.new(measured: Swatches, ink_limit: InkLimit) -> Press fails BadSwat
 // Describes a press by its tints too, which may be in any order. An ink needn't have any.
 pub fn Press.with_tints(measured: Swatches, ink_limit: InkLimit, tints: [Tint]) -> Press
     fails BadSwatch | BadTint {
+  claim never panics
+  claim terminates
   claim if succeeds { result.ink_limit == ink_limit }
 
   solids = Press.new(measured, ink_limit)
@@ -99,20 +101,22 @@ spec fn are_measurable(s: Swatches) -> Bool {
 // How much of the paper an amount of an ink hides, from 0 to 1.
 pub fn Press.coverage(self, ink: Ink, amount: Percent) -> F64 {
   claim 0.0 <= result <= 1.0
-
-  // More of an ink never covers less.
-  claim every less in 0..amount { @curves[Int(ink)].coverage(less) <= result }
+  claim if amount == 0 { result == 0.0 }
+  claim if amount == 100 { result == 1.0 }
 
   @curves[Int(ink)].coverage(amount)
 }
 
-// The percentage of the paper that each of a recipe's inks covers.
-internal inline fn Press.percents(self, recipe: Recipe) -> [F64; 4] {
+pub proof fn more_never_covers_less(press: Press, ink: Ink, less: Percent, more: Percent) {
+  claim if less <= more { press.coverage(ink, less) <= press.coverage(ink, more) }
+}
+
+internal inline fn Press.areas(self, recipe: Recipe) -> [Areas; 4] {
   [
-    @curves[0].percents[recipe.cyan],
-    @curves[1].percents[recipe.magenta],
-    @curves[2].percents[recipe.yellow],
-    @curves[3].percents[recipe.black],
+    @curves[0].areas[recipe.cyan],
+    @curves[1].areas[recipe.magenta],
+    @curves[2].areas[recipe.yellow],
+    @curves[3].areas[recipe.black],
   ]
 }
 
@@ -143,23 +147,29 @@ spec fn Press.needs(self, ink: Ink, amount: Percent) -> Bool {
 }
 
 // No recipe within the ink limit has percentages of coverage that add up to more than this.
-internal inline fn Press.coverage_limit(self) -> InkLimit {
+internal fn Press.coverage_limit(self) -> InkLimit { @most_coverage(@ink_limit) }
+
+internal fn Press.most_coverage(self, ink: InkLimit) -> InkLimit {
   gain = @curves[0].most_gain + @curves[1].most_gain + @curves[2].most_gain + @curves[3].most_gain
-  min(@ink_limit + gain, 400)
+  min(ink + gain, 400)
 }
 
 // The color that a recipe prints, by Neugebauer's model: halftone dots overlap at random, and each
 // swatch counts by the share of the paper that has just its inks. Mixing in Lab, which is a cube
 // root of reflectance, amounts to the Yule-Nielsen correction with n = 3.
 pub fn Press.predict(self, recipe: Recipe) -> Lab {
-  [c, m, y, k] = @percents(recipe)
+  [c, m, y, k] = @areas(recipe)
   mix(@swatches, c, m, y, k)
 }
 
-// The same for percentages of coverage, in a form that vector code can use.
-pub inline fn mix(swatches: [Lab; 16], c: F64, m: F64, y: F64, k: F64) -> Lab {
-  (cyan, magenta, yellow, black) = (areas(c), areas(m), areas(y), areas(k))
-
+// The same for areas that have been looked up, in a form that vector code can use.
+pub inline fn mix(
+  swatches: [Lab; 16],
+  cyan: Areas,
+  magenta: Areas,
+  yellow: Areas,
+  black: Areas,
+) -> Lab {
   var l = 0.0, a = 0.0, b = 0.0
   for inks in 0..16 {
     share = cyan[inks % 2] * magenta[inks / 2 % 2] * yellow[inks / 4 % 2] * black[inks / 8]
@@ -169,13 +179,4 @@ pub inline fn mix(swatches: [Lab; 16], c: F64, m: F64, y: F64, k: F64) -> Lab {
   }
 
   Lab { l, a, b }
-}
-
-// The shares of the paper that are without an ink, and with it.
-inline fn areas(percent: F64) -> [F64; 2] { [hundredths(100.0 - percent), hundredths(percent)] }
-
-// Exactly `percent / 100.0` for a whole percentage, without a slow division. The second term makes
-// up for 0.01 being a little more than a hundredth.
-inline fn hundredths(percent: F64) -> F64 {
-  percent.mul_add(0.01, percent * -2.0816681711721684e-19)
 }

@@ -75,15 +75,18 @@ test "a swatch that isn't a color is refused by name" {
 
 expect "{recipe(5, 100, 80, 0)}" == "C5 M100 Y80 K0"
 
-test "hundredths are exactly those of a division" {
-  percent = F64(each(0..=100))
-  expect hundredths(percent).bits() == (percent / 100.0).bits()
-}
-
 fn coated_with(tints: [Tint]) -> Press { Press.with_tints(swatches_for(:coated), 300, tints) }
 
 test "an empty list of tints describes the same press as none" {
   expect coated_with([]) == press_for(:coated, 300)
+}
+
+test "without tints, the shares of the paper are exactly those of a division" {
+  (press, amount) = (press_for(:coated, 300), each(0..=100))
+  for ink in Ink.all { expect press.coverage(ink, amount) == F64(amount) / 100.0 }
+  for areas in press.areas(recipe(amount, amount, amount, amount)) {
+    expect areas == [F64(100 - amount) / 100.0, F64(amount) / 100.0]
+  }
 }
 
 test "each ink follows its own tints, in any order" (seed: Int) {

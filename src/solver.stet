@@ -4,12 +4,13 @@
 part proofs/solver
 
 import ./color { Lab, Tolerance, difference }
+import ./curve { Areas }
 import ./gamut
 import ./lanes
 import ./plain
 import ./press { Press, Recipe, mix }
 import ./rescue
-import ./rows { width, zeros }
+import ./rows { HalfLane, width, zeros }
 import ./tuning
 
 pub data Fabric { color: Lab, locked: Recipe? = none }
@@ -242,17 +243,18 @@ simd fn measure(press: Press, fabrics: [Fabric], allowed: Tolerance, edit matche
   for from in 0..fabrics.size - 7 by 8 {
     invariant every i in 0..from { is_measured(matches[i], press, fabrics[i].color, allowed) }
 
-    var inks = [[0.0; 8]; 4], cloth = [[0.0; 8]; 3], printed = [[0.0; 8]; 3], errors = [0.0; 8]
+    var inks = [[[0.0; 8]; 2]; 4], cloth = [[0.0; 8]; 3], printed = [[0.0; 8]; 3], errors = [0.0; 8]
     for lane in 0..8 {
       invariant every j in 0..lane {
-        [c, m, y, k] = press.percents(matches[from + j].recipe)
-        identical((inks[0][j], inks[1][j], inks[2][j], inks[3][j]), (c, m, y, k))
+        identical(areas_in(inks, j), press.areas(matches[from + j].recipe))
           and identical(lab_in(cloth, j), fabrics[from + j].color)
       }
 
-      [c, m, y, k] = press.percents(matches[from + lane].recipe)
-      color = fabrics[from + lane].color
-      (inks[0][lane], inks[1][lane], inks[2][lane], inks[3][lane]) = (c, m, y, k)
+      ([c, m, y, k], color) = (press.areas(matches[from + lane].recipe), fabrics[from + lane].color)
+      (inks[0][0][lane], inks[1][0][lane], inks[2][0][lane], inks[3][0][lane]) =
+        (c[0], m[0], y[0], k[0])
+      (inks[0][1][lane], inks[1][1][lane], inks[2][1][lane], inks[3][1][lane]) =
+        (c[1], m[1], y[1], k[1])
       (cloth[0][lane], cloth[1][lane], cloth[2][lane]) = (color.l, color.a, color.b)
     }
 
@@ -262,7 +264,8 @@ simd fn measure(press: Press, fabrics: [Fabric], allowed: Tolerance, edit matche
           and identical(errors[j], difference(fabrics[from + j].color, lab_in(printed, j)))
       }
 
-      color = mix(press.swatches, inks[0][lane], inks[1][lane], inks[2][lane], inks[3][lane])
+      [c, m, y, k] = areas_in(inks, lane)
+      color = mix(press.swatches, c, m, y, k)
       (printed[0][lane], printed[1][lane], printed[2][lane]) = (color.l, color.a, color.b)
       errors[lane] =
         difference(Lab { l: cloth[0][lane], a: cloth[1][lane], b: cloth[2][lane] }, color)
@@ -278,6 +281,15 @@ simd fn measure(press: Press, fabrics: [Fabric], allowed: Tolerance, edit matche
   for at in fabrics.size - fabrics.size % 8..fabrics.size {
     matches[at].measure(press, fabrics[at].color, allowed)
   }
+}
+
+inline fn areas_in(inks: [[[F64; 8]; 2]; 4], lane: HalfLane) -> [Areas; 4] {
+  [
+    [inks[0][0][lane], inks[0][1][lane]],
+    [inks[1][0][lane], inks[1][1][lane]],
+    [inks[2][0][lane], inks[2][1][lane]],
+    [inks[3][0][lane], inks[3][1][lane]],
+  ]
 }
 
 inline fn Match.measure(edit self, press: Press, cloth: Lab, allowed: Tolerance) {

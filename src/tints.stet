@@ -36,11 +36,15 @@ const most_error = 8.0
 
 // The tints of other inks are passed over.
 pub fn curve_for(ink: Ink, paper: Lab, solid: Lab, tints: [Tint]) -> Curve fails BadTint {
+  require paper.is_measurable(), solid.is_measurable()
+
   var own = tints.filter(tint => tint.ink == ink)
   own.sort_by_int(tint => tint.amount)
 
   var percents = [0.0; 101], known: Percent = 0
   for at, tint in own {
+    invariant known < 100, rises_to(percents, known)
+
     is_repeated = at + 1 < own.size and own[at + 1].amount == tint.amount
     if is_repeated or not (known < tint.amount < 100) { fail tint.refused(:bad_amount) }
     draw_line(edit percents, known, tint.amount, tint.percent(paper, solid, percents[known]))
@@ -53,6 +57,9 @@ pub fn curve_for(ink: Ink, paper: Lab, solid: Lab, tints: [Tint]) -> Curve fails
 
 // The percentage of the paper that a tint covers, if the smaller tints cover up to `floor`.
 fn Tint.percent(self, paper: Lab, solid: Lab, floor: F64) -> F64 fails BadTint {
+  proved require paper.is_measurable(), solid.is_measurable(), 0.0 <= floor <= 100.0
+  claim if succeeds { floor <= result <= 100.0 }
+
   if not @color.is_measurable() { fail @refused(:unmeasurable) }
 
   (line, offset) = (minus(solid, paper), minus(@color, paper))
@@ -73,9 +80,16 @@ fn Tint.refused(self, reason: TintFault) -> BadTint {
 
 // Runs the percentages in a straight line, from that of one amount to `top` at another.
 fn draw_line(edit percents: Percents, from: Percent, to: Percent, top: F64) {
-  rise = top - percents[from]
+  proved require from < to, rises_to(percents, from), percents[from] <= top <= 100.0
+  claim rises_to(percents, to), identical(percents[to], top)
+
+  bottom = percents[from]
   for amount in from + 1..to {
-    percents[amount] = percents[from] + rise * F64(amount - from) / F64(to - from)
+    invariant rises_to(percents, amount - 1), percents[amount - 1] <= top
+
+    // Rounding mustn't make a nearly flat line fall.
+    on_line = bottom + (top - bottom) * F64(amount - from) / F64(to - from)
+    percents[amount] = on_line.clamp(percents[amount - 1], top)
   }
 
   percents[to] = top

@@ -238,7 +238,7 @@ proof fn lever(from: F64, to: F64, spare: F64, excess: F64, span: F64, floor: F6
 // With the right bonus for ink, no swatch is under the floor, and so no mean of them is.
 proof fn floor_holds(press: Press, gradient: [F32; 3], heights: [F32; 5], floor: F32) {
   require are_lowest(heights, press, gradient, 16),
-    is_floor(floor, heights, press.ink_limit, 5, (5, 0))
+    is_floor(floor, heights, press.coverage_limit(), 5, (5, 0))
   claim prints_above(press, gradient, floor)
 
   if not (exact(gradient).is_within(2.1) and floor >= -4000.0) { return }
@@ -249,7 +249,7 @@ proof fn floor_holds(press: Press, gradient: [F32; 3], heights: [F32; 5], floor:
   }
 
   prove not (heights[0] < floor)
-  (limit, low, slope) = (press.ink_limit, F64(floor) - 0.0017, exact(gradient))
+  (limit, low, slope) = (press.coverage_limit(), F64(floor) - 0.0017, exact(gradient))
   bonus = most_bonus(low, heights, limit, 5)
   all_are_lifted(heights, floor, limit)
   level = low + bonus * F64(limit) - 0.0007
@@ -268,11 +268,17 @@ proof fn floor_holds(press: Press, gradient: [F32; 3], heights: [F32; 5], floor:
   }
 
   prove every recipe: Recipe {
-    if recipe.total() <= limit { slope.dot(press.predict(recipe)) >= F64(floor) - 0.0035 }
+    if recipe.total() <= press.ink_limit { slope.dot(press.predict(recipe)) >= F64(floor) - 0.0035 }
   } by {
     presses.print_is_above(press, recipe, slope, bonus, level)
     presses.print_is_bounded(press, recipe)
-    less_ink_earns_less(slope.dot(press.predict(recipe)), bonus, recipe.total(), limit, floor)
+    less_ink_earns_less(
+      slope.dot(press.predict(recipe)),
+      bonus,
+      press.most_coverage(recipe.total()),
+      limit,
+      floor,
+    )
   }
 }
 

@@ -280,6 +280,24 @@ spec fn Batch.has_slopes(
   }
 }
 
+proof fn slopes_agree(
+  slopes: [F32; 4],
+  miss: plain.Miss,
+  guide: Guide,
+  amounts: [F32; 4],
+  ink: Ink,
+  looked_up: ([F32; 4], F32),
+  is_past_gray: Bool,
+) {
+  require identical(looked_up, (guide.percents_for(amounts), guide.rate(ink, amounts[ink])))
+  require every part in 0..3 {
+    identical(slopes[part], plain.slope_at(miss.parts[part], looked_up.0, ink) * looked_up.1)
+  }
+
+  require identical(slopes[3], if is_past_gray { slopes[1] * miss.past_gray_scale } else { 0.0 })
+  claim identical(slopes, miss.slopes(guide, amounts, ink, is_past_gray))
+}
+
 proof fn equations_agree(
   system: Equations,
   miss: plain.Miss,

@@ -10,24 +10,27 @@ pub spec fn ink_count(swatch: Int) -> Int {
   swatch % 2 + swatch / 2 % 2 + swatch / 4 % 2 + swatch / 8
 }
 
-// If every swatch is above a plane, once each percent of its ink has earned it `bonus`, then so is
-// every recipe's color.
+// If every swatch is above a plane, once each percent of its coverage has earned it `bonus`, then
+// so is every recipe's color.
 pub proof fn print_is_above(press: Press, recipe: Recipe, slope: Lab, bonus: F64, floor: F64) {
   require slope.is_within(3.0), 0.0 <= bonus <= 2e4, floor.abs() <= 1e7
   require every i in 0..16 {
     slope.dot(press.swatches[i]) + bonus * F64(100 * ink_count(i)) >= floor
   }
 
-  claim slope.dot(press.predict(recipe)) + bonus * F64(recipe.total()) >= floor - 1e-3
+  claim slope.dot(press.predict(recipe)) + bonus * F64(press.most_coverage(recipe.total()))
+    >= floor - 1e-3
 
-  sums_are_above(press, recipe, slope, bonus, floor, 16)
-  shares_add_up(recipe)
+  cover = press.cover(recipe)
+  sums_are_above(press, cover, slope, bonus, floor, 16)
+  shares_add_up(cover)
   prints_the_sum(press, recipe)
+  cover_is_limited(press, recipe)
   mean_is_above(
     slope.dot(press.predict(recipe)),
-    area_sum(recipe, 16),
-    ink_sum(recipe, 16),
-    F64(recipe.total()),
+    area_sum(cover, 16),
+    ink_sum(cover, 16),
+    F64(press.most_coverage(recipe.total())),
     bonus,
     floor,
   )
@@ -43,60 +46,104 @@ pub proof fn print_is_bounded(press: Press, recipe: Recipe) {
   print_is_above(press, recipe, Lab { l: 0.0, a: -1.0, b: 0.0 }, 0.0, -500.5)
   print_is_above(press, recipe, Lab { l: 0.0, a: 0.0, b: 1.0 }, 0.0, -500.5)
   print_is_above(press, recipe, Lab { l: 0.0, a: 0.0, b: -1.0 }, 0.0, -500.5)
+  inside_six_planes(press.predict(recipe), press.most_coverage(recipe.total()))
 }
 
-spec fn share_of(recipe: Recipe, swatch: Int) -> F64 {
+proof fn inside_six_planes(x: Lab, ink: InkLimit) {
+  require x.is_within(9600.0)
+  require Lab { l: 1.0, a: 0.0, b: 0.0 }.dot(x) + 0.0 * F64(ink) >= -500.5 - 1e-3
+  require Lab { l: -1.0, a: 0.0, b: 0.0 }.dot(x) + 0.0 * F64(ink) >= -500.5 - 1e-3
+  require Lab { l: 0.0, a: 1.0, b: 0.0 }.dot(x) + 0.0 * F64(ink) >= -500.5 - 1e-3
+  require Lab { l: 0.0, a: -1.0, b: 0.0 }.dot(x) + 0.0 * F64(ink) >= -500.5 - 1e-3
+  require Lab { l: 0.0, a: 0.0, b: 1.0 }.dot(x) + 0.0 * F64(ink) >= -500.5 - 1e-3
+  require Lab { l: 0.0, a: 0.0, b: -1.0 }.dot(x) + 0.0 * F64(ink) >= -500.5 - 1e-3
+  claim x.is_within(501.0)
+}
+
+type Share = F64 where 0.0 <= it <= 100.0
+
+// The percentage of the paper that each ink covers.
+spec data Cover { cyan: Share, magenta: Share, yellow: Share, black: Share }
+
+spec fn Cover.total(self) -> F64 { (@cyan + @magenta) + (@yellow + @black) }
+
+spec fn Press.cover(self, recipe: Recipe) -> Cover {
+  Cover {
+    cyan: @curves[0].percents[recipe.cyan],
+    magenta: @curves[1].percents[recipe.magenta],
+    yellow: @curves[2].percents[recipe.yellow],
+    black: @curves[3].percents[recipe.black],
+  }
+}
+
+proof fn cover_is_limited(press: Press, recipe: Recipe) {
+  claim press.cover(recipe).total() <= F64(press.most_coverage(recipe.total())) + 1e-10
+
+  cover = press.cover(recipe)
+  four_bounds(cover, [
+    recipe.cyan + press.curves[0].most_gain,
+    recipe.magenta + press.curves[1].most_gain,
+    recipe.yellow + press.curves[2].most_gain,
+    recipe.black + press.curves[3].most_gain,
+  ])
+}
+
+proof fn four_bounds(cover: Cover, most: [Int; 4]) {
+  require 0 <= most[0] <= 200, 0 <= most[1] <= 200, 0 <= most[2] <= 200, 0 <= most[3] <= 200
+  require 0.0 <= cover.cyan <= F64(most[0]), 0.0 <= cover.magenta <= F64(most[1])
+  require 0.0 <= cover.yellow <= F64(most[2]), 0.0 <= cover.black <= F64(most[3])
+  claim cover.total() <= F64(most[0] + most[1] + most[2] + most[3]) + 1e-10
+  claim cover.total() <= 400.0 + 1e-10
+}
+
+spec fn share_of(cover: Cover, swatch: Int) -> F64 {
   opaque
 
   require 0 <= swatch < 16
   claim 0.0 <= result <= 1.1
 
-  area(recipe.cyan, swatch % 2) * area(recipe.magenta, swatch / 2 % 2)
-    * area(recipe.yellow, swatch / 4 % 2) * area(recipe.black, swatch / 8)
+  area(cover.cyan, swatch % 2) * area(cover.magenta, swatch / 2 % 2)
+    * area(cover.yellow, swatch / 4 % 2) * area(cover.black, swatch / 8)
 }
 
-spec fn area(amount: Percent, is_inked: Int) -> F64 {
+spec fn area(percent: F64, is_inked: Int) -> F64 {
   opaque
 
-  require 0 <= is_inked <= 1
+  require 0.0 <= percent <= 100.0, 0 <= is_inked <= 1
   claim 0.0 <= result <= 1.001
-  claim near(
-    result,
-    if is_inked == 1 { F64(amount) / 100.0 } else { 1.0 - F64(amount) / 100.0 },
-    2e-15,
-  )
+  claim near(result, if is_inked == 1 { percent / 100.0 } else { 1.0 - percent / 100.0 }, 2e-15)
 
-  areas(F64(amount))[is_inked]
+  areas_for(percent)[is_inked]
 }
 
 // These three add up the first few swatches' shares of the paper, their ink and their color.
-spec fn area_sum(recipe: Recipe, count: Int) -> F64 {
+spec fn area_sum(cover: Cover, count: Int) -> F64 {
   require 0 <= count <= 16
   claim 0.0 <= result <= 2.0 * F64(count)
 
-  if count == 0 { 0.0 } else { area_sum(recipe, count - 1) + share_of(recipe, count - 1) }
+  if count == 0 { 0.0 } else { area_sum(cover, count - 1) + share_of(cover, count - 1) }
 }
 
-spec fn ink_sum(recipe: Recipe, count: Int) -> F64 {
+spec fn ink_sum(cover: Cover, count: Int) -> F64 {
   require 0 <= count <= 16
   claim 0.0 <= result <= 500.0 * F64(count)
 
   if count == 0 { return 0.0 }
-  ink_sum(recipe, count - 1) + share_of(recipe, count - 1) * F64(100 * ink_count(count - 1))
+  ink_sum(cover, count - 1) + share_of(cover, count - 1) * F64(100 * ink_count(count - 1))
 }
 
-spec fn color_sum(press: Press, recipe: Recipe, count: Int) -> Lab {
+spec fn color_sum(press: Press, cover: Cover, count: Int) -> Lab {
   require 0 <= count <= 16
   claim result.is_within(600.0 * F64(count))
 
   if count == 0 { return Lab { l: 0.0, a: 0.0, b: 0.0 } }
   proof added_is_bounded(
-    color_sum(press, recipe, count - 1),
-    share_of(recipe, count - 1),
+    color_sum(press, cover, count - 1),
+    share_of(cover, count - 1),
     press.swatches[count - 1],
     count,
   )
-  added(color_sum(press, recipe, count - 1), share_of(recipe, count - 1), press.swatches[count - 1])
+  added(color_sum(press, cover, count - 1), share_of(cover, count - 1), press.swatches[count - 1])
 }
 
 spec fn added(sum: Lab, share: F64, swatch: Lab) -> Lab {
@@ -112,44 +159,49 @@ proof fn added_is_bounded(sum: Lab, share: F64, swatch: Lab, count: Int) {
 }
 
 proof fn prints_the_sum(press: Press, recipe: Recipe) {
-  claim identical(press.predict(recipe), color_sum(press, recipe, 16))
+  claim identical(press.predict(recipe), color_sum(press, press.cover(recipe), 16))
 
-  (c, m, y, k) = (F64(recipe.cyan), F64(recipe.magenta), F64(recipe.yellow), F64(recipe.black))
+  mixes_the_sum(press, press.cover(recipe))
+}
+
+proof fn mixes_the_sum(press: Press, cover: Cover) {
+  spec c = areas_for(cover.cyan)
+  spec m = areas_for(cover.magenta)
+  spec y = areas_for(cover.yellow)
+  spec k = areas_for(cover.black)
+  claim identical(mix(press.swatches, c, m, y, k), color_sum(press, cover, 16))
+
   prove every n in 0..17 {
-    identical(mix.given(press.swatches, c, m, y, k).after(n).l, color_sum(press, recipe, n).l)
-      and identical(mix.given(press.swatches, c, m, y, k).after(n).a, color_sum(press, recipe, n).a)
-      and identical(mix.given(press.swatches, c, m, y, k).after(n).b, color_sum(press, recipe, n).b)
+    identical(mix.given(press.swatches, c, m, y, k).after(n).l, color_sum(press, cover, n).l)
+      and identical(mix.given(press.swatches, c, m, y, k).after(n).a, color_sum(press, cover, n).a)
+      and identical(mix.given(press.swatches, c, m, y, k).after(n).b, color_sum(press, cover, n).b)
   }
 }
 
-proof fn shares_add_up(recipe: Recipe) {
-  claim near(area_sum(recipe, 16), 1.0, 2e-12)
-  claim near(ink_sum(recipe, 16), F64(recipe.total()), 1e-9)
+proof fn shares_add_up(cover: Cover) {
+  claim near(area_sum(cover, 16), 1.0, 2e-12)
+  claim near(ink_sum(cover, 16), cover.total(), 6e-10)
 
-  four_shares(recipe, 0, 0)
-  four_shares(recipe, 1, 0)
-  four_shares(recipe, 0, 1)
-  four_shares(recipe, 1, 1)
-  (y, k) = (
-    (area(recipe.yellow, 0), area(recipe.yellow, 1)),
-    (area(recipe.black, 0), area(recipe.black, 1)),
-  )
+  four_shares(cover, 0, 0)
+  four_shares(cover, 1, 0)
+  four_shares(cover, 0, 1)
+  four_shares(cover, 1, 1)
+  (y, k) =
+    ((area(cover.yellow, 0), area(cover.yellow, 1)), (area(cover.black, 0), area(cover.black, 1)))
   shares: [F64; 4] = [y.0 * k.0, y.1 * k.0, y.0 * k.1, y.1 * k.1]
-  (first_two, last_two) =
-    (F64(recipe.cyan) + F64(recipe.magenta), F64(recipe.yellow) + F64(recipe.black))
-  two_inks_share(y, k, F64(recipe.yellow), F64(recipe.black))
+  (first_two, last_two) = (cover.cyan + cover.magenta, cover.yellow + cover.black)
+  two_inks_share(y, k, cover.yellow, cover.black)
   four_areas(
-    [area_sum(recipe, 4), area_sum(recipe, 8), area_sum(recipe, 12), area_sum(recipe, 16)],
+    [area_sum(cover, 4), area_sum(cover, 8), area_sum(cover, 12), area_sum(cover, 16)],
     shares,
     last_two,
   )
   four_inks(
-    [ink_sum(recipe, 4), ink_sum(recipe, 8), ink_sum(recipe, 12), ink_sum(recipe, 16)],
+    [ink_sum(cover, 4), ink_sum(cover, 8), ink_sum(cover, 12), ink_sum(cover, 16)],
     shares,
     first_two,
     last_two,
   )
-  total_is_near(ink_sum(recipe, 16), recipe)
 }
 
 proof fn two_inks_share(y: (F64, F64), k: (F64, F64), yellow: F64, black: F64) {
@@ -184,70 +236,59 @@ proof fn four_inks(sums: [F64; 4], s: [F64; 4], base: F64, ink: F64) {
   claim near(sums[3], base + ink, 6e-10)
 }
 
-proof fn total_is_near(ink: F64, recipe: Recipe) {
-  require near(
-    ink,
-    (F64(recipe.cyan) + F64(recipe.magenta)) + (F64(recipe.yellow) + F64(recipe.black)),
-    6e-10,
-  )
-  claim near(ink, F64(recipe.total()), 1e-9)
-}
-
 // What's added by the four swatches that have the same yellow and black.
-proof fn four_shares(recipe: Recipe, y: Int, k: Int) {
+proof fn four_shares(cover: Cover, y: Int, k: Int) {
   require 0 <= y <= 1, 0 <= k <= 1
 
   spec from = 4 * y + 8 * k
-  spec both = area(recipe.yellow, y) * area(recipe.black, k)
-  claim near(area_sum(recipe, from + 4), area_sum(recipe, from) + both, 2e-13)
+  spec both = area(cover.yellow, y) * area(cover.black, k)
+  claim near(area_sum(cover, from + 4), area_sum(cover, from) + both, 2e-13)
   claim near(
-    ink_sum(recipe, from + 4),
-    ink_sum(recipe, from) + both * (F64(recipe.cyan) + F64(recipe.magenta) + F64(100 * (y + k))),
+    ink_sum(cover, from + 4),
+    ink_sum(cover, from) + both * (cover.cyan + cover.magenta + F64(100 * (y + k))),
     1e-10,
   )
 
-  (yellow, black) = (area(recipe.yellow, y), area(recipe.black, k))
-  bare = area(recipe.cyan, 0) * area(recipe.magenta, 0) * yellow * black
-  cyan = area(recipe.cyan, 1) * area(recipe.magenta, 0) * yellow * black
-  magenta = area(recipe.cyan, 0) * area(recipe.magenta, 1) * yellow * black
-  blue = area(recipe.cyan, 1) * area(recipe.magenta, 1) * yellow * black
-  prove identical(share_of(recipe, from), bare), identical(share_of(recipe, from + 1), cyan)
-  prove identical(share_of(recipe, from + 2), magenta), identical(share_of(recipe, from + 3), blue)
+  (yellow, black) = (area(cover.yellow, y), area(cover.black, k))
+  bare = area(cover.cyan, 0) * area(cover.magenta, 0) * yellow * black
+  cyan = area(cover.cyan, 1) * area(cover.magenta, 0) * yellow * black
+  magenta = area(cover.cyan, 0) * area(cover.magenta, 1) * yellow * black
+  blue = area(cover.cyan, 1) * area(cover.magenta, 1) * yellow * black
+  prove identical(share_of(cover, from), bare), identical(share_of(cover, from + 1), cyan)
+  prove identical(share_of(cover, from + 2), magenta), identical(share_of(cover, from + 3), blue)
   prove ink_count(from) == y + k,
     ink_count(from + 1) == y + k + 1,
     ink_count(from + 2) == y + k + 1,
     ink_count(from + 3) == y + k + 2
   prove identical(
-    area_sum(recipe, from + 4),
-    area_sum(recipe, from) + bare + cyan + magenta + blue,
+    area_sum(cover, from + 4),
+    area_sum(cover, from) + bare + cyan + magenta + blue,
   ) by {
-    unfold area_sum(recipe, from + 4) 4
+    unfold area_sum(cover, from + 4) 4
   }
 
   (none_more, one_more, two_more) =
     (F64(100 * (y + k)), F64(100 * (y + k + 1)), F64(100 * (y + k + 2)))
   prove identical(
-    ink_sum(recipe, from + 4),
-    ink_sum(recipe, from)
+    ink_sum(cover, from + 4),
+    ink_sum(cover, from)
       + bare * none_more
       + cyan * one_more
       + magenta * one_more
       + blue * two_more,
   ) by {
-    unfold ink_sum(recipe, from + 4) 4
+    unfold ink_sum(cover, from + 4) 4
   }
 
-  (c, m) = (
-    (area(recipe.cyan, 0), area(recipe.cyan, 1)),
-    (area(recipe.magenta, 0), area(recipe.magenta, 1)),
-  )
-  four_products(c, m, F64(recipe.cyan), F64(recipe.magenta), yellow, black)
+  (c, m) =
+    ((area(cover.cyan, 0), area(cover.cyan, 1)), (area(cover.magenta, 0), area(cover.magenta, 1)))
+  four_products(c, m, cover.cyan, cover.magenta, yellow, black)
   four_terms(
-    area_sum(recipe, from),
-    ink_sum(recipe, from),
+    area_sum(cover, from),
+    ink_sum(cover, from),
     [bare, cyan, magenta, blue],
     both,
-    F64(recipe.cyan) + F64(recipe.magenta),
+    cover.cyan + cover.magenta,
     y + k,
   )
 }
@@ -309,7 +350,7 @@ proof fn four_terms(areas: F64, inks: F64, s: [F64; 4], area: F64, ink: F64, sol
 
 proof fn sums_are_above(
   press: Press,
-  recipe: Recipe,
+  cover: Cover,
   slope: Lab,
   bonus: F64,
   floor: F64,
@@ -321,18 +362,18 @@ proof fn sums_are_above(
   }
 
   decreases count
-  claim slope.dot(color_sum(press, recipe, count)) + bonus * ink_sum(recipe, count)
-    >= floor * area_sum(recipe, count) - 2e-5 * F64(count + 1)
+  claim slope.dot(color_sum(press, cover, count)) + bonus * ink_sum(cover, count)
+    >= floor * area_sum(cover, count) - 2e-5 * F64(count + 1)
 
   if count == 0 { return }
   last = count - 1
-  sums_are_above(press, recipe, slope, bonus, floor, last)
+  sums_are_above(press, cover, slope, bonus, floor, last)
   stays_above(
     slope,
     bonus,
     floor,
-    (color_sum(press, recipe, last), ink_sum(recipe, last), area_sum(recipe, last)),
-    (press.swatches[last], F64(100 * ink_count(last)), share_of(recipe, last)),
+    (color_sum(press, cover, last), ink_sum(cover, last), area_sum(cover, last)),
+    (press.swatches[last], F64(100 * ink_count(last)), share_of(cover, last)),
     count,
   )
 }
@@ -357,7 +398,7 @@ proof fn stays_above(
 
 proof fn mean_is_above(height: F64, area: F64, ink: F64, total: F64, bonus: F64, floor: F64) {
   require height.abs() <= 1e5, 0.0 <= bonus <= 2e4, floor.abs() <= 1e7, 0.0 <= total <= 400.0
-  require near(area, 1.0, 2e-12), near(ink, total, 1e-9)
+  require near(area, 1.0, 2e-12), 0.0 <= ink <= total + 1e-9
   require height + bonus * ink >= floor * area - 5e-4
   claim height + bonus * total >= floor - 1e-3
 }
