@@ -7,15 +7,17 @@ import parallel
 import inkmatch { Fabric, Lab, Press }
 
 import ../src/plain
-import ../src/samples { Paper, keeps_color, lab, press_for, random_colors, recipe }
+import ../src/samples {
+  Dots, Paper, keeps_color, lab, press_for, random_colors, recipe, tinted_press,
+}
 
 // Rounding accounts for the 0.75. The search measures hue as a straight distance, and CIE94 as an
 // angle, and the two drift apart for a color that's missed by more than 10.
 fn slack(least: F64) -> F64 { max(0.75, 0.075 * least) }
 
-// The model is a straight line in cyan, so only its ends are predicted. Lightness is part of the
-// difference, so a recipe whose lightness alone is too far off needn't be measured. Given
-// `kept_under`, it only counts recipes that keep the color, and returns no more than that.
+// The model is a straight line in cyan's coverage, so only its ends are predicted. Lightness is
+// part of the difference, so a recipe whose lightness alone is too far off needn't be measured.
+// Given `kept_under`, it only counts recipes that keep the color, and returns no more than that.
 fn least_error(press: Press, target: Lab, kept_under: F64? = none) -> F64 {
   var least = kept_under else F64.infinity()
   for k in 0..=100 {
@@ -23,7 +25,7 @@ fn least_error(press: Press, target: Lab, kept_under: F64? = none) -> F64 {
       for m in 0..=min(100, press.ink_limit - k - y) {
         (from, to) = (press.predict(recipe(0, m, y, k)), press.predict(recipe(100, m, y, k)))
         for c in 0..=min(100, press.ink_limit - k - y - m) {
-          t = F64(c) / 100.0
+          t = press.coverage(:cyan, c)
           l = from.l + t * (to.l - from.l)
           if (l - target.l).abs() >= least { continue }
           printed = lab(l, from.a + t * (to.a - from.a), from.b + t * (to.b - from.b))
@@ -41,9 +43,8 @@ fn least_error(press: Press, target: Lab, kept_under: F64? = none) -> F64 {
 
 // Counts the colors that are left washed out needlessly, or get a recipe that's over 1.5 further
 // off than the closest one that keeps the color.
-fn poor_rescues(paper: Paper, limit: Int) -> Int {
-  press = press_for(paper, limit)
-  washed_out = random_colors(limit + Int(paper), 40)
+fn poor_rescues(name: Str, press: Press, colors: [Lab]) -> Int {
+  washed_out = colors
     .flat_map(x => [x, lab(0.4 * x.l, x.a, x.b), lab(85.0 + 0.25 * x.l, x.a, x.b)])
     .map(target => (target, press.predict(plain.usual_recipe(press, target, 2.0))))
     .filter(((target, usual)) => {
@@ -71,34 +72,51 @@ fn poor_rescues(paper: Paper, limit: Int) -> Int {
     }
   }
 
-  Console.print("{paper} at {limit}%: {poor} of {washed_out.size} washed-out colors fared badly")
+  Console.print("{name}: {poor} of {washed_out.size} washed-out colors fared badly")
   poor
+}
+
+// Counts the colors that are flagged though a recipe is well inside the allowed difference.
+fn needless_flags(name: Str, press: Press, colors: [Lab]) -> Int {
+  leasts = parallel.map(colors, target => least_error(press, target))
+  var worst = 0.0, missed = 0
+  for at, target in colors {
+    allowed = leasts[at] + slack(leasts[at])
+    found = inkmatch.match_fabrics(press, [Fabric { color: target }], allowed)[0]
+    worst = max(worst, found.error - leasts[at])
+    if found.is_flagged {
+      missed += 1
+      Console.print(
+        "  {target}: {found.recipe} is off by {found.error}, and the best by {leasts[at]}"
+      )
+    }
+  }
+
+  Console.print("{name}: at most {worst.to_fixed(2)} worse than the best recipe")
+  missed
 }
 
 fn main() -> u8 {
   var missed = 0
   for paper in Paper.all {
     for limit in [150, 240, 300] {
-      press = press_for(paper, limit)
       colors = random_colors(limit + Int(paper), 200)
-      leasts = parallel.map(colors, target => least_error(press, target))
-      var worst = 0.0
-      for at, target in colors {
-        allowed = leasts[at] + slack(leasts[at])
-        found = inkmatch.match_fabrics(press, [Fabric { color: target }], allowed)[0]
-        worst = max(worst, found.error - leasts[at])
-        if found.is_flagged {
-          missed += 1
-          Console.print(
-            "  {target}: {found.recipe} is off by {found.error}, and the best by {leasts[at]}"
-          )
-        }
-      }
-
-      Console.print("{paper} at {limit}%: at most {worst.to_fixed(2)} worse than the best recipe")
+      missed += needless_flags("{paper} at {limit}%", press_for(paper, limit), colors)
     }
 
-    for limit in [30, 100, 150, 240, 300] { missed += poor_rescues(paper, limit) }
+    for limit in [30, 100, 150, 240, 300] {
+      colors = random_colors(limit + Int(paper), 40)
+      missed += poor_rescues("{paper} at {limit}%", press_for(paper, limit), colors)
+    }
+
+    for dots in Dots.all {
+      for limit in [100, 200] {
+        seed = limit + 10 * Int(dots) + Int(paper)
+        (name, press) = ("{paper} at {limit}%, {dots}", tinted_press(paper, limit, dots, seed))
+        missed += needless_flags(name, press, random_colors(seed, 40))
+        missed += poor_rescues(name, press, random_colors(seed, 12))
+      }
+    }
   }
 
   if missed == 0 { 0 } else { 1 }

@@ -1,3 +1,5 @@
+import random
+
 import ./curve as curves
 import ./samples { lab, swatches_for }
 
@@ -120,4 +122,53 @@ test "a curve is halved at the middle of its coverage, by the thinnest amounts" 
 
   leap = black_curve([black(10, gray(0.1)), black(20, gray(0.1)), black(21, gray(0.9))])
   expect leap.around_middle(0, 100) == (10, 21) and leap.around_middle(10, 10) == (10, 10)
+}
+
+// How far a color is along the line from the coated paper to its black, in the owner's words.
+fn measured_coverage(x: Lab) -> F64 {
+  (((x.l - 95.0) * -79.0 + (x.b + 2.0) * 2.0) / (79.0 * 79.0 + 2.0 * 2.0)).clamp(0.0, 1.0)
+}
+
+// The most that any tint up to this amount covers.
+fn highest_to(amount: Int, tints: [Tint]) -> F64 {
+  if amount == 100 { return 1.0 }
+  tints.filter(tint => tint.amount <= amount).map(tint => measured_coverage(tint.color)).max()
+    else 0.0
+}
+
+fn slow_fault(tint: Tint, tints: [Tint]) -> TintFault? {
+  amount = tint.amount
+  if amount is 0 | 100 or tints.count(other => other.amount == amount) > 1 { return :bad_amount }
+  if not tint.color.is_measurable() { return :unmeasurable }
+  if measured_coverage(tint.color) < highest_to(amount - 1, tints) - 0.02 { return :falls_short }
+  if difference(tint.color, gray(highest_to(amount, tints))) > 8.0 { :unlike_ink } else { none }
+}
+
+fn slow_coverage(amount: Int, tints: [Tint]) -> F64 {
+  known = tints.map(tint => Int(tint.amount)) + [0, 100]
+  from = known.filter(other => other <= amount).max() else panic("0 is known")
+  to = known.filter(other => other >= amount).min() else panic("100 is known")
+  (low, high) = (highest_to(from, tints), highest_to(to, tints))
+  if from == to { low } else { low + (high - low) * F64(amount - from) / F64(to - from) }
+}
+
+test "noisy tints get the coverages or the refusal of a slow model" (seed: Int) {
+  var rng = random.new(seed)
+  tints = List.filled_by(rng.below(12), _ => {
+    amount = rng.below(101)
+    near = gray(F64(amount) / 100.0 + 0.12 * (rng.float() - 0.5))
+    black(amount, lab(if rng.below(60) == 0 { -1.0 } else { near.l }, 13.0 * rng.float(), near.b))
+  })
+
+  for tint in tints.sorted_by(tint => tint.amount) {
+    if slow_fault(tint, tints) is some(reason) {
+      expect black_curve(tints) fails BadTint { ink: :black, amount: tint.amount, reason }
+      return
+    }
+  }
+
+  curve = black_curve(tints)
+  for amount in 0..=100 {
+    expect curve.coverage(amount).is_near(slow_coverage(amount, tints), 1e-12)
+  }
 }

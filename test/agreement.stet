@@ -20,7 +20,7 @@ fn main() {
   }
 }
 
-fn compare(press: Press, colors: [Lab]) {
+pub fn compare(press: Press, colors: [Lab]) {
   for weight in [tuning.hue_weight, 1.0] {
     if lanes.best_recipes(press, colors, weight) != plain.best_recipes(press, colors, weight) {
       panic("the lanes disagree with the plain solver")

@@ -1,12 +1,16 @@
 // Runs a whole mill's library of 100,000 colors through the package, and checks each answer against
 // the rules.
 
-import inkmatch { Fabric }
+import inkmatch { Fabric, Press }
 
-import ../src/samples { press_for, random_colors, recipe }
+import ../src/samples { press_for, random_colors, recipe, strip, swatches_for }
 
 fn main() {
-  press = press_for(:coated, 280)
+  check(press_for(:coated, 280))
+  check(Press.with_tints(swatches_for(:coated), 280, strip))
+}
+
+fn check(press: Press) {
   brand = recipe(10, 100, 90, 20)
   colors = random_colors(2027, 100_000)
   fabrics = List.filled_by(colors.size, at => {

@@ -9,7 +9,7 @@ import ../src/gamut { Colors }
 import ../src/press { Press }
 import ../src/reach { Reach }
 import ../src/rows { width }
-import ../src/samples { Paper, lab, press_for, press_of, recipe }
+import ../src/samples { Dots, Paper, lab, press_for, press_of, recipe, tinted_press }
 
 // Each has the largest lightness, and the largest a and b.
 const ranges = [(95.0, 0.0), (95.0, 60.0), (200.0, 500.0)]
@@ -29,7 +29,8 @@ fn main() {
     }
   }
 
-  for _ in 0..20_000 { check_gamut(edit rng) }
+  for _ in 0..20_000 { check_gamut(edit rng, dots: none) }
+  for at in 0..5000 { check_gamut(edit rng, Dots.all[at % Dots.all.size]) }
 }
 
 fn signed(edit rng: random.Rng) -> F64 { 2.0 * rng.float() - 1.0 }
@@ -85,11 +86,16 @@ fn check_cuts(x: Lab, y: Lab, within: F64) {
 
 // The solids and their overprints are the corners of what a press can print, so for many targets
 // one of them is the very nearest color.
-fn check_gamut(edit rng: random.Rng) {
+fn check_gamut(edit rng: random.Rng, dots: Dots?) {
   [c, m, y, k] =
     [0; 4].map(_ => [0, 100, 0, 100, rng.below(101)][rng.below(5)]) else panic("four inks")
   inks = recipe(c, m, y, k)
-  machine = any_press(edit rng, inks.total())
+  machine = if dots is some(kind) {
+    tinted_press(Paper.all[rng.below(3)], inks.total(), kind, rng.below(1_000_000))
+  } else {
+    any_press(edit rng, inks.total())
+  }
+
   printed = machine.predict(inks)
   for far in [1e-5, 1e-3, 0.1, 3.0, 40.0, 200.0] {
     target = moved(printed, any_direction(printed, edit rng), far)

@@ -10,7 +10,7 @@ import ../src/plain
 import ../src/samples { Paper, degrees_between, keeps_color, lab, press_for, random_colors, recipe }
 import ../src/tuning
 
-data Rival { inks: Recipe, printed: Lab }
+pub data Rival { inks: Recipe, printed: Lab }
 
 fn main() -> u8 {
   var problems = List<Text>()
@@ -35,13 +35,13 @@ fn main() -> u8 {
 
 // A third are dark, which is where the ink limit matters, and a third are as light as neon cloth.
 // Few drawn ones are like the last, a dark magenta that a tight limit can turn gray.
-fn fabric_colors(seed: Int) -> List<Lab> {
+pub fn fabric_colors(seed: Int) -> List<Lab> {
   drawn = random_colors(seed, 2000)
     .flat_map(x => [x, lab(0.4 * x.l, x.a, x.b), lab(85.0 + 0.25 * x.l, x.a, x.b)])
   drawn + [lab(39.0, 49.0, -11.0)]
 }
 
-fn rivals_on(press: Press, step: Int) -> List<Rival> {
+pub fn rivals_on(press: Press, step: Int) -> List<Rival> {
   List
     .filled_by(11.pow(4), n => [n % 11, n / 11 % 11, n / 121 % 11, n / 1331])
     .map(([c, m, y, k]) => recipe(step * c, step * m, step * y, step * k))
@@ -50,7 +50,7 @@ fn rivals_on(press: Press, step: Int) -> List<Rival> {
 }
 
 // By a search's own measure, no rival may be visibly better than what it finds.
-fn short_searches(press: Press, rivals: [Rival], colors: [Lab]) -> List<Text> {
+pub fn short_searches(press: Press, rivals: [Rival], colors: [Lab]) -> List<Text> {
   model = plain.model_of(press)
   [tuning.hue_weight, 1.0].flat_map(weight => {
     recipes = lanes.best_recipes(press, colors, weight)
@@ -81,7 +81,7 @@ fn size_of(miss: plain.Miss, press: Press, inks: Recipe) -> F32 {
 // Hue may cost some error, but a rival mustn't be clearly closer if its hue is just as true. A
 // rival that's over 25 degrees off doesn't count, since a gray may rightly be chosen over a wrong
 // tint. Nor does a washed-out one count against a recipe that keeps the color.
-fn poor_choices(press: Press, rivals: [Rival], colors: [Lab]) -> List<Text> {
+pub fn poor_choices(press: Press, rivals: [Rival], colors: [Lab]) -> List<Text> {
   matches = matches_for(press, colors)
   parallel
     .filled_by(colors.size, at => {
@@ -103,7 +103,7 @@ fn poor_choices(press: Press, rivals: [Rival], colors: [Lab]) -> List<Text> {
 
 // A colorful fabric that's flagged mustn't be washed out if a rival keeps its color for at most 3
 // more error.
-fn washed_out(press: Press, rivals: [Rival], colors: [Lab]) -> List<Text> {
+pub fn washed_out(press: Press, rivals: [Rival], colors: [Lab]) -> List<Text> {
   matches = matches_for(press, colors)
   parallel
     .filled_by(colors.size, at => {
@@ -120,7 +120,7 @@ fn washed_out(press: Press, rivals: [Rival], colors: [Lab]) -> List<Text> {
 
 // A recipe that replaces the usual one has to keep the color for at most 5 more error, and be
 // within 2 of any rival that keeps it.
-fn poor_rescues(press: Press, rivals: [Rival], colors: [Lab]) -> List<Text> {
+pub fn poor_rescues(press: Press, rivals: [Rival], colors: [Lab]) -> List<Text> {
   matches = matches_for(press, colors)
   parallel
     .filled_by(colors.size, at => {
