@@ -1,6 +1,6 @@
 // Separates the fabrics of one fashion spread, for a sheetfed press on coated paper.
 
-import inkmatch { Fabric, Lab, Press, Recipe, Swatches }
+import inkmatch { Fabric, Lab, Press, Recipe, Swatches, Tint }
 
 data Dress { name: Text, fabric: Fabric }
 
@@ -26,6 +26,15 @@ const measured = Swatches {
   cmyk: lab(8.7, -0.1, 2.1),
 }
 
+// And the tints on its control strip.
+const strip: List<Tint> = [
+  Tint { ink: :cyan, amount: 50, color: lab(72.1, -19.6, -29.1) },
+  Tint { ink: :magenta, amount: 50, color: lab(69.3, 38.6, -2.5) },
+  Tint { ink: :yellow, amount: 50, color: lab(91.6, -2.8, 47.2) },
+  Tint { ink: :black, amount: 25, color: lab(72.6, 0.0, -1.5) },
+  Tint { ink: :black, amount: 50, color: lab(51.7, 0.0, -1.0) },
+]
+
 fn spread() -> List<Dress> {
   house_red = Recipe { cyan: 0, magenta: 100, yellow: 80, black: 5 }
   [
@@ -40,7 +49,16 @@ fn spread() -> List<Dress> {
 }
 
 fn main() {
-  press = Press.new(measured, 300)
+  separate(Press.new(measured, 300))
+
+  tinted = Press.with_tints(measured, 300, strip)
+  Console.print(
+    "\nWith tints, where 50% of black covers {tinted.coverage(:black, 50).to_fixed(2)}:"
+  )
+  separate(tinted)
+}
+
+fn separate(press: Press) {
   dresses = spread()
   matches = inkmatch.match_fabrics(press, dresses.map(dress => dress.fabric), allowed: 2.0)
   for at, found in matches {

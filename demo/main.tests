@@ -13,5 +13,15 @@ test "the demo prints what README.md shows" {
     "black velvet    C86 M76 Y38 K100    off by 6.9  FLAGGED",
     "black satin     C88 M73 Y39 K100    off by 1.2",
     "black velvet and black satin would print alike",
+    "",
+    "With tints, where 50% of black covers 0.55:",
+    "camel cashmere  C0 M20 Y44 K24      off by 0.4",
+    "blush chiffon   C0 M17 Y10 K2       off by 0.5",
+    "navy crepe      C92 M65 Y1 K60      off by 0.1",
+    "house red       C0 M100 Y80 K5      off by 1.0",
+    "neon orange     C0 M51 Y72 K0       off by 7.4  FLAGGED",
+    "black velvet    C86 M75 Y39 K100    off by 6.7  FLAGGED",
+    "black satin     C88 M73 Y39 K100    off by 1.0",
+    "black velvet and black satin would print alike",
   ]
 }
