@@ -1,7 +1,8 @@
 # Notes
 
 ## Open questions
-- **Does a tint fall short by its own coverage, and get predicted by its raised one?** That's how it's read. A tint that's raised to a smaller tint's coverage is compared, for reason 5, with the color that the press then predicts for it.
+- **Must a flagged color's recipe be as good with any tints at all?** It's taken to be needed for tints like a real press's, including dots that vanish and fill in. If an ink's coverage stays flat for tens of percent, or leaps, a color that can't be printed now and then gets a recipe that another clearly beats, mostly under a limit of 200 or less. Ruling that out would take a search of every recipe for each flagged fabric, which would probably cost more than three times as long.
+- **Does "about three times as long" cover tints that leap?** It's taken not to. If a few percent of ink add tens of points of coverage, matching can take 5 times as long, since rule 7 was put first.
 
 ## Rules that must always hold
 1. No recipe puts more ink on the paper than the press allows, and every amount is a whole percentage from 0 to 100. The limit is on the sum of the plate amounts, and never on coverage.
@@ -38,3 +39,6 @@
 - A color that's lighter than the paper can keep some of the paper's tint, even of the opposite hue, since canceling it would darken the print. That's only if rule 7 doesn't cover it, or keeping its color costs too much.
 - Pairs go by printed color alone, so they include fabrics that are locked, flagged or alike as cloth. They're in order of their indexes.
 - Neither color of a pair is the standard, so its difference is CIE94 scaled by the geometric mean of the two chromas.
+- A tint that takes a smaller tint's coverage is predicted at that coverage, for reason 5.
+- A tint that falls short by exactly 0.02 is accepted even if rounding makes that a hair more.
+- With tints, a fabric isn't flagged if some recipe within the limit is 0.75 inside the allowed difference. Its hue isn't favored in a recipe that's only found that way.

@@ -25,7 +25,7 @@ fn separate(swatches: Swatches) {
 }
 ```
 
-`Swatches` holds 16 measured Lab colors: the paper, the four solid inks, and their 11 overprints. demo/main.stet is a whole program to start from, with a set of them. `stet build demo/main.stet -o tmp/demo && tmp/demo` prints:
+`Swatches` holds 16 measured Lab colors: the paper, the four solid inks, and their 11 overprints. demo/main.stet is a whole program to start from, with a set of them. `stet build demo/main.stet -o tmp/demo && tmp/demo` prints this, and then the same fabrics with tints:
 
     camel cashmere  C0 M21 Y45 K28      off by 0.2
     blush chiffon   C0 M19 Y11 K2       off by 0.2
@@ -39,17 +39,51 @@ fn separate(swatches: Swatches) {
 | Call | What it does |
 |-|-|
 | `Press.new(swatches, ink_limit)` | Describes a press. It fails if a swatch isn't a measurable color. |
+| `Press.with_tints(swatches, ink_limit, tints)` | Describes a press by its measured tints too. It fails with a `BadSwatch` as above, or else with a `BadTint`. |
 | `match_fabrics(press, fabrics, allowed = 2.0)` | Returns each fabric's `recipe`, its `printed` color, its `error` and `is_flagged`. It fails, with the first such fabric's index, if a color isn't measurable or a locked recipe is over the ink limit. |
 | `alike_pairs(matches, within = 1.0)` | Returns the indexes of every two fabrics whose printed colors are that close. Neither is the standard, so a pair's `difference` lies between what `difference` gives each way round. |
 | `press.predict(recipe)` | Returns the color that a recipe prints. |
+| `press.coverage(ink, amount)` | Returns how much of the paper that amount of an ink hides, from 0 to 1. |
 | `difference(standard, sample)` | Returns the CIE94 difference, which is the unit of errors and tolerances. About 1 is just visible. |
 
 A percentage, an ink limit or a tolerance that's out of range panics. Check one that comes from outside with `Percent.of`, `InkLimit.of` or `Tolerance.of`.
 
+## Tints
+Dots spread on paper, so give the press the tints from its control strip. Each is an amount and the measured color of that ink alone. An ink may have any number, in any order, or none.
+
+```stet
+import art/inkmatch { Lab, Press, Swatches, Tint }
+
+fn describe(swatches: Swatches) -> Press {
+  press = Press.with_tints(swatches, ink_limit: 300, tints: [
+    Tint { ink: :cyan, amount: 50, color: Lab { l: 72.1, a: -19.6, b: -29.1 } },
+    Tint { ink: :black, amount: 25, color: Lab { l: 72.6, a: 0.0, b: -1.5 } },
+    Tint { ink: :black, amount: 50, color: Lab { l: 51.7, a: 0.0, b: -1.0 } },
+  ])
+
+  Console.print("50% of black covers {press.coverage(:black, 50).to_fixed(2)}")  // 0.55
+  press
+}
+```
+
+A tint's coverage is how far it lies along the line from the paper to its solid. Coverage runs straight between known amounts, and without tints it's the amount over 100. Colors are mixed by coverage, but recipes and the ink limit stay in plate amounts. Where small dots vanish or shadows fill in, an unlocked fabric gets the smallest amount that covers as much.
+
+A `BadTint` has the `ink`, the `amount` and one of these as its `reason`. The first ink's smallest bad amount is the one that's reported.
+
+| Reason | What's wrong |
+|-|-|
+| `:bad_amount` | The amount is 0 or 100, or is given twice for that ink. |
+| `:unmeasurable` | The color isn't measurable. |
+| `:faint_solid` | The ink's solid is under 1 from the paper. |
+| `:falls_short` | It covers over 0.02 less than a smaller tint. Up to that, it's taken to cover as much. |
+| `:unlike_ink` | The color that's predicted for it is over 8 off, as when two patches are mixed up. |
+
 ## How it works
-A recipe's color is interpolated between the 16 swatches (src/press.stet). The search adjusts the four amounts ten times, and then takes the best way to round them. An error of hue counts five times as much as usual, unless giving up some hue would save the color from being flagged, or from being drained when the press can't print its hue anyway. Where several mixes print the same color, it leans to the one with the least ink, which has the most black. That's a fabric's usual recipe.
+src/tints.stet turns each ink's tints into a curve of coverage (src/curve.stet). A recipe's color is interpolated between the 16 swatches by those coverages (src/press.stet). The search adjusts the four amounts ten times, and then takes the best way to round them. An error of hue counts five times as much as usual, unless giving up some hue would save the color from being flagged, or from being drained when the press can't print its hue anyway. Where several mixes print the same color, it leans to the one with the least ink, which has the most black. That's a fabric's usual recipe.
 
 A print keeps a fabric's color if it's within 25 degrees of its hue and has a third of its chroma, and is otherwise washed out. If a fabric has a chroma of 8 or more, and its usual recipe is flagged and washed out, it's rescued: it gets a close recipe that keeps its color, provided that adds less than 4.5 to the error. It may be left washed out if the closest such recipe adds more than 3.1.
+
+With tints, the search follows the curves through the tables in src/guide.stet, and makes one more attempt by coverage alone. If a fabric would still be flagged, src/rescue.stet looks through all the recipes for one that's within the allowed difference.
 
 src/plain.stet explains the search, for one color at a time. src/lanes.stet runs it for 16 colors at once, and is what the package uses. src/gamut.stet saves the search that gives up hue, for most of the colors that no recipe could reach. src/rescue.stet has the search for a recipe that keeps a color, which both solvers call for one color at a time. It cuts the recipes into blocks, and rules blocks out by their corners.
 
@@ -70,17 +104,20 @@ bench/season.stet runs a season's library of 20,000 fabrics, which makes about 1
 
 A washed-out fabric takes about 3 us more. On the magazine papers about 3% of the library is washed out, so matching takes about 1.5 times as long as it would with no rescues. On newsprint a quarter is, and it takes about 4 times as long.
 
+With tints, matching takes about 1.5 times as long on the magazine papers, and about the same on newsprint. To time that, give bench/season.stet arguments such as `50 season clipped`. Curves that leap by tens of points within a few percent have taken up to 5 times as long.
+
 bench/main.stet compares the searches on one core, where the one in lanes is about 65 times as fast as the plain one with AVX-512.
 
 The number of pairs, and the time and memory to list them, grow with the square of the number of fabrics. A library of 200,000 makes about 16 million, in 0.19 s, and each takes 24 bytes.
 
 ## What's proved
-These are claims on the public calls, in inkmatch.stet and src/press.stet, and they hold for every press, list and tolerance. The lemmas are in src/proofs/.
+These are claims on the public calls, in inkmatch.stet and src/press.stet, and they hold for every press, with or without tints, and every list and tolerance. The lemmas are in src/proofs/.
 
 `match_fabrics`:
 - It returns one match for each fabric.
 - No recipe is over the ink limit, and each amount is a whole number from 0 to 100.
 - A locked recipe comes back unchanged.
+- An unlocked recipe never has an amount whose coverage a smaller one gives.
 - Every other fabric gets the recipe that the plain solver (`plain.recipe_for`) gives it, whatever else is in the list. So neither the lanes nor skipping a second search changes an answer.
 - That's the usual recipe (`plain.usual_recipe`) if that one is unflagged or keeps the color, or if the fabric's chroma is under 8.
 - Any recipe that replaces the usual one keeps the color, and adds at most 5 to the error. Finding one is only tested.
@@ -93,14 +130,16 @@ These are claims on the public calls, in inkmatch.stet and src/press.stet, and t
 - No such pair is missed.
 - Pairs are in order of their indexes, and none is listed twice.
 
-`Press.new` fails exactly when a swatch isn't measurable, and otherwise has the ink limit that it was given.
+`Press.new` fails exactly when a swatch isn't measurable, and otherwise has the ink limit that it was given. `Press.with_tints` never panics, always ends, and has that limit if it succeeds. Which tints it refuses is only tested.
+
+Coverage is from 0 to 1, is 0 at amount 0 and 1 at 100, and never falls as the amount rises. That it follows the tints is only tested.
 
 Neither `match_fabrics` nor `alike_pairs` ever panics, and both always end. A caller can prove the same of its own use of them, as test/caller.stet does. A project that adds the package proves its lemmas again, which takes a minute or two the first time. slow/added.sh checks that it can, so run that after changing a proof.
 
 ### Where the proofs stop
 - They assume that memory doesn't run out, that the work on several cores gives what a plain loop would, and that the processor's floats are IEEE's. They say nothing about time.
 - The claims and the code share the formulas for a printed color and for the differences, and the tests of what's measurable and of what keeps a color. That those are the right ones is only tested.
-- The recipes are proved to be the plain solver's, and not to be good ones. The two solvers share the numbers in src/tuning.stet, the rule for a drained color and all of src/rescue.stet, so a slip there would change both.
+- The recipes are proved to be the plain solver's, and not to be good ones. The two solvers share the numbers in src/tuning.stet, the tables in src/guide.stet, the list of attempts, the rule for a drained color and all of src/rescue.stet, so a slip there would change both.
 
 ### What rests on the F32 margins
 | Margins in | If one were too small |
@@ -115,13 +154,25 @@ src/rescue.stet has a margin too, which is only tested. If it were too small, a 
 ## What's only tested
 - The formulas for a printed color and for the differences, which colors are measurable, and which prints keep a color.
 - `Press.new` puts each swatch in its place, and names a bad one.
+- Each tint's coverage, the line between them and the refusals, against a slow model in src/tints.tests, and that colors are mixed by those coverages.
+- A press without tints gives the answers that it gave before there were tints. test/untinted.stet has a digest of every bit of 144,000.
 - A built program, on its real cores and vector instructions, agrees with the plain solver and with comparing every two colors (the scripts in test/).
-- The recipes are good. The search is local, so it doesn't promise the best of all recipes. On three sample presses, a color that can be printed is matched to within 1. Against a search of every recipe (slow/exhaustive.stet), no color was flagged that some recipe brings inside the allowed difference with 0.75 to spare, or with 7.5% to spare for a difference over 10.
-- Hue is favored, and not at any price. test/rivals.stet compares drawn colors on the sample presses with every recipe in steps of 10%. None beats a search by more than 1 in its own measure. At limits from 100%, none that's within 25 degrees of a fabric's hue is both as true in hue and closer by more than 1.5, not counting a washed-out recipe against one that keeps the color. Finer steps can find a few that are closer by about 2.
+- Without tints, the recipes are good. The search is local, so it doesn't promise the best of all recipes. On three sample presses, a color that can be printed is matched to within 1. Against a search of every recipe (slow/exhaustive.stet), no color was flagged that some recipe brings inside the allowed difference with 0.75 to spare, or with 7.5% to spare for a difference over 10.
+- Hue is favored, and not at any price. test/rivals.stet compares drawn colors on the sample presses, without tints, with every recipe in steps of 10%. None beats a search by more than 1 in its own measure. At limits from 100%, none that's within 25 degrees of a fabric's hue is both as true in hue and closer by more than 1.5, not counting a washed-out recipe against one that keeps the color. Finer steps can find a few that are closer by about 2.
 - A fabric isn't left washed out when keeping its color costs 3 or less, and a rescue is within 2 of the closest recipe that keeps it. No exception has been found on the three sample presses:
   - test/rivals.stet tries 6,000 colors on each, at seven limits from 100% to 400%, against the same grid and against steps of 2% up to 20% of each ink.
   - slow/exhaustive.stet tries about 900 washed-out colors, at limits from 30% to 300%, against every recipe. All rescues are within 1.5.
-  - The search is meant to hold on any press, but it gives up after 20,000 steps, with the best recipe that it has by then, if any. The most seen is 600 on the sample presses, and 4,000 on random inks.
+  - The search is meant to hold on any press, but it gives up after 20,000 steps, with the best recipe that it has by then, if any. Without tints, the most seen is 600 on the sample presses, and 4,000 on random inks.
 - Unflagged and nearly gray fabrics get the recipes that users have saved. test/unchanged.stet has a digest of about 60,000.
+
+### How far it holds with tints
+These are on the three sample presses, with five kinds of drawn tints (`Dots` in src/samples.stet). Three are like real ones: smooth gain, dots that vanish and fill in, and noisy measurements. The fourth has long flats, and in all four one more percent adds at most 0.02 of coverage. The fifth also leaps.
+
+- A color that a recipe within the limit prints exactly isn't flagged at an allowed difference of 2. test/tinted.stet tries 300,000 of each kind, at limits from 1% to 400%, and half have no ink to spare. A longer run of 50 million found no exception either.
+- With smooth or noisy tints, almost all of those are matched to within 1. Where there are flats about 1 in 200 is off by between 1 and 2, and with leaps 1 in 45.
+- No color was flagged that some recipe brings inside the allowed difference with 0.75 to spare (src/rescue.tests). That's meant to hold for any tints, unless the search runs out of its 20,000 steps.
+- Washed-out colors are kept as they are without tints, with every kind (test/tinted_rivals.stet and slow/exhaustive.stet).
+- With the three realistic kinds, no recipe on the grid was both as true in hue and clearly closer. Under a limit of 150% or less, up to about 1 search in 10,000 ends more than 1 short of the grid's best, in its own measure.
+- With long flats or leaps, a flagged color can get a recipe that's far from the best, mostly under a limit of 200% or less. With flats, up to 1 color in 1,000 had a recipe on the grid that's as true in hue and clearly closer, and with leaps 1 in 250. Its error and its flag are still true.
 
 The mixing model hasn't been compared with a real print.

@@ -11,11 +11,8 @@ fn main() -> u8 {
   var flagged = 0
   for dots in Dots.all {
     errors = parallel.filled_by(1500, seed => errors_on(dots, seed)).flat_map(own => own)
-    worst = errors.max() else panic("there are no colors")
     (poor, missed) = (errors.count(error => error > 1.0), errors.count(error => error > 2.0))
-    Console.print(
-      "{dots}: of {errors.size}, {poor} are off by over 1, {missed} by over 2, and the worst by {worst.to_fixed(2)}"
-    )
+    Console.print("{dots}: of {errors.size}, {poor} are off by over 1, and {missed} by over 2")
     flagged += missed
   }
 
