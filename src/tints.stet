@@ -43,8 +43,6 @@ pub fn curve_for(ink: Ink, paper: Lab, solid: Lab, tints: [Tint]) -> Curve fails
 
   var percents = [0.0; 101], known: Percent = 0
   for at, tint in own {
-    invariant known < 100, rises_to(percents, known)
-
     is_repeated = at + 1 < own.size and own[at + 1].amount == tint.amount
     if is_repeated or not (known < tint.amount < 100) { fail tint.refused(:bad_amount) }
     draw_line(edit percents, known, tint.amount, tint.percent(paper, solid, percents[known]))

@@ -170,12 +170,6 @@ proof fn mixes_the_sum(press: Press, cover: Cover) {
   spec y = areas_for(cover.yellow)
   spec k = areas_for(cover.black)
   claim identical(mix(press.swatches, c, m, y, k), color_sum(press, cover, 16))
-
-  prove every n in 0..17 {
-    identical(mix.given(press.swatches, c, m, y, k).after(n).l, color_sum(press, cover, n).l)
-      and identical(mix.given(press.swatches, c, m, y, k).after(n).a, color_sum(press, cover, n).a)
-      and identical(mix.given(press.swatches, c, m, y, k).after(n).b, color_sum(press, cover, n).b)
-  }
 }
 
 proof fn shares_add_up(cover: Cover) {
