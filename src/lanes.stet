@@ -206,7 +206,6 @@ inline fn keep_better(
 inline fn is_poor(cost: F32) -> Bool { not (cost <= tuning.good_enough) }
 
 inline fn list_poor(edit positions: List<Int>, costs: [F32]) {
-  require positions.size <= costs.size
   claim every at in positions { 0 <= at < costs.size }
   claim every at, cost in costs { positions.has(at) == is_poor(cost) }
 
