@@ -1,7 +1,7 @@
 // Checks that a press without tints gives exactly the answers that it gave before there were tints.
 // The digest covers every bit of about 150,000 matches, flagged or not.
 
-import inkmatch { Fabric }
+import inkmatch { Fabric, Press }
 
 import ../src/samples { Paper, odd_press, press_for, random_colors }
 
@@ -12,20 +12,27 @@ fn main() {
   for limit in [0, 30, 100, 240, 300, 400] {
     fabrics = random_colors(limit, 2000).map(color => Fabric { color })
     for press in Paper.all.map(paper => press_for(paper, limit)) + [odd_press(limit, limit)] {
-      for allowed in [0.3, 2.0, 6.0] {
-        for found in inkmatch.match_fabrics(press, fabrics, allowed) {
-          (inks, printed) = (found.recipe, found.printed)
-          for n in [inks.cyan, inks.magenta, inks.yellow, inks.black, Int(found.is_flagged)] {
-            digest = digest *% 1_000_003 +% u64(n)
-          }
-
-          for x in [printed.l, printed.a, printed.b, found.error] {
-            digest = digest *% 1_000_003 +% x.bits()
-          }
-        }
-      }
+      digest = digested(digest, press, fabrics)
     }
   }
 
   if digest.hex(16) != saved_digest { panic("an answer has changed") }
+}
+
+pub fn digested(before: u64, press: Press, fabrics: [Fabric]) -> u64 {
+  var digest = before
+  for allowed in [0.3, 2.0, 6.0] {
+    for found in inkmatch.match_fabrics(press, fabrics, allowed) {
+      (inks, printed) = (found.recipe, found.printed)
+      for n in [inks.cyan, inks.magenta, inks.yellow, inks.black, Int(found.is_flagged)] {
+        digest = digest *% 1_000_003 +% u64(n)
+      }
+
+      for x in [printed.l, printed.a, printed.b, found.error] {
+        digest = digest *% 1_000_003 +% x.bits()
+      }
+    }
+  }
+
+  digest
 }
