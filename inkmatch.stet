@@ -15,6 +15,7 @@ pub type Lab = color.Lab
 pub type Tolerance = color.Tolerance
 pub type Percent = presses.Percent
 pub type InkLimit = presses.InkLimit
+pub type SmallestDot = presses.SmallestDot
 pub type Recipe = presses.Recipe
 pub type Swatches = presses.Swatches
 pub type Press = presses.Press

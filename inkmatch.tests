@@ -1,6 +1,6 @@
 import ./src/plain
 import ./src/samples { Paper, keeps_color, lab, press_for, press_of, random_colors, recipe }
-import ./src/samples { Dots, strip, swatches_for, tint, tinted_press }
+import ./src/samples { Dots, fits_plate, strip, swatches_for, tint, tinted_press }
 
 const neon_green = lab(92.0, -75.0, 85.0)
 const pale_pink = lab(97.0, 9.0, 0.0)
@@ -187,8 +187,8 @@ test "a refusal says which fabric or swatch is wrong, and how" {
 
 expect Tolerance.of(F64.nan()) is none and Tolerance.of(-1.0) is none
 
-fn coated_with(given: [Tint], limit: InkLimit = 300) -> Press {
-  Press.with_tints(swatches_for(:coated), limit, given)
+fn coated_with(given: [Tint], limit: InkLimit = 300, smallest_dot: SmallestDot = 1) -> Press {
+  Press.with_tints(swatches_for(:coated), limit, given, smallest_dot)
 }
 
 test "a recipe from before the tints keeps its amounts if it's locked, and is then flagged" {
@@ -268,5 +268,62 @@ test "with any tints, no recipe is over the limit or has ink that covers nothing
       amount = [cyan, magenta, yellow, black][Int(ink)]
       expect amount == 0 or press.coverage(ink, amount - 1) < press.coverage(ink, amount)
     }
+  }
+}
+
+const pale_gray = lab(87.6, 0.2, 0.2)
+
+fn match_for(press: Press, cloth: Lab) -> Match { match_fabrics(press, unlocked([cloth]))[0] }
+
+test "a recipe with no small dots is kept" {
+  press = press_for(:coated, 300, smallest_dot: 3)
+  expect match_for(press, camel).recipe == recipe(0, 21, 45, 28)
+  expect match_for(press, lab(77.2, 19.6, 29.6)).recipe == recipe(0, 30, 40, 3)
+}
+
+test "a dot's size goes by its amount, and not by its coverage" {
+  press = coated_with([tint(:black, 50, 62.0, 0.0, -1.0)], smallest_dot: 5)
+  expect press.coverage(:black, 5).is_near(0.0418, 0.00005)
+  expect match_for(press, lab(76.4, 19.4, 29.3)).recipe == recipe(0, 30, 40, 5)
+}
+
+test "small dots still cover and print as they did" {
+  press = press_for(:coated, 300, smallest_dot: 10)
+  printed = press.predict(recipe(0, 0, 0, 1))
+  expect press.coverage(:black, 1) == 0.01
+  expect printed.l.is_near(94.21, 1e-9) and printed.a == 0.0 and printed.b.is_near(-1.98, 1e-9)
+}
+
+test "the smallest dot is 1 unless another is given" {
+  press =
+    each(Press.new(swatches_for(:coated), 300), Press.with_tints(swatches_for(:coated), 300, []))
+  expect press == Press.new(swatches_for(:coated), 300, smallest_dot: 1)
+  expect match_for(press, pale_gray).recipe == recipe(1, 1, 3, 8)
+}
+
+expect SmallestDot.of(0) is none and SmallestDot.of(11) is none and SmallestDot.of(10) == 10
+
+test "a locked recipe keeps its small dots" {
+  fabric = Fabric { color: pale_gray, locked: recipe(1, 1, 3, 8) }
+  found = match_fabrics(press_for(:coated, 300, smallest_dot: 5), [fabric])[0]
+  expect found.recipe == recipe(1, 1, 3, 8) and not found.is_flagged
+}
+
+test "only a recipe with small dots is changed, and it's left with none" (
+  paper: Paper,
+  limit: InkLimit,
+  dot: SmallestDot,
+  dots: Dots,
+  seed: Int,
+) {
+  (before, press) = each(
+    (press_for(paper, limit), press_for(paper, limit, dot)),
+    (tinted_press(paper, limit, dots, seed), tinted_press(paper, limit, dots, seed, dot)),
+  )
+  fabrics = unlocked(random_colors(seed, 5))
+  firsts = match_fabrics(before, fabrics)
+  for at, found in match_fabrics(press, fabrics) {
+    expect fits_plate(press, found.recipe) and found.recipe.total() <= limit
+    if fits_plate(press, firsts[at].recipe) { expect found == firsts[at] }
   }
 }

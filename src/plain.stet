@@ -13,6 +13,7 @@ part proofs/plain
 
 import ./color { Lab, Tolerance, difference, hue_angle }
 import ./guide { Guide, straight }
+import ./plate
 import ./press { InkLimit, Press, Recipe }
 import ./rescue
 import ./tuning
@@ -50,9 +51,16 @@ pub fn attempt_count(guide: Guide) -> Int {
   if guide.is_straight { 2 } else { 3 }
 }
 
-// The whole choice for one color, with no shortcut: the usual recipe, unless that would be flagged
-// and washed out, and the color can be kept for a little more error.
+// The whole choice for one color, with no shortcut.
 pub fn recipe_for(press: Press, target: Lab, allowed: Tolerance) -> Recipe {
+  first = with_any_dots(press, target, allowed)
+  if not first.has_dots_under(press.smallest_dot) { return first }
+  plate.recipe_for(press, usual_recipe(press, target, allowed))
+}
+
+// The choice for a plate that holds every dot: the usual recipe, unless that would be flagged and
+// washed out, and the color can be kept for a little more error.
+pub fn with_any_dots(press: Press, target: Lab, allowed: Tolerance) -> Recipe {
   usual = usual_recipe(press, target, allowed)
   printed = press.predict(usual)
   if difference(target, printed) <= allowed { return usual }

@@ -12,6 +12,9 @@ pub type Percent = Int where 0 <= it <= 100
 // The most ink that one spot may carry. 400 allows all four solids.
 pub type InkLimit = Int where 0 <= it <= 400
 
+// The least amount of an ink, other than none, that the plate holds evenly.
+pub type SmallestDot = Int where 1 <= it <= 10
+
 pub data Recipe { cyan: Percent, magenta: Percent, yellow: Percent, black: Percent }
 
 pub fn Recipe.total(self) -> Int { @cyan + @magenta + @yellow + @black }
@@ -45,6 +48,7 @@ pub data Swatches {
 pub type Press {
   pub readonly swatches: [Lab; 16],
   pub readonly ink_limit: InkLimit,
+  pub readonly smallest_dot: SmallestDot,
   internal readonly curves: [Curve; 4],
   internal readonly guide: Guide,
 }
@@ -62,9 +66,12 @@ BadSwatch is Shown {
   fn text(self) -> Text { "the swatch {@name} isn't a measurable Lab color" }
 }
 
-pub fn Press.new(measured: Swatches, ink_limit: InkLimit) -> Press fails BadSwatch {
+pub fn Press.new(measured: Swatches, ink_limit: InkLimit, smallest_dot: SmallestDot = 1) -> Press
+    fails BadSwatch {
   claim fails == not are_measurable(measured)
-  claim if succeeds { result.ink_limit == ink_limit }
+  claim if succeeds {
+    result.ink_limit == ink_limit and result.smallest_dot == smallest_dot
+  }
 
   Swatches { paper, c, m, y, k, cm, cy, my, ck, mk, yk, cmy, cmk, cyk, myk, cmyk } = measured
   swatches = [paper, c, m, cm, y, cy, my, cmy, k, ck, mk, cmk, yk, cyk, myk, cmyk]
@@ -72,17 +79,23 @@ pub fn Press.new(measured: Swatches, ink_limit: InkLimit) -> Press fails BadSwat
     fail BadSwatch { name: swatch_names[at] }
   }
 
-  Press { swatches, ink_limit, curves: [curve.straight; 4], guide: guide.straight }
+  Press { swatches, ink_limit, smallest_dot, curves: [curve.straight; 4], guide: guide.straight }
 }
 
 // Describes a press by its tints too, which may be in any order. An ink needn't have any.
-pub fn Press.with_tints(measured: Swatches, ink_limit: InkLimit, tints: [Tint]) -> Press
-    fails BadSwatch | BadTint {
+pub fn Press.with_tints(
+  measured: Swatches,
+  ink_limit: InkLimit,
+  tints: [Tint],
+  smallest_dot: SmallestDot = 1,
+) -> Press fails BadSwatch | BadTint {
   claim never panics
   claim terminates
-  claim if succeeds { result.ink_limit == ink_limit }
+  claim if succeeds {
+    result.ink_limit == ink_limit and result.smallest_dot == smallest_dot
+  }
 
-  solids = Press.new(measured, ink_limit)
+  solids = Press.new(measured, ink_limit, smallest_dot)
   curves = [
     curve_for(:cyan, measured.paper, measured.c, tints),
     curve_for(:magenta, measured.paper, measured.m, tints),
@@ -145,6 +158,18 @@ pub spec fn Press.wastes_no_ink(self, recipe: Recipe) -> Bool {
 spec fn Press.needs(self, ink: Ink, amount: Percent) -> Bool {
   every less in 0..amount { @coverage(ink, less) < @coverage(ink, amount) }
 }
+
+// The recipe without its amounts that are under `dot`.
+internal inline fn Recipe.cleared(self, dot: SmallestDot) -> Recipe {
+  Recipe {
+    cyan: if @cyan < dot { 0 } else { @cyan },
+    magenta: if @magenta < dot { 0 } else { @magenta },
+    yellow: if @yellow < dot { 0 } else { @yellow },
+    black: if @black < dot { 0 } else { @black },
+  }
+}
+
+internal inline fn Recipe.has_dots_under(self, dot: SmallestDot) -> Bool { @cleared(dot) != self }
 
 // No recipe within the ink limit has percentages of coverage that add up to more than this.
 internal fn Press.coverage_limit(self) -> InkLimit { @most_coverage(@ink_limit) }

@@ -4,7 +4,7 @@
 import random
 
 import ./color { Lab }
-import ./press { InkLimit, Percent, Press, Recipe, Swatches }
+import ./press { InkLimit, Percent, Press, Recipe, SmallestDot, Swatches }
 import ./tints { Ink, Tint }
 
 pub type Paper = coated | lightweight | newsprint
@@ -15,8 +15,10 @@ pub fn recipe(cyan: Int, magenta: Int, yellow: Int, black: Int) -> Recipe {
   Recipe { cyan, magenta, yellow, black }
 }
 
-pub fn press_for(paper: Paper, ink_limit: InkLimit) -> Press {
-  Press.new(swatches_for(paper), ink_limit) catch _ { panic("a sample swatch is mistyped") }
+pub fn press_for(paper: Paper, ink_limit: InkLimit, smallest_dot: SmallestDot = 1) -> Press {
+  Press.new(swatches_for(paper), ink_limit, smallest_dot) catch _ {
+    panic("a sample swatch is mistyped")
+  }
 }
 
 pub fn tint(ink: Ink, amount: Percent, l: F64, a: F64, b: F64) -> Tint {
@@ -48,7 +50,13 @@ pub const strip: List<Tint> = [
 pub type Dots = gaining | clipped | noisy | stepped | jumpy
 
 // A sample press with drawn tints.
-pub fn tinted_press(paper: Paper, ink_limit: InkLimit, dots: Dots, seed: Int) -> Press {
+pub fn tinted_press(
+  paper: Paper,
+  ink_limit: InkLimit,
+  dots: Dots,
+  seed: Int,
+  smallest_dot: SmallestDot = 1,
+) -> Press {
   var rng = random.new(seed), drawn = List<Tint>()
   s = swatches_for(paper)
   for ink in Ink.all {
@@ -65,7 +73,7 @@ pub fn tinted_press(paper: Paper, ink_limit: InkLimit, dots: Dots, seed: Int) ->
     }
   }
 
-  Press.with_tints(s, ink_limit, drawn) catch _ { panic("a drawn tint is refused") }
+  Press.with_tints(s, ink_limit, drawn, smallest_dot) catch _ { panic("a drawn tint is refused") }
 }
 
 // Rising amounts, each with a percentage of the paper for it to cover.
@@ -91,11 +99,11 @@ fn gained(amount: Int, gain: F64) -> F64 {
 }
 
 // A press whose inks mix like no real ones.
-pub fn odd_press(seed: Int, ink_limit: InkLimit) -> Press {
-  press_of(random_colors(seed, 16), ink_limit)
+pub fn odd_press(seed: Int, ink_limit: InkLimit, smallest_dot: SmallestDot = 1) -> Press {
+  press_of(random_colors(seed, 16), ink_limit, smallest_dot)
 }
 
-pub fn press_of(s: [Lab], limit: InkLimit) -> Press {
+pub fn press_of(s: [Lab], limit: InkLimit, smallest_dot: SmallestDot = 1) -> Press {
   swatches = Swatches {
     paper: s[0],
     c: s[1],
@@ -115,7 +123,7 @@ pub fn press_of(s: [Lab], limit: InkLimit) -> Press {
     cmyk: s[15],
   }
 
-  Press.new(swatches, limit) catch _ { panic("a sample swatch is mistyped") }
+  Press.new(swatches, limit, smallest_dot) catch _ { panic("a sample swatch is mistyped") }
 }
 
 // A color of any lightness and hue. Most are muted, as cloth is, and about half can't be printed.
@@ -157,6 +165,11 @@ fn scatter(edit rng: random.Rng) -> F64 { rng.float() - rng.float() }
 pub fn keeps_color(cloth: Lab, printed: Lab) -> Bool {
   3.0 * printed.a.hypot(printed.b) >= cloth.a.hypot(cloth.b)
     and degrees_between(cloth, printed) <= 25.0
+}
+
+// Whether every ink is used either not at all, or at the press's smallest dot or more.
+pub fn fits_plate(press: Press, inks: Recipe) -> Bool {
+  [inks.cyan, inks.magenta, inks.yellow, inks.black].all(n => n == 0 or n >= press.smallest_dot)
 }
 
 pub fn degrees_between(x: Lab, y: Lab) -> F64 {

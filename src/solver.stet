@@ -1,5 +1,6 @@
 // Chooses each fabric's recipe: the one that favors hue, unless that alone would get it flagged, or
-// drains its color. A flagged fabric that's still washed out is then rescued, if it can be.
+// drains its color. A flagged fabric that's still washed out is then rescued, if it can be. Last,
+// a recipe with dots that are too small for the plate is replaced.
 
 part proofs/solver
 
@@ -8,6 +9,7 @@ import ./curve { Areas }
 import ./gamut
 import ./lanes
 import ./plain
+import ./plate
 import ./press { Press, Recipe, mix }
 import ./rescue
 import ./rows { HalfLane, width, zeros }
@@ -58,12 +60,27 @@ pub fn solve(press: Press, fabrics: [Fabric], allowed: Tolerance, edit matches: 
   claim every at, found in matches { is_answer(found, press, fabrics[at], allowed) }
 
   solve_as_usual(press, fabrics, allowed, edit matches)
-  for at, fabric in fabrics { rescue_if_needed(edit matches[at], press, fabric, allowed) }
+  for at, fabric in fabrics { finish(edit matches[at], press, fabric, allowed) }
+}
+
+inline fn finish(edit found: Match, press: Press, fabric: Fabric, allowed: Tolerance) {
+  proved require is_usual(found, press, fabric, allowed)
+  claim is_answer(found, press, fabric, allowed)
+
+  usual = found.recipe
+  rescue_if_needed(edit found, press, fabric, allowed)
+  if press.smallest_dot > 1
+      and fabric.locked is none
+      and found.recipe.has_dots_under(press.smallest_dot) {
+    found.recipe = plate.recipe_for(press, usual)
+    found.measure(press, fabric.color, allowed)
+  }
 }
 
 inline fn rescue_if_needed(edit found: Match, press: Press, fabric: Fabric, allowed: Tolerance) {
   proved require is_usual(found, press, fabric, allowed)
-  claim is_answer(found, press, fabric, allowed)
+  claim found.recipe == (fabric.locked else plain.with_any_dots(press, fabric.color, allowed))
+  claim is_measured(found, press, fabric.color, allowed)
 
   if not is_miss(found, fabric) { return }
   found.recipe = rescue.recipe_for(press, fabric.color, found.printed) else return

@@ -1,5 +1,5 @@
 import ./plain
-import ./press { InkLimit }
+import ./press { InkLimit, SmallestDot }
 import ./samples { Dots, Paper, lab, odd_press, press_for, random_colors, recipe, tinted_press }
 
 fn error_of(press: Press, target: Lab, inks: Recipe) -> F64 {
@@ -31,6 +31,24 @@ test "with tints, recipes are the plain solver's" (
   targets = random_colors(seed, 9)
   expect recipes_for(press, targets, allowed)
     == targets.map(x => plain.recipe_for(press, x, allowed))
+}
+
+test "with a smallest dot, recipes are the plain solver's" (
+  paper: Paper,
+  limit: InkLimit,
+  dot: SmallestDot,
+  dots: Dots,
+  seed: Int,
+) {
+  press = each(
+    press_for(paper, limit, dot),
+    odd_press(seed ^ 1, limit, dot),
+    tinted_press(paper, limit, dots, seed, dot),
+  )
+  targets = random_colors(seed, 5)
+  recipes = recipes_for(press, targets, 2.0)
+  expect recipes == targets.map(x => plain.recipe_for(press, x, 2.0))
+  for inks in recipes { expect press.thinned(inks) == inks }
 }
 
 test "a hue that was held gives way only to bring a color within the allowed difference" {
