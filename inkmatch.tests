@@ -327,3 +327,35 @@ test "only a recipe with small dots is changed, and it's left with none" (
     if fits_plate(press, firsts[at].recipe) { expect found == firsts[at] }
   }
 }
+
+test "a fabric that can be printed without small dots isn't flagged" {
+  (given, dot, cloth, before, rival, off): (List<Tint>, Int, Lab, Recipe, Recipe, F64) = each(
+    (List<Tint>(), 3, lab(84.1, 13.3, 7.2), recipe(0, 19, 11, 2), recipe(3, 20, 12, 0), 0.47),
+    (List<Tint>(), 5, pale_gray, recipe(1, 1, 3, 8), recipe(10, 6, 8, 0), 0.34),
+    (strip, 5, lab(84.4, 0.6, 0.5), recipe(0, 1, 3, 11), recipe(6, 5, 6, 6), 0.29),
+  )
+  press = coated_with(given, smallest_dot: dot)
+  expect match_for(coated_with(given), cloth).recipe == before
+  expect difference(cloth, press.predict(rival)).is_near(off, 0.005)
+  found = match_for(press, cloth)
+  expect fits_plate(press, found.recipe) and not found.is_flagged
+}
+
+test "a flagged fabric keeps its color without small dots" {
+  press = press_for(:lightweight, 240, smallest_dot: each(3, 5, 10))
+  found = match_for(press, pale_pink)
+  expect fits_plate(press, found.recipe)
+    and keeps_color(pale_pink, found.printed)
+    and found.is_flagged
+}
+
+test "an amount that covers no more than a dot that's too small isn't used either" {
+  // From 3% on, this black stays flat, up to 7% or all the way.
+  (last, lightness) = each((7, 91.0), (99, 16.0))
+  flat = [3, last].map(amount => tint(:black, amount, lightness, 0.0, -1.0))
+  press = coated_with(flat, smallest_dot: 5)
+  cloth = press.predict(recipe(0, 0, 0, 5))
+  expect match_for(coated_with(flat), cloth).recipe.black == 3
+  found = match_for(press, cloth)
+  expect fits_plate(press, found.recipe) and (found.recipe.black == 0 or found.recipe.black > last)
+}

@@ -1,6 +1,6 @@
 // How much of the paper each amount of one ink covers.
 
-import ./press { Percent }
+import ./press { Percent, SmallestDot }
 
 // For each amount, the percentage of the paper that it covers.
 pub type Percents = [F64; 101]
@@ -53,6 +53,13 @@ pub fn Curve.of(percents: Percents) -> Curve {
 
 // From 0 to 1.
 pub fn Curve.coverage(self, amount: Percent) -> F64 { share(@percents[amount]) }
+
+// The first amount from `dot` on that covers more than every smaller one, or else 100.
+pub inline fn Curve.floor_for(self, dot: SmallestDot) -> Percent {
+  var amount: Percent = dot
+  while amount < 100 and @thinnest[amount] < amount { amount += 1 }
+  amount
+}
 
 // Takes the coverage that's halfway between two amounts', and returns the thinnest amounts that
 // come nearest to it from below and from above. They're the same if one covers exactly that.

@@ -171,6 +171,16 @@ internal inline fn Recipe.cleared(self, dot: SmallestDot) -> Recipe {
 
 internal inline fn Recipe.has_dots_under(self, dot: SmallestDot) -> Bool { @cleared(dot) != self }
 
+// The least of each ink, other than none, that a recipe can use with no dots under `dot`.
+internal inline fn Press.floors(self, dot: SmallestDot) -> [Percent; 4] {
+  [
+    @curves[0].floor_for(dot),
+    @curves[1].floor_for(dot),
+    @curves[2].floor_for(dot),
+    @curves[3].floor_for(dot),
+  ]
+}
+
 // No recipe within the ink limit has percentages of coverage that add up to more than this.
 internal fn Press.coverage_limit(self) -> InkLimit { @most_coverage(@ink_limit) }
 

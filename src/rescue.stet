@@ -1,5 +1,6 @@
 // Looks for a recipe that keeps a fabric's color, for a fabric that would print washed out, or for
-// one that's within the allowed difference, for a fabric that tints would leave flagged.
+// one that's within the allowed difference, for a fabric that tints or small dots would leave
+// flagged. Each search only counts the recipes that have no dots under `dot`.
 //
 // Such recipes can be few and far apart, so a search that slides downhill misses some. This one
 // halves each ink's coverage, which cuts a block of recipes into 16 parts, one for each lane. It
@@ -13,7 +14,7 @@ import ./color {
   Lab, Tolerance, chroma_scale, difference, hue_scale, keeps_color, kept_chroma, kept_hue,
 }
 import ./plain { Ink }
-import ./press { Percent, Press, Recipe }
+import ./press { InkLimit, Percent, Press, Recipe, SmallestDot }
 import ./rows { Lane, Row, width, zeros }
 import ./tuning
 
@@ -25,7 +26,7 @@ const hue_cos = F32(kept_hue.to_radians().cos())
 const hue_tan = F32(kept_hue.to_radians().tan())
 
 // The recipes whose amounts are all from `low` to `high`. A corner's number has a bit for each ink
-// that's high, and so does that of the part around it.
+// that's high, and so does that of the part around it. No corner is between 0 and an ink's floor.
 type Block { low: [Percent; 4], high: [Percent; 4] }
 
 // The parts of a block in which every ink is low, and in which every ink is high.
@@ -59,7 +60,7 @@ table Goal   | slack: F64 {
 type Best { recipe: Recipe?, error: F64 }
 
 // The recipe that replaces a flagged fabric's usual one, whose color is `printed`, if there is one.
-pub fn recipe_for(press: Press, cloth: Lab, printed: Lab) -> Recipe? {
+pub fn recipe_for(press: Press, cloth: Lab, printed: Lab, dot: SmallestDot = 1) -> Recipe? {
   claim if result is some(recipe) {
     difference(cloth, press.predict(recipe)) <= difference(cloth, printed) + 5.0
   } by {
@@ -67,32 +68,41 @@ pub fn recipe_for(press: Press, cloth: Lab, printed: Lab) -> Recipe? {
   }
 
   if cloth.chroma() >= tuning.rescue_chroma and not keeps_color(cloth, printed) {
-    search(press, cloth, :kept_color, difference(cloth, printed) + tuning.rescue_price)
+    search(press, cloth, :kept_color, difference(cloth, printed) + tuning.rescue_price, dot)
   } else {
     none
   }
 }
 
 // A recipe that isn't flagged, for a fabric that the local searches have left flagged. Tints can
-// hide one from those, since the way to it can cost ink and gain nothing until the end.
-pub fn within(press: Press, cloth: Lab, allowed: Tolerance) -> Recipe? {
-  if press.guide.is_straight { none } else { search(press, cloth, :any_color, allowed) }
+// hide one from those, since the way to it can cost ink and gain nothing until the end. So can
+// the gap under the smallest dot.
+pub fn within(press: Press, cloth: Lab, allowed: Tolerance, dot: SmallestDot = 1) -> Recipe? {
+  if press.guide.is_straight and dot == 1 { return none }
+  search(press, cloth, :any_color, allowed, dot)
 }
 
 // Finds a recipe that meets the goal and is off by less than `most_error`. Unless it runs out of
 // steps, no other that meets the goal beats the answer, or else `most_error`, by over the slack.
 // For its color to be kept, the cloth has to have a hue.
-simd fn search(press: Press, cloth: Lab, goal: Goal, most_error: F64) -> Recipe? {
+simd fn search(
+  press: Press,
+  cloth: Lab,
+  goal: Goal,
+  most_error: F64,
+  dot: SmallestDot = 1,
+) -> Recipe? {
   claim never panics
   claim terminates
-  claim if result is some(recipe) { is_keeper(recipe, press, cloth, goal, most_error) }
+  claim if result is some(recipe) { is_keeper(recipe, press, cloth, goal, most_error, dot) }
 
   view = View.of(press, cloth, goal, most_error)
   var best = Best { recipe: none, error: most_error }, cuts = List<Cut>()
-  var next: Block? = Block { low: [0; 4], high: [min(press.ink_limit, 100); 4] }
+  floors = press.floors(dot)
+  var next: Block? = Block.whole(press.ink_limit, floors)
   cuts.reserve(8)
   for _ in 0..tuning.rescue_steps {
-    invariant best.is_no_worse(Best { recipe: none, error: most_error }, press, cloth, goal)
+    invariant best.is_no_worse(Best { recipe: none, error: most_error }, press, cloth, goal, dot)
 
     if next is some(block) {
       best.try_corners(
@@ -101,9 +111,10 @@ simd fn search(press: Press, cloth: Lab, goal: Goal, most_error: F64) -> Recipe?
         press,
         cloth,
         goal,
+        dot,
       )
       if block.has_inside(press) {
-        halves = block.halves(press)
+        halves = block.halves(press, floors)
         cuts.push(Cut { halves, least_errors: view.least_errors(press, halves) })
       }
     }
@@ -122,18 +133,33 @@ proof fn price_is_fair(before: F64) {
   }
 }
 
-spec fn is_keeper(recipe: Recipe, press: Press, cloth: Lab, goal: Goal, most_error: F64) -> Bool {
+spec fn is_keeper(
+  recipe: Recipe,
+  press: Press,
+  cloth: Lab,
+  goal: Goal,
+  most_error: F64,
+  dot: SmallestDot,
+) -> Bool {
   recipe.total() <= press.ink_limit
     and press.wastes_no_ink(recipe)
+    and not recipe.has_dots_under(dot)
     and goal.is_met(cloth, press.predict(recipe))
     and difference(cloth, press.predict(recipe)) < most_error
 }
 
-spec fn Best.is_no_worse(self, before: Best, press: Press, cloth: Lab, goal: Goal) -> Bool {
+spec fn Best.is_no_worse(
+  self,
+  before: Best,
+  press: Press,
+  cloth: Lab,
+  goal: Goal,
+  dot: SmallestDot,
+) -> Bool {
   identical(self, before)
     or (@error < before.error
       and @recipe is some(recipe)
-      and is_keeper(recipe, press, cloth, goal, before.error))
+      and is_keeper(recipe, press, cloth, goal, before.error, dot))
 }
 
 inline fn Goal.is_met(self, cloth: Lab, printed: Lab) -> Bool {
@@ -147,12 +173,13 @@ inline fn Best.try_corners(
   press: Press,
   cloth: Lab,
   goal: Goal,
+  dot: SmallestDot,
 ) {
-  claim @is_no_worse(old self, press, cloth, goal)
+  claim @is_no_worse(old self, press, cloth, goal, dot)
 
   var left = u64(corners)
   while left != 0 {
-    recipe = press.thinned(block.recipe_at(masks.first_set_bit(left)))
+    recipe = press.thinned(block.recipe_at(masks.first_set_bit(left))).cleared(dot)
     left = masks.clear_first_set_bit(left)
     printed = press.predict(recipe)
     error = difference(cloth, printed)
@@ -180,6 +207,15 @@ inline fn Cut.take_part(edit self, to_beat: F32) -> Block? {
 
 inline fn is_high(corner: Lane, ink: Int) -> Bool { ((corner >> ink) & 1) == 1 }
 
+inline fn Block.whole(ink_limit: InkLimit, floors: [Percent; 4]) -> Block {
+  var high: [Percent; 4] = [0; 4]
+  for ink in 0..4 {
+    if floors[ink] <= ink_limit { high[ink] = min(ink_limit, 100) }
+  }
+
+  Block { low: [0; 4], high }
+}
+
 inline fn Block.amount(self, corner: Lane, ink: Int) -> Percent {
   if is_high(corner, ink) { @high[ink] } else { @low[ink] }
 }
@@ -203,7 +239,8 @@ inline fn Block.has_inside(self, press: Press) -> Bool {
 }
 
 // Cutting by coverage leaves a leap in a curve between the halves, where no part has to span it.
-inline fn Block.halves(self, press: Press) -> Halves {
+// The amounts under a floor are left there too.
+inline fn Block.halves(self, press: Press, floors: [Percent; 4]) -> Halves {
   var lower = self, upper = self
   for ink in 0..4 {
     ends = @low[ink] + @high[ink]
@@ -212,6 +249,9 @@ inline fn Block.halves(self, press: Press) -> Halves {
     } else {
       press.curves[ink].around_middle(@low[ink], @high[ink])
     }
+
+    if lower.high[ink] < floors[ink] { lower.high[ink] = 0 }
+    if 0 < upper.low[ink] < floors[ink] { upper.low[ink] = floors[ink] }
   }
 
   Halves { lower, upper }

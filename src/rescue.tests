@@ -1,4 +1,6 @@
-import ./samples { Dots, Paper, lab, odd_press, press_for, random_colors, recipe, tinted_press }
+import ./samples {
+  Dots, Paper, fits_plate, lab, odd_press, press_for, random_colors, recipe, tinted_press,
+}
 
 fn error_of(press: Press, cloth: Lab, inks: Recipe) -> F64 {
   difference(cloth, press.predict(inks))
@@ -11,6 +13,7 @@ fn least_kept_error(press: Press, cloth: Lab) -> F64 {
     for m in 0..=press.ink_limit - c {
       for y in 0..=press.ink_limit - c - m {
         for k in 0..=press.ink_limit - c - m - y {
+          if not fits_plate(press, recipe(c, m, y, k)) { continue }
           printed = press.predict(recipe(c, m, y, k))
           if samples.keeps_color(cloth, printed) { least = min(least, difference(cloth, printed)) }
         }
@@ -26,22 +29,25 @@ type TightLimit = Int where 0 <= it <= 9
 test "under a tight limit, a close recipe is found exactly if any keeps the color" (
   paper: Paper,
   limit: TightLimit,
+  smallest: SmallestDot,
   dots: Dots,
   seed: Int,
 ) {
+  dot = each(1, smallest)
   press = each(
-    press_for(paper, limit),
-    odd_press(seed ^ 1, limit),
-    tinted_press(paper, limit, dots, seed),
+    press_for(paper, limit, dot),
+    odd_press(seed ^ 1, limit, dot),
+    tinted_press(paper, limit, dots, seed, dot),
   )
 
   // Around three times the paper's chroma, some recipes keep the color and some don't.
   (bare, shade) = (press.swatches[0], random_colors(seed, 1)[0])
   cloth = lab(shade.l, 3.0 * bare.a + shade.a / 4.0, 3.0 * bare.b + shade.b / 4.0)
   least = least_kept_error(press, cloth)
-  found = search(press, cloth, :kept_color, 1000.0)
+  found = search(press, cloth, :kept_color, 1000.0, dot)
   expect (found is none) == (least == F64.infinity())
   if found is some(inks) {
+    expect fits_plate(press, inks)
     expect inks.total() <= limit and samples.keeps_color(cloth, press.predict(inks))
     expect error_of(press, cloth, inks) < least + 1.5 and press.thinned(inks) == inks
   }
@@ -98,4 +104,23 @@ test "a color is reached if any recipe is three quarters inside the allowed diff
   allowed = error_of(press, cloth, rival) + 0.75
   inks = within(press, cloth, allowed) else panic("no recipe was found")
   expect error_of(press, cloth, inks) <= allowed and inks.total() <= press.ink_limit
+}
+
+test "so it is with a smallest dot, by a recipe that has no small dots" (
+  paper: Paper,
+  dots: Dots,
+  drawn: Recipe,
+  dot: SmallestDot,
+  seed: Int,
+) {
+  limit = drawn.total()
+  press = each(press_for(paper, limit, dot), tinted_press(paper, limit, dots, seed, dot))
+  rival = press.thinned(drawn).cleared(dot)
+  cloth = press.predict(drawn)
+  allowed = error_of(press, cloth, rival) + 0.75
+  if dot == 1 and press.guide.is_straight { return }  // That's left to the local search.
+  inks = within(press, cloth, allowed, dot) else panic("no recipe was found")
+  expect error_of(press, cloth, inks) <= allowed
+    and inks.total() <= limit
+    and fits_plate(press, inks)
 }

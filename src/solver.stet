@@ -72,7 +72,7 @@ inline fn finish(edit found: Match, press: Press, fabric: Fabric, allowed: Toler
   if press.smallest_dot > 1
       and fabric.locked is none
       and found.recipe.has_dots_under(press.smallest_dot) {
-    found.recipe = plate.recipe_for(press, usual)
+    found.recipe = plate.recipe_for(press, fabric.color, allowed, usual)
     found.measure(press, fabric.color, allowed)
   }
 }
