@@ -359,3 +359,28 @@ test "an amount that covers no more than a dot that's too small isn't used eithe
   found = match_for(press, cloth)
   expect fits_plate(press, found.recipe) and (found.recipe.black == 0 or found.recipe.black > last)
 }
+
+test "a fabric in the gap under the smallest dot gets the closer side of it" {
+  (press, gray) = (press_for(:coated, 300, smallest_dot: 10), lab(91.0, 0.0, -2.0))
+  white = match_for(press, lab(95.0, 0.0, -2.0))
+  expect white.recipe == recipe(0, 0, 0, 0) and not white.is_flagged
+  expect match_for(press_for(:coated, 300), gray).recipe == recipe(0, 0, 0, 5)
+  found = match_for(press, gray)
+  expect fits_plate(press, found.recipe) and found.is_flagged and found.error.is_near(3.95, 0.051)
+}
+
+test "other inks move to make up for a small dot, even if clearing it wouldn't be flagged" {
+  (press, blush) = (press_for(:coated, 300, smallest_dot: 3), lab(84.1, 13.3, 7.2))
+  expect 1.0 < difference(blush, press.predict(recipe(0, 19, 11, 0))) <= 2.0
+  expect match_for(press, blush).error < 1.0
+}
+
+test "a fabric that loses its small dots isn't left dull when that gains it no hue" {
+  (paper, dot, cloth, rival) = each(
+    (Paper.coated, 10, lab(92.7, -4.8, -3.9), recipe(10, 0, 0, 0)),
+    (Paper.coated, 10, lab(92.3, 1.1, 3.5), recipe(0, 0, 10, 0)),
+    (Paper.lightweight, 5, lab(95.9, 40.2, -46.1), recipe(7, 5, 0, 0)),
+  )
+  press = press_for(paper, 240, dot)
+  expect match_for(press, cloth).error < difference(cloth, press.predict(rival)) + 1.5
+}

@@ -1,10 +1,11 @@
 // Runs a season's fabrics as a caller would, and prints the time that each call took. Its
 // arguments are the number of rounds and, to try another load, one of the names in `Load`. A name
-// from `Dots` after that gives the presses tints.
+// from `Dots` after that gives the presses tints, or `none` doesn't, and a number after that is
+// their smallest dot.
 
 import random
 
-import inkmatch { Fabric, Match, Pair, Press }
+import inkmatch { Fabric, Match, Pair, Press, SmallestDot }
 
 import ../src/samples { Dots, Paper, press_for, recipe, season_color, tinted_press }
 
@@ -18,12 +19,12 @@ table Load  | library: Size | issue: Size | within: F64 {
   exact     | 20_000        | 300         | 0.0
 }
 
-fn presses_for(load: Load, dots: Dots?) -> List<Press> {
+fn presses_for(load: Load, dots: Dots?, smallest_dot: SmallestDot) -> List<Press> {
   papers_for(load).map(((paper, limit)) => {
     if dots is some(kind) {
-      tinted_press(paper, limit, kind, limit)
+      tinted_press(paper, limit, kind, limit, smallest_dot)
     } else {
-      press_for(paper, limit)
+      press_for(paper, limit, smallest_dot)
     }
   })
 }
@@ -67,8 +68,11 @@ fn main() {
   rounds = args.get(0)?.to_int() else 500
   load = Load.from_name(args.get(1) else "season") else panic("there's no such load")
   jobs = [fabrics_of(1, load.library), fabrics_of(2, load.issue)]
-  dots = args.get(2).map(name => Dots.from_name(name) else panic("there are no such dots"))
-  presses = presses_for(load, dots)
+  kind = args.get(2) else "none"
+  dots = Dots.from_name(kind)
+  if dots is none and kind != "none" { panic("there are no such dots") }
+  smallest_dot = (args.get(3) else "1").to_int() else panic("the smallest dot isn't a number")
+  presses = presses_for(load, dots, smallest_dot)
 
   var matching = [0s; 2], pairing = [0s; 2], reported = 0
   for round in 0..rounds {

@@ -5,14 +5,16 @@
 // Most of a step is one long chain of operations that wait for each other. So a step is split into
 // short stages, and each stage runs for several batches in a row, which the processor overlaps.
 
-part proofs/lanes
+part proofs/lanes, refit
 
+import masks
 import cpu/simd
 
 import ./color { Lab }
 import ./guide { Guide, straight }
 import ./plain { Equations, Ink }
-import ./press { InkLimit, Press, Recipe }
+import ./press { InkLimit, Percent, Press, Recipe }
+import ./rescue
 import ./rows { Lane, Row, row_at, width, zeros }
 import ./tuning
 
@@ -27,7 +29,7 @@ type Colors = [[F32; group_size]; 3]
 type Wholes = [i32; width]
 
 // The press's L, a and b, as polynomials in the four percentages of coverage.
-type Model = [[F32; 16]; 3]
+pub type Model = [[F32; 16]; 3]
 
 // Each lane's miss in lightness, along its hue and across it, as polynomials like those, and what
 // turns the second of them into the error of having gone past gray. The lanes only differ in
@@ -255,7 +257,7 @@ inline fn begin(
   }
 }
 
-fn model_of(press: Press) -> Model {
+pub fn model_of(press: Press) -> Model {
   claim identical(result, plain.model_of(press))
 
   var exact = [[0.0; 16]; 3]

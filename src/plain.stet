@@ -55,7 +55,7 @@ pub fn attempt_count(guide: Guide) -> Int {
 pub fn recipe_for(press: Press, target: Lab, allowed: Tolerance) -> Recipe {
   first = with_any_dots(press, target, allowed)
   if not first.has_dots_under(press.smallest_dot) { return first }
-  plate.recipe_for(press, target, allowed, usual_recipe(press, target, allowed))
+  plate.recipe_for(press, model_of(press), target, allowed, usual_recipe(press, target, allowed))
 }
 
 // The choice for a plate that holds every dot: the usual recipe, unless that would be flagged and

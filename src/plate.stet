@@ -1,19 +1,63 @@
-// Replaces a recipe that has dots that are too small for the plate.
+// Replaces a recipe that has dots that are too small for the plate, by one that's chosen in the
+// same way from the recipes that have none. Both solvers call this, for one color at a time.
 
-import ./color { Lab, Tolerance, difference }
+import ./color { Lab, Tolerance, difference, hue_angle }
+import ./lanes { Model }
+import ./plain
 import ./press { Press, Recipe }
 import ./rescue
+import ./tuning
 
-// `usual` is the fabric's usual recipe on a plate that holds every dot.
-pub fn recipe_for(press: Press, cloth: Lab, allowed: Tolerance, usual: Recipe) -> Recipe {
-  fitted = usual_recipe(press, cloth, allowed, usual)
-  printed = press.predict(fitted)
-  if difference(cloth, printed) <= allowed { return fitted }
-  rescue.recipe_for(press, cloth, printed, press.smallest_dot) else fitted
+type Print { recipe: Recipe, color: Lab, error: F64 }
+
+// `start` is the fabric's usual recipe on a plate that holds every dot.
+pub fn recipe_for(
+  press: Press,
+  model: Model,
+  cloth: Lab,
+  allowed: Tolerance,
+  start: Recipe,
+) -> Recipe {
+  usual = usual_print(press, model, cloth, allowed, start)
+  if usual.error <= allowed { return usual.recipe }
+  rescue.recipe_for(press, cloth, usual.color, press.smallest_dot) else usual.recipe
 }
 
-pub fn usual_recipe(press: Press, cloth: Lab, allowed: Tolerance, usual: Recipe) -> Recipe {
-  cleared = usual.cleared(press.smallest_dot)
-  if difference(cloth, press.predict(cleared)) <= allowed { return cleared }
-  rescue.within(press, cloth, allowed, press.smallest_dot) else cleared
+// The recipe that favors hue, unless that would be flagged and should give way to the closest one.
+fn usual_print(press: Press, model: Model, cloth: Lab, allowed: Tolerance, start: Recipe) -> Print {
+  dot = press.smallest_dot
+  if not start.has_dots_under(dot) { return Print.of(start, press, cloth) }
+  var favored =
+    Print.of(lanes.refitted(press, model, cloth, tuning.hue_weight, start), press, cloth)
+  if favored.error <= min(allowed, tuning.near_error) { return favored }
+
+  // A color that was flagged with every dot to choose from is out of reach with fewer.
+  was_reached = Print.of(start, press, cloth).error <= allowed
+  if not was_reached and hue_angle(cloth, favored.color) < tuning.true_hue { return favored }
+
+  closest = Print.of(lanes.refitted(press, model, cloth, 1.0, start), press, cloth)
+  if may_be_beaten(favored, closest, cloth)
+      and rescue.closer(press, cloth, favored.color, dot) is some(recipe) {
+    favored = Print.of(recipe, press, cloth)
+  }
+
+  if favored.error <= allowed { return favored }
+  if closest.error <= allowed { return closest }
+  if was_reached and rescue.within(press, cloth, allowed, dot) is some(recipe) {
+    return Print.of(recipe, press, cloth)
+  }
+
+  if plain.is_drained(cloth, favored.color, closest.color) { closest } else { favored }
+}
+
+// A dull print is near the line of any hue. So when the amounts that had the hue are too small,
+// favoring it can pick a dull one, although another is clearly closer and as true in hue.
+fn may_be_beaten(favored: Print, closest: Print, cloth: Lab) -> Bool {
+  favored.error - closest.error > tuning.hue_price
+    or (favored.error > tuning.far_error and plain.has_lost_hue(cloth, favored.color))
+}
+
+inline fn Print.of(recipe: Recipe, press: Press, cloth: Lab) -> Print {
+  printed = press.predict(recipe)
+  Print { recipe, color: printed, error: difference(cloth, printed) }
 }

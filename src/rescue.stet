@@ -1,6 +1,7 @@
 // Looks for a recipe that keeps a fabric's color, for a fabric that would print washed out, or for
-// one that's within the allowed difference, for a fabric that tints or small dots would leave
-// flagged. Each search only counts the recipes that have no dots under `dot`.
+// one that's within the allowed difference, for a fabric that tints or the smallest dot would leave
+// flagged. For a fabric that has lost its small dots, it also looks for one that's closer and as
+// true in hue. Each search only counts the recipes that have no dots under `dot`.
 //
 // Such recipes can be few and far apart, so a search that slides downhill misses some. This one
 // halves each ink's coverage, which cuts a block of recipes into 16 parts, one for each lane. It
@@ -11,7 +12,8 @@
 import masks
 
 import ./color {
-  Lab, Tolerance, chroma_scale, difference, hue_scale, keeps_color, kept_chroma, kept_hue,
+  Lab, Tolerance, chroma_scale, difference, hue_angle, hue_scale, keeps_color, kept_chroma,
+  kept_hue,
 }
 import ./plain { Ink }
 import ./press { InkLimit, Percent, Press, Recipe, SmallestDot }
@@ -22,12 +24,12 @@ import ./tuning
 // has been measured in F64s.
 const doubt: F32 = 0.002
 
-const hue_cos = F32(kept_hue.to_radians().cos())
-const hue_tan = F32(kept_hue.to_radians().tan())
+const kept_cos = F32(kept_hue.to_radians().cos())
+const kept_tan = F32(kept_hue.to_radians().tan())
 
 // The recipes whose amounts are all from `low` to `high`. A corner's number has a bit for each ink
 // that's high, and so does that of the part around it. No corner is between 0 and an ink's floor.
-type Block { low: [Percent; 4], high: [Percent; 4] }
+pub data Block { low: [Percent; 4], high: [Percent; 4] }
 
 // The parts of a block in which every ink is low, and in which every ink is high.
 type Halves { lower: Block, upper: Block }
@@ -46,15 +48,18 @@ type View {
   to_beat: F32,
   chroma: F32,
   least_chroma: F32,
+  hue_cos: F32,
+  hue_tan: F32,
   chroma_weight: F32,
   hue_weight: F32,
 }
 
 // What a recipe has to do, besides being close. A search settles for one that's `slack` further off
 // than the closest.
-table Goal   | slack: F64 {
-  kept_color | tuning.rescue_slack
-  any_color  | tuning.reach_slack
+type Goal = kept_color | any_color | as_true_as(Lab)
+
+inline fn Goal.slack(self) -> F64 {
+  if self is :any_color { tuning.reach_slack } else { tuning.rescue_slack }
 }
 
 type Best { recipe: Recipe?, error: F64 }
@@ -80,6 +85,12 @@ pub fn recipe_for(press: Press, cloth: Lab, printed: Lab, dot: SmallestDot = 1) 
 pub fn within(press: Press, cloth: Lab, allowed: Tolerance, dot: SmallestDot = 1) -> Recipe? {
   if press.guide.is_straight and dot == 1 { return none }
   search(press, cloth, :any_color, allowed, dot)
+}
+
+// A recipe that's closer than `printed`, and as true in hue. One that's washed out doesn't count
+// against one that keeps the color, and nor does one whose hue is too far off to keep it.
+pub fn closer(press: Press, cloth: Lab, printed: Lab, dot: SmallestDot) -> Recipe? {
+  search(press, cloth, :as_true_as(printed), difference(cloth, printed), dot)
 }
 
 // Finds a recipe that meets the goal and is off by less than `most_error`. Unless it runs out of
@@ -120,7 +131,7 @@ simd fn search(
     }
 
     if cuts.is_empty() { break }
-    next = cuts[cuts.size - 1].take_part(F32(best.error - goal.slack))
+    next = cuts[cuts.size - 1].take_part(F32(best.error - goal.slack()))
     if next is none { cuts.pop() }
   }
 
@@ -163,7 +174,12 @@ spec fn Best.is_no_worse(
 }
 
 inline fn Goal.is_met(self, cloth: Lab, printed: Lab) -> Bool {
-  self is :any_color or keeps_color(cloth, printed)
+  match self {
+    :kept_color => keeps_color(cloth, printed)
+    :any_color => true
+    :as_true_as(other) => hue_angle(cloth, printed) <= min(hue_angle(cloth, other), kept_hue)
+      and (keeps_color(cloth, printed) or not keeps_color(cloth, other))
+  }
 }
 
 inline fn Best.try_corners(
@@ -205,7 +221,7 @@ inline fn Cut.take_part(edit self, to_beat: F32) -> Block? {
   none
 }
 
-inline fn is_high(corner: Lane, ink: Int) -> Bool { ((corner >> ink) & 1) == 1 }
+pub inline fn is_high(corner: Lane, ink: Int) -> Bool { ((corner >> ink) & 1) == 1 }
 
 inline fn Block.whole(ink_limit: InkLimit, floors: [Percent; 4]) -> Block {
   var high: [Percent; 4] = [0; 4]
@@ -220,7 +236,7 @@ inline fn Block.amount(self, corner: Lane, ink: Int) -> Percent {
   if is_high(corner, ink) { @high[ink] } else { @low[ink] }
 }
 
-inline fn Block.recipe_at(self, corner: Lane) -> Recipe {
+pub inline fn Block.recipe_at(self, corner: Lane) -> Recipe {
   Recipe {
     cyan: @amount(corner, 0),
     magenta: @amount(corner, 1),
@@ -294,13 +310,22 @@ inline fn View.of(press: Press, cloth: Lab, goal: Goal, most_error: F64) -> View
     }
   }
 
+  var least_chroma = kept_chroma(cloth), hue_cos = kept_cos, hue_tan = kept_tan
+  if goal is :as_true_as(other) {
+    widest = min(hue_angle(cloth, other), kept_hue).to_radians()
+    (hue_cos, hue_tan) = (F32(widest.cos()), F32(widest.tan()))
+    if not keeps_color(cloth, other) { least_chroma = 0.0 }
+  }
+
   View {
     polynomials,
     ink_limit: F32(press.ink_limit),
     takes_any_color: goal is :any_color,
-    to_beat: F32(most_error - goal.slack),
+    to_beat: F32(most_error - goal.slack()),
     chroma: F32(chroma),
-    least_chroma: F32(kept_chroma(cloth)) - doubt,
+    least_chroma: F32(least_chroma) - doubt,
+    hue_cos,
+    hue_tan,
     chroma_weight: F32(1.0 / (chroma_scale(chroma) * chroma_scale(chroma))),
     hue_weight: F32(1.0 / (hue_scale(chroma) * hue_scale(chroma))),
   }
@@ -315,7 +340,7 @@ inline fn View.hopeful_corners(self, press: Press, block: Block, to_beat: F32) -
     chroma = (u * u + v * v).sqrt()
     (duller, hue_squared) = (@chroma - chroma, 2.0 * @chroma * (chroma - u))
     (l * l + @chroma_weight * duller * duller + @hue_weight * hue_squared < to_beat * to_beat)
-      & (@takes_any_color | ((chroma >= @least_chroma) & (v.abs() <= u * hue_tan + doubt)))
+      & (@takes_any_color | ((chroma >= @least_chroma) & (v.abs() <= u * @hue_tan + doubt)))
       & @is_within_limit(amounts, lane)
   })
 }
@@ -343,8 +368,8 @@ inline fn View.least_errors(self, press: Press, halves: Halves) -> Row {
       floor[lane] = smaller(floor[lane], height)
       most[0][lane] = larger(most[0][lane], u.mul_add(u, v * v))
       most[1][lane] = larger(most[1][lane], u)
-      most[2][lane] = larger(most[2][lane], u.mul_add(hue_tan, v))
-      most[3][lane] = larger(most[3][lane], u.mul_add(hue_tan, -v))
+      most[2][lane] = larger(most[2][lane], u.mul_add(@hue_tan, v))
+      most[3][lane] = larger(most[3][lane], u.mul_add(@hue_tan, -v))
     }
   }
 
@@ -353,7 +378,7 @@ inline fn View.least_errors(self, press: Press, halves: Halves) -> Row {
   var least_errors = zeros
   for lane in 0..width {
     may_keep_color = (most[0][lane] >= @least_chroma * @least_chroma)
-      & (most[1][lane] >= @least_chroma * hue_cos)
+      & (most[1][lane] >= @least_chroma * @hue_cos)
       & (most[2][lane] >= -doubt)
       & (most[3][lane] >= -doubt)
     may_do = (@takes_any_color | may_keep_color)
@@ -403,7 +428,7 @@ inline fn View.is_within_limit(self, amounts: [Row; 4], lane: Lane) -> Bool {
 }
 
 // Each lane gets, for each ink, the value of its amount at the corner with that lane's number.
-inline fn by_lane(
+pub inline fn by_lane(
   low: [Percent; 4],
   high: [Percent; 4],
   value: fn(Ink, Percent) -> F32,
@@ -419,7 +444,7 @@ inline fn by_lane(
   values
 }
 
-inline fn percents_by_lane(press: Press, low: [Percent; 4], high: [Percent; 4]) -> [Row; 4] {
+pub inline fn percents_by_lane(press: Press, low: [Percent; 4], high: [Percent; 4]) -> [Row; 4] {
   by_lane(low, high, (ink, amount) => F32(press.curves[ink].percents[amount]))
 }
 
@@ -444,7 +469,7 @@ inline fn with_cm(terms: [F32; 16], at: Int, c: F32, m: F32) -> F32 {
   terms[at + 3].mul_add(c, terms[at + 2]).mul_add(m, terms[at + 1].mul_add(c, terms[at]))
 }
 
-inline fn lowest(row: Row) -> F32 {
+pub inline fn lowest(row: Row) -> F32 {
   var of_two = [F32(0); 8], of_four = [F32(0); 8], of_eight = [F32(0); 8]
   for i in 0..8 { of_two[i] = smaller(row[i], row[i + 8]) }
   for i in 0..8 { of_four[i] = smaller(of_two[i], of_two[i ^ 4]) }

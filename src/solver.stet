@@ -7,7 +7,7 @@ part proofs/solver
 import ./color { Lab, Tolerance, difference }
 import ./curve { Areas }
 import ./gamut
-import ./lanes
+import ./lanes { Model }
 import ./plain
 import ./plate
 import ./press { Press, Recipe, mix }
@@ -60,10 +60,17 @@ pub fn solve(press: Press, fabrics: [Fabric], allowed: Tolerance, edit matches: 
   claim every at, found in matches { is_answer(found, press, fabrics[at], allowed) }
 
   solve_as_usual(press, fabrics, allowed, edit matches)
-  for at, fabric in fabrics { finish(edit matches[at], press, fabric, allowed) }
+  model = lanes.model_of(press)
+  for at, fabric in fabrics { finish(edit matches[at], press, model, fabric, allowed) }
 }
 
-inline fn finish(edit found: Match, press: Press, fabric: Fabric, allowed: Tolerance) {
+inline fn finish(
+  edit found: Match,
+  press: Press,
+  model: Model,
+  fabric: Fabric,
+  allowed: Tolerance,
+) {
   proved require is_usual(found, press, fabric, allowed)
   claim is_answer(found, press, fabric, allowed)
 
@@ -72,7 +79,7 @@ inline fn finish(edit found: Match, press: Press, fabric: Fabric, allowed: Toler
   if press.smallest_dot > 1
       and fabric.locked is none
       and found.recipe.has_dots_under(press.smallest_dot) {
-    found.recipe = plate.recipe_for(press, fabric.color, allowed, usual)
+    found.recipe = plate.recipe_for(press, model, fabric.color, allowed, usual)
     found.measure(press, fabric.color, allowed)
   }
 }

@@ -75,3 +75,26 @@ pub const reach_slack = 0.7
 // A rescue gives up after this many steps. On the sample presses it typically takes 12, and has
 // taken 600. On presses whose inks mix like no real ones, it has taken 4,000.
 pub const rescue_steps = 20_000
+
+// A refit takes this many steps, or stops once a squared miss is this small before rounding.
+pub const refit_steps = 3
+pub const refit_enough: F32 = 0.1
+
+// Its walls' stiffness and its damping, for each unit of the miss.
+pub const refit_stiffness: F32 = 100.0
+pub const refit_damping: F32 = 0.001
+
+// It takes this much pull to draw an amount away from a wall.
+pub const least_pull: F32 = 0.01
+
+// A recipe that's clearly closer and as true in hue isn't looked for if a refit is off by no more
+// than this, or if its hue is within this many degrees.
+pub const near_error = 2.0
+pub const true_hue = 2.0
+
+// Nor is one if favoring hue cost no more than this. It has to be under 1.5, less some rounding.
+pub const hue_price = 1.2
+
+// The searches measure hue as a distance, and CIE94 as an angle. Past this error they can disagree
+// on which recipe is closest.
+pub const far_error = 10.0

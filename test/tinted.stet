@@ -33,7 +33,7 @@ fn errors_on(dots: Dots, seed: Int) -> List<F64> {
 }
 
 // Many amounts are 0, small or 100.
-fn drawn_recipe(edit rng: random.Rng, limit: Int, is_full: Bool) -> Recipe {
+pub fn drawn_recipe(edit rng: random.Rng, limit: Int, is_full: Bool) -> Recipe {
   var amounts = [0; 4], order = [0, 1, 2, 3], left = limit
   rng.shuffle(edit order)
   for ink in order {
