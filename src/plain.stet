@@ -58,6 +58,13 @@ pub fn recipe_for(press: Press, target: Lab, allowed: Tolerance) -> Recipe {
   plate.recipe_for(press, model_of(press), target, allowed, usual_recipe(press, target, allowed))
 }
 
+// The recipe that `recipe_for` returns unless it keeps a color that would be washed out.
+pub fn usual_on_plate(press: Press, target: Lab, allowed: Tolerance) -> Recipe {
+  usual = usual_recipe(press, target, allowed)
+  if not with_any_dots(press, target, allowed).has_dots_under(press.smallest_dot) { return usual }
+  plate.usual_recipe(press, model_of(press), target, allowed, usual)
+}
+
 // The choice for a plate that holds every dot: the usual recipe, unless that would be flagged and
 // washed out, and the color can be kept for a little more error.
 pub fn with_any_dots(press: Press, target: Lab, allowed: Tolerance) -> Recipe {

@@ -23,6 +23,17 @@ pub fn recipe_for(
   rescue.recipe_for(press, cloth, usual.color, press.smallest_dot) else usual.recipe
 }
 
+// What `recipe_for` returns unless it keeps a color that would be washed out.
+pub fn usual_recipe(
+  press: Press,
+  model: Model,
+  cloth: Lab,
+  allowed: Tolerance,
+  start: Recipe,
+) -> Recipe {
+  usual_print(press, model, cloth, allowed, start).recipe
+}
+
 // The recipe that favors hue, unless that would be flagged and should give way to the closest one.
 fn usual_print(press: Press, model: Model, cloth: Lab, allowed: Tolerance, start: Recipe) -> Print {
   dot = press.smallest_dot

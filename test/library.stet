@@ -3,11 +3,12 @@
 
 import inkmatch { Fabric, Press }
 
-import ../src/samples { press_for, random_colors, recipe, strip, swatches_for }
+import ../src/samples { fits_plate, press_for, random_colors, recipe, strip, swatches_for }
 
 fn main() {
   check(press_for(:coated, 280))
   check(Press.with_tints(swatches_for(:coated), 280, strip))
+  check(Press.with_tints(swatches_for(:coated), 280, strip, smallest_dot: 5))
 }
 
 fn check(press: Press) {
@@ -26,6 +27,7 @@ fn check(press: Press) {
     }
 
     if at % 1000 == 0 and inks != brand { panic("a locked recipe was changed") }
+    if not fits_plate(press, inks) { panic("a dot is too small for the plate") }
     error = inkmatch.difference(colors[at], press.predict(inks))
     if found.error != error or found.is_flagged != (error > 2.0) { panic("a miss is misreported") }
   }

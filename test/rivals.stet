@@ -42,9 +42,14 @@ pub fn fabric_colors(seed: Int) -> List<Lab> {
 }
 
 pub fn rivals_on(press: Press, step: Int) -> List<Rival> {
+  rivals_from(press, List.filled_by(11, n => step * n))
+}
+
+// Every recipe that's made of these 11 amounts.
+pub fn rivals_from(press: Press, amounts: [Int]) -> List<Rival> {
   List
     .filled_by(11.pow(4), n => [n % 11, n / 11 % 11, n / 121 % 11, n / 1331])
-    .map(([c, m, y, k]) => recipe(step * c, step * m, step * y, step * k))
+    .map(([c, m, y, k]) => recipe(amounts[c], amounts[m], amounts[y], amounts[k]))
     .filter(inks => inks.total() <= press.ink_limit)
     .map(inks => Rival { inks, printed: press.predict(inks) })
 }
@@ -124,7 +129,8 @@ pub fn poor_rescues(press: Press, rivals: [Rival], colors: [Lab]) -> List<Text> 
   matches = matches_for(press, colors)
   parallel
     .filled_by(colors.size, at => {
-      (color, found, usual) = (colors[at], matches[at], plain.usual_recipe(press, colors[at], 2.0))
+      (color, found, usual) =
+        (colors[at], matches[at], plain.usual_on_plate(press, colors[at], 2.0))
       if found.recipe == usual { return none }
       cost = found.error - difference(color, press.predict(usual))
       if cost > 5.0 or not keeps_color(color, found.printed) {
@@ -147,7 +153,7 @@ fn keeper_within(rivals: [Rival], color: Lab, most_error: F64) -> Recipe? {
     .map(rival => rival.inks)
 }
 
-fn matches_for(press: Press, colors: [Lab]) -> List<Match> {
+pub fn matches_for(press: Press, colors: [Lab]) -> List<Match> {
   inkmatch.match_fabrics(press, colors.map(color => Fabric { color })) catch _ {
     panic("a sample color isn't measurable")
   }

@@ -55,7 +55,7 @@ fn problems_on(dots: Dots?, seed: Int) -> List<Text> {
 }
 
 // Clears each amount that's too small, or that covers no more than one that is.
-fn usable(press: Press, inks: Recipe) -> Recipe {
+pub fn usable(press: Press, inks: Recipe) -> Recipe {
   var amounts = [inks.cyan, inks.magenta, inks.yellow, inks.black]
   for at, ink in inkmatch.Ink.all {
     if press.coverage(ink, amounts[at]) <= press.coverage(ink, press.smallest_dot - 1) {
