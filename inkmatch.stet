@@ -73,6 +73,23 @@ pub fn match_fabrics(press: Press, fabrics: [Fabric], allowed: Tolerance = 2.0) 
     }
   }
 
+  // Unless it's locked, a recipe never has a dot that's too small for the plate.
+  claim if succeeds {
+    every at, fabric in fabrics {
+      if fabric.locked is none { has_no_small_dots(result[at].recipe, press.smallest_dot) }
+    }
+  }
+
+  // A fabric only gives up the recipe that a plate with every dot would give it for a small dot.
+  claim if succeeds {
+    every at, fabric in fabrics {
+      first = plain.with_any_dots(press, fabric.color, allowed)
+      if fabric.locked is none and has_no_small_dots(first, press.smallest_dot) {
+        result[at].recipe == first
+      }
+    }
+  }
+
   // A locked recipe is never changed.
   claim if succeeds {
     every at, fabric in fabrics {
@@ -188,10 +205,16 @@ spec fn ink_in(recipe: Recipe) -> Int {
   recipe.cyan + recipe.magenta + recipe.yellow + recipe.black
 }
 
+spec fn has_no_small_dots(recipe: Recipe, smallest_dot: Int) -> Bool {
+  [recipe.cyan, recipe.magenta, recipe.yellow, recipe.black].all(
+    amount => amount == 0 or amount >= smallest_dot
+  )
+}
+
 // Only a flagged, colorful and washed-out fabric loses its usual recipe, and then it keeps its
 // color.
 spec fn is_usual_or_rescued(recipe: Recipe, press: Press, cloth: Lab, allowed: Tolerance) -> Bool {
-  usual = plain.usual_recipe(press, cloth, allowed)
+  usual = plain.usual_on_plate(press, cloth, allowed)
   (before, after) = (press.predict(usual), press.predict(recipe))
   recipe == usual
     or (not (difference(cloth, before) <= allowed)

@@ -53,6 +53,15 @@ pub fn attempt_count(guide: Guide) -> Int {
 
 // The whole choice for one color, with no shortcut.
 pub fn recipe_for(press: Press, target: Lab, allowed: Tolerance) -> Recipe {
+  claim press.accepts(result)
+  claim rescue.is_usual_or_kept(
+    result,
+    usual_on_plate(press, target, allowed),
+    press,
+    target,
+    allowed,
+  )
+
   first = with_any_dots(press, target, allowed)
   if not first.has_dots_under(press.smallest_dot) { return first }
   plate.recipe_for(press, model_of(press), target, allowed, usual_recipe(press, target, allowed))
@@ -68,6 +77,14 @@ pub fn usual_on_plate(press: Press, target: Lab, allowed: Tolerance) -> Recipe {
 // The choice for a plate that holds every dot: the usual recipe, unless that would be flagged and
 // washed out, and the color can be kept for a little more error.
 pub fn with_any_dots(press: Press, target: Lab, allowed: Tolerance) -> Recipe {
+  claim rescue.is_usual_or_kept(
+    result,
+    usual_recipe(press, target, allowed),
+    press,
+    target,
+    allowed,
+  )
+
   usual = usual_recipe(press, target, allowed)
   printed = press.predict(usual)
   if difference(target, printed) <= allowed { return usual }

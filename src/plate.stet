@@ -18,6 +18,15 @@ pub fn recipe_for(
   allowed: Tolerance,
   start: Recipe,
 ) -> Recipe {
+  claim if start.total() <= press.ink_limit and press.wastes_no_ink(start) { press.accepts(result) }
+  claim rescue.is_usual_or_kept(
+    result,
+    usual_recipe(press, model, cloth, allowed, start),
+    press,
+    cloth,
+    allowed,
+  )
+
   usual = usual_print(press, model, cloth, allowed, start)
   if usual.error <= allowed { return usual.recipe }
   rescue.recipe_for(press, cloth, usual.color, press.smallest_dot) else usual.recipe
@@ -36,6 +45,12 @@ pub fn usual_recipe(
 
 // The recipe that favors hue, unless that would be flagged and should give way to the closest one.
 fn usual_print(press: Press, model: Model, cloth: Lab, allowed: Tolerance, start: Recipe) -> Print {
+  claim if start.total() <= press.ink_limit and press.wastes_no_ink(start) {
+    press.accepts(result.recipe)
+  }
+
+  claim identical(result, Print.of(result.recipe, press, cloth))
+
   dot = press.smallest_dot
   if not start.has_dots_under(dot) { return Print.of(start, press, cloth) }
   var favored =

@@ -155,6 +155,13 @@ pub spec fn Press.wastes_no_ink(self, recipe: Recipe) -> Bool {
     and @needs(:black, recipe.black)
 }
 
+// What the press asks of every unlocked recipe.
+internal spec fn Press.accepts(self, recipe: Recipe) -> Bool {
+  recipe.total() <= @ink_limit
+    and @wastes_no_ink(recipe)
+    and not recipe.has_dots_under(@smallest_dot)
+}
+
 spec fn Press.needs(self, ink: Ink, amount: Percent) -> Bool {
   every less in 0..amount { @coverage(ink, less) < @coverage(ink, amount) }
 }

@@ -144,6 +144,23 @@ proof fn price_is_fair(before: F64) {
   }
 }
 
+// The recipe is the usual one, or one that may replace it to keep a washed-out color.
+pub spec fn is_usual_or_kept(
+  recipe: Recipe,
+  usual: Recipe,
+  press: Press,
+  cloth: Lab,
+  allowed: Tolerance,
+) -> Bool {
+  (before, after) = (press.predict(usual), press.predict(recipe))
+  recipe == usual
+    or (not (difference(cloth, before) <= allowed)
+      and cloth.chroma() >= tuning.rescue_chroma
+      and not keeps_color(cloth, before)
+      and keeps_color(cloth, after)
+      and difference(cloth, after) <= difference(cloth, before) + 5.0)
+}
+
 spec fn is_keeper(
   recipe: Recipe,
   press: Press,

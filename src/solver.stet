@@ -72,6 +72,7 @@ inline fn finish(
   allowed: Tolerance,
 ) {
   proved require is_usual(found, press, fabric, allowed)
+  proved require identical(model, plain.model_of(press))
   claim is_answer(found, press, fabric, allowed)
 
   usual = found.recipe
