@@ -10,6 +10,7 @@
 // those are enough to judge a part by.
 
 import masks
+import cpu/simd512
 
 import ./color {
   Lab, Tolerance, chroma_scale, difference, hue_angle, hue_scale, keeps_color, kept_chroma,
@@ -107,6 +108,7 @@ simd fn search(
   claim terminates
   claim if result is some(recipe) { is_keeper(recipe, press, cloth, goal, most_error, dot) }
 
+  simd512.enable()
   view = View.of(press, cloth, goal, most_error)
   var best = Best { recipe: none, error: most_error }, cuts = List<Cut>()
   floors = press.floors(dot)
@@ -125,7 +127,8 @@ simd fn search(
         dot,
       )
       if block.has_inside(press) {
-        halves = block.halves(press, floors)
+        var halves = block.halves(press)
+        if dot > 1 { halves.skip_gaps(floors) }
         cuts.push(Cut { halves, least_errors: view.least_errors(press, halves) })
       }
     }
@@ -272,8 +275,7 @@ inline fn Block.has_inside(self, press: Press) -> Bool {
 }
 
 // Cutting by coverage leaves a leap in a curve between the halves, where no part has to span it.
-// The amounts under a floor are left there too.
-inline fn Block.halves(self, press: Press, floors: [Percent; 4]) -> Halves {
+inline fn Block.halves(self, press: Press) -> Halves {
   var lower = self, upper = self
   for ink in 0..4 {
     ends = @low[ink] + @high[ink]
@@ -282,12 +284,17 @@ inline fn Block.halves(self, press: Press, floors: [Percent; 4]) -> Halves {
     } else {
       press.curves[ink].around_middle(@low[ink], @high[ink])
     }
-
-    if lower.high[ink] < floors[ink] { lower.high[ink] = 0 }
-    if 0 < upper.low[ink] < floors[ink] { upper.low[ink] = floors[ink] }
   }
 
   Halves { lower, upper }
+}
+
+// Leaves the amounts under each ink's floor out of both halves.
+inline fn Halves.skip_gaps(edit self, floors: [Percent; 4]) {
+  for ink in 0..4 {
+    if @lower.high[ink] < floors[ink] { @lower.high[ink] = 0 }
+    if 0 < @upper.low[ink] < floors[ink] { @upper.low[ink] = floors[ink] }
+  }
 }
 
 inline fn Halves.part(self, corner: Lane) -> Block {
