@@ -56,6 +56,9 @@ fn main() {
     "\nWith tints, where 50% of black covers {tinted.coverage(:black, 50).to_fixed(2)}:"
   )
   separate(tinted)
+
+  Console.print("\nWith tints, on a plate that holds no dot under 5%:")
+  separate(Press.with_tints(measured, 300, strip, smallest_dot: 5))
 }
 
 fn separate(press: Press) {

@@ -23,5 +23,15 @@ test "the demo prints what README.md shows" {
     "black velvet    C86 M75 Y39 K100    off by 6.7  FLAGGED",
     "black satin     C88 M73 Y39 K100    off by 1.0",
     "black velvet and black satin would print alike",
+    "",
+    "With tints, on a plate that holds no dot under 5%:",
+    "camel cashmere  C0 M20 Y44 K24      off by 0.4",
+    "blush chiffon   C0 M19 Y11 K0       off by 1.3",
+    "navy crepe      C91 M64 Y0 K61      off by 0.1",
+    "house red       C0 M100 Y80 K5      off by 1.0",
+    "neon orange     C0 M51 Y72 K0       off by 7.4  FLAGGED",
+    "black velvet    C86 M75 Y39 K100    off by 6.7  FLAGGED",
+    "black satin     C88 M73 Y39 K100    off by 1.0",
+    "black velvet and black satin would print alike",
   ]
 }
