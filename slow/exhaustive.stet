@@ -1,4 +1,4 @@
-// Checks the flags against a search of every recipe that the limit allows. Each color is given an
+// Checks the flags against a search of every recipe that the press allows. Each color is given an
 // allowed difference a little over the least that any recipe reaches, and mustn't then be flagged.
 // It also checks that washed-out colors are kept, against every recipe that keeps them.
 
@@ -8,7 +8,7 @@ import inkmatch { Fabric, Lab, Press }
 
 import ../src/plain
 import ../src/samples {
-  Dots, Paper, keeps_color, lab, press_for, random_colors, recipe, tinted_press,
+  Dots, Paper, fits_plate, keeps_color, lab, press_for, random_colors, recipe, tinted_press,
 }
 
 // Rounding accounts for the 0.75. The search measures hue as a straight distance, and CIE94 as an
@@ -23,8 +23,10 @@ fn least_error(press: Press, target: Lab, kept_under: F64? = none) -> F64 {
   for k in 0..=100 {
     for y in 0..=100 {
       for m in 0..=min(100, press.ink_limit - k - y) {
+        if not fits_plate(press, recipe(0, m, y, k)) { continue }
         (from, to) = (press.predict(recipe(0, m, y, k)), press.predict(recipe(100, m, y, k)))
         for c in 0..=min(100, press.ink_limit - k - y - m) {
+          if 0 < c < press.smallest_dot { continue }
           t = press.coverage(:cyan, c)
           l = from.l + t * (to.l - from.l)
           if (l - target.l).abs() >= least { continue }
@@ -46,7 +48,7 @@ fn least_error(press: Press, target: Lab, kept_under: F64? = none) -> F64 {
 fn poor_rescues(name: Str, press: Press, colors: [Lab]) -> Int {
   washed_out = colors
     .flat_map(x => [x, lab(0.4 * x.l, x.a, x.b), lab(85.0 + 0.25 * x.l, x.a, x.b)])
-    .map(target => (target, press.predict(plain.usual_recipe(press, target, 2.0))))
+    .map(target => (target, press.predict(plain.usual_on_plate(press, target, 2.0))))
     .filter(((target, usual)) => {
       inkmatch.difference(target, usual) > 2.0
         and target.chroma() >= 8.0
@@ -107,6 +109,12 @@ fn main() -> u8 {
     for limit in [30, 100, 150, 240, 300] {
       colors = random_colors(limit + Int(paper), 40)
       missed += poor_rescues("{paper} at {limit}%", press_for(paper, limit), colors)
+    }
+
+    for dot in [5, 10] {
+      (name, press) = ("{paper} at 200%, dot {dot}", press_for(paper, 200, dot))
+      missed += needless_flags(name, press, random_colors(dot + Int(paper), 100))
+      missed += poor_rescues(name, press, random_colors(dot + Int(paper), 40))
     }
 
     for dots in Dots.all {
