@@ -2,7 +2,8 @@
 
 ## Open questions
 - **May a locked recipe have a dot that's too small?** It's taken that it may. Rule 2 outranks the ticket, so it comes back as it went in, and is neither refused nor flagged for that.
-- **What if an ink's coverage is flat across the smallest dot?** Say that 3% to 7% all cover the same, and the smallest dot is 5. Rule 9 is kept, so 5 to 7 aren't used either, and that ink starts at 8. A fabric that only those amounts bring within 1.25 can then be flagged. If rule 9 should only count amounts that the plate holds, 5 could be used.
+- **What if an ink's coverage is flat across the smallest dot?** Say that 3% to 7% all cover the same, and the smallest dot is 5. Rule 9 is kept, so 5 to 7 aren't used either, and that ink starts at 8. A fabric that only those amounts bring within 1.25 can then be flagged. Noisy tints often have such a flat, of one or two percent. If rule 9 should only count amounts that the plate holds, 5 could be used.
+- **Does "about three times as long" cover a list of nothing but pastels?** It's taken to be for a season's mix of fabrics. Pastels alone can take 5 times as long with a smallest dot of 5, and 12 times with 10, since none is flagged until all the recipes have been looked through.
 
 ## Rules that must always hold
 1. No recipe puts more ink on the paper than the press allows, and every amount is a whole percentage from 0 to 100. The limit is on the sum of the plate amounts, and never on coverage.
@@ -14,7 +15,7 @@
 7. A flagged fabric isn't left washed out when keeping its color costs 3 or less, and keeping it never costs more than 5.
 8. Keeping colors changes no other fabric's recipe.
 9. More of an ink never covers less, and an unlocked recipe never has an amount whose coverage a smaller one gives.
-10. A press without tints gives exactly the answers that it gave before there were tints.
+10. A press without tints, and with a smallest dot of 1, gives exactly the answers that it gave before there were tints.
 11. An unlocked recipe uses each ink either not at all, or at the smallest dot or more. That goes by the plate amount, and never by coverage.
 12. With a smallest dot of 1, every answer is exactly what it was before there was a smallest dot.
 
@@ -30,7 +31,7 @@
 - The swatches are mixed by coverage. A tint's coverage is how far along the line from the paper to its solid the nearest point is, in plain Lab, held to between 0 and 1. Amount 0 covers 0, 100 covers 1, and coverage runs straight between known amounts.
 - A tint that covers up to 0.02 less than a smaller one of its ink takes the highest coverage among the smaller ones.
 - A tint is refused if (1) its amount is 0, 100 or given twice, (2) its color isn't measurable, (3) its solid is under 1 from the paper, (4) it falls short by more than 0.02, or (5) its predicted color is more than 8 from it. A bad swatch is reported first. Then it goes by cyan, magenta, yellow and black, by the smallest amount, and by that list.
-- On the sample presses, if one more percent never adds over 0.02 of coverage, a color that a recipe within the limit prints exactly isn't flagged at an allowed difference of 2.
+- On the sample presses, if one more percent never adds over 0.02 of coverage, a color that a recipe within the limit and without small dots prints exactly isn't flagged at an allowed difference of 2.
 - A flagged color's recipe needn't be as good with tints that stay flat for tens of percent, or leap, and tints that leap may take more than three times as long.
 - The smallest dot is a whole percentage from 1 to 10, for all four inks, and is 1 unless it's given. One that's out of range is treated as an ink limit is. It changes no coverage, and no recipe's color.
 - A fabric keeps the recipe that a smallest dot of 1 gives it, if that has no amount that's too small. Otherwise small amounts may be cleared or raised, and the other inks may move. Hue is still favored.
@@ -48,5 +49,5 @@
 - Neither color of a pair is the standard, so its difference is CIE94 scaled by the geometric mean of the two chromas.
 - A tint that takes a smaller tint's coverage is predicted at that coverage, for reason 5.
 - A tint that falls short by exactly 0.02 is accepted even if rounding makes that a hair more.
-- With tints, a fabric isn't flagged if some recipe within the limit is 0.75 inside the allowed difference. Its hue isn't favored in a recipe that's only found that way.
+- With tints, or if it has to lose small dots, a fabric isn't flagged if some recipe within the limit and without small dots is 0.75 inside the allowed difference. Its hue isn't favored in a recipe that's only found that way.
 - When a fabric's recipe has to change for its small dots, the rules on hue, washing out and flags only count recipes that have none. Rule 7's cost is then what's added to the error of its usual recipe without small dots.

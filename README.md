@@ -25,7 +25,7 @@ fn separate(swatches: Swatches) {
 }
 ```
 
-`Swatches` holds 16 measured Lab colors: the paper, the four solid inks, and their 11 overprints. demo/main.stet is a whole program to start from, with a set of them. `stet build demo/main.stet -o tmp/demo && tmp/demo` prints this, and then the same fabrics with tints:
+`Swatches` holds 16 measured Lab colors: the paper, the four solid inks, and their 11 overprints. demo/main.stet is a whole program to start from, with a set of them. `stet build demo/main.stet -o tmp/demo && tmp/demo` prints this, and then the same fabrics with tints, and with a smallest dot:
 
     camel cashmere  C0 M21 Y45 K28      off by 0.2
     blush chiffon   C0 M19 Y11 K2       off by 0.2
@@ -38,15 +38,15 @@ fn separate(swatches: Swatches) {
 
 | Call | What it does |
 |-|-|
-| `Press.new(swatches, ink_limit)` | Describes a press. It fails if a swatch isn't a measurable color. |
-| `Press.with_tints(swatches, ink_limit, tints)` | Describes a press by its measured tints too. It fails with a `BadSwatch` as above, or else with a `BadTint`. |
+| `Press.new(swatches, ink_limit, smallest_dot = 1)` | Describes a press. It fails if a swatch isn't a measurable color. |
+| `Press.with_tints(swatches, ink_limit, tints, smallest_dot = 1)` | Describes a press by its measured tints too. It fails with a `BadSwatch` as above, or else with a `BadTint`. |
 | `match_fabrics(press, fabrics, allowed = 2.0)` | Returns each fabric's `recipe`, its `printed` color, its `error` and `is_flagged`. It fails, with the first such fabric's index, if a color isn't measurable or a locked recipe is over the ink limit. |
 | `alike_pairs(matches, within = 1.0)` | Returns the indexes of every two fabrics whose printed colors are that close. Neither is the standard, so a pair's `difference` lies between what `difference` gives each way round. |
 | `press.predict(recipe)` | Returns the color that a recipe prints. |
 | `press.coverage(ink, amount)` | Returns how much of the paper that amount of an ink hides, from 0 to 1. |
 | `difference(standard, sample)` | Returns the CIE94 difference, which is the unit of errors and tolerances. About 1 is just visible. |
 
-A percentage, an ink limit or a tolerance that's out of range panics. Check one that comes from outside with `Percent.of`, `InkLimit.of` or `Tolerance.of`.
+A percentage, an ink limit, a smallest dot or a tolerance that's out of range panics. Check one that comes from outside with `Percent.of`, `InkLimit.of`, `SmallestDot.of` or `Tolerance.of`.
 
 ## Tints
 Dots spread on paper, so give the press the tints from its control strip. Each is an amount and the measured color of that ink alone. An ink may have any number, in any order, or none.
@@ -78,12 +78,35 @@ A `BadTint` has the `ink`, the `amount` and one of these as its `reason`. The fi
 | `:falls_short` | It covers over 0.02 less than a smaller tint. Up to that, it's taken to cover as much. |
 | `:unlike_ink` | The color that's predicted for it is over 8 off, as when two patches are mixed up. |
 
+## The smallest dot
+Plates don't hold very small dots evenly. Give the press a smallest dot from 1 to 10, with or without tints, and a recipe uses each ink either not at all, or at that plate amount or more.
+
+```stet
+import art/inkmatch { Fabric, Lab, Press, Swatches }
+
+fn separate_gray(swatches: Swatches) {
+  press = Press.new(swatches, ink_limit: 300, smallest_dot: 5)
+  gray = Fabric { color: Lab { l: 87.6, a: 0.2, b: 0.2 } }
+
+  // On the demo's paper this is C10 M6 Y8 K0. With no smallest dot, it's C1 M1 Y3 K8.
+  Console.print("{inkmatch.match_fabrics(press, [gray])[0].recipe}")
+}
+```
+
+A fabric whose recipe has no small dots keeps it. For the others, small amounts are cleared or raised, and the other inks move to make up for it. A pale fabric may then be out of reach, and is flagged.
+
+- A locked recipe comes back as it went in, even with small dots.
+- An amount that covers no more than one that's too small isn't used either. If tints have 4% and 5% cover the same, and the smallest dot is 5, that ink starts at 6.
+- `predict` and `coverage` answer for any amount, as they do with no smallest dot.
+
 ## How it works
 src/tints.stet turns each ink's tints into a curve of coverage (src/curve.stet). A recipe's color is interpolated between the 16 swatches by those coverages (src/press.stet). The search adjusts the four amounts ten times, and then takes the best way to round them. An error of hue counts five times as much as usual, unless giving up some hue would save the color from being flagged, or from being drained when the press can't print its hue anyway. Where several mixes print the same color, it leans to the one with the least ink, which has the most black. That's a fabric's usual recipe.
 
 A print keeps a fabric's color if it's within 25 degrees of its hue and has a third of its chroma, and is otherwise washed out. If a fabric has a chroma of 8 or more, and its usual recipe is flagged and washed out, it's rescued: it gets a close recipe that keeps its color, provided that adds less than 4.5 to the error. It may be left washed out if the closest such recipe adds more than 3.1.
 
 With tints, the search follows the curves through the tables in src/guide.stet, and makes one more attempt by coverage alone. If a fabric would still be flagged, src/rescue.stet looks through all the recipes for one that's within the allowed difference.
+
+If the recipe that all of that gives has small dots, src/plate.stet chooses again in the same way, from the recipes that have none. It starts from the usual recipe, and src/refit.stet takes a few steps from there with each choice of inks to leave out. Before a fabric that wasn't flagged becomes so, src/rescue.stet looks through all those recipes.
 
 src/plain.stet explains the search, for one color at a time. src/lanes.stet runs it for 16 colors at once, and is what the package uses. src/gamut.stet saves the search that gives up hue, for most of the colors that no recipe could reach. src/rescue.stet has the search for a recipe that keeps a color, which both solvers call for one color at a time. It cuts the recipes into blocks, and rules blocks out by their corners.
 
@@ -106,20 +129,24 @@ A washed-out fabric takes about 3 us more. On the magazine papers about 3% of th
 
 With tints, matching takes about 1.5 times as long on the magazine papers, and about the same on newsprint. To time that, give bench/season.stet arguments such as `50 season clipped`. Curves that leap by tens of points within a few percent have taken up to 5 times as long.
 
+With a smallest dot of 3, matching takes about 1.5 times as long on the magazine papers. It's about 2 times at 5, and just under 3 at 10. On newsprint it's at most 1.4 times. To time that, give bench/season.stet arguments such as `50 season none 5`. The time goes to the fabrics whose recipes change, and most of all to the pale ones that become flagged, so a list of nothing but pastels has taken 3, 5 and 12 times as long, at 3, 5 and 10.
+
 bench/main.stet compares the searches on one core, where the one in lanes is about 65 times as fast as the plain one with AVX-512.
 
-The number of pairs, and the time and memory to list them, grow with the square of the number of fabrics. A library of 200,000 makes about 16 million, in 0.19 s, and each takes 24 bytes.
+The number of pairs, and the time and memory to list them, grow with the square of the number of fabrics. A library of 200,000 makes about 16 million, in 0.19 s, and each takes 24 bytes. With a smallest dot of 10, many pale fabrics get the same recipe, and it makes about 100 million.
 
 ## What's proved
-These are claims on the public calls, in inkmatch.stet and src/press.stet, and they hold for every press, with or without tints, and every list and tolerance. The lemmas are in src/proofs/.
+These are claims on the public calls, in inkmatch.stet and src/press.stet, and they hold for every press, with any tints and any smallest dot, and every list and tolerance. The lemmas are in src/proofs/.
 
 `match_fabrics`:
 - It returns one match for each fabric.
 - No recipe is over the ink limit, and each amount is a whole number from 0 to 100.
 - A locked recipe comes back unchanged.
 - An unlocked recipe never has an amount whose coverage a smaller one gives.
-- Every other fabric gets the recipe that the plain solver (`plain.recipe_for`) gives it, whatever else is in the list. So neither the lanes nor skipping a second search changes an answer.
-- That's the usual recipe (`plain.usual_recipe`) if that one is unflagged or keeps the color, or if the fabric's chroma is under 8.
+- An unlocked recipe has no amount above 0 and under the smallest dot.
+- An unlocked fabric gets the recipe that's chosen without regard to dots (`plain.with_any_dots`), if that has no small ones, as it never does with a smallest dot of 1. That this is the recipe that the same press gives with a smallest dot of 1 is only tested.
+- Every unlocked fabric gets the recipe that the plain solver (`plain.recipe_for`) gives it, whatever else is in the list. So neither the lanes nor skipping a second search changes an answer.
+- That's the usual recipe (`plain.usual_on_plate`) if that one is unflagged or keeps the color, or if the fabric's chroma is under 8.
 - Any recipe that replaces the usual one keeps the color, and adds at most 5 to the error. Finding one is only tested.
 - Each printed color and error is what `predict` and `difference` give for the rounded recipe.
 - A fabric is flagged exactly when its error isn't within the allowed difference.
@@ -130,7 +157,7 @@ These are claims on the public calls, in inkmatch.stet and src/press.stet, and t
 - No such pair is missed.
 - Pairs are in order of their indexes, and none is listed twice.
 
-`Press.new` fails exactly when a swatch isn't measurable, and otherwise has the ink limit that it was given. `Press.with_tints` never panics, always ends, and has that limit if it succeeds. Which tints it refuses is only tested.
+`Press.new` fails exactly when a swatch isn't measurable, and otherwise has the ink limit and the smallest dot that it was given. `Press.with_tints` never panics, always ends, and has those if it succeeds. Which tints it refuses is only tested.
 
 Coverage is from 0 to 1, is 0 at amount 0 and 1 at 100, and never falls as the amount rises. That it follows the tints is only tested.
 
@@ -139,7 +166,7 @@ Neither `match_fabrics` nor `alike_pairs` ever panics, and both always end. A ca
 ### Where the proofs stop
 - They assume that memory doesn't run out, that the work on several cores gives what a plain loop would, and that the processor's floats are IEEE's. They say nothing about time.
 - The claims and the code share the formulas for a printed color and for the differences, and the tests of what's measurable and of what keeps a color. That those are the right ones is only tested.
-- The recipes are proved to be the plain solver's, and not to be good ones. The two solvers share the numbers in src/tuning.stet, the tables in src/guide.stet, the list of attempts, the rule for a drained color and all of src/rescue.stet, so a slip there would change both.
+- The recipes are proved to be the plain solver's, and not to be good ones. The two solvers share the numbers in src/tuning.stet, the tables in src/guide.stet, the list of attempts, the rule for a drained color and all of src/rescue.stet, src/plate.stet and src/refit.stet, so a slip there would change both.
 
 ### What rests on the F32 margins
 | Margins in | If one were too small |
@@ -156,6 +183,7 @@ src/rescue.stet has a margin too, which is only tested. If it were too small, a 
 - `Press.new` puts each swatch in its place, and names a bad one.
 - Each tint's coverage, the line between them and the refusals, against a slow model in src/tints.tests, and that colors are mixed by those coverages.
 - A press without tints gives the answers that it gave before there were tints. test/untinted.stet has a digest of every bit of 144,000.
+- A press with tints gives the answers that it gave before there was a smallest dot, unless it's given one over 1. test/any_dot.stet has a digest of 270,000.
 - A built program, on its real cores and vector instructions, agrees with the plain solver and with comparing every two colors (the scripts in test/).
 - Without tints, the recipes are good. The search is local, so it doesn't promise the best of all recipes. On three sample presses, a color that can be printed is matched to within 1. Against a search of every recipe (slow/exhaustive.stet), no color was flagged that some recipe brings inside the allowed difference with 0.75 to spare, or with 7.5% to spare for a difference over 10.
 - Hue is favored, and not at any price. test/rivals.stet compares drawn colors on the sample presses, without tints, with every recipe in steps of 10%. None beats a search by more than 1 in its own measure. At limits from 100%, none that's within 25 degrees of a fabric's hue is both as true in hue and closer by more than 1.5, not counting a washed-out recipe against one that keeps the color. Finer steps can find a few that are closer by about 2.
@@ -174,5 +202,12 @@ These are on the three sample presses, with five kinds of drawn tints (`Dots` in
 - Washed-out colors are kept as they are without tints, with every kind (test/tinted_rivals.stet and slow/exhaustive.stet).
 - With the three realistic kinds, no recipe on the grid was both as true in hue and clearly closer. Under a limit of 150% or less, up to about 1 search in 10,000 ends more than 1 short of the grid's best, in its own measure.
 - With long flats or leaps, a flagged color can get a recipe that's far from the best, mostly under a limit of 200% or less. With flats, up to 1 color in 1,000 had a recipe on the grid that's as true in hue and clearly closer, and with leaps 1 in 250. Its error and its flag are still true.
+
+### How far it holds with a smallest dot
+Everything above on how good the recipes are is for a smallest dot of 1. These are for 2 to 10, on the three sample presses, against the recipes that have no small dots. With tints, they leave out amounts that cover no more than one that's too small.
+
+- A fabric that one of those prints within 1.25 isn't flagged at an allowed difference of 2. test/small_dots.stet tries 300,000 without tints and as many with each kind, at limits from 1% to 400%. A run of 12 million found no exception either.
+- Without tints and with the three realistic kinds, test/small_dot_rivals.stet finds no recipe on its grids that's both as true in hue and clearly closer, and no color that's washed out needlessly. It also checks that hue is still favored. slow/exhaustive.stet checks flags and washed-out colors against every recipe, without tints.
+- The refit is local. In one longer run without tints, about 1 in 30,000 ended more than 1 short of the grid's best, in its own measure. With smooth tints it was 1 in 8,000, and with noisy ones up to 1 in 800.
 
 The mixing model hasn't been compared with a real print.
