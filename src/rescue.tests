@@ -6,14 +6,15 @@ fn error_of(press: Press, cloth: Lab, inks: Recipe) -> F64 {
   difference(cloth, press.predict(inks))
 }
 
-// The least error of any recipe that keeps the color, by trying them all.
+// The least error of any recipe that keeps the color, by trying them all. An amount that covers no
+// more than a dot that's too small may not be used.
 fn least_kept_error(press: Press, cloth: Lab) -> F64 {
   var least = F64.infinity()
   for c in 0..=press.ink_limit {
     for m in 0..=press.ink_limit - c {
       for y in 0..=press.ink_limit - c - m {
         for k in 0..=press.ink_limit - c - m - y {
-          if not fits_plate(press, recipe(c, m, y, k)) { continue }
+          if not fits_plate(press, press.thinned(recipe(c, m, y, k))) { continue }
           printed = press.predict(recipe(c, m, y, k))
           if samples.keeps_color(cloth, printed) { least = min(least, difference(cloth, printed)) }
         }
