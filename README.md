@@ -144,17 +144,17 @@ These are claims on the public calls, in inkmatch.stet and src/press.stet, and t
 - A locked recipe comes back unchanged.
 - An unlocked recipe never has an amount whose coverage a smaller one gives.
 - An unlocked recipe has no amount above 0 and under the smallest dot.
-- An unlocked fabric gets the recipe that's chosen without regard to dots (`plain.with_any_dots`), if that has no small ones, as it never does with a smallest dot of 1. That this is the recipe that the same press gives with a smallest dot of 1 is only tested.
-- Every unlocked fabric gets the recipe that the plain solver (`plain.recipe_for`) gives it, whatever else is in the list. So neither the lanes nor skipping a second search changes an answer.
-- That's the usual recipe (`plain.usual_on_plate`) if that one is unflagged or keeps the color, or if the fabric's chroma is under 8.
-- Any recipe that replaces the usual one keeps the color, and adds at most 5 to the error. Finding one is only tested.
+- Every unlocked fabric gets the recipe that the plain solver (`plain.recipe_for`) gives it, whatever else is in the list. So the shortcuts that make it fast change no answer.
+- A recipe is first chosen without regard to dots, and is kept if it has no small ones. That this first choice is what the same press gives with a smallest dot of 1 is only tested.
+- A rescue only changes the recipe of a fabric that's flagged, washed out and has a chroma of 8 or more. The new recipe keeps the color, and adds at most 5 to the error. Finding one is only tested.
+- That limit of 5 isn't on losing small dots, which can add more. A rescue's cost is counted after they're gone.
 - Each printed color and error is what `predict` and `difference` give for the rounded recipe.
 - A fabric is flagged exactly when its error isn't within the allowed difference.
 - It fails exactly when a fabric isn't measurable or has a locked recipe over the limit. The failure has the index of the first such fabric, and says which is wrong with it.
 
 `alike_pairs`:
-- Every pair's printed colors are within the tolerance, and its `difference` is theirs.
-- No such pair is missed.
+- Every pair's printed colors are within the tolerance, and its `difference` is theirs, with neither as the standard.
+- No two fabrics that print that close are missed.
 - Pairs are in order of their indexes, and none is listed twice.
 
 `Press.new` fails exactly when a swatch isn't measurable, and otherwise has the ink limit and the smallest dot that it was given. `Press.with_tints` never panics, always ends, and has those if it succeeds. Which tints it refuses is only tested.
@@ -166,7 +166,7 @@ Neither `match_fabrics` nor `alike_pairs` ever panics, and both always end. A ca
 ### Where the proofs stop
 - They assume that memory doesn't run out, that the work on several cores gives what a plain loop would, and that the processor's floats are IEEE's. They say nothing about time.
 - The claims and the code share the formulas for a printed color and for the differences, and the tests of what's measurable and of what keeps a color. That those are the right ones is only tested.
-- The recipes are proved to be the plain solver's, and not to be good ones. The two solvers share the numbers in src/tuning.stet, the tables in src/guide.stet, the list of attempts, the rule for a drained color and all of src/rescue.stet, src/plate.stet and src/refit.stet, so a slip there would change both.
+- That a recipe is close, favors hue and isn't flagged needlessly is only tested, with or without a smallest dot. It's proved to be the plain solver's, but the two solvers share the numbers in src/tuning.stet, the tables in src/guide.stet, the list of attempts, the rule for a drained color and all of src/rescue.stet, src/plate.stet and src/refit.stet, so a slip there would change both.
 
 ### What rests on the F32 margins
 | Margins in | If one were too small |
