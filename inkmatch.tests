@@ -1,6 +1,6 @@
 import ./src/plain
 import ./src/samples { Paper, keeps_color, lab, press_for, press_of, random_colors, recipe }
-import ./src/samples { Dots, fits_plate, strip, swatches_for, tint, tinted_press }
+import ./src/samples { Dots, degrees_between, fits_plate, strip, swatches_for, tint, tinted_press }
 
 const neon_green = lab(92.0, -75.0, 85.0)
 const pale_pink = lab(97.0, 9.0, 0.0)
@@ -383,4 +383,26 @@ test "a fabric that loses its small dots isn't left dull when that gains it no h
   )
   press = press_for(paper, 240, dot)
   expect match_for(press, cloth).error < difference(cloth, press.predict(rival)) + 1.5
+}
+
+const ivory = lab(93.6, 2.1, 7.5)
+
+test "a flagged fabric keeps its hue, though a worse hue is a little closer" {
+  (press, neon_orange) = (press_for(:coated, 300), lab(75.0, 55.0, 75.0))
+  found = match_for(press, neon_orange)
+  expect difference(neon_orange, press.predict(recipe(0, 44, 67, 0))) < found.error
+  expect found.is_flagged and degrees_between(neon_orange, found.printed) <= 2.0
+}
+
+test "a fabric that isn't flagged keeps its recipe, though another is clearly closer" {
+  (press, near_gray) = (coated_with(strip, smallest_dot: 10), lab(72.3, -3.8, -7.7))
+  found = match_for(press, near_gray)
+  expect difference(near_gray, press.predict(recipe(32, 16, 14, 0))).is_near(0.43, 0.005)
+  expect found.recipe == recipe(24, 11, 10, 10) and not found.is_flagged
+}
+
+test "a locked recipe is kept, though another keeps the color and is far closer" {
+  fabric = Fabric { color: ivory, locked: recipe(10, 10, 17, 0) }
+  found = match_fabrics(press_for(:coated, 300, smallest_dot: 10), [fabric])[0]
+  expect found.recipe == recipe(10, 10, 17, 0) and found.error.is_near(8.08, 0.005)
 }
