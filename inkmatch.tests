@@ -406,3 +406,15 @@ test "a locked recipe is kept, though another keeps the color and is far closer"
   found = match_fabrics(press_for(:coated, 300, smallest_dot: 10), [fabric])[0]
   expect found.recipe == recipe(10, 10, 17, 0) and found.error.is_near(8.08, 0.005)
 }
+
+test "a flagged fabric doesn't pay over 3 for its hue" {
+  (paper, limit, dot, cloth, most_error) = each(
+    (Paper.lightweight, 240, 10, lab(74.17, -17.15, -21.89), 5.3),
+    (Paper.coated, 300, 10, ivory, 5.46),
+    (Paper.coated, 300, 5, lab(90.9, -7.3, -8.8), 5.22),
+  )
+  press = press_for(paper, limit, dot)
+  found = match_for(press, cloth)
+  expect found.error <= most_error and keeps_color(cloth, found.printed)
+  expect found.is_flagged and fits_plate(press, found.recipe)
+}
