@@ -21,6 +21,20 @@ pub fn press_for(paper: Paper, ink_limit: InkLimit, smallest_dot: SmallestDot = 
   }
 }
 
+// A sample press on a paper of another shade, which adds `a` and `b` to all of its swatches.
+pub fn shaded_press(
+  paper: Paper,
+  a: F64,
+  b: F64,
+  ink_limit: InkLimit,
+  smallest_dot: SmallestDot = 1,
+) -> Press {
+  Swatches { paper: bare, c, m, y, k, cm, cy, my, ck, mk, yk, cmy, cmk, cyk, myk, cmyk } =
+    swatches_for(paper)
+  swatches = [bare, c, m, y, k, cm, cy, my, ck, mk, yk, cmy, cmk, cyk, myk, cmyk]
+  press_of(swatches.map(x => lab(x.l, x.a + a, x.b + b)), ink_limit, smallest_dot)
+}
+
 pub fn tint(ink: Ink, amount: Percent, l: F64, a: F64, b: F64) -> Tint {
   Tint { ink, amount, color: lab(l, a, b) }
 }
