@@ -55,13 +55,24 @@ type View {
   hue_weight: F32,
 }
 
-// What a recipe has to do, besides being close. A search settles for one that's `slack` further off
-// than the closest.
-type Goal = kept_color | any_color | as_true_as(Lab)
+// What a recipe has to do, besides being close. The last two hold a number of degrees of hue, and
+// the last of them lets the print be dull.
+pub type Goal = kept_color | any_color | kept_within(F64) | hue_within(F64)
 
-inline fn Goal.slack(self) -> F64 {
-  if self is :any_color { tuning.reach_slack } else { tuning.rescue_slack }
+// One that's washed out doesn't count against one that keeps the color, and nor does one whose hue
+// is too far off to keep it.
+pub fn Goal.as_true_as(cloth: Lab, printed: Lab) -> Goal {
+  degrees = min(hue_angle(cloth, printed), kept_hue)
+  if keeps_color(cloth, printed) { :kept_within(degrees) } else { :hue_within(degrees) }
 }
+
+// A search only looks for recipes that are this much closer than it has to beat: at first the most
+// error that it was given, and later that of its best recipe.
+type Slack { at_first: F64, later: F64 }
+
+const rescuing = Slack { at_first: tuning.rescue_slack, later: tuning.rescue_slack }
+const reaching = Slack { at_first: tuning.reach_slack, later: tuning.reach_slack }
+const trading = Slack { at_first: -tuning.trade_doubt, later: tuning.trade_slack }
 
 type Best { recipe: Recipe?, error: F64 }
 
@@ -85,13 +96,18 @@ pub fn recipe_for(press: Press, cloth: Lab, printed: Lab, dot: SmallestDot = 1) 
 // the gap under the smallest dot.
 pub fn within(press: Press, cloth: Lab, allowed: Tolerance, dot: SmallestDot = 1) -> Recipe? {
   if press.guide.is_straight and dot == 1 { return none }
-  search(press, cloth, :any_color, allowed, dot)
+  search(press, cloth, :any_color, allowed, dot, reaching)
 }
 
-// A recipe that's closer than `printed`, and as true in hue. One that's washed out doesn't count
-// against one that keeps the color, and nor does one whose hue is too far off to keep it.
+// A recipe that's closer than `printed`, and as true in hue.
 pub fn closer(press: Press, cloth: Lab, printed: Lab, dot: SmallestDot) -> Recipe? {
-  search(press, cloth, :as_true_as(printed), difference(cloth, printed), dot)
+  search(press, cloth, Goal.as_true_as(cloth, printed), difference(cloth, printed), dot)
+}
+
+// About the closest recipe that meets the goal. Unlike the searches above, this doesn't pass over
+// one that's only just under `most_error`.
+pub fn closest(press: Press, cloth: Lab, goal: Goal, most_error: F64, dot: SmallestDot) -> Recipe? {
+  search(press, cloth, goal, most_error, dot, trading)
 }
 
 // Finds a recipe that meets the goal and is off by less than `most_error`. Unless it runs out of
@@ -103,13 +119,15 @@ simd fn search(
   goal: Goal,
   most_error: F64,
   dot: SmallestDot = 1,
+  slack: Slack = rescuing,
 ) -> Recipe? {
   claim never panics
   claim terminates
   claim if result is some(recipe) { is_keeper(recipe, press, cloth, goal, most_error, dot) }
 
   simd512.enable()
-  view = View.of(press, cloth, goal, most_error)
+  var to_beat = F32(most_error - slack.at_first)
+  view = View.of(press, cloth, goal, to_beat)
   var best = Best { recipe: none, error: most_error }, cuts = List<Cut>()
   floors = press.floors(dot)
   var next: Block? = Block.whole(press.ink_limit, floors)
@@ -120,12 +138,13 @@ simd fn search(
     if next is some(block) {
       best.try_corners(
         block,
-        view.hopeful_corners(press, block, F32(best.error)),
+        view.hopeful_corners(press, block, larger(F32(best.error), to_beat)),
         press,
         cloth,
         goal,
         dot,
       )
+      if best.recipe is not none { to_beat = F32(best.error - slack.later) }
       if block.has_inside(press) {
         var halves = block.halves(press)
         if dot > 1 { halves.skip_gaps(floors) }
@@ -134,7 +153,7 @@ simd fn search(
     }
 
     if cuts.is_empty() { break }
-    next = cuts[cuts.size - 1].take_part(F32(best.error - goal.slack()))
+    next = cuts[cuts.size - 1].take_part(to_beat)
     if next is none { cuts.pop() }
   }
 
@@ -197,8 +216,8 @@ inline fn Goal.is_met(self, cloth: Lab, printed: Lab) -> Bool {
   match self {
     :kept_color => keeps_color(cloth, printed)
     :any_color => true
-    :as_true_as(other) => hue_angle(cloth, printed) <= min(hue_angle(cloth, other), kept_hue)
-      and (keeps_color(cloth, printed) or not keeps_color(cloth, other))
+    :kept_within(degrees) => hue_angle(cloth, printed) <= degrees and keeps_color(cloth, printed)
+    :hue_within(degrees) => hue_angle(cloth, printed) <= degrees
   }
 }
 
@@ -314,7 +333,7 @@ inline fn Halves.repeated_inks(self) -> Int {
   inks
 }
 
-inline fn View.of(press: Press, cloth: Lab, goal: Goal, most_error: F64) -> View {
+inline fn View.of(press: Press, cloth: Lab, goal: Goal, to_beat: F32) -> View {
   chroma = cloth.chroma()
 
   // A gray has no hue, so any direction will do.
@@ -335,17 +354,17 @@ inline fn View.of(press: Press, cloth: Lab, goal: Goal, most_error: F64) -> View
   }
 
   var least_chroma = kept_chroma(cloth), hue_cos = kept_cos, hue_tan = kept_tan
-  if goal is :as_true_as(other) {
-    widest = min(hue_angle(cloth, other), kept_hue).to_radians()
+  if goal is :kept_within(degrees) | :hue_within(degrees) {
+    widest = degrees.to_radians()
     (hue_cos, hue_tan) = (F32(widest.cos()), F32(widest.tan()))
-    if not keeps_color(cloth, other) { least_chroma = 0.0 }
+    if goal is :hue_within(_) { least_chroma = 0.0 }
   }
 
   View {
     polynomials,
     ink_limit: F32(press.ink_limit),
     takes_any_color: goal is :any_color,
-    to_beat: F32(most_error - goal.slack()),
+    to_beat,
     chroma: F32(chroma),
     least_chroma: F32(least_chroma) - doubt,
     hue_cos,

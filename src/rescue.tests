@@ -125,3 +125,21 @@ test "so it is with a smallest dot, by a recipe that has no small dots" (
     and inks.total() <= limit
     and fits_plate(press, inks)
 }
+
+test "a trade finds a recipe that only just meets its goal, and about the closest" (
+  paper: Paper,
+  dots: Dots,
+  drawn: Recipe,
+  dot: SmallestDot,
+  seed: Int,
+) {
+  limit = drawn.total()
+  press = each(press_for(paper, limit, dot), tinted_press(paper, limit, dots, seed, dot))
+  (printed, shade) = (press.predict(press.thinned(drawn).cleared(dot)), random_colors(seed, 1)[0])
+  cloth = lab(printed.l + shade.l / 20.0, printed.a + shade.a / 8.0, printed.b + shade.b / 8.0)
+  (error, degrees) = (difference(cloth, printed), hue_angle(cloth, printed))
+  goal = if degrees <= kept_hue { Goal.as_true_as(cloth, printed) } else { Goal.any_color }
+  inks = closest(press, cloth, goal, error + each(1e-9, 3.0), dot) else panic("none was found")
+  expect error_of(press, cloth, inks) < error + 0.41 and fits_plate(press, inks)
+  expect hue_angle(cloth, press.predict(inks)) <= degrees or degrees > kept_hue
+}

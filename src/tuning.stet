@@ -98,3 +98,9 @@ pub const hue_price = 1.2
 // The searches measure hue as a distance, and CIE94 as an angle. Past this error they can disagree
 // on which recipe is closest.
 pub const far_error = 10.0
+
+// A trade settles for a recipe that's this much further off than the closest of its kind.
+pub const trade_slack = 0.4
+
+// Its search works in F32s, so it looks this far past the most error that it may take.
+pub const trade_doubt = 0.02
