@@ -1,9 +1,7 @@
 # Notes
 
 ## Open questions
-- **May a locked recipe have a dot that's too small?** It's taken that it may. Rule 2 outranks the ticket, so it comes back as it went in, and is neither refused nor flagged for that.
-- **What if an ink's coverage is flat across the smallest dot?** Say that 3% to 7% all cover the same, and the smallest dot is 5. Rule 9 is kept, so 5 to 7 aren't used either, and that ink starts at 8. A fabric that only those amounts bring within 1.25 can then be flagged. Noisy tints often have such a flat, of one or two percent. If rule 9 should only count amounts that the plate holds, 5 could be used.
-- **Does "about three times as long" cover a list of nothing but pastels?** It's taken to be for a season's mix of fabrics. Pastels alone can take 5 times as long with a smallest dot of 5, and 12 times with 10, since none is flagged until all the recipes have been looked through.
+- **Which recipe stands if a fabric is unflagged once it has lost its small dots, but flagged with a smallest dot of 1?** Its fair trade with a smallest dot of 1 may have no small dots, and a fabric is meant to keep such a recipe. Rule 14 outranks that, so it keeps the unflagged one.
 
 ## Rules that must always hold
 1. No recipe puts more ink on the paper than the press allows, and every amount is a whole percentage from 0 to 100. The limit is on the sum of the plate amounts, and never on coverage.
@@ -13,17 +11,20 @@
 5. A fabric gets the recipe that the plain solver would give it, whatever else is in the batch.
 6. I'm told of every two fabrics that would print alike, and of no others.
 7. A flagged fabric isn't left washed out when keeping its color costs 3 or less, and keeping it never costs more than 5.
-8. Keeping colors changes no other fabric's recipe.
+8. Keeping colors changes no unflagged fabric's recipe.
 9. More of an ink never covers less, and an unlocked recipe never has an amount whose coverage a smaller one gives.
-10. A press without tints, and with a smallest dot of 1, gives exactly the answers that it gave before there were tints.
+10. A press without tints, and with a smallest dot of 1, gives exactly the answers that it gave before there were tints, unless they were flagged.
 11. An unlocked recipe uses each ink either not at all, or at the smallest dot or more. That goes by the plate amount, and never by coverage.
-12. With a smallest dot of 1, every answer is exactly what it was before there was a smallest dot.
+12. With a smallest dot of 1, every answer is exactly what it was before there was a smallest dot, unless it was flagged.
+13. A flagged fabric's recipe is never over 3 further off than one that keeps its color, whatever its chroma.
+14. A fabric that was unflagged before there were fair trades keeps its recipe, even if another is closer.
 
 ## Settled by the owner
 - A print keeps a fabric's color if its hue is within 25 degrees of the cloth's, and it has at least a third of the cloth's chroma. Otherwise it's washed out.
 - Rule 7 is for an unlocked fabric with a chroma of 8 or more, whose usual recipe is flagged and washed out. The cost is the error that's added to that recipe's. The new recipe is within 2 of the closest one that keeps the color, and the error and the flag are its own.
 - No recipe is both clearly closer and as true in hue as the one that's returned. A washed-out recipe doesn't count against one that keeps the color.
-- A locked recipe over the ink limit fails the whole call.
+- Rule 13 is for unlocked fabrics, against every recipe that the press allows. Within it, hue is still favored, and rule 7 still holds.
+- A locked recipe over the ink limit fails the whole call. One with a dot that's too small comes back as it went in, and is neither refused nor flagged for that.
 - Differences are CIE94, with its graphic arts weights.
 - The plain solver is the same search, for one color at a time.
 - An allowed difference under about 0.7 can flag a printable color, since rounding alone can miss by that much.
@@ -36,7 +37,10 @@
 - The smallest dot is a whole percentage from 1 to 10, for all four inks, and is 1 unless it's given. One that's out of range is treated as an ink limit is. It changes no coverage, and no recipe's color.
 - A fabric keeps the recipe that a smallest dot of 1 gives it, if that has no amount that's too small. Otherwise small amounts may be cleared or raised, and the other inks may move. Hue is still favored.
 - On the sample presses, a fabric isn't flagged at an allowed difference of 2 if a recipe without small dots prints it within 1.25.
+- An amount that covers no more than one that's too small isn't used, and doesn't count for that promise.
 - With a smallest dot over 1, matching may take about three times as long as with 1.
+- With fair trades, matching may take about three times as long as it did before them.
+- Those times are for a season's mix of fabrics, and not for a list of nothing but pastels.
 
 ## Other rules
 - A color is measurable if its L is from 0 to 200, and its a and b are within 500 of zero. That leaves room for fluorescent cloth.
@@ -51,3 +55,5 @@
 - A tint that falls short by exactly 0.02 is accepted even if rounding makes that a hair more.
 - With tints, or if it has to lose small dots, a fabric isn't flagged if some recipe within the limit and without small dots is 0.75 inside the allowed difference. Its hue isn't favored in a recipe that's only found that way.
 - When a fabric's recipe has to change for its small dots, the rules on hue, washing out and flags only count recipes that have none. Rule 7's cost is then what's added to the error of its usual recipe without small dots.
+- A flagged fabric whose recipe would break rule 13 gets about the closest one that keeps its color. It may pay up to 2 more for a truer hue.
+- A pure gray has no color to keep, so for rule 13 any recipe counts against its own.

@@ -81,11 +81,14 @@ pub fn match_fabrics(press: Press, fabrics: [Fabric], allowed: Tolerance = 2.0) 
   }
 
   // A fabric only gives up the recipe that a plate with every dot would give it for a small dot.
+  // That may be in its draft, if it has lost those and isn't flagged.
   claim if succeeds {
     every at, fabric in fabrics {
       first = plain.with_any_dots(press, fabric.color, allowed)
+      draft = plain.draft_with_any_dots(press, fabric.color, allowed)
       if fabric.locked is none and has_no_small_dots(first, press.smallest_dot) {
         result[at].recipe == first
+          or not (result[at].is_flagged or has_no_small_dots(draft, press.smallest_dot))
       }
     }
   }
@@ -106,11 +109,22 @@ pub fn match_fabrics(press: Press, fabrics: [Fabric], allowed: Tolerance = 2.0) 
     }
   }
 
-  // That's its usual recipe, unless it's rescued from being washed out, for at most 5 more error.
+  // A draft that isn't flagged stands, even if another recipe is closer.
+  claim if succeeds {
+    every at, fabric in fabrics {
+      draft = plain.draft_for(press, fabric.color, allowed)
+      if fabric.locked is none and difference(fabric.color, press.predict(draft)) <= allowed {
+        result[at].recipe == draft
+      }
+    }
+  }
+
+  // Whether or not it has to lose small dots, a fabric's usual recipe only gives way to a rescue,
+  // or to a trade.
   claim if succeeds {
     every at, fabric in fabrics {
       if fabric.locked is none {
-        is_usual_or_rescued(result[at].recipe, press, fabric.color, allowed)
+        comes_from_usual(result[at].recipe, press, fabric.color, allowed)
       }
     }
   }
@@ -211,10 +225,41 @@ spec fn has_no_small_dots(recipe: Recipe, smallest_dot: Int) -> Bool {
   )
 }
 
-// Only a flagged, colorful and washed-out fabric loses its usual recipe, and then it keeps its
-// color.
-spec fn is_usual_or_rescued(recipe: Recipe, press: Press, cloth: Lab, allowed: Tolerance) -> Bool {
-  usual = plain.usual_on_plate(press, cloth, allowed)
+spec fn comes_from_usual(recipe: Recipe, press: Press, cloth: Lab, allowed: Tolerance) -> Bool {
+  [
+    (plain.usual_on_plate(press, cloth, allowed), plain.draft_for(press, cloth, allowed)),
+    (plain.usual_recipe(press, cloth, allowed), plain.draft_with_any_dots(press, cloth, allowed)),
+  ].any(((usual, draft)) => {
+    is_usual_or_rescued(draft, usual, press, cloth, allowed)
+      and is_draft_or_traded(recipe, draft, press, cloth, allowed)
+  })
+}
+
+// Only a flagged fabric loses its draft. It's then no further off, and isn't washed out by that.
+spec fn is_draft_or_traded(
+  recipe: Recipe,
+  draft: Recipe,
+  press: Press,
+  cloth: Lab,
+  allowed: Tolerance,
+) -> Bool {
+  (before, after) = (press.predict(draft), press.predict(recipe))
+  recipe == draft
+    or (not (difference(cloth, before) <= allowed)
+      and difference(cloth, after) <= difference(cloth, before)
+      and (color.keeps_color(cloth, after)
+        or not color.keeps_color(cloth, before)
+        or cloth.is_gray()))
+}
+
+// Only a flagged, colorful and washed-out fabric is rescued, and then it keeps its color.
+spec fn is_usual_or_rescued(
+  recipe: Recipe,
+  usual: Recipe,
+  press: Press,
+  cloth: Lab,
+  allowed: Tolerance,
+) -> Bool {
   (before, after) = (press.predict(usual), press.predict(recipe))
   recipe == usual
     or (not (difference(cloth, before) <= allowed)

@@ -15,6 +15,9 @@ pub fn Lab.is_measurable(self) -> Bool {
 // The distance from gray.
 pub fn Lab.chroma(self) -> F64 { (@a * @a + @b * @b).sqrt() }
 
+// Whether it has too little chroma for a hue to be worked out.
+pub fn Lab.is_gray(self) -> Bool { @chroma() < 1e-100 }
+
 // How many degrees apart two hues are. A pure gray's hue is neither right nor opposite.
 pub fn hue_angle(x: Lab, y: Lab) -> F64 {
   (along, across) = (x.a * y.a + x.b * y.b, x.a * y.b - x.b * y.a)

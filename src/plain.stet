@@ -12,9 +12,11 @@
 part proofs/plain
 
 import ./color { Lab, Tolerance, difference, hue_angle }
+import ./fair
 import ./guide { Guide, straight }
 import ./plate
 import ./press { InkLimit, Press, Recipe }
+import ./print { Print }
 import ./rescue
 import ./tuning
 
@@ -54,6 +56,24 @@ pub fn attempt_count(guide: Guide) -> Int {
 // The whole choice for one color, with no shortcut.
 pub fn recipe_for(press: Press, target: Lab, allowed: Tolerance) -> Recipe {
   claim press.accepts(result)
+
+  draft = Print.of(draft_for(press, target, allowed), press, target)
+  if draft.error <= allowed { return draft.recipe }
+  first = with_any_dots(press, target, allowed)
+  if not first.has_dots_under(press.smallest_dot) { return first }
+  fair.recipe_for(press, target, draft, press.smallest_dot)
+}
+
+// The choice for a plate that holds every dot.
+pub fn with_any_dots(press: Press, target: Lab, allowed: Tolerance) -> Recipe {
+  draft = Print.of(draft_with_any_dots(press, target, allowed), press, target)
+  if draft.error <= allowed { return draft.recipe }
+  fair.recipe_for(press, target, draft, 1)
+}
+
+// The recipe that a fabric gets unless it's flagged, and that isn't a fair trade.
+pub fn draft_for(press: Press, target: Lab, allowed: Tolerance) -> Recipe {
+  claim press.accepts(result)
   claim rescue.is_usual_or_kept(
     result,
     usual_on_plate(press, target, allowed),
@@ -62,21 +82,24 @@ pub fn recipe_for(press: Press, target: Lab, allowed: Tolerance) -> Recipe {
     allowed,
   )
 
-  first = with_any_dots(press, target, allowed)
+  first = draft_with_any_dots(press, target, allowed)
   if not first.has_dots_under(press.smallest_dot) { return first }
   plate.recipe_for(press, model_of(press), target, allowed, usual_recipe(press, target, allowed))
 }
 
-// The recipe that `recipe_for` returns unless it keeps a color that would be washed out.
+// The recipe that `draft_for` returns unless it keeps a color that would be washed out.
 pub fn usual_on_plate(press: Press, target: Lab, allowed: Tolerance) -> Recipe {
   usual = usual_recipe(press, target, allowed)
-  if not with_any_dots(press, target, allowed).has_dots_under(press.smallest_dot) { return usual }
+  if not draft_with_any_dots(press, target, allowed).has_dots_under(press.smallest_dot) {
+    return usual
+  }
+
   plate.usual_recipe(press, model_of(press), target, allowed, usual)
 }
 
-// The choice for a plate that holds every dot: the usual recipe, unless that would be flagged and
+// The draft for a plate that holds every dot: the usual recipe, unless that would be flagged and
 // washed out, and the color can be kept for a little more error.
-pub fn with_any_dots(press: Press, target: Lab, allowed: Tolerance) -> Recipe {
+pub fn draft_with_any_dots(press: Press, target: Lab, allowed: Tolerance) -> Recipe {
   claim rescue.is_usual_or_kept(
     result,
     usual_recipe(press, target, allowed),

@@ -1,14 +1,13 @@
 // Replaces a recipe that has dots that are too small for the plate, by one that's chosen in the
 // same way from the recipes that have none. Both solvers call this, for one color at a time.
 
-import ./color { Lab, Tolerance, difference, hue_angle }
+import ./color { Lab, Tolerance, hue_angle }
 import ./lanes { Model }
 import ./plain
 import ./press { Press, Recipe }
+import ./print { Print }
 import ./rescue
 import ./tuning
-
-type Print { recipe: Recipe, color: Lab, error: F64 }
 
 // `start` is the fabric's usual recipe on a plate that holds every dot.
 pub fn recipe_for(
@@ -81,9 +80,4 @@ fn usual_print(press: Press, model: Model, cloth: Lab, allowed: Tolerance, start
 fn may_be_beaten(favored: Print, closest: Print, cloth: Lab) -> Bool {
   favored.error - closest.error > tuning.hue_price
     or (favored.error > tuning.far_error and plain.has_lost_hue(cloth, favored.color))
-}
-
-inline fn Print.of(recipe: Recipe, press: Press, cloth: Lab) -> Print {
-  printed = press.predict(recipe)
-  Print { recipe, color: printed, error: difference(cloth, printed) }
 }

@@ -337,7 +337,7 @@ inline fn View.of(press: Press, cloth: Lab, goal: Goal, to_beat: F32) -> View {
   chroma = cloth.chroma()
 
   // A gray has no hue, so any direction will do.
-  (cos, sin) = if chroma < 1e-100 { (1.0, 0.0) } else { (cloth.a / chroma, cloth.b / chroma) }
+  (cos, sin) = if cloth.is_gray() { (1.0, 0.0) } else { (cloth.a / chroma, cloth.b / chroma) }
   var polynomials = [[F32(0); 16]; 3]
   for inks, swatch in press.swatches {
     polynomials[0][inks] = F32(swatch.l - cloth.l)

@@ -1,16 +1,19 @@
 // Chooses each fabric's recipe: the one that favors hue, unless that alone would get it flagged, or
-// drains its color. A flagged fabric that's still washed out is then rescued, if it can be. Last,
-// a recipe with dots that are too small for the plate is replaced.
+// drains its color. A flagged fabric that's still washed out is then rescued, if it can be, and a
+// recipe with dots that are too small for the plate is replaced. That's the draft. Last, a fabric
+// that's still flagged gets a fair trade between hue and closeness.
 
 part proofs/solver
 
 import ./color { Lab, Tolerance, difference }
 import ./curve { Areas }
+import ./fair
 import ./gamut
 import ./lanes { Model }
 import ./plain
 import ./plate
 import ./press { Press, Recipe, mix }
+import ./print { Print }
 import ./rescue
 import ./rows { HalfLane, width, zeros }
 import ./tuning
@@ -77,17 +80,33 @@ inline fn finish(
 
   usual = found.recipe
   rescue_if_needed(edit found, press, fabric, allowed)
+  first = found.print()
   if press.smallest_dot > 1
       and fabric.locked is none
       and found.recipe.has_dots_under(press.smallest_dot) {
     found.recipe = plate.recipe_for(press, model, fabric.color, allowed, usual)
     found.measure(press, fabric.color, allowed)
   }
+
+  if not is_miss(found, fabric) { return }
+  var recipe = if first.error <= allowed {
+    first.recipe
+  } else {
+    fair.recipe_for(press, fabric.color, first, 1)
+  }
+
+  if recipe.has_dots_under(press.smallest_dot) {
+    recipe = fair.recipe_for(press, fabric.color, found.print(), press.smallest_dot)
+  }
+
+  if recipe == found.recipe { return }
+  found.recipe = recipe
+  found.measure(press, fabric.color, allowed)
 }
 
 inline fn rescue_if_needed(edit found: Match, press: Press, fabric: Fabric, allowed: Tolerance) {
   proved require is_usual(found, press, fabric, allowed)
-  claim found.recipe == (fabric.locked else plain.with_any_dots(press, fabric.color, allowed))
+  claim found.recipe == (fabric.locked else plain.draft_with_any_dots(press, fabric.color, allowed))
   claim is_measured(found, press, fabric.color, allowed)
 
   if not is_miss(found, fabric) { return }
@@ -322,3 +341,5 @@ inline fn Match.measure(edit self, press: Press, cloth: Lab, allowed: Tolerance)
   @error = difference(cloth, @printed)
   @is_flagged = not (@error <= allowed)
 }
+
+inline fn Match.print(self) -> Print { Print { recipe: @recipe, color: @printed, error: @error } }

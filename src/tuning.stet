@@ -99,6 +99,14 @@ pub const hue_price = 1.2
 // on which recipe is closest.
 pub const far_error = 10.0
 
+// A flagged fabric is never this much further off than a recipe that keeps its color.
+pub const most_hue_price = 3.0
+
+// If its draft is, it may still pay this much to come within one of these angles of its hue. With
+// the slack, that has to be under the price above.
+pub const favored_price = 2.0
+pub const favored_hues: [F64; 3] = [10.0, 5.0, 2.0]
+
 // A trade settles for a recipe that's this much further off than the closest of its kind.
 pub const trade_slack = 0.4
 

@@ -1,5 +1,6 @@
 // Checks that a press with tints gives exactly the answers that it gave before there was a smallest
-// dot. The digest covers every bit of 270,000 matches. untinted.stet has the presses without tints.
+// dot, unless those were flagged. The digest covers every bit of 270,000 drafts. untinted.stet has
+// the presses without tints.
 
 import inkmatch { Fabric }
 

@@ -124,14 +124,14 @@ pub fn washed_out(press: Press, rivals: [Rival], colors: [Lab]) -> List<Text> {
 }
 
 // A recipe that replaces the usual one has to keep the color for at most 5 more error, and be
-// within 2 of any rival that keeps it.
+// within 2 of any rival that keeps it. A trade that follows no rescue is for fair_trades.stet.
 pub fn poor_rescues(press: Press, rivals: [Rival], colors: [Lab]) -> List<Text> {
   matches = matches_for(press, colors)
   parallel
     .filled_by(colors.size, at => {
       (color, found, usual) =
         (colors[at], matches[at], plain.usual_on_plate(press, colors[at], 2.0))
-      if found.recipe == usual { return none }
+      if found.recipe == usual or plain.draft_for(press, color, 2.0) == usual { return none }
       cost = found.error - difference(color, press.predict(usual))
       if cost > 5.0 or not keeps_color(color, found.printed) {
         return "{color} gives up {usual} for {found.recipe}, which is washed out or costs too much"

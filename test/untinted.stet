@@ -1,8 +1,11 @@
-// Checks that a press without tints gives exactly the answers that it gave before there were tints.
-// The digest covers every bit of about 150,000 matches, flagged or not.
+// Checks that a press without tints gives exactly the answers that it gave before there were tints,
+// unless those were flagged. The digest covers every bit of about 150,000 drafts, flagged or not.
 
-import inkmatch { Fabric, Press }
+import parallel
 
+import inkmatch { Fabric, Match, Press, Tolerance }
+
+import ../src/plain
 import ../src/samples { Paper, odd_press, press_for, random_colors }
 
 const saved_digest = "cca54e5e04ddee0a"
@@ -22,7 +25,7 @@ fn main() {
 pub fn digested(before: u64, press: Press, fabrics: [Fabric]) -> u64 {
   var digest = before
   for allowed in [0.3, 2.0, 6.0] {
-    for found in inkmatch.match_fabrics(press, fabrics, allowed) {
+    for found in drafts_for(press, fabrics, allowed) {
       (inks, printed) = (found.recipe, found.printed)
       for n in [inks.cyan, inks.magenta, inks.yellow, inks.black, Int(found.is_flagged)] {
         digest = digest *% 1_000_003 +% u64(n)
@@ -35,4 +38,20 @@ pub fn digested(before: u64, press: Press, fabrics: [Fabric]) -> u64 {
   }
 
   digest
+}
+
+// The match that each fabric's draft makes. One that isn't flagged has to be the package's answer.
+pub fn drafts_for(press: Press, fabrics: [Fabric], allowed: Tolerance) -> List<Match> {
+  locked = parallel.map(fabrics, fabric => {
+    Fabric { ..fabric, locked: plain.draft_for(press, fabric.color, allowed) }
+  })
+
+  drafts = inkmatch.match_fabrics(press, locked, allowed)
+  for at, found in inkmatch.match_fabrics(press, fabrics, allowed) {
+    if not drafts[at].is_flagged and found != drafts[at] {
+      panic("an unflagged answer has changed")
+    }
+  }
+
+  drafts
 }

@@ -1,0 +1,48 @@
+// Gives a flagged fabric a fair trade between hue and closeness. Both solvers call this last, for
+// one color at a time.
+//
+// The recipe that a fabric has by then is its draft. That comes from searches that are local, and
+// that put no limit on the price of hue. So a flagged draft is held against all the recipes that
+// have no dots under `dot`, and is replaced if one of them shows it to be poor. A draft that isn't
+// flagged always stands, since users have saved those.
+
+import ./color { Lab, hue_angle }
+import ./plain
+import ./press { Press, Recipe, SmallestDot }
+import ./print { Print }
+import ./rescue { Goal }
+import ./tuning
+
+// The recipe for a fabric whose draft is flagged.
+pub fn recipe_for(press: Press, cloth: Lab, draft: Print, dot: SmallestDot) -> Recipe {
+  (far_closer(press, cloth, draft, dot) else draft).recipe
+}
+
+// A recipe that keeps the color, if that's too much closer for the draft's hue to be worth it.
+fn far_closer(press: Press, cloth: Lab, draft: Print, dot: SmallestDot) -> Print? {
+  most_error = draft.error - tuning.most_hue_price
+  if cloth.is_gray() { return closest(press, cloth, :any_color, most_error, dot) }
+  favored(press, cloth, try closest(press, cloth, :kept_color, most_error, dot), dot)
+}
+
+// Favors hue again, at a price that's fair. It takes the closest recipe within each of a few
+// angles, and chooses among those by the usual search's measure.
+fn favored(press: Press, cloth: Lab, keeper: Print, dot: SmallestDot) -> Print {
+  miss = plain.miss_from(plain.model_of(press), cloth, tuning.hue_weight)
+  most_error = keeper.error + tuning.favored_price
+  var best = keeper, latest = keeper
+  for degrees in tuning.favored_hues {
+    if hue_angle(cloth, latest.color) <= degrees { continue }
+    latest = closest(press, cloth, :kept_within(degrees), most_error, dot) else break
+    if plain.cost_of(miss, press.guide, latest.recipe)
+        < plain.cost_of(miss, press.guide, best.recipe) {
+      best = latest
+    }
+  }
+
+  best
+}
+
+fn closest(press: Press, cloth: Lab, goal: Goal, most_error: F64, dot: SmallestDot) -> Print? {
+  Print.of(try rescue.closest(press, cloth, goal, most_error, dot), press, cloth)
+}
