@@ -418,3 +418,10 @@ test "a flagged fabric doesn't pay over 3 for its hue" {
   expect found.error <= most_error and keeps_color(cloth, found.printed)
   expect found.is_flagged and fits_plate(press, found.recipe)
 }
+
+test "a flagged fabric gets a true hue if that costs next to nothing" {
+  (cloth, most_error) = each((lab(89.9, -33.6, -4.1), 12.84), (lab(85.5, 35.2, -18.4), 11.62))
+  found = match_for(press_for(:coated, 300), cloth)
+  expect degrees_between(cloth, found.printed) <= 10.0 and keeps_color(cloth, found.printed)
+  expect found.error <= most_error and found.is_flagged
+}
