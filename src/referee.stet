@@ -15,9 +15,14 @@ pub data Wanted { error: F64, degrees: F64 = 180.0, keeps_color: Bool = false }
 // Says how a flagged fabric's recipe breaks a rule, if it does.
 pub fn fault_in(press: Press, cloth: Lab, inks: Recipe) -> Text? {
   printed = press.predict(inks)
-  error = difference(cloth, printed)
+  (error, degrees) = (difference(cloth, printed), degrees_between(cloth, printed))
   if rival(press, cloth, Wanted { error: error - 3.0, keeps_color: true }) is some(other) {
     return "{cloth} gets {inks}, though {other} keeps its color and is over 3 closer"
+  }
+
+  true_hue = Wanted { error: error + 0.5, degrees: 5.0, keeps_color: true }
+  if cloth.chroma() >= 8.0 and degrees > 10.0 and rival(press, cloth, true_hue) is some(other) {
+    return "{cloth} gets {inks}, though {other} has its hue for next to nothing"
   }
 
   none

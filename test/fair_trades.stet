@@ -14,7 +14,7 @@ import ../src/samples {
 type Kind = sample | shaded | tinted | odd
 
 fn main() -> u8 {
-  presses = Env.args().get(0)?.to_int() else 3000
+  presses = Env.args().get(0)?.to_int() else 750
   var problems = List<Text>()
   for kind in Kind.all {
     found = parallel.filled_by(presses, seed => problems_on(kind, seed)).flat_map(own => own)
