@@ -1,7 +1,7 @@
 # Notes
 
 ## Open questions
-- **Which recipe stands if a fabric is unflagged once it has lost its small dots, but flagged with a smallest dot of 1?** Its fair trade with a smallest dot of 1 may have no small dots, and a fabric is meant to keep such a recipe. Rule 14 outranks that, so it keeps the unflagged one.
+- **Which recipe stands if a fabric is unflagged once it has lost its small dots, but flagged with a smallest dot of 1?** Its fair trade with a smallest dot of 1 may have no small dots, and a fabric is meant to keep such a recipe. Rule 15 outranks that, so it keeps the unflagged one.
 
 ## Rules that must always hold
 1. No recipe puts more ink on the paper than the press allows, and every amount is a whole percentage from 0 to 100. The limit is on the sum of the plate amounts, and never on coverage.
@@ -17,13 +17,14 @@
 11. An unlocked recipe uses each ink either not at all, or at the smallest dot or more. That goes by the plate amount, and never by coverage.
 12. With a smallest dot of 1, every answer is exactly what it was before there was a smallest dot, unless it was flagged.
 13. A flagged fabric's recipe is never over 3 further off than one that keeps its color, whatever its chroma.
-14. A fabric that was unflagged before there were fair trades keeps its recipe, even if another is closer.
+14. A flagged fabric with a chroma of 8 or more isn't left over 10 degrees out if a recipe keeps its color, is within 5 degrees, and adds at most 0.5 to the error.
+15. A fabric that was unflagged before there were fair trades keeps its recipe, even if another is closer.
 
 ## Settled by the owner
 - A print keeps a fabric's color if its hue is within 25 degrees of the cloth's, and it has at least a third of the cloth's chroma. Otherwise it's washed out.
 - Rule 7 is for an unlocked fabric with a chroma of 8 or more, whose usual recipe is flagged and washed out. The cost is the error that's added to that recipe's. The new recipe is within 2 of the closest one that keeps the color, and the error and the flag are its own.
 - No recipe is both clearly closer and as true in hue as the one that's returned. A washed-out recipe doesn't count against one that keeps the color.
-- Rule 13 is for unlocked fabrics, against every recipe that the press allows. Within it, hue is still favored, and rule 7 still holds.
+- Rules 13 and 14 are for unlocked fabrics, against every recipe that the press allows. Within them, hue is still favored, and rule 7 still holds.
 - A locked recipe over the ink limit fails the whole call. One with a dot that's too small comes back as it went in, and is neither refused nor flagged for that.
 - Differences are CIE94, with its graphic arts weights.
 - The plain solver is the same search, for one color at a time.
@@ -45,7 +46,7 @@
 ## Other rules
 - A color is measurable if its L is from 0 to 200, and its a and b are within 500 of zero. That leaves room for fluorescent cloth.
 - A fabric that's both unmeasurable and locked over the limit is reported as unmeasurable.
-- Between costs of 3 and 5, a color is always kept up to 3.1, and never from 4.5.
+- Between costs of 3 and 5, a color is always kept up to 3.1, and never from 4.5. A true hue may then add its 0.5.
 - If a flagged fabric's best try at its hue is still over 5 degrees off, its usual recipe is the closest one instead, provided that's less than 5 degrees worse and under 45 degrees off. This doesn't apply to a nearly gray fabric.
 - A nearly gray fabric, with a chroma under 10, has its hue favored less, and a pure gray not at all.
 - A color that's lighter than the paper can keep some of the paper's tint, even of the opposite hue, since canceling it would darken the print. That's only if rule 7 doesn't cover it, or keeping its color costs too much.

@@ -120,7 +120,7 @@ pub fn match_fabrics(press: Press, fabrics: [Fabric], allowed: Tolerance = 2.0) 
   }
 
   // Whether or not it has to lose small dots, a fabric's usual recipe only gives way to a rescue,
-  // or to a trade.
+  // or to a trade. Between them, they add at most 5 to the error.
   claim if succeeds {
     every at, fabric in fabrics {
       if fabric.locked is none {
@@ -232,10 +232,14 @@ spec fn comes_from_usual(recipe: Recipe, press: Press, cloth: Lab, allowed: Tole
   ].any(((usual, draft)) => {
     is_usual_or_rescued(draft, usual, press, cloth, allowed)
       and is_draft_or_traded(recipe, draft, press, cloth, allowed)
+      and (recipe == usual
+        or difference(cloth, press.predict(recipe))
+          <= difference(cloth, press.predict(usual)) + 5.0)
   })
 }
 
-// Only a flagged fabric loses its draft. It's then no further off, and isn't washed out by that.
+// Only a flagged fabric loses its draft. It's then at most 0.5 further off, and isn't washed out by
+// that.
 spec fn is_draft_or_traded(
   recipe: Recipe,
   draft: Recipe,
@@ -246,7 +250,7 @@ spec fn is_draft_or_traded(
   (before, after) = (press.predict(draft), press.predict(recipe))
   recipe == draft
     or (not (difference(cloth, before) <= allowed)
-      and difference(cloth, after) <= difference(cloth, before)
+      and difference(cloth, after) <= difference(cloth, before) + 0.5
       and (color.keeps_color(cloth, after)
         or not color.keeps_color(cloth, before)
         or cloth.is_gray()))

@@ -15,12 +15,25 @@ import ./tuning
 
 // The recipe for a fabric whose draft is flagged.
 pub fn recipe_for(press: Press, cloth: Lab, draft: Print, dot: SmallestDot) -> Recipe {
-  (far_closer(press, cloth, draft, dot) else draft).recipe
+  // A true hue adds to the error, so it comes before the price of hue is checked.
+  traded = with_true_hue(press, cloth, draft, dot)
+  closer = far_closer(press, cloth, traded, dot) else return traded.recipe
+  with_true_hue(press, cloth, closer, dot).recipe
 }
 
-// A recipe that keeps the color, if that's too much closer for the draft's hue to be worth it.
-fn far_closer(press: Press, cloth: Lab, draft: Print, dot: SmallestDot) -> Print? {
-  most_error = draft.error - tuning.most_hue_price
+// Replaces a print that's well out in hue, if a true hue costs next to nothing.
+fn with_true_hue(press: Press, cloth: Lab, own: Print, dot: SmallestDot) -> Print {
+  if cloth.chroma() < tuning.rescue_chroma or hue_angle(cloth, own.color) <= tuning.poor_hue {
+    return own
+  }
+
+  closest(press, cloth, :kept_within(tuning.good_hue), own.error + tuning.good_hue_price, dot)
+    else own
+}
+
+// A recipe that keeps the color, if that's too much closer for this one's hue to be worth it.
+fn far_closer(press: Press, cloth: Lab, own: Print, dot: SmallestDot) -> Print? {
+  most_error = own.error - tuning.most_hue_price
   if cloth.is_gray() { return closest(press, cloth, :any_color, most_error, dot) }
   favored(press, cloth, try closest(press, cloth, :kept_color, most_error, dot), dot)
 }

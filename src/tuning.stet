@@ -99,11 +99,18 @@ pub const hue_price = 1.2
 // on which recipe is closest.
 pub const far_error = 10.0
 
+// A flagged fabric with a rescue's chroma isn't left more than the poor hue's degrees out, if the
+// good hue adds no more than its price. With a rescue's price, that has to be within the owner's 5,
+// and with a rescue's slack, within the owner's 2.
+pub const poor_hue = 10.0
+pub const good_hue = 5.0
+pub const good_hue_price = 0.5
+
 // A flagged fabric is never this much further off than a recipe that keeps its color.
 pub const most_hue_price = 3.0
 
 // If its draft is, it may still pay this much to come within one of these angles of its hue. With
-// the slack, that has to be under the price above.
+// the slack and the good hue's price, that has to be under the price above.
 pub const favored_price = 2.0
 pub const favored_hues: [F64; 3] = [10.0, 5.0, 2.0]
 
