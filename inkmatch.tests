@@ -1,6 +1,8 @@
 import ./src/plain
 import ./src/samples { Paper, keeps_color, lab, press_for, press_of, random_colors, recipe }
-import ./src/samples { Dots, degrees_between, fits_plate, strip, swatches_for, tint, tinted_press }
+import ./src/samples {
+  Dots, degrees_between, fits_plate, shaded_press, strip, swatches_for, tint, tinted_press,
+}
 
 const neon_green = lab(92.0, -75.0, 85.0)
 const pale_pink = lab(97.0, 9.0, 0.0)
@@ -424,4 +426,28 @@ test "a flagged fabric gets a true hue if that costs next to nothing" {
   found = match_for(press_for(:coated, 300), cloth)
   expect degrees_between(cloth, found.printed) <= 10.0 and keeps_color(cloth, found.printed)
   expect found.error <= most_error and found.is_flagged
+}
+
+fn is_beaten_by(rival: Recipe, press: Press, cloth: Lab, found: Match) -> Bool {
+  printed = press.predict(rival)
+  difference(cloth, printed) < found.error - 1.5
+    and degrees_between(cloth, printed) <= degrees_between(cloth, found.printed)
+}
+
+test "on warm paper, a pale pink isn't printed gray" {
+  (a, b, pink, rival, most_error) = each(
+    (10.0, 12.0, lab(92.0, 13.0, 4.0), recipe(0, 16, 0, 0), 18.96),
+    (0.0, 3.0, lab(89.0, 8.0, 2.0), recipe(0, 17, 0, 0), 14.0),
+  )
+  press = shaded_press(:newsprint, a, b, 300)
+  found = match_for(press, pink)
+  expect not is_beaten_by(rival, press, pink, found)
+  expect found.is_flagged and keeps_color(pink, found.printed) and found.error <= most_error
+}
+
+test "with tints and a large smallest dot, a deep color isn't clearly beaten" {
+  (press, teal) = (coated_with(strip, smallest_dot: 10), lab(40.0, -32.4, -47.2))
+  found = match_for(press, teal)
+  expect not is_beaten_by(recipe(100, 18, 10, 17), press, teal, found)
+  expect found.is_flagged and fits_plate(press, found.recipe)
 }
