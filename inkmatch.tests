@@ -1,4 +1,5 @@
 import ./src/plain
+import ./src/referee
 import ./src/samples { Paper, keeps_color, lab, press_for, press_of, random_colors, recipe }
 import ./src/samples {
   Dots, degrees_between, fits_plate, shaded_press, strip, swatches_for, tint, tinted_press,
@@ -442,6 +443,7 @@ test "on warm paper, a pale pink isn't printed gray" {
   press = shaded_press(:newsprint, a, b, 300)
   found = match_for(press, pink)
   expect not is_beaten_by(rival, press, pink, found)
+  expect referee.fault_in(press, pink, found.recipe) is none
   expect found.is_flagged and keeps_color(pink, found.printed) and found.error <= most_error
 }
 
@@ -449,5 +451,6 @@ test "with tints and a large smallest dot, a deep color isn't clearly beaten" {
   (press, teal) = (coated_with(strip, smallest_dot: 10), lab(40.0, -32.4, -47.2))
   found = match_for(press, teal)
   expect not is_beaten_by(recipe(100, 18, 10, 17), press, teal, found)
+  expect referee.fault_in(press, teal, found.recipe) is none
   expect found.is_flagged and fits_plate(press, found.recipe)
 }

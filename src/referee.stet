@@ -25,6 +25,16 @@ pub fn fault_in(press: Press, cloth: Lab, inks: Recipe) -> Text? {
     return "{cloth} gets {inks}, though {other} has its hue for next to nothing"
   }
 
+  as_true = Wanted {
+    error: error - 1.5,
+    degrees: min(degrees, 25.0),
+    keeps_color: keeps_color(cloth, printed),
+  }
+
+  if rival(press, cloth, as_true) is some(other) {
+    return "{cloth} gets {inks}, though {other} is clearly closer and as true in hue"
+  }
+
   none
 }
 
