@@ -1,7 +1,7 @@
 # Notes
 
 ## Open questions
-- **Which recipe stands if a fabric is unflagged once it has lost its small dots, but flagged with a smallest dot of 1?** Its fair trade with a smallest dot of 1 may have no small dots, and a fabric is meant to keep such a recipe. Rule 15 outranks that, so it keeps the unflagged one.
+- **Which recipe stands if a fabric is unflagged once it has lost its small dots, but flagged with a smallest dot of 1?** Its fair trade with a smallest dot of 1 may have no small dots, and a fabric is meant to keep such a recipe. Rule 16 outranks that, so it keeps the unflagged one.
 
 ## Rules that must always hold
 1. No recipe puts more ink on the paper than the press allows, and every amount is a whole percentage from 0 to 100. The limit is on the sum of the plate amounts, and never on coverage.
@@ -18,13 +18,13 @@
 12. With a smallest dot of 1, every answer is exactly what it was before there was a smallest dot, unless it was flagged.
 13. A flagged fabric's recipe is never over 3 further off than one that keeps its color, whatever its chroma.
 14. A flagged fabric with a chroma of 8 or more isn't left over 10 degrees out if a recipe keeps its color, is within 5 degrees, and adds at most 0.5 to the error.
-15. A fabric that was unflagged before there were fair trades keeps its recipe, even if another is closer.
+15. No recipe is both over 1.5 closer and as true in hue as a flagged fabric's, on any paper. One that's over 25 degrees out doesn't count, and nor does a washed-out one against one that keeps the color.
+16. A fabric that was unflagged before there were fair trades keeps its recipe, even if another is closer.
 
 ## Settled by the owner
 - A print keeps a fabric's color if its hue is within 25 degrees of the cloth's, and it has at least a third of the cloth's chroma. Otherwise it's washed out.
 - Rule 7 is for an unlocked fabric with a chroma of 8 or more, whose usual recipe is flagged and washed out. The cost is the error that's added to that recipe's. The new recipe is within 2 of the closest one that keeps the color, and the error and the flag are its own.
-- No recipe is both clearly closer and as true in hue as the one that's returned. A washed-out recipe doesn't count against one that keeps the color.
-- Rules 13 and 14 are for unlocked fabrics, against every recipe that the press allows. Within them, hue is still favored, and rule 7 still holds.
+- Rules 13 to 15 are for unlocked fabrics, against every recipe that the press allows. Within them, hue is still favored, and rule 7 still holds. Tints with long flats or leaps are excused.
 - A locked recipe over the ink limit fails the whole call. One with a dot that's too small comes back as it went in, and is neither refused nor flagged for that.
 - Differences are CIE94, with its graphic arts weights.
 - The plain solver is the same search, for one color at a time.
@@ -57,4 +57,4 @@
 - With tints, or if it has to lose small dots, a fabric isn't flagged if some recipe within the limit and without small dots is 0.75 inside the allowed difference. Its hue isn't favored in a recipe that's only found that way.
 - When a fabric's recipe has to change for its small dots, the rules on hue, washing out and flags only count recipes that have none. Rule 7's cost is then what's added to the error of its usual recipe without small dots.
 - A flagged fabric whose recipe would break rule 13 gets about the closest one that keeps its color. It may pay up to 2 more for a truer hue.
-- A pure gray has no color to keep, so for rule 13 any recipe counts against its own.
+- One that would break rule 15 gets about the closest recipe that's as true in hue, give or take 0.1 degrees. A pure gray has no hue, so there any recipe counts.

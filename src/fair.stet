@@ -17,7 +17,9 @@ import ./tuning
 pub fn recipe_for(press: Press, cloth: Lab, draft: Print, dot: SmallestDot) -> Recipe {
   // A true hue adds to the error, so it comes before the price of hue is checked.
   traded = with_true_hue(press, cloth, draft, dot)
-  closer = far_closer(press, cloth, traded, dot) else return traded.recipe
+  closer = far_closer(press, cloth, traded, dot)
+    else clearly_closer(press, cloth, traded, dot)
+    else return traded.recipe
   with_true_hue(press, cloth, closer, dot).recipe
 }
 
@@ -33,9 +35,20 @@ fn with_true_hue(press: Press, cloth: Lab, own: Print, dot: SmallestDot) -> Prin
 
 // A recipe that keeps the color, if that's too much closer for this one's hue to be worth it.
 fn far_closer(press: Press, cloth: Lab, own: Print, dot: SmallestDot) -> Print? {
+  if cloth.is_gray() { return none }
   most_error = own.error - tuning.most_hue_price
-  if cloth.is_gray() { return closest(press, cloth, :any_color, most_error, dot) }
   favored(press, cloth, try closest(press, cloth, :kept_color, most_error, dot), dot)
+}
+
+// A recipe that's clearly closer, and about as true in hue. Any is, for a gray.
+fn clearly_closer(press: Press, cloth: Lab, own: Print, dot: SmallestDot) -> Print? {
+  goal = if cloth.is_gray() {
+    Goal.any_color
+  } else {
+    Goal.as_true_as(cloth, own.color, tuning.hue_leeway)
+  }
+
+  closest(press, cloth, goal, own.error - tuning.clear_gain, dot)
 }
 
 // Favors hue again, at a price that's fair. It takes the closest recipe within each of a few

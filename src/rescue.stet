@@ -61,8 +61,8 @@ pub type Goal = kept_color | any_color | kept_within(F64) | hue_within(F64)
 
 // One that's washed out doesn't count against one that keeps the color, and nor does one whose hue
 // is too far off to keep it.
-pub fn Goal.as_true_as(cloth: Lab, printed: Lab) -> Goal {
-  degrees = min(hue_angle(cloth, printed), kept_hue)
+pub fn Goal.as_true_as(cloth: Lab, printed: Lab, leeway: F64 = 0.0) -> Goal {
+  degrees = min(hue_angle(cloth, printed) + leeway, kept_hue)
   if keeps_color(cloth, printed) { :kept_within(degrees) } else { :hue_within(degrees) }
 }
 

@@ -114,6 +114,13 @@ pub const most_hue_price = 3.0
 pub const favored_price = 2.0
 pub const favored_hues: [F64; 3] = [10.0, 5.0, 2.0]
 
+// A flagged fabric's recipe is clearly beaten by one that's this much closer, and as true in hue.
+pub const clear_gain = 1.5
+
+// A hue that's only this many degrees worse counts as true. Tints of one ink can have the same hue
+// but for rounding, and a much thinner wedge of hues would take long to search.
+pub const hue_leeway = 0.1
+
 // A trade settles for a recipe that's this much further off than the closest of its kind.
 pub const trade_slack = 0.4
 
