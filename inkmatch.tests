@@ -454,3 +454,10 @@ test "with tints and a large smallest dot, a deep color isn't clearly beaten" {
   expect referee.fault_in(press, teal, found.recipe) is none
   expect found.is_flagged and fits_plate(press, found.recipe)
 }
+
+test "a fabric isn't flagged if a recipe is 0.75 inside even a large allowed difference" {
+  (press, pink) = (press_for(:newsprint, 19, smallest_dot: each(9, 1)), lab(62.8, 40.4, -4.9))
+  expect difference(pink, press.predict(recipe(0, 19, 0, 0))).is_near(18.4, 0.005)
+  found = match_fabrics(press, unlocked([pink]), allowed: 19.2)[0]
+  expect not found.is_flagged and fits_plate(press, found.recipe)
+}
