@@ -1,5 +1,5 @@
 // Checks the flags against a search of every recipe that the press allows. Each color is given an
-// allowed difference a little over the least that any recipe reaches, and mustn't then be flagged.
+// allowed difference 0.75 over the least that any recipe reaches, and mustn't then be flagged.
 // It also checks that washed-out colors are kept, against every recipe that keeps them.
 
 import parallel
@@ -10,10 +10,6 @@ import ../src/plain
 import ../src/samples {
   Dots, Paper, fits_plate, keeps_color, lab, press_for, random_colors, recipe, tinted_press,
 }
-
-// Rounding accounts for the 0.75. The search measures hue as a straight distance, and CIE94 as an
-// angle, and the two drift apart for a color that's missed by more than 10.
-fn slack(least: F64) -> F64 { max(0.75, 0.075 * least) }
 
 // The model is a straight line in cyan's coverage, so only its ends are predicted. Lightness is
 // part of the difference, so a recipe whose lightness alone is too far off needn't be measured.
@@ -83,7 +79,7 @@ fn needless_flags(name: Str, press: Press, colors: [Lab]) -> Int {
   leasts = parallel.map(colors, target => least_error(press, target))
   var worst = 0.0, missed = 0
   for at, target in colors {
-    allowed = leasts[at] + slack(leasts[at])
+    allowed = leasts[at] + 0.75
     found = inkmatch.match_fabrics(press, [Fabric { color: target }], allowed)[0]
     worst = max(worst, found.error - leasts[at])
     if found.is_flagged {

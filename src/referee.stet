@@ -13,7 +13,11 @@ import ./tints { Ink }
 pub data Wanted { error: F64, degrees: F64 = 180.0, keeps_color: Bool = false }
 
 // Says how a flagged fabric's recipe breaks a rule, if it does.
-pub fn fault_in(press: Press, cloth: Lab, inks: Recipe) -> Text? {
+pub fn fault_in(press: Press, cloth: Lab, inks: Recipe, allowed: F64 = 2.0) -> Text? {
+  if rival(press, cloth, Wanted { error: allowed - 0.75 }) is some(other) {
+    return "{cloth} is flagged at {allowed}, though {other} is well within that"
+  }
+
   printed = press.predict(inks)
   (error, degrees) = (difference(cloth, printed), degrees_between(cloth, printed))
   if rival(press, cloth, Wanted { error: error - 3.0, keeps_color: true }) is some(other) {

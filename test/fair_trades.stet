@@ -4,7 +4,7 @@
 import parallel
 import random
 
-import inkmatch { Fabric, Lab, Press }
+import inkmatch { Fabric, Lab, Match, Press, Tolerance }
 
 import ../src/referee
 import ../src/samples {
@@ -29,17 +29,31 @@ fn main() -> u8 {
 fn problems_on(kind: Kind, seed: Int) -> List<Text> {
   var rng = random.new(seed)
   press = drawn_press(kind, seed, edit rng)
-  fabrics = List.filled_by(100, _ => Fabric { color: drawn_color(edit rng) })
-  matches = inkmatch.match_fabrics(press, fabrics) catch _ { panic("a color isn't measurable") }
   var problems = List<Text>()
-  for at, found in matches {
-    if found.is_flagged
-        and referee.fault_in(press, fabrics[at].color, found.recipe) is some(fault) {
+  for at in 0..100 {
+    // A flag is most in doubt if the allowed difference is a little under the fabric's usual error.
+    cloth = drawn_color(edit rng)
+    allowed = if at % 4 == 0 {
+      max(match_for(press, cloth, 2.0).error - 1.5 * rng.float(), 0.0)
+    } else {
+      2.0
+    }
+
+    found = match_for(press, cloth, allowed)
+    if found.is_flagged and referee.fault_in(press, cloth, found.recipe, allowed) is some(fault) {
       problems.push("{kind} press {seed}: {fault}")
     }
   }
 
   problems
+}
+
+fn match_for(press: Press, color: Lab, allowed: Tolerance) -> Match {
+  matches = inkmatch.match_fabrics(press, [Fabric { color }], allowed) catch _ {
+    panic("a color isn't measurable")
+  }
+
+  matches[0]
 }
 
 // Half have a limit like a real press's, and a third hold every dot.
