@@ -54,7 +54,7 @@
 - Neither color of a pair is the standard, so its difference is CIE94 scaled by the geometric mean of the two chromas.
 - A tint that takes a smaller tint's coverage is predicted at that coverage, for reason 5.
 - A tint that falls short by exactly 0.02 is accepted even if rounding makes that a hair more.
-- With tints, or if it has to lose small dots, a fabric isn't flagged if some recipe within the limit and without small dots is 0.75 inside the allowed difference. Its hue isn't favored in a recipe that's only found that way.
+- On any press and at any allowed difference, an unlocked fabric isn't flagged if some recipe within the limit and without small dots is 0.75 inside the allowed difference. Its hue isn't favored in a recipe that's only found that way.
 - When a fabric's recipe has to change for its small dots, the rules on hue, washing out and flags only count recipes that have none. Rule 7's cost is then what's added to the error of its usual recipe without small dots.
 - A flagged fabric whose recipe would break rule 13 gets about the closest one that keeps its color. It may pay up to 2 more for a truer hue.
 - One that would break rule 15 gets about the closest recipe that's as true in hue, give or take 0.1 degrees. A pure gray has no hue, so there any recipe counts.

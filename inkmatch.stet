@@ -239,7 +239,7 @@ spec fn comes_from_usual(recipe: Recipe, press: Press, cloth: Lab, allowed: Tole
 }
 
 // Only a flagged fabric loses its draft. It's then at most 0.5 further off, and isn't washed out by
-// that.
+// that unless it's no longer flagged.
 spec fn is_draft_or_traded(
   recipe: Recipe,
   draft: Recipe,
@@ -253,7 +253,8 @@ spec fn is_draft_or_traded(
       and difference(cloth, after) <= difference(cloth, before) + 0.5
       and (color.keeps_color(cloth, after)
         or not color.keeps_color(cloth, before)
-        or cloth.is_gray()))
+        or cloth.is_gray()
+        or difference(cloth, after) <= allowed))
 }
 
 // Only a flagged, colorful and washed-out fabric is rescued, and then it keeps its color.

@@ -6,7 +6,7 @@
 // have no dots under `dot`, and is replaced if one of them shows it to be poor. A draft that isn't
 // flagged always stands, since users have saved those.
 
-import ./color { Lab, hue_angle }
+import ./color { Lab, Tolerance, hue_angle }
 import ./plain
 import ./press { Press, Recipe, SmallestDot }
 import ./print { Print }
@@ -14,7 +14,18 @@ import ./rescue { Goal }
 import ./tuning
 
 // The recipe for a fabric whose draft is flagged.
-pub fn recipe_for(press: Press, cloth: Lab, draft: Print, dot: SmallestDot) -> Recipe {
+pub fn recipe_for(
+  press: Press,
+  cloth: Lab,
+  allowed: Tolerance,
+  draft: Print,
+  dot: SmallestDot,
+) -> Recipe {
+  if rescue.closest(press, cloth, :any_color, allowed - tuning.reach_slack, dot)
+      is some(unflagged) {
+    return unflagged
+  }
+
   // A true hue adds to the error, so it comes before the price of hue is checked.
   traded = with_true_hue(press, cloth, draft, dot)
   closer = far_closer(press, cloth, traded, dot)

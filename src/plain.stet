@@ -61,14 +61,14 @@ pub fn recipe_for(press: Press, target: Lab, allowed: Tolerance) -> Recipe {
   if draft.error <= allowed { return draft.recipe }
   first = with_any_dots(press, target, allowed)
   if not first.has_dots_under(press.smallest_dot) { return first }
-  fair.recipe_for(press, target, draft, press.smallest_dot)
+  fair.recipe_for(press, target, allowed, draft, press.smallest_dot)
 }
 
 // The choice for a plate that holds every dot.
 pub fn with_any_dots(press: Press, target: Lab, allowed: Tolerance) -> Recipe {
   draft = Print.of(draft_with_any_dots(press, target, allowed), press, target)
   if draft.error <= allowed { return draft.recipe }
-  fair.recipe_for(press, target, draft, 1)
+  fair.recipe_for(press, target, allowed, draft, 1)
 }
 
 // The recipe that a fabric gets unless it's flagged, and that isn't a fair trade.

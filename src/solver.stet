@@ -92,11 +92,11 @@ inline fn finish(
   var recipe = if first.error <= allowed {
     first.recipe
   } else {
-    fair.recipe_for(press, fabric.color, first, 1)
+    fair.recipe_for(press, fabric.color, allowed, first, 1)
   }
 
   if recipe.has_dots_under(press.smallest_dot) {
-    recipe = fair.recipe_for(press, fabric.color, found.print(), press.smallest_dot)
+    recipe = fair.recipe_for(press, fabric.color, allowed, found.print(), press.smallest_dot)
   }
 
   if recipe == found.recipe { return }

@@ -69,7 +69,7 @@ pub const rescue_price = 4.5
 // color. At 1.5 or more, it could return one that another recipe clearly beats.
 pub const rescue_slack = 1.4
 
-// With tints, a fabric isn't left flagged if a recipe is this far inside the allowed difference.
+// A fabric isn't left flagged if a recipe is this far inside the allowed difference.
 pub const reach_slack = 0.7
 
 // A rescue gives up after this many steps. On the sample presses it typically takes 12, and has
