@@ -19,7 +19,7 @@ pub fn fault_in(press: Press, cloth: Lab, inks: Recipe, allowed: F64 = 2.0) -> T
   }
 
   printed = press.predict(inks)
-  (error, degrees) = (difference(cloth, printed), degrees_between(cloth, printed))
+  (error, degrees) = (difference(cloth, printed), hue_off(cloth, printed))
   if rival(press, cloth, Wanted { error: error - 3.0, keeps_color: true }) is some(other) {
     return "{cloth} gets {inks}, though {other} keeps its color and is over 3 closer"
   }
@@ -65,8 +65,13 @@ pub fn rival(press: Press, cloth: Lab, wanted: Wanted) -> Recipe? {
 
 pub fn Wanted.is_met(self, cloth: Lab, printed: Lab) -> Bool {
   difference(cloth, printed) <= @error
-    and degrees_between(cloth, printed) <= @degrees
+    and hue_off(cloth, printed) <= @degrees
     and (keeps_color(cloth, printed) or not @keeps_color)
+}
+
+// A print that's a pure gray has no hue, and so not that of a red.
+fn hue_off(cloth: Lab, printed: Lab) -> F64 {
+  if printed.a == 0.0 and printed.b == 0.0 { 90.0 } else { degrees_between(cloth, printed) }
 }
 
 // An amount that covers no more than a smaller one is left out, as it is if it's too small a dot.

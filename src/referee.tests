@@ -14,7 +14,7 @@ test "a rival is found even if it's only just as wanted" (
   cloth = lab(printed.l + shade.l / 10.0, printed.a + shade.a / 4.0, printed.b + shade.b / 4.0)
   wanted = Wanted {
     error: difference(cloth, printed),
-    degrees: degrees_between(cloth, printed),
+    degrees: hue_off(cloth, printed),
     keeps_color: keeps_color(cloth, printed),
   }
 
@@ -27,4 +27,10 @@ test "no rival has a small dot, or too much ink" {
   press = press_for(:coated, limit, dot)
   cloth = press.predict(recipe(5, 0, 0, 0))
   expect (rival(press, cloth, Wanted { error: 0.1 }) is not none) == is_found
+}
+
+test "a solid black that's a pure gray isn't a rival for a reddish fabric's hue" {
+  (press, cloth) = (press_for(:coated, 100), lab(16.0, 0.1, 0.0))
+  expect rival(press, cloth, Wanted { error: 0.2 }) == recipe(0, 0, 0, 100)
+  expect rival(press, cloth, Wanted { error: 0.2, degrees: 25.0 }) is none
 }
