@@ -84,8 +84,9 @@ pub fn match_fabrics(press: Press, fabrics: [Fabric], allowed: Tolerance = 2.0) 
   // That may be in its draft, if it has lost those and isn't flagged.
   claim if succeeds {
     every at, fabric in fabrics {
-      first = plain.with_any_dots(press, fabric.color, allowed)
-      draft = plain.draft_with_any_dots(press, fabric.color, allowed)
+      usual = plain.usual_recipe(press, fabric.color, allowed)
+      first = plain.with_any_dots(press, fabric.color, allowed, usual)
+      draft = plain.draft_with_any_dots(press, fabric.color, allowed, usual)
       if fabric.locked is none and has_no_small_dots(first, press.smallest_dot) {
         result[at].recipe == first
           or not (result[at].is_flagged or has_no_small_dots(draft, press.smallest_dot))
@@ -226,9 +227,10 @@ spec fn has_no_small_dots(recipe: Recipe, smallest_dot: Int) -> Bool {
 }
 
 spec fn comes_from_usual(recipe: Recipe, press: Press, cloth: Lab, allowed: Tolerance) -> Bool {
+  first = plain.usual_recipe(press, cloth, allowed)
   [
     (plain.usual_on_plate(press, cloth, allowed), plain.draft_for(press, cloth, allowed)),
-    (plain.usual_recipe(press, cloth, allowed), plain.draft_with_any_dots(press, cloth, allowed)),
+    (first, plain.draft_with_any_dots(press, cloth, allowed, first)),
   ].any(((usual, draft)) => {
     is_usual_or_rescued(draft, usual, press, cloth, allowed)
       and is_draft_or_traded(recipe, draft, press, cloth, allowed)

@@ -13,21 +13,36 @@ import ./print { Print }
 import ./rescue { Goal }
 import ./tuning
 
-// The recipe for a fabric whose draft is flagged.
+pub data Draft { print: Print, is_rescued: Bool = false }
+
+// Only a recipe that's off by less than this can count against the draft, unless it's for a true
+// hue. A rescue has already made sure that none which keeps the color is clearly closer.
+pub fn Draft.bar(self, allowed: Tolerance) -> F64 {
+  unflagging = allowed - tuning.reach_slack
+  if @is_rescued { unflagging } else { max(unflagging, @print.error - tuning.clear_gain) }
+}
+
 pub fn recipe_for(
   press: Press,
   cloth: Lab,
   allowed: Tolerance,
-  draft: Print,
+  draft: Draft,
   dot: SmallestDot,
 ) -> Recipe {
+  if draft.print.error <= allowed { return draft.print.recipe }
+
+  // For most drafts, one short search shows that there's no call for the others.
+  if not rescue.has_any_under(press, cloth, draft.bar(allowed), dot) {
+    return with_true_hue(press, cloth, draft.print, dot).recipe
+  }
+
   if rescue.closest(press, cloth, :any_color, allowed - tuning.reach_slack, dot)
       is some(unflagged) {
     return unflagged
   }
 
   // A true hue adds to the error, so it comes before the price of hue is checked.
-  traded = with_true_hue(press, cloth, draft, dot)
+  traded = with_true_hue(press, cloth, draft.print, dot)
   closer = far_closer(press, cloth, traded, dot)
     else clearly_closer(press, cloth, traded, dot)
     else return traded.recipe

@@ -12,7 +12,7 @@
 part proofs/plain
 
 import ./color { Lab, Tolerance, difference, hue_angle }
-import ./fair
+import ./fair { Draft }
 import ./guide { Guide, straight }
 import ./plate
 import ./press { InkLimit, Press, Recipe }
@@ -57,17 +57,18 @@ pub fn attempt_count(guide: Guide) -> Int {
 pub fn recipe_for(press: Press, target: Lab, allowed: Tolerance) -> Recipe {
   claim press.accepts(result)
 
-  draft = Print.of(draft_for(press, target, allowed), press, target)
+  usual = usual_recipe(press, target, allowed)
+  draft = Print.of(draft_from(press, target, allowed, usual), press, target)
   if draft.error <= allowed { return draft.recipe }
-  first = with_any_dots(press, target, allowed)
+  first = with_any_dots(press, target, allowed, usual)
   if not first.has_dots_under(press.smallest_dot) { return first }
-  fair.recipe_for(press, target, allowed, draft, press.smallest_dot)
+  fair.recipe_for(press, target, allowed, Draft { print: draft }, press.smallest_dot)
 }
 
 // The choice for a plate that holds every dot.
-pub fn with_any_dots(press: Press, target: Lab, allowed: Tolerance) -> Recipe {
-  draft = Print.of(draft_with_any_dots(press, target, allowed), press, target)
-  if draft.error <= allowed { return draft.recipe }
+pub fn with_any_dots(press: Press, target: Lab, allowed: Tolerance, usual: Recipe) -> Recipe {
+  inks = draft_with_any_dots(press, target, allowed, usual)
+  draft = Draft { print: Print.of(inks, press, target), is_rescued: inks != usual }
   fair.recipe_for(press, target, allowed, draft, 1)
 }
 
@@ -82,33 +83,28 @@ pub fn draft_for(press: Press, target: Lab, allowed: Tolerance) -> Recipe {
     allowed,
   )
 
-  first = draft_with_any_dots(press, target, allowed)
+  draft_from(press, target, allowed, usual_recipe(press, target, allowed))
+}
+
+fn draft_from(press: Press, target: Lab, allowed: Tolerance, usual: Recipe) -> Recipe {
+  first = draft_with_any_dots(press, target, allowed, usual)
   if not first.has_dots_under(press.smallest_dot) { return first }
-  plate.recipe_for(press, model_of(press), target, allowed, usual_recipe(press, target, allowed))
+  plate.recipe_for(press, model_of(press), target, allowed, usual)
 }
 
 // The recipe that `draft_for` returns unless it keeps a color that would be washed out.
 pub fn usual_on_plate(press: Press, target: Lab, allowed: Tolerance) -> Recipe {
   usual = usual_recipe(press, target, allowed)
-  if not draft_with_any_dots(press, target, allowed).has_dots_under(press.smallest_dot) {
-    return usual
-  }
-
+  first = draft_with_any_dots(press, target, allowed, usual)
+  if not first.has_dots_under(press.smallest_dot) { return usual }
   plate.usual_recipe(press, model_of(press), target, allowed, usual)
 }
 
 // The draft for a plate that holds every dot: the usual recipe, unless that would be flagged and
 // washed out, and the color can be kept for a little more error.
-pub fn draft_with_any_dots(press: Press, target: Lab, allowed: Tolerance) -> Recipe {
-  claim rescue.is_usual_or_kept(
-    result,
-    usual_recipe(press, target, allowed),
-    press,
-    target,
-    allowed,
-  )
+pub fn draft_with_any_dots(press: Press, target: Lab, allowed: Tolerance, usual: Recipe) -> Recipe {
+  claim rescue.is_usual_or_kept(result, usual, press, target, allowed)
 
-  usual = usual_recipe(press, target, allowed)
   printed = press.predict(usual)
   if difference(target, printed) <= allowed { return usual }
   rescue.recipe_for(press, target, printed) else usual

@@ -73,6 +73,7 @@ type Slack { at_first: F64, later: F64 }
 const rescuing = Slack { at_first: tuning.rescue_slack, later: tuning.rescue_slack }
 const reaching = Slack { at_first: tuning.reach_slack, later: tuning.reach_slack }
 const trading = Slack { at_first: -tuning.trade_doubt, later: tuning.trade_slack }
+const probing = Slack { ..trading, later: F64.infinity() }
 
 type Best { recipe: Recipe?, error: F64 }
 
@@ -108,6 +109,12 @@ pub fn closer(press: Press, cloth: Lab, printed: Lab, dot: SmallestDot) -> Recip
 // one that's only just under `most_error`.
 pub fn closest(press: Press, cloth: Lab, goal: Goal, most_error: F64, dot: SmallestDot) -> Recipe? {
   search(press, cloth, goal, most_error, dot, trading)
+}
+
+// Whether any recipe is off by less than this. It takes a fraction of the steps that `closest`
+// does.
+pub fn has_any_under(press: Press, cloth: Lab, most_error: F64, dot: SmallestDot) -> Bool {
+  search(press, cloth, :any_color, most_error, dot, probing) is not none
 }
 
 // Finds a recipe that meets the goal and is off by less than `most_error`. Unless it runs out of

@@ -7,7 +7,7 @@ part proofs/solver
 
 import ./color { Lab, Tolerance, difference }
 import ./curve { Areas }
-import ./fair
+import ./fair { Draft }
 import ./gamut
 import ./lanes { Model }
 import ./plain
@@ -80,7 +80,7 @@ inline fn finish(
 
   usual = found.recipe
   rescue_if_needed(edit found, press, fabric, allowed)
-  first = found.print()
+  first = Draft { print: found.print(), is_rescued: found.recipe != usual }
   if press.smallest_dot > 1
       and fabric.locked is none
       and found.recipe.has_dots_under(press.smallest_dot) {
@@ -89,14 +89,15 @@ inline fn finish(
   }
 
   if not is_miss(found, fabric) { return }
-  var recipe = if first.error <= allowed {
-    first.recipe
-  } else {
-    fair.recipe_for(press, fabric.color, allowed, first, 1)
-  }
-
+  var recipe = fair.recipe_for(press, fabric.color, allowed, first, 1)
   if recipe.has_dots_under(press.smallest_dot) {
-    recipe = fair.recipe_for(press, fabric.color, allowed, found.print(), press.smallest_dot)
+    recipe = fair.recipe_for(
+      press,
+      fabric.color,
+      allowed,
+      Draft { print: found.print() },
+      press.smallest_dot,
+    )
   }
 
   if recipe == found.recipe { return }
@@ -106,7 +107,9 @@ inline fn finish(
 
 inline fn rescue_if_needed(edit found: Match, press: Press, fabric: Fabric, allowed: Tolerance) {
   proved require is_usual(found, press, fabric, allowed)
-  claim found.recipe == (fabric.locked else plain.draft_with_any_dots(press, fabric.color, allowed))
+  claim found.recipe
+    == (fabric.locked
+      else plain.draft_with_any_dots(press, fabric.color, allowed, old found.recipe))
   claim is_measured(found, press, fabric.color, allowed)
 
   if not is_miss(found, fabric) { return }
