@@ -50,7 +50,7 @@ pub fn recipe_for(
 }
 
 // Replaces a print that's well out in hue, if a true hue costs next to nothing.
-fn with_true_hue(press: Press, cloth: Lab, own: Print, dot: SmallestDot) -> Print {
+pub fn with_true_hue(press: Press, cloth: Lab, own: Print, dot: SmallestDot) -> Print {
   if cloth.chroma() < tuning.rescue_chroma or hue_angle(cloth, own.color) <= tuning.poor_hue {
     return own
   }

@@ -15,31 +15,35 @@ import ./rows { Lane, Row, width, zeros }
 // For each lane, a color's L, a and b.
 pub type Colors = [Row; 3]
 
+// For each lane, how near its color counts as reaching it.
+pub type Tolerances = [Tolerance; width]
+
 // On a magazine's presses, this many planes rule out four fifths of the near misses.
 const tries = 4
 
 // No two measurable colors are this far apart.
 const widest = 1e4
 
-// Has a bit for each lane whose target is certainly more than `allowed` from every recipe's color.
-// `printed` is where to start looking, and is best if it's a printable color near the target.
+// Has a bit for each lane whose target is certainly more than its `allowed` from every recipe's
+// color. `printed` is where to start looking, and is best if it's a printable color near the
+// target.
 pub simd fn out_of_reach(
   press: Press,
   targets: Colors,
   printed: Colors,
-  allowed: Tolerance,
+  allowed: Tolerances,
 ) -> u16 {
   claim every lane in 0..width {
-    if has_bit(result, lane) { rules_out(press, targets, lane, allowed) }
+    if has_bit(result, lane) { rules_out(press, targets, lane, allowed[lane]) }
   }
 
-  if not (allowed <= widest) { return 0 }
-  frame = Frame.around(targets, F32(allowed))
+  if allowed.any(own => own > widest) { return 0 }
+  frame = Frame.around(targets, allowed)
   var nearest = frame.place(printed), is_out: u16 = 0
   for _ in 0..tries {
     // Any one plane is enough, however its direction was chosen.
     invariant every lane in 0..width {
-      if has_bit(is_out, lane) { rules_out(press, targets, lane, allowed) }
+      if has_bit(is_out, lane) { rules_out(press, targets, lane, allowed[lane]) }
     }
 
     (lowest, is_divided) = frame.try_plane(press, unit(nearest), allowed)
@@ -72,12 +76,15 @@ inline fn Frame.try_plane(
   self,
   press: Press,
   direction: [Row; 3],
-  allowed: Tolerance,
+  allowed: Tolerances,
 ) -> (Colors, u16) {
   proved require every lane in 0..width { is_clamped(three(direction, lane)) }
-  proved require allowed <= widest, every lane in 0..width { @has_axes(lane, F32(allowed)) }
+  proved require every lane in 0..width {
+    allowed[lane] <= widest and @has_axes(lane, F32(allowed[lane]))
+  }
+
   claim every lane in 0..width {
-    if has_bit(result.1, lane) { rules_out(press, @origin, lane, allowed) }
+    if has_bit(result.1, lane) { rules_out(press, @origin, lane, allowed[lane]) }
   }
 
   gradient = @gradient(direction)
@@ -87,20 +94,20 @@ inline fn Frame.try_plane(
     every target: Lab {
       if target.is_measurable()
           and holds(@origin, lane, target)
-          and is_clear(length[lane], floor[lane], height[lane], F32(allowed)) {
-        is_unreachable(press, target, allowed)
+          and is_clear(length[lane], floor[lane], height[lane], F32(allowed[lane])) {
+        is_unreachable(press, target, allowed[lane])
       }
     }
   } by {
     prove identical(
       three(gradient, lane),
-      axes_of(target, allowed).gradient(three(direction, lane)),
+      axes_of(target, allowed[lane]).gradient(three(direction, lane)),
     )
-    plane_divides(press, target, allowed, three(direction, lane), floor[lane])
+    plane_divides(press, target, allowed[lane], three(direction, lane), floor[lane])
   }
 
   is_divided =
-    masks.bitmask_x16(lane => is_clear(length[lane], floor[lane], height[lane], F32(allowed)))
+    masks.bitmask_x16(lane => is_clear(length[lane], floor[lane], height[lane], F32(allowed[lane])))
   ([lowest[0], lowest[1], lowest[2]], is_divided)
 }
 
@@ -150,13 +157,14 @@ inline fn Axes.around(a: F32, b: F32, allowed: F32) -> Axes {
   Axes { cos, sin, by_chroma, sideways: (by_chroma * by_chroma + extra).sqrt() }
 }
 
-inline fn Frame.around(targets: Colors, allowed: F32) -> Frame {
-  claim identical(result.origin, targets), every lane in 0..width { result.has_axes(lane, allowed) }
+inline fn Frame.around(targets: Colors, allowed: Tolerances) -> Frame {
+  claim identical(result.origin, targets),
+    every lane in 0..width { result.has_axes(lane, F32(allowed[lane])) }
 
   var along = [zeros; 2], across = [zeros; 2]
   for lane in 0..width {
     Axes { cos, sin, by_chroma, sideways } =
-      Axes.around(targets[1][lane], targets[2][lane], allowed)
+      Axes.around(targets[1][lane], targets[2][lane], F32(allowed[lane]))
     (along[0][lane], along[1][lane]) = (by_chroma * cos, by_chroma * sin)
     (across[0][lane], across[1][lane]) = (-sideways * sin, sideways * cos)
   }

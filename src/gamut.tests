@@ -4,8 +4,8 @@ import ./color { Lab, difference }
 import ./press { InkLimit, Recipe }
 import ./samples { Dots, Paper, lab, odd_press, press_for, random_colors, recipe, tinted_press }
 
-fn is_out(press: Press, target: Lab, printed: Lab, allowed: F64) -> Bool {
-  (out_of_reach(press, in_every_lane(target), in_every_lane(printed), allowed) & 1) == 1
+fn is_out(press: Press, target: Lab, printed: Lab, allowed: Tolerance) -> Bool {
+  (out_of_reach(press, in_every_lane(target), in_every_lane(printed), [allowed; width]) & 1) == 1
 }
 
 fn in_every_lane(x: Lab) -> Colors { [[F32(x.l); width], [F32(x.a); width], [F32(x.b); width]] }
@@ -58,4 +58,12 @@ test "the ink limit counts" {
   (black, printed) = (lab(16.0, 0.0, 0.0), press_for(:coated, 90).predict(recipe(0, 0, 0, 90)))
   limit: InkLimit = each(90, 100)
   expect is_out(press_for(:coated, limit), black, printed, 2.0) == (limit == 90)
+}
+
+test "each lane has its own allowed difference" {
+  (press, white) = (press_for(:coated, 300), lab(102.5, 0.0, -2.0))
+  var allowed: Tolerances = [0.0; width]
+  for lane in 0..width { allowed[lane] = F64(lane) }
+  expect out_of_reach(press, in_every_lane(white), in_every_lane(press.swatches[0]), allowed)
+    == 0xFF
 }

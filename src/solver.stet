@@ -8,11 +8,11 @@ part proofs/solver
 import ./color { Lab, Tolerance, difference }
 import ./curve { Areas }
 import ./fair { Draft }
-import ./gamut
+import ./gamut { Tolerances }
 import ./lanes { Model }
 import ./plain
 import ./plate
-import ./press { Press, Recipe, mix }
+import ./press { Press, Recipe, SmallestDot, mix }
 import ./print { Print }
 import ./rescue
 import ./rows { HalfLane, width, zeros }
@@ -34,6 +34,8 @@ pub const blank = Match {
   error: 0.0,
   is_flagged: false,
 }
+
+const no_floor = -F64.infinity()
 
 pub spec fn is_answer(found: Match, press: Press, fabric: Fabric, allowed: Tolerance) -> Bool {
   opaque
@@ -64,7 +66,10 @@ pub fn solve(press: Press, fabrics: [Fabric], allowed: Tolerance, edit matches: 
 
   solve_as_usual(press, fabrics, allowed, edit matches)
   model = lanes.model_of(press)
-  for at, fabric in fabrics { finish(edit matches[at], press, model, fabric, allowed) }
+  floors = floors_under(press, fabrics, matches, allowed)
+  for at, fabric in fabrics {
+    finish(edit matches[at], press, model, fabric, allowed, floors[at])
+  }
 }
 
 inline fn finish(
@@ -73,8 +78,10 @@ inline fn finish(
   model: Model,
   fabric: Fabric,
   allowed: Tolerance,
+  floor: F64,
 ) {
   proved require is_usual(found, press, fabric, allowed)
+  proved require is_floor(floor, press, fabric.color)
   proved require identical(model, plain.model_of(press))
   claim is_answer(found, press, fabric, allowed)
 
@@ -89,20 +96,34 @@ inline fn finish(
   }
 
   if not is_miss(found, fabric) { return }
-  var recipe = fair.recipe_for(press, fabric.color, allowed, first, 1)
+  var recipe = traded(press, fabric.color, allowed, first, 1, floor)
   if recipe.has_dots_under(press.smallest_dot) {
-    recipe = fair.recipe_for(
-      press,
-      fabric.color,
-      allowed,
-      Draft { print: found.print() },
-      press.smallest_dot,
-    )
+    draft = Draft { print: found.print() }
+    recipe = traded(press, fabric.color, allowed, draft, press.smallest_dot, floor)
   }
 
   if recipe == found.recipe { return }
   found.recipe = recipe
   found.measure(press, fabric.color, allowed)
+}
+
+// Skips the first of a trade's searches, if the floor shows that it would find nothing.
+inline fn traded(
+  press: Press,
+  cloth: Lab,
+  allowed: Tolerance,
+  draft: Draft,
+  dot: SmallestDot,
+  floor: F64,
+) -> Recipe {
+  proved require is_floor(floor, press, cloth)
+  claim result == fair.recipe_for(press, cloth, allowed, draft, dot)
+
+  if draft.print.error > allowed and draft.bar(allowed) <= floor {
+    fair.with_true_hue(press, cloth, draft.print, dot).recipe
+  } else {
+    fair.recipe_for(press, cloth, allowed, draft, dot)
+  }
 }
 
 inline fn rescue_if_needed(edit found: Match, press: Press, fabric: Fabric, allowed: Tolerance) {
@@ -231,34 +252,20 @@ fn worth_retrying(
 
   // A large error doesn't show that a color is hopeless, since the first search may have ended far
   // from the best recipe.
-  var misses = List.filled(fabrics.size, 0), count = 0
-  for at, found in matches {
-    invariant misses[..count] == range_list(0, at).filter(i => is_miss(matches[i], fabrics[i]))
-
-    misses[count] = at
-    count += Int(is_miss(found, fabrics[at]))
-  }
-
-  spec all = misses[..count]
-  prove every at in all { 0 <= at < fabrics.size and is_miss(matches[at], fabrics[at]) }
+  var misses = misses_in(fabrics, matches)
+  count = misses.size
+  spec all = misses
 
   // A color that no recipe reaches isn't worth another search, if it has its hue.
-  var kept = 0, cloth = [zeros; 3], printed = [zeros; 3]
+  var kept = 0
   for from in 0..count by width {
     spec done = min(from, count)
 
     invariant 0 <= kept <= done, every i in done..count { misses[i] == all[i] }
 
     lanes_used = min(width, count - from)
-    for lane in 0..lanes_used {
-      invariant every j in 0..lane { gamut.holds(cloth, j, fabrics[all[from + j]].color) }
-
-      (x, y) = (fabrics[misses[from + lane]].color, matches[misses[from + lane]].printed)
-      (cloth[0][lane], cloth[1][lane], cloth[2][lane]) = (F32(x.l), F32(x.a), F32(x.b))
-      (printed[0][lane], printed[1][lane], printed[2][lane]) = (F32(y.l), F32(y.a), F32(y.b))
-    }
-
-    is_out = gamut.out_of_reach(press, cloth, printed, allowed)
+    is_out =
+      out_of_reach(press, fabrics, matches, misses[from..from + lanes_used], [allowed; width])
     for lane in 0..lanes_used {
       invariant 0 <= kept <= from + lane, every i in from + lane..count { misses[i] == all[i] }
       invariant every i in 0..from + lane {
@@ -275,6 +282,84 @@ fn worth_retrying(
 
   misses.truncate(kept)
   misses
+}
+
+// For each fabric, an error that no recipe gets under. For most flagged ones that's the bar for a
+// trade, and for the rest it's a useless one.
+fn floors_under(
+  press: Press,
+  fabrics: [Fabric],
+  matches: [Match],
+  allowed: Tolerance,
+) -> List<F64> {
+  require matches.size == fabrics.size
+  proved require every fabric in fabrics { fabric.color.is_measurable() }
+  claim result.size == fabrics.size
+  claim every at, floor in result { is_floor(floor, press, fabrics[at].color) }
+
+  misses = misses_in(fabrics, matches)
+  var floors = List.filled(fabrics.size, no_floor)
+  for from in 0..misses.size by width {
+    group = misses[from..min(from + width, misses.size)]
+    var bars: Tolerances = [0.0; width]
+    for lane, at in group {
+      bar = Draft { print: matches[at].print() }.bar(allowed)
+      if bar > 0.0 { bars[lane] = bar }
+    }
+
+    is_out = out_of_reach(press, fabrics, matches, group, bars)
+    for lane, at in group {
+      floors[at] = if ((is_out >> lane) & 1) == 1 { bars[lane] } else { no_floor }
+    }
+  }
+
+  floors
+}
+
+// The positions of the unlocked fabrics that are flagged.
+inline fn misses_in(fabrics: [Fabric], matches: [Match]) -> List<Int> {
+  require matches.size == fabrics.size
+  claim result == range_list(0, fabrics.size).filter(i => is_miss(matches[i], fabrics[i]))
+  claim every at in result { 0 <= at < fabrics.size and is_miss(matches[at], fabrics[at]) }
+
+  var misses = List.filled(fabrics.size, 0), count = 0
+  for at, found in matches {
+    invariant misses[..count] == range_list(0, at).filter(i => is_miss(matches[i], fabrics[i]))
+
+    misses[count] = at
+    count += Int(is_miss(found, fabrics[at]))
+  }
+
+  misses.truncate(count)
+  misses
+}
+
+// Has a bit for each of the fabrics at these positions that no recipe brings within its tolerance.
+inline fn out_of_reach(
+  press: Press,
+  fabrics: [Fabric],
+  matches: [Match],
+  group: [Int],
+  tolerances: Tolerances,
+) -> u16 {
+  proved require matches.size == fabrics.size, group.size <= width
+  proved require every at in group { 0 <= at < fabrics.size }
+  claim every lane, at in group {
+    if has_bit(result, lane) and fabrics[at].color.is_measurable() {
+      gamut.is_unreachable(press, fabrics[at].color, tolerances[lane])
+    }
+  }
+
+  var cloth = [zeros; 3], printed = [zeros; 3]
+  for lane, at in group {
+    invariant every j in 0..lane { gamut.holds(cloth, j, fabrics[group[j]].color) }
+
+    (x, y) = (fabrics[at].color, matches[at].printed)
+    (cloth[0][lane], cloth[1][lane], cloth[2][lane]) = (F32(x.l), F32(x.a), F32(x.b))
+    (printed[0][lane], printed[1][lane], printed[2][lane]) = (F32(y.l), F32(y.a), F32(y.b))
+  }
+
+  gamut.out_of_reach(press, cloth, printed, tolerances)
 }
 
 inline fn is_miss(found: Match, fabric: Fabric) -> Bool {

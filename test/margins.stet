@@ -104,7 +104,7 @@ fn check_gamut(edit rng: random.Rng, dots: Dots?) {
       machine,
       in_every_lane(target),
       in_every_lane(printed),
-      difference(target, printed),
+      [difference(target, printed); width],
     ) != 0 {
       panic("a color that a recipe reaches was ruled out")
     }

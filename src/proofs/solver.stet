@@ -1,4 +1,4 @@
-// Skipping a second search never changes the plain solver's choice.
+// Skipping a search never changes the plain solver's choice.
 
 part of solver
 
@@ -34,6 +34,10 @@ spec fn unlocked_before(fabrics: [Fabric], at: Int) -> Int {
 spec fn is_hopeless(first: Match, press: Press, fabric: Fabric, allowed: Tolerance) -> Bool {
   not plain.has_lost_hue(fabric.color, first.printed)
     and if fabric.color.is_measurable() { gamut.is_unreachable(press, fabric.color, allowed) }
+}
+
+spec fn is_floor(floor: F64, press: Press, cloth: Lab) -> Bool {
+  floor == no_floor or gamut.is_unreachable(press, cloth, floor)
 }
 
 proof fn first_stands(first: Match, press: Press, fabric: Fabric, allowed: Tolerance) {
