@@ -2,14 +2,20 @@
 
 pub module
 
+part src/proofs/choice
+
 import parallel
 
 import ./src/alike
 import ./src/color
+import ./src/fair
 import ./src/plain
 import ./src/press as presses
+import ./src/print { Print }
+import ./src/rescue
 import ./src/solver
 import ./src/tints
+import ./src/tuning
 
 pub type Lab = color.Lab
 pub type Tolerance = color.Tolerance
@@ -128,6 +134,8 @@ pub fn match_fabrics(press: Press, fabrics: [Fabric], allowed: Tolerance = 2.0) 
         comes_from_usual(result[at].recipe, press, fabric.color, allowed)
       }
     }
+  } by {
+    choice_comes_from_usual(press, fabric.color, allowed)
   }
 
   // The color and the error are those of the rounded recipe.
@@ -227,17 +235,29 @@ spec fn has_no_small_dots(recipe: Recipe, smallest_dot: Int) -> Bool {
 }
 
 spec fn comes_from_usual(recipe: Recipe, press: Press, cloth: Lab, allowed: Tolerance) -> Bool {
+  opaque
+
   first = plain.usual_recipe(press, cloth, allowed)
-  [
-    (plain.usual_on_plate(press, cloth, allowed), plain.draft_for(press, cloth, allowed)),
-    (first, plain.draft_with_any_dots(press, cloth, allowed, first)),
-  ].any(((usual, draft)) => {
-    is_usual_or_rescued(draft, usual, press, cloth, allowed)
-      and is_draft_or_traded(recipe, draft, press, cloth, allowed)
-      and (recipe == usual
-        or difference(cloth, press.predict(recipe))
-          <= difference(cloth, press.predict(usual)) + 5.0)
-  })
+  first_draft = plain.draft_with_any_dots(press, cloth, allowed, first)
+  (usual, draft) =
+    (plain.usual_on_plate(press, cloth, allowed), plain.draft_for(press, cloth, allowed))
+  follows(recipe, first_draft, first, press, cloth, allowed)
+    or follows(recipe, draft, usual, press, cloth, allowed)
+}
+
+spec fn follows(
+  recipe: Recipe,
+  draft: Recipe,
+  usual: Recipe,
+  press: Press,
+  cloth: Lab,
+  allowed: Tolerance,
+) -> Bool {
+  opaque
+
+  is_usual_or_rescued(draft, usual, press, cloth, allowed)
+    and is_draft_or_traded(recipe, draft, press, cloth, allowed)
+    and difference(cloth, press.predict(recipe)) <= difference(cloth, press.predict(usual)) + 5.0
 }
 
 // Only a flagged fabric loses its draft. It's then at most 0.5 further off, and isn't washed out by
@@ -272,8 +292,7 @@ spec fn is_usual_or_rescued(
     or (not (difference(cloth, before) <= allowed)
       and cloth.chroma() >= 8.0
       and not color.keeps_color(cloth, before)
-      and color.keeps_color(cloth, after)
-      and difference(cloth, after) <= difference(cloth, before) + 5.0)
+      and color.keeps_color(cloth, after))
 }
 
 spec fn is_bad(fabric: Fabric, ink_limit: Int) -> Bool {

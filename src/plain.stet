@@ -55,7 +55,17 @@ pub fn attempt_count(guide: Guide) -> Int {
 
 // The whole choice for one color, with no shortcut.
 pub fn recipe_for(press: Press, target: Lab, allowed: Tolerance) -> Recipe {
+  spec unchanged = Print.of(draft_for(press, target, allowed), press, target)
+  spec any_dots = with_any_dots(press, target, allowed, usual_recipe(press, target, allowed))
   claim press.accepts(result)
+  claim if unchanged.error <= allowed {
+    result == unchanged.recipe
+  } else if not any_dots.has_dots_under(press.smallest_dot) {
+    result == any_dots
+  } else {
+    result
+      == fair.recipe_for(press, target, allowed, Draft { print: unchanged }, press.smallest_dot)
+  }
 
   usual = usual_recipe(press, target, allowed)
   draft = Print.of(draft_from(press, target, allowed, usual), press, target)
@@ -75,6 +85,7 @@ pub fn with_any_dots(press: Press, target: Lab, allowed: Tolerance, usual: Recip
 // The recipe that a fabric gets unless it's flagged, and that isn't a fair trade.
 pub fn draft_for(press: Press, target: Lab, allowed: Tolerance) -> Recipe {
   claim press.accepts(result)
+  claim result == draft_from(press, target, allowed, usual_recipe(press, target, allowed))
   claim rescue.is_usual_or_kept(
     result,
     usual_on_plate(press, target, allowed),
@@ -86,7 +97,7 @@ pub fn draft_for(press: Press, target: Lab, allowed: Tolerance) -> Recipe {
   draft_from(press, target, allowed, usual_recipe(press, target, allowed))
 }
 
-fn draft_from(press: Press, target: Lab, allowed: Tolerance, usual: Recipe) -> Recipe {
+pub fn draft_from(press: Press, target: Lab, allowed: Tolerance, usual: Recipe) -> Recipe {
   first = draft_with_any_dots(press, target, allowed, usual)
   if not first.has_dots_under(press.smallest_dot) { return first }
   plate.recipe_for(press, model_of(press), target, allowed, usual)

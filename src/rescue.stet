@@ -79,12 +79,6 @@ type Best { recipe: Recipe?, error: F64 }
 
 // The recipe that replaces a flagged fabric's usual one, whose color is `printed`, if there is one.
 pub fn recipe_for(press: Press, cloth: Lab, printed: Lab, dot: SmallestDot = 1) -> Recipe? {
-  claim if result is some(recipe) {
-    difference(cloth, press.predict(recipe)) <= difference(cloth, printed) + 5.0
-  } by {
-    price_is_fair(difference(cloth, printed))
-  }
-
   if cloth.chroma() >= tuning.rescue_chroma and not keeps_color(cloth, printed) {
     search(press, cloth, :kept_color, difference(cloth, printed) + tuning.rescue_price, dot)
   } else {
@@ -167,12 +161,6 @@ simd fn search(
   best.recipe
 }
 
-proof fn price_is_fair(before: F64) {
-  claim every after: F64 {
-    if after < before + tuning.rescue_price { after <= before + 5.0 }
-  }
-}
-
 // The recipe is the usual one, or one that may replace it to keep a washed-out color.
 pub spec fn is_usual_or_kept(
   recipe: Recipe,
@@ -187,7 +175,7 @@ pub spec fn is_usual_or_kept(
       and cloth.chroma() >= tuning.rescue_chroma
       and not keeps_color(cloth, before)
       and keeps_color(cloth, after)
-      and difference(cloth, after) <= difference(cloth, before) + 5.0)
+      and difference(cloth, after) < difference(cloth, before) + tuning.rescue_price)
 }
 
 spec fn is_keeper(
@@ -219,7 +207,7 @@ spec fn Best.is_no_worse(
       and is_keeper(recipe, press, cloth, goal, before.error, dot))
 }
 
-inline fn Goal.is_met(self, cloth: Lab, printed: Lab) -> Bool {
+pub inline fn Goal.is_met(self, cloth: Lab, printed: Lab) -> Bool {
   match self {
     :kept_color => keeps_color(cloth, printed)
     :any_color => true

@@ -95,13 +95,28 @@ inline fn finish(
     found.measure(press, fabric.color, allowed)
   }
 
+  prove if fabric.locked is none {
+    found.recipe == plain.draft_from(press, fabric.color, allowed, usual)
+  }
+
   if not is_miss(found, fabric) { return }
+  prove usual == plain.usual_recipe(press, fabric.color, allowed)
+  prove identical(
+    first.print,
+    Print.of(plain.draft_with_any_dots(press, fabric.color, allowed, usual), press, fabric.color),
+  )
+  prove identical(
+    found.print(),
+    Print.of(plain.draft_from(press, fabric.color, allowed, usual), press, fabric.color),
+  )
   var recipe = traded(press, fabric.color, allowed, first, 1, floor)
+  prove recipe == plain.with_any_dots(press, fabric.color, allowed, usual)
   if recipe.has_dots_under(press.smallest_dot) {
     draft = Draft { print: found.print() }
     recipe = traded(press, fabric.color, allowed, draft, press.smallest_dot, floor)
   }
 
+  prove recipe == plain.recipe_for(press, fabric.color, allowed)
   if recipe == found.recipe { return }
   found.recipe = recipe
   found.measure(press, fabric.color, allowed)

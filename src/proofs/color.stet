@@ -34,6 +34,11 @@ pub proof fn shade_is_sound(x: Lab, size: F64) {
   root_is_less(x.b, size + 0.01)
 }
 
+pub proof fn difference_is_bounded(standard: Lab, sample: Lab) {
+  require standard.is_within(501.0), sample.is_within(501.0)
+  claim 0.0 <= difference(standard, sample) <= 1e4
+}
+
 pub proof fn root_is_less(x: F64, most: F64) {
   require x.abs() <= 1e7, 1e-9 <= most <= 1e7
   claim if x * x <= most * most * (1.0 - 1e-14) { x.abs() <= most }

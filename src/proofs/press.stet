@@ -49,6 +49,14 @@ pub proof fn print_is_bounded(press: Press, recipe: Recipe) {
   inside_six_planes(press.predict(recipe), press.most_coverage(recipe.total()))
 }
 
+pub proof fn error_is_bounded(press: Press, recipe: Recipe, cloth: Lab) {
+  require cloth.is_measurable()
+  claim 0.0 <= color.difference(cloth, press.predict(recipe)) <= 1e4
+
+  print_is_bounded(press, recipe)
+  color.difference_is_bounded(cloth, press.predict(recipe))
+}
+
 proof fn inside_six_planes(x: Lab, ink: InkLimit) {
   require x.is_within(9600.0)
   require Lab { l: 1.0, a: 0.0, b: 0.0 }.dot(x) + 0.0 * F64(ink) >= -500.5 - 1e-3
