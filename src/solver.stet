@@ -101,14 +101,6 @@ inline fn finish(
 
   if not is_miss(found, fabric) { return }
   prove usual == plain.usual_recipe(press, fabric.color, allowed)
-  prove identical(
-    first.print,
-    Print.of(plain.draft_with_any_dots(press, fabric.color, allowed, usual), press, fabric.color),
-  )
-  prove identical(
-    found.print(),
-    Print.of(plain.draft_from(press, fabric.color, allowed, usual), press, fabric.color),
-  )
   var recipe = traded(press, fabric.color, allowed, first, 1, floor)
   prove recipe == plain.with_any_dots(press, fabric.color, allowed, usual)
   if recipe.has_dots_under(press.smallest_dot) {
@@ -339,6 +331,7 @@ inline fn misses_in(fabrics: [Fabric], matches: [Match]) -> List<Int> {
 
   var misses = List.filled(fabrics.size, 0), count = 0
   for at, found in matches {
+    // The misses so far are at the front, and the next slot is written whether or not it's kept.
     invariant misses[..count] == range_list(0, at).filter(i => is_miss(matches[i], fabrics[i]))
 
     misses[count] = at

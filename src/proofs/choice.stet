@@ -49,7 +49,6 @@ proof fn stages_add_up(
     follows(recipe, draft, usual, press, cloth, allowed)
   }
 
-  presses.error_is_bounded(press, recipe, cloth)
   presses.error_is_bounded(press, draft, cloth)
   presses.error_is_bounded(press, usual, cloth)
   prices_add_up(
