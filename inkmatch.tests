@@ -327,7 +327,14 @@ test "only a recipe with small dots is changed, and it's left with none" (
   firsts = match_fabrics(before, fabrics)
   for at, found in match_fabrics(press, fabrics) {
     expect fits_plate(press, found.recipe) and found.recipe.total() <= limit
-    if fits_plate(press, firsts[at].recipe) { expect found == firsts[at] }
+    if not fits_plate(press, firsts[at].recipe) { continue }
+
+    // Only a draft that lost its small dots, and isn't flagged, outranks the trade with every dot.
+    cloth = fabrics[at].color
+    expect found == firsts[at]
+      or (not found.is_flagged
+        and found.recipe == plain.draft_for(press, cloth, 2.0)
+        and not fits_plate(press, plain.draft_for(before, cloth, 2.0)))
   }
 }
 
@@ -460,4 +467,13 @@ test "a fabric isn't flagged if a recipe is 0.75 inside even a large allowed dif
   expect difference(pink, press.predict(recipe(0, 19, 0, 0))).is_near(18.4, 0.005)
   found = match_fabrics(press, unlocked([pink]), allowed: 19.2)[0]
   expect not found.is_flagged and fits_plate(press, found.recipe)
+}
+
+test "a fabric that's unflagged without its small dots keeps that recipe" {
+  fabrics = unlocked([lab(94.8, -1.3, -12.1)])
+  [any_dots, found] = [1, 7].map(
+    dot => match_fabrics(press_for(:lightweight, 240, dot), fabrics, allowed: 12.0)[0]
+  ) else panic("two presses")
+  expect any_dots.recipe == recipe(15, 7, 0, 0) and any_dots.is_flagged
+  expect found.recipe == recipe(7, 0, 0, 0) and not found.is_flagged
 }

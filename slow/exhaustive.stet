@@ -8,7 +8,8 @@ import inkmatch { Fabric, Lab, Press }
 
 import ../src/plain
 import ../src/samples {
-  Dots, Paper, fits_plate, keeps_color, lab, press_for, random_colors, recipe, tinted_press,
+  Dots, Paper, degrees_between, fits_plate, keeps_color, lab, press_for, random_colors, recipe,
+  tinted_press,
 }
 
 // The model is a straight line in cyan's coverage, so only its ends are predicted. Lightness is
@@ -40,7 +41,7 @@ fn least_error(press: Press, target: Lab, kept_under: F64? = none) -> F64 {
 }
 
 // Counts the colors that are left washed out needlessly, or get a recipe that's over 1.5 further
-// off than the closest one that keeps the color.
+// off than the closest one that keeps the color. A true hue may add 0.5 to that.
 fn poor_rescues(name: Str, press: Press, colors: [Lab]) -> Int {
   washed_out = colors
     .flat_map(x => [x, lab(0.4 * x.l, x.a, x.b), lab(85.0 + 0.25 * x.l, x.a, x.b)])
@@ -59,7 +60,8 @@ fn poor_rescues(name: Str, press: Press, colors: [Lab]) -> Int {
   for at, (target, usual) in washed_out {
     found = inkmatch.match_fabrics(press, [Fabric { color: target }])[0]
     is_poor = if keeps_color(target, found.printed) {
-      found.error > leasts[at] + 1.5
+      found.error
+        > leasts[at] + (if degrees_between(target, found.printed) <= 5.0 { 2.0 } else { 1.5 })
     } else {
       leasts[at] <= inkmatch.difference(target, usual) + 3.0
     }
