@@ -1,7 +1,7 @@
 # Notes
 
 ## Open questions
-- **Which recipe stands if a fabric is unflagged once it has lost its small dots, but flagged with a smallest dot of 1?** Its fair trade with a smallest dot of 1 may have no small dots, and a fabric is meant to keep such a recipe. Rule 16 outranks that, so it keeps the unflagged one.
+- **Which recipe stands if a fabric is unflagged once it has lost its small dots, but flagged with a smallest dot of 1?** Its fair trade with a smallest dot of 1 may have no small dots, and a fabric is meant to keep such a recipe. Rule 16 outranks that, so it keeps the unflagged one. On lightweight at 240, with an allowed difference of 12, (94.8, -1.3, -12.1) gets C15 M7 and is flagged, but with a smallest dot of 7 it gets C7 and isn't. At an allowed difference of 2, it's only been seen with tints.
 
 ## Rules that must always hold
 1. No recipe puts more ink on the paper than the press allows, and every amount is a whole percentage from 0 to 100. The limit is on the sum of the plate amounts, and never on coverage.

@@ -82,7 +82,7 @@ pub fn with_any_dots(press: Press, target: Lab, allowed: Tolerance, usual: Recip
   fair.recipe_for(press, target, allowed, draft, 1)
 }
 
-// The recipe that a fabric gets unless it's flagged, and that isn't a fair trade.
+// A fabric's recipe before any trade. It stands if it isn't flagged.
 pub fn draft_for(press: Press, target: Lab, allowed: Tolerance) -> Recipe {
   claim press.accepts(result)
   claim result == draft_from(press, target, allowed, usual_recipe(press, target, allowed))

@@ -1,7 +1,8 @@
 // Looks for a recipe that keeps a fabric's color, for a fabric that would print washed out, or for
 // one that's within the allowed difference, for a fabric that tints or the smallest dot would leave
 // flagged. For a fabric that has lost its small dots, it also looks for one that's closer and as
-// true in hue. Each search only counts the recipes that have no dots under `dot`.
+// true in hue, and fair.stet has it look for a flagged fabric's rivals. Each search only counts the
+// recipes that have no dots under `dot`.
 //
 // Such recipes can be few and far apart, so a search that slides downhill misses some. This one
 // halves each ink's coverage, which cuts a block of recipes into 16 parts, one for each lane. It
