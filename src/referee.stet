@@ -3,7 +3,6 @@
 // ink's amounts at a time, and skips a range of recipes if the box around its corners' colors can't
 // hold a rival.
 
-import arrays
 import ./color { Lab, difference }
 import ./press { Percent, Press, Recipe }
 import ./samples { degrees_between, keeps_color, lab, recipe }
@@ -106,11 +105,8 @@ fn Range.whole(press: Press, cloth: Lab, amounts: [List<Percent>]) -> Range {
 fn Range.halves(self, press: Press, amounts: [List<Percent>]) -> [Range; 2] {
   ink = [0, 1, 2, 3].find_max_by(at => @last[at] - @first[at]) else panic("there are four inks")
   middle = (@first[ink] + @last[ink]) / 2
-  [from, below, above, to] = arrays.map(
-    [@first[ink], middle, middle + 1, @last[ink]],
-    at => press.coverage(Ink.all[ink], amounts[ink][at]),
-  )
-
+  (from, to) = (cover(press, amounts, ink, @first[ink]), cover(press, amounts, ink, @last[ink]))
+  (below, above) = (cover(press, amounts, ink, middle), cover(press, amounts, ink, middle + 1))
   var lower = self, upper = self
   (lower.last[ink], upper.first[ink]) = (middle, middle + 1)
   for low in 0..16 {
@@ -121,6 +117,10 @@ fn Range.halves(self, press: Press, amounts: [List<Percent>]) -> [Range; 2] {
   }
 
   [lower, upper]
+}
+
+fn cover(press: Press, amounts: [List<Percent>], ink: Int, at: Int) -> F64 {
+  press.coverage(Ink.all[ink], amounts[ink][at])
 }
 
 fn between(x: Lab, y: Lab, t: F64) -> Lab {
