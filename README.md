@@ -199,7 +199,7 @@ src/rescue.stet has margins too, which are only tested. If they were too small, 
 - A press without tints gives the answers that it gave before there were tints, unless those were flagged. test/untinted.stet has a digest of every bit of 144,000 drafts.
 - A press with tints gives the answers that it gave before there was a smallest dot, unless those were flagged or it's given one over 1. test/any_dot.stet has a digest of 270,000 drafts.
 - A built program, on its real cores and vector instructions, agrees with the plain solver and with comparing every two colors (the scripts in test/).
-- The four rules for flagged fabrics. src/referee.stet checks them against every recipe, by a search of its own. test/fair_trades.stet has it judge 300,000 drawn fabrics, on the sample presses, papers of other shades, every kind of tints and random inks, at any limit and smallest dot. A run of 12 million found no exception either. A trade's searches give up after 20,000 steps, as a rescue's do.
+- The four rules for flagged fabrics. src/referee.stet checks them against every recipe, by a search of its own. test/fair_trades.stet has it judge 160,000 drawn fabrics, and slow/longer.stet 4 million, on the sample presses, papers of other shades, every kind of tints and random inks, at any limit and smallest dot. A run of 12 million found no exception either. A trade's searches give up after 20,000 steps, as a rescue's do.
 - Without tints, the recipes are good. The search is local, so it doesn't promise the best of all recipes. On three sample presses, a color that can be printed is matched to within 1. Against a search of every recipe (slow/exhaustive.stet), no color was flagged that some recipe brings inside the allowed difference with 0.75 to spare.
 - Hue is favored, and not at any price. test/rivals.stet compares drawn colors on the sample presses, without tints, with every recipe in steps of 10%. None beats a search by more than 1 in its own measure. At limits from 100%, none that's within 25 degrees of a fabric's hue is both as true in hue and closer by more than 1.5, not counting a washed-out recipe against one that keeps the color.
 - A fabric isn't left washed out when keeping its color costs 3 or less, and a rescue is within 2 of the closest recipe that keeps it. No exception has been found on the three sample presses:

@@ -10,13 +10,15 @@ import ../src/plain
 import ../src/samples { Paper, odd_press, press_for, random_colors }
 import ../src/tuning
 
-fn main() {
+fn main() { compare_all(1500) }
+
+pub fn compare_all(count: Size) {
   for limit in [0, 100, 150, 240, 300, 400] {
-    colors = random_colors(limit, 3000)
+    colors = random_colors(limit, count)
     for paper in Paper.all { compare(press_for(paper, limit), colors) }
 
     // On these the two searches can end far apart, so skipping the second one shows.
-    for seed in 12..18 { compare(odd_press(seed, limit), colors[..1000]) }
+    for seed in 12..18 { compare(odd_press(seed, limit), colors[..count / 3]) }
   }
 }
 

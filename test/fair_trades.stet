@@ -1,5 +1,4 @@
-// Has the referee judge the recipes of drawn fabrics that are flagged, on drawn presses. An
-// argument gives the number of presses of each kind, for a longer run.
+// Has the referee judge the recipes of drawn fabrics that are flagged, on drawn presses.
 
 import parallel
 import random
@@ -13,8 +12,10 @@ import ../src/samples {
 
 type Kind = sample | shaded | tinted | odd
 
-fn main() -> u8 {
-  presses = Env.args().get(0)?.to_int() else 750
+fn main() -> u8 { judge(400) }
+
+// Tries this many presses of each kind.
+pub fn judge(presses: Size) -> u8 {
   var problems = List<Text>()
   for kind in Kind.all {
     found = parallel.filled_by(presses, seed => problems_on(kind, seed)).flat_map(own => own)
