@@ -430,7 +430,7 @@ test "a flagged fabric doesn't pay over 3 for its hue" {
 }
 
 test "a flagged fabric gets a true hue if that costs next to nothing" {
-  (cloth, most_error) = each((lab(89.9, -33.6, -4.1), 12.84), (lab(85.5, 35.2, -18.4), 11.62))
+  (cloth, most_error) = each((mint, 12.84), (vivid_pink, 11.62))
   found = match_for(press_for(:coated, 300), cloth)
   expect degrees_between(cloth, found.printed) <= 10.0 and keeps_color(cloth, found.printed)
   expect found.error <= most_error and found.is_flagged
@@ -476,4 +476,68 @@ test "a fabric that's unflagged without its small dots keeps that recipe" {
   ) else panic("two presses")
   expect any_dots.recipe == recipe(15, 7, 0, 0) and any_dots.is_flagged
   expect found.recipe == recipe(7, 0, 0, 0) and not found.is_flagged
+}
+
+const mint = lab(89.9, -33.6, -4.1)
+const vivid_pink = lab(85.5, 35.2, -18.4)
+
+test "a limit under the smallest dot leaves the paper bare, unless the recipe is locked" {
+  (limit, locked, expected, error, is_flagged): (Int, Recipe?, Recipe, F64, Bool) = each(
+    (4, none, recipe(0, 0, 0, 0), 4.0, true),
+    (4, some(recipe(0, 0, 0, 4)), recipe(0, 0, 0, 4), 0.84, false),
+    (5, none, recipe(0, 0, 0, 5), 0.1, false),
+  )
+  gray = Fabric { color: lab(91.0, 0.0, -2.0), locked }
+  found = match_fabrics(press_for(:coated, limit, smallest_dot: 5), [gray])[0]
+  expect found.recipe == expected and found.error.is_near(error, 0.005)
+  expect found.is_flagged == is_flagged
+}
+
+test "at an allowed difference of 0, only an exact print goes unflagged" {
+  fabrics = unlocked([lab(55.0, -37.0, -50.0), camel])
+  [exact, near] =
+    match_fabrics(press_for(:coated, 300), fabrics, allowed: 0.0) else panic("two fabrics")
+  expect exact.recipe == recipe(100, 0, 0, 0) and exact.error == 0.0 and not exact.is_flagged
+  expect near.recipe == recipe(0, 21, 45, 28) and near.error.is_near(0.2, 0.005) and near.is_flagged
+}
+
+test "a washed-out recipe stands if it isn't flagged" {
+  press = press_for(:coated, 300)
+  flagged = match_for(press, mint)
+  expect flagged.recipe == recipe(28, 0, 16, 0) and flagged.error.is_near(11.08, 0.005)
+  expect flagged.is_flagged
+
+  found = match_fabrics(press, unlocked([mint]), allowed: each(11.2, F64.infinity()))[0]
+  expect found.recipe == recipe(21, 0, 12, 0) and found.error.is_near(10.62, 0.005)
+  expect not found.is_flagged and not keeps_color(mint, found.printed)
+}
+
+test "a fabric is paired by its recipe after a trade, and not by its draft" {
+  locks = [recipe(25, 0, 9, 0), recipe(28, 0, 16, 0)]
+  fabrics = unlocked([mint]) + locks.map(locked => Fabric { color: mint, locked })
+  matches = match_fabrics(press_for(:coated, 300), fabrics)
+  expect alike_pairs(matches, within: 1.0) == [Pair { first: 0, second: 2, difference: 0.0 }]
+}
+
+test "a flagged fabric keeps its trade, unless that has a small dot" {
+  (dot, expected, error) = each(
+    (1, recipe(9, 22, 0, 0), 10.04),
+    (5, recipe(9, 22, 0, 0), 10.04),
+    (10, recipe(10, 25, 0, 0), 10.34),
+  )
+  found = match_for(press_for(:coated, 300, dot), vivid_pink)
+  expect found.recipe == expected and found.error.is_near(error, 0.005) and found.is_flagged
+}
+
+test "where small dots vanish, a light violet is washed out, but doesn't get the opposite hue" {
+  press = Press.with_tints(swatches_for(:lightweight), 300, [
+    tint(:cyan, 4, 89.0, 0.0, 3.0),
+    tint(:magenta, 4, 89.0, 0.0, 3.0),
+    tint(:cyan, 50, 69.2, -22.2, -24.0),
+    tint(:magenta, 50, 63.8, 42.6, -1.2),
+  ])
+  violet = lab(95.0, 90.0, -90.0)
+  found = match_for(press, violet)
+  expect found.recipe == recipe(9, 7, 0, 0) and found.error.is_near(21.25, 0.005)
+  expect found.is_flagged and not keeps_color(violet, found.printed)
 }
