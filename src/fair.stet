@@ -13,6 +13,7 @@ import ./plain
 import ./press { Press, Recipe, SmallestDot }
 import ./print { Print }
 import ./rescue { Goal }
+import ./rules
 import ./tuning
 
 pub data Draft { print: Print, is_rescued: Bool = false }
@@ -21,7 +22,7 @@ pub data Draft { print: Print, is_rescued: Bool = false }
 // hue. A rescue has already made sure that none which keeps the color is clearly closer.
 pub fn Draft.bar(self, allowed: Tolerance) -> F64 {
   unflagging = allowed - tuning.reach_slack
-  if @is_rescued { unflagging } else { max(unflagging, @print.error - tuning.clear_gain) }
+  if @is_rescued { unflagging } else { max(unflagging, @print.error - rules.clear_gain) }
 }
 
 pub fn recipe_for(
@@ -58,13 +59,13 @@ pub fn recipe_for(
 
 // Replaces a print that's well out in hue, if a true hue costs next to nothing.
 pub fn with_true_hue(press: Press, cloth: Lab, own: Print, dot: SmallestDot) -> Print {
-  claim is_same_or_kept(result, own, tuning.good_hue_price, press, cloth, dot)
+  claim is_same_or_kept(result, own, rules.good_hue_price, press, cloth, dot)
 
-  if cloth.chroma() < tuning.rescue_chroma or hue_angle(cloth, own.color) <= tuning.poor_hue {
+  if cloth.chroma() < rules.rescue_chroma or hue_angle(cloth, own.color) <= rules.poor_hue {
     return own
   }
 
-  closest(press, cloth, :kept_within(tuning.good_hue), own.error + tuning.good_hue_price, dot)
+  closest(press, cloth, :kept_within(rules.good_hue), own.error + rules.good_hue_price, dot)
     else own
 }
 
@@ -73,7 +74,7 @@ fn far_closer(press: Press, cloth: Lab, own: Print, dot: SmallestDot) -> Print? 
   claim if result is some(closer) { improves_on(closer, own, press, cloth, dot) }
 
   if cloth.is_gray() { return none }
-  most_error = own.error - tuning.most_hue_price
+  most_error = own.error - rules.most_hue_price
   keeper = try closest(press, cloth, :kept_color, most_error, dot)
   proof favoring_is_fair(keeper.error, own.error)
   favored(press, cloth, keeper, dot)
@@ -90,7 +91,7 @@ fn clearly_closer(press: Press, cloth: Lab, own: Print, dot: SmallestDot) -> Pri
   }
 
   proof gain_is_clear(own.error)
-  closest(press, cloth, goal, own.error - tuning.clear_gain, dot)
+  closest(press, cloth, goal, own.error - rules.clear_gain, dot)
 }
 
 // Favors hue again, at a price that's fair. It takes the closest recipe within each of a few

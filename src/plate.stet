@@ -54,11 +54,13 @@ fn usual_print(press: Press, model: Model, cloth: Lab, allowed: Tolerance, start
   if not start.has_dots_under(dot) { return Print.of(start, press, cloth) }
   var favored =
     Print.of(lanes.refitted(press, model, cloth, tuning.hue_weight, start), press, cloth)
-  if favored.error <= min(allowed, tuning.near_error) { return favored }
+  if favored.error <= min(allowed, tuning.refit_near_error) { return favored }
 
   // A color that was flagged with every dot to choose from is out of reach with fewer.
   was_reached = Print.of(start, press, cloth).error <= allowed
-  if not was_reached and hue_angle(cloth, favored.color) < tuning.true_hue { return favored }
+  if not was_reached and hue_angle(cloth, favored.color) < tuning.refit_near_degrees {
+    return favored
+  }
 
   closest = Print.of(lanes.refitted(press, model, cloth, 1.0, start), press, cloth)
   if may_be_beaten(favored, closest, cloth)
@@ -78,6 +80,6 @@ fn usual_print(press: Press, model: Model, cloth: Lab, allowed: Tolerance, start
 // A dull print is near the line of any hue. So when the amounts that had the hue are too small,
 // favoring it can pick a dull one, although another is clearly closer and as true in hue.
 fn may_be_beaten(favored: Print, closest: Print, cloth: Lab) -> Bool {
-  favored.error - closest.error > tuning.hue_price
-    or (favored.error > tuning.far_error and plain.has_lost_hue(cloth, favored.color))
+  favored.error - closest.error > tuning.refit_error_gap
+    or (favored.error > tuning.refit_far_error and plain.has_lost_hue(cloth, favored.color))
 }

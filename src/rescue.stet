@@ -20,6 +20,7 @@ import ./color {
 import ./plain { Ink }
 import ./press { InkLimit, Percent, Press, Recipe, SmallestDot }
 import ./rows { Lane, Row, width, zeros }
+import ./rules
 import ./tuning
 
 // Parts are judged in F32s, and get the benefit of this much doubt. A recipe is only taken once it
@@ -71,7 +72,7 @@ pub fn Goal.as_true_as(cloth: Lab, printed: Lab, leeway: F64 = 0.0) -> Goal {
 // error that it was given, and later that of its best recipe.
 type Slack { at_first: F64, later: F64 }
 
-const rescuing = Slack { at_first: tuning.rescue_slack, later: tuning.rescue_slack }
+const rescuing = Slack { at_first: tuning.rough_slack, later: tuning.rough_slack }
 const reaching = Slack { at_first: tuning.reach_slack, later: tuning.reach_slack }
 const trading = Slack { at_first: -tuning.trade_doubt, later: tuning.trade_slack }
 const probing = Slack { ..trading, later: F64.infinity() }
@@ -80,7 +81,7 @@ type Best { recipe: Recipe?, error: F64 }
 
 // The recipe that replaces a flagged fabric's usual one, whose color is `printed`, if there is one.
 pub fn recipe_for(press: Press, cloth: Lab, printed: Lab, dot: SmallestDot = 1) -> Recipe? {
-  if cloth.chroma() >= tuning.rescue_chroma and not keeps_color(cloth, printed) {
+  if cloth.chroma() >= rules.rescue_chroma and not keeps_color(cloth, printed) {
     search(press, cloth, :kept_color, difference(cloth, printed) + tuning.rescue_price, dot)
   } else {
     none
@@ -134,7 +135,7 @@ simd fn search(
   floors = press.floors(dot)
   var next: Block? = Block.whole(press.ink_limit, floors)
   cuts.reserve(8)
-  for _ in 0..tuning.rescue_steps {
+  for _ in 0..tuning.all_recipes_steps {
     invariant best.is_no_worse(Best { recipe: none, error: most_error }, press, cloth, goal, dot)
 
     if next is some(block) {
@@ -173,7 +174,7 @@ pub spec fn is_usual_or_kept(
   (before, after) = (press.predict(usual), press.predict(recipe))
   recipe == usual
     or (not (difference(cloth, before) <= allowed)
-      and cloth.chroma() >= tuning.rescue_chroma
+      and cloth.chroma() >= rules.rescue_chroma
       and not keeps_color(cloth, before)
       and keeps_color(cloth, after)
       and difference(cloth, after) < difference(cloth, before) + tuning.rescue_price)

@@ -1,5 +1,10 @@
-// The numbers that steer the search. They were chosen by comparing its recipes with the best of all
-// recipes, on the sample presses.
+// The numbers that steer the searches. They were chosen by comparing the recipes that they give
+// with the best of all recipes, on the sample presses. A comment says where one is bounded by the
+// owner's rules, whose own numbers are in rules.stet.
+//
+// Changing a number that comes before a trade's can change recipes that users have saved.
+
+// ## The usual recipe
 
 // How many times an error of hue counts, against one of lightness or chroma. At 5, a color that
 // can't be printed typically stays within a degree of its hue. At 2, a neon green was 9 degrees
@@ -15,6 +20,8 @@ pub const hue_slack = 5.0
 
 // From this many degrees on, a hue is that of another color.
 pub const wrong_hue = 45.0
+
+// ## The local search
 
 // A dark color can be reached with black or with the other three inks. Under a tight limit, the way
 // from one to the other leads through worse colors, so the search has a start for each. The
@@ -58,23 +65,29 @@ pub const ink_cost: F32 = 0.001
 pub const rate_reach = 3
 pub const least_rate: F32 = 0.3
 
-// A flagged fabric is rescued from being washed out if it has this much chroma.
-pub const rescue_chroma = 8.0
+// ## The search of all recipes
 
-// A rescue adds less than this to the error. The owner's limit is 5, and less the slack it has to
-// be over 3, so that no recipe that costs 3 is passed over.
-pub const rescue_price = 4.5
+// It gives up after this many steps, whichever stage it's for. On the sample presses a rescue
+// typically takes 12, and has taken 600. On presses whose inks mix like no real ones, it has taken
+// 4,000.
+pub const all_recipes_steps = 20_000
 
-// A rescue settles for a recipe that's this much further off than the closest one that keeps the
-// color. At 1.5 or more, it could return one that another recipe clearly beats.
-pub const rescue_slack = 1.4
+// For a rescue or a refit, it settles for a recipe that's this much further off than the closest of
+// its kind. That has to be under `rules.clear_gain`, or another recipe could clearly beat it. With
+// `rules.good_hue_price`, it has to be within the 2 that the owner allows a rescue.
+pub const rough_slack = 1.4
 
-// A fabric isn't left flagged if a recipe is this far inside the allowed difference.
+// A fabric isn't left flagged if a recipe is this far inside the allowed difference. It has to be
+// under the owner's 0.75.
 pub const reach_slack = 0.7
 
-// A rescue gives up after this many steps. On the sample presses it typically takes 12, and has
-// taken 600. On presses whose inks mix like no real ones, it has taken 4,000.
-pub const rescue_steps = 20_000
+// ## A rescue
+
+// A rescue adds less than this to the error. With `rules.good_hue_price`, that has to be within the
+// owner's 5. Less the rough slack, it has to be over 3, so that no recipe that costs 3 is missed.
+pub const rescue_price = 4.5
+
+// ## A refit
 
 // A refit takes this many steps, or stops once a squared miss is this small before rounding.
 pub const refit_steps = 3
@@ -89,33 +102,24 @@ pub const least_pull: F32 = 0.01
 
 // A recipe that's clearly closer and as true in hue isn't looked for if a refit is off by no more
 // than this, or if its hue is within this many degrees.
-pub const near_error = 2.0
-pub const true_hue = 2.0
+pub const refit_near_error = 2.0
+pub const refit_near_degrees = 2.0
 
-// Nor is one if favoring hue cost no more than this. It has to be under 1.5, less some rounding.
-pub const hue_price = 1.2
+// Nor is one if the refit that favors hue is no more than this behind the one that doesn't. It has
+// to be under `rules.clear_gain`, less some rounding.
+pub const refit_error_gap = 1.2
 
-// The searches measure hue as a distance, and CIE94 as an angle. Past this error they can disagree
-// on which recipe is closest.
-pub const far_error = 10.0
+// Refits measure hue as a distance, and CIE94 as an angle. Past this error they can disagree on
+// which recipe is closest.
+pub const refit_far_error = 10.0
 
-// A flagged fabric with a rescue's chroma isn't left more than the poor hue's degrees out, if the
-// good hue adds no more than its price. With a rescue's price, that has to be within the owner's 5,
-// and with a rescue's slack, within the owner's 2.
-pub const poor_hue = 10.0
-pub const good_hue = 5.0
-pub const good_hue_price = 0.5
+// ## A trade
 
-// A flagged fabric is never this much further off than a recipe that keeps its color.
-pub const most_hue_price = 3.0
-
-// If its draft is, it may still pay this much to come within one of these angles of its hue. With
-// the slack and the good hue's price, that has to be under the price above.
+// A fabric whose draft paid too much for its hue may still pay this much to come within one of
+// these angles. With the trade's slack and `rules.good_hue_price`, that has to be under
+// `rules.most_hue_price`.
 pub const favored_price = 2.0
 pub const favored_hues: [F64; 3] = [10.0, 5.0, 2.0]
-
-// A flagged fabric's recipe is clearly beaten by one that's this much closer, and as true in hue.
-pub const clear_gain = 1.5
 
 // A hue that's only this many degrees worse counts as true. Tints of one ink can have the same hue
 // but for rounding, and a much thinner wedge of hues would take long to search.

@@ -16,7 +16,7 @@ pub spec fn is_traded(
   is_sound(after, press, cloth, dot)
     and (after.error <= allowed
       or (loses_no_color(after, draft, cloth)
-        and if draft.error <= 1e4 { after.error <= draft.error + tuning.good_hue_price }))
+        and if draft.error <= 1e4 { after.error <= draft.error + rules.good_hue_price }))
 }
 
 // The plate can print it, and its color and error are its recipe's.
@@ -62,20 +62,20 @@ spec fn is_same_or_kept(
 
 proof fn gain_is_clear(own: F64) {
   claim every closer: F64 {
-    if own <= 2e4 and 0.0 <= closer < own - tuning.clear_gain { closer <= own - 0.9 }
+    if own <= 2e4 and 0.0 <= closer < own - rules.clear_gain { closer <= own - 0.9 }
   }
 }
 
 proof fn favoring_is_fair(keeper: F64, own: F64) {
-  claim if own <= 2e4 and 0.0 <= keeper < own - tuning.most_hue_price {
+  claim if own <= 2e4 and 0.0 <= keeper < own - rules.most_hue_price {
     keeper <= keeper + tuning.favored_price <= own - 0.9
   }
 }
 
 proof fn true_hue_is_repaid(closer: F64, traded: F64, draft: F64) {
-  spec most = draft + tuning.good_hue_price
+  spec most = draft + rules.good_hue_price
   claim if draft <= 1e4 and (identical(traded, draft) or traded < most) {
     traded <= 2e4
-      and if 0.0 <= closer <= traded - 0.9 { closer <= closer + tuning.good_hue_price <= most }
+      and if 0.0 <= closer <= traded - 0.9 { closer <= closer + rules.good_hue_price <= most }
   }
 }
