@@ -1,7 +1,7 @@
 // A press's curves in the form that the search reads, for amounts that needn't be whole.
 
 import ./curve { Curve }
-import ./plain { Ink }
+import ./press { InkIndex }
 import ./tuning
 
 pub data Guide {
@@ -49,14 +49,14 @@ fn rate_around(own: Curve, amount: Int) -> F32 {
   max(F32((own.percents[to] - own.percents[from]) / F64(to - from)), tuning.least_rate)
 }
 
-pub inline fn Guide.percent(self, ink: Ink, amount: F32) -> F32 {
+pub inline fn Guide.percent(self, ink: InkIndex, amount: F32) -> F32 {
   if @is_straight { return amount }
   whole = amount.to_int_clamped(0, 99)
   (low, high) = (@percents[ink][whole], @percents[ink][whole + 1])
   (high - low).mul_add(amount - F32(whole), low)
 }
 
-pub inline fn Guide.rate(self, ink: Ink, amount: F32) -> F32 {
+pub inline fn Guide.rate(self, ink: InkIndex, amount: F32) -> F32 {
   if @is_straight { 1.0 } else { @rates[ink][amount.to_int_clamped(0, 99)] }
 }
 
@@ -70,7 +70,7 @@ pub fn Guide.percents_for(self, amounts: [F32; 4]) -> [F32; 4] {
 }
 
 // The amount that covers about this percentage of the paper, rounded down.
-pub inline fn Guide.amount_for(self, ink: Ink, percent: F32) -> F32 {
+pub inline fn Guide.amount_for(self, ink: InkIndex, percent: F32) -> F32 {
   @amounts[ink][percent.to_int_clamped(0, 99)]
 }
 

@@ -10,12 +10,12 @@ part proofs/lanes, refit
 import masks
 import cpu/simd
 
+import ./blocks
 import ./color { Lab }
 import ./guide { Guide, straight }
-import ./plain { Equations, Ink }
-import ./press { InkLimit, Percent, Press, Recipe }
-import ./rescue
-import ./rows { Lane, Row, row_at, width, zeros }
+import ./plain { Equations }
+import ./press { InkIndex, InkLimit, Percent, Press, Recipe }
+import ./rows { Lane, Row, larger, lowest, row_at, width, zeros }
 import ./tuning
 
 // This many batches fit in the nearest cache together.
@@ -154,7 +154,7 @@ inline fn Batch.look_up_amounts(edit self, guide: Guide) {
   for ink in 0..4 { @walls.room[ink] = amounts_for(guide, ink, @walls.room[ink]) }
 }
 
-inline fn amounts_for(guide: Guide, ink: Ink, percents: Row) -> Row {
+inline fn amounts_for(guide: Guide, ink: InkIndex, percents: Row) -> Row {
   claim every lane in 0..width {
     identical(result[lane], guide.amount_for(ink, percents[lane]))
   }
@@ -557,7 +557,7 @@ inline fn Batch.set_equations(edit self, model: Model, guide: Guide, barrier: F3
   }
 }
 
-inline fn percents_for(guide: Guide, ink: Ink, amounts: Row) -> Row {
+inline fn percents_for(guide: Guide, ink: InkIndex, amounts: Row) -> Row {
   claim every lane in 0..width { identical(result[lane], guide.percent(ink, amounts[lane])) }
 
   if guide.is_straight { return amounts }
@@ -566,7 +566,7 @@ inline fn percents_for(guide: Guide, ink: Ink, amounts: Row) -> Row {
   percents
 }
 
-inline fn rates_at(guide: Guide, ink: Ink, amounts: Row) -> Row {
+inline fn rates_at(guide: Guide, ink: InkIndex, amounts: Row) -> Row {
   claim every lane in 0..width { identical(result[lane], guide.rate(ink, amounts[lane])) }
 
   if guide.is_straight { return [1.0; width] }
@@ -840,11 +840,6 @@ inline fn loaded(rows: [Row; 4]) -> [Row; 4] {
   [rows[0], rows[1], rows[2], rows[3]]
 }
 
-// The second number wins if the first is a NaN.
-inline fn larger(x: F32, y: F32) -> F32 {
-  if x > y { x } else { y }
-}
-
 inline fn inverse(x: Row) -> Row {
   claim every lane in 0..width { identical(result[lane], 1.0 / x[lane]) }
 
@@ -1076,7 +1071,7 @@ inline fn rounded(
 }
 
 // Each amount rounded down, and then what it covers when rounded down and up.
-inline fn neighbors(guide: Guide, ink: Ink, amounts: Row) -> (Wholes, [Row; 2]) {
+inline fn neighbors(guide: Guide, ink: InkIndex, amounts: Row) -> (Wholes, [Row; 2]) {
   claim are_neighbors(guide, ink, result.0, result.1, amounts)
 
   var low = [i32(0); width], down = zeros, up = zeros

@@ -15,12 +15,10 @@ import ./color { Lab, Tolerance, difference, hue_angle }
 import ./fair { Draft }
 import ./guide { Guide, straight }
 import ./plate
-import ./press { InkLimit, Press, Recipe }
+import ./press { InkIndex, InkLimit, Press, Recipe }
 import ./print { Print }
 import ./rescue
 import ./tuning
-
-pub type Ink = Int where 0 <= it < 4
 
 // A polynomial in the four percentages of coverage. As with a swatch, a term's index has a bit for
 // each of its inks.
@@ -263,7 +261,7 @@ pub fn Miss.slopes(
   self,
   guide: Guide,
   amounts: [F32; 4],
-  ink: Ink,
+  ink: InkIndex,
   is_past_gray: Bool,
 ) -> [F32; 4] {
   (percents, rate) = (guide.percents_for(amounts), guide.rate(ink, amounts[ink]))
@@ -387,8 +385,8 @@ pub fn equations(miss: Miss, guide: Guide, walls: Walls, barrier: F32) -> Equati
 }
 
 pub fn curvature(
-  ink: Ink,
-  other: Ink,
+  ink: InkIndex,
+  other: InkIndex,
   error: [F32; 4],
   slopes: [[F32; 4]; 4],
   walls: Walls,
@@ -403,7 +401,13 @@ pub fn damping_for(error: [F32; 4]) -> F32 {
   dot(error, error).sqrt().mul_add(tuning.damping_per_miss, tuning.least_damping)
 }
 
-pub fn pull_on(ink: Ink, error: [F32; 4], slopes: [F32; 4], walls: Walls, barrier: F32) -> F32 {
+pub fn pull_on(
+  ink: InkIndex,
+  error: [F32; 4],
+  slopes: [F32; 4],
+  walls: Walls,
+  barrier: F32,
+) -> F32 {
   push = barrier * (walls.nearness(ink) - walls.nearness(ink + 4) - walls.nearness(8))
   push - (dot(error, slopes) + tuning.ink_cost)
 }

@@ -9,6 +9,9 @@ import ./tints { BadTint, Ink, Tint, curve_for }
 
 pub type Percent = Int where 0 <= it <= 100
 
+// An ink's place among the four, in the order of `Ink`.
+pub type InkIndex = Int where 0 <= it < 4
+
 // The most ink that one spot may carry. 400 allows all four solids.
 pub type InkLimit = Int where 0 <= it <= 400
 

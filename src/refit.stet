@@ -79,8 +79,8 @@ inline fn Bounds.of(press: Press) -> Bounds {
     }
 
     for lane in 0..width {
-      low[ink][lane] = if rescue.is_high(lane, ink) { least } else { 0.0 }
-      high[ink][lane] = if rescue.is_high(lane, ink) { most } else { 0.0 }
+      low[ink][lane] = if blocks.is_high(lane, ink) { least } else { 0.0 }
+      high[ink][lane] = if blocks.is_high(lane, ink) { most } else { 0.0 }
     }
   }
 
@@ -172,7 +172,7 @@ inline fn rounded_lane(
   }
 
   (ways, percents) =
-    (rescue.by_lane(down, up, (_, amount) => F32(amount)), rescue.percents_by_lane(press, down, up))
+    (blocks.by_lane(down, up, (_, amount) => F32(amount)), blocks.percents_by_lane(press, down, up))
   var parts = [zeros; 3]
   for part in 0..3 {
     parts[part] = value_and_slopes(miss.terms(model, part), percents).0
@@ -187,12 +187,12 @@ inline fn rounded_lane(
     }
   }
 
-  recipe = rescue.Block { low: down, high: up }.recipe_at(try cheapest(costs))
+  recipe = blocks.Block { low: down, high: up }.recipe_at(try cheapest(costs))
   if recipe.total() <= press.ink_limit { recipe } else { none }
 }
 
 inline fn cheapest(costs: Row) -> Lane? {
-  least = rescue.lowest(costs)
+  least = lowest(costs)
   Lane.of(masks.first_set_bit(masks.bitmask_x16(lane => costs[lane] == least)))
 }
 

@@ -13,13 +13,13 @@
 import masks
 import cpu/simd512
 
+import ./blocks { Block, Halves, by_lane, is_high, percents_by_lane }
 import ./color {
   Lab, Tolerance, chroma_scale, difference, hue_angle, hue_scale, keeps_color, kept_chroma,
   kept_hue,
 }
-import ./plain { Ink }
-import ./press { InkLimit, Percent, Press, Recipe, SmallestDot }
-import ./rows { Lane, Row, width, zeros }
+import ./press { Press, Recipe, SmallestDot }
+import ./rows { Lane, Row, larger, lowest, smaller, width, zeros }
 import ./rules
 import ./tuning
 
@@ -29,13 +29,6 @@ const doubt: F32 = 0.002
 
 const kept_cos = F32(kept_hue.to_radians().cos())
 const kept_tan = F32(kept_hue.to_radians().tan())
-
-// The recipes whose amounts are all from `low` to `high`. A corner's number has a bit for each ink
-// that's high, and so does that of the part around it. No corner is between 0 and an ink's floor.
-pub data Block { low: [Percent; 4], high: [Percent; 4] }
-
-// The parts of a block in which every ink is low, and in which every ink is high.
-type Halves { lower: Block, upper: Block }
 
 // No recipe in a part meets the goal with less than that part's least error. It's infinite for a
 // part that's ruled out, or has been searched.
@@ -257,79 +250,6 @@ inline fn Cut.take_part(edit self, to_beat: F32) -> Block? {
   none
 }
 
-pub inline fn is_high(corner: Lane, ink: Int) -> Bool { ((corner >> ink) & 1) == 1 }
-
-inline fn Block.whole(ink_limit: InkLimit, floors: [Percent; 4]) -> Block {
-  var high: [Percent; 4] = [0; 4]
-  for ink in 0..4 {
-    if floors[ink] <= ink_limit { high[ink] = min(ink_limit, 100) }
-  }
-
-  Block { low: [0; 4], high }
-}
-
-inline fn Block.amount(self, corner: Lane, ink: Int) -> Percent {
-  if is_high(corner, ink) { @high[ink] } else { @low[ink] }
-}
-
-pub inline fn Block.recipe_at(self, corner: Lane) -> Recipe {
-  Recipe {
-    cyan: @amount(corner, 0),
-    magenta: @amount(corner, 1),
-    yellow: @amount(corner, 2),
-    black: @amount(corner, 3),
-  }
-}
-
-// Whether any of its recipes covers differently from all of its corners.
-inline fn Block.has_inside(self, press: Press) -> Bool {
-  for ink in 0..4 {
-    if @high[ink] > 0 and press.curves[ink].thinnest[@high[ink] - 1] > @low[ink] { return true }
-  }
-
-  false
-}
-
-// Cutting by coverage leaves a leap in a curve between the halves, where no part has to span it.
-inline fn Block.halves(self, press: Press) -> Halves {
-  var lower = self, upper = self
-  for ink in 0..4 {
-    ends = @low[ink] + @high[ink]
-    (lower.high[ink], upper.low[ink]) = if press.guide.is_straight {
-      (ends / 2, (ends + 1) / 2)
-    } else {
-      press.curves[ink].around_middle(@low[ink], @high[ink])
-    }
-  }
-
-  Halves { lower, upper }
-}
-
-// Leaves the amounts under each ink's floor out of both halves.
-inline fn Halves.skip_gaps(edit self, floors: [Percent; 4]) {
-  for ink in 0..4 {
-    if @lower.high[ink] < floors[ink] { @lower.high[ink] = 0 }
-    if 0 < @upper.low[ink] < floors[ink] { @upper.low[ink] = floors[ink] }
-  }
-}
-
-inline fn Halves.part(self, corner: Lane) -> Block {
-  var part = @lower
-  for ink in 0..4 {
-    part.low[ink] = if is_high(corner, ink) { @upper.low[ink] } else { @lower.low[ink] }
-    part.high[ink] = if is_high(corner, ink) { @upper.high[ink] } else { @lower.high[ink] }
-  }
-
-  part
-}
-
-// A side with only one coverage has the same halves, and the second needn't be searched.
-inline fn Halves.repeated_inks(self) -> Int {
-  var inks = 0
-  for ink in 0..4 { inks |= Int(@upper.low[ink] == @lower.low[ink]) << ink }
-  inks
-}
-
 inline fn View.of(press: Press, cloth: Lab, goal: Goal, to_beat: F32) -> View {
   chroma = cloth.chroma()
 
@@ -467,27 +387,6 @@ inline fn View.is_within_limit(self, amounts: [Row; 4], lane: Lane) -> Bool {
   amounts[0][lane] + amounts[1][lane] + amounts[2][lane] + amounts[3][lane] <= @ink_limit
 }
 
-// Each lane gets, for each ink, the value of its amount at the corner with that lane's number.
-pub inline fn by_lane(
-  low: [Percent; 4],
-  high: [Percent; 4],
-  value: fn(Ink, Percent) -> F32,
-) -> [Row; 4] {
-  var values = [zeros; 4]
-  for ink in 0..4 {
-    (less, more) = (value(ink, low[ink]), value(ink, high[ink]))
-    for lane in 0..width {
-      values[ink][lane] = if is_high(lane, ink) { more } else { less }
-    }
-  }
-
-  values
-}
-
-pub inline fn percents_by_lane(press: Press, low: [Percent; 4], high: [Percent; 4]) -> [Row; 4] {
-  by_lane(low, high, (ink, amount) => F32(press.curves[ink].percents[amount]))
-}
-
 // The l, u and v that each lane's percentages of coverage print.
 inline fn View.prints(self, percents: [Row; 4]) -> [Row; 3] {
   var prints = [zeros; 3]
@@ -507,20 +406,4 @@ inline fn View.prints(self, percents: [Row; 4]) -> [Row; 3] {
 // The four terms from `at` on, which differ only in cyan and magenta, for this much of those.
 inline fn with_cm(terms: [F32; 16], at: Int, c: F32, m: F32) -> F32 {
   terms[at + 3].mul_add(c, terms[at + 2]).mul_add(m, terms[at + 1].mul_add(c, terms[at]))
-}
-
-pub inline fn lowest(row: Row) -> F32 {
-  var of_two = [F32(0); 8], of_four = [F32(0); 8], of_eight = [F32(0); 8]
-  for i in 0..8 { of_two[i] = smaller(row[i], row[i + 8]) }
-  for i in 0..8 { of_four[i] = smaller(of_two[i], of_two[i ^ 4]) }
-  for i in 0..8 { of_eight[i] = smaller(of_four[i], of_four[i ^ 2]) }
-  smaller(of_eight[0], of_eight[1])
-}
-
-inline fn smaller(x: F32, y: F32) -> F32 {
-  if x < y { x } else { y }
-}
-
-inline fn larger(x: F32, y: F32) -> F32 {
-  if x > y { x } else { y }
 }

@@ -19,6 +19,23 @@ pub inline fn row_at<T: Plain, n>(items: [T], at: Int) -> [T; n] {
   row
 }
 
+// In these two, the second number wins if the first is a NaN.
+pub inline fn larger(x: F32, y: F32) -> F32 {
+  if x > y { x } else { y }
+}
+
+pub inline fn smaller(x: F32, y: F32) -> F32 {
+  if x < y { x } else { y }
+}
+
+pub inline fn lowest(row: Row) -> F32 {
+  var of_two = [F32(0); 8], of_four = [F32(0); 8], of_eight = [F32(0); 8]
+  for i in 0..8 { of_two[i] = smaller(row[i], row[i + 8]) }
+  for i in 0..8 { of_four[i] = smaller(of_two[i], of_two[i ^ 4]) }
+  for i in 0..8 { of_eight[i] = smaller(of_four[i], of_four[i ^ 2]) }
+  smaller(of_eight[0], of_eight[1])
+}
+
 pub type HalfLane = Int where 0 <= it < 8
 
 // A choice of lanes from a row of 8, with a bit for each.

@@ -285,7 +285,7 @@ proof fn slopes_agree(
   miss: plain.Miss,
   guide: Guide,
   amounts: [F32; 4],
-  ink: Ink,
+  ink: InkIndex,
   looked_up: ([F32; 4], F32),
   is_past_gray: Bool,
 ) {
@@ -596,7 +596,7 @@ spec fn Rounding.has_spare(self, spare: Wholes) -> Bool {
 
 spec fn are_neighbors(
   guide: Guide,
-  ink: Ink,
+  ink: InkIndex,
   low: Wholes,
   choices: [Row; 2],
   amounts: Row,
@@ -616,7 +616,7 @@ spec fn has_recipe(amounts: [Wholes; 4], lane: Lane, recipe: Recipe) -> Bool {
     and amounts[3][lane] == recipe.black
 }
 
-spec fn amount_by(way: i32, low: i32, ink: plain.Ink) -> Int {
+spec fn amount_by(way: i32, low: i32, ink: InkIndex) -> Int {
   if way < 0 { 0 } else { low + ((way >> ink) & 1) }
 }
 
