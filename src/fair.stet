@@ -8,11 +8,11 @@
 
 part proofs/fair
 
+import ./all_recipes { Goal }
 import ./color { Lab, Tolerance, hue_angle, keeps_color }
 import ./plain
 import ./press { Press, Recipe, SmallestDot }
 import ./print { Print }
-import ./rescue { Goal }
 import ./rules
 import ./tuning
 
@@ -39,11 +39,11 @@ pub fn recipe_for(
   if draft.print.error <= allowed { return draft.print.recipe }
 
   // For most drafts, one short search shows that there's no call for the others.
-  if not rescue.has_any_under(press, cloth, draft.bar(allowed), dot) {
+  if not all_recipes.has_any_under(press, cloth, draft.bar(allowed), dot) {
     return with_true_hue(press, cloth, draft.print, dot).recipe
   }
 
-  if closest(press, cloth, :any_color, allowed - tuning.reach_slack, dot) is some(unflagged) {
+  if closest_print(press, cloth, :any_color, allowed - tuning.reach_slack, dot) is some(unflagged) {
     prove unflagged.error <= allowed
     return unflagged.recipe
   }
@@ -65,7 +65,7 @@ pub fn with_true_hue(press: Press, cloth: Lab, own: Print, dot: SmallestDot) -> 
     return own
   }
 
-  closest(press, cloth, :kept_within(rules.good_hue), own.error + rules.good_hue_price, dot)
+  closest_print(press, cloth, :kept_within(rules.good_hue), own.error + rules.good_hue_price, dot)
     else own
 }
 
@@ -75,7 +75,7 @@ fn far_closer(press: Press, cloth: Lab, own: Print, dot: SmallestDot) -> Print? 
 
   if cloth.is_gray() { return none }
   most_error = own.error - rules.most_hue_price
-  keeper = try closest(press, cloth, :kept_color, most_error, dot)
+  keeper = try closest_print(press, cloth, :kept_color, most_error, dot)
   proof favoring_is_fair(keeper.error, own.error)
   favored(press, cloth, keeper, dot)
 }
@@ -91,7 +91,7 @@ fn clearly_closer(press: Press, cloth: Lab, own: Print, dot: SmallestDot) -> Pri
   }
 
   proof gain_is_clear(own.error)
-  closest(press, cloth, goal, own.error - rules.clear_gain, dot)
+  closest_print(press, cloth, goal, own.error - rules.clear_gain, dot)
 }
 
 // Favors hue again, at a price that's fair. It takes the closest recipe within each of a few
@@ -106,7 +106,7 @@ fn favored(press: Press, cloth: Lab, keeper: Print, dot: SmallestDot) -> Print {
     invariant is_same_or_kept(best, keeper, tuning.favored_price, press, cloth, dot)
 
     if hue_angle(cloth, latest.color) <= degrees { continue }
-    latest = closest(press, cloth, :kept_within(degrees), most_error, dot) else break
+    latest = closest_print(press, cloth, :kept_within(degrees), most_error, dot) else break
     if plain.cost_of(miss, press.guide, latest.recipe)
         < plain.cost_of(miss, press.guide, best.recipe) {
       best = latest
@@ -116,12 +116,19 @@ fn favored(press: Press, cloth: Lab, keeper: Print, dot: SmallestDot) -> Print {
   best
 }
 
-fn closest(press: Press, cloth: Lab, goal: Goal, most_error: F64, dot: SmallestDot) -> Print? {
+// About the closest recipe that meets the goal and is off by less than `most_error`.
+fn closest_print(
+  press: Press,
+  cloth: Lab,
+  goal: Goal,
+  most_error: F64,
+  dot: SmallestDot,
+) -> Print? {
   claim if result is some(found) {
     is_sound(found, press, cloth, dot)
       and goal.is_met(cloth, found.color)
       and found.error < most_error
   }
 
-  Print.of(try rescue.closest(press, cloth, goal, most_error, dot), press, cloth)
+  Print.of(try all_recipes.closest_under(press, cloth, goal, most_error, dot), press, cloth)
 }

@@ -11,6 +11,7 @@
 
 part proofs/plain
 
+import ./all_recipes
 import ./color { Lab, Tolerance, difference, hue_angle }
 import ./fair { Draft }
 import ./guide { Guide, straight }
@@ -116,7 +117,7 @@ pub fn draft_with_any_dots(press: Press, target: Lab, allowed: Tolerance, usual:
 
   printed = press.predict(usual)
   if difference(target, printed) <= allowed { return usual }
-  rescue.recipe_for(press, target, printed) else usual
+  rescue.color_keeper(press, target, printed, 1) else usual
 }
 
 // The recipe that favors hue, unless that would be flagged and should give way to the closest one.
@@ -132,7 +133,11 @@ pub fn usual_recipe(press: Press, target: Lab, allowed: Tolerance) -> Recipe {
 pub fn closest_recipe(press: Press, target: Lab, allowed: Tolerance) -> Recipe {
   found = best_recipes(press, [target], 1.0)[0]
   if difference(target, press.predict(found)) <= allowed { return found }
-  rescue.within(press, target, allowed) else found
+
+  // Only tints call for more. They can hide a recipe from the local search, since the way to it can
+  // cost ink and gain nothing until the end.
+  if press.guide.is_straight { return found }
+  all_recipes.unflagged(press, target, allowed, 1) else found
 }
 
 // Every color near gray is near the line of the target's hue. So if a press can't print that hue,

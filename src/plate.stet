@@ -1,6 +1,7 @@
 // Replaces a recipe that has dots that are too small for the plate, by one that's chosen in the
 // same way from the recipes that have none. Both solvers call this, for one color at a time.
 
+import ./all_recipes { Goal }
 import ./color { Lab, Tolerance, hue_angle }
 import ./lanes { Model }
 import ./plain
@@ -28,7 +29,7 @@ pub fn recipe_for(
 
   usual = usual_print(press, model, cloth, allowed, start)
   if usual.error <= allowed { return usual.recipe }
-  rescue.recipe_for(press, cloth, usual.color, press.smallest_dot) else usual.recipe
+  rescue.color_keeper(press, cloth, usual.color, press.smallest_dot) else usual.recipe
 }
 
 // What `recipe_for` returns unless it keeps a color that would be washed out.
@@ -63,14 +64,18 @@ fn usual_print(press: Press, model: Model, cloth: Lab, allowed: Tolerance, start
   }
 
   closest = Print.of(lanes.refitted(press, model, cloth, 1.0, start), press, cloth)
-  if may_be_beaten(favored, closest, cloth)
-      and rescue.closer(press, cloth, favored.color, dot) is some(recipe) {
-    favored = Print.of(recipe, press, cloth)
+  if may_be_beaten(favored, closest, cloth) {
+    as_true = Goal.as_true_as(cloth, favored.color)
+    if all_recipes.well_under(press, cloth, as_true, favored.error, dot) is some(recipe) {
+      favored = Print.of(recipe, press, cloth)
+    }
   }
 
   if favored.error <= allowed { return favored }
   if closest.error <= allowed { return closest }
-  if was_reached and rescue.within(press, cloth, allowed, dot) is some(recipe) {
+
+  // The gap under the smallest dot can hide an unflagged recipe from the refits.
+  if was_reached and all_recipes.unflagged(press, cloth, allowed, dot) is some(recipe) {
     return Print.of(recipe, press, cloth)
   }
 

@@ -5,6 +5,7 @@
 
 part proofs/solver
 
+import ./all_recipes
 import ./color { Lab, Tolerance, difference }
 import ./curve { Areas }
 import ./fair { Draft }
@@ -141,7 +142,7 @@ inline fn rescue_if_needed(edit found: Match, press: Press, fabric: Fabric, allo
   claim is_measured(found, press, fabric.color, allowed)
 
   if not is_miss(found, fabric) { return }
-  found.recipe = rescue.recipe_for(press, fabric.color, found.printed) else return
+  found.recipe = rescue.color_keeper(press, fabric.color, found.printed, 1) else return
   found.measure(press, fabric.color, allowed)
 }
 
@@ -212,14 +213,15 @@ fn solve_as_usual(press: Press, fabrics: [Fabric], allowed: Tolerance, edit matc
   }
 }
 
+// With tints, a retry that's still flagged gets a search of all the recipes.
 inline fn reach_if_needed(edit retry: Match, press: Press, cloth: Lab, allowed: Tolerance) {
   proved require retry.recipe == plain.best_for(press, cloth, 1.0)
   proved require is_measured(retry, press, cloth, allowed)
   claim retry.recipe == plain.closest_recipe(press, cloth, allowed)
   claim is_measured(retry, press, cloth, allowed)
 
-  if not retry.is_flagged { return }
-  retry.recipe = rescue.within(press, cloth, allowed) else return
+  if not retry.is_flagged or press.guide.is_straight { return }
+  retry.recipe = all_recipes.unflagged(press, cloth, allowed, 1) else return
   retry.measure(press, cloth, allowed)
 }
 
