@@ -15,7 +15,7 @@ import ../src/samples {
 // The model is a straight line in cyan's coverage, so only its ends are predicted. Lightness is
 // part of the difference, so a recipe whose lightness alone is too far off needn't be measured.
 // Given `kept_under`, it only counts recipes that keep the color, and returns no more than that.
-fn least_error(press: Press, target: Lab, kept_under: F64? = none) -> F64 {
+fn least_error(press: Press, cloth: Lab, kept_under: F64? = none) -> F64 {
   var least = kept_under else F64.infinity()
   for k in 0..=100 {
     for y in 0..=100 {
@@ -26,12 +26,10 @@ fn least_error(press: Press, target: Lab, kept_under: F64? = none) -> F64 {
           if 0 < c < press.smallest_dot { continue }
           t = press.coverage(:cyan, c)
           l = from.l + t * (to.l - from.l)
-          if (l - target.l).abs() >= least { continue }
+          if (l - cloth.l).abs() >= least { continue }
           printed = lab(l, from.a + t * (to.a - from.a), from.b + t * (to.b - from.b))
-          error = inkmatch.difference(target, printed)
-          if error < least and (kept_under is none or keeps_color(target, printed)) {
-            least = error
-          }
+          error = inkmatch.difference(cloth, printed)
+          if error < least and (kept_under is none or keeps_color(cloth, printed)) { least = error }
         }
       }
     }
@@ -45,30 +43,30 @@ fn least_error(press: Press, target: Lab, kept_under: F64? = none) -> F64 {
 fn poor_rescues(name: Str, press: Press, colors: [Lab]) -> Int {
   washed_out = colors
     .flat_map(x => [x, lab(0.4 * x.l, x.a, x.b), lab(85.0 + 0.25 * x.l, x.a, x.b)])
-    .map(target => (target, press.predict(plain.usual_on_plate(press, target, 2.0))))
-    .filter(((target, usual)) => {
-      inkmatch.difference(target, usual) > 2.0
-        and target.chroma() >= 8.0
-        and not keeps_color(target, usual)
+    .map(cloth => (cloth, press.predict(plain.usual_on_plate(press, cloth, 2.0))))
+    .filter(((cloth, usual)) => {
+      inkmatch.difference(cloth, usual) > 2.0
+        and cloth.chroma() >= 8.0
+        and not keeps_color(cloth, usual)
     })
 
-  leasts = parallel.map(washed_out, ((target, usual)) => {
-    least_error(press, target, kept_under: inkmatch.difference(target, usual) + 5.0)
+  leasts = parallel.map(washed_out, ((cloth, usual)) => {
+    least_error(press, cloth, kept_under: inkmatch.difference(cloth, usual) + 5.0)
   })
 
   var poor = 0
-  for at, (target, usual) in washed_out {
-    found = inkmatch.match_fabrics(press, [Fabric { color: target }])[0]
-    is_poor = if keeps_color(target, found.printed) {
+  for at, (cloth, usual) in washed_out {
+    found = inkmatch.match_fabrics(press, [Fabric { color: cloth }])[0]
+    is_poor = if keeps_color(cloth, found.printed) {
       found.error
-        > leasts[at] + (if degrees_between(target, found.printed) <= 5.0 { 2.0 } else { 1.5 })
+        > leasts[at] + (if degrees_between(cloth, found.printed) <= 5.0 { 2.0 } else { 1.5 })
     } else {
-      leasts[at] <= inkmatch.difference(target, usual) + 3.0
+      leasts[at] <= inkmatch.difference(cloth, usual) + 3.0
     }
 
     if is_poor {
       poor += 1
-      Console.print("  {target} gets {found.recipe}, and can be kept with an error of {leasts[at]}")
+      Console.print("  {cloth} gets {found.recipe}, and can be kept with an error of {leasts[at]}")
     }
   }
 
@@ -78,16 +76,16 @@ fn poor_rescues(name: Str, press: Press, colors: [Lab]) -> Int {
 
 // Counts the colors that are flagged though a recipe is well inside the allowed difference.
 fn needless_flags(name: Str, press: Press, colors: [Lab]) -> Int {
-  leasts = parallel.map(colors, target => least_error(press, target))
+  leasts = parallel.map(colors, cloth => least_error(press, cloth))
   var worst = 0.0, missed = 0
-  for at, target in colors {
+  for at, cloth in colors {
     allowed = leasts[at] + 0.75
-    found = inkmatch.match_fabrics(press, [Fabric { color: target }], allowed)[0]
+    found = inkmatch.match_fabrics(press, [Fabric { color: cloth }], allowed)[0]
     worst = max(worst, found.error - leasts[at])
     if found.is_flagged {
       missed += 1
       Console.print(
-        "  {target}: {found.recipe} is off by {found.error}, and the best by {leasts[at]}"
+        "  {cloth}: {found.recipe} is off by {found.error}, and the best by {leasts[at]}"
       )
     }
   }

@@ -3,7 +3,8 @@
 part proofs/color
 
 // A CIELAB color: lightness, green to red, and blue to yellow. All of a job's colors have to be
-// measured under the same light, which in printing is usually D50.
+// measured under the same light, which in printing is usually D50. Throughout the package, `cloth`
+// is a fabric's measured color, and `printed` is a recipe's.
 pub data Lab { l: F64, a: F64, b: F64 }
 
 // Whether an instrument could have reported this color. The range leaves room for fluorescent

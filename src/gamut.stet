@@ -24,33 +24,33 @@ const tries = 4
 // No two measurable colors are this far apart.
 const widest = 1e4
 
-// Has a bit for each lane whose target is certainly more than its `allowed` from every recipe's
+// Has a bit for each lane whose cloth is certainly more than its `allowed` from every recipe's
 // color. `printed` is where to start looking, and is best if it's a printable color near the
-// target.
+// cloth.
 pub simd fn out_of_reach(
   press: Press,
-  targets: Colors,
+  cloths: Colors,
   printed: Colors,
   allowed: Tolerances,
 ) -> u16 {
   claim every lane in 0..width {
-    if has_bit(result, lane) { rules_out(press, targets, lane, allowed[lane]) }
+    if has_bit(result, lane) { rules_out(press, cloths, lane, allowed[lane]) }
   }
 
   if allowed.any(own => own > widest) { return 0 }
-  frame = Frame.around(targets, allowed)
+  frame = Frame.around(cloths, allowed)
   var nearest = frame.place(printed), is_out: u16 = 0
   for _ in 0..tries {
     // Any one plane is enough, however its direction was chosen.
     invariant every lane in 0..width {
-      if has_bit(is_out, lane) { rules_out(press, targets, lane, allowed[lane]) }
+      if has_bit(is_out, lane) { rules_out(press, cloths, lane, allowed[lane]) }
     }
 
     (lowest, is_divided) = frame.try_plane(press, unit(nearest), allowed)
 
     is_out |= is_divided
 
-    // Move to the point between here and the corner that's nearest the target.
+    // Move to the point between here and the corner that's nearest the cloth.
     corner = frame.place(lowest)
     (length, height) = (dot(nearest, nearest), dot(nearest, corner))
     var way = [zeros; 3]
@@ -71,7 +71,7 @@ pub simd fn out_of_reach(
 }
 
 // Returns the printable color that's lowest along a direction, and a bit for each lane where that's
-// higher than any color near the target.
+// higher than any color near the cloth.
 inline fn Frame.try_plane(
   self,
   press: Press,
@@ -91,19 +91,19 @@ inline fn Frame.try_plane(
   lowest = lowest_mean(press, press.coverage_limit(), gradient)
   (length, floor, height) = (dot(direction, direction), lowest[3], dot(@origin, gradient))
   prove every lane in 0..width {
-    every target: Lab {
-      if target.is_measurable()
-          and holds(@origin, lane, target)
+    every cloth: Lab {
+      if cloth.is_measurable()
+          and holds(@origin, lane, cloth)
           and is_clear(length[lane], floor[lane], height[lane], F32(allowed[lane])) {
-        is_unreachable(press, target, allowed[lane])
+        is_unreachable(press, cloth, allowed[lane])
       }
     }
   } by {
     prove identical(
       three(gradient, lane),
-      axes_of(target, allowed[lane]).gradient(three(direction, lane)),
+      axes_of(cloth, allowed[lane]).gradient(three(direction, lane)),
     )
-    plane_divides(press, target, allowed[lane], three(direction, lane), floor[lane])
+    plane_divides(press, cloth, allowed[lane], three(direction, lane), floor[lane])
   }
 
   is_divided =
@@ -111,7 +111,7 @@ inline fn Frame.try_plane(
   ([lowest[0], lowest[1], lowest[2]], is_divided)
 }
 
-// Whether the floor is more than `allowed` above the target's height, along a direction with this
+// Whether the floor is more than `allowed` above the cloth's height, along a direction with this
 // squared length. The proofs show that the margins cover all that rounding can do.
 inline fn is_clear(length: F32, floor: F32, height: F32, allowed: F32) -> Bool {
   (length <= 1.00001) & (floor > height + (allowed * 1.001 + 0.02))
@@ -137,16 +137,16 @@ inline fn clamped(x: F32) -> F32 {
   if low > -1.0 { low } else { -1.0 }
 }
 
-// Axes with a target at their origin: lightness, along its hue and across it. They're scaled so
+// Axes with a cloth at their origin: lightness, along its hue and across it. They're scaled so
 // that a color within the allowed difference is no further than that from the origin.
 type Frame { origin: Colors, along: [Row; 2], across: [Row; 2] }
 
-// The hue of one target, and how much its frame shrinks a distance along that and across it.
+// The hue of one cloth, and how much its frame shrinks a distance along that and across it.
 type Axes { cos: F32, sin: F32, by_chroma: F32, sideways: F32 }
 
 // If a color is u along the hue and v across it, then the square of CIE94 is
 //   dL² + (u² + v²) / chroma_scale² + dH² * (1 / hue_scale² - 1 / chroma_scale²)
-// and dH² is at least v² times the target's chroma over the color's.
+// and dH² is at least v² times the cloth's chroma over the color's.
 inline fn Axes.around(a: F32, b: F32, allowed: F32) -> Axes {
   chroma = (a * a + b * b).sqrt()
   cos = if chroma < 0.001 { F32(1) } else { a / chroma }
@@ -157,19 +157,19 @@ inline fn Axes.around(a: F32, b: F32, allowed: F32) -> Axes {
   Axes { cos, sin, by_chroma, sideways: (by_chroma * by_chroma + extra).sqrt() }
 }
 
-inline fn Frame.around(targets: Colors, allowed: Tolerances) -> Frame {
-  claim identical(result.origin, targets),
+inline fn Frame.around(cloths: Colors, allowed: Tolerances) -> Frame {
+  claim identical(result.origin, cloths),
     every lane in 0..width { result.has_axes(lane, F32(allowed[lane])) }
 
   var along = [zeros; 2], across = [zeros; 2]
   for lane in 0..width {
     Axes { cos, sin, by_chroma, sideways } =
-      Axes.around(targets[1][lane], targets[2][lane], F32(allowed[lane]))
+      Axes.around(cloths[1][lane], cloths[2][lane], F32(allowed[lane]))
     (along[0][lane], along[1][lane]) = (by_chroma * cos, by_chroma * sin)
     (across[0][lane], across[1][lane]) = (-sideways * sin, sideways * cos)
   }
 
-  Frame { origin: [targets[0], targets[1], targets[2]], along, across }
+  Frame { origin: [cloths[0], cloths[1], cloths[2]], along, across }
 }
 
 inline fn Frame.place(self, colors: Colors) -> [Row; 3] {

@@ -4,8 +4,8 @@ import ./color { Lab, difference }
 import ./press { InkLimit, Recipe }
 import ./samples { Dots, Paper, lab, odd_press, press_for, random_colors, recipe, tinted_press }
 
-fn is_out(press: Press, target: Lab, printed: Lab, allowed: Tolerance) -> Bool {
-  (out_of_reach(press, in_every_lane(target), in_every_lane(printed), [allowed; width]) & 1) == 1
+fn is_out(press: Press, cloth: Lab, printed: Lab, allowed: Tolerance) -> Bool {
+  (out_of_reach(press, in_every_lane(cloth), in_every_lane(printed), [allowed; width]) & 1) == 1
 }
 
 fn in_every_lane(x: Lab) -> Colors { [[F32(x.l); width], [F32(x.a); width], [F32(x.b); width]] }
@@ -26,8 +26,8 @@ test "a color is never ruled out if a recipe is exactly the allowed difference f
   printed = press.predict(inks)
   away = each(0.001, 3.0, 40.0)
   [l, a, b] = [0; 3].map(_ => away * (2.0 * rng.float() - 1.0)) else panic("three axes")
-  target = each(lab(printed.l + l, printed.a + a, printed.b + b), lab(printed.l + l, 0.0, 0.0))
-  expect not is_out(press, target, printed, difference(target, printed))
+  cloth = each(lab(printed.l + l, printed.a + a, printed.b + b), lab(printed.l + l, 0.0, 0.0))
+  expect not is_out(press, cloth, printed, difference(cloth, printed))
 }
 
 test "a color that tints bring within the limit isn't ruled out" (
@@ -44,8 +44,8 @@ test "a color that tints bring within the limit isn't ruled out" (
 
 test "where the search starts can't make it wrong" (paper: Paper, inks: Recipe, seed: Int) {
   press = press_for(paper, inks.total())
-  [target, start] = random_colors(seed, 2) else panic("two colors")
-  expect not is_out(press, target, each(start, target), difference(target, press.predict(inks)))
+  [cloth, start] = random_colors(seed, 2) else panic("two colors")
+  expect not is_out(press, cloth, each(start, cloth), difference(cloth, press.predict(inks)))
 }
 
 test "a color that's well outside is ruled out" {

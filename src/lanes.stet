@@ -67,26 +67,26 @@ inline fn Batch.blank() -> Batch {
 }
 
 // An error of hue counts `hue_weight` times as much as it does in CIE94.
-pub simd fn best_recipes(press: Press, targets: [Lab], hue_weight: F32) -> List<Recipe> {
-  claim result.size == targets.size
+pub simd fn best_recipes(press: Press, cloths: [Lab], hue_weight: F32) -> List<Recipe> {
+  claim result.size == cloths.size
   claim never panics
   claim terminates
   claim every recipe in result { recipe.total() <= press.ink_limit }
-  claim every at, target in targets { result[at] == plain.best_for(press, target, hue_weight) }
+  claim every at, cloth in cloths { result[at] == plain.best_for(press, cloth, hue_weight) }
   claim same as plain.best_recipes
 
-  if targets.is_empty() { return [] }
+  if cloths.is_empty() { return [] }
   simd.enable_gathers()
   model = model_of(press)
   guide = press.guide
-  var recipes = List.filled(targets.size, Recipe { cyan: 0, magenta: 0, yellow: 0, black: 0 })
-  var costs = List.filled(targets.size, F32(0)), pending = List.filled_by(targets.size, at => at)
+  var recipes = List.filled(cloths.size, Recipe { cyan: 0, magenta: 0, yellow: 0, black: 0 })
+  var costs = List.filled(cloths.size, F32(0)), pending = List.filled_by(cloths.size, at => at)
   var batches = [Batch.blank(); most_batches], colors = [[F32(0); group_size]; 3]
   for done in 0..plain.attempt_count(guide) {
-    invariant every at in pending { 0 <= at < targets.size }
-    invariant every at in 0..targets.size { pending.has(at) == (done == 0 or is_poor(costs[at])) }
-    invariant every at, target in targets {
-      miss = plain.miss_from(model, target, hue_weight)
+    invariant every at in pending { 0 <= at < cloths.size }
+    invariant every at in 0..cloths.size { pending.has(at) == (done == 0 or is_poor(costs[at])) }
+    invariant every at, cloth in cloths {
+      miss = plain.miss_from(model, cloth, hue_weight)
       done == 0
         or identical((recipes[at], costs[at]), plain.best_after(miss, guide, press.ink_limit, done))
     }
@@ -97,7 +97,7 @@ pub simd fn best_recipes(press: Press, targets: [Lab], hue_weight: F32) -> List<
     spec round = Round {
       recipes,
       costs,
-      found: outcomes(model, guide, targets, hue_weight, attempt, press.ink_limit),
+      found: outcomes(model, guide, cloths, hue_weight, attempt, press.ink_limit),
       is_first: done == 0,
     }
 
@@ -105,7 +105,7 @@ pub simd fn best_recipes(press: Press, targets: [Lab], hue_weight: F32) -> List<
       invariant round.has_kept(recipes, costs, pending[..min(from, pending.size)])
 
       group = pending[from..min(from + group_size, pending.size)]
-      gather(edit colors, targets, group)
+      gather(edit colors, cloths, group)
       edit busy = batches[..group.size.ceil_div(width)]
       begin(edit busy, model, colors, hue_weight, walls)
       descend(edit busy, model, path)
@@ -222,14 +222,14 @@ inline fn list_poor(edit positions: List<Int>, costs: [F32]) {
 }
 
 // Lanes past the end of a short group keep an earlier color, and their answers are dropped.
-inline fn gather(edit colors: Colors, targets: [Lab], group: [Int]) {
+inline fn gather(edit colors: Colors, cloths: [Lab], group: [Int]) {
   require group.size <= group_size
-  proved require every at in group { 0 <= at < targets.size }
-  claim every i, at in group { has_color(colors, i, targets[at]) }
+  proved require every at in group { 0 <= at < cloths.size }
+  claim every i, at in group { has_color(colors, i, cloths[at]) }
 
   for i, at in group {
-    target = targets[at]
-    (colors[0][i], colors[1][i], colors[2][i]) = (F32(target.l), F32(target.a), F32(target.b))
+    cloth = cloths[at]
+    (colors[0][i], colors[1][i], colors[2][i]) = (F32(cloth.l), F32(cloth.a), F32(cloth.b))
   }
 }
 
@@ -380,12 +380,12 @@ inline fn walls_around(start: [F32; 4], ceilings: [F32; 4], limit: InkLimit) -> 
   Walls { room, force }
 }
 
-// Moves and turns the model so that each lane's target is at zero, with its hue along an axis.
+// Moves and turns the model so that each lane's cloth is at zero, with its hue along an axis.
 inline fn aim(edit miss: Miss, model: Model, l: Row, a: Row, b: Row, hue_weight: F32) {
   claim every lane in 0..width {
-    every target: Lab {
-      if identical((l[lane], a[lane], b[lane]), (F32(target.l), F32(target.a), F32(target.b))) {
-        identical(miss.in_lane(model, lane), plain.miss_from(model, target, hue_weight))
+    every cloth: Lab {
+      if identical((l[lane], a[lane], b[lane]), (F32(cloth.l), F32(cloth.a), F32(cloth.b))) {
+        identical(miss.in_lane(model, lane), plain.miss_from(model, cloth, hue_weight))
       }
     }
   }
@@ -426,13 +426,13 @@ inline fn aim(edit miss: Miss, model: Model, l: Row, a: Row, b: Row, hue_weight:
   }
 
   prove every lane in 0..width {
-    every target: Lab {
+    every cloth: Lab {
       every part in 0..3 {
         every term in 0..16 {
-          if identical((l[lane], a[lane], b[lane]), (F32(target.l), F32(target.a), F32(target.b))) {
+          if identical((l[lane], a[lane], b[lane]), (F32(cloth.l), F32(cloth.a), F32(cloth.b))) {
             identical(
               miss.term(model, part, term, lane),
-              plain.miss_from(model, target, hue_weight).parts[part][term],
+              plain.miss_from(model, cloth, hue_weight).parts[part][term],
             )
           }
         }

@@ -53,116 +53,115 @@ pub fn attempt_count(guide: Guide) -> Int {
 }
 
 // The whole choice for one color, with no shortcut.
-pub fn recipe_for(press: Press, target: Lab, allowed: Tolerance) -> Recipe {
-  spec unchanged = Print.of(draft_for(press, target, allowed), press, target)
-  spec any_dots = with_any_dots(press, target, allowed, usual_recipe(press, target, allowed))
+pub fn recipe_for(press: Press, cloth: Lab, allowed: Tolerance) -> Recipe {
+  spec unchanged = Print.of(draft_for(press, cloth, allowed), press, cloth)
+  spec any_dots = with_any_dots(press, cloth, allowed, usual_recipe(press, cloth, allowed))
   claim press.accepts(result)
   claim if unchanged.error <= allowed {
     result == unchanged.recipe
   } else if not any_dots.has_dots_under(press.smallest_dot) {
     result == any_dots
   } else {
-    result
-      == fair.recipe_for(press, target, allowed, Draft { print: unchanged }, press.smallest_dot)
+    result == fair.recipe_for(press, cloth, allowed, Draft { print: unchanged }, press.smallest_dot)
   }
 
-  usual = usual_recipe(press, target, allowed)
-  draft = Print.of(draft_from(press, target, allowed, usual), press, target)
+  usual = usual_recipe(press, cloth, allowed)
+  draft = Print.of(draft_from(press, cloth, allowed, usual), press, cloth)
   if draft.error <= allowed { return draft.recipe }
-  first = with_any_dots(press, target, allowed, usual)
+  first = with_any_dots(press, cloth, allowed, usual)
   if not first.has_dots_under(press.smallest_dot) { return first }
-  fair.recipe_for(press, target, allowed, Draft { print: draft }, press.smallest_dot)
+  fair.recipe_for(press, cloth, allowed, Draft { print: draft }, press.smallest_dot)
 }
 
 // The choice for a plate that holds every dot.
-pub fn with_any_dots(press: Press, target: Lab, allowed: Tolerance, usual: Recipe) -> Recipe {
-  inks = draft_with_any_dots(press, target, allowed, usual)
-  draft = Draft { print: Print.of(inks, press, target), is_rescued: inks != usual }
-  fair.recipe_for(press, target, allowed, draft, 1)
+pub fn with_any_dots(press: Press, cloth: Lab, allowed: Tolerance, usual: Recipe) -> Recipe {
+  inks = draft_with_any_dots(press, cloth, allowed, usual)
+  draft = Draft { print: Print.of(inks, press, cloth), is_rescued: inks != usual }
+  fair.recipe_for(press, cloth, allowed, draft, 1)
 }
 
 // A fabric's recipe before any trade. It stands if it isn't flagged.
-pub fn draft_for(press: Press, target: Lab, allowed: Tolerance) -> Recipe {
+pub fn draft_for(press: Press, cloth: Lab, allowed: Tolerance) -> Recipe {
   claim press.accepts(result)
-  claim result == draft_from(press, target, allowed, usual_recipe(press, target, allowed))
+  claim result == draft_from(press, cloth, allowed, usual_recipe(press, cloth, allowed))
   claim rescue.is_usual_or_kept(
     result,
-    usual_on_plate(press, target, allowed),
+    usual_on_plate(press, cloth, allowed),
     press,
-    target,
+    cloth,
     allowed,
   )
 
-  draft_from(press, target, allowed, usual_recipe(press, target, allowed))
+  draft_from(press, cloth, allowed, usual_recipe(press, cloth, allowed))
 }
 
-pub fn draft_from(press: Press, target: Lab, allowed: Tolerance, usual: Recipe) -> Recipe {
-  first = draft_with_any_dots(press, target, allowed, usual)
+pub fn draft_from(press: Press, cloth: Lab, allowed: Tolerance, usual: Recipe) -> Recipe {
+  first = draft_with_any_dots(press, cloth, allowed, usual)
   if not first.has_dots_under(press.smallest_dot) { return first }
-  plate.recipe_for(press, model_of(press), target, allowed, usual)
+  plate.recipe_for(press, model_of(press), cloth, allowed, usual)
 }
 
 // The recipe that `draft_for` returns unless it keeps a color that would be washed out.
-pub fn usual_on_plate(press: Press, target: Lab, allowed: Tolerance) -> Recipe {
-  usual = usual_recipe(press, target, allowed)
-  first = draft_with_any_dots(press, target, allowed, usual)
+pub fn usual_on_plate(press: Press, cloth: Lab, allowed: Tolerance) -> Recipe {
+  usual = usual_recipe(press, cloth, allowed)
+  first = draft_with_any_dots(press, cloth, allowed, usual)
   if not first.has_dots_under(press.smallest_dot) { return usual }
-  plate.usual_recipe(press, model_of(press), target, allowed, usual)
+  plate.usual_recipe(press, model_of(press), cloth, allowed, usual)
 }
 
 // The draft for a plate that holds every dot: the usual recipe, unless that would be flagged and
 // washed out, and the color can be kept for a little more error.
-pub fn draft_with_any_dots(press: Press, target: Lab, allowed: Tolerance, usual: Recipe) -> Recipe {
-  claim rescue.is_usual_or_kept(result, usual, press, target, allowed)
+pub fn draft_with_any_dots(press: Press, cloth: Lab, allowed: Tolerance, usual: Recipe) -> Recipe {
+  claim rescue.is_usual_or_kept(result, usual, press, cloth, allowed)
 
   printed = press.predict(usual)
-  if difference(target, printed) <= allowed { return usual }
-  rescue.color_keeper(press, target, printed, 1) else usual
+  if difference(cloth, printed) <= allowed { return usual }
+  rescue.color_keeper(press, cloth, printed, 1) else usual
 }
 
 // The recipe that favors hue, unless that would be flagged and should give way to the closest one.
-pub fn usual_recipe(press: Press, target: Lab, allowed: Tolerance) -> Recipe {
-  favored = best_recipes(press, [target], tuning.hue_weight)[0]
-  if difference(target, press.predict(favored)) <= allowed { return favored }
-  closest = closest_recipe(press, target, allowed)
-  if difference(target, press.predict(closest)) <= allowed { return closest }
-  if is_drained(target, press.predict(favored), press.predict(closest)) { closest } else { favored }
+pub fn usual_recipe(press: Press, cloth: Lab, allowed: Tolerance) -> Recipe {
+  favored = best_recipes(press, [cloth], tuning.hue_weight)[0]
+  if difference(cloth, press.predict(favored)) <= allowed { return favored }
+  closest = closest_recipe(press, cloth, allowed)
+  if difference(cloth, press.predict(closest)) <= allowed { return closest }
+  if is_drained(cloth, press.predict(favored), press.predict(closest)) { closest } else { favored }
 }
 
 // The recipe that doesn't favor hue, unless that would be flagged and another needn't be.
-pub fn closest_recipe(press: Press, target: Lab, allowed: Tolerance) -> Recipe {
-  found = best_recipes(press, [target], 1.0)[0]
-  if difference(target, press.predict(found)) <= allowed { return found }
+pub fn closest_recipe(press: Press, cloth: Lab, allowed: Tolerance) -> Recipe {
+  found = best_recipes(press, [cloth], 1.0)[0]
+  if difference(cloth, press.predict(found)) <= allowed { return found }
 
   // Only tints call for more. They can hide a recipe from the local search, since the way to it can
   // cost ink and gain nothing until the end.
   if press.guide.is_straight { return found }
-  all_recipes.unflagged(press, target, allowed, 1) else found
+  all_recipes.unflagged(press, cloth, allowed, 1) else found
 }
 
-// Every color near gray is near the line of the target's hue. So if a press can't print that hue,
+// Every color near gray is near the line of the cloth's hue. So if a press can't print that hue,
 // favoring it can drain the color out, and gain little or no hue on the closest recipe.
-pub fn is_drained(target: Lab, favored: Lab, closest: Lab) -> Bool {
-  has_lost_hue(target, favored)
-    and difference(target, closest) < difference(target, favored)
-    and hue_angle(target, closest)
-      < min(hue_angle(target, favored) + tuning.hue_slack, tuning.wrong_hue)
+pub fn is_drained(cloth: Lab, favored: Lab, closest: Lab) -> Bool {
+  has_lost_hue(cloth, favored)
+    and difference(cloth, closest) < difference(cloth, favored)
+    and hue_angle(cloth, closest)
+      < min(hue_angle(cloth, favored) + tuning.hue_slack, tuning.wrong_hue)
 }
 
-pub fn has_lost_hue(target: Lab, printed: Lab) -> Bool {
-  target.chroma() >= F64(tuning.colorful) and hue_angle(target, printed) > tuning.hue_slack
+pub fn has_lost_hue(cloth: Lab, printed: Lab) -> Bool {
+  cloth.chroma() >= F64(tuning.colorful) and hue_angle(cloth, printed) > tuning.hue_slack
 }
 
 // An error of hue counts `hue_weight` times as much as it does in CIE94.
-pub fn best_recipes(press: Press, targets: [Lab], hue_weight: F32) -> List<Recipe> {
+pub fn best_recipes(press: Press, cloths: [Lab], hue_weight: F32) -> List<Recipe> {
   claim never panics
   claim terminates
-  claim result.size == targets.size
-  claim every at, target in targets { result[at] == best_for(press, target, hue_weight) }
+  claim result.size == cloths.size
+  claim every at, cloth in cloths { result[at] == best_for(press, cloth, hue_weight) }
 
   model = model_of(press)
-  targets.map(target => {
-    press.thinned(best_recipe(miss_from(model, target, hue_weight), press.guide, press.ink_limit))
+  cloths.map(cloth => {
+    press.thinned(best_recipe(miss_from(model, cloth, hue_weight), press.guide, press.ink_limit))
   })
 }
 
@@ -219,14 +218,14 @@ fn polynomial(values: [F64]) -> Polynomial {
   mapped(terms, term => F32(term))
 }
 
-pub fn miss_from(model: [Polynomial; 3], target: Lab, hue_weight: F32) -> Miss {
-  claim is_aimed(result.parts, model, target, hue_weight, 16)
+pub fn miss_from(model: [Polynomial; 3], cloth: Lab, hue_weight: F32) -> Miss {
+  claim is_aimed(result.parts, model, cloth, hue_weight, 16)
   claim identical(
     (result.past_gray_scale, result.past_gray_offset),
-    past_gray_for(F32(target.a), F32(target.b), hue_weight),
+    past_gray_for(F32(cloth.a), F32(cloth.b), hue_weight),
   )
 
-  (l, a, b) = (F32(target.l), F32(target.a), F32(target.b))
+  (l, a, b) = (F32(cloth.l), F32(cloth.a), F32(cloth.b))
   chroma = (a * a + b * b).sqrt()
 
   // A gray has no hue, so any direction will do.

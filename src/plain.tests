@@ -1,8 +1,8 @@
 import ./press { InkLimit }
 import ./samples { Paper, lab, press_for, random_colors, recipe, swatches_for, tint, tinted_press }
 
-fn best_for(press: Press, target: Lab, hue_weight: F32 = tuning.hue_weight) -> Recipe {
-  best_recipes(press, [target], hue_weight)[0]
+fn best_for(press: Press, cloth: Lab, hue_weight: F32 = tuning.hue_weight) -> Recipe {
+  best_recipes(press, [cloth], hue_weight)[0]
 }
 
 fn hue_angle_between(x: Lab, y: Lab) -> F64 {
@@ -31,8 +31,8 @@ test "a gray that three inks can print gets black, which takes less" {
 
 test "a color that can be printed is matched, even with no ink to spare" (paper: Paper, r: Recipe) {
   press = press_for(paper, each(r.total(), 400))
-  target = press.predict(r)
-  expect difference(target, press.predict(best_for(press, target))) < 1.0
+  cloth = press.predict(r)
+  expect difference(cloth, press.predict(best_for(press, cloth))) < 1.0
 }
 
 test "a color that smooth tints print is matched, even with no ink to spare" (
@@ -41,8 +41,8 @@ test "a color that smooth tints print is matched, even with no ink to spare" (
   seed: Int,
 ) {
   press = tinted_press(paper, each(r.total(), 400), :gaining, seed)
-  target = press.predict(r)
-  expect difference(target, press.predict(best_for(press, target))) < 1.5
+  cloth = press.predict(r)
+  expect difference(cloth, press.predict(best_for(press, cloth))) < 1.5
 }
 
 test "a color that needs just more than the dots that vanish is matched" {
@@ -52,8 +52,8 @@ test "a color that needs just more than the dots that vanish is matched" {
     tint(:black, 6, 95.0, 0.0, -2.0),
     tint(:black, 50, 50.0, 0.0, -1.0),
   ])
-  target = press.predict(recipe(each(0, 10, 14), 10, 10, each(8, 40)))
-  expect difference(target, press.predict(best_for(press, target))) < 0.9
+  cloth = press.predict(recipe(each(0, 10, 14), 10, 10, each(8, 40)))
+  expect difference(cloth, press.predict(best_for(press, cloth))) < 0.9
 }
 
 test "no recipe is over the limit" (paper: Paper, limit: InkLimit, seed: Int) {
@@ -68,19 +68,19 @@ test "a deep violet under a tight limit isn't left on the side of black" {
 
 test "favoring hue gets closer to the hue of a color that can't be printed" {
   press = press_for(:coated, 300)
-  target = each(lab(70.0, 50.0, 85.0), lab(30.0, 60.0, -85.0), lab(85.0, -70.0, 70.0))
-  favored = press.predict(best_for(press, target))
-  even = press.predict(best_for(press, target, 1.0))
-  expect hue_angle_between(target, favored) < hue_angle_between(target, even)
-  expect hue_angle_between(target, favored) < 3.0
+  cloth = each(lab(70.0, 50.0, 85.0), lab(30.0, 60.0, -85.0), lab(85.0, -70.0, 70.0))
+  favored = press.predict(best_for(press, cloth))
+  even = press.predict(best_for(press, cloth, 1.0))
+  expect hue_angle_between(cloth, favored) < hue_angle_between(cloth, even)
+  expect hue_angle_between(cloth, favored) < 3.0
 }
 
 test "a color too dark to print doesn't get the opposite hue" {
-  (paper, target) =
+  (paper, cloth) =
     each((Paper.lightweight, lab(1.12, -57.56, 65.68)), (Paper.newsprint, lab(8.12, 1.04, 94.56)))
   press = press_for(paper, 240)
-  printed = press.predict(best_for(press, target))
-  expect printed.chroma() < 1.0 or hue_angle_between(target, printed) < 15.0
+  printed = press.predict(best_for(press, cloth))
+  expect printed.chroma() < 1.0 or hue_angle_between(cloth, printed) < 15.0
 }
 
 // Ink can only cancel the paper's yellow by darkening it, so some of the yellow stays.

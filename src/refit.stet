@@ -14,7 +14,7 @@ type Bounds { low: [Row; 4], high: [Row; 4] }
 pub simd fn refitted(
   press: Press,
   model: Model,
-  target: Lab,
+  cloth: Lab,
   hue_weight: F32,
   start: Recipe,
 ) -> Recipe {
@@ -26,7 +26,7 @@ pub simd fn refitted(
   simd.enable_gathers()
   (guide, limit, bounds) = (press.guide, F32(press.ink_limit), Bounds.of(press))
   var batch = Batch.blank()
-  (l, a, b) = ([F32(target.l); width], [F32(target.a); width], [F32(target.b); width])
+  (l, a, b) = ([F32(cloth.l); width], [F32(cloth.a); width], [F32(cloth.b); width])
   aim(edit batch.miss, model, l, a, b, hue_weight)
 
   // A step can overshoot, so each lane remembers its best amounts that round to within the limit.

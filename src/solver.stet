@@ -151,21 +151,21 @@ fn solve_as_usual(press: Press, fabrics: [Fabric], allowed: Tolerance, edit matc
   proved require every fabric in fabrics { fabric.color.is_measurable() }
   claim every at, found in matches { is_usual(found, press, fabrics[at], allowed) }
 
-  var targets = List<Lab>()
-  targets.reserve(fabrics.size)
+  var cloths = List<Lab>()
+  cloths.reserve(fabrics.size)
   for at, fabric in fabrics {
-    invariant targets.size == unlocked_before(fabrics, at)
+    invariant cloths.size == unlocked_before(fabrics, at)
     invariant every i in 0..at {
       if fabrics[i].locked is none {
-        unlocked_before(fabrics, i) < targets.size
-          and identical(targets[unlocked_before(fabrics, i)], fabrics[i].color)
+        unlocked_before(fabrics, i) < cloths.size
+          and identical(cloths[unlocked_before(fabrics, i)], fabrics[i].color)
       }
     }
 
-    if fabric.locked is none { targets.push(fabric.color) }
+    if fabric.locked is none { cloths.push(fabric.color) }
   }
 
-  favored = lanes.best_recipes(press, targets, tuning.hue_weight)
+  favored = lanes.best_recipes(press, cloths, tuning.hue_weight)
   var used = 0
   for at, fabric in fabrics {
     invariant used == unlocked_before(fabrics, at)

@@ -2,22 +2,21 @@ import ./plain
 import ./press { InkLimit, SmallestDot }
 import ./samples { Dots, Paper, lab, odd_press, press_for, random_colors, recipe, tinted_press }
 
-fn error_of(press: Press, target: Lab, inks: Recipe) -> F64 {
-  difference(target, press.predict(inks))
+fn error_of(press: Press, cloth: Lab, inks: Recipe) -> F64 {
+  difference(cloth, press.predict(inks))
 }
 
-fn recipes_for(press: Press, targets: [Lab], allowed: F64) -> List<Recipe> {
-  var matches = List.filled(targets.size, blank)
-  solve(press, targets.map(color => Fabric { color }), allowed, edit matches)
+fn recipes_for(press: Press, cloths: [Lab], allowed: F64) -> List<Recipe> {
+  var matches = List.filled(cloths.size, blank)
+  solve(press, cloths.map(color => Fabric { color }), allowed, edit matches)
   matches.map(found => found.recipe)
 }
 
 test "recipes are the plain solver's" (paper: Paper, limit: InkLimit, seed: Int) {
   press = each(press_for(paper, limit), odd_press(seed ^ 1, limit))
   allowed = each(0.3, 2.0, 6.0)
-  targets = random_colors(seed, 18)
-  expect recipes_for(press, targets, allowed)
-    == targets.map(x => plain.recipe_for(press, x, allowed))
+  cloths = random_colors(seed, 18)
+  expect recipes_for(press, cloths, allowed) == cloths.map(x => plain.recipe_for(press, x, allowed))
 }
 
 test "with tints, recipes are the plain solver's" (
@@ -28,9 +27,8 @@ test "with tints, recipes are the plain solver's" (
 ) {
   press = tinted_press(paper, limit, dots, seed)
   allowed = each(2.0, 6.0)
-  targets = random_colors(seed, 9)
-  expect recipes_for(press, targets, allowed)
-    == targets.map(x => plain.recipe_for(press, x, allowed))
+  cloths = random_colors(seed, 9)
+  expect recipes_for(press, cloths, allowed) == cloths.map(x => plain.recipe_for(press, x, allowed))
 }
 
 test "with a smallest dot, recipes are the plain solver's" (
@@ -45,9 +43,9 @@ test "with a smallest dot, recipes are the plain solver's" (
     odd_press(seed ^ 1, limit, dot),
     tinted_press(paper, limit, dots, seed, dot),
   )
-  targets = random_colors(seed, 5)
-  recipes = recipes_for(press, targets, 2.0)
-  expect recipes == targets.map(x => plain.recipe_for(press, x, 2.0))
+  cloths = random_colors(seed, 5)
+  recipes = recipes_for(press, cloths, 2.0)
+  expect recipes == cloths.map(x => plain.recipe_for(press, x, 2.0))
   for inks in recipes { expect press.thinned(inks) == inks }
 }
 
@@ -61,18 +59,18 @@ test "a hue that was held gives way only to bring a color within the allowed dif
 }
 
 test "hue doesn't give way if it was held, or to a much worse one, or to a wrong one" {
-  (paper, target) = each(
+  (paper, cloth) = each(
     (Paper.lightweight, lab(92.0, -15.0, 75.0)),
     (Paper.lightweight, lab(97.0, -22.0, 94.0)),
     (Paper.newsprint, lab(96.0, 3.0, -13.0)),
   )
   press = press_for(paper, 240)
   [favored, closest] = [tuning.hue_weight, 1.0].map(
-    weight => lanes.best_recipes(press, [target], weight)[0]
+    weight => lanes.best_recipes(press, [cloth], weight)[0]
   ) else panic("two weights")
-  expect error_of(press, target, closest) < error_of(press, target, favored)
+  expect error_of(press, cloth, closest) < error_of(press, cloth, favored)
   var matches = [blank]
-  solve_as_usual(press, [Fabric { color: target }], 2.0, edit matches)
+  solve_as_usual(press, [Fabric { color: cloth }], 2.0, edit matches)
   expect matches[0].recipe == favored
 }
 
@@ -108,19 +106,19 @@ test "a color is brought within the allowed difference if any recipe is well wit
 ) {
   press = press_for(:coated, 12)
   shade = random_colors(seed, 1)[0]
-  target = lab(86.0 + shade.l / 10.0, shade.a / 12.0, shade.b / 12.0)
+  cloth = lab(86.0 + shade.l / 10.0, shade.a / 12.0, shade.b / 12.0)
 
   var least = F64.infinity()
   for c in 0..=12 {
     for m in 0..=12 - c {
       for y in 0..=12 - c - m {
         for k in 0..=12 - c - m - y {
-          least = min(least, error_of(press, target, recipe(c, m, y, k)))
+          least = min(least, error_of(press, cloth, recipe(c, m, y, k)))
         }
       }
     }
   }
 
   allowed = least + 0.5
-  expect error_of(press, target, recipes_for(press, [target], allowed)[0]) <= allowed
+  expect error_of(press, cloth, recipes_for(press, [cloth], allowed)[0]) <= allowed
 }

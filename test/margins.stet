@@ -84,7 +84,7 @@ fn check_cuts(x: Lab, y: Lab, within: F64) {
   }
 }
 
-// The solids and their overprints are the corners of what a press can print, so for many targets
+// The solids and their overprints are the corners of what a press can print, so for many cloths
 // one of them is the very nearest color.
 fn check_gamut(edit rng: random.Rng, dots: Dots?) {
   [c, m, y, k] =
@@ -98,13 +98,13 @@ fn check_gamut(edit rng: random.Rng, dots: Dots?) {
 
   printed = machine.predict(inks)
   for far in [1e-5, 1e-3, 0.1, 3.0, 40.0, 200.0] {
-    target = moved(printed, any_direction(printed, edit rng), far)
-    if not target.is_measurable() { continue }
+    cloth = moved(printed, any_direction(printed, edit rng), far)
+    if not cloth.is_measurable() { continue }
     if gamut.out_of_reach(
       machine,
-      in_every_lane(target),
+      in_every_lane(cloth),
       in_every_lane(printed),
-      [difference(target, printed); width],
+      [difference(cloth, printed); width],
     ) != 0 {
       panic("a color that a recipe reaches was ruled out")
     }

@@ -1,27 +1,27 @@
-// A color that's within the allowed difference of a target is that near it in the target's frame,
+// A color that's within the allowed difference of a cloth is that near it in the cloth's frame,
 // though the frame is worked out in F32.
 
 part of gamut
 
-// Along a direction in the frame, no such color is further from the target than this.
-proof fn alike_is_low(target: Lab, x: Lab, allowed: F64, direction: [F32; 3]) {
-  require target.is_measurable(), x.is_within(501.0), 0.0 <= allowed <= 1e4, is_short(direction)
-  require color.difference(target, x) <= allowed
+// Along a direction in the frame, no such color is further from the cloth than this.
+proof fn alike_is_low(cloth: Lab, x: Lab, allowed: F64, direction: [F32; 3]) {
+  require cloth.is_measurable(), x.is_within(501.0), 0.0 <= allowed <= 1e4, is_short(direction)
+  require color.difference(cloth, x) <= allowed
 
-  spec slope = slope_for(target, allowed, direction)
-  claim slope.dot(x) - slope.dot(target) <= allowed * 1.0005 + 0.014
+  spec slope = slope_for(cloth, allowed, direction)
+  claim slope.dot(x) - slope.dot(cloth) <= allowed * 1.0005 + 0.014
 
-  axes = axes_of(target, allowed)
-  (cos, sin) = hue_of(target)
-  (u, v) = turned(x.a - target.a, x.b - target.b, cos, sin)
-  axes_are_close(target, allowed)
-  turning_keeps_length(x.a - target.a, x.b - target.b, cos, sin)
-  frame_shrinks(target, x, allowed)
-  placed = Lab { l: x.l - target.l, a: F64(axes.by_chroma) * u, b: F64(axes.sideways) * v }
+  axes = axes_of(cloth, allowed)
+  (cos, sin) = hue_of(cloth)
+  (u, v) = turned(x.a - cloth.a, x.b - cloth.b, cos, sin)
+  axes_are_close(cloth, allowed)
+  turning_keeps_length(x.a - cloth.a, x.b - cloth.b, cos, sin)
+  frame_shrinks(cloth, x, allowed)
+  placed = Lab { l: x.l - cloth.l, a: F64(axes.by_chroma) * u, b: F64(axes.sideways) * v }
   shadow_is_shorter(exact(direction), placed, allowed * 1.0003 + 0.004)
   slope_is_close(axes, direction, cos, sin)
-  same_height(slope, exact(direction), F64(axes.by_chroma), F64(axes.sideways), cos, sin, x, target)
-  errors_add_up(slope.dot(x) - slope.dot(target), exact(direction).dot(placed), allowed)
+  same_height(slope, exact(direction), F64(axes.by_chroma), F64(axes.sideways), cos, sin, x, cloth)
+  errors_add_up(slope.dot(x) - slope.dot(cloth), exact(direction).dot(placed), allowed)
 }
 
 proof fn errors_add_up(height: F64, shadow: F64, allowed: F64) {
@@ -41,8 +41,8 @@ spec fn is_short(direction: [F32; 3]) -> Bool {
   exact(direction).is_within(1.0001) and exact(direction).dot(exact(direction)) <= 1.0001
 }
 
-spec fn axes_of(target: Lab, allowed: F64) -> Axes {
-  Axes.around(F32(target.a), F32(target.b), F32(allowed))
+spec fn axes_of(cloth: Lab, allowed: F64) -> Axes {
+  Axes.around(F32(cloth.a), F32(cloth.b), F32(allowed))
 }
 
 spec fn Axes.gradient(self, direction: [F32; 3]) -> [F32; 3] {
@@ -53,8 +53,8 @@ spec fn Axes.gradient(self, direction: [F32; 3]) -> [F32; 3] {
   ]
 }
 
-spec fn slope_for(target: Lab, allowed: F64, direction: [F32; 3]) -> Lab {
-  exact(axes_of(target, allowed).gradient(direction))
+spec fn slope_for(cloth: Lab, allowed: F64, direction: [F32; 3]) -> Lab {
+  exact(axes_of(cloth, allowed).gradient(direction))
 }
 
 spec fn chroma32(x: Lab) -> F32 { (F32(x.a) * F32(x.a) + F32(x.b) * F32(x.b)).sqrt() }
@@ -113,16 +113,16 @@ proof fn quotient_rounds(a: F64, divisor: F32) {
   prove a.abs() <= 1.003 * F64(divisor)
 }
 
-proof fn axes_are_close(target: Lab, allowed: F64) {
-  require target.is_measurable(), 0.0 <= allowed <= 1e4
-  claim axes_of(target, allowed).are_close(hue_of(target).0, hue_of(target).1)
+proof fn axes_are_close(cloth: Lab, allowed: F64) {
+  require cloth.is_measurable(), 0.0 <= allowed <= 1e4
+  claim axes_of(cloth, allowed).are_close(hue_of(cloth).0, hue_of(cloth).1)
 
-  chroma_is_close(target)
-  scales_are_low(target, allowed)
-  if chroma32(target) < 0.001 { return }
-  hue_is_angle(target.a, target.b, target.chroma())
-  cosine_is_close(target.a, target.chroma(), chroma32(target))
-  cosine_is_close(target.b, target.chroma(), chroma32(target))
+  chroma_is_close(cloth)
+  scales_are_low(cloth, allowed)
+  if chroma32(cloth) < 0.001 { return }
+  hue_is_angle(cloth.a, cloth.b, cloth.chroma())
+  cosine_is_close(cloth.a, cloth.chroma(), chroma32(cloth))
+  cosine_is_close(cloth.b, cloth.chroma(), chroma32(cloth))
 }
 
 proof fn turning_keeps_length(a: F64, b: F64, cos: F64, sin: F64) {
@@ -139,39 +139,35 @@ spec fn most_chroma(chroma: F64, allowed: F64) -> F64 {
   chroma + allowed * chroma_scale(chroma) + 0.001
 }
 
-// How much of a color's squared distance across the target's hue is sure to be a difference of hue.
-spec fn hue_share(target: Lab, allowed: F64) -> F64 {
-  if chroma32(target) < 0.001 {
-    0.0
-  } else {
-    target.chroma() / most_chroma(target.chroma(), allowed)
-  }
+// How much of a color's squared distance across the cloth's hue is sure to be a difference of hue.
+spec fn hue_share(cloth: Lab, allowed: F64) -> F64 {
+  if chroma32(cloth) < 0.001 { 0.0 } else { cloth.chroma() / most_chroma(cloth.chroma(), allowed) }
 }
 
 spec fn blend(from: F64, to: F64, share: F64) -> F64 { from + (to - from) * share }
 
-proof fn scales_are_low(target: Lab, allowed: F64) {
-  require target.is_measurable(), 0.0 <= allowed <= 1e4
+proof fn scales_are_low(cloth: Lab, allowed: F64) {
+  require cloth.is_measurable(), 0.0 <= allowed <= 1e4
 
-  spec axes = axes_of(target, allowed)
-  spec weights = Weights.at(target.chroma())
+  spec axes = axes_of(cloth, allowed)
+  spec weights = Weights.at(cloth.chroma())
   claim 0.0 <= axes.by_chroma <= 1.001,
     0.0 <= axes.sideways <= 1.001,
-    0.0 <= hue_share(target, allowed) <= 1.0
+    0.0 <= hue_share(cloth, allowed) <= 1.0
   claim squared(F64(axes.by_chroma)) <= 1.0002 * weights.chroma
   claim squared(F64(axes.sideways))
-    <= 1.0002 * blend(weights.chroma, weights.hue, hue_share(target, allowed))
+    <= 1.0002 * blend(weights.chroma, weights.hue, hue_share(cloth, allowed))
 
-  rough = chroma32(target)
-  chroma_is_close(target)
-  color.weights_are_ordered(target.chroma())
-  weights_are_close(target.chroma(), rough)
-  share_is_close(target.chroma(), rough, allowed)
+  rough = chroma32(cloth)
+  chroma_is_close(cloth)
+  color.weights_are_ordered(cloth.chroma())
+  weights_are_close(cloth.chroma(), rough)
+  share_is_close(cloth.chroma(), rough, allowed)
   blend_is_close(
     weights,
     1.0 / (1.0 + 0.045 * rough),
     1.0 / (1.0 + 0.015 * rough),
-    hue_share(target, allowed),
+    hue_share(cloth, allowed),
     share32(rough, allowed),
   )
 }
@@ -247,8 +243,8 @@ proof fn sum_is_close(weights: Weights, from: F32, to: F32, share: F32) {
   )
 }
 
-// The squared difference of hue is at least the square of the distance across the target's hue,
-// times the target's chroma over the color's.
+// The squared difference of hue is at least the square of the distance across the cloth's hue,
+// times the cloth's chroma over the color's.
 proof fn across_is_hue(t: Shade, x: Shade, cos: F64, sin: F64) {
   require t.is_sound(710.0), x.is_sound(710.0), is_angle(cos, sin)
   require near(t.a, t.chroma * cos, 1e-12), near(t.b, t.chroma * sin, 1e-12)
@@ -300,46 +296,46 @@ proof fn share_is_hue(across: F64, hue: F64, inner: F64, outer: F64, most: F64) 
   claim across * (inner / most) <= hue + 3e-6
 }
 
-proof fn frame_shrinks(target: Lab, x: Lab, allowed: F64) {
-  require target.is_measurable(), x.is_within(501.0), 0.0 <= allowed <= 1e4
-  require color.difference(target, x) <= allowed
+proof fn frame_shrinks(cloth: Lab, x: Lab, allowed: F64) {
+  require cloth.is_measurable(), x.is_within(501.0), 0.0 <= allowed <= 1e4
+  require color.difference(cloth, x) <= allowed
 
-  spec axes = axes_of(target, allowed)
-  spec u = turned(x.a - target.a, x.b - target.b, hue_of(target).0, hue_of(target).1).0
-  spec v = turned(x.a - target.a, x.b - target.b, hue_of(target).0, hue_of(target).1).1
-  claim squared(x.l - target.l) + squared(F64(axes.by_chroma) * u) + squared(F64(axes.sideways) * v)
+  spec axes = axes_of(cloth, allowed)
+  spec u = turned(x.a - cloth.a, x.b - cloth.b, hue_of(cloth).0, hue_of(cloth).1).0
+  spec v = turned(x.a - cloth.a, x.b - cloth.b, hue_of(cloth).0, hue_of(cloth).1).1
+  claim squared(x.l - cloth.l) + squared(F64(axes.by_chroma) * u) + squared(F64(axes.sideways) * v)
     <= squared(allowed * 1.0003 + 0.004)
 
-  (t, y, (cos, sin)) = (shade_of(target), shade_of(x), hue_of(target))
-  chroma_is_close(target)
+  (t, y, (cos, sin)) = (shade_of(cloth), shade_of(x), hue_of(cloth))
+  chroma_is_close(cloth)
   chroma_is_close(x)
-  color.shade_is_sound(target, 710.0)
+  color.shade_is_sound(cloth, 710.0)
   color.shade_is_sound(x, 710.0)
   color.cie94_squared(t, y, t.chroma)
   color.cie94_bounds_chroma(t, y, t.chroma, allowed)
   color.weights_are_ordered(t.chroma)
-  axes_are_close(target, allowed)
-  scales_are_low(target, allowed)
-  turning_keeps_length(x.a - target.a, x.b - target.b, cos, sin)
-  if not (chroma32(target) < 0.001) {
+  axes_are_close(cloth, allowed)
+  scales_are_low(cloth, allowed)
+  turning_keeps_length(x.a - cloth.a, x.b - cloth.b, cos, sin)
+  if not (chroma32(cloth) < 0.001) {
     hue_is_angle(t.a, t.b, t.chroma)
     across_is_hue(t, y, cos, sin)
     share_is_hue(v * v, t.hue_squared(y), t.chroma, y.chroma, most_chroma(t.chroma, allowed))
   }
 
-  (weights, share) = (Weights.at(t.chroma), hue_share(target, allowed))
+  (weights, share) = (Weights.at(t.chroma), hue_share(cloth, allowed))
   parts_are_less(t, y, weights, u, v, share)
-  prove weights.sum(t, y) <= squared(color.difference(target, x)) + 2e-7 by {
-    sum_is_near(weights.sum(t, y), color.difference(target, x))
+  prove weights.sum(t, y) <= squared(color.difference(cloth, x)) + 2e-7 by {
+    sum_is_near(weights.sum(t, y), color.difference(cloth, x))
   }
 
   scaled_is_less(
     weights.sum(t, y),
-    Lab { l: x.l - target.l, a: u, b: v },
+    Lab { l: x.l - cloth.l, a: u, b: v },
     axes,
     weights.chroma,
     blend(weights.chroma, weights.hue, share),
-    color.difference(target, x),
+    color.difference(cloth, x),
     allowed,
   )
 }
@@ -500,12 +496,12 @@ proof fn same_height(
   cos: F64,
   sin: F64,
   x: Lab,
-  target: Lab,
+  cloth: Lab,
 ) {
   require slope.is_within(2.1),
     direction.is_within(1.0001),
     x.is_within(501.0),
-    target.is_within(501.0)
+    cloth.is_within(501.0)
   require 0.0 <= along <= 1.002,
     0.0 <= across <= 1.002,
     cos.abs() <= 1.001,
@@ -514,7 +510,7 @@ proof fn same_height(
   require near(slope.a, direction.a * along * cos - direction.b * across * sin, 3e-6)
   require near(slope.b, direction.a * along * sin + direction.b * across * cos, 3e-6)
 
-  spec offset = turned(x.a - target.a, x.b - target.b, cos, sin)
-  claim slope.dot(x) - slope.dot(target)
-    <= direction.dot(Lab { l: x.l - target.l, a: along * offset.0, b: across * offset.1 }) + 0.007
+  spec offset = turned(x.a - cloth.a, x.b - cloth.b, cos, sin)
+  claim slope.dot(x) - slope.dot(cloth)
+    <= direction.dot(Lab { l: x.l - cloth.l, a: along * offset.0, b: across * offset.1 }) + 0.007
 }

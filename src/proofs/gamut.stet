@@ -1,14 +1,14 @@
-// A plane that's found in F32 does divide every recipe's color from those near the target.
+// A plane that's found in F32 does divide every recipe's color from those near the cloth.
 
 part of gamut
 
 // No recipe within the ink limit prints within the allowed difference of this color.
-pub spec fn is_unreachable(press: Press, target: Lab, allowed: F64) -> Bool {
+pub spec fn is_unreachable(press: Press, cloth: Lab, allowed: F64) -> Bool {
   opaque
 
   every recipe: Recipe {
     if recipe.total() <= press.ink_limit {
-      not (color.difference(target, press.predict(recipe)) <= allowed)
+      not (color.difference(cloth, press.predict(recipe)) <= allowed)
     }
   }
 }
@@ -17,10 +17,10 @@ pub spec fn holds(colors: Colors, lane: Lane, x: Lab) -> Bool {
   identical(three(colors, lane), rounded(x))
 }
 
-spec fn rules_out(press: Press, targets: Colors, lane: Lane, allowed: F64) -> Bool {
-  every target: Lab {
-    if target.is_measurable() and holds(targets, lane, target) {
-      is_unreachable(press, target, allowed)
+spec fn rules_out(press: Press, cloths: Colors, lane: Lane, allowed: F64) -> Bool {
+  every cloth: Lab {
+    if cloth.is_measurable() and holds(cloths, lane, cloth) {
+      is_unreachable(press, cloth, allowed)
     }
   }
 }
@@ -356,81 +356,81 @@ proof fn less_ink_earns_less(height: F64, bonus: F64, total: Int, limit: InkLimi
 
 proof fn plane_divides(
   press: Press,
-  target: Lab,
+  cloth: Lab,
   allowed: Tolerance,
   direction: [F32; 3],
   floor: F32,
 ) {
-  spec gradient = axes_of(target, allowed).gradient(direction)
+  spec gradient = axes_of(cloth, allowed).gradient(direction)
 
-  require target.is_measurable(),
+  require cloth.is_measurable(),
     allowed <= widest,
     is_clamped(direction),
     prints_above(press, gradient, floor)
   require is_clear(
     dot32(direction, direction),
     floor,
-    dot32(rounded(target), gradient),
+    dot32(rounded(cloth), gradient),
     F32(allowed),
   )
 
-  claim is_unreachable(press, target, allowed)
+  claim is_unreachable(press, cloth, allowed)
 
   unit_is_short(direction)
-  axes_are_close(target, allowed)
-  slope_is_close(axes_of(target, allowed), direction, hue_of(target).0, hue_of(target).1)
-  height_is_close(target, gradient)
-  gap_is_wide(dot32(direction, direction), floor, dot32(rounded(target), gradient), allowed)
+  axes_are_close(cloth, allowed)
+  slope_is_close(axes_of(cloth, allowed), direction, hue_of(cloth).0, hue_of(cloth).1)
+  height_is_close(cloth, gradient)
+  gap_is_wide(dot32(direction, direction), floor, dot32(rounded(cloth), gradient), allowed)
   prove every recipe: Recipe {
     if recipe.total() <= press.ink_limit {
-      not (color.difference(target, press.predict(recipe)) <= allowed)
+      not (color.difference(cloth, press.predict(recipe)) <= allowed)
     }
   } by {
     presses.print_is_bounded(press, recipe)
     high_is_unlike(
-      target,
+      cloth,
       press.predict(recipe),
       allowed,
       direction,
       floor,
-      dot32(rounded(target), gradient),
+      dot32(rounded(cloth), gradient),
     )
   }
 }
 
 proof fn high_is_unlike(
-  target: Lab,
+  cloth: Lab,
   x: Lab,
   allowed: F64,
   direction: [F32; 3],
   floor: F32,
   height: F32,
 ) {
-  spec slope = slope_for(target, allowed, direction)
+  spec slope = slope_for(cloth, allowed, direction)
 
-  require target.is_measurable(),
+  require cloth.is_measurable(),
     x.is_within(501.0),
     0.0 <= allowed <= widest,
     is_short(direction),
     slope.is_within(2.1)
   require -4000.0 <= floor <= 3200.0,
     -3200.0 <= height <= 3200.0,
-    near(F64(height), slope.dot(target), 0.0006)
+    near(F64(height), slope.dot(cloth), 0.0006)
   require F64(floor) - F64(height) >= allowed * 1.0009 + 0.019, slope.dot(x) >= F64(floor) - 0.0035
 
-  claim not (color.difference(target, x) <= allowed)
+  claim not (color.difference(cloth, x) <= allowed)
 
-  margins_add_up(slope, target, x, allowed, floor, height)
-  if color.difference(target, x) <= allowed { alike_is_low(target, x, allowed, direction) }
+  margins_add_up(slope, cloth, x, allowed, floor, height)
+  if color.difference(cloth, x) <= allowed { alike_is_low(cloth, x, allowed, direction) }
 }
 
-proof fn margins_add_up(slope: Lab, target: Lab, x: Lab, allowed: F64, floor: F32, height: F32) {
-  require target.is_measurable(), x.is_within(501.0), 0.0 <= allowed <= widest, slope.is_within(2.1)
+proof fn margins_add_up(slope: Lab, cloth: Lab, x: Lab, allowed: F64, floor: F32, height: F32) {
+  require cloth.is_measurable(), x.is_within(501.0), 0.0 <= allowed <= widest, slope.is_within(2.1)
   require -4000.0 <= floor <= 3200.0,
     -3200.0 <= height <= 3200.0,
-    near(F64(height), slope.dot(target), 0.0006)
+    near(F64(height), slope.dot(cloth), 0.0006)
   require F64(floor) - F64(height) >= allowed * 1.0009 + 0.019, slope.dot(x) >= F64(floor) - 0.0035
-  claim slope.dot(x) - slope.dot(target) > allowed * 1.0005 + 0.014
+  claim slope.dot(x) - slope.dot(cloth) > allowed * 1.0005 + 0.014
 }
 
 spec fn is_clamped(x: [F32; 3]) -> Bool {

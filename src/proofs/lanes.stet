@@ -428,35 +428,35 @@ spec fn with_ym(p: plain.Polynomial, x: [F32; 4], term: Int) -> F32 {
 
 proof fn negated_product(x: F32, y: F32) { claim identical(-x * y, -(x * y)), identical(-(-x), x) }
 
-spec fn has_color(colors: Colors, i: Int, target: Lab) -> Bool {
+spec fn has_color(colors: Colors, i: Int, cloth: Lab) -> Bool {
   0 <= i < group_size
     and identical(
       (colors[0][i], colors[1][i], colors[2][i]),
-      (F32(target.l), F32(target.a), F32(target.b)),
+      (F32(cloth.l), F32(cloth.a), F32(cloth.b)),
     )
 }
 
 spec fn Miss.aims_at(self, model: Model, colors: Colors, batch: Int, hue_weight: F32) -> Bool {
   every lane in 0..width {
-    every target: Lab {
-      if has_color(colors, batch * width + lane, target) {
-        identical(@in_lane(model, lane), plain.miss_from(model, target, hue_weight))
+    every cloth: Lab {
+      if has_color(colors, batch * width + lane, cloth) {
+        identical(@in_lane(model, lane), plain.miss_from(model, cloth, hue_weight))
       }
     }
   }
 }
 
-// What the plain search finds for each target, in one attempt.
+// What the plain search finds for each cloth, in one attempt.
 spec fn outcomes(
   model: Model,
   guide: Guide,
-  targets: [Lab],
+  cloths: [Lab],
   hue_weight: F32,
   attempt: plain.Attempt,
   limit: InkLimit,
 ) -> [(Recipe, F32)] {
-  targets.map(
-    target => plain.search(plain.miss_from(model, target, hue_weight), guide, attempt, limit)
+  cloths.map(
+    cloth => plain.search(plain.miss_from(model, cloth, hue_weight), guide, attempt, limit)
   )
 }
 

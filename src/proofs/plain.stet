@@ -166,12 +166,12 @@ pub spec fn best_after(miss: Miss, guide: Guide, limit: InkLimit, count: Int) ->
 }
 
 // What `best_recipes` gives one color.
-pub spec fn best_for(press: Press, target: Lab, hue_weight: F32) -> Recipe {
+pub spec fn best_for(press: Press, cloth: Lab, hue_weight: F32) -> Recipe {
   opaque
 
   claim result.total() <= press.ink_limit, press.wastes_no_ink(result)
 
-  miss = miss_from(model_of(press), target, hue_weight)
+  miss = miss_from(model_of(press), cloth, hue_weight)
   press.thinned(best_recipe(miss, press.guide, press.ink_limit))
 }
 
@@ -238,13 +238,13 @@ spec fn Walls.has_moved(self, before: Walls, change: [F32; 9], barrier: F32, wal
 spec fn is_aimed(
   parts: [Polynomial; 3],
   model: [Polynomial; 3],
-  target: Lab,
+  cloth: Lab,
   hue_weight: F32,
   terms: Int,
 ) -> Bool {
   require terms <= 16
 
-  (l, a, b) = (F32(target.l), F32(target.a), F32(target.b))
+  (l, a, b) = (F32(cloth.l), F32(cloth.a), F32(cloth.b))
   (every term in 0..16 {
     identical(parts[0][term], if term == 0 { model[0][0] - l } else { model[0][term] })
   })
