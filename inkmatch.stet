@@ -2,7 +2,7 @@
 
 pub module
 
-part src/proofs/choice
+part src/proofs/inkmatch
 
 import parallel
 

@@ -25,7 +25,7 @@ pub fn Draft.bar(self, allowed: Tolerance) -> F64 {
   if @is_rescued { unflagging } else { max(unflagging, @print.error - rules.clear_gain) }
 }
 
-pub fn recipe_for(
+pub fn trade(
   press: Press,
   cloth: Lab,
   allowed: Tolerance,

@@ -6,7 +6,7 @@ import ./samples {
 
 fn traded(press: Press, cloth: Lab, draft: Recipe) -> Print {
   start = Draft { print: Print.of(draft, press, cloth) }
-  Print.of(recipe_for(press, cloth, 2.0, start, press.smallest_dot), press, cloth)
+  Print.of(trade(press, cloth, 2.0, start, press.smallest_dot), press, cloth)
 }
 
 test "however poor a draft is, the referee finds no fault in its trade" (

@@ -13,6 +13,7 @@ part proofs/plain
 
 import ./all_recipes
 import ./color { Lab, Tolerance, difference, hue_angle }
+import ./drain
 import ./fair { Draft }
 import ./guide { Guide, straight }
 import ./plate
@@ -62,7 +63,7 @@ pub fn recipe_for(press: Press, cloth: Lab, allowed: Tolerance) -> Recipe {
   } else if not any_dots.has_dots_under(press.smallest_dot) {
     result == any_dots
   } else {
-    result == fair.recipe_for(press, cloth, allowed, Draft { print: unchanged }, press.smallest_dot)
+    result == fair.trade(press, cloth, allowed, Draft { print: unchanged }, press.smallest_dot)
   }
 
   usual = usual_recipe(press, cloth, allowed)
@@ -70,14 +71,14 @@ pub fn recipe_for(press: Press, cloth: Lab, allowed: Tolerance) -> Recipe {
   if draft.error <= allowed { return draft.recipe }
   first = with_any_dots(press, cloth, allowed, usual)
   if not first.has_dots_under(press.smallest_dot) { return first }
-  fair.recipe_for(press, cloth, allowed, Draft { print: draft }, press.smallest_dot)
+  fair.trade(press, cloth, allowed, Draft { print: draft }, press.smallest_dot)
 }
 
 // The choice for a plate that holds every dot.
 pub fn with_any_dots(press: Press, cloth: Lab, allowed: Tolerance, usual: Recipe) -> Recipe {
   inks = draft_with_any_dots(press, cloth, allowed, usual)
   draft = Draft { print: Print.of(inks, press, cloth), is_rescued: inks != usual }
-  fair.recipe_for(press, cloth, allowed, draft, 1)
+  fair.trade(press, cloth, allowed, draft, 1)
 }
 
 // A fabric's recipe before any trade. It stands if it isn't flagged.
@@ -125,7 +126,11 @@ pub fn usual_recipe(press: Press, cloth: Lab, allowed: Tolerance) -> Recipe {
   if difference(cloth, press.predict(favored)) <= allowed { return favored }
   closest = closest_recipe(press, cloth, allowed)
   if difference(cloth, press.predict(closest)) <= allowed { return closest }
-  if is_drained(cloth, press.predict(favored), press.predict(closest)) { closest } else { favored }
+  if drain.is_drained(cloth, press.predict(favored), press.predict(closest)) {
+    closest
+  } else {
+    favored
+  }
 }
 
 // The recipe that doesn't favor hue, unless that would be flagged and another needn't be.
@@ -137,19 +142,6 @@ pub fn closest_recipe(press: Press, cloth: Lab, allowed: Tolerance) -> Recipe {
   // cost ink and gain nothing until the end.
   if press.guide.is_straight { return found }
   all_recipes.unflagged(press, cloth, allowed, 1) else found
-}
-
-// Every color near gray is near the line of the cloth's hue. So if a press can't print that hue,
-// favoring it can drain the color out, and gain little or no hue on the closest recipe.
-pub fn is_drained(cloth: Lab, favored: Lab, closest: Lab) -> Bool {
-  has_lost_hue(cloth, favored)
-    and difference(cloth, closest) < difference(cloth, favored)
-    and hue_angle(cloth, closest)
-      < min(hue_angle(cloth, favored) + tuning.hue_slack, tuning.wrong_hue)
-}
-
-pub fn has_lost_hue(cloth: Lab, printed: Lab) -> Bool {
-  cloth.chroma() >= F64(tuning.colorful) and hue_angle(cloth, printed) > tuning.hue_slack
 }
 
 // An error of hue counts `hue_weight` times as much as it does in CIE94.

@@ -3,6 +3,7 @@
 
 import ./all_recipes { Goal }
 import ./color { Lab, Tolerance, hue_angle }
+import ./drain
 import ./lanes { Model }
 import ./plain
 import ./press { Press, Recipe }
@@ -79,12 +80,12 @@ fn usual_print(press: Press, model: Model, cloth: Lab, allowed: Tolerance, start
     return Print.of(recipe, press, cloth)
   }
 
-  if plain.is_drained(cloth, favored.color, closest.color) { closest } else { favored }
+  if drain.is_drained(cloth, favored.color, closest.color) { closest } else { favored }
 }
 
 // A dull print is near the line of any hue. So when the amounts that had the hue are too small,
 // favoring it can pick a dull one, although another is clearly closer and as true in hue.
 fn may_be_beaten(favored: Print, closest: Print, cloth: Lab) -> Bool {
   favored.error - closest.error > tuning.refit_error_gap
-    or (favored.error > tuning.refit_far_error and plain.has_lost_hue(cloth, favored.color))
+    or (favored.error > tuning.refit_far_error and drain.has_lost_hue(cloth, favored.color))
 }

@@ -8,6 +8,7 @@ part proofs/solver
 import ./all_recipes
 import ./color { Lab, Tolerance, difference }
 import ./curve { Areas }
+import ./drain
 import ./fair { Draft }
 import ./gamut { Tolerances }
 import ./lanes { Model }
@@ -125,12 +126,12 @@ inline fn traded(
   floor: F64,
 ) -> Recipe {
   proved require is_floor(floor, press, cloth)
-  claim result == fair.recipe_for(press, cloth, allowed, draft, dot)
+  claim result == fair.trade(press, cloth, allowed, draft, dot)
 
   if draft.print.error > allowed and draft.bar(allowed) <= floor {
     fair.with_true_hue(press, cloth, draft.print, dot).recipe
   } else {
-    fair.recipe_for(press, cloth, allowed, draft, dot)
+    fair.trade(press, cloth, allowed, draft, dot)
   }
 }
 
@@ -226,7 +227,7 @@ inline fn reach_if_needed(edit retry: Match, press: Press, cloth: Lab, allowed: 
 }
 
 fn is_better(retry: Match, first: Match, fabric: Fabric) -> Bool {
-  not retry.is_flagged or plain.is_drained(fabric.color, first.printed, retry.printed)
+  not retry.is_flagged or drain.is_drained(fabric.color, first.printed, retry.printed)
 }
 
 // With a closure in place of this loop, a program that adds the package couldn't prove that it
@@ -284,7 +285,7 @@ fn worth_retrying(
       at = misses[from + lane]
       misses[kept] = at
       kept += Int(
-        (((is_out >> lane) & 1) == 0) | plain.has_lost_hue(fabrics[at].color, matches[at].printed)
+        (((is_out >> lane) & 1) == 0) | drain.has_lost_hue(fabrics[at].color, matches[at].printed)
       )
     }
   }

@@ -2,6 +2,8 @@
 
 part of solver
 
+import ../drain
+
 // The match as it is before any rescue.
 spec fn is_usual(found: Match, press: Press, fabric: Fabric, allowed: Tolerance) -> Bool {
   opaque
@@ -32,7 +34,7 @@ spec fn unlocked_before(fabrics: [Fabric], at: Int) -> Int {
 }
 
 spec fn is_hopeless(first: Match, press: Press, fabric: Fabric, allowed: Tolerance) -> Bool {
-  not plain.has_lost_hue(fabric.color, first.printed)
+  not drain.has_lost_hue(fabric.color, first.printed)
     and if fabric.color.is_measurable() { gamut.is_unreachable(press, fabric.color, allowed) }
 }
 
