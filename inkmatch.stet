@@ -7,9 +7,9 @@ part src/proofs/inkmatch
 import parallel
 
 import ./src/alike
+import ./src/choice
 import ./src/color
 import ./src/fair
-import ./src/plain
 import ./src/press as presses
 import ./src/print { Print }
 import ./src/rescue
@@ -90,12 +90,10 @@ pub fn match_fabrics(press: Press, fabrics: [Fabric], allowed: Tolerance = 2.0) 
   // That may be in its draft, if it has lost those and isn't flagged.
   claim if succeeds {
     every at, fabric in fabrics {
-      usual = plain.usual_recipe(press, fabric.color, allowed)
-      first = plain.with_any_dots(press, fabric.color, allowed, usual)
-      draft = plain.draft_with_any_dots(press, fabric.color, allowed, usual)
-      if fabric.locked is none and has_no_small_dots(first, press.smallest_dot) {
-        result[at].recipe == first
-          or not (result[at].is_flagged or has_no_small_dots(draft, press.smallest_dot))
+      stages = choice.stages_for(press, fabric.color, allowed)
+      if fabric.locked is none and has_no_small_dots(stages.traded, press.smallest_dot) {
+        result[at].recipe == stages.traded
+          or not (result[at].is_flagged or has_no_small_dots(stages.rescued, press.smallest_dot))
       }
     }
   }
@@ -111,7 +109,7 @@ pub fn match_fabrics(press: Press, fabrics: [Fabric], allowed: Tolerance = 2.0) 
   claim if succeeds {
     every at, fabric in fabrics {
       if fabric.locked is none {
-        result[at].recipe == plain.recipe_for(press, fabric.color, allowed)
+        result[at].recipe == choice.recipe_for(press, fabric.color, allowed)
       }
     }
   }
@@ -119,7 +117,7 @@ pub fn match_fabrics(press: Press, fabrics: [Fabric], allowed: Tolerance = 2.0) 
   // A draft that isn't flagged stands, even if another recipe is closer.
   claim if succeeds {
     every at, fabric in fabrics {
-      draft = plain.draft_for(press, fabric.color, allowed)
+      draft = choice.stages_for(press, fabric.color, allowed).draft
       if fabric.locked is none and difference(fabric.color, press.predict(draft)) <= allowed {
         result[at].recipe == draft
       }
@@ -237,12 +235,9 @@ spec fn has_no_small_dots(recipe: Recipe, smallest_dot: Int) -> Bool {
 spec fn comes_from_usual(recipe: Recipe, press: Press, cloth: Lab, allowed: Tolerance) -> Bool {
   opaque
 
-  first = plain.usual_recipe(press, cloth, allowed)
-  first_draft = plain.draft_with_any_dots(press, cloth, allowed, first)
-  (usual, draft) =
-    (plain.usual_on_plate(press, cloth, allowed), plain.draft_for(press, cloth, allowed))
-  follows(recipe, first_draft, first, press, cloth, allowed)
-    or follows(recipe, draft, usual, press, cloth, allowed)
+  stages = choice.stages_for(press, cloth, allowed)
+  follows(recipe, stages.rescued, stages.usual, press, cloth, allowed)
+    or follows(recipe, stages.draft, stages.refitted, press, cloth, allowed)
 }
 
 spec fn follows(

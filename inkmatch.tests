@@ -1,4 +1,3 @@
-import ./src/plain
 import ./src/referee
 import ./src/samples { Paper, keeps_color, lab, press_for, press_of, random_colors, recipe }
 import ./src/samples {
@@ -131,7 +130,7 @@ test "a list of several chunks gets the plain solver's recipes, in order" {
   })
 
   for at, found in match_fabrics(press, fabrics) {
-    expect found.recipe == (fabrics[at].locked else plain.recipe_for(press, colors[at], 2.0))
+    expect found.recipe == (fabrics[at].locked else choice.recipe_for(press, colors[at], 2.0))
   }
 }
 
@@ -333,8 +332,8 @@ test "only a recipe with small dots is changed, and it's left with none" (
     cloth = fabrics[at].color
     expect found == firsts[at]
       or (not found.is_flagged
-        and found.recipe == plain.draft_for(press, cloth, 2.0)
-        and not fits_plate(press, plain.draft_for(before, cloth, 2.0)))
+        and found.recipe == choice.stages_for(press, cloth, 2.0).draft
+        and not fits_plate(press, choice.stages_for(before, cloth, 2.0).draft))
   }
 }
 

@@ -6,7 +6,7 @@ import parallel
 
 import inkmatch { Fabric, Lab, Press }
 
-import ../src/plain
+import ../src/choice
 import ../src/samples {
   Dots, Paper, degrees_between, fits_plate, keeps_color, lab, press_for, random_colors, recipe,
   tinted_press,
@@ -43,7 +43,7 @@ fn least_error(press: Press, cloth: Lab, kept_under: F64? = none) -> F64 {
 fn poor_rescues(name: Str, press: Press, colors: [Lab]) -> Int {
   washed_out = colors
     .flat_map(x => [x, lab(0.4 * x.l, x.a, x.b), lab(85.0 + 0.25 * x.l, x.a, x.b)])
-    .map(cloth => (cloth, press.predict(plain.usual_on_plate(press, cloth, 2.0))))
+    .map(cloth => (cloth, press.predict(choice.stages_for(press, cloth, 2.0).refitted)))
     .filter(((cloth, usual)) => {
       inkmatch.difference(cloth, usual) > 2.0
         and cloth.chroma() >= 8.0

@@ -1,10 +1,10 @@
 // Gives a flagged fabric a fair trade between hue and closeness. Both solvers call this last, for
 // one color at a time.
 //
-// The recipe that a fabric has by then is its draft. That comes from searches that are local, and
-// that put no limit on the price of hue. So a flagged draft is held against all the recipes that
-// have no dots under `dot`, and is replaced if one of them shows it to be poor. A draft that isn't
-// flagged always stands, since users have saved those.
+// A draft comes from searches that are local, and that put no limit on the price of hue. So a
+// flagged draft is held against all the recipes that have no dots under `dot`, and is replaced if
+// one of them shows it to be poor. A draft that isn't flagged always stands, since users have saved
+// those.
 
 part proofs/fair
 

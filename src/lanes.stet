@@ -1,6 +1,6 @@
-// The fast solver, which takes the steps that plain.stet explains for 16 colors at once, one in
-// each SIMD lane. It does the same float operations in the same order, so it finds the same
-// recipes.
+// The fast solver's local search, which takes the steps that plain.stet explains for 16 colors at
+// once, one in each SIMD lane. It does the same float operations in the same order, so it finds the
+// same recipes.
 //
 // Most of a step is one long chain of operations that wait for each other. So a step is split into
 // short stages, and each stage runs for several batches in a row, which the processor overlaps.

@@ -1,4 +1,5 @@
-// The plain solver, which finds a recipe for one color at a time.
+// The plain solver's local search, which finds a recipe for one color at a time. choice.stet says
+// what becomes of that recipe.
 //
 // It's a primal-dual interior-point search with Gauss-Newton steps. The amounts start well inside
 // nine walls: no ink under 0, no ink over what covers the paper, and the ink limit. Each step moves
@@ -7,19 +8,13 @@
 //
 // The walls are in amounts, and colors go by coverage. The press's guide turns one into the other.
 //
-// The stages are public so that lanes.stet can claim that each of its own gives the same answer.
+// The steps are public so that lanes.stet can claim that each of its own gives the same answer.
 
 part proofs/plain
 
-import ./all_recipes
-import ./color { Lab, Tolerance, difference, hue_angle }
-import ./drain
-import ./fair { Draft }
+import ./color { Lab }
 import ./guide { Guide, straight }
-import ./plate
 import ./press { InkIndex, InkLimit, Press, Recipe }
-import ./print { Print }
-import ./rescue
 import ./tuning
 
 // A polynomial in the four percentages of coverage. As with a swatch, a term's index has a bit for
@@ -51,97 +46,6 @@ pub const attempts: [Attempt; 3] = [
 
 pub fn attempt_count(guide: Guide) -> Int {
   if guide.is_straight { 2 } else { 3 }
-}
-
-// The whole choice for one color, with no shortcut.
-pub fn recipe_for(press: Press, cloth: Lab, allowed: Tolerance) -> Recipe {
-  spec unchanged = Print.of(draft_for(press, cloth, allowed), press, cloth)
-  spec any_dots = with_any_dots(press, cloth, allowed, usual_recipe(press, cloth, allowed))
-  claim press.accepts(result)
-  claim if unchanged.error <= allowed {
-    result == unchanged.recipe
-  } else if not any_dots.has_dots_under(press.smallest_dot) {
-    result == any_dots
-  } else {
-    result == fair.trade(press, cloth, allowed, Draft { print: unchanged }, press.smallest_dot)
-  }
-
-  usual = usual_recipe(press, cloth, allowed)
-  draft = Print.of(draft_from(press, cloth, allowed, usual), press, cloth)
-  if draft.error <= allowed { return draft.recipe }
-  first = with_any_dots(press, cloth, allowed, usual)
-  if not first.has_dots_under(press.smallest_dot) { return first }
-  fair.trade(press, cloth, allowed, Draft { print: draft }, press.smallest_dot)
-}
-
-// The choice for a plate that holds every dot.
-pub fn with_any_dots(press: Press, cloth: Lab, allowed: Tolerance, usual: Recipe) -> Recipe {
-  inks = draft_with_any_dots(press, cloth, allowed, usual)
-  draft = Draft { print: Print.of(inks, press, cloth), is_rescued: inks != usual }
-  fair.trade(press, cloth, allowed, draft, 1)
-}
-
-// A fabric's recipe before any trade. It stands if it isn't flagged.
-pub fn draft_for(press: Press, cloth: Lab, allowed: Tolerance) -> Recipe {
-  claim press.accepts(result)
-  claim result == draft_from(press, cloth, allowed, usual_recipe(press, cloth, allowed))
-  claim rescue.is_usual_or_kept(
-    result,
-    usual_on_plate(press, cloth, allowed),
-    press,
-    cloth,
-    allowed,
-  )
-
-  draft_from(press, cloth, allowed, usual_recipe(press, cloth, allowed))
-}
-
-pub fn draft_from(press: Press, cloth: Lab, allowed: Tolerance, usual: Recipe) -> Recipe {
-  first = draft_with_any_dots(press, cloth, allowed, usual)
-  if not first.has_dots_under(press.smallest_dot) { return first }
-  plate.recipe_for(press, model_of(press), cloth, allowed, usual)
-}
-
-// The recipe that `draft_for` returns unless it keeps a color that would be washed out.
-pub fn usual_on_plate(press: Press, cloth: Lab, allowed: Tolerance) -> Recipe {
-  usual = usual_recipe(press, cloth, allowed)
-  first = draft_with_any_dots(press, cloth, allowed, usual)
-  if not first.has_dots_under(press.smallest_dot) { return usual }
-  plate.usual_recipe(press, model_of(press), cloth, allowed, usual)
-}
-
-// The draft for a plate that holds every dot: the usual recipe, unless that would be flagged and
-// washed out, and the color can be kept for a little more error.
-pub fn draft_with_any_dots(press: Press, cloth: Lab, allowed: Tolerance, usual: Recipe) -> Recipe {
-  claim rescue.is_usual_or_kept(result, usual, press, cloth, allowed)
-
-  printed = press.predict(usual)
-  if difference(cloth, printed) <= allowed { return usual }
-  rescue.color_keeper(press, cloth, printed, 1) else usual
-}
-
-// The recipe that favors hue, unless that would be flagged and should give way to the closest one.
-pub fn usual_recipe(press: Press, cloth: Lab, allowed: Tolerance) -> Recipe {
-  favored = best_recipes(press, [cloth], tuning.hue_weight)[0]
-  if difference(cloth, press.predict(favored)) <= allowed { return favored }
-  closest = closest_recipe(press, cloth, allowed)
-  if difference(cloth, press.predict(closest)) <= allowed { return closest }
-  if drain.is_drained(cloth, press.predict(favored), press.predict(closest)) {
-    closest
-  } else {
-    favored
-  }
-}
-
-// The recipe that doesn't favor hue, unless that would be flagged and another needn't be.
-pub fn closest_recipe(press: Press, cloth: Lab, allowed: Tolerance) -> Recipe {
-  found = best_recipes(press, [cloth], 1.0)[0]
-  if difference(cloth, press.predict(found)) <= allowed { return found }
-
-  // Only tints call for more. They can hide a recipe from the local search, since the way to it can
-  // cost ink and gain nothing until the end.
-  if press.guide.is_straight { return found }
-  all_recipes.unflagged(press, cloth, allowed, 1) else found
 }
 
 // An error of hue counts `hue_weight` times as much as it does in CIE94.

@@ -1,3 +1,4 @@
+import ./color { difference }
 import ./press { InkLimit }
 import ./samples { Paper, lab, press_for, random_colors, recipe, swatches_for, tint, tinted_press }
 

@@ -1,59 +1,33 @@
-// Replaces a recipe that has dots that are too small for the plate, by one that's chosen in the
-// same way from the recipes that have none. Both solvers call this, for one color at a time.
+// Chooses a fabric's usual recipe again, from the recipes that have no dots that are too small for
+// the plate. Both solvers call this, for one color at a time.
 
 import ./all_recipes { Goal }
 import ./color { Lab, Tolerance, hue_angle }
 import ./drain
 import ./lanes { Model }
-import ./plain
 import ./press { Press, Recipe }
 import ./print { Print }
-import ./rescue
 import ./tuning
 
+// The refit that favors hue, unless that would be flagged and should give way to the closest one.
 // `start` is the fabric's usual recipe on a plate that holds every dot.
-pub fn recipe_for(
+pub fn without_small_dots(
   press: Press,
   model: Model,
   cloth: Lab,
   allowed: Tolerance,
   start: Recipe,
-) -> Recipe {
-  claim if start.total() <= press.ink_limit and press.wastes_no_ink(start) { press.accepts(result) }
-  claim rescue.is_usual_or_kept(
-    result,
-    usual_recipe(press, model, cloth, allowed, start),
-    press,
-    cloth,
-    allowed,
-  )
-
-  usual = usual_print(press, model, cloth, allowed, start)
-  if usual.error <= allowed { return usual.recipe }
-  rescue.color_keeper(press, cloth, usual.color, press.smallest_dot) else usual.recipe
-}
-
-// What `recipe_for` returns unless it keeps a color that would be washed out.
-pub fn usual_recipe(
-  press: Press,
-  model: Model,
-  cloth: Lab,
-  allowed: Tolerance,
-  start: Recipe,
-) -> Recipe {
-  usual_print(press, model, cloth, allowed, start).recipe
-}
-
-// The recipe that favors hue, unless that would be flagged and should give way to the closest one.
-fn usual_print(press: Press, model: Model, cloth: Lab, allowed: Tolerance, start: Recipe) -> Print {
+) -> Print {
   claim if start.total() <= press.ink_limit and press.wastes_no_ink(start) {
     press.accepts(result.recipe)
   }
 
   claim identical(result, Print.of(result.recipe, press, cloth))
 
+  // It may be only the rescue of this recipe that had small dots.
   dot = press.smallest_dot
   if not start.has_dots_under(dot) { return Print.of(start, press, cloth) }
+
   var favored =
     Print.of(lanes.refitted(press, model, cloth, tuning.hue_weight, start), press, cloth)
   if favored.error <= min(allowed, tuning.refit_near_error) { return favored }

@@ -1,11 +1,11 @@
-// Chooses each fabric's recipe: the one that favors hue, unless that alone would get it flagged, or
-// drains its color. A flagged fabric that's still washed out is then rescued, if it can be, and a
-// recipe with dots that are too small for the plate is replaced. That's the draft. Last, a fabric
-// that's still flagged gets a fair trade between hue and closeness.
+// The fast solver, which takes a list of fabrics through the stages in choice.stet. It finds their
+// usual recipes together, in lanes, and skips the searches that gamut.stet shows would find
+// nothing.
 
 part proofs/solver
 
 import ./all_recipes
+import ./choice
 import ./color { Lab, Tolerance, difference }
 import ./curve { Areas }
 import ./drain
@@ -48,7 +48,7 @@ pub spec fn is_answer(found: Match, press: Press, fabric: Fabric, allowed: Toler
 
 // The recipe is the brand's, or else the plain solver's.
 spec fn is_chosen(recipe: Recipe, press: Press, fabric: Fabric, allowed: Tolerance) -> Bool {
-  recipe == (fabric.locked else plain.recipe_for(press, fabric.color, allowed))
+  recipe == (fabric.locked else choice.recipe_for(press, fabric.color, allowed))
 }
 
 // The color, the error and the flag are those of the recipe.
@@ -74,6 +74,8 @@ pub fn solve(press: Press, fabrics: [Fabric], allowed: Tolerance, edit matches: 
   }
 }
 
+// Takes one fabric from its usual recipe to its answer. The stages have their numbers in
+// choice.stet.
 inline fn finish(
   edit found: Match,
   press: Press,
@@ -87,37 +89,41 @@ inline fn finish(
   proved require identical(model, plain.model_of(press))
   claim is_answer(found, press, fabric, allowed)
 
-  usual = found.recipe
-  rescue_if_needed(edit found, press, fabric, allowed)
-  first = Draft { print: found.print(), is_rescued: found.recipe != usual }
-  if press.smallest_dot > 1
-      and fabric.locked is none
-      and found.recipe.has_dots_under(press.smallest_dot) {
-    found.recipe = plate.recipe_for(press, model, fabric.color, allowed, usual)
-    found.measure(press, fabric.color, allowed)
+  if fabric.locked is not none { return }
+  (cloth, dot, usual) = (fabric.color, press.smallest_dot, found.recipe)
+  spec stages = choice.stages_for(press, cloth, allowed)
+  prove usual == stages.usual
+
+  // Stage 2 is the rescue.
+  rescue_if_needed(edit found, press, cloth, allowed, 1)
+  with_every_dot = Draft { print: found.print(), is_rescued: found.recipe != usual }
+
+  // Stage 3 takes small dots out, which leaves the draft.
+  if dot > 1 and found.recipe.has_dots_under(dot) {
+    found = Match.of(plate.without_small_dots(press, model, cloth, allowed, usual), allowed)
+    rescue_if_needed(edit found, press, cloth, allowed, dot)
   }
 
-  prove if fabric.locked is none {
-    found.recipe == plain.draft_from(press, fabric.color, allowed, usual)
+  prove found.recipe == stages.draft
+  if not found.is_flagged { return }
+
+  // Stages 4 and 5 each trade. A fabric keeps the answer that a plate with every dot would get, if
+  // this plate holds it, and only that plate's trade can say what that is. If it has small dots,
+  // the draft is traded among the recipes that have none.
+  var answer = quick_trade(press, cloth, allowed, with_every_dot, 1, floor)
+  prove answer == stages.traded
+  if answer.has_dots_under(dot) {
+    answer = quick_trade(press, cloth, allowed, Draft { print: found.print() }, dot, floor)
   }
 
-  if not is_miss(found, fabric) { return }
-  prove usual == plain.usual_recipe(press, fabric.color, allowed)
-  var recipe = traded(press, fabric.color, allowed, first, 1, floor)
-  prove recipe == plain.with_any_dots(press, fabric.color, allowed, usual)
-  if recipe.has_dots_under(press.smallest_dot) {
-    draft = Draft { print: found.print() }
-    recipe = traded(press, fabric.color, allowed, draft, press.smallest_dot, floor)
-  }
-
-  prove recipe == plain.recipe_for(press, fabric.color, allowed)
-  if recipe == found.recipe { return }
-  found.recipe = recipe
-  found.measure(press, fabric.color, allowed)
+  prove answer == stages.answer
+  if answer == found.recipe { return }
+  found.recipe = answer
+  found.measure(press, cloth, allowed)
 }
 
 // Skips the first of a trade's searches, if the floor shows that it would find nothing.
-inline fn traded(
+inline fn quick_trade(
   press: Press,
   cloth: Lab,
   allowed: Tolerance,
@@ -135,18 +141,23 @@ inline fn traded(
   }
 }
 
-inline fn rescue_if_needed(edit found: Match, press: Press, fabric: Fabric, allowed: Tolerance) {
-  proved require is_usual(found, press, fabric, allowed)
-  claim found.recipe
-    == (fabric.locked
-      else plain.draft_with_any_dots(press, fabric.color, allowed, old found.recipe))
-  claim is_measured(found, press, fabric.color, allowed)
+inline fn rescue_if_needed(
+  edit found: Match,
+  press: Press,
+  cloth: Lab,
+  allowed: Tolerance,
+  dot: SmallestDot,
+) {
+  proved require is_measured(found, press, cloth, allowed)
+  claim found.recipe == choice.after_rescue(press, cloth, allowed, old found.recipe, dot)
+  claim is_measured(found, press, cloth, allowed)
 
-  if not is_miss(found, fabric) { return }
-  found.recipe = rescue.color_keeper(press, fabric.color, found.printed, 1) else return
-  found.measure(press, fabric.color, allowed)
+  if not found.is_flagged { return }
+  found.recipe = rescue.color_keeper(press, cloth, found.printed, dot) else return
+  found.measure(press, cloth, allowed)
 }
 
+// Stage 1, which gives each unlocked fabric its usual recipe.
 fn solve_as_usual(press: Press, fabrics: [Fabric], allowed: Tolerance, edit matches: [Match]) {
   require matches.size == fabrics.size
   proved require every fabric in fabrics { fabric.color.is_measurable() }
@@ -218,7 +229,7 @@ fn solve_as_usual(press: Press, fabrics: [Fabric], allowed: Tolerance, edit matc
 inline fn reach_if_needed(edit retry: Match, press: Press, cloth: Lab, allowed: Tolerance) {
   proved require retry.recipe == plain.best_for(press, cloth, 1.0)
   proved require is_measured(retry, press, cloth, allowed)
-  claim retry.recipe == plain.closest_recipe(press, cloth, allowed)
+  claim retry.recipe == choice.closest_recipe(press, cloth, allowed)
   claim is_measured(retry, press, cloth, allowed)
 
   if not retry.is_flagged or press.guide.is_straight { return }
@@ -439,6 +450,15 @@ inline fn Match.measure(edit self, press: Press, cloth: Lab, allowed: Tolerance)
   @printed = press.predict(@recipe)
   @error = difference(cloth, @printed)
   @is_flagged = not (@error <= allowed)
+}
+
+inline fn Match.of(own: Print, allowed: Tolerance) -> Match {
+  Match {
+    recipe: own.recipe,
+    printed: own.color,
+    error: own.error,
+    is_flagged: not (own.error <= allowed),
+  }
 }
 
 inline fn Match.print(self) -> Print { Print { recipe: @recipe, color: @printed, error: @error } }

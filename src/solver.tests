@@ -1,4 +1,3 @@
-import ./plain
 import ./press { InkLimit, SmallestDot }
 import ./samples { Dots, Paper, lab, odd_press, press_for, random_colors, recipe, tinted_press }
 
@@ -16,7 +15,8 @@ test "recipes are the plain solver's" (paper: Paper, limit: InkLimit, seed: Int)
   press = each(press_for(paper, limit), odd_press(seed ^ 1, limit))
   allowed = each(0.3, 2.0, 6.0)
   cloths = random_colors(seed, 18)
-  expect recipes_for(press, cloths, allowed) == cloths.map(x => plain.recipe_for(press, x, allowed))
+  expect recipes_for(press, cloths, allowed)
+    == cloths.map(x => choice.recipe_for(press, x, allowed))
 }
 
 test "with tints, recipes are the plain solver's" (
@@ -28,7 +28,8 @@ test "with tints, recipes are the plain solver's" (
   press = tinted_press(paper, limit, dots, seed)
   allowed = each(2.0, 6.0)
   cloths = random_colors(seed, 9)
-  expect recipes_for(press, cloths, allowed) == cloths.map(x => plain.recipe_for(press, x, allowed))
+  expect recipes_for(press, cloths, allowed)
+    == cloths.map(x => choice.recipe_for(press, x, allowed))
 }
 
 test "with a smallest dot, recipes are the plain solver's" (
@@ -45,7 +46,7 @@ test "with a smallest dot, recipes are the plain solver's" (
   )
   cloths = random_colors(seed, 5)
   recipes = recipes_for(press, cloths, 2.0)
-  expect recipes == cloths.map(x => plain.recipe_for(press, x, 2.0))
+  expect recipes == cloths.map(x => choice.recipe_for(press, x, 2.0))
   for inks in recipes { expect press.thinned(inks) == inks }
 }
 
@@ -77,7 +78,7 @@ test "hue doesn't give way if it was held, or to a much worse one, or to a wrong
 test "a washed-out fabric is only rescued if it's flagged and has a chroma of 8" {
   (chroma, allowed, is_rescued) = each((8.0, 2.0, true), (7.99, 2.0, false), (8.0, 13.0, false))
   (press, pink) = (press_for(:lightweight, 240), lab(97.0, chroma, 0.0))
-  usual = plain.usual_recipe(press, pink, allowed)
+  usual = choice.usual_recipe(press, pink, allowed)
   found = recipes_for(press, [pink], allowed)[0]
   expect not samples.keeps_color(pink, press.predict(usual))
   expect if is_rescued { samples.keeps_color(pink, press.predict(found)) } else { found == usual }

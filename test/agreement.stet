@@ -5,6 +5,7 @@ import parallel
 
 import inkmatch { Fabric, Lab, Press }
 
+import ../src/choice
 import ../src/lanes
 import ../src/plain
 import ../src/samples { Paper, odd_press, press_for, random_colors }
@@ -31,7 +32,7 @@ pub fn compare(press: Press, colors: [Lab]) {
 
   fabrics = colors.map(color => Fabric { color })
   for allowed in [0.3, 2.0, 6.0] {
-    expected = parallel.map(colors, color => plain.recipe_for(press, color, allowed))
+    expected = parallel.map(colors, color => choice.recipe_for(press, color, allowed))
     matches = inkmatch.match_fabrics(press, fabrics, allowed)
     if matches.map(found => found.recipe) != expected {
       panic("match_fabrics disagrees with the plain solver")

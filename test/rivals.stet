@@ -5,6 +5,7 @@ import parallel
 
 import inkmatch { Fabric, Lab, Match, Press, Recipe, difference }
 
+import ../src/choice
 import ../src/lanes
 import ../src/plain
 import ../src/samples { Paper, degrees_between, keeps_color, lab, press_for, random_colors, recipe }
@@ -129,9 +130,9 @@ pub fn poor_rescues(press: Press, rivals: [Rival], colors: [Lab]) -> List<Text> 
   matches = matches_for(press, colors)
   parallel
     .filled_by(colors.size, at => {
-      (color, found, usual) =
-        (colors[at], matches[at], plain.usual_on_plate(press, colors[at], 2.0))
-      if found.recipe == usual or plain.draft_for(press, color, 2.0) == usual { return none }
+      (color, found, stages) = (colors[at], matches[at], choice.stages_for(press, colors[at], 2.0))
+      usual = stages.refitted
+      if found.recipe == usual or stages.draft == usual { return none }
       cost = found.error - difference(color, press.predict(usual))
       if cost > 5.0 or not keeps_color(color, found.printed) {
         return "{color} gives up {usual} for {found.recipe}, which is washed out or costs too much"

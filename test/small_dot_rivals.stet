@@ -3,7 +3,7 @@
 
 import inkmatch { Lab, Press }
 
-import ../src/plain
+import ../src/choice
 import ../src/samples {
   Dots, Paper, degrees_between, fits_plate, lab, press_for, random_colors, tinted_press,
 }
@@ -71,7 +71,7 @@ fn lost_hues(press: Press, all: [Rival], colors: [Lab]) -> List<Text> {
     if not found.is_flagged
         or color.chroma() < 20.0
         or degrees_between(color, found.printed) <= 5.0
-        or found.recipe != plain.usual_on_plate(press, color, 2.0) {
+        or found.recipe != choice.stages_for(press, color, 2.0).refitted {
       continue
     }
 

@@ -5,7 +5,7 @@ import parallel
 
 import inkmatch { Fabric, Match, Press, Tolerance }
 
-import ../src/plain
+import ../src/choice
 import ../src/samples { Paper, odd_press, press_for, random_colors }
 
 const saved_digest = "cca54e5e04ddee0a"
@@ -43,7 +43,7 @@ pub fn digested(before: u64, press: Press, fabrics: [Fabric]) -> u64 {
 // The match that each fabric's draft makes. One that isn't flagged has to be the package's answer.
 pub fn drafts_for(press: Press, fabrics: [Fabric], allowed: Tolerance) -> List<Match> {
   locked = parallel.map(fabrics, fabric => {
-    Fabric { ..fabric, locked: plain.draft_for(press, fabric.color, allowed) }
+    Fabric { ..fabric, locked: choice.stages_for(press, fabric.color, allowed).draft }
   })
 
   drafts = inkmatch.match_fabrics(press, locked, allowed)

@@ -4,29 +4,14 @@ part of inkmatch
 
 proof fn choice_comes_from_usual(press: Press, cloth: Lab, allowed: Tolerance) {
   claim if cloth.is_measurable() {
-    comes_from_usual(plain.recipe_for(press, cloth, allowed), press, cloth, allowed)
+    comes_from_usual(choice.recipe_for(press, cloth, allowed), press, cloth, allowed)
   }
 
   if cloth.is_measurable() {
-    recipe = plain.recipe_for(press, cloth, allowed)
-    first = plain.usual_recipe(press, cloth, allowed)
+    stages = choice.stages_for(press, cloth, allowed)
+    stages_add_up(stages.answer, stages.rescued, stages.usual, press, cloth, allowed, 1)
     stages_add_up(
-      recipe,
-      plain.draft_with_any_dots(press, cloth, allowed, first),
-      first,
-      press,
-      cloth,
-      allowed,
-      1,
-    )
-    stages_add_up(
-      recipe,
-      plain.draft_for(press, cloth, allowed),
-      plain.usual_on_plate(press, cloth, allowed),
-      press,
-      cloth,
-      allowed,
-      press.smallest_dot,
+      stages.answer, stages.draft, stages.refitted, press, cloth, allowed, press.smallest_dot,
     )
   }
 }

@@ -8,7 +8,7 @@ import ../drain
 spec fn is_usual(found: Match, press: Press, fabric: Fabric, allowed: Tolerance) -> Bool {
   opaque
 
-  found.recipe == (fabric.locked else plain.usual_recipe(press, fabric.color, allowed))
+  found.recipe == (fabric.locked else choice.usual_recipe(press, fabric.color, allowed))
     and is_measured(found, press, fabric.color, allowed)
 }
 
@@ -61,7 +61,7 @@ proof fn retry_decides(
   require is_miss(first, fabric)
   require first.recipe == first_choice(press, fabric),
     is_measured(first, press, fabric.color, allowed)
-  require retry.recipe == plain.closest_recipe(press, fabric.color, allowed),
+  require retry.recipe == choice.closest_recipe(press, fabric.color, allowed),
     is_measured(retry, press, fabric.color, allowed)
   claim is_usual(
     if is_better(retry, first, fabric) { retry } else { first },
