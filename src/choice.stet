@@ -2,6 +2,8 @@
 // at a time and no shortcut. The package runs solver.stet, which is proved to give the same
 // answers.
 
+part proofs/choice
+
 import ./all_recipes
 import ./color { Lab, Tolerance, difference }
 import ./drain { is_drained }
@@ -31,6 +33,7 @@ pub fn recipe_for(press: Press, cloth: Lab, allowed: Tolerance) -> Recipe {
 }
 
 pub fn stages_for(press: Press, cloth: Lab, allowed: Tolerance) -> Stages {
+  claim result.follow_in_order(press, cloth, allowed)
   claim press.accepts(result.draft), press.accepts(result.answer)
   claim rescue.is_usual_or_kept(result.rescued, result.usual, press, cloth, allowed)
   claim rescue.is_usual_or_kept(result.draft, result.refitted, press, cloth, allowed)
