@@ -1,14 +1,13 @@
 import ./src/referee
-import ./src/samples { Paper, keeps_color, lab, press_for, press_of, random_colors, recipe }
 import ./src/samples {
-  Dots, degrees_between, fits_plate, shaded_press, strip, swatches_for, tint, tinted_press,
+  Dots, Paper, coated_with, degrees_between, fits_plate, keeps_color, lab, press_for, press_of,
+  random_colors, recipe, shaded_press, strip, swatches_for, tint, tinted_press,
 }
+import ./src/test_helpers { error_of, match_for, unlocked }
 
 const neon_green = lab(92.0, -75.0, 85.0)
 const pale_pink = lab(97.0, 9.0, 0.0)
 const camel = lab(64.0, 10.0, 28.0)
-
-fn unlocked(colors: [Lab]) -> List<Fabric> { colors.map(shade => Fabric { color: shade }) }
 
 test "no fabrics get no matches" { expect match_fabrics(press_for(:coated, 300), []).is_empty() }
 
@@ -24,8 +23,8 @@ test "a deep blue that can't be printed gets cyan and magenta, and not mostly bl
     (Paper.lightweight, 240, lab(12.4, 15.6, -38.3), recipe(100, 100, 0, 40)),
   )
   press = press_for(paper, limit)
-  found = match_fabrics(press, unlocked([blue]))[0]
-  expect found.error < difference(blue, press.predict(rival)) + 0.5
+  found = match_for(press, blue)
+  expect found.error < error_of(press, blue, rival) + 0.5
 }
 
 test "a neon yellow is printed yellow, and not left as nearly bare paper" {
@@ -33,7 +32,7 @@ test "a neon yellow is printed yellow, and not left as nearly bare paper" {
     (Paper.lightweight, 240, lab(100.0, -35.0, 100.0)),
     (Paper.coated, 300, lab(108.0, -35.0, 118.0)),
   )
-  found = match_fabrics(press_for(paper, limit), unlocked([neon]))[0]
+  found = match_for(press_for(paper, limit), neon)
   expect found.recipe.yellow > 50 and found.is_flagged
 }
 
@@ -45,14 +44,14 @@ test "a colorful fabric that can't be printed keeps its color, if that costs lit
     (Paper.lightweight, 240, lab(91.0, 8.0, -11.0), 14.1),
   )
   press = press_for(paper, limit)
-  found = match_fabrics(press, unlocked([cloth]))[0]
+  found = match_for(press, cloth)
   expect keeps_color(cloth, found.printed) and found.error <= most_error
   expect found.error == difference(cloth, press.predict(found.recipe)) and found.is_flagged
 }
 
 test "a fabric stays washed out if keeping its color would cost too much" {
   cloth = lab(90.0, 40.0, -70.0)
-  found = match_fabrics(press_for(:lightweight, 240), unlocked([cloth]))[0]
+  found = match_for(press_for(:lightweight, 240), cloth)
   expect found.recipe == recipe(6, 3, 0, 0) and found.error.is_near(18.17, 0.005)
   expect not keeps_color(cloth, found.printed) and found.is_flagged
 }
@@ -71,7 +70,7 @@ test "a fabric that's nearly gray, keeps its color or isn't flagged gets its usu
   expect white.recipe == recipe(4, 1, 0, 0) and white.is_flagged
   expect yellow.recipe == recipe(0, 0, 58, 0) and yellow.is_flagged
 
-  found = match_fabrics(press_for(:coated, 300), unlocked([camel]))[0]
+  found = match_for(press_for(:coated, 300), camel)
   expect found.recipe == recipe(0, 21, 45, 28) and found.error.is_near(0.2, 0.005)
   expect not found.is_flagged
 }
@@ -80,7 +79,7 @@ test "the error is that of the rounded recipe" {
   // Some black between 40% and 41% would be a perfect match, and a whole amount can't be.
   press = press_for(:coated, 41)
   gray = lab(95.0 - 79.0 * 0.404, 0.0, -2.0 * (1.0 - 0.404))
-  found = match_fabrics(press, unlocked([gray]), allowed: 0.1)[0]
+  found = match_for(press, gray, allowed: 0.1)
   expect found.recipe == recipe(0, 0, 0, 40)
   expect found.error.is_near(79.0 * 0.004, 0.001) and found.is_flagged
 }
@@ -189,10 +188,6 @@ test "a refusal says which fabric or swatch is wrong, and how" {
 
 expect Tolerance.of(F64.nan()) is none and Tolerance.of(-1.0) is none
 
-fn coated_with(given: [Tint], limit: InkLimit = 300, smallest_dot: SmallestDot = 1) -> Press {
-  Press.with_tints(swatches_for(:coated), limit, given, smallest_dot)
-}
-
 test "a recipe from before the tints keeps its amounts if it's locked, and is then flagged" {
   old_recipe = recipe(0, 21, 45, 28)
   fabrics = [Fabric { color: camel, locked: old_recipe }, Fabric { color: camel }]
@@ -202,7 +197,7 @@ test "a recipe from before the tints keeps its amounts if it's locked, and is th
   expect locked.printed.b.is_near(27.31, 0.005)
   expect free.error <= 1.0 and not free.is_flagged
 
-  untinted = match_fabrics(coated_with([]), unlocked([camel]))[0]
+  untinted = match_for(coated_with([]), camel)
   expect untinted.recipe == old_recipe and untinted.error.is_near(0.2, 0.005)
 }
 
@@ -237,7 +232,7 @@ test "no unlocked fabric gets black dots that vanish, or more black than fills i
 }
 
 test "a black that has filled in is printed, under a limit that a solid would pass" {
-  found = match_fabrics(coated_with(clipped_black, 95), unlocked([lab(16.0, 0.0, 0.0)]))[0]
+  found = match_for(coated_with(clipped_black, 95), lab(16.0, 0.0, 0.0))
   expect found.recipe == recipe(0, 0, 0, 95) and not found.is_flagged
 }
 
@@ -251,8 +246,8 @@ test "locked recipes that waste ink are kept, and print alike" {
 test "a flagged fabric keeps its color by the tints" {
   press = Press.with_tints(swatches_for(:lightweight), 240, [tint(:magenta, 25, 74.0, 25.0, 0.5)])
   expect press.coverage(:magenta, 25).is_near(0.3534, 0.00005)
-  expect difference(pale_pink, press.predict(recipe(1, 5, 0, 0))).is_near(11.89, 0.005)
-  found = match_fabrics(press, unlocked([pale_pink]))[0]
+  expect error_of(press, pale_pink, recipe(1, 5, 0, 0)).is_near(11.89, 0.005)
+  found = match_for(press, pale_pink)
   expect found.is_flagged and keeps_color(pale_pink, found.printed) and found.error <= 13.89
 }
 
@@ -274,8 +269,6 @@ test "with any tints, no recipe is over the limit or has ink that covers nothing
 }
 
 const pale_gray = lab(87.6, 0.2, 0.2)
-
-fn match_for(press: Press, cloth: Lab) -> Match { match_fabrics(press, unlocked([cloth]))[0] }
 
 test "a recipe with no small dots is kept" {
   press = press_for(:coated, 300, smallest_dot: 3)
@@ -345,7 +338,7 @@ test "a fabric that can be printed without small dots isn't flagged" {
   )
   press = coated_with(given, smallest_dot: dot)
   expect match_for(coated_with(given), cloth).recipe == before
-  expect difference(cloth, press.predict(rival)).is_near(off, 0.005)
+  expect error_of(press, cloth, rival).is_near(off, 0.005)
   found = match_for(press, cloth)
   expect fits_plate(press, found.recipe) and not found.is_flagged
 }
@@ -380,7 +373,7 @@ test "a fabric in the gap under the smallest dot gets the closer side of it" {
 
 test "other inks move to make up for a small dot, even if clearing it wouldn't be flagged" {
   (press, blush) = (press_for(:coated, 300, smallest_dot: 3), lab(84.1, 13.3, 7.2))
-  expect 1.0 < difference(blush, press.predict(recipe(0, 19, 11, 0))) <= 2.0
+  expect 1.0 < error_of(press, blush, recipe(0, 19, 11, 0)) <= 2.0
   expect match_for(press, blush).error < 1.0
 }
 
@@ -391,7 +384,7 @@ test "a fabric that loses its small dots isn't left dull when that gains it no h
     (Paper.lightweight, 5, lab(95.9, 40.2, -46.1), recipe(7, 5, 0, 0)),
   )
   press = press_for(paper, 240, dot)
-  expect match_for(press, cloth).error < difference(cloth, press.predict(rival)) + 1.5
+  expect match_for(press, cloth).error < error_of(press, cloth, rival) + 1.5
 }
 
 const ivory = lab(93.6, 2.1, 7.5)
@@ -399,14 +392,14 @@ const ivory = lab(93.6, 2.1, 7.5)
 test "a flagged fabric keeps its hue, though a worse hue is a little closer" {
   (press, neon_orange) = (press_for(:coated, 300), lab(75.0, 55.0, 75.0))
   found = match_for(press, neon_orange)
-  expect difference(neon_orange, press.predict(recipe(0, 44, 67, 0))) < found.error
+  expect error_of(press, neon_orange, recipe(0, 44, 67, 0)) < found.error
   expect found.is_flagged and degrees_between(neon_orange, found.printed) <= 2.0
 }
 
 test "a fabric that isn't flagged keeps its recipe, though another is clearly closer" {
   (press, near_gray) = (coated_with(strip, smallest_dot: 10), lab(72.3, -3.8, -7.7))
   found = match_for(press, near_gray)
-  expect difference(near_gray, press.predict(recipe(32, 16, 14, 0))).is_near(0.43, 0.005)
+  expect error_of(press, near_gray, recipe(32, 16, 14, 0)).is_near(0.43, 0.005)
   expect found.recipe == recipe(24, 11, 10, 10) and not found.is_flagged
 }
 
@@ -463,8 +456,8 @@ test "with tints and a large smallest dot, a deep color isn't clearly beaten" {
 
 test "a fabric isn't flagged if a recipe is 0.75 inside even a large allowed difference" {
   (press, pink) = (press_for(:newsprint, 19, smallest_dot: each(9, 1)), lab(62.8, 40.4, -4.9))
-  expect difference(pink, press.predict(recipe(0, 19, 0, 0))).is_near(18.4, 0.005)
-  found = match_fabrics(press, unlocked([pink]), allowed: 19.2)[0]
+  expect error_of(press, pink, recipe(0, 19, 0, 0)).is_near(18.4, 0.005)
+  found = match_for(press, pink, allowed: 19.2)
   expect not found.is_flagged and fits_plate(press, found.recipe)
 }
 
@@ -506,7 +499,7 @@ test "a washed-out recipe stands if it isn't flagged" {
   expect flagged.recipe == recipe(28, 0, 16, 0) and flagged.error.is_near(11.08, 0.005)
   expect flagged.is_flagged
 
-  found = match_fabrics(press, unlocked([mint]), allowed: each(11.2, F64.infinity()))[0]
+  found = match_for(press, mint, allowed: each(11.2, F64.infinity()))
   expect found.recipe == recipe(21, 0, 12, 0) and found.error.is_near(10.62, 0.005)
   expect not found.is_flagged and not keeps_color(mint, found.printed)
 }

@@ -1,10 +1,7 @@
 import ./samples {
   Dots, Paper, fits_plate, lab, odd_press, press_for, random_colors, recipe, tinted_press,
 }
-
-fn error_of(press: Press, cloth: Lab, inks: Recipe) -> F64 {
-  difference(cloth, press.predict(inks))
-}
+import ./test_helpers { error_of }
 
 // The least error of any recipe that keeps the color, by trying them all. An amount that covers no
 // more than a dot that's too small may not be used.

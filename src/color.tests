@@ -1,4 +1,4 @@
-fn lab(l: F64, a: F64, b: F64) -> Lab { Lab { l, a, b } }
+import ./samples { lab }
 
 test "differences agree with CIE94's values for well-known pairs" {
   (standard, sample, expected) = each(

@@ -3,12 +3,11 @@ import random
 import ./color { Lab, difference }
 import ./press { InkLimit, Recipe }
 import ./samples { Dots, Paper, lab, odd_press, press_for, random_colors, recipe, tinted_press }
+import ./test_helpers { in_every_lane }
 
 fn is_out(press: Press, cloth: Lab, printed: Lab, allowed: Tolerance) -> Bool {
   (out_of_reach(press, in_every_lane(cloth), in_every_lane(printed), [allowed; width]) & 1) == 1
 }
-
-fn in_every_lane(x: Lab) -> Colors { [[F32(x.l); width], [F32(x.a); width], [F32(x.b); width]] }
 
 // Most amounts are 0 or 100, since those recipes print the colors at the edge of a press's reach.
 fn edge_recipe(edit rng: random.Rng) -> Recipe {

@@ -1,13 +1,11 @@
-import ./color { difference }
 import ./press { InkLimit }
-import ./samples { Paper, lab, press_for, random_colors, recipe, swatches_for, tint, tinted_press }
+import ./samples {
+  Paper, degrees_between, lab, press_for, random_colors, recipe, swatches_for, tint, tinted_press,
+}
+import ./test_helpers { error_of }
 
 fn best_for(press: Press, cloth: Lab, hue_weight: F32 = tuning.hue_weight) -> Recipe {
   best_recipes(press, [cloth], hue_weight)[0]
-}
-
-fn hue_angle_between(x: Lab, y: Lab) -> F64 {
-  (x.a * y.b - x.b * y.a).atan2(x.a * y.a + x.b * y.b).abs().to_degrees()
 }
 
 test "the paper, a solid or a two-color overprint gets just its own inks" {
@@ -33,7 +31,7 @@ test "a gray that three inks can print gets black, which takes less" {
 test "a color that can be printed is matched, even with no ink to spare" (paper: Paper, r: Recipe) {
   press = press_for(paper, each(r.total(), 400))
   cloth = press.predict(r)
-  expect difference(cloth, press.predict(best_for(press, cloth))) < 1.0
+  expect error_of(press, cloth, best_for(press, cloth)) < 1.0
 }
 
 test "a color that smooth tints print is matched, even with no ink to spare" (
@@ -43,7 +41,7 @@ test "a color that smooth tints print is matched, even with no ink to spare" (
 ) {
   press = tinted_press(paper, each(r.total(), 400), :gaining, seed)
   cloth = press.predict(r)
-  expect difference(cloth, press.predict(best_for(press, cloth))) < 1.5
+  expect error_of(press, cloth, best_for(press, cloth)) < 1.5
 }
 
 test "a color that needs just more than the dots that vanish is matched" {
@@ -54,7 +52,7 @@ test "a color that needs just more than the dots that vanish is matched" {
     tint(:black, 50, 50.0, 0.0, -1.0),
   ])
   cloth = press.predict(recipe(each(0, 10, 14), 10, 10, each(8, 40)))
-  expect difference(cloth, press.predict(best_for(press, cloth))) < 0.9
+  expect error_of(press, cloth, best_for(press, cloth)) < 0.9
 }
 
 test "no recipe is over the limit" (paper: Paper, limit: InkLimit, seed: Int) {
@@ -72,8 +70,8 @@ test "favoring hue gets closer to the hue of a color that can't be printed" {
   cloth = each(lab(70.0, 50.0, 85.0), lab(30.0, 60.0, -85.0), lab(85.0, -70.0, 70.0))
   favored = press.predict(best_for(press, cloth))
   even = press.predict(best_for(press, cloth, 1.0))
-  expect hue_angle_between(cloth, favored) < hue_angle_between(cloth, even)
-  expect hue_angle_between(cloth, favored) < 3.0
+  expect degrees_between(cloth, favored) < degrees_between(cloth, even)
+  expect degrees_between(cloth, favored) < 3.0
 }
 
 test "a color too dark to print doesn't get the opposite hue" {
@@ -81,7 +79,7 @@ test "a color too dark to print doesn't get the opposite hue" {
     each((Paper.lightweight, lab(1.12, -57.56, 65.68)), (Paper.newsprint, lab(8.12, 1.04, 94.56)))
   press = press_for(paper, 240)
   printed = press.predict(best_for(press, cloth))
-  expect printed.chroma() < 1.0 or hue_angle_between(cloth, printed) < 15.0
+  expect printed.chroma() < 1.0 or degrees_between(cloth, printed) < 15.0
 }
 
 // Ink can only cancel the paper's yellow by darkening it, so some of the yellow stays.

@@ -1,6 +1,8 @@
 import random
 
-import ./samples { Dots, Paper, lab, press_for, recipe, strip, swatches_for, tint, tinted_press }
+import ./samples {
+  Dots, Paper, coated_with, lab, press_for, recipe, strip, swatches_for, tint, tinted_press,
+}
 import ./tints { TintFault }
 
 fn is_near(x: Lab, y: Lab) -> Bool {
@@ -74,8 +76,6 @@ test "a swatch that isn't a color is refused by name" {
 }
 
 expect "{recipe(5, 100, 80, 0)}" == "C5 M100 Y80 K0"
-
-fn coated_with(tints: [Tint]) -> Press { Press.with_tints(swatches_for(:coated), 300, tints) }
 
 test "an empty list of tints describes the same press as none" {
   expect coated_with([]) == press_for(:coated, 300)

@@ -55,6 +55,14 @@ pub const strip: List<Tint> = [
   tint(:black, 75, 32.6, 0.0, -0.5),
 ]
 
+pub fn coated_with(
+  tints: [Tint],
+  ink_limit: InkLimit = 300,
+  smallest_dot: SmallestDot = 1,
+) -> Press {
+  Press.with_tints(swatches_for(:coated), ink_limit, tints, smallest_dot)
+}
+
 // How a press's dots spread:
 // - gaining: smoothly, from 10 points of loss at 50% to 25 of gain.
 // - clipped: with some gain, but small dots vanish and shadows fill in.
@@ -169,6 +177,26 @@ pub fn season_color(edit rng: random.Rng) -> Lab {
   chroma = 2.0 + 62.0 * rng.float().powi(2)
   hue = (360.0 * rng.float()).to_radians()
   lab(lightness, chroma * hue.cos(), chroma * hue.sin())
+}
+
+// A recipe within the limit, in which many amounts are 0, small or 100. A full one has no ink to
+// spare.
+pub fn drawn_recipe(edit rng: random.Rng, limit: Int, is_full: Bool) -> Recipe {
+  var amounts = [0; 4], order = [0, 1, 2, 3], left = limit
+  rng.shuffle(edit order)
+  for ink in order {
+    amounts[ink] = min([0, rng.below(12), rng.below(101), rng.below(101), 100][rng.below(5)], left)
+    left -= amounts[ink]
+  }
+
+  rng.shuffle(edit order)
+  for ink in order {
+    more = if is_full { min(left, 100 - amounts[ink]) } else { 0 }
+    amounts[ink] += more
+    left -= more
+  }
+
+  recipe(amounts[0], amounts[1], amounts[2], amounts[3])
 }
 
 // A number from -1 to 1, most often near 0.

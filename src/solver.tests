@@ -1,13 +1,10 @@
 import ./press { InkLimit, SmallestDot }
 import ./samples { Dots, Paper, lab, odd_press, press_for, random_colors, recipe, tinted_press }
-
-fn error_of(press: Press, cloth: Lab, inks: Recipe) -> F64 {
-  difference(cloth, press.predict(inks))
-}
+import ./test_helpers { error_of, unlocked }
 
 fn recipes_for(press: Press, cloths: [Lab], allowed: F64) -> List<Recipe> {
   var matches = List.filled(cloths.size, blank)
-  solve(press, cloths.map(color => Fabric { color }), allowed, edit matches)
+  solve(press, unlocked(cloths), allowed, edit matches)
   matches.map(found => found.recipe)
 }
 

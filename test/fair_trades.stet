@@ -3,12 +3,13 @@
 import parallel
 import random
 
-import inkmatch { Fabric, Lab, Match, Press, Tolerance }
+import inkmatch { Lab, Press }
 
 import ../src/referee
 import ../src/samples {
   Dots, Paper, lab, odd_press, press_for, random_color, season_color, shaded_press, tinted_press,
 }
+import ../src/test_helpers { match_for }
 
 type Kind = sample | shaded | tinted | odd
 
@@ -47,14 +48,6 @@ fn problems_on(kind: Kind, seed: Int) -> List<Text> {
   }
 
   problems
-}
-
-fn match_for(press: Press, color: Lab, allowed: Tolerance) -> Match {
-  matches = inkmatch.match_fabrics(press, [Fabric { color }], allowed) catch _ {
-    panic("a color isn't measurable")
-  }
-
-  matches[0]
 }
 
 // Half have a limit like a real press's, and a third hold every dot.

@@ -5,11 +5,12 @@ import random
 
 import ../src/alike
 import ../src/color { Lab, difference, mutual_difference }
-import ../src/gamut { Colors }
+import ../src/gamut
 import ../src/press { Press }
 import ../src/reach { Reach }
 import ../src/rows { width }
 import ../src/samples { Dots, Paper, lab, press_for, press_of, recipe, tinted_press }
+import ../src/test_helpers { in_every_lane }
 
 // Each has the largest lightness, and the largest a and b.
 const ranges = [(95.0, 0.0), (95.0, 60.0), (200.0, 500.0)]
@@ -115,5 +116,3 @@ fn any_press(edit rng: random.Rng, limit: Int) -> Press {
   if rng.below(2) == 0 { return press_for(Paper.all[rng.below(3)], limit) }
   press_of(List.filled_by(16, _ => any_color(edit rng, 200.0, 500.0)), limit)
 }
-
-fn in_every_lane(x: Lab) -> Colors { [[F32(x.l); width], [F32(x.a); width], [F32(x.b); width]] }

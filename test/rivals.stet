@@ -3,12 +3,13 @@
 
 import parallel
 
-import inkmatch { Fabric, Lab, Match, Press, Recipe, difference }
+import inkmatch { Lab, Press, Recipe, difference }
 
 import ../src/choice
 import ../src/lanes
 import ../src/plain
 import ../src/samples { Paper, degrees_between, keeps_color, lab, press_for, random_colors, recipe }
+import ../src/test_helpers { matches_for }
 import ../src/tuning
 
 pub data Rival { inks: Recipe, printed: Lab }
@@ -152,12 +153,6 @@ fn keeper_within(rivals: [Rival], color: Lab, most_error: F64) -> Recipe? {
         and keeps_color(color, rival.printed)
     })
     .map(rival => rival.inks)
-}
-
-pub fn matches_for(press: Press, colors: [Lab]) -> List<Match> {
-  inkmatch.match_fabrics(press, colors.map(color => Fabric { color })) catch _ {
-    panic("a sample color isn't measurable")
-  }
 }
 
 // Lightness is part of every measure, so this saves working out the rest for most rivals.

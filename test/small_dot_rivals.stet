@@ -7,11 +7,11 @@ import ../src/choice
 import ../src/samples {
   Dots, Paper, degrees_between, fits_plate, lab, press_for, random_colors, tinted_press,
 }
+import ../src/test_helpers { matches_for, usable }
 import ./agreement
 import ./rivals {
-  Rival, fabric_colors, matches_for, poor_choices, poor_rescues, rivals_from, rivals_on, washed_out,
+  Rival, fabric_colors, poor_choices, poor_rescues, rivals_from, rivals_on, washed_out,
 }
-import ./small_dots { usable }
 
 fn main() -> u8 {
   var problems = List<Text>()

@@ -4,10 +4,10 @@
 import parallel
 import random
 
-import inkmatch { Fabric, Lab, Press, Recipe, difference }
+import inkmatch { Lab, difference }
 
-import ../src/samples { Dots, Paper, fits_plate, lab, press_for, tinted_press }
-import ./tinted { drawn_recipe }
+import ../src/samples { Dots, Paper, drawn_recipe, fits_plate, lab, press_for, tinted_press }
+import ../src/test_helpers { matches_for, usable }
 
 fn main() -> u8 {
   presses = Env.args().get(0)?.to_int() else 1500
@@ -40,30 +40,17 @@ fn problems_on(dots: Dots?, seed: Int) -> List<Text> {
     usable(press, inks)
   })
 
-  fabrics = rivals.map(inks => Fabric { color: just_within(press.predict(inks), edit rng) })
-  matches = inkmatch.match_fabrics(press, fabrics) catch _ { panic("a color isn't measurable") }
+  cloths = rivals.map(inks => just_within(press.predict(inks), edit rng))
   var problems = List<Text>()
-  for at, found in matches {
+  for at, found in matches_for(press, cloths) {
     if found.is_flagged or not fits_plate(press, found.recipe) {
       problems.push(
-        "{paper} at {limit}%, seed {seed}, dot {dot}: {fabrics[at].color} gets {found.recipe}, and not {rivals[at]}"
+        "{paper} at {limit}%, seed {seed}, dot {dot}: {cloths[at]} gets {found.recipe}, and not {rivals[at]}"
       )
     }
   }
 
   problems
-}
-
-// Clears each amount that's too small, or that covers no more than one that is.
-pub fn usable(press: Press, inks: Recipe) -> Recipe {
-  var amounts = [inks.cyan, inks.magenta, inks.yellow, inks.black]
-  for at, ink in inkmatch.Ink.all {
-    if press.coverage(ink, amounts[at]) <= press.coverage(ink, press.smallest_dot - 1) {
-      amounts[at] = 0
-    }
-  }
-
-  samples.recipe(amounts[0], amounts[1], amounts[2], amounts[3])
 }
 
 // A color in any direction from this one, which it misses by almost 1.25.
