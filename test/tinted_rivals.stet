@@ -1,15 +1,18 @@
-// Runs the checks in agreement.stet and rivals.stet on presses with drawn tints.
+// Compares the two solvers, and holds recipes against a grid of rivals, on presses with drawn
+// tints.
 
 import ../src/samples { Dots, Paper, random_colors, tinted_press }
-import ./agreement
-import ./rivals { fabric_colors, poor_choices, poor_rescues, rivals_on, short_searches, washed_out }
+import ./support/grid {
+  fabric_colors, poor_choices, poor_rescues, report, rivals_on, short_searches, washed_out,
+}
+import ./support/solvers { compare_solvers }
 
 fn main() -> u8 {
   var problems = List<Text>()
   for dots in Dots.all {
     for at, limit in [0, 100, 150, 240, 300, 400] {
       press = tinted_press(Paper.all[at % 3], limit, dots, limit)
-      agreement.compare(press, random_colors(limit, 500))
+      compare_solvers(press, random_colors(limit, 500))
     }
 
     for paper in Paper.all {
@@ -17,9 +20,7 @@ fn main() -> u8 {
     }
   }
 
-  for problem in problems.first_items(10) { Console.print(problem) }
-  Console.print("{problems.size} recipes were beaten")
-  if problems.is_empty() { 0 } else { 1 }
+  report(problems)
 }
 
 // Colors have to be kept with any tints. The local search can end short under a tight limit, or
@@ -27,12 +28,12 @@ fn main() -> u8 {
 fn problems_on(paper: Paper, limit: Int, dots: Dots) -> List<Text> {
   press = tinted_press(paper, limit, dots, limit + Int(paper))
   grid = rivals_on(press, step: 10)
-  colors = fabric_colors(limit)[..1500]
+  cloths = fabric_colors(limit)[..1500]
   with_pale = grid + rivals_on(press, step: 2)
-  var found = washed_out(press, with_pale, colors) + poor_rescues(press, with_pale, colors)
+  var found = washed_out(press, with_pale, cloths) + poor_rescues(press, with_pale, cloths)
   if dots is :gaining | :clipped | :noisy {
-    found.append(poor_choices(press, grid, colors))
-    if limit >= 175 { found.append(short_searches(press, grid, colors)) }
+    found.append(poor_choices(press, grid, cloths))
+    if limit >= 175 { found.append(short_searches(press, grid, cloths)) }
   }
 
   found.map(problem => "{paper} at {limit}% with {dots} dots: {problem}")
