@@ -1,4 +1,5 @@
-// Has the referee judge the recipes of drawn fabrics that are flagged, on drawn presses.
+// Has the referee judge the recipes of drawn fabrics that are flagged, on drawn presses. An
+// argument gives the number of presses of each kind, for a longer run.
 
 import parallel
 import random
@@ -13,10 +14,8 @@ import ../src/test_helpers { match_for }
 
 type Kind = sample | shaded | tinted | odd
 
-fn main() -> u8 { judge(400) }
-
-// Tries this many presses of each kind.
-pub fn judge(presses: Size) -> u8 {
+fn main() -> u8 {
+  presses = Env.args().get(0)?.to_int() else 400
   var problems = List<Text>()
   for kind in Kind.all {
     found = parallel.filled_by(presses, seed => problems_on(kind, seed)).flat_map(own => own)
