@@ -1,6 +1,6 @@
 import system { FakeLog, FakeStdout }
 
-test "the demo prints what README.md shows" {
+test "the demo prints the spread on each of its three presses" {
   var stdout = FakeStdout.new()
   code = with Console = edit stdout, Log = FakeLog.new() { main() }
   expect code == 0

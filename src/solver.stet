@@ -75,7 +75,7 @@ pub fn solve(press: Press, fabrics: [Fabric], allowed: Tolerance, edit matches: 
 }
 
 // Takes one fabric from its usual recipe to its answer. The stages have their numbers in
-// choice.stet.
+// choice.stet. No recipe's error is under `floor`.
 inline fn finish(
   edit found: Match,
   press: Press,
