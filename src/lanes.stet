@@ -102,6 +102,7 @@ pub simd fn best_recipes(press: Press, cloths: [Lab], hue_weight: F32) -> List<R
     }
 
     for from in 0..pending.size by group_size {
+      // The colors in earlier groups have the better of this attempt and those before it.
       invariant round.has_kept(recipes, costs, pending[..min(from, pending.size)])
 
       group = pending[from..min(from + group_size, pending.size)]
@@ -130,8 +131,6 @@ pub simd fn best_recipes(press: Press, cloths: [Lab], hue_weight: F32) -> List<R
         proof_only(pending[..from]),
       )
     }
-
-    prove round.has_kept(recipes, costs, pending)
 
     // The colors that need another attempt are packed together, so that no lane idles.
     list_poor(edit pending, costs)

@@ -327,6 +327,8 @@ simd fn Columns.divide(edit self, part: Part, cut: Cut, scene: Scene) -> (Part, 
     spec first = self
     lower += @put(start + lower, colors, sides.0, proof_only(below), proof_only(from))
     spec second = self
+
+    // Writing the lower side's colors leaves the upper side's where they are.
     proof stays_held(
       first,
       second,

@@ -378,6 +378,7 @@ pub fn eliminated(system: Equations) -> Equations {
     for row in pivot + 1..4 {
       factor = -m[pivot][row] * (1.0 / m[pivot][pivot])
       for column in row..4 {
+        // The cells before this one have had this pivot, and the rest haven't.
         invariant system.became(m, x, (pivot, row, column))
 
         m[row][column] = factor.mul_add(m[pivot][column], m[row][column])

@@ -35,7 +35,6 @@ proof fn stages_add_up(
   }
 
   presses.error_is_bounded(press, draft, cloth)
-  presses.error_is_bounded(press, usual, cloth)
   prices_add_up(
     Print.of(recipe, press, cloth).error,
     before.error,
