@@ -176,6 +176,7 @@ Start with src/choice.stet, which is the plain solver, and shows the stages of a
 | src/alike.stet | This finds the pairs. |
 | src/rules.stet and tuning.stet | The first has the owner's numbers, and the second has those that may be tuned. NOTES.md has the rules. |
 | src/samples.stet, test_helpers.stet and test/support/ | These have what the tests share. |
+| test/ and checks/ | The scripts in test/ run built programs. Those that need an optimized build make it from checks/. |
 | demo/ and bench/ | The demo is a longer example, and bench/season.stet times a season's fabrics. |
 
-A change has to pass `stet prove --thorough` and `stet test --thorough --scripts`. The checks in slow/ take too long for that. Run slow/added.sh after changing a proof, and run slow/fair_trades.sh and a build of slow/exhaustive.stet after changing a search.
+A change has to pass `stet prove --thorough` and `stet test --thorough --scripts`. What's in slow/ takes too long for that. Run slow/added.sh after changing a proof, and run slow/fair_trades.sh and a build of slow/exhaustive.stet after changing a search.

@@ -3,5 +3,5 @@
 # over that, so this makes an optimized one.
 set -eu
 
-stet build test/optimized/agreement.stet -o tmp/agreement
+stet build checks/agreement.stet -o tmp/agreement
 tmp/agreement

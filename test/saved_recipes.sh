@@ -3,5 +3,5 @@
 # minutes over that, so this makes an optimized one.
 set -eu
 
-stet build test/optimized/saved_recipes.stet -o tmp/saved_recipes
+stet build checks/saved_recipes.stet -o tmp/saved_recipes
 tmp/saved_recipes

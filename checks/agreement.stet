@@ -1,8 +1,8 @@
 // Checks that the lanes give the plain solver's recipes in a built program. Tests in .tests files
 // run vector code a lane at a time.
 
-import ../../src/samples { Paper, odd_press, press_for, random_colors }
-import ../support/solvers { compare_solvers }
+import ../src/samples { Paper, odd_press, press_for, random_colors }
+import ../test/support/solvers { compare_solvers }
 
 fn main() {
   for limit in [0, 100, 150, 240, 300, 400] {

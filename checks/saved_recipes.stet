@@ -5,9 +5,9 @@ import parallel
 
 import inkmatch { Fabric, Lab, Match, Press, Recipe, Tolerance }
 
-import ../../src/choice
-import ../../src/samples { Dots, Paper, odd_press, press_for, random_colors, tinted_press }
-import ../../src/test_helpers { matches_for }
+import ../src/choice
+import ../src/samples { Dots, Paper, odd_press, press_for, random_colors, tinted_press }
+import ../src/test_helpers { matches_for }
 
 fn main() -> u8 {
   var changed = 0

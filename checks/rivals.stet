@@ -2,7 +2,7 @@
 // every pale one in steps of 2%.
 
 import ../src/samples { Paper, press_for }
-import ./support/grid {
+import ../test/support/grid {
   fabric_colors, poor_choices, poor_rescues, report, rivals_on, short_searches, washed_out,
 }
 
