@@ -152,7 +152,7 @@ A few more claims are about the stages of that choice. A fabric's *usual* recipe
 
 `Press.new` fails exactly when a swatch isn't measurable. A press has the ink limit and the smallest dot that it was given. Its coverage is 0 at amount 0 and 1 at 100, and never falls as the amount rises.
 
-`match_fabrics`, `alike_pairs` and `Press.with_tints` never panic, and always end. A caller can build its own proofs on that, as test/caller.stet does. A project that adds the package proves its lemmas again, which takes a few minutes the first time.
+`match_fabrics`, `alike_pairs` and `Press.with_tints` never panic, and always end. A caller can build its own proofs on that, as test/caller.stet does. A project that adds the package proves its lemmas again, which takes a minute or two the first time.
 
 The proofs cover the rounding of floats. They assume that memory doesn't run out, that the work on several cores gives what a plain loop would, and that the processor's floats are IEEE's. They say nothing about time.
 

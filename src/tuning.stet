@@ -2,7 +2,8 @@
 // with the best of all recipes, on the sample presses. A comment says where one is bounded by the
 // owner's rules, whose own numbers are in rules.stet.
 //
-// Changing a number that comes before a trade's can change recipes that users have saved.
+// All but a trade's numbers go into drafts, so changing one can change recipes that users have
+// saved.
 
 // ## The usual recipe
 
